@@ -1,0 +1,44 @@
+# Notes
+
+## Open questions
+The brief doesn't settle these, so each has the answer that the app gives today.
+
+- **Is it a majority of the seats, or of the people in them?** Of the people, which is the stricter reading. An empty seat can lower the limit, and never raises it.
+- **What if a change to the board would turn a chain into a majority?** The change is refused, and the clerk is told which topics are in the way. So a resignation or an election may have to wait until those are closed.
+- **Can a conversation be entered after it has happened?** No. The app could only refuse one that made a majority, and the book would then be wrong.
+- **Does a meeting count if someone didn't turn up?** Yes, as it was booked. Not even the clerk can correct one that has begun.
+
+## Rules that always hold
+A *chain* is any meetings on one topic that are linked by sharing a person, directly or through other meetings. A *majority* is more than half of the board.
+
+1. No chain on an open topic holds a majority of the board, even when two requests arrive together, or the board changes.
+2. A board member counts once in a chain, however many of its meetings they attend. Anyone else links meetings, but doesn't count.
+3. A request is only turned down as a majority if it really would make one.
+4. A meeting that has begun is never changed, canceled or removed. It counts until its topic is closed.
+5. Only the clerk adds, edits or closes a topic, or changes the board.
+6. A closed topic stays closed, and its meetings stay as they are.
+7. Nobody requests a meeting in someone else's name, and nobody but the clerk requests one that they won't attend.
+8. Only whoever requested a meeting, or the clerk, can move or cancel it. Anyone else in it can only take themselves out.
+9. Only the clerk and the people in a meeting can see it. Only the clerk sees chains and refused requests.
+
+## Who may do what
+| Person | May see | May do |
+|-|-|-|
+| A visitor | The sign-in page | Ask to join |
+| Someone who has asked to join | That they're waiting | Change their password |
+| A parent or a board member | The topics, the board, everyone's name, and their own meetings | Request a meeting, move or cancel one that they requested, and bow out of any other |
+| The clerk | All of that, and every meeting, chain, refused request and email address | Keep the topics and the board, let people in, invite, rename and disable them, appoint another clerk, and request, move or cancel a meeting for others |
+
+## Other rules
+- The clerk lets each person in, since someone with two accounts could carry a conversation between chains unseen.
+- No two people who have been let in share a name, and no two open topics share a title. Case and spacing don't tell them apart.
+- A meeting has 2 to 6 people, and starts in the next 366 days. It needn't have a board member, since two parents can link two chains.
+- No meeting can be requested until the clerk has listed the board.
+- A request that's allowed is booked at once, and counts from then on. The order of meetings' dates makes no difference to a chain.
+- A canceled meeting stops counting, and so does someone's place in a meeting that they bow out of. If just one person would be left, the meeting is canceled.
+- A refusal tells a parent or a board member that there would be a majority, but not who has met whom. The clerk sees each refusal, and the latest if one is repeated.
+- Closing a topic calls off its meetings that haven't begun. Its chains are then shown with the board as it was that day. A new topic may have the same title, and starts with no chains.
+- Someone who leaves the board stops counting, but still links meetings. Someone who joins it counts in the meetings that they've already had.
+- A disabled person can't be named in a new meeting, but still counts in their others, and keeps their seat until the clerk changes the board.
+- Someone who has been invited can be seated and named before they accept. Once they have been, their invitation can't be deleted.
+- The people in a meeting get an email when someone else books, moves or cancels it. It has a link, and not the topic, the time or the place.
