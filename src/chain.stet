@@ -1,0 +1,164 @@
+// How meetings link into chains, and when a chain is a majority of the board. Nothing here knows
+// about topics, dates or the store. A meeting is just the ids of the people in it.
+
+pub type Group = List<Text>
+
+// ## What the brief says
+// These are never run. The code below is proved to agree with them.
+
+spec fn share_a_person(one: Group, other: Group) -> Bool {
+  any person in one { other.has(person) }
+}
+
+// Each meeting after the first shares a person with an earlier one.
+pub spec fn is_chain(chain: [Group]) -> Bool {
+  every i in 1..chain.size {
+    any j in 0..i { share_a_person(chain[i], chain[j]) }
+  }
+}
+
+pub spec fn is_in(chain: [Group], person: Text) -> Bool {
+  any group in chain { group.has(person) }
+}
+
+// This goes through the board and not the meetings, so each board member counts once.
+pub spec fn is_a_majority(board: [Text], chain: [Group]) -> Bool {
+  2 * board.count(member => is_in(chain, member)) > board.size
+}
+
+pub spec fn is_made_from(meetings: [Group], chain: [Group]) -> Bool {
+  every group in chain { meetings.has(group) }
+}
+
+// Some of these meetings, taken in some order, are a chain that has a majority in it.
+pub spec fn has_majority_chain(board: [Text], meetings: [Group]) -> Bool {
+  any chain: List<Group> {
+    is_made_from(meetings, chain) and is_chain(chain) and is_a_majority(board, chain)
+  }
+}
+
+// ## Finding chains
+
+// The fewest board members that are a majority.
+pub fn majority_of(board_size: Size) -> Int {
+  claim 2 * result > board_size and 2 * (result - 1) <= board_size
+
+  board_size / 2 + 1
+}
+
+// A chain, and everyone in it.
+pub type Chain { groups: List<Group>, people: Set<Text> }
+  claim is_chain(@groups)
+  claim every person: Text { @people.has(person) == is_in(@groups, person) }
+
+fn Chain.new(first: Group) -> Chain {
+  claim result.groups == [first]
+
+  Chain { groups: [first], people: Set.of(first) }
+}
+
+pub fn Chain.touches(self, group: Group) -> Bool { group.any(person => @people.has(person)) }
+
+fn Chain.includes(self, group: Group) -> Bool { group.all(person => @people.has(person)) }
+
+fn Chain.add(edit self, group: Group) {
+  proved require @touches(group)
+  claim @groups == old @groups + [group]
+
+  @groups.push(group)
+  @people.extend(group)
+}
+
+pub fn Chain.has(self, person: Str) -> Bool { @people.has(person) }
+
+pub fn Chain.is_majority_of(self, board: [Text]) -> Bool {
+  claim result == is_a_majority(board, @groups)
+
+  board.count(member => @people.has(member)) >= majority_of(board.size)
+}
+
+// No more of these meetings link to the chain.
+spec fn Chain.is_whole(self, meetings: [Group]) -> Bool {
+  every group in meetings {
+    if @touches(group) { @includes(group) }
+  }
+}
+
+// Follows the links from `first` through `meetings` as far as they go.
+pub fn chain_from(first: Group, meetings: [Group]) -> Chain {
+  claim result.includes(first) and result.is_whole(meetings)
+  claim every group in result.groups { group == first or meetings.has(group) }
+
+  var chain = Chain(first)
+  loop {
+    var has_grown = false
+    for group in meetings {
+      if chain.touches(group) and not chain.includes(group) {
+        chain.add(group)
+        has_grown = true
+      }
+    }
+
+    if not has_grown { return chain }
+  }
+}
+
+// Every chain that these meetings form, in the order of each one's first meeting.
+pub fn chains_in(meetings: [Group]) -> List<Chain> {
+  claim every found in result {
+    is_made_from(meetings, found.groups) and found.is_whole(meetings)
+  }
+
+  claim every group in meetings {
+    any found in result { found.includes(group) }
+  }
+
+  var chains = List<Chain>()
+  for group in meetings {
+    if not chains.any(found => found.includes(group)) { chains.push(chain_from(group, meetings)) }
+  }
+
+  chains
+}
+
+pub fn reaches_majority(board: [Text], meetings: [Group]) -> Bool {
+  claim result == has_majority_chain(board, meetings)
+
+  chains = chains_in(meetings)
+  is_reached = chains.any(found => found.is_majority_of(board))
+  prove every other: List<Group> {
+    if not is_reached and is_made_from(meetings, other) and is_chain(other) {
+      not is_a_majority(board, other)
+    }
+  } by {
+    is_no_larger_than_one_found(board, meetings, chains, other)
+  }
+
+  is_reached
+}
+
+proof fn is_no_larger_than_one_found(
+  board: [Text],
+  meetings: [Group],
+  chains: [Chain],
+  other: [Group],
+) {
+  require is_made_from(meetings, other), is_chain(other)
+  require every found in chains { found.is_whole(meetings) }
+  require every group in meetings {
+    any found in chains { found.includes(group) }
+  }
+
+  claim if is_a_majority(board, other) {
+    any found in chains { is_a_majority(board, found.groups) }
+  }
+
+  if other.is_empty() { return }
+  whole = chains.first_where(found => found.includes(other[0])) else never
+  prove every i in 0..other.size { whole.includes(other[i]) }
+  prove every member in board {
+    if is_in(other, member) { is_in(whole.groups, member) }
+  }
+
+  prove is_a_majority(board, other) <= is_a_majority(board, whole.groups)
+}
