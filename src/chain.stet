@@ -1,5 +1,6 @@
 // How meetings link into chains, and when a chain is a majority of the board. Nothing here knows
 // about topics, dates or the store. A meeting is just the ids of the people in it.
+import ../share/limits { majority_of }
 
 pub type Group = List<Text>
 
@@ -38,13 +39,6 @@ pub spec fn has_majority_chain(board: [Text], meetings: [Group]) -> Bool {
 }
 
 // ## Finding chains
-
-// The fewest board members that are a majority.
-pub fn majority_of(board_size: Size) -> Int {
-  claim 2 * result > board_size and 2 * (result - 1) <= board_size
-
-  board_size / 2 + 1
-}
 
 // A chain, and everyone in it.
 pub type Chain { groups: List<Group>, people: Set<Text> }

@@ -9,7 +9,7 @@ pub State is saved_state.Stored {
 
   fn rules(before: State, after: State, edit tx: saved_state.Tx) {
     // A new table won't compile until it's listed here.
-    State { names, topics } = after
+    State { names, board, topics, meetings } = after
     is_clerk = tx.role >= Role.clerk.rank()
 
     only_own_name = names.all_changes(before.names, (id, _, _) => id == tx.user_id or is_clerk)
@@ -18,5 +18,79 @@ pub State is saved_state.Stored {
     clerk_keeps_topics = topics.all_changes(before.topics, (_, _, _) => is_clerk)
     kept_topics = tx.keeps_rule("only the clerk adds, edits or closes a topic", clerk_keeps_topics)
     proved require kept_topics
+
+    kept_board =
+      tx.keeps_rule("only the clerk changes the board", is_clerk or board == before.board)
+    proved require kept_board
+
+    stays_closed = topics.all_changes(before.topics, (_, was, now) => {
+      now is not none and was?.closing is none
+    })
+
+    kept_closed =
+      tx.keeps_rule("a topic isn't removed, and a closed one isn't changed", stays_closed)
+    proved require kept_closed
+
+    on_open_topics = meetings.all_changes(before.meetings, (key, _, _) => before.is_open(key.0))
+    kept_open = tx.keeps_rule("meetings only change while their topic is open", on_open_topics)
+    proved require kept_open
+
+    only_ahead =
+      meetings.all_changes(before.meetings, (_, was, now) => { is_only_ahead(was, now, tx.now) })
+    kept_past = tx.keeps_rule("the past is never changed or added to", only_ahead)
+    proved require kept_past
+
+    by_right = meetings.all_changes(before.meetings, (_, was, now) => {
+      tx.role >= Role.member.rank() and may_change(was, now, tx.user_id, is_clerk)
+    })
+
+    kept_rights = tx.keeps_rule("nobody makes or changes someone else's meeting", by_right)
+    proved require kept_rights
+
+    // No change brings a majority into a chain. `invariants` tests that too, as the server runs.
+    if not tx.skips_proof {
+      proved require if before.is_valid() { after.is_valid() }
+    }
   }
+
+  // These are also tested on the rows that a new release starts with.
+  fn invariants(before: State, after: State, edit checks: saved_state.Checks) {
+    has_topic = after.meetings.all_changes(before.meetings, (key, _, _) => after.topics.has(key.0))
+    checks.guard_rule("a meeting's topic exists", has_topic)
+
+    no_majority = after.topics_with_majority(after.board).is_empty()
+    checks.guard_rule("no chain on an open topic holds a majority of the board", no_majority)
+  }
+}
+
+// A meeting is never removed, and it has to be in the future both before and after a change.
+fn is_only_ahead(was: Private<Meeting>?, now: Private<Meeting>?, time: Moment) -> Bool {
+  if was is some(earlier) and opened(earlier).plan.starts <= time { return false }
+  now is some(later) and opened(later).plan.starts > time
+}
+
+fn may_change(
+  was: Private<Meeting>?,
+  now: Private<Meeting>?,
+  user_id: Str,
+  is_clerk: Bool,
+) -> Bool {
+  later = now else return false
+  earlier =
+    was else return later.owner == user_id and (is_clerk or opened(later).attendees.has(user_id))
+
+  later.owner == earlier.owner
+    and (is_clerk
+      or earlier.owner == user_id
+      or only_bows_out(opened(earlier), opened(later), user_id))
+}
+
+// All that a guest can do is leave, which cancels the meeting if that would leave one person.
+fn only_bows_out(earlier: Meeting, later: Meeting, guest_id: Str) -> Bool {
+  earlier.attendees.has(guest_id)
+    and later.plan == earlier.plan
+    and later.attendees.all(id => earlier.attendees.has(id))
+    and earlier.attendees.all(id => id == guest_id or later.attendees.has(id))
+    and (later.canceled_by == earlier.canceled_by
+      or (later.canceled_by == guest_id and earlier.attendees.size == fewest_people))
 }

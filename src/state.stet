@@ -1,11 +1,15 @@
 // What the server saves. Rows are held in memory, and each change is synced to a log on disk before
 // the reply is sent. rules.stet says how they may change.
+part quorum
 part rules
 
 import unicode
 import server/members
+import server/private_rows { Private }
 import server/saved_state
 import server/store
+import ../share/limits { fewest_people, has_no_repeats, most_people }
+import ./chain { Group }
 import ./roles { Role }
 
 // A form shows the message that follows each `where`.
@@ -15,6 +19,9 @@ pub type UserName = Text
 pub type Title = Text
   where not it.is_blank() and it.char_count() <= 100, "Enter a title of up to 100 characters."
 
+pub type Place = Text
+  where not it.is_blank() and it.char_count() <= 100, "Say where, in up to 100 characters."
+
 pub type Note = Text where it.char_count() <= 600, "Keep this to 600 characters."
 
 // Whether a reader would take two names or titles for the same one.
@@ -22,12 +29,53 @@ pub fn is_same_name(one: Str, other: Str) -> Bool {
   unicode.name_key(one).words().list() == unicode.name_key(other).words().list()
 }
 
-pub data Topic { title: Title, summary: Note, opened_at: Moment }
+// People are known by their accounts' ids.
+pub type Board = List<Text> where has_no_repeats(it), "Name each board member once."
+
+pub type Attendees = List<Text>
+  where fewest_people <= it.size <= most_people and has_no_repeats(it),
+    "A meeting needs from 2 to 6 different people."
+
+// This keeps the board of that day, so that a later election doesn't change the record.
+pub data Closing { at: Moment, outcome: Note, board: List<Text> }
+
+pub data Topic { title: Title, summary: Note, opened_at: Moment, closing: Closing? = none }
+
+pub data Plan { starts: Moment, place: Place, purpose: Note }
+
+pub data Meeting {
+  attendees: Attendees,
+  plan: Plan,
+  bowed_out: List<Text> = [],
+  canceled_by: Text? = none,
+}
+
+pub data MeetingIndexes { person: store.Index<Text> }
+
+pub MeetingIndexes is store.Indexes<(Text, Text), Private<Meeting>> {
+  fn add_keys(edit self, _key: (Text, Text), stored: Private<Meeting>) {
+    attendees = copy stored.read_for_index(@person).attendees
+    for id in attendees { @person.add(id) }
+    if not attendees.has(stored.owner) { @person.add(stored.owner) }
+  }
+}
 
 pub type State {
   // By user id. Members are shown these, and not each other's email addresses.
   pub names: store.Table<Text, UserName> = store.Table(),
+  pub board: Board = [],
   pub topics: store.Table<Text, Topic> = store.Table(),  // by id
+
+  // By the topic's id and the meeting's. A meeting's owner is whoever requested it.
+  pub meetings: store.Table<(Text, Text), Private<Meeting>, store.InMemory, MeetingIndexes> =
+    store.Table(),
+}
+
+// The rules have to look inside every meeting. This is private, so that no query can.
+fn opened(stored: Private<Meeting>) -> read Meeting {
+  from stored
+
+  stored.read(private_rows.read_as(stored.owner)) else never
 }
 
 pub State is store.Tables

@@ -1,24 +1,45 @@
 // These tests break each rule on purpose. The mutations never do, so nothing else would notice if
 // a rule were weakened or removed.
 
+fn day(number: Int) -> Moment { Moment.epoch() + 24h * number }
+
 fn buses() -> Topic {
-  Topic { title: "Bus routes", summary: "", opened_at: Moment.epoch() }
+  Topic { title: "Bus routes", summary: "", opened_at: day(0) }
 }
 
+fn closed(topic: Topic) -> Topic {
+  Topic { ..topic, closing: Closing { at: day(5), outcome: "", board: [] } }
+}
+
+fn meeting_of(attendees: Attendees, on: Int = 20) -> Meeting {
+  Meeting { attendees, plan: Plan { starts: day(on), place: "Library", purpose: "" } }
+}
+
+fn canceled(meeting: Meeting, person: Str) -> Meeting { Meeting { ..meeting, canceled_by: person } }
+
+// It's day 10, and three of the five on the board are a majority. On buses, Ann has met Pat, who is
+// a parent, and Pat has asked to meet Bo and Quinn. The budget is closed.
 fn sample_state() -> State {
-  var sample = State {}
+  var sample = State { board: ["ann", "bo", "cy", "di", "ed"] }
   sample.topics.insert("buses", buses())
+  sample.topics.insert("budget", closed(buses()))
+  sample.meetings.insert(("buses", "past"), Private("ann", meeting_of(["ann", "pat"], on: 5)))
+  sample.meetings.insert(("buses", "next"), Private("pat", meeting_of(["pat", "bo", "quinn"])))
   sample
 }
 
-// Returns whether the rules let `user_id` make this edit. "clerk" is the clerk.
+// Returns whether the rules let `user_id` make this edit.
 fn is_allowed(user_id: Str, make_edit: fn(edit State)) -> Bool {
+  role = Role.from_name(user_id) else :member
   before = sample_state()
-  role: Role = if user_id == "clerk" { :clerk } else { :member }
-  var after = copy before, tx = saved_state.fake_tx(user_id, Moment.epoch(), role.rank())
+  var after = copy before, tx = saved_state.fake_tx(user_id, day(10), role.rank())
   make_edit(edit after)
   saved_state.run_rules(before, after, edit tx)
   tx.broken_rule is none
+}
+
+fn may_save(user_id: Str, id: Str, owner: Str, meeting: Meeting, topic: Str = "buses") -> Bool {
+  is_allowed(user_id, current => current.meetings.put((topic, id), Private(owner, copy meeting)))
 }
 
 test "only the clerk can set someone else's name" {
@@ -26,8 +47,66 @@ test "only the clerk can set someone else's name" {
   expect not is_allowed("bo", current => current.names.put("ann", "Ann"))
 }
 
-test "only the clerk adds or edits a topic" {
-  (id, topic) = (each("buses", "lunch"), Topic { ..buses(), title: "Lunch" })
+test "only the clerk adds, edits or closes a topic" {
+  (id, topic) = (each("buses", "lunch"), each(Topic { ..buses(), title: "Vans" }, closed(buses())))
   expect is_allowed("clerk", current => current.topics.put(id, topic))
   expect not is_allowed("ann", current => current.topics.put(id, topic))
+}
+
+test "a topic isn't removed or reopened" {
+  expect not is_allowed("clerk", current => current.topics.remove(each("buses", "budget")))
+  expect not is_allowed("clerk", current => current.topics.put("budget", buses()))
+}
+
+test "only the clerk changes the board" {
+  larger: Board = ["ann", "bo", "cy", "di", "ed", "flo"]
+  expect is_allowed("clerk", current => { current.board = larger })
+  expect not is_allowed("ann", current => { current.board = larger })
+}
+
+test "no meeting or change of board brings a majority into a chain" {
+  expect may_save("cy", "new", "cy", meeting_of(["cy", "di"]))
+  expect not may_save("cy", "new", "cy", meeting_of(["cy", "quinn"]))
+  expect not is_allowed("clerk", current => { current.board = ["ann", "bo", "cy"] })
+  expect not is_allowed("clerk", current => { current.board = ["ann", "bo", "pat", "di", "ed"] })
+}
+
+test "a meeting needs an open topic" {
+  expect not may_save("cy", "new", "cy", meeting_of(["cy", "di"]), topic: each("budget", "nothing"))
+}
+
+test "the past is never changed or added to" {
+  past = meeting_of(["ann", "pat"], on: 5)
+  expect not may_save(
+    "clerk",
+    "past",
+    "ann",
+    each(canceled(past, "clerk"), meeting_of(["ann", "pat"])),
+  )
+  expect not may_save("ann", "new", "ann", meeting_of(["ann", "pat"], on: each(5, 10)))
+  expect not is_allowed(
+    "clerk",
+    current => current.meetings.remove(("buses", each("past", "next"))),
+  )
+}
+
+test "a member only requests meetings in their own name, and attends them" {
+  expect not may_save("di", "new", "cy", meeting_of(["cy", "di"]))
+  expect not may_save("ed", "new", "ed", meeting_of(["cy", "di"]))
+  expect not may_save("waiting", "new", "waiting", meeting_of(["waiting", "di"]))
+  expect may_save("clerk", "new", "clerk", meeting_of(["cy", "di"]))
+}
+
+test "only its requester or the clerk moves or cancels a meeting" {
+  user_id = each("pat", "clerk", "bo", "cy")
+  as_booked = meeting_of(["pat", "bo", "quinn"])
+  changed = each(meeting_of(as_booked.attendees, on: 21), canceled(as_booked, user_id))
+  expect may_save(user_id, "next", "pat", changed) == (user_id is "pat" | "clerk")
+  expect not may_save(user_id, "next", "quinn", as_booked)
+}
+
+test "a guest can take themselves out of a meeting, but nobody else" {
+  expect may_save("bo", "next", "pat", meeting_of(["pat", "quinn"]))
+  expect not may_save(each("quinn", "cy"), "next", "pat", meeting_of(["pat", "quinn"]))
+  expect not may_save("bo", "next", "pat", meeting_of(["pat", "quinn", "rae"]))
 }

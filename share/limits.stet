@@ -1,0 +1,13 @@
+// The limits on a meeting, which the page explains and the server enforces.
+pub const fewest_people = 2
+pub const most_people = 6
+pub const most_days_ahead = 366
+
+// The fewest board members that are a majority.
+pub fn majority_of(board_size: Size) -> Int {
+  claim 2 * result > board_size and 2 * (result - 1) <= board_size
+
+  board_size / 2 + 1
+}
+
+pub fn has_no_repeats(ids: [Text]) -> Bool { Set.of(ids).size == ids.size }
