@@ -19,7 +19,10 @@ fn viewer_with(id: Str, rank: Int) -> Viewer {
   }
 
   role = roles.with_rank(rank)
-  if role is :waiting { fail calls.forbidden("The clerk hasn't let you in yet.") }
+  if role is :waiting {
+    fail calls.forbidden("The clerk hasn't let you in yet.").with_code("waiting")
+  }
+
   Viewer { id, is_clerk: role is :clerk }
 }
 

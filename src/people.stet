@@ -1,8 +1,9 @@
-// What the clerk does to other people's accounts. Clerks can demote or disable each other, but not
+// What the clerk does to people's accounts. Clerks can demote or disable each other, but not
 // themselves, so one is always left.
 //
-// Nothing here sets a password or an address, since whoever can do that can sign in as anyone, and
-// read what's private to them. People choose their own passwords, by a link that's mailed to them.
+// Nothing here sets a password or an address, since whoever can do that can sign in as anyone.
+// People choose their own passwords, by a link that's mailed to them.
+import calls { Edit }
 import server/backend { After, Staff, Tx }
 import server/members
 import server/password_reset
@@ -25,26 +26,33 @@ pub fn add_first_clerk() {
   )
 }
 
-pub data Person {
+pub type Status = waiting | invited | active | disabled
+
+pub data Account {
   key id: Text,
-  name: Text,
+  name: UserName,
   email: Text,
   role: Role,
-  is_invited: Bool,
-  is_disabled: Bool,
-  may_change: Bool,
+  status: Status,
+  is_on_board: Bool,
 }
 
-export query list(staff: Staff) -> List<Person> {
-  database.members().list().items.map(member => Person {
+export query list(_: Staff) -> List<Account> {
+  db = database.state()
+  database.members().list().items.map(member => Account {
     id: member.id,
-    name: account.name_of(database.state(), member.id),
+    name: account.name_of(db, member.id),
     email: member.name,
     role: roles.with_rank(member.role),
-    is_invited: member.invited,
-    is_disabled: member.disabled,
-    may_change: member.id != staff.id,
+    status: status_of(member),
+    is_on_board: db.board.has(member.id),
   })
+}
+
+pub fn status_of(member: members.Member) -> Status {
+  if member.disabled { return :disabled }
+  if roles.with_rank(member.role) is :waiting { return :waiting }
+  if member.invited { :invited } else { :active }
 }
 
 // Adds a member, and mails them a link. Until they've used it, inviting them again sends a new one.
@@ -60,22 +68,66 @@ data Invitation { name: UserName, email: Text }
 Invitation is backend.Change {
   fn save(self, staff: Staff, edit db: State, edit tx: Tx) {
     member = password_reset.invite(edit tx, @email, members.as_staff(staff), database)
-    members.set_role(edit tx, member.id, Role.member.rank(), members.as_staff(staff), database)
     db.names.put(member.id, @name)
+    admit(staff, db, edit tx, member.id)
   }
 }
 
-// Removes someone who hasn't accepted, which ends their link and frees their address.
-export mutation withdraw(staff: Staff, edit db: State, edit tx: Tx, id: Text) {
-  members.withdraw_invitation(edit tx, id, members.as_staff(staff), database)
-  db.names.remove(id)
+export mutation let_in(staff: Staff, edit db: State, edit tx: Tx, id: Text) {
+  admit(staff, db, edit tx, id)
 }
 
-export mutation set_role(staff: Staff, edit _db: State, edit tx: Tx, id: Text, role: Role) {
+fn admit(staff: Staff, db: State, edit tx: Tx, id: Str) {
+  member = find(tx, id)
+  check_name_is_free(db, tx, id, account.name_of(db, id))
+  if roles.with_rank(member.role) is :waiting {
+    members.set_role(edit tx, id, Role.member.rank(), members.as_staff(staff), database)
+  }
+}
+
+export mutation rename(
+  _: Staff,
+  edit db: State,
+  edit tx: Tx,
+  id: Text,
+  name: Edit<UserName>,
+) -> UserName {
+  _ = find(tx, id)
+  new_name = name.over(account.name_of(db, id))
+  check_name_is_free(db, tx, id, new_name)
+  db.names.put(id, new_name)
+  new_name
+}
+
+// People are picked for a meeting by name. If two had the same one, a link could be missed.
+fn check_name_is_free(db: State, tx: Tx, id: Str, name: Str) {
+  for other in tx.members.list().items {
+    if other.id == id or roles.with_rank(other.role) is :waiting { continue }
+    if state.is_same_name(account.name_of(db, other.id), name) {
+      fail calls.invalid(
+        "{other.name} already goes by {name}. If this is someone else, rename one of them."
+      )
+    }
+  }
+}
+
+// Removes someone who hasn't accepted, which ends their link and frees their address. If they were
+// invited again they'd be a new person, and their earlier meetings wouldn't link to their later.
+export mutation withdraw(staff: Staff, edit db: State, edit tx: Tx, id: Text) {
+  if db.board.has(id) or db.meetings.count_by(it => it.person, id) > 0 {
+    fail calls.invalid("They're on the board or in a meeting, so disable them instead.")
+  }
+
+  members.withdraw_invitation(edit tx, id, members.as_staff(staff), database)
+}
+
+export mutation set_clerk(staff: Staff, edit _db: State, edit tx: Tx, id: Text, is_clerk: Bool) {
+  if roles.with_rank(find(tx, id).role) is :waiting { fail calls.invalid("Let them in first.") }
+  role: Role = if is_clerk { :clerk } else { :member }
   members.set_role(edit tx, id, role.rank(), members.as_staff(staff), database)
 }
 
-// For someone who has left. They're signed out and can't sign in, and their rows stay.
+// For someone who has left or is turned away. They can't sign in, and their meetings still count.
 export mutation set_disabled(
   staff: Staff,
   edit _db: State,
@@ -88,4 +140,8 @@ export mutation set_disabled(
   } else {
     members.enable(edit tx, id, members.as_staff(staff), database)
   }
+}
+
+fn find(tx: Tx, id: Str) -> members.Member {
+  tx.members.get(id) else fail calls.not_found("That person no longer has an account.")
 }

@@ -1,6 +1,6 @@
-import test_tabs
-import server/scenarios { TestClient, anonymous, checkpoint }
-import ./account { mailed_code, signed_in }
+import test_tabs { css, open_tab }
+import server/scenarios { TestClient, anonymous, becomes_true, checkpoint }
+import ./account { join_by_form, joined, mailed_code, signed_in }
 import ./main { play }
 import ./people
 import ./reset
@@ -24,17 +24,21 @@ test "the clerk invites someone, appoints them, demotes them, and disables them"
   play(() => {
     (office, since) = (signed_in("clerk").open_tab("/"), checkpoint())
     office.click("People")
+    office.click("Invite someone")
     office.type("Their name", "ann")
     office.type("Their email", "ann@example.com")
     office.click("Invite")
     anonymous().send(Server.reset.set_password(mailed_code("ann", since), "a-password"))
 
     ann = signed_in("ann")
-    office.click("Make ann@example.com clerk")
+    office.click("Actions for ann")
+    office.click("Appoint as clerk")
     expect ann.send(Server.people.list()).size == 2
-    office.click("Make ann@example.com member")
+    office.click("Actions for ann")
+    office.click("Remove as clerk")
     expect ann.send(Server.people.list()) fails e and e.kind is :forbidden
-    office.click("Disable ann@example.com")
+    office.click("Actions for ann")
+    office.click("Disable")
     expect ann.send(Server.people.list()) fails e and e.kind is :signed_out
   })
 }
@@ -42,9 +46,52 @@ test "the clerk invites someone, appoints them, demotes them, and disables them"
 test "a clerk can disable another, even the first, but not themselves" {
   play(() => {
     ((ann, ann_id), first) = (invited("ann"), signed_in("clerk"))
-    first.send(Server.people.set_role(ann_id, :clerk))
+    first.send(Server.people.set_clerk(ann_id, true))
     ann.send(Server.people.set_disabled(id_of(ann, "clerk"), true))
     expect first.send(Server.people.list()) fails e and e.kind is :signed_out
     expect ann.send(Server.people.set_disabled(ann_id, true)) fails e and e.kind is :forbidden
+  })
+}
+
+test "someone who joins waits, and their page opens when the clerk lets them in" with test_tabs {
+  play(() => {
+    newcomer = open_tab("/")
+    join_by_form(newcomer, "pat")
+    expect newcomer.is_visible("The clerk will let you in")
+
+    office = signed_in("clerk").open_tab("/people")
+    office.click("Let in pat@example.com")
+    expect office.texts(css("tbody td:nth-child(3)")) == ["Clerk", "Parent"]
+    expect becomes_true(15s, () => newcomer.is_visible(css("h1", text: "Topics")))
+  })
+}
+
+test "someone who is turned away can't sign in, and a newcomer can't be made clerk" with test_tabs {
+  play(() => {
+    (clerk, mal) = (signed_in("clerk"), joined("mal"))
+    expect clerk.send(Server.people.set_clerk(id_of(clerk, "mal"), true)) fails e
+      and e.message == "Let them in first."
+    expect mal.send(Server.people.let_in(id_of(clerk, "mal"))) fails e and e.kind is :forbidden
+    clerk.open_tab("/people").click("Turn away mal@example.com")
+    expect mal.send(Server.account.me()) fails e and e.kind is :signed_out
+  })
+}
+
+test "two people can't be let in under one name until the clerk renames one" with test_tabs {
+  play(() => {
+    (clerk, _) = (signed_in("clerk"), joined("pat"))
+    clerk.send(Server.people.invite("PAT", "patricia@example.com"))
+    expect clerk.send(Server.people.invite("Pat ", "pat2@example.com")) fails e
+      and e.message.starts_with("patricia@example.com already goes by")
+
+    office = clerk.open_tab("/people")
+    office.click("Let in pat@example.com")
+    expect office.has_text(css("body"), "patricia@example.com already goes by pat.")
+    office.click("Rename pat@example.com")
+    office.type("Name", "Pat Lee")
+    office.click("Save")
+    office.click("Let in pat@example.com")
+    expect office.texts(css("tbody td:nth-child(4)")) == ["Active", "Invited", "Active"]
+    expect clerk.send(Server.people.rename(id_of(clerk, "pat"), Edit.of("Pat Lee", "Pat"))) fails _
   })
 }

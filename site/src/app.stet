@@ -5,24 +5,23 @@ import ./account_screen
 import ./layout { Layout }
 import ./people_screen
 import ./reset_screens
-import ./sign_in { SignInForm }
 import ./topics_screen
+import ./welcome { Waiting, Welcome }
 
 const config = site.Config {}
 
 // This takes a screen's place if there's no such address, or if a query that the screen awaits is
 // refused.
 view ErrorPage(error: CallError) at else in Layout {
-  <main class="flow narrow">
-    // If a session has just ended, the layout is already offering a sign-in.
-    if error.kind is :signed_out and not Server.session_ended {
-      <SignInForm/>
-    } else {
+  // If a session has just ended, the layout is already offering a sign-in.
+  if error.kind is :signed_out and not Server.session_ended {
+    <Welcome/>
+  } else if error.code == "waiting" {
+    <Waiting/>
+  } else {
+    <main class="flow narrow">
       <h1>{error.message}</h1>
-      <div class="row">
-        <a class="button" href="/">"Go to the topics"</a>
-        <button on.click={Server.sign_out("/")}>"Sign out"</button>
-      </div>
-    }
-  </main>
+      <p><a class="button" href="/">"Go to the topics"</a></p>
+    </main>
+  }
 }
