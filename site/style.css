@@ -3,7 +3,11 @@
 /* Navy ink on warm paper, as in a minute book. The build works out the other colors from this. */
 @palette { color: #24477f; gray: warm }
 
-:root { --font-heading: "Iowan Old Style", "Palatino Linotype", Palatino, Charter, Georgia, serif }
+:root {
+  --font-heading: "Iowan Old Style", "Palatino Linotype", Palatino, Charter, Georgia, serif;
+  --limit: light-dark(#b76e00, #f0b040);  /* a chain that can take no more board members */
+  --over: light-dark(#c02c2c, #f47c7c);  /* a majority */
+}
 
 .brand { font-family: var(--font-heading) }
 .me { display: flex; align-items: center; gap: 0.5rem; color: inherit; text-decoration: none }
@@ -17,3 +21,8 @@
 .sign-in-again::backdrop { background: var(--background) }
 fieldset[name=code] { display: contents }
 .person { display: inline-flex; align-items: center; gap: 0.5rem }
+
+.cards { display: grid; grid-template-columns: repeat(auto-fill, minmax(min(20rem, 100%), 1fr)); gap: 1rem; padding: 0; list-style: none }
+.bench { grid-template-columns: repeat(auto-fill, minmax(min(14rem, 100%), 1fr)) }
+.bench > li { display: flex; align-items: center; gap: 0.75rem }
+.board-tag { color: var(--primary-text); font-size: 0.68rem; font-weight: 700; letter-spacing: 0.05em; text-transform: uppercase }

@@ -29,6 +29,7 @@ fn viewer_with(id: Str, rank: Int) -> Viewer {
 // What only the clerk may do.
 pub table Duty | refusal: Str {
   keep_topics  | "Only the clerk can add or edit a topic."
+  change_board | "Only the clerk can change the board."
 }
 
 pub fn Viewer.permit(self, duty: Duty) {

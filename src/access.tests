@@ -15,6 +15,8 @@ test "each route keeps members apart" {
     :shared("/_calls/account/join"),
     :shared("/_calls/reset/*"),
     :shared("/_calls/topics/list"),
+    :shared("/_calls/board/roster"),
+    :shared("/_calls/board/directory"),
   ])
 }
 
@@ -48,7 +50,7 @@ fn set_up_users(name: Str) -> Customer {
   Customer {
     people: [member],
     staff: [copy clerk],
-    staff_only: ["/_calls/people/*", "/_calls/topics/add"],
+    staff_only: ["/_calls/people/*", "/_calls/topics/add", "/_calls/board/set"],
     refused: [
       (signed_out, "/_calls/account/me"),
       (waiting, closed_while_waiting),

@@ -17,7 +17,11 @@ import ./routes
 import ./state { database }
 
 // Only these can look inside a saved meeting. The first two return nothing.
-claim never uses private_rows.read_as except [state.State.rules, state.State.invariants]
+claim never uses private_rows.read_as except [
+  state.State.rules,
+  state.State.invariants,
+  state.State.topics_with_majority,
+]
 
 fn main() {
   system.private_file_modes()  // so that this machine's other users can't read what it saves

@@ -49,10 +49,23 @@ export query list(_: Staff) -> List<Account> {
   })
 }
 
-pub fn status_of(member: members.Member) -> Status {
+fn status_of(member: members.Member) -> Status {
   if member.disabled { return :disabled }
   if roles.with_rank(member.role) is :waiting { return :waiting }
   if member.invited { :invited } else { :active }
+}
+
+// Whether someone can be named in a meeting or seated on the board.
+pub fn is_available(member: members.Member) -> Bool { status_of(member) is :invited | :active }
+
+pub fn check_available(db: State, tx: Tx, ids: [Text]) {
+  for id in ids {
+    member = tx.members.get(id)
+    if member is some(found) and is_available(found) { continue }
+    is_known = member is some(found) and roles.with_rank(found.role) is not :waiting
+    name = if is_known { account.name_of(db, id) } else { "Someone you chose" }
+    fail calls.invalid("{name} doesn't have an active account.")
+  }
 }
 
 // Adds a member, and mails them a link. Until they've used it, inviting them again sends a new one.

@@ -1,0 +1,36 @@
+// A field for choosing several people by name.
+import text_search
+import widgets/combobox { MultiSelect, Option }
+import ../../src/board { Person }
+
+// `chosen` has ids, and `people` has everyone who may be chosen or already is.
+pub view PeoplePicker(label: Str, people: [Person], chosen: [Text], on.change: List<Text>) {
+  var typed = ""
+  live matches = people
+    .filter(person => text_search.contains(person.name, @typed))
+    .first_items(100)
+    .map(as_option)
+  live picked =
+    chosen.filter_map(id => people.first_where(person => person.id == id).map(as_option))
+
+  <MultiSelect
+    aria-label={label}
+    placeholder="Type a name"
+    chosen={@picked}
+    options={@matches}
+    on.search={@typed = value}
+    on.change={on.change(value.map(option => copy option.value))}
+  >
+    view row(option) { <Choice option={option} people={people}/> }
+    view chip(option) { <Choice option={option} people={people}/> }
+  </MultiSelect>
+}
+
+fn as_option(person: Person) -> Option { Option { value: person.id, label: person.name } }
+
+view Choice(option: Option, people: [Person]) {
+  <span>{option.label}</span>
+  if people.any(person => person.id == option.value and person.is_on_board) {
+    " " <span class="board-tag">"Board"</span>
+  }
+}

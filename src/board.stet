@@ -1,0 +1,52 @@
+// Who sits on the board, and who else can be named in a meeting.
+import calls { Edit }
+import server/backend { Tx, User }
+import ./access
+import ./account
+import ./people
+import ./state { Board, database, State }
+
+pub data Person { key id: Text, name: Text, is_on_board: Bool }
+
+// `board` is the one to go by, since a closed topic keeps the board that it had.
+pub fn person(db: State, board: [Text], id: Str) -> Person {
+  Person { id, name: account.name_of(db, id), is_on_board: board.has(id) }
+}
+
+// The board comes first, and then everyone else, each in order of name.
+pub fn persons(db: State, board: [Text], ids: [Text]) -> List<Person> {
+  ids.map(id => person(db, board, id)).sorted_by(it => (not it.is_on_board, it.name.lower_ascii()))
+}
+
+pub data Roster { seats: Board, members: List<Person> }
+
+export query roster(user: User, db: State) -> Roster {
+  _ = access.viewer(user)
+  Roster { seats: db.board, members: persons(db, db.board, db.board) }
+}
+
+// Everyone who can be named in a meeting or seated on the board.
+export query directory(user: User) -> List<Person> {
+  _ = access.viewer(user)
+  db = database.state()
+  available = database.members().list().items.filter(people.is_available)
+  persons(db, db.board, available.map(member => copy member.id))
+}
+
+// The whole board is saved at once, so that an election never passes through a smaller one.
+export mutation set(edit db: State, edit tx: Tx, change: Edit<Board>) -> Board {
+  access.actor(tx).permit(:change_board)
+  board = change.over(db.board)
+  people.check_available(db, tx, board.filter(id => not db.board.has(id)))
+
+  in_the_way = db.topics_with_majority(board)
+  if not in_the_way.is_empty() {
+    titles = in_the_way.filter_map(id => db.topics.get(id)).map(topic => "“{topic.title}”")
+    fail calls.invalid(
+      "With that board, a chain would hold a majority on {titles.join(" and ")}. Close the topic first, or cancel meetings that haven't begun."
+    )
+  }
+
+  db.board = board
+  board
+}
