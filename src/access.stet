@@ -37,3 +37,10 @@ pub fn Viewer.permit(self, duty: Duty) {
 
   if not @is_clerk { fail calls.forbidden(duty.refusal) }
 }
+
+// The clerk takes requests from people who phone or write in, so needn't be in the meeting.
+pub fn Viewer.check_may_request(self, attendees: [Text]) {
+  if not (@is_clerk or attendees.has(@id)) {
+    fail calls.forbidden("You have to be in a meeting that you request.")
+  }
+}

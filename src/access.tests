@@ -1,9 +1,14 @@
+import calls { Edit }
 import server/access_test { Customer }
-import server/scenarios { anonymous }
+import server/scenarios { TestClient, anonymous }
 import server/two_worlds
 import ./account { joined, signed_in }
+import ./board { seat }
 import ./main { play }
 import ./people { invited }
+import ./topics { titled }
+import ./town { Town, plan_in, town }
+import ./requests
 
 with scenarios
 
@@ -17,6 +22,10 @@ test "each route keeps members apart" {
     :shared("/_calls/topics/list"),
     :shared("/_calls/board/roster"),
     :shared("/_calls/board/directory"),
+
+    // Any member may ask to meet any other, on any topic.
+    :shared_input("POST /_calls/requests/send", "attendees"),
+    :shared_input("POST /_calls/requests/send", "topic_id"),
   ])
 }
 
@@ -25,14 +34,22 @@ test "each route keeps members apart" {
 test "only the clerk can tell what a member's email address is" {
   set_time_limit(5m)
   two_worlds.run(play, worlds => {
-    (clerk, (bo, _)) = (signed_in("clerk"), invited("bo"))
+    here = town()
+    pat = here.join("Pat")
     _ = worlds.secretly_either(
-      owner: clerk,
-      outsiders: [bo, anonymous()],
-      () => clerk.post_call(Server.people.invite("Ann", "ann@example.com")),
-      () => clerk.post_call(Server.people.invite("Ann", "amy@example.com")),
+      owner: here.clerk,
+      outsiders: [pat, anonymous()],
+      () => here.clerk.post_call(Server.people.invite("Sam", "sam@example.com")),
+      () => here.clerk.post_call(Server.people.invite("Sam", "sal@example.com")),
     )
+    try_writes(here, pat)
   })
+}
+
+// Sends the writes whose arguments have to agree, which two_worlds can't make up.
+fn try_writes(here: Town, pat: TestClient) {
+  _ = here.ask(pat, "Pat Ann")
+  _ = pat.post_call(Server.board.set(Edit.of([], here.group("Pat Ann"))))
 }
 
 // This lists what someone may use while they wait, so a route that's added later is refused too.
@@ -42,11 +59,17 @@ const closed_while_waiting = """
 
 // This is called for each of two members, on one server.
 fn set_up_users(name: Str) -> Customer {
-  ((member, _), waiting, clerk) = (invited(name), joined("new-{name}"), signed_in("clerk"))
-  (signed_out, _) = invited("old-{name}")
+  ((member, member_id), waiting, clerk) = (invited(name), joined("new-{name}"), signed_in("clerk"))
+  (signed_out, friend_id) = invited("old-{name}")
   expect signed_out.post("/_calls/sign_out", "").status() == 204
   (leaver, leaver_id) = invited("left-{name}")
   clerk.send(Server.people.set_disabled(leaver_id, true))
+
+  seat(clerk, ["clerk"])
+  topic_id = clerk.send(Server.topics.add(titled("Topic of {name}")))
+  plan = plan_in(48, place: "Home of {name}")
+  _ = member.send(Server.requests.send(topic_id, [member_id, friend_id], plan))
+
   Customer {
     people: [member],
     staff: [copy clerk],

@@ -21,6 +21,7 @@ claim never uses private_rows.read_as except [
   state.State.rules,
   state.State.invariants,
   state.State.topics_with_majority,
+  state.State.would_reach_majority,
 ]
 
 fn main() {

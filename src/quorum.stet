@@ -66,3 +66,14 @@ pub fn State.topics_with_majority(self, board: [Text]) -> List<Text> {
 
   @topics.all().keys().filter(id => @is_open(id) and @reaches_majority(board, id))
 }
+
+// Whether some chain on the topic would hold a majority, if these people met as well.
+pub fn State.would_reach_majority(self, topic_id: Str, newcomers: Group) -> Bool {
+  claim result == any groups: List<Group> {
+    (every group in groups { group == newcomers or @counts(topic_id, group) })
+      and chain.is_chain(groups)
+      and chain.is_a_majority(@board, groups)
+  }
+
+  chain.reaches_majority(@board, @groups_on(topic_id) + [newcomers])
+}

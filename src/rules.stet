@@ -9,7 +9,7 @@ pub State is saved_state.Stored {
 
   fn rules(before: State, after: State, edit tx: saved_state.Tx) {
     // A new table won't compile until it's listed here.
-    State { names, board, topics, meetings } = after
+    State { names, board, topics, meetings, refusals } = after
     is_clerk = tx.role >= Role.clerk.rank()
 
     only_own_name = names.all_changes(before.names, (id, _, _) => id == tx.user_id or is_clerk)
@@ -46,6 +46,9 @@ pub State is saved_state.Stored {
 
     kept_rights = tx.keeps_rule("nobody makes or changes someone else's meeting", by_right)
     proved require kept_rights
+
+    own_refusals = refusals.all_changes(before.refusals, (_, _, now) => now?.owner == tx.user_id)
+    tx.guard_rule("a refusal is in the name of whoever asked, and isn't removed", own_refusals)
 
     // No change brings a majority into a chain. `invariants` tests that too, as the server runs.
     if not tx.skips_proof {

@@ -50,6 +50,9 @@ pub data Meeting {
   canceled_by: Text? = none,
 }
 
+// A request that would have made a majority.
+pub data Refusal { attendees: Attendees, at: Moment }
+
 pub data MeetingIndexes { person: store.Index<Text> }
 
 pub MeetingIndexes is store.Indexes<(Text, Text), Private<Meeting>> {
@@ -69,6 +72,9 @@ pub type State {
   // By the topic's id and the meeting's. A meeting's owner is whoever requested it.
   pub meetings: store.Table<(Text, Text), Private<Meeting>, store.InMemory, MeetingIndexes> =
     store.Table(),
+
+  // By the topic's id and a hash of the request. A refusal's owner is whoever asked.
+  pub refusals: store.Table<(Text, Text), Private<Refusal>> = store.Table(),
 }
 
 // The rules have to look inside every meeting. This is private, so that no query can.

@@ -110,3 +110,9 @@ test "a guest can take themselves out of a meeting, but nobody else" {
   expect not may_save(each("quinn", "cy"), "next", "pat", meeting_of(["pat", "quinn"]))
   expect not may_save("bo", "next", "pat", meeting_of(["pat", "quinn", "rae"]))
 }
+
+test "a refusal is in the name of whoever asked" {
+  refusal = Private("ann", Refusal { attendees: ["ann", "cy"], at: day(10) })
+  expect is_allowed("ann", current => current.refusals.put(("buses", "1"), refusal))
+  expect not is_allowed("bo", current => current.refusals.put(("buses", "1"), refusal))
+}

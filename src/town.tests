@@ -1,0 +1,53 @@
+// The town that most scenes are set in. Its board is Ann, Bob, Cy, Di and Ed, so three are a
+// majority, and Pat, Quinn and Rae are parents.
+import server/scenarios { TestClient, anonymous, checkpoint }
+import ./account { mailed_code, signed_in }
+import ./board { seat }
+import ./requests { Answer }
+import ./reset
+import ./state { Attendees, Plan }
+import ./topics { titled }
+import ./people
+
+pub data Town { clerk: TestClient, ids: Map<Text, Text>, buses: Text, lunches: Text }
+
+// Everyone has been invited. `Town.join` accepts for them.
+pub fn town() -> Town {
+  clerk = signed_in("clerk")
+  for name in ["Ann", "Bob", "Cy", "Di", "Ed", "Pat", "Quinn", "Rae"] {
+    clerk.send(Server.people.invite(name, "{name.lower_ascii()}@example.com"))
+  }
+
+  seat(clerk, ["ann", "bob", "cy", "di", "ed"])
+  ids = Map.of(clerk.send(Server.board.directory()), it => (copy it.name, copy it.id))
+  buses = clerk.send(Server.topics.add(titled("Bus routes")))
+  lunches = clerk.send(Server.topics.add(titled("School lunches")))
+  Town { clerk, ids, buses, lunches }
+}
+
+pub fn Town.join(self, name: Str) -> TestClient {
+  since = checkpoint()
+  @clerk.send(Server.people.invite(name, "{name.lower_ascii()}@example.com"))
+  anonymous().send(Server.reset.set_password(mailed_code(name, since), "a-password"))
+  signed_in(name.lower_ascii())
+}
+
+// Takes names with spaces between them, as in "Ann Pat".
+pub fn Town.group(self, names: Str) -> Attendees {
+  names.words().list().map(name => copy (@ids.get(name) else panic("nobody is called that")))
+}
+
+// A plan for this many hours from now.
+pub fn plan_in(hours: Int, place: Str = "Library") -> Plan {
+  Plan { starts: Clock.now() + 1h * hours, place, purpose: "" }
+}
+
+// Sends a request about the buses.
+pub fn Town.ask(self, asker: TestClient, names: Str, hours: Int = 24) -> Answer {
+  asker.send(Server.requests.send(@buses, @group(names), plan_in(hours)))
+}
+
+// Has the clerk book a meeting about the buses.
+pub fn Town.book(self, names: Str, hours: Int = 24) {
+  expect @ask(@clerk, names, hours: hours) is :booked
+}
