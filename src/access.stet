@@ -2,7 +2,9 @@
 // themselves.
 import calls
 import server/backend { Tx, User }
+import server/private_rows { Private }
 import ./roles { Role }
+import ./state { Meeting, State }
 
 // Someone who has been let in. Only this module can make one.
 pub check Viewer { pub readonly id: Text, pub readonly is_clerk: Bool }
@@ -36,6 +38,27 @@ pub fn Viewer.permit(self, duty: Duty) {
   claim succeeds == @is_clerk
 
   if not @is_clerk { fail calls.forbidden(duty.refusal) }
+}
+
+// ## Meetings
+
+// A meeting that a viewer may see, and where it's saved.
+pub data Entry { topic_id: Text, id: Text, requester_id: Text, meeting: Meeting }
+
+// Every meeting that's shown comes through here.
+pub fn Viewer.open_meeting(self, key: (Text, Text), stored: Private<Meeting>) -> Entry? {
+  claim if result is some(entry) {
+    @is_clerk or @id == stored.owner or entry.meeting.attendees.has(@id)
+  }
+
+  meeting = try stored.read(private_rows.read_as(stored.owner))
+  if not (@is_clerk or @id == stored.owner or meeting.attendees.has(@id)) { return none }
+  Entry { topic_id: key.0, id: key.1, requester_id: stored.owner, meeting }
+}
+
+pub fn Viewer.own_meetings(self, db: State) -> List<Entry> {
+  rows = db.meetings.all_with_key(it => it.person, @id).to_list()
+  rows.filter_map(((key, stored)) => @open_meeting(key, stored))
 }
 
 // The clerk takes requests from people who phone or write in, so needn't be in the meeting.

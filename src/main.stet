@@ -12,12 +12,15 @@ import server/earlier_pages
 import server/http
 import server/private_rows
 import server/saved_state
+import ./access
 import ./people
 import ./routes
 import ./state { database }
 
-// Only these can look inside a saved meeting. The first two return nothing.
+// Only these can look inside a saved meeting. Those in state tell no more than whether
+// there's a majority.
 claim never uses private_rows.read_as except [
+  access.Viewer.open_meeting,
   state.State.rules,
   state.State.invariants,
   state.State.topics_with_majority,

@@ -8,7 +8,9 @@ import server/private_rows { Private }
 import ../share/limits { most_days_ahead }
 import ./access
 import ./people
-import ./state { Attendees, Meeting, Plan, Refusal, State }
+import ./state { Meeting, Plan, Refusal, State }
+
+pub type Attendees = state.Attendees
 
 // A majority is an answer and not a failure, since a failure would save nothing for the clerk.
 pub type Answer = booked | would_be_majority

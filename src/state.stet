@@ -77,6 +77,11 @@ pub type State {
   pub refusals: store.Table<(Text, Text), Private<Refusal>> = store.Table(),
 }
 
+// The board that counts for a topic.
+pub fn State.board_for(self, topic: Topic) -> List<Text> {
+  if topic.closing is some(closing) { closing.board } else { @board }
+}
+
 // The rules have to look inside every meeting. This is private, so that no query can.
 fn opened(stored: Private<Meeting>) -> read Meeting {
   from stored

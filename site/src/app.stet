@@ -4,7 +4,9 @@ import site
 import ./account_screen
 import ./board_screen
 import ./layout { Layout }
+import ./meetings_screen
 import ./people_screen
+import ./request_screen
 import ./reset_screens
 import ./topics_screen
 import ./welcome { Waiting, Welcome }

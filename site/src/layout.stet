@@ -37,6 +37,9 @@ pub view Shell(children: view()) in Layout {
       <a class="brand" href="/"><Icon name={icons.waypoints}/>"Without a Quorum"</a>
       <nav>
         <NavLink href="/" sections={["", "topics"]} icon={icons.book_open}>"Topics"</NavLink>
+        <NavLink href="/meetings" sections={["meetings", "request"]} icon={icons.calendar}>
+          "Meetings"
+        </NavLink>
         <NavLink href="/board" sections={["board"]} icon={icons.landmark}>"Board"</NavLink>
         if @me.role is :clerk {
           <NavLink href="/people" sections={["people"]} icon={icons.users}>"People"</NavLink>

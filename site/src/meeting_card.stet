@@ -1,0 +1,69 @@
+// A meeting in a list.
+import icons { Icon }
+import locale
+import ../../src/board { Person }
+import ../../src/meetings { ListedMeeting, Status }
+
+pub table status_label(status: Status) -> Str {
+  :upcoming   => "Upcoming"
+  :held       => "Held"
+  :canceled   => "Canceled"
+  :called_off => "Called off"
+}
+
+pub view MeetingList(meetings: [ListedMeeting], ...ul) {
+  <ul class="meetings" ...>
+    for meeting in meetings key meeting.booking.id { <MeetingCard meeting={meeting}/> }
+  </ul>
+}
+
+view MeetingCard(meeting: ListedMeeting) {
+  live plan = meeting.booking.plan
+
+  <li class="card meeting {meeting.status.name}">
+    <div class="leaf" aria-hidden="true">
+      <small>{locale.moment_date(@plan.starts, :short_month)}</small>
+      <b>{locale.local_date(@plan.starts)?.day else 0}</b>
+    </div>
+    <div class="about">
+      <div class="row">
+        <h3><a href="/topics/{meeting.booking.topic_id}">{meeting.topic}</a></h3>
+        <StatusBadge status={meeting.status}/>
+      </div>
+      <p class="facts">
+        <span class="when"><Icon name={icons.clock}/>{when(@plan.starts)}</span>
+        <span class="where"><Icon name={icons.map_pin}/>{@plan.place}</span>
+      </p>
+      <PeopleChips people={meeting.people}/>
+      if not @plan.purpose.is_blank() { <p class="purpose">{@plan.purpose}</p> }
+      <p class="history">{history(meeting)}</p>
+    </div>
+  </li>
+}
+
+pub fn when(starts: Moment) -> Text {
+  "{locale.moment_date(starts, :short_weekday)}, {locale.date_time(starts)}"
+}
+
+fn history(meeting: ListedMeeting) -> Text {
+  var told = "Requested by {meeting.requested_by}."
+  if not meeting.bowed_out.is_empty() { told += " {locale.list(meeting.bowed_out)} bowed out." }
+  if meeting.canceled_by is some(name) { told += " Canceled by {name}." }
+  if meeting.status is :called_off { told += " The topic was closed before it began." }
+  told
+}
+
+pub view StatusBadge(status: Status) {
+  <span class="badge" class.primary={status is :upcoming}>{status_label(status)}</span>
+}
+
+pub view PeopleChips(people: [Person]) {
+  <ul class="people">
+    for person in people {
+      <li class.on-board={person.is_on_board}>
+        {person.name}
+        if person.is_on_board { " " <span class="board-tag">"Board"</span> }
+      </li>
+    }
+  </ul>
+}

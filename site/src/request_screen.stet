@@ -1,0 +1,135 @@
+// The form for requesting a meeting.
+import calls
+import router
+import widgets/toasts
+import ../../share/limits { fewest_people, majority_of, most_people }
+import ../../src/account { Me }
+import ../../src/board { Person }
+import ../../src/requests { Attendees }
+import ../../src/topics { ListedTopic }
+import ./layout { Field, Shell }
+import ./people_picker { PeoplePicker }
+import ./seats { RuleBanner, Seats }
+
+view RequestScreen(topic: Text = "") at "/request" in Shell {
+  live me = await Server.account.me()
+  live listed = await Server.topics.list()
+  live roster = await Server.board.roster()
+  live directory = await Server.board.directory()
+  live open_topics = @listed
+
+  <title>"Request a meeting"</title>
+  <h1>"Request a meeting"</h1>
+  <RuleBanner size={@roster.members.size}/>
+  if @open_topics.is_empty() {
+    <p class="empty">
+      "There are no open topics. Ask the clerk to add the one that you'd like to discuss."
+    </p>
+  } else if not @roster.members.is_empty() {
+    <RequestForm
+      me={@me}
+      topics={@open_topics}
+      first_topic_id={topic}
+      directory={@directory}
+      seats={@roster.seats}
+    />
+  }
+}
+
+view RequestForm(
+  me: Me,
+  topics: [ListedTopic],
+  first_topic_id: Str,
+  directory: [Person],
+  seats: [Text],
+) {
+  var topic_id: Text = if topics.any(it => it.id == first_topic_id) { first_topic_id } else { "" }
+  var chosen: List<Text> = []
+
+  // The request that was refused, so that the refusal goes once the form asks for another.
+  var refused: (Text, List<Text>)? = none
+
+  // A member is always in their own meeting. The clerk may be booking it for others.
+  live is_clerk = me.role is :clerk
+  live label = if @is_clerk { "Who will attend?" } else { "Who else will attend?" }
+  live others = directory.filter(person => @is_clerk or person.id != me.id)
+  live guests = @chosen.filter(id => @others.any(person => person.id == id))
+  live everyone: List<Text> = if @is_clerk { @guests } else { @guests + [me.id] }
+
+  <div class="request">
+    <form
+      class="card"
+      on.submit={
+        asked = (copy @topic_id, copy @everyone)
+        match await Server.requests.send(asked.0, as_attendees(asked.1), form) {
+          :would_be_majority => @refused = asked
+          :booked => {
+            toasts.show("The meeting is booked.", kind: :success)
+            router.push("/meetings")
+          }
+        }
+      }
+    >
+      <label>
+        "Topic"
+        <select value={edit @topic_id} required>
+          <option value="">"Choose a topic"</option>
+          for topic in topics { <option value={topic.id}>{topic.details.title}</option> }
+        </select>
+      </label>
+      <fieldset name="attendees" class="bare">
+        <legend>{@label}</legend>
+        <PeoplePicker label={@label} people={@others} chosen={@guests} on.change={@chosen = value}/>
+        <small>"Name everyone who will be there. A meeting has up to {most_people} people."</small>
+      </fieldset>
+      <div class="columns pair">
+        <Field label="When" name="starts" type="datetime-local" required/>
+        <Field label="Where" name="place" required placeholder="A room, or “By phone”"/>
+      </div>
+      <div>
+        <label>
+          "What you'd like to discuss (optional)" <textarea name="purpose" rows="3"></textarea>
+        </label>
+      </div>
+      if @refused == some((@topic_id, @everyone)) { <Refused board_size={seats.size}/> }
+      <footer><button class="primary">"Send the request"</button></footer>
+    </form>
+    <aside class="stack">
+      <HeadCount size={seats.size} count={@everyone.count(id => seats.has(id))}/>
+    </aside>
+  </div>
+}
+
+fn as_attendees(ids: List<Text>) -> Attendees {
+  Attendees.of(ids) else fail calls.invalid(
+    "A meeting needs from {fewest_people} to {most_people} people.",
+    field: "attendees",
+  )
+}
+
+view Refused(board_size: Size) {
+  <div class="alert danger" role="alert">
+    <div class="stack">
+      <strong>"This meeting can't be held in private."</strong>
+      <p>
+        "It would bring a majority of the board ({majority_of(board_size)} or more of {board_size}) into one chain of meetings on this topic. You can ask for a meeting with other people, or raise the topic at a public meeting. The clerk can see this request."
+      </p>
+    </div>
+  </div>
+}
+
+// This counts only the people who are named. Whom they've already met is private.
+view HeadCount(size: Size, count: Int) {
+  <div class="card stack head-count">
+    <h2>"In this meeting"</h2>
+    <Seats size={size} taken={count}/>
+    <p role="status">
+      <strong>"{count} of {size} board members. "</strong>
+      if count >= majority_of(size) {
+        "That's a majority, so it would be refused."
+      } else {
+        "Everyone's other meetings on the topic are counted too when you send the request."
+      }
+    </p>
+  </div>
+}

@@ -1,0 +1,59 @@
+// Meetings as they're shown: a member's own, and all of them for the clerk.
+import server/backend { Now, User }
+import ./access
+import ./access { Entry, Viewer }
+import ./account
+import ./board { Person }
+import ./state { Meeting, Plan, State, Topic }
+
+// A meeting is called off if its topic is closed before it begins.
+pub type Status = upcoming | held | canceled | called_off
+
+// What someone's decision to cancel or bow out depends on.
+pub data Booking { key id: Text, topic_id: Text, plan: Plan, attendees: List<Text> }
+
+pub data ListedMeeting {
+  booking: Booking,
+  topic: Text,
+  status: Status,
+  people: List<Person>,
+  requested_by: Text,
+  canceled_by: Text?,
+  bowed_out: List<Text>,
+}
+
+pub fn status_of(meeting: Meeting, topic: Topic, now: Moment) -> Status {
+  if meeting.canceled_by is not none { return :canceled }
+  if topic.closing is some(closing) and closing.at < meeting.plan.starts { return :called_off }
+  if meeting.plan.starts <= now { :held } else { :upcoming }
+}
+
+pub fn Booking.new(entry: Entry) -> Booking {
+  Entry { id, topic_id, meeting, .. } = entry
+  Booking { id, topic_id, plan: meeting.plan, attendees: meeting.attendees }
+}
+
+// Returns them in order of their start.
+pub fn listed(db: State, _viewer: Viewer, entries: [Entry], now: Moment) -> List<ListedMeeting> {
+  unsorted = entries.map(entry => {
+    meeting = entry.meeting
+    topic = db.topics.get(entry.topic_id) else panic("a meeting's topic exists")
+    ListedMeeting {
+      booking: Booking(entry),
+      topic: topic.title,
+      status: status_of(meeting, topic, now),
+      people: board.persons(db, db.board_for(topic), meeting.attendees),
+      requested_by: account.name_of(db, entry.requester_id),
+      canceled_by: meeting.canceled_by.map(id => Text(account.name_of(db, id))),
+      bowed_out: meeting.bowed_out.map(id => Text(account.name_of(db, id))),
+    }
+  })
+
+  unsorted.sorted_by(it => it.booking.plan.starts)
+}
+
+// The meetings that the user attends or requested.
+export query mine(user: User, db: State, now: Now) -> List<ListedMeeting> {
+  viewer = access.viewer(user)
+  listed(db, viewer, viewer.own_meetings(db), now)
+}

@@ -1,0 +1,100 @@
+import test_tabs { BrowserTab, css }
+import server/scenarios { TestClient, wait }
+import ./board { pick }
+import ./main { play }
+import ./town { town }
+
+with scenarios
+
+pub fn own_meetings(member: TestClient) -> List<ListedMeeting> {
+  member.send(Server.meetings.mine())
+}
+
+// Fills in the request form for a meeting about the buses, on the scene's second day.
+pub fn fill_request(tab: BrowserTab, field: Str, names: [Str]) {
+  tab.type("Topic", "Bus routes")
+  pick(tab, field, names)
+  tab.type("When", "2027-03-02T16:30")
+  tab.type("Where", "Library")
+}
+
+test "a parent requests a meeting, and just the people in it see it" with test_tabs {
+  play(() => {
+    here = town()
+    tab = here.join("Pat").open_tab("/meetings")
+    expect tab.is_visible("You have no meetings coming up.")
+    tab.click("Request a meeting")
+    fill_request(tab, "Who else will attend?", ["Quinn", "Ann"])
+    expect tab.has_text(css(".head-count"), "1 of 5 board members.")
+    tab.click("Send the request")
+    expect tab.address() == "/meetings"
+
+    ann = here.join("Ann").open_tab("/meetings")
+    expect ann.texts(css("#upcoming h3")) == ["Bus routes"]
+    expect ann.texts(css(".people li")) == ["Ann Board", "Pat", "Quinn"]
+    expect ann.texts(css(".facts span")) == ["Tue, Mar 2, 2027, 4:30 PM", "Library"]
+    expect ann.texts(css(".history")) == ["Requested by Pat."]
+    expect own_meetings(here.join("Bob")).is_empty()
+  })
+}
+
+test "a refusal says why without naming anyone, and keeps the form for another try" with test_tabs {
+  play(() => {
+    here = town()
+    here.book("Ann Bob Quinn")
+    tab = here.join("Cy").open_tab("/request")
+    fill_request(tab, "Who else will attend?", ["Quinn"])
+    expect tab.has_text(css(".head-count"), "1 of 5 board members.")
+    tab.click("Send the request")
+    expect tab.has_text(css(".alert"), "a majority of the board (3 or more of 5)")
+    expect not tab.has_text(css("main"), "Ann")
+
+    tab.click(css(".chip-remove"))
+    expect tab.count(css(".alert")) == 0
+    pick(tab, "Who else will attend?", ["Rae"])
+    tab.click("Send the request")
+    expect tab.texts(css(".people li")) == ["Cy Board", "Rae"]
+  })
+}
+
+test "the form explains a meeting of one, a majority and a time that has passed" with test_tabs {
+  play(() => {
+    tab = town().join("Ann").open_tab("/request")
+    fill_request(tab, "Who else will attend?", [])
+    tab.click("Send the request")
+    expect tab.has_text(css("form"), "A meeting needs from 2 to 6 people.")
+
+    pick(tab, "Who else will attend?", ["Bob", "Cy"])
+    expect tab.has_text(css(".head-count"), "3 of 5 board members. That's a majority")
+    tab.type("When", "2027-02-27T16:30")
+    tab.click("Send the request")
+    expect tab.has_text(css("form"), "That time has already passed.")
+  })
+}
+
+test "a meeting is booked once, whatever the network does" with test_tabs {
+  play(() => {
+    pat = town().join("Pat")
+    tab = pat.open_tab("/request")
+    fill_request(tab, "Who else will attend?", ["Ann"])
+    tab.set_network(each(:lost_request(1), :lost_reply(1), :repeat(5s)))
+    tab.click("Send the request")
+    wait(45s)
+    expect own_meetings(pat).size == 1 and tab.address() == "/meetings"
+  })
+}
+
+test "meetings to come are listed soonest first, and past ones latest first" with test_tabs {
+  play(() => {
+    here = town()
+    for (guest, hours) in [("Ann", 48), ("Bob", 1), ("Quinn", 24), ("Rae", 2)] {
+      here.book("Pat {guest}", hours: hours)
+    }
+
+    wait(3h)
+    tab = here.join("Pat").open_tab("/meetings")
+    expect tab.texts(css("#upcoming .people li")) == ["Pat", "Quinn", "Ann Board", "Pat"]
+    expect tab.texts(css("#earlier .people li")) == ["Pat", "Rae", "Bob Board", "Pat"]
+    expect tab.texts(css(".meeting .badge")) == ["Upcoming", "Upcoming", "Held", "Held"]
+  })
+}
