@@ -61,6 +61,39 @@ pub fn Viewer.own_meetings(self, db: State) -> List<Entry> {
   rows.filter_map(((key, stored)) => @open_meeting(key, stored))
 }
 
+// To manage a meeting is to move it or cancel it.
+pub type MeetingAction = manage | bow_out
+
+// Returns why the viewer may not do this, or none if they may. Lists ask this too, so the page
+// offers only what the server would allow.
+pub fn Viewer.objection(self, entry: Entry, action: MeetingAction) -> Str? {
+  meeting_rules(action, @is_clerk, entry.requester_id == @id, entry.meeting.attendees.has(@id))
+}
+
+// The first row that matches wins.
+table meeting_rules(
+  action: MeetingAction,
+  is_clerk: Bool,
+  is_requester: Bool,
+  attends: Bool,
+) -> Str? {
+  :manage  | true | _    | _     => none
+  :manage  | _    | true | _     => none
+  :manage  | _    | _    | _     => "Only whoever requested a meeting, or the clerk, can change or cancel it."
+  :bow_out | _    | _    | false => "You aren't in this meeting."
+  :bow_out | _    | true | _     => "You requested this meeting, so cancel it instead."
+  :bow_out | _    | _    | _     => none
+}
+
+// A meeting that the viewer may not see gets the same answer as one that doesn't exist.
+pub fn Viewer.meeting_for(self, db: State, topic_id: Str, id: Str, action: MeetingAction) -> Entry {
+  missing = "There's no such meeting, or you're no longer in it."
+  stored = db.meetings.get((topic_id, id)) else fail calls.not_found(missing)
+  entry = @open_meeting((topic_id, id), stored) else fail calls.not_found(missing)
+  if @objection(entry, action) is some(reason) { fail calls.forbidden(reason) }
+  entry
+}
+
 // The clerk takes requests from people who phone or write in, so needn't be in the meeting.
 pub fn Viewer.check_may_request(self, attendees: [Text]) {
   if not (@is_clerk or attendees.has(@id)) {

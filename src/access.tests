@@ -1,9 +1,10 @@
-import calls { Edit }
+import calls { Edit, Seen }
 import server/access_test { Customer }
 import server/scenarios { TestClient, anonymous }
 import server/two_worlds
 import ./account { joined, signed_in }
 import ./board { seat }
+import ./changes { first_booking }
 import ./main { play }
 import ./people { invited }
 import ./topics { titled }
@@ -69,6 +70,8 @@ fn set_up_users(name: Str) -> Customer {
   topic_id = clerk.send(Server.topics.add(titled("Topic of {name}")))
   plan = plan_in(48, place: "Home of {name}")
   _ = member.send(Server.requests.send(topic_id, [member_id, friend_id], plan))
+  _ = clerk.send(Server.requests.send(topic_id, [member_id, friend_id], plan_in(24)))
+  member.send(Server.changes.bow_out(Seen.of(first_booking(member))))
 
   Customer {
     people: [member],

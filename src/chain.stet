@@ -156,3 +156,18 @@ proof fn is_no_larger_than_one_found(
 
   prove is_a_majority(board, other) <= is_a_majority(board, whole.groups)
 }
+
+// Adding people to a chain's meetings leaves it a chain, and leaves a majority a majority.
+pub proof fn survives_more_people(board: [Text], fewer: [Group], more: [Group]) {
+  require more.size == fewer.size
+  require every i in 0..fewer.size {
+    every person in fewer[i] { more[i].has(person) }
+  }
+
+  claim if is_chain(fewer) { is_chain(more) }
+  claim if is_a_majority(board, fewer) { is_a_majority(board, more) }
+
+  prove every member in board {
+    if is_in(fewer, member) { is_in(more, member) }
+  }
+}

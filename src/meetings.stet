@@ -20,9 +20,11 @@ pub data ListedMeeting {
   requested_by: Text,
   canceled_by: Text?,
   bowed_out: List<Text>,
+  may_manage: Bool,
+  may_bow_out: Bool,
 }
 
-pub fn status_of(meeting: Meeting, topic: Topic, now: Moment) -> Status {
+fn status_of(meeting: Meeting, topic: Topic, now: Moment) -> Status {
   if meeting.canceled_by is not none { return :canceled }
   if topic.closing is some(closing) and closing.at < meeting.plan.starts { return :called_off }
   if meeting.plan.starts <= now { :held } else { :upcoming }
@@ -34,22 +36,25 @@ pub fn Booking.new(entry: Entry) -> Booking {
 }
 
 // Returns them in order of their start.
-pub fn listed(db: State, _viewer: Viewer, entries: [Entry], now: Moment) -> List<ListedMeeting> {
-  unsorted = entries.map(entry => {
-    meeting = entry.meeting
-    topic = db.topics.get(entry.topic_id) else panic("a meeting's topic exists")
-    ListedMeeting {
-      booking: Booking(entry),
-      topic: topic.title,
-      status: status_of(meeting, topic, now),
-      people: board.persons(db, db.board_for(topic), meeting.attendees),
-      requested_by: account.name_of(db, entry.requester_id),
-      canceled_by: meeting.canceled_by.map(id => Text(account.name_of(db, id))),
-      bowed_out: meeting.bowed_out.map(id => Text(account.name_of(db, id))),
-    }
-  })
+pub fn listed(db: State, viewer: Viewer, entries: [Entry], now: Moment) -> List<ListedMeeting> {
+  entries.map(entry => describe(db, viewer, entry, now)).sorted_by(it => it.booking.plan.starts)
+}
 
-  unsorted.sorted_by(it => it.booking.plan.starts)
+fn describe(db: State, viewer: Viewer, entry: Entry, now: Moment) -> ListedMeeting {
+  meeting = entry.meeting
+  topic = db.topics.get(entry.topic_id) else panic("a meeting's topic exists")
+  status = status_of(meeting, topic, now)
+  ListedMeeting {
+    booking: Booking(entry),
+    topic: topic.title,
+    status,
+    people: board.persons(db, db.board_for(topic), meeting.attendees),
+    requested_by: account.name_of(db, entry.requester_id),
+    canceled_by: meeting.canceled_by.map(id => Text(account.name_of(db, id))),
+    bowed_out: meeting.bowed_out.map(id => Text(account.name_of(db, id))),
+    may_manage: status is :upcoming and viewer.objection(entry, :manage) is none,
+    may_bow_out: status is :upcoming and viewer.objection(entry, :bow_out) is none,
+  }
 }
 
 // The meetings that the user attends or requested.

@@ -14,12 +14,14 @@ spec fn State.counts(self, topic_id: Text, group: Group) -> Bool {
   }
 }
 
+spec fn State.is_majority_chain(self, board: [Text], topic_id: Text, groups: [Group]) -> Bool {
+  (every group in groups { @counts(topic_id, group) })
+    and chain.is_chain(groups)
+    and chain.is_a_majority(board, groups)
+}
+
 spec fn State.has_majority_chain(self, board: [Text], topic_id: Text) -> Bool {
-  any groups: List<Group> {
-    (every group in groups { @counts(topic_id, group) })
-      and chain.is_chain(groups)
-      and chain.is_a_majority(board, groups)
-  }
+  any groups: List<Group> { @is_majority_chain(board, topic_id, groups) }
 }
 
 spec fn State.keeps_out_majorities(self, board: [Text]) -> Bool {
@@ -76,4 +78,58 @@ pub fn State.would_reach_majority(self, topic_id: Str, newcomers: Group) -> Bool
   }
 
   chain.reaches_majority(@board, @groups_on(topic_id) + [newcomers])
+}
+
+// Saves a change to a meeting. If it has gained nobody, no chain can have become a majority.
+pub fn State.amend(edit self, key: (Text, Text), amended: Private<Meeting>) {
+  spec before = self
+  @meetings.put(key, amended)
+  proof fewer_people_link_no_more(before, self, key)
+}
+
+proof fn fewer_people_link_no_more(before: State, after: State, key: (Text, Text)) {
+  require after.meetings.differs_only_at(before.meetings, key)
+  claim every topic_id: Text {
+    if gained_nobody(before, after, key) and after.has_majority_chain(after.board, topic_id) {
+      before.has_majority_chain(after.board, topic_id)
+    }
+  }
+
+  prove every topic_id: Text {
+    every groups: List<Group> {
+      if gained_nobody(before, after, key)
+          and after.is_majority_chain(after.board, topic_id, groups) {
+        before.has_majority_chain(after.board, topic_id)
+      }
+    }
+  } by {
+    was_a_chain_before(before, after, key, topic_id, groups)
+  }
+}
+
+spec fn gained_nobody(before: State, after: State, key: (Text, Text)) -> Bool {
+  if counted(after.meetings.row(key)) is some(fewer) {
+    counted(before.meetings.row(key)) is some(more) and every person in fewer { more.has(person) }
+  }
+}
+
+// A chain that has the amended meeting is still a chain with the earlier one in its place.
+proof fn was_a_chain_before(
+  before: State,
+  after: State,
+  key: (Text, Text),
+  topic_id: Text,
+  groups: List<Group>,
+) {
+  require after.meetings.differs_only_at(before.meetings, key), gained_nobody(before, after, key)
+  require after.is_majority_chain(after.board, topic_id, groups), groups.size <= Size.max_items()
+  claim before.has_majority_chain(after.board, topic_id)
+
+  amended = if key.0 == topic_id { counted(after.meetings.row(key)) } else { none }
+  original = counted(before.meetings.row(key)) else []
+  earlier = groups.map(group => if amended == some(group) { original } else { group })
+  prove every group in groups { amended == some(group) or before.counts(topic_id, group) }
+  prove every i in 0..groups.size { before.counts(topic_id, earlier[i]) }
+  chain.survives_more_people(after.board, groups, earlier)
+  prove before.is_majority_chain(after.board, topic_id, earlier)
 }

@@ -3,6 +3,7 @@ import icons { Icon }
 import locale
 import ../../src/board { Person }
 import ../../src/meetings { ListedMeeting, Status }
+import ./meeting_actions { MeetingActions }
 
 pub table status_label(status: Status) -> Str {
   :upcoming   => "Upcoming"
@@ -38,6 +39,7 @@ view MeetingCard(meeting: ListedMeeting) {
       if not @plan.purpose.is_blank() { <p class="purpose">{@plan.purpose}</p> }
       <p class="history">{history(meeting)}</p>
     </div>
+    <MeetingActions meeting={meeting}/>
   </li>
 }
 

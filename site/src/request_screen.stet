@@ -57,6 +57,7 @@ view RequestForm(
   live everyone: List<Text> = if @is_clerk { @guests } else { @guests + [me.id] }
 
   <div class="request">
+    // allow(unchecked-edit): this adds a meeting, and its named fields start blank.
     <form
       class="card"
       on.submit={

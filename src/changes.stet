@@ -1,0 +1,65 @@
+// Moving, canceling or bowing out of a meeting that hasn't begun. None of them adds a person, so
+// none can lengthen a chain.
+import calls { Edit, Seen }
+import server/backend { Tx }
+import server/private_rows { Private }
+import ../share/limits { fewest_people }
+import ./access
+import ./access { Entry, MeetingAction }
+import ./meetings { Booking }
+import ./requests
+import ./state { Attendees, Plan, State }
+
+export mutation move(
+  edit db: State,
+  edit tx: Tx,
+  topic_id: Text,
+  id: Text,
+  change: Edit<Plan>,
+) -> Plan {
+  var entry = upcoming(db, tx, topic_id, id, :manage)
+  entry.meeting.plan = change.over(entry.meeting.plan)
+  requests.check_start(entry.meeting.plan.starts, tx.now)
+  save(edit db, entry)
+  entry.meeting.plan
+}
+
+export mutation cancel(edit db: State, edit tx: Tx, seen: Seen<Booking>) {
+  var entry = upcoming(db, tx, seen.value.topic_id, seen.value.id, :manage)
+  seen.check_unchanged(Booking(entry))
+  entry.meeting.canceled_by = tx.user_id
+  save(edit db, entry)
+}
+
+export mutation bow_out(edit db: State, edit tx: Tx, seen: Seen<Booking>) {
+  var entry = upcoming(db, tx, seen.value.topic_id, seen.value.id, :bow_out)
+  seen.check_unchanged(Booking(entry))
+  if entry.meeting.attendees.size == fewest_people {
+    entry.meeting.canceled_by = tx.user_id
+  } else {
+    staying = entry.meeting.attendees.filter(id => id != tx.user_id)
+    entry.meeting.attendees = Attendees.of(staying) else panic("at least two are left")
+    entry.meeting.bowed_out.push(tx.user_id)
+  }
+
+  save(edit db, entry)
+}
+
+// Returns a meeting that the user may do this to, and that can still be changed.
+fn upcoming(db: State, tx: Tx, topic_id: Str, id: Str, action: MeetingAction) -> Entry {
+  entry = access.actor(tx).meeting_for(db, topic_id, id, action)
+  if entry.meeting.canceled_by is not none { fail calls.invalid("This meeting has been canceled.") }
+  if not db.is_open(topic_id) {
+    fail calls.invalid("The clerk has closed this topic, so its meetings can't be changed.")
+  }
+
+  if entry.meeting.plan.starts <= tx.now {
+    fail calls.invalid("This meeting has begun, so it stays in the book until the topic is closed.")
+  }
+
+  entry
+}
+
+fn save(edit db: State, entry: Entry) {
+  db.amend((entry.topic_id, entry.id), Private(entry.requester_id, entry.meeting))
+}
