@@ -27,3 +27,4 @@ fieldset[name=code] { display: contents }
 .bench > li { display: flex; align-items: center; gap: 0.75rem }
 .board-tag { color: var(--primary-text); font-size: 0.68rem; font-weight: 700; letter-spacing: 0.05em; text-transform: uppercase }
 fieldset.bare { gap: 0.35rem; min-width: 0; padding: 0; border: 0 }
+.prose { max-width: 46rem; white-space: pre-line; overflow-wrap: anywhere }

@@ -31,6 +31,7 @@ fn viewer_with(id: Str, rank: Int) -> Viewer {
 // What only the clerk may do.
 pub table Duty | refusal: Str {
   keep_topics  | "Only the clerk can add or edit a topic."
+  close_topic  | "Only the clerk can close a topic."
   change_board | "Only the clerk can change the board."
 }
 
@@ -58,6 +59,12 @@ pub fn Viewer.open_meeting(self, key: (Text, Text), stored: Private<Meeting>) ->
 
 pub fn Viewer.own_meetings(self, db: State) -> List<Entry> {
   rows = db.meetings.all_with_key(it => it.person, @id).to_list()
+  rows.filter_map(((key, stored)) => @open_meeting(key, stored))
+}
+
+// Those of a topic's meetings that the viewer may see, in the order that they were booked.
+pub fn Viewer.meetings_on(self, db: State, topic_id: Str) -> List<Entry> {
+  rows = db.meetings.all().under(topic_id).to_list()
   rows.filter_map(((key, stored)) => @open_meeting(key, stored))
 }
 

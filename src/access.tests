@@ -4,8 +4,10 @@ import server/scenarios { TestClient, anonymous }
 import server/two_worlds
 import ./account { joined, signed_in }
 import ./board { seat }
-import ./changes { first_booking }
+import ./changes
 import ./main { play }
+import ./meetings { own_meetings }
+import ./state { Attendees }
 import ./people { invited }
 import ./topics { titled }
 import ./town { Town, plan_in, town }
@@ -17,10 +19,11 @@ with scenarios
 // finds each export by itself.
 test "each route keeps members apart" {
   set_time_limit(5m)
-  access_test.run(play, set_up_users, [
+  access_test.run(play_with_a_board, set_up_users, [
     :shared("/_calls/account/join"),
     :shared("/_calls/reset/*"),
     :shared("/_calls/topics/list"),
+    :shared("/_calls/topics/one"),
     :shared("/_calls/board/roster"),
     :shared("/_calls/board/directory"),
 
@@ -58,6 +61,13 @@ const closed_while_waiting = """
   /_calls/* except /_calls/account/* /_calls/reset/* /_calls/session /_calls/sign_out
   """
 
+fn play_with_a_board(scene: fn()) {
+  play(() => {
+    seat(signed_in("clerk"), ["clerk"])
+    scene()
+  })
+}
+
 // This is called for each of two members, on one server.
 fn set_up_users(name: Str) -> Customer {
   ((member, member_id), waiting, clerk) = (invited(name), joined("new-{name}"), signed_in("clerk"))
@@ -66,21 +76,34 @@ fn set_up_users(name: Str) -> Customer {
   (leaver, leaver_id) = invited("left-{name}")
   clerk.send(Server.people.set_disabled(leaver_id, true))
 
-  seat(clerk, ["clerk"])
-  topic_id = clerk.send(Server.topics.add(titled("Topic of {name}")))
-  plan = plan_in(48, place: "Home of {name}")
-  _ = member.send(Server.requests.send(topic_id, [member_id, friend_id], plan))
-  _ = clerk.send(Server.requests.send(topic_id, [member_id, friend_id], plan_in(24)))
-  member.send(Server.changes.bow_out(Seen.of(first_booking(member))))
+  use_meetings(clerk, member, [member_id, friend_id], name)
 
   Customer {
     people: [member],
     staff: [copy clerk],
-    staff_only: ["/_calls/people/*", "/_calls/topics/add", "/_calls/board/set"],
+    staff_only: [
+      "/_calls/people/*", "/_calls/topics/add", "/_calls/topics/update", "/_calls/topics/close",
+      "/_calls/topics/closing_effect", "/_calls/board/set",
+    ],
     refused: [
       (signed_out, "/_calls/account/me"),
       (waiting, closed_while_waiting),
       (leaver, closed_while_waiting),
     ],
   }
+}
+
+// Sends one of each request about meetings, for the test to copy.
+fn use_meetings(clerk: TestClient, member: TestClient, attendees: Attendees, name: Str) {
+  topic_id = clerk.send(Server.topics.add(titled("Topic of {name}")))
+  place: Text = "Home of {name}"
+  for (asker, hours) in [(copy member, 96), (copy member, 72), (copy clerk, 48)] {
+    _ = asker.send(Server.requests.send(topic_id, attendees, plan_in(hours, place: place)))
+  }
+
+  bookings = own_meetings(member).map(it => copy it.booking)
+  member.send(Server.changes.cancel(Seen.of(bookings[1])))
+  later = Edit.of(bookings[2].plan, plan_in(99, place: place))
+  _ = member.send(Server.changes.move(topic_id, bookings[2].id, later))
+  member.send(Server.changes.bow_out(Seen.of(bookings[0])))
 }

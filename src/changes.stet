@@ -9,6 +9,7 @@ import ./access { Entry, MeetingAction }
 import ./meetings { Booking }
 import ./requests
 import ./state { Attendees, Plan, State }
+import ./topics
 
 export mutation move(
   edit db: State,
@@ -49,10 +50,7 @@ export mutation bow_out(edit db: State, edit tx: Tx, seen: Seen<Booking>) {
 fn upcoming(db: State, tx: Tx, topic_id: Str, id: Str, action: MeetingAction) -> Entry {
   entry = access.actor(tx).meeting_for(db, topic_id, id, action)
   if entry.meeting.canceled_by is not none { fail calls.invalid("This meeting has been canceled.") }
-  if not db.is_open(topic_id) {
-    fail calls.invalid("The clerk has closed this topic, so its meetings can't be changed.")
-  }
-
+  _ = topics.find_open(db, topic_id)
   if entry.meeting.plan.starts <= tx.now {
     fail calls.invalid("This meeting has begun, so it stays in the book until the topic is closed.")
   }

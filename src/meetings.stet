@@ -24,7 +24,7 @@ pub data ListedMeeting {
   may_bow_out: Bool,
 }
 
-fn status_of(meeting: Meeting, topic: Topic, now: Moment) -> Status {
+pub fn status_of(meeting: Meeting, topic: Topic, now: Moment) -> Status {
   if meeting.canceled_by is not none { return :canceled }
   if topic.closing is some(closing) and closing.at < meeting.plan.starts { return :called_off }
   if meeting.plan.starts <= now { :held } else { :upcoming }

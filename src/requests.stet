@@ -9,6 +9,7 @@ import ../share/limits { most_days_ahead }
 import ./access
 import ./people
 import ./state { Meeting, Plan, Refusal, State }
+import ./topics
 
 pub type Attendees = state.Attendees
 
@@ -37,10 +38,7 @@ export mutation send(
 }
 
 fn check_takes_meetings(db: State, topic_id: Str) {
-  if not db.topics.has(topic_id) { fail calls.not_found("There's no such topic.") }
-  if not db.is_open(topic_id) {
-    fail calls.invalid("The clerk has closed this topic, so it takes no more meetings.")
-  }
+  _ = topics.find_open(db, topic_id)
 
   // Until then, board members would be taken for parents, and nothing would be refused.
   if db.board.is_empty() {

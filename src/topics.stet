@@ -1,15 +1,25 @@
 // The list of topics, which the clerk keeps and every member can read.
-import calls
-import server/backend { Tx, User }
+import calls { Edit, Seen }
+import server/backend { Now, Tx, User }
 import ./access
-import ./state { Note, State, Title, Topic }
+import ./access { Entry, Viewer }
+import ./meetings
+import ./state { Closing, State, Title, Topic }
+
+pub type Note = state.Note
 
 pub data Details { title: Title, summary: Note }
-pub data ListedTopic { key id: Text, details: Details, opened_at: Moment }
+pub data Closed { at: Moment, outcome: Text }
+pub data ListedTopic { key id: Text, details: Details, opened_at: Moment, closed: Closed? }
+
+// What the clerk is told before closing a topic. `upcoming` meetings would be called off.
+pub data ClosingEffect { id: Text, title: Text, upcoming: Int }
+
+fn Details.new(topic: Topic) -> Details { Details { title: topic.title, summary: topic.summary } }
 
 fn ListedTopic.new(id: Str, topic: Topic) -> ListedTopic {
-  details = Details { title: topic.title, summary: topic.summary }
-  ListedTopic { id, details, opened_at: topic.opened_at }
+  closed = topic.closing.map(closing => Closed { at: closing.at, outcome: closing.outcome })
+  ListedTopic { id, details: Details(topic), opened_at: topic.opened_at, closed }
 }
 
 // The newest comes first.
@@ -18,17 +28,68 @@ export query list(user: User, db: State) -> List<ListedTopic> {
   db.topics.all().reversed().map(row => ListedTopic(row.key(), row.value()))
 }
 
+export query one(user: User, db: State, id: Text) -> ListedTopic {
+  _ = access.viewer(user)
+  ListedTopic(id, find(db, id))
+}
+
 export mutation add(edit db: State, edit tx: Tx, details: Details) -> Text {
   access.actor(tx).permit(:keep_topics)
-  check_title_is_free(db, details.title)
   id = tx.new_id()
+  check_title_is_free(db, id, details.title)
   db.topics.insert(id, Topic { title: details.title, summary: details.summary, opened_at: tx.now })
   id
 }
 
+export mutation update(edit db: State, edit tx: Tx, id: Text, change: Edit<Details>) -> Details {
+  access.actor(tx).permit(:keep_topics)
+  topic = find_open(db, id)
+  details = change.over(Details(topic))
+  check_title_is_free(db, id, details.title)
+  db.topics.put(id, Topic { ..topic, title: details.title, summary: details.summary })
+  details
+}
+
+export query closing_effect(user: User, db: State, now: Now, id: Text) -> ClosingEffect {
+  viewer = access.viewer(user)
+  viewer.permit(:close_topic)
+  effect_of_closing(db, viewer, id, now)
+}
+
+export mutation close(edit db: State, edit tx: Tx, seen: Seen<ClosingEffect>, outcome: Note) {
+  (viewer, id) = (access.actor(tx), seen.value.id)
+  viewer.permit(:close_topic)
+  topic = find_open(db, id)
+  seen.check_unchanged(effect_of_closing(db, viewer, id, tx.now))
+  db.topics.put(id, Topic { ..topic, closing: Closing { at: tx.now, outcome, board: db.board } })
+}
+
+fn effect_of_closing(db: State, viewer: Viewer, id: Str, now: Moment) -> ClosingEffect {
+  ClosingEffect { id, title: find(db, id).title, upcoming: upcoming_on(db, viewer, id, now).size }
+}
+
+fn upcoming_on(db: State, viewer: Viewer, id: Str, now: Moment) -> List<Entry> {
+  topic = find(db, id)
+  viewer.meetings_on(db, id)
+    .filter(entry => meetings.status_of(entry.meeting, topic, now) is :upcoming)
+}
+
+pub fn find(db: State, id: Str) -> Topic {
+  db.topics.get(id) else fail calls.not_found("There's no such topic.")
+}
+
+pub fn find_open(db: State, id: Str) -> Topic {
+  topic = find(db, id)
+  if topic.closing is not none { fail calls.invalid("The clerk has closed this topic.") }
+  topic
+}
+
 // If one matter were listed twice, a majority could meet half under each.
-fn check_title_is_free(db: State, title: Str) {
-  if db.topics.all().values().any(topic => state.is_same_name(topic.title, title)) {
-    fail calls.invalid("There's already an open topic with that title.", field: "title")
+fn check_title_is_free(db: State, id: Str, title: Str) {
+  for row in db.topics.all() {
+    other = row.value()
+    if row.key() != id and other.closing is none and state.is_same_name(other.title, title) {
+      fail calls.invalid("There's already an open topic with that title.", field: "title")
+    }
   }
 }

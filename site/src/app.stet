@@ -8,6 +8,7 @@ import ./meetings_screen
 import ./people_screen
 import ./request_screen
 import ./reset_screens
+import ./topic_screen
 import ./topics_screen
 import ./welcome { Waiting, Welcome }
 

@@ -16,7 +16,7 @@ view RequestScreen(topic: Text = "") at "/request" in Shell {
   live listed = await Server.topics.list()
   live roster = await Server.board.roster()
   live directory = await Server.board.directory()
-  live open_topics = @listed
+  live open_topics = @listed.filter(it => it.closed is none)
 
   <title>"Request a meeting"</title>
   <h1>"Request a meeting"</h1>
@@ -55,6 +55,13 @@ view RequestForm(
   live others = directory.filter(person => @is_clerk or person.id != me.id)
   live guests = @chosen.filter(id => @others.any(person => person.id == id))
   live everyone: List<Text> = if @is_clerk { @guests } else { @guests + [me.id] }
+
+  // The chosen topic may be closed while the form is open.
+  task forget_closed_topic {
+    restart on topics
+
+    if not topics.any(it => it.id == @topic_id) { @topic_id = "" }
+  }
 
   <div class="request">
     // allow(unchecked-edit): this adds a meeting, and its named fields start blank.

@@ -1,27 +1,86 @@
 // The first screen: every topic.
+import icons { Icon }
+import locale
 import ../../src/account
-import ../../src/topics
-import ./layout { Field, Shell }
+import ../../src/board
+import ../../src/meetings
+import ../../src/topics { ListedTopic }
+import ./layout { Shell }
+import ./seats { RuleBanner }
+import ./topic_forms { NewTopicDialog }
 
 view TopicsScreen() at "/" in Shell {
   live me = await Server.account.me()
   live listed = await Server.topics.list()
+  live roster = await Server.board.roster()
+  live mine = await Server.meetings.mine()
+  live open_topics = @listed.filter(topic => topic.closed is none)
+  live closed_topics = @listed.filter(topic => topic.closed is not none)
+  var is_adding = false
 
   <title>"Topics"</title>
-  <h1>"Topics"</h1>
-  <ul class="list">
-    for topic in @listed { <li><h3>{topic.details.title}</h3></li> }
+  <header>
+    <hgroup>
+      <h1>"Topics"</h1>
+      <p>"What's before the board. Every private meeting is booked under one of these."</p>
+    </hgroup>
+    if @me.role is :clerk {
+      <button class="primary" on.click={@is_adding = true}>
+        <Icon name={icons.plus}/>"Add a topic"
+      </button>
+    } else {
+      <a class="button primary" href="/request">
+        <Icon name={icons.calendar_plus}/>"Request a meeting"
+      </a>
+    }
+  </header>
+  <RuleBanner size={@roster.members.size}/>
+  if @open_topics.is_empty() { <p class="empty">"There are no open topics."</p> }
+  <ul class="cards" id="open">
+    for topic in @open_topics {
+      <TopicCard topic={topic}>
+        <OwnMeetings meetings={@mine.filter(it => it.booking.topic_id == topic.id)}/>
+      </TopicCard>
+    }
   </ul>
-  if @me.role is :clerk {
-    <form
-      on.submit={
-        _ = await Server.topics.add(form)
-        form.reset()
-      }
-    >
-      <Field label="Title" name="title" required/>
-      <Field label="Summary" name="summary"/>
-      <button class="primary">"Add topic"</button>
-    </form>
+  if not @closed_topics.is_empty() {
+    <section>
+      <h2>"Closed"</h2>
+      <ul class="list" id="closed">
+        for topic in @closed_topics { <ClosedRow topic={topic}/> }
+      </ul>
+    </section>
   }
+  if @is_adding { <NewTopicDialog on.close={@is_adding = false}/> }
+}
+
+view TopicCard(topic: ListedTopic, children: view()) {
+  <li class="card topic">
+    <h3><a href="/topics/{topic.id}">{topic.details.title}</a></h3>
+    <p class="summary">{topic.details.summary}</p>
+    <div class="standing">children()</div>
+  </li>
+}
+
+view OwnMeetings(meetings: [meetings.ListedMeeting]) {
+  <p class="muted">
+    if meetings.first_where(it => it.status is :upcoming) is some(next) {
+      <span class="status primary">
+        "Your next meeting is on {locale.moment_date(next.booking.plan.starts, :month_and_day)}"
+      </span>
+    } else if meetings.any(it => it.status is :held) {
+      "You've had {meetings.count(it => it.status is :held).with_noun("meeting", "meetings")} on this"
+    } else {
+      "You have no meetings on this"
+    }
+  </p>
+}
+
+view ClosedRow(topic: ListedTopic) {
+  closed = topic.closed else return
+
+  <li>
+    <div><a href="/topics/{topic.id}">{topic.details.title}</a><small>{closed.outcome}</small></div>
+    <span class="muted end">{locale.moment_date(closed.at)}</span>
+  </li>
 }
