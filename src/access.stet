@@ -29,10 +29,11 @@ fn viewer_with(id: Str, rank: Int) -> Viewer {
 }
 
 // What only the clerk may do.
-pub table Duty | refusal: Str {
-  keep_topics  | "Only the clerk can add or edit a topic."
-  close_topic  | "Only the clerk can close a topic."
-  change_board | "Only the clerk can change the board."
+pub table Duty   | refusal: Str {
+  keep_topics    | "Only the clerk can add or edit a topic."
+  close_topic    | "Only the clerk can close a topic."
+  see_everything | "Only the clerk can see other people's meetings."
+  change_board   | "Only the clerk can change the board."
 }
 
 pub fn Viewer.permit(self, duty: Duty) {

@@ -82,8 +82,8 @@ fn set_up_users(name: Str) -> Customer {
     people: [member],
     staff: [copy clerk],
     staff_only: [
-      "/_calls/people/*", "/_calls/topics/add", "/_calls/topics/update", "/_calls/topics/close",
-      "/_calls/topics/closing_effect", "/_calls/board/set",
+      "/_calls/people/*", "/_calls/oversight/*", "/_calls/topics/add", "/_calls/topics/update",
+      "/_calls/topics/close", "/_calls/topics/closing_effect", "/_calls/board/set",
     ],
     refused: [
       (signed_out, "/_calls/account/me"),

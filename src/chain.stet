@@ -65,10 +65,19 @@ fn Chain.add(edit self, group: Group) {
 
 pub fn Chain.has(self, person: Str) -> Bool { @people.has(person) }
 
+pub fn Chain.everyone(self) -> List<Text> { @people.keys() }
+
+// How many of the board are in this chain.
+pub fn Chain.count_from(self, board: [Text]) -> Int {
+  claim result == board.count(member => is_in(@groups, member))
+
+  board.count(member => @people.has(member))
+}
+
 pub fn Chain.is_majority_of(self, board: [Text]) -> Bool {
   claim result == is_a_majority(board, @groups)
 
-  board.count(member => @people.has(member)) >= majority_of(board.size)
+  @count_from(board) >= majority_of(board.size)
 }
 
 // No more of these meetings link to the chain.

@@ -6,6 +6,7 @@ import ./account_mail
 import ./board
 import ./changes
 import ./meetings
+import ./oversight
 import ./people
 import ./requests
 import ./reset
@@ -25,6 +26,7 @@ pub fn add(edit router: backend.Router) {
   board.add_routes(edit router)
   changes.add_routes(edit router)
   meetings.add_routes(edit router)
+  oversight.add_routes(edit router)
   people.add_routes(edit router)
   requests.add_routes(edit router)
   reset.add_routes(edit router)

@@ -1,9 +1,10 @@
-// One topic. A member sees their own meetings on it.
+// One topic. The clerk sees its chains, and a member sees their own meetings on it.
 import icons { Icon }
 import locale
 import ../../src/account
 import ../../src/meetings
 import ../../src/topics { Closed }
+import ./chains_section { ChainsSection }
 import ./layout { Shell }
 import ./meeting_card { MeetingList }
 import ./topic_forms { CloseTopicDialog, EditTopicDialog }
@@ -37,11 +38,15 @@ view TopicScreen(id: Text) at "/topics/{id}" in Shell {
   </header>
   if not @topic.details.summary.is_blank() { <p class="prose">{@topic.details.summary}</p> }
   if @topic.closed is some(closed) { <ClosedNotice closed={closed}/> }
-  <section>
-    <h2>"Your meetings on this topic"</h2>
-    if @mine_here.is_empty() { <p class="empty">"You have none."</p> }
-    <MeetingList meetings={@mine_here}/>
-  </section>
+  if @me.role is :clerk {
+    <ChainsSection topic_id={id} is_open={@topic.closed is none}/>
+  } else {
+    <section>
+      <h2>"Your meetings on this topic"</h2>
+      if @mine_here.is_empty() { <p class="empty">"You have none."</p> }
+      <MeetingList meetings={@mine_here}/>
+    </section>
+  }
   match @open_form {
     some(:editing) => <EditTopicDialog topic={@topic} on.close={@open_form = none}/>
     some(:closing) => <CloseTopicDialog id={id} on.close={@open_form = none}/>

@@ -4,9 +4,11 @@ import locale
 import ../../src/account
 import ../../src/board
 import ../../src/meetings
+import ../../src/oversight { Standing }
 import ../../src/topics { ListedTopic }
+import ./chains_section { Room }
 import ./layout { Shell }
-import ./seats { RuleBanner }
+import ./seats { RuleBanner, Seats }
 import ./topic_forms { NewTopicDialog }
 
 view TopicsScreen() at "/" in Shell {
@@ -37,10 +39,14 @@ view TopicsScreen() at "/" in Shell {
   <RuleBanner size={@roster.members.size}/>
   if @open_topics.is_empty() { <p class="empty">"There are no open topics."</p> }
   <ul class="cards" id="open">
-    for topic in @open_topics {
-      <TopicCard topic={topic}>
-        <OwnMeetings meetings={@mine.filter(it => it.booking.topic_id == topic.id)}/>
-      </TopicCard>
+    if @me.role is :clerk {
+      <ClerksCards topics={@open_topics} board_size={@roster.members.size}/>
+    } else {
+      for topic in @open_topics {
+        <TopicCard topic={topic}>
+          <OwnMeetings meetings={@mine.filter(it => it.booking.topic_id == topic.id)}/>
+        </TopicCard>
+      }
     }
   </ul>
   if not @closed_topics.is_empty() {
@@ -60,6 +66,35 @@ view TopicCard(topic: ListedTopic, children: view()) {
     <p class="summary">{topic.details.summary}</p>
     <div class="standing">children()</div>
   </li>
+}
+
+view ClerksCards(topics: [ListedTopic], board_size: Size) {
+  live standings = Server.oversight.standings()
+
+  for topic in topics {
+    <TopicCard topic={topic}>
+      if @standings?.first_where(it => it.topic_id == topic.id) is some(standing) {
+        <FullestChain standing={standing} board_size={board_size}/>
+      }
+    </TopicCard>
+  }
+}
+
+view FullestChain(standing: Standing, board_size: Size) {
+  if board_size > 0 {
+    <div class="row">
+      <Seats size={board_size} taken={standing.fullest}/>
+      <span class="end"><Room board_size={board_size} taken={standing.fullest}/></span>
+    </div>
+  }
+  <p class="muted">
+    if standing.meetings == 0 {
+      "No private meetings yet"
+    } else {
+      "{standing.meetings.with_noun("meeting", "meetings")} in {standing.chains.with_noun("chain", "chains")}. "
+      "The fullest has {standing.fullest} of {board_size}."
+    }
+  </p>
 }
 
 view OwnMeetings(meetings: [meetings.ListedMeeting]) {

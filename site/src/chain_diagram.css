@@ -1,0 +1,22 @@
+svg[role=img] { display: block; max-width: 100%; height: auto; margin: 1rem auto; overflow: visible }
+text { fill: var(--foreground); font-size: 12px; text-anchor: middle; dominant-baseline: central }
+
+.line { fill: none; stroke: color-mix(in oklab, var(--primary) 55%, var(--card)); stroke-width: 2.25 }
+.line.upcoming { stroke-dasharray: 6 5 }
+
+.ticket rect { fill: color-mix(in oklab, var(--primary) 16%, var(--card)); stroke: var(--primary); stroke-width: 1.25 }
+.ticket.upcoming rect { fill: var(--card); stroke-dasharray: 4 3 }
+.ticket text { font-weight: 600 }
+
+.node circle { fill: var(--card); stroke: var(--muted-foreground); stroke-width: 1.5 }
+.node .initials { fill: var(--muted-foreground); font-size: 13px; font-weight: 600 }
+.on-board circle { fill: var(--primary); stroke: var(--primary) }
+.on-board .initials { fill: var(--primary-foreground) }
+.on-board .name { font-weight: 650 }
+
+/* The halo keeps a name readable where a line passes behind it. */
+.name { stroke: var(--card); stroke-width: 5; stroke-linejoin: round; paint-order: stroke }
+
+.legend { display: flex; flex-wrap: wrap; gap: 0.3rem 1.1rem; margin: 0; padding: 0; color: var(--muted-foreground); font-size: 0.85em; list-style: none }
+.legend li { display: flex; align-items: center; gap: 0.35rem; margin: 0 }
+.legend svg { width: auto; height: 1rem }

@@ -1,0 +1,69 @@
+// The clerk's view of a topic's chains.
+import locale
+import ../../share/limits { majority_of }
+import ../../src/board { Person }
+import ../../src/oversight { ShownChain }
+import ./chain_diagram { ChainDiagram, Legend, Ticket }
+import ./meeting_card { MeetingList }
+import ./seats { Seats }
+
+pub view ChainsSection(topic_id: Text, is_open: Bool) {
+  live found = Server.oversight.chains(topic_id)
+
+  if @found is some(found) {
+    <section>
+      <header>
+        <h2>"Chains"</h2>
+        if not found.chains.is_empty() { <Legend/> }
+      </header>
+      if found.chains.is_empty() {
+        <p class="empty">"No private meetings count on this topic."</p>
+      }
+      for chain in found.chains key chain.meetings[0].booking.id {
+        <ChainCard chain={chain} board_size={found.board_size} is_open={is_open}/>
+      }
+      if not found.chains.is_empty() and not found.unlinked.is_empty() {
+        <p class="muted unlinked">"In no chain: {names(found.unlinked)}."</p>
+      }
+    </section>
+  } else {
+    <div class="skeleton" style.height="14rem"></div>
+  }
+}
+
+pub fn names(people: [Person]) -> Text { locale.list(people.map(person => copy person.name)) }
+
+view ChainCard(chain: ShownChain, board_size: Size, is_open: Bool) {
+  live on_board = chain.people.filter(person => person.is_on_board)
+
+  <article class="card stack chain">
+    <div class="row">
+      <h3>
+        if @on_board.is_empty() { "No board members" } else { {names(@on_board)} }
+      </h3>
+      <div class="row end">
+        <span class="count">"{chain.board_members} of {board_size}"</span>
+        <Seats size={board_size} taken={chain.board_members}/>
+        if is_open {
+          <Room board_size={board_size} taken={chain.board_members}/>
+        }
+      </div>
+    </div>
+    <ChainDiagram people={chain.people} tickets={chain.meetings.map(it => Ticket(it))}/>
+    <details>
+      <summary>{chain.meetings.size.with_noun("meeting", "meetings")}</summary>
+      <MeetingList meetings={chain.meetings}/>
+    </details>
+  </article>
+}
+
+// How many more board members a chain can take.
+pub view Room(board_size: Size, taken: Int) {
+  room = majority_of(board_size) - 1 - taken
+
+  if room == 0 {
+    <span class="badge warning room">"At the limit"</span>
+  } else {
+    <span class="badge room">"Room for {room} more"</span>
+  }
+}
