@@ -5,6 +5,7 @@
 
 :root {
   --font-heading: "Iowan Old Style", "Palatino Linotype", Palatino, Charter, Georgia, serif;
+  --fits: light-dark(#1d7a46, #5fcf8f);  /* a meeting that would be allowed */
   --limit: light-dark(#b76e00, #f0b040);  /* a chain that can take no more board members */
   --over: light-dark(#c02c2c, #f47c7c);  /* a majority */
 }
@@ -28,3 +29,4 @@ fieldset[name=code] { display: contents }
 .board-tag { color: var(--primary-text); font-size: 0.68rem; font-weight: 700; letter-spacing: 0.05em; text-transform: uppercase }
 fieldset.bare { gap: 0.35rem; min-width: 0; padding: 0; border: 0 }
 .prose { max-width: 46rem; white-space: pre-line; overflow-wrap: anywhere }
+dialog.wide-dialog { width: min(70rem, 100vw - 2rem); max-width: none }

@@ -4,7 +4,7 @@ import calls
 import server/backend { Tx, User }
 import server/private_rows { Private }
 import ./roles { Role }
-import ./state { Meeting, State }
+import ./state { Meeting, Refusal, State }
 
 // Someone who has been let in. Only this module can make one.
 pub check Viewer { pub readonly id: Text, pub readonly is_clerk: Bool }
@@ -107,4 +107,11 @@ pub fn Viewer.check_may_request(self, attendees: [Text]) {
   if not (@is_clerk or attendees.has(@id)) {
     fail calls.forbidden("You have to be in a meeting that you request.")
   }
+}
+
+pub fn Viewer.open_refusal(self, stored: Private<Refusal>) -> Refusal {
+  claim if succeeds { @is_clerk }
+
+  @permit(:see_everything)
+  stored.read(private_rows.read_as(stored.owner)) else never
 }

@@ -12,6 +12,7 @@ import ./people { invited }
 import ./topics { titled }
 import ./town { Town, plan_in, town }
 import ./requests
+import ./oversight
 
 with scenarios
 
@@ -46,13 +47,14 @@ test "only the clerk can tell what a member's email address is" {
       () => here.clerk.post_call(Server.people.invite("Sam", "sam@example.com")),
       () => here.clerk.post_call(Server.people.invite("Sam", "sal@example.com")),
     )
-    try_writes(here, pat)
+    try_calls(here, pat)
   })
 }
 
-// Sends the writes whose arguments have to agree, which two_worlds can't make up.
-fn try_writes(here: Town, pat: TestClient) {
+// Sends the calls whose arguments have to agree, which two_worlds can't make up.
+fn try_calls(here: Town, pat: TestClient) {
   _ = here.ask(pat, "Pat Ann")
+  _ = pat.post_call(Server.oversight.preview(here.buses, here.group("Pat Ann")))
   _ = pat.post_call(Server.board.set(Edit.of([], here.group("Pat Ann"))))
 }
 

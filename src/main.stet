@@ -17,10 +17,11 @@ import ./people
 import ./routes
 import ./state { database }
 
-// Only these can look inside a saved meeting. Those in state tell no more than whether
+// Only these can look inside a saved meeting or refusal. Those in state tell no more than whether
 // there's a majority.
 claim never uses private_rows.read_as except [
   access.Viewer.open_meeting,
+  access.Viewer.open_refusal,
   state.State.rules,
   state.State.invariants,
   state.State.topics_with_majority,

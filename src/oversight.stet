@@ -1,11 +1,13 @@
-// What only the clerk sees: each topic's chains, and how near they are to a majority.
+// What only the clerk sees: each topic's chains, how near they are to a majority, and the requests
+// that were refused.
 import server/backend { Now, User }
 import ./access
 import ./access { Viewer }
+import ./account
 import ./board { Person }
 import ./chain { Chain }
 import ./meetings { ListedMeeting }
-import ./state { State }
+import ./state { Attendees, State }
 import ./topics
 
 // `meetings` are in order of their start.
@@ -49,7 +51,7 @@ fn shown(db: State, seats: [Text], found: Chain, counted: [ListedMeeting]) -> Sh
 }
 
 // `fullest` is the most board members in any one chain.
-pub data Standing { topic_id: Text, chains: Int, meetings: Int, fullest: Int }
+pub data Standing { topic_id: Text, chains: Int, meetings: Int, fullest: Int, refusals: Int }
 
 // There's one for each open topic.
 export query standings(user: User, db: State, now: Now) -> List<Standing> {
@@ -62,6 +64,57 @@ export query standings(user: User, db: State, now: Now) -> List<Standing> {
       chains: found.size,
       meetings: found.sum(it => Int(it.meetings.size)),
       fullest: found.first()?.board_members else 0,
+      refusals: db.refusals.count_under(topic_id),
     }
   })
+}
+
+// `chain` has the meetings that a new one would link to, and the new one's people.
+pub data Preview { board_size: Size, chain: ShownChain, is_majority: Bool }
+
+// Members don't get this, since they could use it to map everyone's meetings and leave no trace.
+export query preview(
+  user: User,
+  db: State,
+  now: Now,
+  topic_id: Text,
+  attendees: Attendees,
+) -> Preview {
+  viewer = access.viewer(user)
+  viewer.permit(:see_everything)
+  seats = db.board_for(topics.find(db, topic_id))
+  counted = counted_meetings(db, viewer, topic_id, now)
+  found = chain.chain_from(attendees, groups_of(counted))
+  Preview {
+    board_size: seats.size,
+    chain: shown(db, seats, found, counted),
+    is_majority: found.is_majority_of(seats),
+  }
+}
+
+pub data ShownRefusal {
+  key id: Text,
+  attendees: Attendees,
+  people: List<Person>,
+  requested_by: Text,
+  at: Moment,
+}
+
+// The latest comes first.
+export query refusals(user: User, db: State, topic_id: Text) -> List<ShownRefusal> {
+  viewer = access.viewer(user)
+  viewer.permit(:see_everything)
+  seats = db.board_for(topics.find(db, topic_id))
+  all = db.refusals.all().under(topic_id).to_list().map(((key, stored)) => {
+    refusal = viewer.open_refusal(stored)
+    ShownRefusal {
+      id: key.1,
+      attendees: refusal.attendees,
+      people: board.persons(db, seats, refusal.attendees),
+      requested_by: account.name_of(db, stored.owner),
+      at: refusal.at,
+    }
+  })
+
+  all.sorted_by(refusal => refusal.at).reversed()
 }

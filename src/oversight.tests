@@ -1,7 +1,7 @@
 import calls { Seen }
 import test_tabs { BrowserTab, css }
 import server/scenarios { becomes_true, wait }
-import ./board { seat }
+import ./board { pick, seat }
 import ./main { play }
 import ./meetings { own_meetings }
 import ./topics { close_topic }
@@ -118,6 +118,44 @@ test "a board member sees their own meetings on a topic, and no chains" with tes
     expect tab.texts(css(".people li")) == ["Bob Board", "Pat"] and tab.count(css(".chain")) == 0
     expect bob.send(Server.oversight.chains(here.buses)) fails e
       and e.message == "Only the clerk can see other people's meetings."
+    expect bob.send(Server.oversight.refusals(here.buses)) fails e and e.kind is :forbidden
+    expect bob.send(Server.oversight.preview(here.buses, here.group("Bob Cy"))) fails e
+      and e.kind is :forbidden
     expect bob.send(Server.oversight.standings()) fails e and e.kind is :forbidden
+  })
+}
+
+test "the clerk sees each refused request once, and the chain that it would form" with test_tabs {
+  play(() => {
+    here = busy_town()
+    (pat, di) = (here.join("Pat"), here.join("Di"))
+    _ = here.ask(pat, "Pat Quinn")
+    _ = here.ask(di, "Di Ann")
+    wait(1m)
+    _ = here.ask(pat, "Quinn Pat")
+
+    tab = here.clerk.open_tab("/")
+    expect tab.texts(css(".refused")) == ["2 refused"]
+    tab.click("Bus routes")
+    expect tab.texts(css("#refusals .people li")) == ["Pat", "Quinn", "Ann Board", "Di Board"]
+    expect tab.texts(css("#refusals small"))[0] == "Requested by Pat, Mar 1, 2027, 11:01 AM"
+    tab.click(css("#refusals > li:first-child > button"))
+    expect tab.texts(css(".preview p"))
+      == ["Its chain would hold 3 of 5 board members, which is a majority: Ann, Bob, and Cy."]
+    expect lines_in(tab, ".preview").last_items(4)
+      == ["Cy – Mar 4", "Quinn – Mar 4", "Pat – This one", "Quinn – This one"]
+  })
+}
+
+test "the clerk's request form shows what a meeting would link before it's sent" with test_tabs {
+  play(() => {
+    here = busy_town()
+    tab = here.clerk.open_tab("/request?topic={here.buses}")
+    pick(tab, "Who will attend?", ["Quinn", "Di"])
+    expect tab.texts(css(".preview p")) == ["Its chain would hold 2 of 5 board members: Cy and Di."]
+    expect tab.count(css(".ticket.proposed")) == 1
+    pick(tab, "Who will attend?", ["Ed"])
+    expect tab.count(css(".ticket.refused")) == 1
+    expect here.clerk.send(Server.oversight.refusals(here.buses)).is_empty()
   })
 }

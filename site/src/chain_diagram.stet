@@ -6,7 +6,7 @@ import ../../src/board { Person }
 import ../../src/meetings { ListedMeeting }
 import ./chain_layout { Layout, Spot }
 
-pub type Stage = held | upcoming
+pub type Stage = held | upcoming | proposed | refused
 
 // A meeting, as it's drawn. `attendees` are ids.
 pub data Ticket { key id: Text, label: Text, stage: Stage, attendees: List<Text> }

@@ -9,6 +9,7 @@ import ../../src/requests { Attendees }
 import ../../src/topics { ListedTopic }
 import ./layout { Field, Shell }
 import ./people_picker { PeoplePicker }
+import ./preview { ChainPreview }
 import ./seats { RuleBanner, Seats }
 
 view RequestScreen(topic: Text = "") at "/request" in Shell {
@@ -102,9 +103,14 @@ view RequestForm(
       if @refused == some((@topic_id, @everyone)) { <Refused board_size={seats.size}/> }
       <footer><button class="primary">"Send the request"</button></footer>
     </form>
-    <aside class="stack">
+    if @is_clerk and @topic_id != "" and Attendees.of(@everyone) is some(attendees) {
+      <aside class="card stack">
+        <h2>"If it's booked"</h2>
+        <ChainPreview topic_id={@topic_id} attendees={attendees}/>
+      </aside>
+    } else {
       <HeadCount size={seats.size} count={@everyone.count(id => seats.has(id))}/>
-    </aside>
+    }
   </div>
 }
 
@@ -128,7 +134,7 @@ view Refused(board_size: Size) {
 
 // This counts only the people who are named. Whom they've already met is private.
 view HeadCount(size: Size, count: Int) {
-  <div class="card stack head-count">
+  <aside class="card stack head-count">
     <h2>"In this meeting"</h2>
     <Seats size={size} taken={count}/>
     <p role="status">
@@ -139,5 +145,5 @@ view HeadCount(size: Size, count: Int) {
         "Everyone's other meetings on the topic are counted too when you send the request."
       }
     </p>
-  </div>
+  </aside>
 }

@@ -7,6 +7,7 @@ import ../../src/topics { Closed }
 import ./chains_section { ChainsSection }
 import ./layout { Shell }
 import ./meeting_card { MeetingList }
+import ./refusals_section { RefusalsSection }
 import ./topic_forms { CloseTopicDialog, EditTopicDialog }
 
 type Form = editing | closing
@@ -40,6 +41,7 @@ view TopicScreen(id: Text) at "/topics/{id}" in Shell {
   if @topic.closed is some(closed) { <ClosedNotice closed={closed}/> }
   if @me.role is :clerk {
     <ChainsSection topic_id={id} is_open={@topic.closed is none}/>
+    <RefusalsSection topic_id={id} is_open={@topic.closed is none}/>
   } else {
     <section>
       <h2>"Your meetings on this topic"</h2>

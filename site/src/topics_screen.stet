@@ -84,7 +84,12 @@ view FullestChain(standing: Standing, board_size: Size) {
   if board_size > 0 {
     <div class="row">
       <Seats size={board_size} taken={standing.fullest}/>
-      <span class="end"><Room board_size={board_size} taken={standing.fullest}/></span>
+      <span class="row end">
+        if standing.refusals > 0 {
+          <span class="badge danger refused">"{standing.refusals} refused"</span>
+        }
+        <Room board_size={board_size} taken={standing.fullest}/>
+      </span>
     </div>
   }
   <p class="muted">
