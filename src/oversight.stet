@@ -10,6 +10,18 @@ import ./meetings { ListedMeeting }
 import ./state { Attendees, State }
 import ./topics
 
+// Every meeting on every topic.
+export query book(user: User, db: State, now: Now) -> List<ListedMeeting> {
+  viewer = access.viewer(user)
+  viewer.permit(:see_everything)
+  meetings.listed(
+    db,
+    viewer,
+    db.topics.all().keys().flat_map(id => viewer.meetings_on(db, id)),
+    now,
+  )
+}
+
 // `meetings` are in order of their start.
 pub data ShownChain { people: List<Person>, meetings: List<ListedMeeting>, board_members: Int }
 

@@ -5,8 +5,9 @@ import ./board { pick, seat }
 import ./main { play }
 import ./meetings { own_meetings }
 import ./topics { close_topic }
-import ./town { Town, town }
+import ./town { Town, plan_in, town }
 import ./changes
+import ./requests
 
 with scenarios
 
@@ -121,6 +122,7 @@ test "a board member sees their own meetings on a topic, and no chains" with tes
     expect bob.send(Server.oversight.refusals(here.buses)) fails e and e.kind is :forbidden
     expect bob.send(Server.oversight.preview(here.buses, here.group("Bob Cy"))) fails e
       and e.kind is :forbidden
+    expect bob.send(Server.oversight.book()) fails e and e.kind is :forbidden
     expect bob.send(Server.oversight.standings()) fails e and e.kind is :forbidden
   })
 }
@@ -157,5 +159,24 @@ test "the clerk's request form shows what a meeting would link before it's sent"
     pick(tab, "Who will attend?", ["Ed"])
     expect tab.count(css(".ticket.refused")) == 1
     expect here.clerk.send(Server.oversight.refusals(here.buses)).is_empty()
+  })
+}
+
+test "the meeting book lists everyone's meetings, and the clerk can cancel one" with test_tabs {
+  play(() => {
+    here = busy_town()
+    rae = here.join("Rae")
+    _ = rae.send(Server.requests.send(here.lunches, here.group("Rae Ed"), plan_in(300)))
+    tab = here.clerk.open_tab("/meetings")
+    expect tab.texts(css("td:nth-child(3)"))
+      == ["Ed, Rae", "Cy, Rae", "Cy, Quinn", "Ann, Pat", "Bob, Pat", "Ann, Pat"]
+    expect tab.texts(css("td:nth-child(5)"))
+      == ["Upcoming", "Canceled", "Upcoming", "Upcoming", "Upcoming", "Held"]
+    expect tab.texts(css("td:nth-child(2)"))[..2] == ["School lunches", "Bus routes"]
+
+    tab.click("Mar 13, 2027, 11:00 PM")
+    tab.click("Cancel")
+    tab.click("Cancel the meeting")
+    expect own_meetings(rae)[1].canceled_by == "Board Clerk"
   })
 }

@@ -29,7 +29,9 @@ view MeetingCard(meeting: ListedMeeting) {
     <div class="about">
       <div class="row">
         <h3><a href="/topics/{meeting.booking.topic_id}">{meeting.topic}</a></h3>
-        <StatusBadge status={meeting.status}/>
+        <span class="badge" class.primary={meeting.status is :upcoming}>
+          {status_label(meeting.status)}
+        </span>
       </div>
       <p class="facts">
         <span class="when"><Icon name={icons.clock}/>{when(@plan.starts)}</span>
@@ -43,7 +45,7 @@ view MeetingCard(meeting: ListedMeeting) {
   </li>
 }
 
-pub fn when(starts: Moment) -> Text {
+fn when(starts: Moment) -> Text {
   "{locale.moment_date(starts, :short_weekday)}, {locale.date_time(starts)}"
 }
 
@@ -53,10 +55,6 @@ fn history(meeting: ListedMeeting) -> Text {
   if meeting.canceled_by is some(name) { told += " Canceled by {name}." }
   if meeting.status is :called_off { told += " The topic was closed before it began." }
   told
-}
-
-pub view StatusBadge(status: Status) {
-  <span class="badge" class.primary={status is :upcoming}>{status_label(status)}</span>
 }
 
 pub view PeopleChips(people: [Person]) {
