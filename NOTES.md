@@ -41,4 +41,4 @@ A *chain* is any meetings on one topic that are linked by sharing a person, dire
 - Someone who leaves the board stops counting, but still links meetings. Someone who joins it counts in the meetings that they've already had.
 - A disabled person can't be named in a new meeting, but still counts in their others, and keeps their seat until the clerk changes the board.
 - Someone who has been invited can be seated and named before they accept. Once they have been, their invitation can't be deleted.
-- The people in a meeting get an email when someone else books, moves or cancels it. It has a link, and not the topic, the time or the place.
+- The people in a meeting get an email when someone else books, moves, cancels or calls it off, and a newcomer gets one when they're let in. It has a link, and not the topic, the time or the place.

@@ -7,6 +7,7 @@ import ../share/limits { fewest_people }
 import ./access
 import ./access { Entry, MeetingAction }
 import ./meetings { Booking }
+import ./news_mail
 import ./requests
 import ./state { Attendees, Plan, State }
 import ./topics
@@ -19,16 +20,19 @@ export mutation move(
   change: Edit<Plan>,
 ) -> Plan {
   var entry = upcoming(db, tx, topic_id, id, :manage)
-  entry.meeting.plan = change.over(entry.meeting.plan)
-  requests.check_start(entry.meeting.plan.starts, tx.now)
+  plan = change.over(entry.meeting.plan)
+  requests.check_start(plan.starts, tx.now)
+  if plan != entry.meeting.plan { news_mail.tell(edit tx, entry.meeting.attendees, :moved) }
+  entry.meeting.plan = plan
   save(edit db, entry)
-  entry.meeting.plan
+  plan
 }
 
 export mutation cancel(edit db: State, edit tx: Tx, seen: Seen<Booking>) {
   var entry = upcoming(db, tx, seen.value.topic_id, seen.value.id, :manage)
   seen.check_unchanged(Booking(entry))
   entry.meeting.canceled_by = tx.user_id
+  news_mail.tell(edit tx, entry.meeting.attendees, :canceled)
   save(edit db, entry)
 }
 
@@ -37,6 +41,7 @@ export mutation bow_out(edit db: State, edit tx: Tx, seen: Seen<Booking>) {
   seen.check_unchanged(Booking(entry))
   if entry.meeting.attendees.size == fewest_people {
     entry.meeting.canceled_by = tx.user_id
+    news_mail.tell(edit tx, entry.meeting.attendees, :canceled)
   } else {
     staying = entry.meeting.attendees.filter(id => id != tx.user_id)
     entry.meeting.attendees = Attendees.of(staying) else panic("at least two are left")

@@ -10,6 +10,7 @@ import server/password_reset
 import ./account
 import ./account { UserName }
 import ./account_mail
+import ./news_mail
 import ./roles
 import ./roles { Role }
 import ./state { database, State }
@@ -88,6 +89,7 @@ Invitation is backend.Change {
 
 export mutation let_in(staff: Staff, edit db: State, edit tx: Tx, id: Text) {
   admit(staff, db, edit tx, id)
+  news_mail.tell(edit tx, [id], :let_in)
 }
 
 fn admit(staff: Staff, db: State, edit tx: Tx, id: Str) {

@@ -7,6 +7,7 @@ import server/backend { Tx }
 import server/private_rows { Private }
 import ../share/limits { most_days_ahead }
 import ./access
+import ./news_mail
 import ./people
 import ./state { Meeting, Plan, Refusal, State }
 import ./topics
@@ -34,6 +35,7 @@ export mutation send(
   }
 
   db.meetings.insert((topic_id, tx.new_id()), Private(tx.user_id, Meeting { attendees, plan }))
+  news_mail.tell(edit tx, attendees, :booked)
   :booked
 }
 

@@ -4,6 +4,7 @@ import server/backend { Now, Tx, User }
 import ./access
 import ./access { Entry, Viewer }
 import ./meetings
+import ./news_mail
 import ./state { Closing, State, Title, Topic }
 
 pub type Note = state.Note
@@ -61,6 +62,8 @@ export mutation close(edit db: State, edit tx: Tx, seen: Seen<ClosingEffect>, ou
   viewer.permit(:close_topic)
   topic = find_open(db, id)
   seen.check_unchanged(effect_of_closing(db, viewer, id, tx.now))
+  called_off = upcoming_on(db, viewer, id, tx.now).flat_map(entry => entry.meeting.attendees)
+  news_mail.tell(edit tx, Set.of(called_off).keys(), :called_off)
   db.topics.put(id, Topic { ..topic, closing: Closing { at: tx.now, outcome, board: db.board } })
 }
 

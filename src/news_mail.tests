@@ -1,0 +1,69 @@
+import calls { Edit, Seen }
+import server/scenarios { Checkpoint, checkpoint, last_as_reply, wait }
+import ./account { joined }
+import ./changes { first_booking }
+import ./main { play }
+import ./people { id_of }
+import ./topics { close_topic }
+import ./town { plan_in, town }
+
+with scenarios
+
+// Returns who is mailed because of `act`, and the first sentence that each gets.
+fn mail_from(act: fn()) -> List<Text> {
+  wait(30s)
+  since = checkpoint()
+  act()
+  wait(30s)
+  ["ann", "bob", "pat", "sam"].filter_map(name => {
+    sent = since.outgoing_calls("MAIL {name}@example.com")
+    if sent.is_empty() { none } else { some("{name}: {last_as_reply(sent).body.cut('.').0}") }
+  })
+}
+
+test "the others in a meeting are told when it's booked, moved and canceled" {
+  play(() => {
+    here = town()
+    pat = here.join("Pat")
+    expect mail_from(() => _ = here.ask(pat, "Pat Ann")) == ["ann: You've been named in a meeting"]
+
+    booking = first_booking(pat)
+    move = Server.changes.move(here.buses, booking.id, Edit.of(booking.plan, plan_in(5)))
+    expect mail_from(() => _ = pat.send(move)) == ["ann: One of your meetings has changed"]
+    expect mail_from(() => here.clerk.send(Server.changes.cancel(Seen.of(first_booking(pat))))) == [
+      "ann: One of your meetings has been canceled",
+      "pat: One of your meetings has been canceled",
+    ]
+  })
+}
+
+test "bowing out only sends mail if it cancels the meeting" {
+  play(() => {
+    here = town()
+    (ann, bob) = (here.join("Ann"), here.join("Bob"))
+    here.book("Ann Bob Pat")
+    expect mail_from(() => ann.send(Server.changes.bow_out(Seen.of(first_booking(ann))))).is_empty()
+    expect mail_from(() => bob.send(Server.changes.bow_out(Seen.of(first_booking(bob)))))
+      == ["pat: One of your meetings has been canceled"]
+  })
+}
+
+test "closing a topic tells just those whose meetings are called off" {
+  play(() => {
+    here = town()
+    here.book("Ann Quinn", hours: 1)
+    here.book("Bob Quinn")
+    wait(2h)
+    expect mail_from(() => close_topic(here.clerk, here.buses))
+      == ["bob: One of your meetings has been called off"]
+  })
+}
+
+test "a refused request mails nobody, and a newcomer hears when they're let in" {
+  play(() => {
+    (here, _) = (town(), joined("sam"))
+    expect mail_from(() => _ = here.ask(here.clerk, "Ann Bob Cy")).is_empty()
+    expect mail_from(() => here.clerk.send(Server.people.let_in(id_of(here.clerk, "sam"))))
+      == ["sam: The clerk has let you in"]
+  })
+}
