@@ -51,10 +51,32 @@ test "only the clerk can tell what a member's email address is" {
   })
 }
 
+// A request is left out, since a refusal is meant to tell its sender that there's a chain.
+test "nothing else tells an outsider of a meeting or a refused request" {
+  set_time_limit(5m)
+  two_worlds.run(
+    play,
+    worlds => {
+      here = town()
+      (ann, pat) = (here.join("Ann"), here.join("Pat"))
+      _ = worlds.secretly(owner: ann, outsiders: [pat, anonymous()], () => {
+        _ = here.ask(ann, "Ann Bob Cy")
+        ann.post_call(Server.requests.send(here.buses, here.group("Ann Bob Quinn"), plan_in(24)))
+      })
+
+      try_calls(here, pat)
+    },
+    except: ["POST /_calls/requests/send"],
+  )
+}
+
 // Sends the calls whose arguments have to agree, which two_worlds can't make up.
 fn try_calls(here: Town, pat: TestClient) {
-  _ = here.ask(pat, "Pat Ann")
-  _ = pat.post_call(Server.oversight.preview(here.buses, here.group("Pat Ann")))
+  _ = here.ask(pat, "Pat Di")
+  for outsider in [copy pat, anonymous()] {
+    _ = outsider.post_call(Server.oversight.preview(here.buses, here.group("Pat Ann")))
+  }
+
   _ = pat.post_call(Server.board.set(Edit.of([], here.group("Pat Ann"))))
 }
 

@@ -1,6 +1,6 @@
 // The town that most scenes are set in. Its board is Ann, Bob, Cy, Di and Ed, so three are a
 // majority, and Pat, Quinn and Rae are parents.
-import server/scenarios { TestClient, anonymous, checkpoint }
+import server/scenarios { TestClient, anonymous, checkpoint, wait }
 import ./account { mailed_code, signed_in }
 import ./board { seat }
 import ./requests { Answer }
@@ -26,6 +26,7 @@ pub fn town() -> Town {
 }
 
 pub fn Town.join(self, name: Str) -> TestClient {
+  wait(1s)  // so that no earlier mail is taken for the new link
   since = checkpoint()
   @clerk.send(Server.people.invite(name, "{name.lower_ascii()}@example.com"))
   anonymous().send(Server.reset.set_password(mailed_code(name, since), "a-password"))
