@@ -31,3 +31,4 @@ fieldset.bare { gap: 0.35rem; min-width: 0; padding: 0; border: 0 }
 .prose { max-width: 46rem; white-space: pre-line; overflow-wrap: anywhere }
 dialog.wide-dialog { width: min(70rem, 100vw - 2rem); max-width: none }
 dialog.meeting-dialog { width: min(44rem, 100vw - 2rem); max-width: none }
+.list > li > .newcomer-buttons { flex: none; margin-inline-start: auto }

@@ -1,6 +1,8 @@
 import test_tabs { css, open_tab }
 import server/scenarios { TestClient, anonymous, becomes_true, checkpoint }
 import ./account { join_by_form, joined, mailed_code, signed_in }
+import ./board { seat }
+import ./topics { titled }
 import ./main { play }
 import ./people
 import ./reset
@@ -93,5 +95,20 @@ test "two people can't be let in under one name until the clerk renames one" wit
     office.click("Let in pat@example.com")
     expect office.texts(css("tbody td:nth-child(4)")) == ["Active", "Invited", "Active"]
     expect clerk.send(Server.people.rename(id_of(clerk, "pat"), Edit.of("Pat Lee", "Pat"))) fails _
+  })
+}
+
+test "the clerk's first screen says what's left to set up, and who is waiting" with test_tabs {
+  play(() => {
+    clerk = signed_in("clerk")
+    tab = clerk.open_tab("/")
+    expect (tab.count(css(".steps li")), tab.count(css(".steps .done"))) == (3, 0)
+
+    _ = (invited("ann"), joined("pat"), joined("rae"))
+    seat(clerk, ["ann"])
+    expect becomes_true(5s, () => tab.is_visible("2 people are waiting"))
+    expect tab.count(css(".steps .done")) == 2
+    _ = clerk.send(Server.topics.add(titled("Bus routes")))
+    expect becomes_true(5s, () => tab.count(css(".steps")) == 0)
   })
 }

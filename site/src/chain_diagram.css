@@ -1,12 +1,12 @@
 svg[role=img] { display: block; max-width: 100%; height: auto; margin: 1rem auto; overflow: visible }
 text { fill: var(--foreground); font-size: 12px; text-anchor: middle; dominant-baseline: central }
 
-.line { fill: none; stroke: color-mix(in oklab, var(--primary) 55%, var(--card)); stroke-width: 2.25 }
+.line { fill: none; stroke: color-mix(in oklab, var(--primary-text) 65%, var(--card)); stroke-width: 2.25 }
 .line:not(.held) { stroke-dasharray: 6 5 }
 .line.proposed { stroke: var(--fits) }
 .line.refused { stroke: var(--over) }
 
-.ticket rect { fill: color-mix(in oklab, var(--primary) 16%, var(--card)); stroke: var(--primary); stroke-width: 1.25 }
+.ticket rect { fill: color-mix(in oklab, var(--primary) 16%, var(--card)); stroke: var(--primary-text); stroke-width: 1.25 }
 .ticket.upcoming rect { fill: var(--card); stroke-dasharray: 4 3 }
 .ticket.proposed rect { fill: var(--card); stroke: var(--fits); stroke-width: 2.5 }
 .ticket.refused rect { fill: var(--card); stroke: var(--over); stroke-width: 2.5 }

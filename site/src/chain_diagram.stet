@@ -45,6 +45,12 @@ fn Frame.at(self, spot: Spot) -> Point {
 }
 
 pub view ChainDiagram(people: [Person], tickets: [Ticket]) {
+  <Zoomable label="Diagram of the chain">
+    <ChainPicture people={people} tickets={tickets}/>
+  </Zoomable>
+}
+
+pub view ChainPicture(people: [Person], tickets: [Ticket]) {
   var is_upright = Window.matches_media("(max-width: 640px)")
   live groups = tickets.map(
     ticket => ticket.attendees.filter_map(id => people.find_where(it => it.id == id)).sorted()
@@ -52,31 +58,29 @@ pub view ChainDiagram(people: [Person], tickets: [Ticket]) {
   live frame = Frame { layout: chain_layout.lay_out(people.size, @groups), is_upright: @is_upright }
   live size = @frame.size()
 
-  <Zoomable label="Diagram of the chain" class="diagram">
-    <svg
-      viewBox="0 0 {@size.x} {@size.y}"
-      width="{@size.x}"
-      role="img"
-      aria-label={in_words(people, tickets)}
-    >
-      for i, ticket in tickets {
-        for attendee in @groups[i] {
-          <Link
-            from={@frame.at(@frame.layout.people[attendee])}
-            to={@frame.at(@frame.layout.meetings[i])}
-            stage={ticket.stage}
-            is_upright={@is_upright}
-          />
-        }
+  <svg
+    viewBox="0 0 {@size.x} {@size.y}"
+    width="{@size.x}"
+    role="img"
+    aria-label={in_words(people, tickets)}
+  >
+    for i, ticket in tickets {
+      for attendee in @groups[i] {
+        <Link
+          from={@frame.at(@frame.layout.people[attendee])}
+          to={@frame.at(@frame.layout.meetings[i])}
+          stage={ticket.stage}
+          is_upright={@is_upright}
+        />
       }
-      for i, ticket in tickets {
-        <TicketNode ticket={ticket} at={@frame.at(@frame.layout.meetings[i])}/>
-      }
-      for i, person in people {
-        <PersonNode person={person} at={@frame.at(@frame.layout.people[i])}/>
-      }
-    </svg>
-  </Zoomable>
+    }
+    for i, ticket in tickets {
+      <TicketNode ticket={ticket} at={@frame.at(@frame.layout.meetings[i])}/>
+    }
+    for i, person in people {
+      <PersonNode person={person} at={@frame.at(@frame.layout.people[i])}/>
+    }
+  </svg>
 }
 
 // What a screen reader says in place of the picture.

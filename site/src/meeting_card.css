@@ -1,6 +1,7 @@
 .meetings { display: grid; gap: 0.75rem; padding: 0; list-style: none }
 .meeting { display: flex; flex-wrap: wrap; align-items: start; gap: 0.75rem 1.1rem }
 .about { display: grid; flex: 1 1 13rem; gap: 0.45rem; min-width: 0; overflow-wrap: anywhere }
+.about p { margin: 0 }
 .about h3 a { color: inherit; text-decoration: none }
 .about h3 a:hover { text-decoration: underline }
 

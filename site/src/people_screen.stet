@@ -91,9 +91,9 @@ view PeopleScreen() at "/people" in Shell {
 }
 
 view Newcomer(account: Account, on.rename) {
-  <li class="newcomer">
+  <li>
     <div>{account.name}<small>{account.email}</small></div>
-    <div class="row end">
+    <div class="row newcomer-buttons">
       <button class="ghost" aria-label="Rename {account.email}" on.click={on.rename()}>
         "Rename"
       </button>

@@ -2,5 +2,5 @@
 .pair { --column-width: 12rem; --gap: 1rem }
 
 @media (width >= 60rem) {
-  .request { grid-template-columns: minmax(0, 1.15fr) minmax(0, 1fr) }
+  .request { grid-template-columns: minmax(0, 27rem) minmax(0, 1fr) }
 }

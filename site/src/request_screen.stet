@@ -123,7 +123,7 @@ fn as_attendees(ids: List<Text>) -> Attendees {
 
 view Refused(board_size: Size) {
   <div class="alert danger" role="alert">
-    <div class="stack">
+    <div>
       <strong>"This meeting can't be held in private."</strong>
       <p>
         "It would bring a majority of the board ({majority_of(board_size)} or more of {board_size}) into one chain of meetings on this topic. You can ask for a meeting with other people, or raise the topic at a public meeting. The clerk can see this request."

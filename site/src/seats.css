@@ -33,4 +33,4 @@
   background: color-mix(in oklab, var(--primary) 8%, var(--background));
 }
 
-.rule p { flex: 1 1 20rem }
+.rule p { flex: 1 1 20rem; max-width: none }

@@ -1,6 +1,7 @@
 .topic { position: relative; display: flex; flex-direction: column; gap: 0.5rem; overflow-wrap: anywhere }
 .topic:hover { border-color: var(--primary) }
-.topic h3 { font-size: 1.2rem }
+.topic p { margin: 0 }
+.topic h3 { font-family: var(--font-heading); font-size: 1.3rem }
 .topic h3 a { color: inherit; text-decoration: none }
 
 /* The title's link covers the whole card. */

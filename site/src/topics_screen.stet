@@ -7,6 +7,7 @@ import ../../src/meetings
 import ../../src/oversight { Standing }
 import ../../src/topics { ListedTopic }
 import ./chains_section { Room }
+import ./clerks_desk { ClerksDesk }
 import ./layout { Shell }
 import ./seats { RuleBanner, Seats }
 import ./topic_forms { NewTopicDialog }
@@ -36,7 +37,12 @@ view TopicsScreen() at "/" in Shell {
       </a>
     }
   </header>
-  <RuleBanner size={@roster.members.size}/>
+  if @me.role is :clerk {
+    <ClerksDesk has_board={not @roster.members.is_empty()} has_topics={not @listed.is_empty()}/>
+  }
+  if @me.role is not :clerk or not @roster.members.is_empty() {
+    <RuleBanner size={@roster.members.size}/>
+  }
   if @open_topics.is_empty() { <p class="empty">"There are no open topics."</p> }
   <ul class="cards" id="open">
     if @me.role is :clerk {

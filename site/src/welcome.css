@@ -1,6 +1,7 @@
 .welcome {
   display: grid;
   gap: 2.5rem 4rem;
+  align-content: center;
   align-items: center;
   max-width: 68rem;
   min-height: 100dvh;
@@ -10,6 +11,7 @@
 
 @media (width >= 56rem) {
   .welcome { grid-template-columns: 1fr 24rem }
+  .welcome figure { grid-column: 1 / -1 }
 }
 
 .welcome h1 { font-size: clamp(2rem, 5vw, 3rem); line-height: 1.1 }
@@ -17,3 +19,4 @@
 .lead { color: var(--muted-foreground); font-size: 1.1rem; line-height: 1.55 }
 .waiting { padding-top: 18dvh; text-align: center }
 .waiting :global(svg) { width: 2.5rem; height: 2.5rem; margin-inline: auto; color: var(--primary-text) }
+.welcome figure { margin: 0; text-align: center }

@@ -1,5 +1,7 @@
 // What people see before they're let in.
 import icons { Icon }
+import ../../src/board { Person }
+import ./chain_diagram { ChainPicture, Ticket }
 import ./sign_in { SignInForm }
 
 pub view Welcome() {
@@ -12,7 +14,31 @@ pub view Welcome() {
       </p>
     </div>
     <SignInForm/>
+    <Example/>
   </main>
+}
+
+// A made-up chain, which shows the idea.
+view Example() {
+  people = [
+    Person { id: "a", name: "Board member", is_on_board: true },
+    Person { id: "p", name: "A parent", is_on_board: false },
+    Person { id: "b", name: "Board member", is_on_board: true },
+    Person { id: "c", name: "Board member", is_on_board: true },
+  ]
+
+  tickets = [
+    Ticket { id: "1", label: "Monday", stage: :held, attendees: ["a", "p"] },
+    Ticket { id: "2", label: "Tuesday", stage: :held, attendees: ["p", "b"] },
+    Ticket { id: "3", label: "Refused", stage: :refused, attendees: ["b", "c"] },
+  ]
+
+  <figure class="card">
+    <ChainPicture people={people} tickets={tickets}/>
+    <figcaption>
+      "On a board of five, the third meeting would link three members, though no more than two ever sit in one room."
+    </figcaption>
+  </figure>
 }
 
 pub view Waiting() {
