@@ -20,11 +20,11 @@ test "canceling a meeting frees its chain" with test_tabs {
     expect here.ask(here.clerk, "Cy Pat") is :would_be_majority
 
     tab = ann.open_tab("/meetings")
-    tab.click("Cancel")
+    tab.click("Cancel meeting")
     tab.click("Keep it")
     expect own_meetings(ann)[0].status is :upcoming
-    tab.click("Cancel")
-    tab.click("Cancel the meeting")
+    tab.click("Cancel meeting")
+    tab.click("Yes, cancel it")
     expect tab.texts(css("#earlier .history")) == ["Requested by Ann. Canceled by Ann."]
     expect not tab.is_visible("Change")
     here.book("Cy Pat")
@@ -37,7 +37,7 @@ test "a guest who bows out stops counting, and the others still do" with test_ta
     (pat, bob) = (here.join("Pat"), here.join("Bob"))
     _ = here.ask(pat, "Pat Ann Bob")
     (host, guest) = (pat.open_tab("/meetings"), bob.open_tab("/meetings"))
-    expect not guest.is_visible("Cancel") and not host.is_visible("I can't attend")
+    expect not guest.is_visible("Cancel meeting") and not host.is_visible("I can't attend")
     guest.click("I can't attend")
     guest.click("Bow out")
     expect own_meetings(bob).is_empty()

@@ -175,8 +175,8 @@ test "the meeting book lists everyone's meetings, and the clerk can cancel one" 
     expect tab.texts(css("td:nth-child(2)"))[..2] == ["School lunches", "Bus routes"]
 
     tab.click("Mar 13, 2027, 11:00 PM")
-    tab.click("Cancel")
-    tab.click("Cancel the meeting")
+    tab.click("Cancel meeting")
+    tab.click("Yes, cancel it")
     expect own_meetings(rae)[1].canceled_by == "Board Clerk"
   })
 }

@@ -4,6 +4,7 @@
 // Nothing here sets a password or an address, since whoever can do that can sign in as anyone.
 // People choose their own passwords, by a link that's mailed to them.
 import calls { Edit }
+import logging
 import server/backend { After, Staff, Tx }
 import server/members
 import server/password_reset
@@ -25,6 +26,10 @@ pub fn add_first_clerk() {
     Role.clerk.rank(),
     (draft, clerk) => { draft.state.names.insert(clerk.id, "Board Clerk") },
   )
+
+  if not database.members().list().items.any(member => roles.with_rank(member.role) is :clerk) {
+    logging.warn("nobody can be let in until ADMIN_EMAIL and ADMIN_PASSWORD add a clerk")
+  }
 }
 
 pub type Status = waiting | invited | active | disabled

@@ -23,9 +23,9 @@ view ErrorPage(error: CallError) at else in Layout {
   } else if error.code == "waiting" {
     <Waiting/>
   } else {
-    <main class="flow narrow">
+    <div class="notice">
       <h1>{error.message}</h1>
-      <p><a class="button" href="/">"Go to the topics"</a></p>
-    </main>
+      <a class="button" href="/">"Go to the topics"</a>
+    </div>
   }
 }

@@ -1,4 +1,5 @@
 svg[role=img] { display: block; max-width: 100%; height: auto; margin: 1rem auto; overflow: visible }
+svg[role=img].with-buttons { margin-bottom: 2.75rem }
 text { fill: var(--foreground); font-size: 12px; text-anchor: middle; dominant-baseline: central }
 
 .line { fill: none; stroke: color-mix(in oklab, var(--primary-text) 65%, var(--card)); stroke-width: 2.25 }

@@ -22,8 +22,14 @@ pub fn Ticket.new(meeting: ListedMeeting) -> Ticket {
 
 data Point { x: F64, y: F64 }
 
-// The chain runs across a wide screen, and down a narrow one.
 data Frame { layout: Layout, is_upright: Bool }
+
+// A chain runs across, unless that would shrink it too much to read and it's narrower upright.
+fn Frame.new(layout: Layout, room: Int) -> Frame {
+  across = Frame { layout, is_upright: false }
+  is_cramped = across.size().x > 1.3 * F64(room)
+  Frame { layout, is_upright: is_cramped and layout.layers > layout.lanes }
+}
 
 fn Frame.size(self) -> Point {
   (layers, lanes) = (F64(@layout.layers), F64(@layout.lanes))
@@ -44,18 +50,19 @@ fn Frame.at(self, spot: Spot) -> Point {
   Point { x: 54.0 + 108.0 * layer, y: size.y / 2.0 - 16.0 + 92.0 * spot.lane }
 }
 
-pub view ChainDiagram(people: [Person], tickets: [Ticket]) {
+// `widest` is about how many pixels it has on a large screen.
+pub view ChainDiagram(people: [Person], tickets: [Ticket], widest: Int = 1090) {
   <Zoomable label="Diagram of the chain">
-    <ChainPicture people={people} tickets={tickets}/>
+    <ChainPicture people={people} tickets={tickets} widest={widest} class="with-buttons"/>
   </Zoomable>
 }
 
-pub view ChainPicture(people: [Person], tickets: [Ticket]) {
-  var is_upright = Window.matches_media("(max-width: 640px)")
+pub view ChainPicture(people: [Person], tickets: [Ticket], widest: Int = 1090, ...svg) {
+  var window_width = Window.size().0
   live groups = tickets.map(
     ticket => ticket.attendees.filter_map(id => people.find_where(it => it.id == id)).sorted()
   )
-  live frame = Frame { layout: chain_layout.lay_out(people.size, @groups), is_upright: @is_upright }
+  live frame = Frame(chain_layout.lay_out(people.size, @groups), min(widest, @window_width - 64))
   live size = @frame.size()
 
   <svg
@@ -63,6 +70,7 @@ pub view ChainPicture(people: [Person], tickets: [Ticket]) {
     width="{@size.x}"
     role="img"
     aria-label={in_words(people, tickets)}
+    ...
   >
     for i, ticket in tickets {
       for attendee in @groups[i] {
@@ -70,7 +78,7 @@ pub view ChainPicture(people: [Person], tickets: [Ticket]) {
           from={@frame.at(@frame.layout.people[attendee])}
           to={@frame.at(@frame.layout.meetings[i])}
           stage={ticket.stage}
-          is_upright={@is_upright}
+          is_upright={@frame.is_upright}
         />
       }
     }
@@ -119,7 +127,9 @@ view PersonNode(person: Person, at: Point) {
 
   <g class="node" class.on-board={person.is_on_board} transform="translate({at.x} {at.y})">
     <circle r="19"/>
-    <text class="initials">{@lines.map(line => first_letters(line, 1)).join("")}</text>
+    <text class="initials">
+      {@lines.map(line => first_letters(line, 1)).join("").upper_ascii()}
+    </text>
     for i, line in @lines key i { <text class="name" y="{31 + 14 * i}">{line}</text> }
   </g>
 }

@@ -35,16 +35,7 @@ pub view Shell(children: view()) in Layout {
   <div class="shell">
     <header>
       <a class="brand" href="/"><Icon name={icons.waypoints}/>"Without a Quorum"</a>
-      <nav>
-        <NavLink href="/" sections={["", "topics"]} icon={icons.book_open}>"Topics"</NavLink>
-        <NavLink href="/meetings" sections={["meetings", "request"]} icon={icons.calendar}>
-          "Meetings"
-        </NavLink>
-        <NavLink href="/board" sections={["board"]} icon={icons.landmark}>"Board"</NavLink>
-        if @me.role is :clerk {
-          <NavLink href="/people" sections={["people"]} icon={icons.users}>"People"</NavLink>
-        }
-      </nav>
+      if @me.role is not :waiting { <MainNav is_clerk={@me.role is :clerk}/> }
       <div class="row">
         <a class="me" href="/account" aria-label="Your account">
           <Avatar name={@me.name}/>
@@ -55,6 +46,19 @@ pub view Shell(children: view()) in Layout {
     </header>
     <main class="flow">children()</main>
   </div>
+}
+
+view MainNav(is_clerk: Bool) {
+  <nav>
+    <NavLink href="/" sections={["", "topics"]} icon={icons.book_open}>"Topics"</NavLink>
+    <NavLink href="/meetings" sections={["meetings", "request"]} icon={icons.calendar}>
+      "Meetings"
+    </NavLink>
+    <NavLink href="/board" sections={["board"]} icon={icons.landmark}>"Board"</NavLink>
+    if is_clerk {
+      <NavLink href="/people" sections={["people"]} icon={icons.users}>"People"</NavLink>
+    }
+  </nav>
 }
 
 // `sections` are the first segments of the addresses that the link stands for.

@@ -18,7 +18,7 @@ pub view MeetingActions(meeting: ListedMeeting) {
     if await dialog.confirm(
       "Cancel this meeting?",
       detail: detail,
-      accept: "Cancel the meeting",
+      accept: "Yes, cancel it",
       decline: "Keep it",
       is_destructive: true,
     ) {
@@ -50,7 +50,7 @@ pub view MeetingActions(meeting: ListedMeeting) {
     <div class="row actions">
       if meeting.may_manage {
         <button class="small" on.click={@is_moving = true}>"Change"</button>
-        <button class="small" on.click={await cancel()}>"Cancel"</button>
+        <button class="small" on.click={await cancel()}>"Cancel meeting"</button>
       }
       if meeting.may_bow_out {
         <button class="small" on.click={await bow_out()}>"I can't attend"</button>

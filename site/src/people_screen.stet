@@ -42,9 +42,9 @@ view PeopleScreen() at "/people" in Shell {
   live rows = @accounts.filter(it => it.status is not :waiting).map(it => Row(it))
   live columns = [
     data_table.column("name", "Name"),
-    data_table.column("email", "Email"),
+    data_table.column("email", "Email", cell_class: "email"),
     data_table.column("standing", "Role", filter: true),
-    data_table.column("status", "Status", filter: true),
+    data_table.column("status", "Status", filter: true, cell_class: "card-top"),
     data_table.actions_column("Actions"),
   ]
   live table = data_table.table(@rows, row => row.account.id, @columns, default_sort: "name")
@@ -91,9 +91,9 @@ view PeopleScreen() at "/people" in Shell {
 }
 
 view Newcomer(account: Account, on.rename) {
-  <li>
+  <li class="newcomer">
     <div>{account.name}<small>{account.email}</small></div>
-    <div class="row newcomer-buttons">
+    <div class="row">
       <button class="ghost" aria-label="Rename {account.email}" on.click={on.rename()}>
         "Rename"
       </button>

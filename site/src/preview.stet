@@ -5,7 +5,7 @@ import ./chain_diagram { ChainDiagram, Ticket }
 import ./chains_section { names }
 import ./seats { Seats }
 
-pub view ChainPreview(topic_id: Text, attendees: Attendees) {
+pub view ChainPreview(topic_id: Text, attendees: Attendees, widest: Int) {
   live preview = Server.oversight.preview(topic_id, attendees)
 
   if @preview is some(preview) {
@@ -26,6 +26,7 @@ pub view ChainPreview(topic_id: Text, attendees: Attendees) {
       <ChainDiagram
         people={chain.people}
         tickets={chain.meetings.map(it => Ticket(it)) + [proposed]}
+        widest={widest}
       />
     </div>
   } else {

@@ -44,7 +44,7 @@ view RefusalRow(topic_id: Text, refusal: ShownRefusal, is_open: Bool) {
       >
         <div class="stack">
           <h2>"If this meeting were requested today"</h2>
-          <ChainPreview topic_id={topic_id} attendees={refusal.attendees}/>
+          <ChainPreview topic_id={topic_id} attendees={refusal.attendees} widest={1260}/>
           <div class="row">
             <button class="end" autofocus on.click={@is_explaining = false}>"Done"</button>
           </div>

@@ -106,7 +106,7 @@ view RequestForm(
     if @is_clerk and @topic_id != "" and Attendees.of(@everyone) is some(attendees) {
       <aside class="card stack">
         <h2>"If it's booked"</h2>
-        <ChainPreview topic_id={@topic_id} attendees={attendees}/>
+        <ChainPreview topic_id={@topic_id} attendees={attendees} widest={640}/>
       </aside>
     } else {
       <HeadCount size={seats.size} count={@everyone.count(id => seats.has(id))}/>

@@ -1,7 +1,8 @@
 .topic { position: relative; display: flex; flex-direction: column; gap: 0.5rem; overflow-wrap: anywhere }
 .topic:hover { border-color: var(--primary) }
 .topic p { margin: 0 }
-.topic h3 { font-family: var(--font-heading); font-size: 1.3rem }
+.topic .summary { margin-bottom: 0.5rem }
+.topic h3 { margin: 0; font-family: var(--font-heading); font-size: 1.3rem }
 .topic h3 a { color: inherit; text-decoration: none }
 
 /* The title's link covers the whole card. */

@@ -17,6 +17,5 @@
 .welcome h1 { font-size: clamp(2rem, 5vw, 3rem); line-height: 1.1 }
 .eyebrow { color: var(--primary-text); font-weight: 600; letter-spacing: 0.06em; text-transform: uppercase; font-size: 0.8rem }
 .lead { color: var(--muted-foreground); font-size: 1.1rem; line-height: 1.55 }
-.waiting { padding-top: 18dvh; text-align: center }
-.waiting :global(svg) { width: 2.5rem; height: 2.5rem; margin-inline: auto; color: var(--primary-text) }
 .welcome figure { margin: 0; text-align: center }
+.welcome figcaption { color: var(--muted-foreground) }

@@ -21,10 +21,10 @@ pub view Welcome() {
 // A made-up chain, which shows the idea.
 view Example() {
   people = [
-    Person { id: "a", name: "Board member", is_on_board: true },
-    Person { id: "p", name: "A parent", is_on_board: false },
-    Person { id: "b", name: "Board member", is_on_board: true },
-    Person { id: "c", name: "Board member", is_on_board: true },
+    Person { id: "a", name: "Alma Reyes", is_on_board: true },
+    Person { id: "p", name: "Pat Novak", is_on_board: false },
+    Person { id: "b", name: "Ben Okafor", is_on_board: true },
+    Person { id: "c", name: "Carol Kim", is_on_board: true },
   ]
 
   tickets = [
@@ -36,21 +36,17 @@ view Example() {
   <figure class="card">
     <ChainPicture people={people} tickets={tickets}/>
     <figcaption>
-      "On a board of five, the third meeting would link three members, though no more than two ever sit in one room."
+      "Alma, Ben and Carol sit on a board of five, and Pat is a parent. Only two people ever meet, but the third meeting would link a majority."
     </figcaption>
   </figure>
 }
 
 pub view Waiting() {
-  // This brings the screen that they asked for as soon as they may see it.
-  task live { await Server.follow_changes() }
-
-  <main class="flow narrow waiting">
+  <div class="notice">
     <Icon name={icons.hourglass}/>
     <h1>"The clerk will let you in"</h1>
     <p class="lead">
-      "You've joined. The clerk checks who each person is before they can request a meeting, and this page will open once that's done."
+      "The clerk checks who each person is before they can request a meeting. You'll get an email when that's done."
     </p>
-    <p><button on.click={Server.sign_out("/")}>"Sign out"</button></p>
-  </main>
+  </div>
 }
