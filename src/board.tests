@@ -39,6 +39,7 @@ test "the clerk seats people who haven't yet accepted, and members see the limit
     expect tab.has_text(css(".rule"), "A majority of this board is 3 of 4.")
     expect tab.has_text(css(".rule"), "at most 2 board members.")
     expect (tab.count(css(".seat")), tab.count(css(".seat.taken"))) == (4, 2)
+    expect tab.count(css(".seat.tips:nth-child(3)")) == 1
     expect not tab.is_visible("Change the board")
   })
 }

@@ -4,6 +4,13 @@ part of state
 
 // Every meeting counts unless it was canceled, whether it's past or still to come.
 fn counted(stored: Private<Meeting>?) -> Group? {
+  // The rule and the code both call this, so only this claim would notice a mistake in it.
+  claim if stored is some(row) and opened(row).canceled_by is none {
+    result == some(opened(row).attendees)
+  } else {
+    result is none
+  }
+
   meeting = opened(try stored)
   if meeting.canceled_by is none { copy meeting.attendees } else { none }
 }

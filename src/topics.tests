@@ -101,6 +101,8 @@ test "closing a topic calls off what's to come, and keeps what was held" with te
     home = ann.open_tab("/")
     expect home.texts(css("#open h3")) == ["School lunches"]
     expect home.texts(css("#closed a")) == ["Bus routes"]
+    home.click("Request a meeting")
+    expect home.texts(css("select option")) == ["Choose a topic", "School lunches"]
   })
 }
 
