@@ -2,6 +2,8 @@
 // majority of the board. chain.stet says what a chain is.
 part of state
 
+// ## The rule
+
 // Every meeting counts unless it was canceled, whether it's past or still to come.
 fn counted(stored: Private<Meeting>?) -> Group? {
   // The rule and the code both call this, so only this claim would notice a mistake in it.
@@ -48,8 +50,13 @@ spec fn State.is_valid(self) -> Bool { @keeps_out_majorities(@board) and @has_no
 pub proof fn new_state_is_valid() { claim State {}.is_valid() }
 
 pub fn State.is_open(self, topic_id: Str) -> Bool {
+  // If this were false by mistake, the rule would say nothing of that topic.
+  claim result == (@topics.row(topic_id) is not none and @topics.row(topic_id)?.closing is none)
+
   @topics.get(topic_id) is some(topic) and topic.closing is none
 }
+
+// ## Testing for a majority
 
 // The people in each of a topic's meetings that count.
 fn State.groups_on(self, topic_id: Str) -> List<Group> {
@@ -86,6 +93,8 @@ pub fn State.would_reach_majority(self, topic_id: Str, newcomers: Group) -> Bool
 
   chain.reaches_majority(@board, @groups_on(topic_id) + [newcomers])
 }
+
+// ## Changing a meeting
 
 // Saves a change to a meeting. If it has gained nobody, no chain can have become a majority.
 pub fn State.amend(edit self, key: (Text, Text), amended: Private<Meeting>) {
