@@ -2,6 +2,7 @@
 // with it. Every answer and every chain that the clerk is shown has to agree.
 import calls { Seen }
 import server/scenarios { wait }
+import ./account { signed_in }
 import ./board { seat }
 import ./changes
 import ./main { play }
@@ -80,6 +81,7 @@ test "the server agrees with a slow model" (steps: List<Step>) with scenarios {
         :toggle_seat(who) => model.toggle_seat(here, who)
         :let_a_day_pass => {
           wait(13h)
+          here.clerk = signed_in("clerk")  // A session ends after 30 days.
           model.today += 1
         }
       }
