@@ -63,6 +63,10 @@ pub State is saved_state.Stored {
 
     no_majority = after.topics_with_majority(after.board).is_empty()
     checks.guard_rule("no chain on an open topic holds a majority of the board", no_majority)
+
+    // Any rows that pass those two tests are valid, so no release starts on others. `is_valid`
+    // implies `has_topic`, but with an empty cache the prover only finds this proof if it's named.
+    proved require if before.is_valid() and checks.have_passed() { has_topic and after.is_valid() }
   }
 }
 
