@@ -34,6 +34,7 @@ A *chain* is any meetings on one topic that are linked by sharing a person, dire
 - No two people who have been let in share a name, and no two open topics share a title. Case and spacing don't tell them apart.
 - A meeting has 2 to 6 people, and starts in the next 366 days. It needn't have a board member, since two parents can link two chains.
 - No meeting can be requested until the clerk has listed the board.
+- Someone who is no longer a clerk can't see, move or cancel the meetings that they booked for others.
 - A request that's allowed is booked at once, and counts from then on. The order of meetings' dates makes no difference to a chain.
 - A canceled meeting stops counting, and so does someone's place in a meeting that they bow out of. If just one person would be left, the meeting is canceled.
 - A refusal tells a parent or a board member that there would be a majority, but not who has met whom. The clerk sees each refusal, and the latest if one is repeated.

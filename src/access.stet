@@ -47,14 +47,18 @@ pub fn Viewer.permit(self, duty: Duty) {
 // A meeting that a viewer may see, and where it's saved.
 pub data Entry { topic_id: Text, id: Text, requester_id: Text, meeting: Meeting }
 
-// Every meeting that's shown comes through here.
+// Every meeting that's shown comes through here. Having requested one isn't enough, or a former
+// clerk would go on seeing those that they booked for others.
 pub fn Viewer.open_meeting(self, key: (Text, Text), stored: Private<Meeting>) -> Entry? {
-  claim if result is some(entry) {
-    @is_clerk or @id == stored.owner or entry.meeting.attendees.has(@id)
+  spec saved = state.contents(stored)
+  claim if @is_clerk or saved.attendees.has(@id) {
+    result == some(Entry { topic_id: key.0, id: key.1, requester_id: stored.owner, meeting: saved })
+  } else {
+    result is none
   }
 
   meeting = try stored.read(private_rows.read_as(stored.owner))
-  if not (@is_clerk or @id == stored.owner or meeting.attendees.has(@id)) { return none }
+  if not (@is_clerk or meeting.attendees.has(@id)) { return none }
   Entry { topic_id: key.0, id: key.1, requester_id: stored.owner, meeting }
 }
 

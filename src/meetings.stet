@@ -57,7 +57,7 @@ fn describe(db: State, viewer: Viewer, entry: Entry, now: Moment) -> ListedMeeti
   }
 }
 
-// The meetings that the user attends or requested.
+// The meetings that the user attends, and for a clerk those that they booked for others.
 export query mine(user: User, db: State, now: Now) -> List<ListedMeeting> {
   viewer = access.viewer(user)
   listed(db, viewer, viewer.own_meetings(db), now)

@@ -1,7 +1,10 @@
+import calls { Seen }
 import test_tabs { BrowserTab, css }
 import server/scenarios { TestClient, wait }
 import ./board { pick }
+import ./changes { first_booking }
 import ./main { play }
+import ./people { id_of }
 import ./town { town }
 
 with scenarios
@@ -96,5 +99,21 @@ test "meetings to come are listed soonest first, and past ones latest first" wit
     expect tab.texts(css("#upcoming .people li")) == ["Pat", "Quinn", "Ann Board", "Pat"]
     expect tab.texts(css("#earlier .people li")) == ["Pat", "Rae", "Bob Board", "Pat"]
     expect tab.texts(css(".meeting .badge")) == ["Upcoming", "Upcoming", "Held", "Held"]
+  })
+}
+
+test "a former clerk can't see or change the meetings that they booked for others" {
+  play(() => {
+    here = town()
+    ann = here.join("Ann")
+    _ = here.ask(here.clerk, "Ann Rae")
+    here.clerk.send(Server.people.set_clerk(id_of(here.clerk, "ann"), true))
+    _ = here.ask(ann, "Bob Pat", hours: 1)
+    for_others = first_booking(ann)
+
+    here.clerk.send(Server.people.set_clerk(id_of(here.clerk, "ann"), false))
+    expect own_meetings(ann).map(it => copy it.booking.attendees) == [here.group("Ann Rae")]
+    expect ann.send(Server.changes.cancel(Seen.of(for_others))) fails e and e.kind is :not_found
+    here.clerk.send(Server.changes.cancel(Seen.of(for_others)))
   })
 }

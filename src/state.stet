@@ -89,6 +89,9 @@ fn opened(stored: Private<Meeting>) -> read Meeting {
   stored.read(private_rows.read_as(stored.owner)) else never
 }
 
+// For other modules' claims. It never runs, so it shows nobody anything.
+pub spec fn contents(stored: Private<Meeting>) -> Meeting { opened(stored) }
+
 pub State is store.Tables
 
 pub const database = saved_state.Database<State>.new()
