@@ -9,6 +9,7 @@ import ./access { Entry, MeetingAction }
 import ./meetings { Booking }
 import ./news_mail
 import ./requests
+import ./roles { Role }
 import ./state { Attendees, Plan, State }
 import ./topics
 
@@ -39,6 +40,7 @@ export mutation cancel(edit db: State, edit tx: Tx, seen: Seen<Booking>) {
 export mutation bow_out(edit db: State, edit tx: Tx, seen: Seen<Booking>) {
   var entry = upcoming(db, tx, seen.value.topic_id, seen.value.id, :bow_out)
   seen.check_unchanged(Booking(entry))
+  spec was = entry.meeting
   if entry.meeting.attendees.size == fewest_people {
     entry.meeting.canceled_by = tx.user_id
     news_mail.tell(edit tx, entry.meeting.attendees, :canceled)
@@ -46,13 +48,40 @@ export mutation bow_out(edit db: State, edit tx: Tx, seen: Seen<Booking>) {
     staying = entry.meeting.attendees.filter(id => id != tx.user_id)
     entry.meeting.attendees = Attendees.of(staying) else panic("at least two are left")
     entry.meeting.bowed_out.push(tx.user_id)
+    prove entry.meeting.bowed_out != was.bowed_out
+    prove entry.meeting.bowed_out == was.bowed_out + [Text(tx.user_id)]
+    prove entry.meeting.attendees == was.attendees.filter(id => id != tx.user_id)
   }
 
   save(edit db, entry)
 }
 
+spec fn may_change(db: State, tx: Tx, key: (Text, Text), action: MeetingAction) -> Bool {
+  stored = db.meetings.row(key) else return false
+  meeting = state.contents(stored)
+  (attends, is_requester) = (meeting.attendees.has(tx.user_id), stored.owner == tx.user_id)
+  has_the_right = match action {
+    :manage => tx.role >= Role.clerk.rank() or (attends and is_requester)
+    :bow_out => attends and not is_requester
+  }
+
+  tx.role >= Role.member.rank()
+    and has_the_right
+    and db.is_open(key.0)
+    and meeting.canceled_by is none
+    and meeting.plan.starts > tx.now
+}
+
 // Returns a meeting that the user may do this to, and that can still be changed.
 fn upcoming(db: State, tx: Tx, topic_id: Str, id: Str, action: MeetingAction) -> Entry {
+  claim succeeds == may_change(db, tx, (topic_id, id), action)
+  claim if succeeds {
+    (result.topic_id, result.id) == (topic_id, id)
+      and db.meetings.row((topic_id, id)) is some(stored)
+      and stored.owner == result.requester_id
+      and state.contents(stored) == result.meeting
+  }
+
   entry = access.actor(tx).meeting_for(db, topic_id, id, action)
   if entry.meeting.canceled_by is not none { fail calls.invalid("This meeting has been canceled.") }
   _ = topics.find_open(db, topic_id)
@@ -64,5 +93,8 @@ fn upcoming(db: State, tx: Tx, topic_id: Str, id: Str, action: MeetingAction) ->
 }
 
 fn save(edit db: State, entry: Entry) {
+  proved require db.has_all_of((entry.topic_id, entry.id), entry.meeting.attendees)
+  claim if (old db).is_valid() { db.is_valid() }
+
   db.amend((entry.topic_id, entry.id), Private(entry.requester_id, entry.meeting))
 }

@@ -45,7 +45,9 @@ spec fn State.has_no_stray_meetings(self) -> Bool {
   }
 }
 
-spec fn State.is_valid(self) -> Bool { @keeps_out_majorities(@board) and @has_no_stray_meetings() }
+pub spec fn State.is_valid(self) -> Bool {
+  @keeps_out_majorities(@board) and @has_no_stray_meetings()
+}
 
 pub proof fn new_state_is_valid() { claim State {}.is_valid() }
 
@@ -96,8 +98,19 @@ pub fn State.would_reach_majority(self, topic_id: Str, newcomers: Group) -> Bool
 
 // ## Changing a meeting
 
+// The meeting that's saved under this key counts, and has each of these people in it.
+pub spec fn State.has_all_of(self, key: (Text, Text), people: Group) -> Bool {
+  @meetings.row(key) is some(stored)
+    and contents(stored).canceled_by is none
+    and every person in people { contents(stored).attendees.has(person) }
+}
+
 // Saves a change to a meeting. If it has gained nobody, no chain can have become a majority.
 pub fn State.amend(edit self, key: (Text, Text), amended: Private<Meeting>) {
+  claim if (old self).is_valid() and (old self).has_all_of(key, contents(amended).attendees) {
+    @is_valid()
+  }
+
   spec before = self
   @meetings.put(key, amended)
   proof fewer_people_link_no_more(before, self, key)

@@ -47,6 +47,17 @@ pub State is saved_state.Stored {
     kept_rights = tx.keeps_rule("nobody makes or changes someone else's meeting", by_right)
     proved require kept_rights
 
+    stays_canceled = meetings.all_changes(before.meetings, (_, was, _) => not is_canceled(was))
+    kept_canceled = tx.keeps_rule("a canceled meeting isn't changed", stays_canceled)
+    proved require kept_canceled
+
+    same_people = meetings.all_changes(before.meetings, (_, was, now) => {
+      keeps_its_people(was, now, tx.user_id)
+    })
+
+    kept_people = tx.keeps_rule("nobody joins a meeting, and only a guest leaves one", same_people)
+    proved require kept_people
+
     own_refusals = refusals.all_changes(before.refusals, (_, _, now) => now?.owner == tx.user_id)
     tx.guard_rule("a refusal is in the name of whoever asked, and isn't removed", own_refusals)
 
@@ -76,28 +87,45 @@ fn is_only_ahead(was: Private<Meeting>?, now: Private<Meeting>?, time: Moment) -
   now is some(later) and opened(later).plan.starts > time
 }
 
+fn is_canceled(stored: Private<Meeting>?) -> Bool {
+  stored is some(row) and opened(row).canceled_by is not none
+}
+
+// Who may book, move or cancel a meeting. `keeps_its_people` says who may leave one.
 fn may_change(
   was: Private<Meeting>?,
   now: Private<Meeting>?,
   user_id: Str,
   is_clerk: Bool,
 ) -> Bool {
-  later = now else return false
-  earlier =
-    was else return later.owner == user_id and (is_clerk or opened(later).attendees.has(user_id))
+  saved = now else return false
+  later = opened(saved)
+  stored = was
+    else return saved.owner == user_id
+      and (is_clerk or later.attendees.has(user_id))
+      and later.canceled_by is none
 
-  later.owner == earlier.owner
-    and (is_clerk
-      or earlier.owner == user_id
-      or only_bows_out(opened(earlier), opened(later), user_id))
+  earlier = opened(stored)
+  attends = earlier.attendees.has(user_id)
+  may_manage = is_clerk or (attends and stored.owner == user_id)
+
+  // A guest cancels a meeting by bowing out of it, if that would leave one person.
+  may_cancel = may_manage or (attends and earlier.attendees.size == fewest_people)
+
+  saved.owner == stored.owner
+    and (later.plan == earlier.plan or may_manage)
+    and (later.canceled_by == earlier.canceled_by or (later.canceled_by == user_id and may_cancel))
 }
 
-// All that a guest can do is leave, which cancels the meeting if that would leave one person.
-fn only_bows_out(earlier: Meeting, later: Meeting, guest_id: Str) -> Bool {
-  earlier.attendees.has(guest_id)
-    and later.plan == earlier.plan
-    and later.attendees.all(id => earlier.attendees.has(id))
-    and earlier.attendees.all(id => id == guest_id or later.attendees.has(id))
-    and (later.canceled_by == earlier.canceled_by
-      or (later.canceled_by == guest_id and earlier.attendees.size == fewest_people))
+// A meeting's people only change when a guest takes themselves out, and that goes on record.
+fn keeps_its_people(was: Private<Meeting>?, now: Private<Meeting>?, user_id: Str) -> Bool {
+  later = opened(now else return false)
+  stored = was else return later.bowed_out.is_empty()
+  earlier = opened(stored)
+  if later.bowed_out == earlier.bowed_out { return later.attendees == earlier.attendees }
+
+  user_id != stored.owner
+    and earlier.attendees.has(user_id)
+    and later.attendees == earlier.attendees.filter(id => id != user_id)
+    and later.bowed_out == earlier.bowed_out + [Text(user_id)]
 }

@@ -17,14 +17,26 @@ fn meeting_of(attendees: Attendees, on: Int = 20) -> Meeting {
 
 fn canceled(meeting: Meeting, person: Str) -> Meeting { Meeting { ..meeting, canceled_by: person } }
 
+fn without(meeting: Meeting, person: Str) -> Meeting {
+  attendees: Attendees = meeting.attendees.filter(id => id != person)
+  Meeting { ..meeting, attendees, bowed_out: [person] }
+}
+
+fn next_meeting() -> Meeting { meeting_of(["pat", "bo", "quinn"]) }
+
+fn pair() -> Meeting { meeting_of(["rae", "sam"]) }
+
 // It's day 10, and three of the five on the board are a majority. On buses, Ann has met Pat, who is
-// a parent, and Pat has asked to meet Bo and Quinn. The budget is closed.
+// a parent, and Pat has asked to meet Bo and Quinn. Rae and Sam have two meetings: one that Tom
+// booked while he was a clerk, and one that Rae canceled. The budget is closed.
 fn sample_state() -> State {
   var sample = State { board: ["ann", "bo", "cy", "di", "ed"] }
   sample.topics.insert("buses", buses())
   sample.topics.insert("budget", closed(buses()))
   sample.meetings.insert(("buses", "past"), Private("ann", meeting_of(["ann", "pat"], on: 5)))
-  sample.meetings.insert(("buses", "next"), Private("pat", meeting_of(["pat", "bo", "quinn"])))
+  sample.meetings.insert(("buses", "next"), Private("pat", next_meeting()))
+  sample.meetings.insert(("buses", "pair"), Private("tom", pair()))
+  sample.meetings.insert(("buses", "off"), Private("rae", canceled(pair(), "rae")))
   sample
 }
 
@@ -99,16 +111,53 @@ test "a member only requests meetings in their own name, and attends them" {
 
 test "only its requester or the clerk moves or cancels a meeting" {
   user_id = each("pat", "clerk", "bo", "cy")
-  as_booked = meeting_of(["pat", "bo", "quinn"])
+  as_booked = next_meeting()
   changed = each(meeting_of(as_booked.attendees, on: 21), canceled(as_booked, user_id))
   expect may_save(user_id, "next", "pat", changed) == (user_id is "pat" | "clerk")
   expect not may_save(user_id, "next", "quinn", as_booked)
 }
 
+test "a former clerk can't move or cancel a meeting that they booked for others" {
+  changed = each(meeting_of(pair().attendees, on: 21), canceled(pair(), "tom"))
+  expect not may_save("tom", "pair", "tom", changed)
+}
+
+test "a meeting is canceled in the name of whoever canceled it, and not as it's booked" {
+  expect not may_save(each("pat", "clerk"), "next", "pat", canceled(next_meeting(), "bo"))
+  expect not may_save("rae", "new", "rae", canceled(pair(), "rae"))
+}
+
+test "a canceled meeting isn't brought back or changed" {
+  moved = canceled(meeting_of(pair().attendees, on: 21), "rae")
+  expect not may_save(each("rae", "clerk"), "off", "rae", each(pair(), moved))
+}
+
 test "a guest can take themselves out of a meeting, but nobody else" {
-  expect may_save("bo", "next", "pat", meeting_of(["pat", "quinn"]))
-  expect not may_save(each("quinn", "cy"), "next", "pat", meeting_of(["pat", "quinn"]))
-  expect not may_save("bo", "next", "pat", meeting_of(["pat", "quinn", "rae"]))
+  left = without(next_meeting(), "bo")
+  expect may_save("bo", "next", "pat", left)
+  expect not may_save(each("quinn", "cy", "pat", "clerk"), "next", "pat", left)
+  swapped = Meeting { ..left, attendees: ["pat", "quinn", "rae"] }
+  expect not may_save("bo", "next", "pat", swapped)
+}
+
+test "a guest cancels a meeting of two, but doesn't move it" {
+  expect may_save("sam", "pair", "tom", canceled(pair(), "sam"))
+  expect not may_save("cy", "pair", "tom", canceled(pair(), "cy"))
+  expect not may_save("sam", "pair", "tom", meeting_of(pair().attendees, on: 21))
+}
+
+test "nobody is added to a meeting, and its requester doesn't leave it" {
+  larger = meeting_of(["pat", "bo", "quinn", "rae"])
+  expect not may_save(each("pat", "clerk", "bo", "rae"), "next", "pat", larger)
+  expect not may_save("pat", "next", "pat", without(next_meeting(), "pat"))
+}
+
+test "a meeting's record of who bowed out is true" {
+  left = without(next_meeting(), "bo")
+  expect not may_save("bo", "next", "pat", Meeting { ..left, bowed_out: each([], ["quinn"]) })
+  expect not may_save("pat", "next", "pat", Meeting { ..next_meeting(), bowed_out: ["cy"] })
+  expect not may_save("cy", "next", "pat", Meeting { ..next_meeting(), bowed_out: ["cy"] })
+  expect not may_save("rae", "new", "rae", Meeting { ..pair(), bowed_out: ["cy"] })
 }
 
 test "a refusal is in the name of whoever asked" {
