@@ -16,7 +16,7 @@ A *chain* is any meetings on one topic that are linked by sharing a person, dire
 3. A request is only turned down as a majority if it really would make one.
 4. A meeting that has begun is never changed, canceled or removed. It counts until its topic is closed.
 5. Only the clerk adds, edits or closes a topic, or changes the board.
-6. A closed topic stays closed, and its meetings stay as they are.
+6. A closed topic stays closed, and its meetings stay as they are. Its record has the date that it was closed, and the board of that day.
 7. Nobody requests a meeting in someone else's name, and nobody but the clerk requests one that they won't attend.
 8. Only whoever requested a meeting, or the clerk, can move or cancel it. Anyone else in it can only take themselves out. Nobody is added to a meeting, its requester doesn't leave it, and once it's canceled it stays as it is.
 9. Only the clerk and the people in a meeting can see it. Only the clerk sees chains and refused requests.

@@ -13,7 +13,8 @@ pub State is saved_state.Stored {
     is_clerk = tx.role >= Role.clerk.rank()
 
     only_own_name = names.all_changes(before.names, (id, _, _) => id == tx.user_id or is_clerk)
-    tx.guard_rule("only the clerk can set someone else's name", only_own_name)
+    kept_names = tx.keeps_rule("only the clerk can set someone else's name", only_own_name)
+    proved require kept_names
 
     clerk_keeps_topics = topics.all_changes(before.topics, (_, _, _) => is_clerk)
     kept_topics = tx.keeps_rule("only the clerk adds, edits or closes a topic", clerk_keeps_topics)
@@ -31,7 +32,18 @@ pub State is saved_state.Stored {
       tx.keeps_rule("a topic isn't removed, and a closed one isn't changed", stays_closed)
     proved require kept_closed
 
-    on_open_topics = meetings.all_changes(before.meetings, (key, _, _) => before.is_open(key.0))
+    true_records = topics.all_changes(before.topics, (_, was, now) => {
+      has_true_record(was, now, before.board, tx.now)
+    })
+
+    kept_records = tx.keeps_rule("a topic's record has its real dates and board", true_records)
+    proved require kept_records
+
+    // No closed topic is tested for a majority, so the change that closes one can't book on it.
+    on_open_topics = meetings.all_changes(before.meetings, (key, _, _) => {
+      before.is_open(key.0) and after.is_open(key.0)
+    })
+
     kept_open = tx.keeps_rule("meetings only change while their topic is open", on_open_topics)
     proved require kept_open
 
@@ -59,7 +71,9 @@ pub State is saved_state.Stored {
     proved require kept_people
 
     own_refusals = refusals.all_changes(before.refusals, (_, _, now) => now?.owner == tx.user_id)
-    tx.guard_rule("a refusal is in the name of whoever asked, and isn't removed", own_refusals)
+    kept_refusals =
+      tx.keeps_rule("a refusal is in the name of whoever asked, and isn't removed", own_refusals)
+    proved require kept_refusals
 
     // No change brings a majority into a chain. `invariants` tests that too, as the server runs.
     if not tx.skips_proof {
@@ -79,6 +93,14 @@ pub State is saved_state.Stored {
     // implies `has_topic`, but with an empty cache the prover only finds this proof if it's named.
     proved require if before.is_valid() and checks.have_passed() { has_topic and after.is_valid() }
   }
+}
+
+// A closing's date decides which meetings were called off, and its board who counts in the rest.
+fn has_true_record(was: Topic?, now: Topic?, board: [Text], time: Moment) -> Bool {
+  topic = now else return false
+  if topic.opened_at != (was?.opened_at else time) { return false }
+  closing = topic.closing else return true
+  closing.at == time and closing.board == board
 }
 
 // A meeting is never removed, and it has to be in the future both before and after a change.

@@ -7,8 +7,10 @@ fn buses() -> Topic {
   Topic { title: "Bus routes", summary: "", opened_at: day(0) }
 }
 
-fn closed(topic: Topic) -> Topic {
-  Topic { ..topic, closing: Closing { at: day(5), outcome: "", board: [] } }
+const five: Board = ["ann", "bo", "cy", "di", "ed"]
+
+fn closed(topic: Topic, on: Int = 10, board: [Text] = five) -> Topic {
+  Topic { ..topic, closing: Closing { at: day(on), outcome: "", board } }
 }
 
 fn meeting_of(attendees: Attendees, on: Int = 20) -> Meeting {
@@ -30,9 +32,9 @@ fn pair() -> Meeting { meeting_of(["rae", "sam"]) }
 // a parent, and Pat has asked to meet Bo and Quinn. Rae and Sam have two meetings: one that Tom
 // booked while he was a clerk, and one that Rae canceled. The budget is closed.
 fn sample_state() -> State {
-  var sample = State { board: ["ann", "bo", "cy", "di", "ed"] }
+  var sample = State { board: five }
   sample.topics.insert("buses", buses())
-  sample.topics.insert("budget", closed(buses()))
+  sample.topics.insert("budget", closed(buses(), on: 5))
   sample.meetings.insert(("buses", "past"), Private("ann", meeting_of(["ann", "pat"], on: 5)))
   sample.meetings.insert(("buses", "next"), Private("pat", next_meeting()))
   sample.meetings.insert(("buses", "pair"), Private("tom", pair()))
@@ -60,7 +62,8 @@ test "only the clerk can set someone else's name" {
 }
 
 test "only the clerk adds, edits or closes a topic" {
-  (id, topic) = (each("buses", "lunch"), each(Topic { ..buses(), title: "Vans" }, closed(buses())))
+  (id, was) = each(("buses", buses()), ("lunch", Topic { ..buses(), opened_at: day(10) }))
+  topic = each(Topic { ..was, title: "Vans" }, closed(was))
   expect is_allowed("clerk", current => current.topics.put(id, topic))
   expect not is_allowed("ann", current => current.topics.put(id, topic))
 }
@@ -68,6 +71,29 @@ test "only the clerk adds, edits or closes a topic" {
 test "a topic isn't removed or reopened" {
   expect not is_allowed("clerk", current => current.topics.remove(each("buses", "budget")))
   expect not is_allowed("clerk", current => current.topics.put("budget", buses()))
+}
+
+test "a topic is closed with today's date and board, and keeps the date that it was opened" {
+  untrue = each(
+    closed(buses(), on: 4),
+    closed(buses(), on: 11),
+    closed(buses(), board: ["ann", "bo", "cy"]),
+    Topic { ..buses(), opened_at: day(10) },
+  )
+  expect not is_allowed("clerk", current => current.topics.put("buses", untrue))
+  expect not is_allowed("clerk", current => current.topics.put("lunch", buses()))
+}
+
+test "the change that closes a topic can't slip in a meeting, or the board that it leaves" {
+  expect not is_allowed("clerk", current => {
+    current.meetings.put(("buses", "new"), Private("clerk", meeting_of(["cy", "quinn"])))
+    current.topics.put("buses", closed(buses()))
+  })
+
+  expect not is_allowed("clerk", current => {
+    current.board = ["ann", "bo", "cy"]
+    current.topics.put("buses", closed(buses(), board: current.board))
+  })
 }
 
 test "only the clerk changes the board" {
