@@ -10,4 +10,11 @@ pub fn majority_of(board_size: Size) -> Int {
   board_size / 2 + 1
 }
 
-pub fn has_no_repeats(ids: [Text]) -> Bool { Set.of(ids).size == ids.size }
+pub fn has_no_repeats(ids: [Text]) -> Bool {
+  // Someone who was listed twice on the board would count twice in a chain.
+  claim result == every i in 0..ids.size {
+    every j in 0..i { ids[i] != ids[j] }
+  }
+
+  Set.of(ids).size == ids.size
+}

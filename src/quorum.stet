@@ -33,6 +33,15 @@ spec fn State.has_majority_chain(self, board: [Text], topic_id: Text) -> Bool {
   any groups: List<Group> { @is_majority_chain(board, topic_id, groups) }
 }
 
+// Some chain on the topic would hold a majority, if these people met as well.
+pub spec fn State.would_have_majority_chain(self, topic_id: Text, newcomers: Group) -> Bool {
+  any groups: List<Group> {
+    (every group in groups { group == newcomers or @counts(topic_id, group) })
+      and chain.is_chain(groups)
+      and chain.is_a_majority(@board, groups)
+  }
+}
+
 spec fn State.keeps_out_majorities(self, board: [Text]) -> Bool {
   every topic_id: Text {
     if @is_open(topic_id) { not @has_majority_chain(board, topic_id) }
@@ -85,13 +94,8 @@ pub fn State.topics_with_majority(self, board: [Text]) -> List<Text> {
   @topics.all().keys().filter(id => @is_open(id) and @reaches_majority(board, id))
 }
 
-// Whether some chain on the topic would hold a majority, if these people met as well.
 pub fn State.would_reach_majority(self, topic_id: Str, newcomers: Group) -> Bool {
-  claim result == any groups: List<Group> {
-    (every group in groups { group == newcomers or @counts(topic_id, group) })
-      and chain.is_chain(groups)
-      and chain.is_a_majority(@board, groups)
-  }
+  claim result == @would_have_majority_chain(topic_id, newcomers)
 
   chain.reaches_majority(@board, @groups_on(topic_id) + [newcomers])
 }

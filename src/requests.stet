@@ -9,6 +9,7 @@ import ../share/limits { most_days_ahead }
 import ./access
 import ./news_mail
 import ./people
+import ./roles { Role }
 import ./state { Meeting, Plan, Refusal, State }
 import ./topics
 
@@ -24,6 +25,31 @@ export mutation send(
   attendees: Attendees,
   plan: Plan,
 ) -> Answer {
+  // Every request that's in order gets an answer, and is only turned down for a real majority.
+  claim succeeds == is_in_order(old db, old tx, topic_id, attendees, plan)
+  claim if succeeds {
+    (result is :would_be_majority) == (old db).would_have_majority_chain(topic_id, attendees)
+  }
+
+  // "Booked" means that this meeting was added to this topic, and that nothing else changed.
+  claim if succeeds and result is :booked {
+    identical(db, State { ..old db, meetings: db.meetings }) and any id: Text {
+      (old db).meetings.row((topic_id, id)) is none
+        and db.meetings.differs_only_at((old db).meetings, (topic_id, id))
+        and db.meetings.row((topic_id, id))
+          == some(Private(old tx.user_id, Meeting { attendees, plan }))
+    }
+  }
+
+  // One that's turned down books nothing, and is kept for the clerk.
+  claim if succeeds and result is :would_be_majority {
+    identical(db, State { ..old db, refusals: db.refusals }) and any id: Text {
+      db.refusals.differs_only_at((old db).refusals, (topic_id, id))
+        and db.refusals.row((topic_id, id))
+          == some(Private(old tx.user_id, Refusal { attendees, at: old tx.now }))
+    }
+  }
+
   access.actor(tx).check_may_request(attendees)
   check_takes_meetings(db, topic_id)
   people.check_available(db, tx, attendees)
@@ -37,6 +63,20 @@ export mutation send(
   db.meetings.insert((topic_id, tx.new_id()), Private(tx.user_id, Meeting { attendees, plan }))
   news_mail.tell(edit tx, attendees, :booked)
   :booked
+}
+
+// All that NOTES.md asks of a request, apart from not making a majority.
+spec fn is_in_order(db: State, tx: Tx, topic_id: Text, attendees: [Text], plan: Plan) -> Bool {
+  tx.role >= Role.member.rank()
+    and (attendees.has(tx.user_id) or tx.role >= Role.clerk.rank())
+    and db.is_open(topic_id)
+    and db.board.size > 0
+    and (every id in attendees { people.can_be_named(tx, id) })
+    and is_in_the_next_year(plan.starts, tx.now)
+}
+
+pub spec fn is_in_the_next_year(starts: Moment, now: Moment) -> Bool {
+  now < starts <= now + 24h * 366
 }
 
 fn check_takes_meetings(db: State, topic_id: Str) {
