@@ -4,6 +4,7 @@ import server/backend { Tx, User }
 import ./access
 import ./account
 import ./people
+import ./roles { Role }
 import ./state { Board, database, State }
 
 pub data Person { key id: Text, name: Text, is_on_board: Bool }
@@ -35,6 +36,17 @@ export query directory(user: User) -> List<Person> {
 
 // The whole board is saved at once, so that an election never passes through a smaller one.
 export mutation set(edit db: State, edit tx: Tx, change: Edit<Board>) -> Board {
+  // The clerk's board is only refused for an old screen, an inactive newcomer or a real majority.
+  claim succeeds
+    == (old tx.role >= Role.clerk.rank()
+      and change.over(old db.board) returns wanted
+      and (every id in wanted { (old db.board).has(id) or people.can_be_named(old tx, id) })
+      and (old db).keeps_out_majorities(wanted))
+
+  claim if succeeds {
+    result == change.over(old db.board) and identical(db, State { ..old db, board: result })
+  }
+
   access.actor(tx).permit(:change_board)
   board = change.over(db.board)
   people.check_available(db, tx, board.filter(id => not db.board.has(id)))

@@ -10,7 +10,7 @@ import ./meetings { Booking }
 import ./news_mail
 import ./requests
 import ./roles { Role }
-import ./state { Attendees, Plan, State }
+import ./state { Attendees, Meeting, Plan, State }
 import ./topics
 
 export mutation move(
@@ -20,6 +20,19 @@ export mutation move(
   id: Text,
   change: Edit<Plan>,
 ) -> Plan {
+  spec key = (topic_id, id)
+  claim succeeds
+    == (may_change(old db, old tx, key, :manage)
+      and meeting_at(old db, key) is some(was)
+      and change.over(was.plan) returns plan
+      and requests.is_in_the_next_year(plan.starts, old tx.now))
+
+  claim if succeeds {
+    meeting_at(old db, key) is some(was)
+      and change.over(was.plan) == result
+      and is_only_change(old db, db, key, Meeting { ..was, plan: result })
+  }
+
   var entry = upcoming(db, tx, topic_id, id, :manage)
   plan = change.over(entry.meeting.plan)
   requests.check_start(plan.starts, tx.now)
@@ -30,6 +43,13 @@ export mutation move(
 }
 
 export mutation cancel(edit db: State, edit tx: Tx, seen: Seen<Booking>) {
+  spec key = (seen.value.topic_id, seen.value.id)
+  claim succeeds == (may_change(old db, old tx, key, :manage) and is_current(old db, seen.value))
+  claim if succeeds {
+    meeting_at(old db, key) is some(was)
+      and is_only_change(old db, db, key, Meeting { ..was, canceled_by: old tx.user_id })
+  }
+
   var entry = upcoming(db, tx, seen.value.topic_id, seen.value.id, :manage)
   seen.check_unchanged(Booking(entry))
   entry.meeting.canceled_by = tx.user_id
@@ -38,9 +58,19 @@ export mutation cancel(edit db: State, edit tx: Tx, seen: Seen<Booking>) {
 }
 
 export mutation bow_out(edit db: State, edit tx: Tx, seen: Seen<Booking>) {
+  spec key = (seen.value.topic_id, seen.value.id)
+  claim succeeds == (may_change(old db, old tx, key, :bow_out) and is_current(old db, seen.value))
+  claim if succeeds {
+    meeting_at(old db, key) is some(was)
+      and meeting_at(db, key) is some(now)
+      and is_only_change(old db, db, key, now)
+      and has_left(was, now, old tx.user_id)
+  }
+
   var entry = upcoming(db, tx, seen.value.topic_id, seen.value.id, :bow_out)
   seen.check_unchanged(Booking(entry))
-  spec was = entry.meeting
+  spec as_it_was = entry.meeting
+  prove meeting_at(db, key) == some(as_it_was)
   if entry.meeting.attendees.size == fewest_people {
     entry.meeting.canceled_by = tx.user_id
     news_mail.tell(edit tx, entry.meeting.attendees, :canceled)
@@ -48,28 +78,10 @@ export mutation bow_out(edit db: State, edit tx: Tx, seen: Seen<Booking>) {
     staying = entry.meeting.attendees.filter(id => id != tx.user_id)
     entry.meeting.attendees = Attendees.of(staying) else panic("at least two are left")
     entry.meeting.bowed_out.push(tx.user_id)
-    prove entry.meeting.bowed_out != was.bowed_out
-    prove entry.meeting.bowed_out == was.bowed_out + [Text(tx.user_id)]
-    prove entry.meeting.attendees == was.attendees.filter(id => id != tx.user_id)
   }
 
+  prove has_left(as_it_was, entry.meeting, tx.user_id)
   save(edit db, entry)
-}
-
-spec fn may_change(db: State, tx: Tx, key: (Text, Text), action: MeetingAction) -> Bool {
-  stored = db.meetings.row(key) else return false
-  meeting = state.contents(stored)
-  (attends, is_requester) = (meeting.attendees.has(tx.user_id), stored.owner == tx.user_id)
-  has_the_right = match action {
-    :manage => tx.role >= Role.clerk.rank() or (attends and is_requester)
-    :bow_out => attends and not is_requester
-  }
-
-  tx.role >= Role.member.rank()
-    and has_the_right
-    and db.is_open(key.0)
-    and meeting.canceled_by is none
-    and meeting.plan.starts > tx.now
 }
 
 // Returns a meeting that the user may do this to, and that can still be changed.
@@ -95,6 +107,50 @@ fn upcoming(db: State, tx: Tx, topic_id: Str, id: Str, action: MeetingAction) ->
 fn save(edit db: State, entry: Entry) {
   proved require db.has_all_of((entry.topic_id, entry.id), entry.meeting.attendees)
   claim if (old db).is_valid() { db.is_valid() }
+  claim is_only_change(old db, db, (entry.topic_id, entry.id), entry.meeting)
 
   db.amend((entry.topic_id, entry.id), Private(entry.requester_id, entry.meeting))
+}
+
+// ## What the claims above mean
+
+spec fn may_change(db: State, tx: Tx, key: (Text, Text), action: MeetingAction) -> Bool {
+  stored = db.meetings.row(key) else return false
+  meeting = state.contents(stored)
+  (attends, is_requester) = (meeting.attendees.has(tx.user_id), stored.owner == tx.user_id)
+  has_the_right = match action {
+    :manage => tx.role >= Role.clerk.rank() or (attends and is_requester)
+    :bow_out => attends and not is_requester
+  }
+
+  tx.role >= Role.member.rank()
+    and has_the_right
+    and db.is_open(key.0)
+    and meeting.canceled_by is none
+    and meeting.plan.starts > tx.now
+}
+
+spec fn meeting_at(db: State, key: (Text, Text)) -> Meeting? {
+  state.contents(try db.meetings.row(key))
+}
+
+// The meeting still has the people and the plan that were on the screen.
+spec fn is_current(db: State, seen: Booking) -> Bool {
+  meeting_at(db, (seen.topic_id, seen.id)) is some(saved)
+    and saved.attendees == seen.attendees
+    and saved.plan == seen.plan
+}
+
+spec fn is_only_change(before: State, after: State, key: (Text, Text), amended: Meeting) -> Bool {
+  meeting_at(after, key) == some(amended)
+    and after.meetings.differs_only_at(before.meetings, key)
+    and identical(after, State { ..before, meetings: after.meetings })
+}
+
+spec fn has_left(was: Meeting, now: Meeting, guest_id: Text) -> Bool {
+  if was.attendees.size == 2 { return now == Meeting { ..was, canceled_by: guest_id } }
+  now.attendees == was.attendees.filter(id => id != guest_id)
+    and now.bowed_out == was.bowed_out + [guest_id]
+    and now.plan == was.plan
+    and now.canceled_by is none
 }

@@ -42,7 +42,7 @@ pub spec fn State.would_have_majority_chain(self, topic_id: Text, newcomers: Gro
   }
 }
 
-spec fn State.keeps_out_majorities(self, board: [Text]) -> Bool {
+pub spec fn State.keeps_out_majorities(self, board: [Text]) -> Bool {
   every topic_id: Text {
     if @is_open(topic_id) { not @has_majority_chain(board, topic_id) }
   }

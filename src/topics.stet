@@ -58,6 +58,13 @@ export query closing_effect(user: User, db: State, now: Now, id: Text) -> Closin
 }
 
 export mutation close(edit db: State, edit tx: Tx, seen: Seen<ClosingEffect>, outcome: Note) {
+  claim if succeeds {
+    (old db).is_open(seen.value.id)
+      and not db.is_open(seen.value.id)
+      and db.topics.differs_only_at((old db).topics, seen.value.id)
+      and identical(db, State { ..old db, topics: db.topics })
+  }
+
   (viewer, id) = (access.actor(tx), seen.value.id)
   viewer.permit(:close_topic)
   topic = find_open(db, id)
