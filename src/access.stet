@@ -47,6 +47,12 @@ pub fn Viewer.permit(self, duty: Duty) {
 // A meeting that a viewer may see, and where it's saved.
 pub data Entry { topic_id: Text, id: Text, requester_id: Text, meeting: Meeting }
 
+pub spec fn Entry.is_saved_in(self, db: State) -> Bool {
+  db.meetings.row((@topic_id, @id)) is some(stored)
+    and stored.owner == @requester_id
+    and state.contents(stored) == @meeting
+}
+
 // Every meeting that's shown comes through here. Having requested one isn't enough, or a former
 // clerk would go on seeing those that they booked for others.
 pub fn Viewer.open_meeting(self, key: (Text, Text), stored: Private<Meeting>) -> Entry? {
@@ -69,6 +75,13 @@ pub fn Viewer.own_meetings(self, db: State) -> List<Entry> {
 
 // Those of a topic's meetings that the viewer may see, in the order that they were booked.
 pub fn Viewer.meetings_on(self, db: State, topic_id: Str) -> List<Entry> {
+  claim every entry in result { entry.topic_id == topic_id and entry.is_saved_in(db) }
+  claim every key: (Text, Text) {
+    if @is_clerk and key.0 == topic_id and db.meetings.row(key) is not none {
+      any entry in result { entry.id == key.1 }
+    }
+  }
+
   rows = db.meetings.all().under(topic_id).to_list()
   rows.filter_map(((key, stored)) => @open_meeting(key, stored))
 }

@@ -87,10 +87,15 @@ spec fn Chain.is_whole(self, meetings: [Group]) -> Bool {
   }
 }
 
+pub spec fn Chain.is_chain_from(self, first: Group, meetings: [Group]) -> Bool {
+  @includes(first)
+    and @is_whole(meetings)
+    and every group in @groups { group == first or meetings.has(group) }
+}
+
 // Follows the links from `first` through `meetings` as far as they go.
 pub fn chain_from(first: Group, meetings: [Group]) -> Chain {
-  claim result.includes(first) and result.is_whole(meetings)
-  claim every group in result.groups { group == first or meetings.has(group) }
+  claim result.is_chain_from(first, meetings)
 
   var chain = Chain(first)
   loop {
@@ -164,6 +169,43 @@ proof fn is_no_larger_than_one_found(
   }
 
   prove is_a_majority(board, other) <= is_a_majority(board, whole.groups)
+}
+
+// If there's no majority yet, a new meeting can only make one in its own chain. So that chain is
+// all that a preview has to look at.
+pub proof fn only_its_own_chain_matters(
+  board: [Text],
+  meetings: [Group],
+  added: Group,
+  found: Chain,
+) {
+  require added.size > 0, found.is_chain_from(added, meetings)
+  claim if not has_majority_chain(board, meetings) {
+    is_a_majority(board, found.groups) == has_majority_chain(board, meetings + [added])
+  }
+
+  prove is_made_from(meetings + [added], found.groups)
+  prove every other: List<Group> {
+    if is_made_from(meetings + [added], other) and is_chain(other) and is_a_majority(board, other) {
+      has_majority_chain(board, meetings) or is_a_majority(board, found.groups)
+    }
+  } by {
+    if other.has(added) {
+      is_within(found, other, added)
+    } else {
+      prove is_made_from(meetings, other)
+    }
+  }
+}
+
+// A chain that meets a whole one lies inside it.
+proof fn is_within(found: Chain, other: [Group], common: Group) {
+  require is_chain(other), found.is_whole(other), other.has(common), found.touches(common)
+  claim every person: Text {
+    if is_in(other, person) { is_in(found.groups, person) }
+  }
+
+  prove every i in 0..other.size { found.touches(other[i]) == found.touches(other[0]) }
 }
 
 // Adding people to a chain's meetings leaves it a chain, and leaves a majority a majority.

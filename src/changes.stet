@@ -88,10 +88,7 @@ export mutation bow_out(edit db: State, edit tx: Tx, seen: Seen<Booking>) {
 fn upcoming(db: State, tx: Tx, topic_id: Str, id: Str, action: MeetingAction) -> Entry {
   claim succeeds == may_change(db, tx, (topic_id, id), action)
   claim if succeeds {
-    (result.topic_id, result.id) == (topic_id, id)
-      and db.meetings.row((topic_id, id)) is some(stored)
-      and stored.owner == result.requester_id
-      and state.contents(stored) == result.meeting
+    result.topic_id == topic_id and result.id == id and result.is_saved_in(db)
   }
 
   entry = access.actor(tx).meeting_for(db, topic_id, id, action)

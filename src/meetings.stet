@@ -35,12 +35,28 @@ pub fn Booking.new(entry: Entry) -> Booking {
   Booking { id, topic_id, plan: meeting.plan, attendees: meeting.attendees }
 }
 
+pub spec fn ListedMeeting.shows(self, entry: Entry, db: State, now: Moment) -> Bool {
+  @booking.attendees == entry.meeting.attendees
+    and db.topics.row(entry.topic_id) is some(topic)
+    and @status == status_of(entry.meeting, topic, now)
+}
+
 // Returns them in order of their start.
 pub fn listed(db: State, viewer: Viewer, entries: [Entry], now: Moment) -> List<ListedMeeting> {
+  claim every shown in result {
+    any entry in entries { shown.shows(entry, db, now) }
+  }
+
+  claim every entry in entries {
+    any shown in result { shown.shows(entry, db, now) }
+  }
+
   entries.map(entry => describe(db, viewer, entry, now)).sorted_by(it => it.booking.plan.starts)
 }
 
 fn describe(db: State, viewer: Viewer, entry: Entry, now: Moment) -> ListedMeeting {
+  claim result.shows(entry, db, now)
+
   meeting = entry.meeting
   topic = db.topics.get(entry.topic_id) else panic("a meeting's topic exists")
   status = status_of(meeting, topic, now)

@@ -5,7 +5,7 @@ import ./access
 import ./access { Viewer }
 import ./account
 import ./board { Person }
-import ./chain { Chain }
+import ./chain { Chain, Group }
 import ./meetings { ListedMeeting }
 import ./state { Attendees, State }
 import ./topics
@@ -46,11 +46,27 @@ fn chains_on(db: State, viewer: Viewer, topic_id: Str, now: Moment) -> TopicChai
 }
 
 fn counted_meetings(db: State, viewer: Viewer, topic_id: Str, now: Moment) -> List<ListedMeeting> {
-  all = meetings.listed(db, viewer, viewer.meetings_on(db, topic_id), now)
+  // This goes by each meeting's status, and finds the very meetings that the rule counts.
+  claim if viewer.is_clerk and db.is_open(topic_id) {
+    every group: Group {
+      (any meeting in result { meeting.booking.attendees == group }) == db.counts(topic_id, group)
+    }
+  }
+
+  entries = viewer.meetings_on(db, topic_id)
+  prove every entry in entries {
+    if entry.meeting.canceled_by is none { db.counts(topic_id, entry.meeting.attendees) }
+  }
+
+  all = meetings.listed(db, viewer, entries, now)
+  prove every meeting in all {
+    if meeting.status is not :canceled { db.counts(topic_id, meeting.booking.attendees) }
+  }
+
   all.filter(meeting => meeting.status is :upcoming | :held)
 }
 
-fn groups_of(listed: [ListedMeeting]) -> List<chain.Group> {
+fn groups_of(listed: [ListedMeeting]) -> List<Group> {
   listed.map(meeting => meeting.booking.attendees)
 }
 
@@ -92,11 +108,28 @@ export query preview(
   topic_id: Text,
   attendees: Attendees,
 ) -> Preview {
+  // `send` claims the same of its answer, so a request that follows gets what this predicts.
+  claim if succeeds and db.is_valid() and db.is_open(topic_id) {
+    result.is_majority == db.would_have_majority_chain(topic_id, attendees)
+  }
+
   viewer = access.viewer(user)
   viewer.permit(:see_everything)
   seats = db.board_for(topics.find(db, topic_id))
   counted = counted_meetings(db, viewer, topic_id, now)
-  found = chain.chain_from(attendees, groups_of(counted))
+  groups = groups_of(counted)
+  found = chain.chain_from(attendees, groups)
+  proof chain.only_its_own_chain_matters(seats, groups, attendees, found)
+  prove if db.is_open(topic_id) {
+    every group: Group { groups.has(group) == db.counts(topic_id, group) }
+  }
+
+  prove if db.is_open(topic_id) and db.is_valid() { not chain.has_majority_chain(seats, groups) }
+  prove if db.is_open(topic_id) {
+    chain.has_majority_chain(seats, groups + [attendees])
+      == db.would_have_majority_chain(topic_id, attendees)
+  }
+
   Preview {
     board_size: seats.size,
     chain: shown(db, seats, found, counted),

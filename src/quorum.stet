@@ -17,7 +17,7 @@ fn counted(stored: Private<Meeting>?) -> Group? {
   if meeting.canceled_by is none { copy meeting.attendees } else { none }
 }
 
-spec fn State.counts(self, topic_id: Text, group: Group) -> Bool {
+pub spec fn State.counts(self, topic_id: Text, group: Group) -> Bool {
   any key: (Text, Text) {
     key.0 == topic_id and counted(@meetings.row(key)) == some(group)
   }
