@@ -16,6 +16,12 @@ pub fn person(db: State, board: [Text], id: Str) -> Person {
 
 // The board comes first, and then everyone else, each in order of name.
 pub fn persons(db: State, board: [Text], ids: [Text]) -> List<Person> {
+  claim every id: Text {
+    ids.has(id) == any it in result { it.id == id }
+  }
+
+  claim every it in result { it.is_on_board == board.has(it.id) }
+
   ids.map(id => person(db, board, id)).sorted_by(it => (not it.is_on_board, it.name.lower_ascii()))
 }
 

@@ -41,7 +41,7 @@ pub spec fn has_majority_chain(board: [Text], meetings: [Group]) -> Bool {
 // ## Finding chains
 
 // A chain, and everyone in it.
-pub type Chain { groups: List<Group>, people: Set<Text> }
+pub type Chain { pub readonly groups: List<Group>, people: Set<Text> }
   claim is_chain(@groups)
   claim every person: Text { @people.has(person) == is_in(@groups, person) }
 
@@ -81,7 +81,7 @@ pub fn Chain.is_majority_of(self, board: [Text]) -> Bool {
 }
 
 // No more of these meetings link to the chain.
-spec fn Chain.is_whole(self, meetings: [Group]) -> Bool {
+pub spec fn Chain.is_whole(self, meetings: [Group]) -> Bool {
   every group in meetings {
     if @touches(group) { @includes(group) }
   }

@@ -1,5 +1,7 @@
 // What only the clerk sees: each topic's chains, how near they are to a majority, and the requests
 // that were refused.
+part true_picture
+
 import server/backend { Now, User }
 import ./access
 import ./access { Viewer }
@@ -29,15 +31,37 @@ pub data ShownChain { people: List<Person>, meetings: List<ListedMeeting>, board
 pub data TopicChains { board_size: Size, chains: List<ShownChain>, unlinked: List<Person> }
 
 export query chains(user: User, db: State, now: Now, topic_id: Text) -> TopicChains {
+  claim if succeeds and db.is_open(topic_id) { result.is_true_of(db, topic_id) }
+
   viewer = access.viewer(user)
   viewer.permit(:see_everything)
   chains_on(db, viewer, topic_id, now)
 }
 
 fn chains_on(db: State, viewer: Viewer, topic_id: Str, now: Moment) -> TopicChains {
+  claim if succeeds and viewer.is_clerk and db.is_open(topic_id) { result.is_true_of(db, topic_id) }
+  claim if succeeds {
+    every it in result.chains { it.board_members <= result.chains[0].board_members }
+  }
+
   seats = db.board_for(topics.find(db, topic_id))
   counted = counted_meetings(db, viewer, topic_id, now)
-  found = chain.chains_in(groups_of(counted))
+  groups = groups_of(counted)
+  found = chain.chains_in(groups)
+  spec is_as_ruled = viewer.is_clerk and db.is_open(topic_id)
+  prove if is_as_ruled {
+    every group: Group { groups.has(group) == db.counts(topic_id, group) }
+  }
+
+  prove every it in found {
+    if is_as_ruled { shown(db, seats, it, counted).is_true_of(db, topic_id) }
+  } by {
+    prove db.is_chain_on(topic_id, it.groups)
+    prove every id: Text {
+      shown(db, seats, it, counted).has(id) == chain.is_in(it.groups, id)
+    }
+  }
+
   TopicChains {
     board_size: seats.size,
     chains: found.map(it => shown(db, seats, it, counted)).sorted_by(it => -it.board_members),
@@ -71,6 +95,13 @@ fn groups_of(listed: [ListedMeeting]) -> List<Group> {
 }
 
 fn shown(db: State, seats: [Text], found: Chain, counted: [ListedMeeting]) -> ShownChain {
+  claim every id: Text { result.has(id) == found.has(id) }
+  claim result.is_counted_by(seats)
+  claim every group: Group {
+    result.has_meeting(group)
+      == (found.touches(group) and any meeting in counted { meeting.booking.attendees == group })
+  }
+
   ShownChain {
     people: board.persons(db, seats, found.everyone()),
     meetings: counted.filter(meeting => found.touches(meeting.booking.attendees)),
@@ -83,18 +114,43 @@ pub data Standing { topic_id: Text, chains: Int, meetings: Int, fullest: Int, re
 
 // There's one for each open topic.
 export query standings(user: User, db: State, now: Now) -> List<Standing> {
+  claim if succeeds {
+    every it in result { is_fullest(db, it.topic_id, it.fullest) }
+  }
+
+  claim every topic_id: Text {
+    if succeeds {
+      db.is_open(topic_id) == any it in result { it.topic_id == topic_id }
+    }
+  }
+
   viewer = access.viewer(user)
   viewer.permit(:see_everything)
-  db.topics.all().keys().filter(id => db.is_open(id)).map(topic_id => {
-    found = chains_on(db, viewer, topic_id, now).chains
-    Standing {
-      topic_id,
-      chains: found.size,
-      meetings: found.sum(it => Int(it.meetings.size)),
-      fullest: found.first()?.board_members else 0,
-      refusals: db.refusals.count_under(topic_id),
+  db.topics.all().keys().filter(id => db.is_open(id)).map(id => standing(db, viewer, id, now))
+}
+
+fn standing(db: State, viewer: Viewer, topic_id: Str, now: Moment) -> Standing {
+  claim if succeeds and viewer.is_clerk and db.is_open(topic_id) {
+    result.topic_id == topic_id and is_fullest(db, topic_id, result.fullest)
+  }
+
+  picture = chains_on(db, viewer, topic_id, now)
+  found = picture.chains
+  prove every other: List<Group> {
+    if viewer.is_clerk and db.is_open(topic_id) and db.is_chain_on(topic_id, other) {
+      board_members_in(db, other) <= (found.first()?.board_members else 0)
     }
-  })
+  } by {
+    is_within_one_shown(db, topic_id, picture, other)
+  }
+
+  Standing {
+    topic_id,
+    chains: found.size,
+    meetings: found.sum(it => Int(it.meetings.size)),
+    fullest: found.first()?.board_members else 0,
+    refusals: db.refusals.count_under(topic_id),
+  }
 }
 
 // `chain` has the meetings that a new one would link to, and the new one's people.

@@ -23,10 +23,12 @@ pub spec fn State.counts(self, topic_id: Text, group: Group) -> Bool {
   }
 }
 
+pub spec fn State.is_chain_on(self, topic_id: Text, groups: [Group]) -> Bool {
+  chain.is_chain(groups) and every group in groups { @counts(topic_id, group) }
+}
+
 spec fn State.is_majority_chain(self, board: [Text], topic_id: Text, groups: [Group]) -> Bool {
-  (every group in groups { @counts(topic_id, group) })
-    and chain.is_chain(groups)
-    and chain.is_a_majority(board, groups)
+  @is_chain_on(topic_id, groups) and chain.is_a_majority(board, groups)
 }
 
 spec fn State.has_majority_chain(self, board: [Text], topic_id: Text) -> Bool {
