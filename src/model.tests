@@ -1,33 +1,62 @@
-// Plays generated histories against the real server and against a slow model that shares no code
-// with it. Every answer and every chain that the clerk is shown has to agree.
-import calls { Seen }
-import server/scenarios { wait }
-import ./account { signed_in }
-import ./board { seat }
-import ./changes
-import ./main { play }
-import ./oversight
-import ./town { Town, town }
+// A slow model of the meeting book, written from NOTES.md. It shares no code with the server, and
+// knows people, topics and meetings by number. mirror.tests compares the two.
 
-const everyone: [Str] = ["Ann", "Bob", "Cy", "Di", "Ed", "Pat", "Quinn", "Rae"]
+pub const everyone: [Str] = ["Ann", "Bob", "Cy", "Di", "Ed", "Pat", "Quinn", "Rae", "Board Clerk"]
+pub const first_clerk = 8
 
-type Who = Int where 0 <= it < 8
+pub data Booked {
+  topic: Int,
+  requester: Int,
+  people: List<Int>,
+  hour: Int,
+  is_canceled: Bool = false,
+}
 
-type Step =
-  | request(Who, Who)
-  | request_three(Who, Who, Who)
-  | cancel(u8)
-  | toggle_seat(Who)
-  | let_a_day_pass
+pub data Closed { hour: Int, board: List<Int> }
 
-data Booked { people: List<Int>, day: Int, is_canceled: Bool = false }
-data Model { board: List<Int> = [0, 1, 2, 3, 4], booked: List<Booked> = [], today: Int = 0 }
+// `now` is in whole hours from the start of the scene.
+pub data Model {
+  board: List<Int> = [0, 1, 2, 3, 4],
+  clerks: List<Int> = [first_clerk],
+  topics: List<Closed?> = [none, none],
+  booked: List<Booked> = [],
+  refused: List<(Int, Int, List<Int>)> = [],  // the topic, who asked, and for whom
+  now: Int = 0,
+}
 
-// How many board members are in each chain, largest first. This merges any two groups that overlap.
-fn Model.counts(self) -> List<Int> {
+pub type Change = move(hour: Int) | cancel | bow_out
+
+// `seen` is what was on the screen, which may be out of date by the time that an action arrives.
+pub type Action =
+  | request(topic: Int, people: List<Int>, hour: Int)
+  | change(position: Int, seen: Booked, change: Change)
+  | seat(seen: List<Int>, board: List<Int>)
+  | close(topic: Int, seen: Int)
+  | add_topic
+  | set_clerk(who: Int, is_clerk: Bool)
+
+pub type Outcome = done | majority | refused
+
+pub fn up_to(count: Size) -> List<Int> { List.filled_by(count, i => Int(i)) }
+
+pub fn Model.status(self, meeting: Booked) -> Str {
+  if meeting.is_canceled { return "canceled" }
+  if @topics[meeting.topic] is some(closed) and meeting.hour > closed.hour { return "called_off" }
+  if meeting.hour > @now { "upcoming" } else { "held" }
+}
+
+pub fn Model.upcoming_on(self, topic: Int) -> Int {
+  @booked.count(it => it.topic == topic and @status(it) == "upcoming")
+}
+
+pub fn Model.counted_on(self, topic: Int) -> List<Booked> {
+  @booked.filter(it => it.topic == topic and @status(it) is "upcoming" | "held")
+}
+
+// The people in each chain. This merges any two groups that overlap.
+pub fn Model.chains(self, topic: Int) -> List<List<Int>> {
   var merged = List<Set<Int>>()
-  for meeting in @booked {
-    if meeting.is_canceled { continue }
+  for meeting in @counted_on(topic) {
     var group = Set.of(meeting.people)
     for other in merged {
       if meeting.people.any(person => other.has(person)) { group.add_all(other) }
@@ -37,57 +66,93 @@ fn Model.counts(self) -> List<Int> {
     merged.push(group)
   }
 
-  merged.map(group => group.count(person => @board.has(person))).sorted().reversed()
+  merged.map(group => group.keys().sorted())
 }
 
-fn Model.is_lawful(self) -> Bool { @counts().all(count => count <= @board.size - count) }
+pub fn Model.seats_on(self, topic: Int) -> List<Int> { @topics[topic]?.board else @board }
 
-fn Model.request(edit self, here: Town, named: [Int]) {
-  people = Set.of(named).keys()
-  if people.size < 2 { return }
-  answer = here.ask(here.clerk, people.map(who => Text(everyone[who])).join(" "), hours: 12)
-  @booked.push(Booked { people, day: @today })
-  expect (answer is :booked) == @is_lawful()
-  if not @is_lawful() { _ = @booked.pop() }
+// How many board members are in each chain, largest first.
+pub fn Model.counts(self, topic: Int) -> List<Int> {
+  @chains(topic).map(group => group.count(who => @seats_on(topic).has(who))).sorted().reversed()
 }
 
-fn Model.cancel(edit self, here: Town, choice: Int) {
-  if @booked.is_empty() { return }
-  position = choice % @booked.size
-  seen = Seen.of(here.clerk.send(Server.oversight.book())[position].booking)
-  is_allowed = @booked[position].day == @today and not @booked[position].is_canceled
-  expect (here.clerk.send(Server.changes.cancel(seen)) fails _) != is_allowed
-  if is_allowed { @booked[position].is_canceled = true }
+fn Model.is_lawful(self) -> Bool {
+  up_to(@topics.size).all(topic => {
+    @counts(topic).all(count => count <= @seats_on(topic).size - count)
+  })
 }
 
-fn Model.toggle_seat(edit self, here: Town, who: Int) {
-  board = if @board.has(who) { @board.filter(other => other != who) } else { @board + [who] }
-  if board.is_empty() { return }
-  is_allowed = Model { ..self, board: copy board }.is_lawful()
-  names = board.map(member => everyone[member].lower_ascii())
-  expect (seat(here.clerk, names.map(name => name[..])) fails _) != is_allowed
-  if is_allowed { @board = board }
+pub fn Model.apply(edit self, by: Int, action: Action) -> Outcome {
+  if action is :request(topic, people, hour) {
+    return @request(Booked { topic, requester: by, people, hour })
+  }
+
+  is_clerk = @clerks.has(by)
+  var next = copy self
+  is_allowed = match action {
+    :request(_, _, _) => false
+    :change(position, seen, change) => next.change(by, position, seen, change)
+    :seat(seen, board) => {
+      next.board = board
+      is_clerk and seen == @board
+    }
+    :close(topic, seen) => {
+      next.topics[topic] = Closed { hour: @now, board: @board }
+      is_clerk and @topics[topic] is none and seen == @upcoming_on(topic)
+    }
+    :add_topic => {
+      next.topics.push(none)
+      is_clerk
+    }
+    :set_clerk(who, becomes_clerk) => {
+      next.clerks = @clerks.filter(other => other != who)
+      if becomes_clerk { next.clerks.push(who) }
+      is_clerk
+    }
+  }
+
+  if not is_allowed or not next.is_lawful() { return :refused }
+  self = next
+  :done
 }
 
-test "the server agrees with a slow model" (steps: List<Step>) with scenarios {
-  set_time_limit(5m)
-  play(() => {
-    var here = town(), model = Model {}
-    for step in steps {
-      match step {
-        :request(one, other) => model.request(here, [one, other])
-        :request_three(one, other, third) => model.request(here, [one, other, third])
-        :cancel(choice) => model.cancel(here, choice)
-        :toggle_seat(who) => model.toggle_seat(here, who)
-        :let_a_day_pass => {
-          wait(13h)
-          here.clerk = signed_in("clerk")  // A session ends after 30 days.
-          model.today += 1
-        }
+fn Model.is_bookable(self, hour: Int) -> Bool { @now < hour <= @now + 366 * 24 }
+
+fn Model.request(edit self, wanted: Booked) -> Outcome {
+  may_ask = wanted.people.has(wanted.requester) or @clerks.has(wanted.requester)
+  is_open = @topics[wanted.topic] is none and not @board.is_empty()
+  if not (may_ask and is_open and @is_bookable(wanted.hour)) { return :refused }
+  @booked.push(wanted)
+  if @is_lawful() { return :done }
+
+  _ = @booked.pop()
+  refusal = (wanted.topic, wanted.requester, wanted.people.sorted())
+  if not @refused.has(refusal) { @refused.push(refusal) }
+  :majority
+}
+
+// Returns whether the change is allowed. If it isn't, this model is no use afterward.
+fn Model.change(edit self, by: Int, position: Int, seen: Booked, change: Change) -> Bool {
+  was = copy @booked[position]
+  if @status(was) != "upcoming" or seen.hour != was.hour { return false }
+  may_manage = @clerks.has(by) or (was.requester == by and was.people.has(by))
+  match change {
+    :move(hour) => {
+      @booked[position].hour = hour
+      may_manage and @is_bookable(hour)
+    }
+    :cancel => {
+      @booked[position].is_canceled = true
+      may_manage and seen.people == was.people
+    }
+    :bow_out => {
+      if was.people.size == 2 {
+        @booked[position].is_canceled = true
+      } else {
+        @booked[position].people.retain(who => who != by)
       }
 
-      chains = here.clerk.send(Server.oversight.chains(here.buses)).chains
-      expect chains.map(chain => chain.board_members) == model.counts()
+      was.people.has(by) and was.requester != by and seen.people == was.people
     }
-  })
+  }
 }

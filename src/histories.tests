@@ -1,0 +1,164 @@
+// Plays generated histories against the real server and the slow model, as the clerk and as
+// members. Every answer has to agree, and so does all that's shown after each step.
+import random
+import server/scenarios { kill, start }
+import ./main { play }
+import ./mirror { Mirror }
+import ./model { Action, Change, Model, first_clerk }
+
+with scenarios
+
+type Who = Int where 0 <= it <= first_clerk
+type Hours = Int where 0 <= it <= 13
+type Guests = List<Who> where it.size <= 4
+
+// Who acts on a meeting. If it were just anyone, nearly every step would be refused.
+type Part = requester | guest | other(Who)
+
+// A u8 chooses a topic or a meeting, counting back from the newest. A `Who?` is the clerk if none.
+type Step =
+  | request(by: Who, attends: Bool, guests: Guests, topic: u8, ahead: Hours)
+  | move(Part, meeting: u8, ahead: Hours)
+  | cancel(Part, meeting: u8)
+  | bow_out(Part, meeting: u8)
+  | toggle_seat(by: Who?, Who)
+  | close(by: Who?, topic: u8)
+  | add_topic(by: Who?)
+  | toggle_clerk(Who)
+  | let_time_pass(Hours)
+  | restart
+
+fn recent(count: Int, choice: Int) -> Int { count - 1 - choice % count }
+
+// Returns who does what, or none if the step means nothing here.
+fn action_for(model: Model, step: Step) -> (Int, Action)? {
+  match step {
+    :request(by, attends, guests, topic, ahead) => {
+      var people = Set<Int>()
+      if attends { people.add(by) }
+      for guest in guests { people.add(guest) }
+      if people.size < 2 { return none }
+      (by, :request(recent(model.topics.size, topic), people.keys(), model.now + ahead))
+    }
+    :move(part, meeting, ahead) => changing(model, part, meeting, :move(model.now + ahead))
+    :cancel(part, meeting) => changing(model, part, meeting, :cancel)
+    :bow_out(part, meeting) => changing(model, part, meeting, :bow_out)
+    :toggle_seat(by, who) => {
+      others = model.board.filter(other => other != who)
+      board = if model.board.has(who) { others } else { others + [Int(who)] }
+      (by else first_clerk, :seat(model.board, board))
+    }
+    :close(by, choice) => {
+      topic = recent(model.topics.size, choice)
+      (by else first_clerk, :close(topic, model.upcoming_on(topic)))
+    }
+    :add_topic(by) => (by else first_clerk, :add_topic)
+    :toggle_clerk(who) if who != first_clerk =>
+      (first_clerk, :set_clerk(who, not model.clerks.has(who)))
+    else => none
+  }
+}
+
+fn changing(model: Model, part: Part, choice: Int, change: Change) -> (Int, Action)? {
+  if model.booked.is_empty() { return none }
+  position = recent(model.booked.size, choice)
+  meeting = model.booked[position]
+  by: Int = match part {
+    :requester => meeting.requester
+    :guest => meeting.people.last_where(who => who != meeting.requester) else never
+    :other(who) => who
+  }
+
+  (by, :change(position, meeting, change))
+}
+
+// Returns each kind of action that was tried, with how it ended, as in "cancel refused".
+fn play_history(steps: [Step]) -> Set<Text> {
+  var server = Mirror(), model = Model {}, tried = Set<Text>()
+  for step in steps {
+    var viewer = first_clerk
+    if step is :let_time_pass(hours) and hours > 0 {
+      model.now += hours
+      server.wait_until(model.now)
+    } else if step is :restart {
+      kill()
+      start([])
+    } else {
+      (by, action) = action_for(model, step) else continue
+      server.sign_in(by)
+      if action is :set_clerk(who, _) { server.sign_in(who) }
+      outcome = model.apply(by, action)
+      if action is :request(topic, people, _) and outcome is not :refused {
+        expect server.previews_majority(topic, people) == (outcome is :majority)
+      }
+
+      expect (action, server.perform(by, action)) == (action, outcome)
+      tried.add("{kind_of(action)} {outcome.name}")
+      viewer = if action is :set_clerk(who, _) { who } else { by }
+    }
+
+    shown = server.look()
+    expect shown == server.picture_of(model)
+    server.check_own_meetings(model, viewer)
+  }
+
+  tried
+}
+
+table kind_of(action: Action) -> Str {
+  :request(_, _, _)       => "request"
+  :change(_, _, :move(_)) => "move"
+  :change(_, _, :cancel)  => "cancel"
+  :change(_, _, :bow_out) => "bow_out"
+  :seat(_, _)             => "seat"
+  :close(_, _)            => "close"
+  :add_topic              => "add_topic"
+  :set_clerk(_, _)        => "set_clerk"
+}
+
+test "the server agrees with a slow model" (steps: List<Step>) {
+  set_time_limit(5m)
+  play(() => { _ = play_history(steps) })
+}
+
+// Generated lists are mostly short, and spread thinly over the kinds of step. Here most steps book
+// or change a recent meeting, so chains fill up and are broken again.
+fn busy_history(seed: u64, length: Int) -> List<Step> {
+  var dice = random.new(seed)
+  List.filled_by(length, _ => {
+    (who, other, third) = (Who(dice.below(9)), Who(dice.below(9)), Who(dice.below(9)))
+    (choice, ahead, is_usual) = (u8(dice.below(3)), Hours(dice.below(14)), dice.below(4) > 0)
+    (by, part): (Who?, Part) = if is_usual { (none, :requester) } else { (who, :other(who)) }
+    match dice.below(26) {
+      0..=5 => :request(who, is_usual, [other], choice, ahead)
+      6..=9 => :request(who, is_usual, [other, third], choice, ahead)
+      10 => :request(first_clerk, false, [other, third], choice, ahead)
+      11 | 12 => :move(part, choice, ahead)
+      13 | 14 => :cancel(part, choice)
+      15..=17 => :bow_out(if is_usual { :guest } else { part }, choice)
+      18 | 19 => :toggle_seat(by, other)
+      20 => :close(by, choice)
+      21 => :add_topic(by)
+      22 => :toggle_clerk(other)
+      23 | 24 => :let_time_pass(Hours(1 + choice))
+      else => :restart
+    }
+  })
+}
+
+test "it agrees over busy histories" (seed: u64) {
+  set_time_limit(5m)
+  play(() => { _ = play_history(busy_history(seed, 60)) })
+}
+
+// This also shows that the test above isn't passing because every step is refused or skipped.
+test "it agrees over a long history, in which each action is both accepted and refused" {
+  set_time_limit(5m)
+  play(() => {
+    tried = play_history(busy_history(1, 300))
+    expect tried.has("request majority")
+    for kind in ["request", "move", "cancel", "bow_out", "seat", "close", "add_topic"] {
+      expect tried.has("{kind} done") and tried.has("{kind} refused")
+    }
+  })
+}

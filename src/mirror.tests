@@ -1,0 +1,217 @@
+// Sends the model's actions to the real server, and checks that it shows what the model holds.
+import calls { Edit, Seen }
+import server/scenarios { TestClient, wait }
+import ./account { signed_in }
+import ./board { Person }
+import ./changes
+import ./meetings { Booking, own_meetings }
+import ./model { Action, Booked, Model, Outcome, everyone, first_clerk, up_to }
+import ./oversight { Standing }
+import ./people
+import ./requests
+import ./state { Plan }
+import ./topics { ClosingEffect, titled }
+import ./town { Town, town }
+
+// The topics' and the meetings' ids are in the model's order.
+pub data Mirror {
+  town: Town,
+  began: Moment,
+  clients: Map<Int, TestClient>,
+  topic_ids: List<Text>,
+  meeting_ids: List<Text> = [],
+}
+
+pub fn Mirror.new() -> Mirror {
+  here = town()
+  Mirror {
+    began: Moment.checked_from_ms(Clock.now().ms()) else never,  // A change's time is in whole ms.
+    clients: Map.of([first_clerk], who => (who, copy here.clerk)),
+    topic_ids: [here.buses, here.lunches],
+    town: here,
+  }
+}
+
+// People only accept their invitations once they're needed, which keeps a short scene short.
+pub fn Mirror.sign_in(edit self, who: Int) {
+  if not @clients.has(who) { @clients[who] = @town.join(everyone[who]) }
+}
+
+pub fn Mirror.wait_until(edit self, hour: Int) {
+  wait(@began + 1h * hour - Clock.now(), jumps: 2)
+
+  // A session ends after 30 days.
+  @town.clerk = signed_in("clerk")
+  for who in @clients.keys() {
+    @clients[who] = if who == first_clerk {
+      @town.clerk
+    } else {
+      signed_in(everyone[who].lower_ascii())
+    }
+  }
+}
+
+fn Mirror.client(self, who: Int) -> TestClient { @clients.get(who) else panic("not signed in") }
+
+fn Mirror.ids(self, people: [Int]) -> List<Text> {
+  people.map(who => copy (@town.ids.get(everyone[who]) else never))
+}
+
+fn Mirror.plan(self, hour: Int) -> Plan {
+  Plan { starts: @began + 1h * hour, place: "Library", purpose: "" }
+}
+
+fn Mirror.booking(self, position: Int, meeting: Booked) -> Booking {
+  Booking {
+    id: @meeting_ids[position],
+    topic_id: @topic_ids[meeting.topic],
+    plan: @plan(meeting.hour),
+    attendees: @ids(meeting.people),
+  }
+}
+
+fn title_of(topic: Int) -> Text {
+  match topic {
+    0 => "Bus routes"
+    1 => "School lunches"
+    else => "Topic {topic}"
+  }
+}
+
+// ## Acting
+
+// This makes just one call. A refusal has to be the mutation's own, and not a rule's 500.
+pub fn Mirror.perform(self, by: Int, action: Action) -> Outcome {
+  @send(@client(by), action) catch error {
+    expect error.kind is :forbidden | :not_found | :invalid
+    :refused
+  }
+}
+
+fn Mirror.send(self, client: TestClient, action: Action) -> Outcome {
+  match action {
+    :request(topic, people, hour) => {
+      answer = client.send(Server.requests.send(@topic_ids[topic], @ids(people), @plan(hour)))
+      if answer is :would_be_majority { return :majority }
+    }
+    :change(position, seen, change) => {
+      booking = @booking(position, seen)
+      match change {
+        :move(hour) => {
+          moved = Edit.of(booking.plan, @plan(hour))
+          _ = client.send(Server.changes.move(booking.topic_id, booking.id, moved))
+        }
+        :cancel => client.send(Server.changes.cancel(Seen.of(booking)))
+        :bow_out => client.send(Server.changes.bow_out(Seen.of(booking)))
+      }
+    }
+    :seat(seen, board) => _ = client.send(Server.board.set(Edit.of(@ids(seen), @ids(board))))
+    :close(topic, upcoming) => {
+      effect = ClosingEffect { id: @topic_ids[topic], title: title_of(topic), upcoming }
+      client.send(Server.topics.close(Seen.of(effect), ""))
+    }
+    :add_topic => _ = client.send(Server.topics.add(titled(title_of(@topic_ids.size))))
+    :set_clerk(who, is_clerk) => client.send(Server.people.set_clerk(@ids([who])[0], is_clerk))
+  }
+
+  :done
+}
+
+pub fn Mirror.previews_majority(self, topic: Int, people: [Int]) -> Bool {
+  @town.clerk.send(Server.oversight.preview(@topic_ids[topic], @ids(people))).is_majority
+}
+
+// ## Looking
+
+// All that the clerk is shown. Meetings are in the order that they were booked.
+pub data Picture {
+  board: List<Text>,
+  book: List<BookLine>,
+  topics: List<TopicPicture>,
+  standings: List<Standing>,
+}
+
+pub data BookLine { booking: Booking, status: Text, requester: Text }
+
+pub data TopicPicture {
+  board_size: Int,
+  counts: List<Int>,
+  chains: List<(List<Text>, Int)>,  // each one's people, and how many meetings it has
+  unlinked: List<Text>,
+  refusals: List<(Text, List<Text>)>,  // who asked, and for whom
+}
+
+// This also learns the ids of any new topics and meetings.
+pub fn Mirror.look(edit self) -> Picture {
+  clerk = copy @town.clerk
+  book = clerk.send(Server.oversight.book()).sorted_by(it => it.booking.id[..])
+  @meeting_ids = book.map(it => copy it.booking.id)
+  @topic_ids = clerk.send(Server.topics.list()).map(it => copy it.id).sorted()
+  Picture {
+    board: clerk.send(Server.board.roster()).seats,
+    book: book.map(it => {
+      BookLine { booking: it.booking, status: it.status.name, requester: it.requested_by }
+    }),
+    topics: @topic_ids.map(id => look_at_topic(clerk, id)),
+    standings: clerk.send(Server.oversight.standings()),
+  }
+}
+
+fn look_at_topic(clerk: TestClient, id: Str) -> TopicPicture {
+  shown = clerk.send(Server.oversight.chains(id))
+  refusals = clerk.send(Server.oversight.refusals(id))
+  TopicPicture {
+    board_size: shown.board_size,
+    counts: shown.chains.map(it => it.board_members),
+    chains: shown.chains.map(it => (ids_of(it.people), Int(it.meetings.size))).sorted(),
+    unlinked: ids_of(shown.unlinked),
+    refusals: refusals.map(it => (copy it.requested_by, ids_of(it.people))).sorted(),
+  }
+}
+
+fn ids_of(people: [Person]) -> List<Text> { people.map(it => copy it.id).sorted() }
+
+// What `look` should return, if the server holds what this model does.
+pub fn Mirror.picture_of(self, model: Model) -> Picture {
+  topics = up_to(model.topics.size)
+  Picture {
+    board: @ids(model.board),
+    book: up_to(model.booked.size).map(i => BookLine {
+      booking: @booking(i, model.booked[i]),
+      status: model.status(model.booked[i]),
+      requester: everyone[model.booked[i].requester],
+    }),
+    topics: topics.map(topic => @picture_of_topic(model, topic)),
+    standings: topics.filter(topic => model.topics[topic] is none).map(topic => Standing {
+      topic_id: @topic_ids[topic],
+      chains: model.chains(topic).size,
+      meetings: model.counted_on(topic).size,
+      fullest: model.counts(topic).first() else 0,
+      refusals: model.refused.count(it => it.0 == topic),
+    }),
+  }
+}
+
+fn Mirror.picture_of_topic(self, model: Model, topic: Int) -> TopicPicture {
+  (seats, chains, counted) = (model.seats_on(topic), model.chains(topic), model.counted_on(topic))
+  refused = model.refused.filter(it => it.0 == topic)
+  TopicPicture {
+    board_size: seats.size,
+    counts: model.counts(topic),
+    chains: chains
+      .map(people => (@ids(people).sorted(), counted.count(it => people.has(it.people[0]))))
+      .sorted(),
+    unlinked: @ids(seats.filter(who => not chains.any(people => people.has(who)))).sorted(),
+    refusals: refused.map(it => (Text(everyone[it.1]), @ids(it.2).sorted())).sorted(),
+  }
+}
+
+// Someone sees the meetings that they're in, and a clerk those that they requested too.
+pub fn Mirror.check_own_meetings(self, model: Model, who: Int) {
+  theirs = up_to(model.booked.size).filter(i => {
+    model.booked[i].people.has(who) or (model.booked[i].requester == who and model.clerks.has(who))
+  })
+
+  expect own_meetings(@client(who)).map(it => copy it.booking.id).sorted()
+    == theirs.map(i => copy @meeting_ids[i])
+}
