@@ -1,0 +1,139 @@
+// Sends actions that conflict at the same time. Their answers, and all that's shown afterward, have
+// to be what the slow model gives for those actions in some order.
+import tasks
+import server/scenarios { wait }
+import ./main { play }
+import ./mirror { Mirror }
+import ./model { Action, Booked, Model, Outcome, first_clerk, up_to }
+
+with scenarios
+
+const ann = 0
+const bob = 1
+const cy = 2
+const di = 3
+const pat = 5
+const quinn = 6
+const rae = 7
+
+// Each race starts with these two chains. Three of the five on the board are a majority.
+fn pats_meeting() -> Booked {
+  Booked { topic: 0, requester: pat, people: [pat, ann], hour: 24 }
+}
+
+fn quinns_meeting() -> Booked {
+  Booked { topic: 0, requester: quinn, people: [quinn, bob, rae], hour: 24 }
+}
+
+// Each is allowed if it comes first, but for `add_two`, which needs a cancellation to come before.
+type Racer =
+  | join_the_chains
+  | add_to_pats
+  | add_to_quinns
+  | add_two
+  | shrink_the_board
+  | seat_pat
+  | cancel_pats
+  | cancel_quinns
+  | move_quinns
+  | rae_bows_out
+  | bob_bows_out
+  | close
+
+table action_of(racer: Racer) -> (Int, Action) {
+  :join_the_chains  => (pat, :request(0, [pat, quinn], 48))
+  :add_to_pats      => (pat, :request(0, [pat, di], 48))
+  :add_to_quinns    => (rae, :request(0, [rae, cy], 48))
+  :add_two          => (pat, :request(0, [pat, cy, di], 48))
+  :shrink_the_board => (first_clerk, :seat([0, 1, 2, 3, 4], [ann, bob, di]))
+  :seat_pat         => (first_clerk, :seat([0, 1, 2, 3, 4], [ann, bob, cy, di, pat]))
+  :cancel_pats      => (pat, :change(0, pats_meeting(), :cancel))
+  :cancel_quinns    => (first_clerk, :change(1, quinns_meeting(), :cancel))
+  :move_quinns      => (quinn, :change(1, quinns_meeting(), :move(30)))
+  :rae_bows_out     => (rae, :change(1, quinns_meeting(), :bow_out))
+  :bob_bows_out     => (bob, :change(1, quinns_meeting(), :bow_out))
+  :close            => (first_clerk, :close(0, 2))
+}
+
+fn set_up(racers: [Racer]) -> (Mirror, Model) {
+  var server = Mirror(), model = Model {}
+  for racer in racers { server.sign_in(action_of(racer).0) }
+  for meeting in [pats_meeting(), quinns_meeting()] {
+    request: Action = :request(meeting.topic, meeting.people, meeting.hour)
+    server.sign_in(meeting.requester)
+    expect server.perform(meeting.requester, request) is :done
+    _ = model.apply(meeting.requester, request)
+  }
+
+  _ = server.look()
+  (server, model)
+}
+
+// What the model ends as, for each order of the racers in which they get these answers.
+fn endings(model: Model, answered: [(Racer, Outcome)]) -> List<Model> {
+  if answered.is_empty() { return [model] }
+  var found = List<Model>()
+  for i, (racer, outcome) in answered {
+    (by, action) = action_of(racer)
+    var next = copy model
+    if next.apply(by, action) == outcome {
+      found.append(endings(next, answered[..i] + answered[i + 1..]))
+    }
+  }
+
+  found
+}
+
+// Each racer sets off after its own delay.
+fn race(server: Mirror, entries: [(Racer, Delay)]) -> List<(Racer, Outcome)> {
+  tasks.map(entries, ((racer, delay)) => {
+    if delay > 0 { wait(1ms * delay) }
+    (by, action) = action_of(racer)
+    (racer, server.perform(by, action))
+  })
+}
+
+fn check_some_order_explains(edit server: Mirror, model: Model, answered: [(Racer, Outcome)]) {
+  shown = server.look()
+  possible = endings(model, answered)
+  expect not possible.is_empty()
+  expect possible.map(ending => server.picture_of(ending)).has(shown)
+}
+
+fn play_race(entries: [(Racer, Delay)]) {
+  play(() => {
+    var (server, model) = set_up(entries.map(entry => entry.0))
+    check_some_order_explains(edit server, model, race(server, entries))
+  })
+}
+
+// In milliseconds. A call takes a few, so racers meet at each stage of one.
+type Delay = Int where 0 <= it <= 8
+type Entries = List<(Racer, Delay)> where 2 <= it.size <= 5
+
+test "any two actions that are sent together end as they would one after the other" {
+  set_time_limit(5m)
+  (one, other) = (each(0..Racer.all.size), each(0..Racer.all.size))
+  play_race([(Racer.all[one], 0), (Racer.all[other], 0)])
+}
+
+// Each input also has the server's tasks run in another order.
+test "so do several, however they overlap" (entries: Entries) {
+  set_time_limit(5m)
+  play_race(entries)
+}
+
+test "a request races a change of board, a cancellation or a closing, in many orders" {
+  set_time_limit(5m)
+  racers: List<Racer> = each(
+    [Racer.add_to_pats, :shrink_the_board].list(),
+    [Racer.add_two, :cancel_pats].list(),
+    [Racer.add_to_pats, :close].list(),
+  )
+
+  play(() => {
+    var (server, model) = set_up(racers)
+    answered = simulate(only: [], () => race(server, racers.map(racer => (racer, 0))))
+    check_some_order_explains(edit server, model, answered)
+  })
+}
