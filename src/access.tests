@@ -70,6 +70,27 @@ test "nothing else tells an outsider of a meeting or a refused request" {
   )
 }
 
+// Both worlds have one chain with the same people, so here even a request has to get the same
+// reply.
+test "a refused request doesn't tell its sender who has met whom, or when or where" {
+  set_time_limit(5m)
+  two_worlds.run(play, worlds => {
+    here = town()
+    (ann, pat) = (here.join("Ann"), here.join("Pat"))
+    here.book("Bob Quinn")
+    _ = worlds.secretly_either(
+      owner: ann,
+      outsiders: [pat, anonymous()],
+      () => ann.post_call(Server.requests.send(here.buses, here.group("Ann Bob"), plan_in(24))),
+      () => ann.post_call(
+        Server.requests.send(here.buses, here.group("Ann Quinn"), plan_in(48, place: "Gym"))
+      ),
+    )
+    expect here.ask(pat, "Pat Cy Quinn") is :would_be_majority
+    try_calls(here, pat)
+  })
+}
+
 // Sends the calls whose arguments have to agree, which two_worlds can't make up.
 fn try_calls(here: Town, pat: TestClient) {
   _ = here.ask(pat, "Pat Di")
