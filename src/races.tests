@@ -100,40 +100,26 @@ fn check_some_order_explains(edit server: Mirror, model: Model, answered: [(Race
   expect possible.map(ending => server.picture_of(ending)).has(shown)
 }
 
-fn play_race(entries: [(Racer, Delay)]) {
-  play(() => {
-    var (server, model) = set_up(entries.map(entry => entry.0))
-    check_some_order_explains(edit server, model, race(server, entries))
-  })
-}
-
 // In milliseconds. A call takes a few, so racers meet at each stage of one.
 type Delay = Int where 0 <= it <= 8
 type Entries = List<(Racer, Delay)> where 2 <= it.size <= 5
 
 test "any two actions that are sent together end as they would one after the other" {
   set_time_limit(5m)
-  (one, other) = (each(0..Racer.all.size), each(0..Racer.all.size))
-  play_race([(Racer.all[one], 0), (Racer.all[other], 0)])
+  first = each(0..Racer.all.size)
+  racers = [Racer.all[first], Racer.all[each(first..Racer.all.size)]]
+  play(() => {
+    var (server, model) = set_up(racers)
+    answered = simulate(only: [], () => race(server, racers.map(racer => (racer, 0))))
+    check_some_order_explains(edit server, model, answered)
+  })
 }
 
 // Each input also has the server's tasks run in another order.
 test "so do several, however they overlap" (entries: Entries) {
   set_time_limit(5m)
-  play_race(entries)
-}
-
-test "a request races a change of board, a cancellation or a closing, in many orders" {
-  set_time_limit(5m)
-  racers: List<Racer> = each(
-    [Racer.add_to_pats, :shrink_the_board].list(),
-    [Racer.add_two, :cancel_pats].list(),
-    [Racer.add_to_pats, :close].list(),
-  )
-
   play(() => {
-    var (server, model) = set_up(racers)
-    answered = simulate(only: [], () => race(server, racers.map(racer => (racer, 0))))
-    check_some_order_explains(edit server, model, answered)
+    var (server, model) = set_up(entries.map(entry => entry.0))
+    check_some_order_explains(edit server, model, race(server, entries))
   })
 }
