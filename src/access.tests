@@ -94,6 +94,15 @@ test "a refused request doesn't tell its sender who has met whom, or when or whe
 // Sends the calls whose arguments have to agree, which two_worlds can't make up.
 fn try_calls(here: Town, pat: TestClient) {
   _ = here.ask(pat, "Pat Di")
+
+  // A mistaken request is refused before any chain is looked at, so it has nothing to tell.
+  _ = pat.post_call(Server.requests.send("nothing", here.group("Pat Bob"), plan_in(24)))
+  _ = pat.post_call(Server.requests.send(here.buses, here.group("Ann Bob"), plan_in(24)))
+  _ = pat.post_call(Server.requests.send(here.buses, here.group("Pat Bob"), plan_in(-1)))
+  _ = pat.post_call(
+    Server.requests.send(here.buses, here.group("Pat Bob") + ["nobody"], plan_in(24))
+  )
+
   for outsider in [copy pat, anonymous()] {
     _ = outsider.post_call(Server.oversight.preview(here.buses, here.group("Pat Ann")))
   }

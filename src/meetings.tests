@@ -117,3 +117,12 @@ test "a former clerk can't see or change the meetings that they booked for other
     here.clerk.send(Server.changes.cancel(Seen.of(for_others)))
   })
 }
+
+test "a meeting that begins just as its topic is closed was held, and any later one is called off" {
+  closed_at = Clock.now()
+  closing = state.Closing { at: closed_at, outcome: "", board: [] }
+  topic = Topic { title: "Bus routes", summary: "", opened_at: closed_at, closing }
+  (delay, status) = each((-1ms, Status.held), (0ms, Status.held), (1ms, Status.called_off))
+  plan = Plan { starts: closed_at + delay, place: "Library", purpose: "" }
+  expect status_of(Meeting { attendees: ["ann", "pat"], plan }, topic, closed_at + 1h) == status
+}
