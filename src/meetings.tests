@@ -126,3 +126,21 @@ test "a meeting that begins just as its topic is closed was held, and any later 
   plan = Plan { starts: closed_at + delay, place: "Library", purpose: "" }
   expect status_of(Meeting { attendees: ["ann", "pat"], plan }, topic, closed_at + 1h) == status
 }
+
+test "a guest who is disabled while the form is open isn't left out of the request" with test_tabs {
+  play(() => {
+    here = town()
+    pat = here.join("Pat")
+    tab = pat.open_tab("/request")
+    fill_request(tab, "Who else will attend?", ["Ann", "Bob", "Cy"])
+    here.clerk.send(Server.people.set_disabled(id_of(here.clerk, "cy"), true))
+    wait(5s)
+    tab.click("Send the request")
+    expect own_meetings(pat).is_empty()
+    expect tab.has_text(css("form"), "Cy doesn't have an active account.")
+
+    tab.click("Remove: Cy")
+    tab.click("Send the request")
+    expect tab.texts(css(".people li")) == ["Ann Board", "Bob Board", "Pat"]
+  })
+}
