@@ -3,15 +3,19 @@ import text_search
 import widgets/combobox { MultiSelect, Option }
 import ../../src/board { Person }
 
-// `chosen` has ids, and `people` has everyone who may be chosen or already is.
+// `chosen` has ids. Each keeps its chip even if they leave `people`, as when they're disabled, so
+// that the form never stands for other people than it shows.
 pub view PeoplePicker(label: Str, people: [Person], chosen: [Text], on.change: List<Text>) {
   var typed = ""
+  var last_picked: List<Option> = []
   live matches = people
     .filter(person => text_search.contains(person.name, @typed))
     .first_items(100)
     .map(as_option)
-  live picked =
-    chosen.filter_map(id => people.first_where(person => person.id == id).map(as_option))
+  live known = people.map(as_option) + @last_picked
+  live picked = chosen.map(id => {
+    @known.first_where(option => option.value == id) else Option { value: id, label: "Someone" }
+  })
 
   <MultiSelect
     aria-label={label}
@@ -19,7 +23,10 @@ pub view PeoplePicker(label: Str, people: [Person], chosen: [Text], on.change: L
     chosen={@picked}
     options={@matches}
     on.search={@typed = value}
-    on.change={on.change(value.map(option => copy option.value))}
+    on.change={
+      @last_picked = value
+      on.change(value.map(option => copy option.value))
+    }
   >
     view row(option) { <Choice option={option} people={people}/> }
     view chip(option) { <Choice option={option} people={people}/> }

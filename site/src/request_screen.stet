@@ -50,12 +50,12 @@ view RequestForm(
   // The request that was refused, so that the refusal goes once the form asks for another.
   var refused: (Text, List<Text>)? = none
 
-  // A member is always in their own meeting. The clerk may be booking it for others.
-  live is_clerk = me.role is :clerk
-  live label = if @is_clerk { "Who will attend?" } else { "Who else will attend?" }
-  live others = directory.filter(person => @is_clerk or person.id != me.id)
-  live guests = @chosen.filter(id => @others.any(person => person.id == id))
-  live everyone: List<Text> = if @is_clerk { @guests } else { @guests + [me.id] }
+  // A member is always in their own meeting. The clerk may be booking it for others. This is a var
+  // so that a change of role doesn't add or drop the sender while the form is open.
+  var includes_me = me.role is not :clerk
+  live label = if @includes_me { "Who else will attend?" } else { "Who will attend?" }
+  live others = directory.filter(person => not @includes_me or person.id != me.id)
+  live everyone: List<Text> = if @includes_me { @chosen + [me.id] } else { @chosen }
 
   // The chosen topic may be closed while the form is open.
   task forget_closed_topic {
@@ -88,7 +88,7 @@ view RequestForm(
       </label>
       <fieldset name="attendees" class="bare">
         <legend>{@label}</legend>
-        <PeoplePicker label={@label} people={@others} chosen={@guests} on.change={@chosen = value}/>
+        <PeoplePicker label={@label} people={@others} chosen={@chosen} on.change={@chosen = value}/>
         <small>"Name everyone who will be there. A meeting has up to {most_people} people."</small>
       </fieldset>
       <div class="columns pair">
@@ -103,7 +103,7 @@ view RequestForm(
       if @refused == some((@topic_id, @everyone)) { <Refused board_size={seats.size}/> }
       <footer><button class="primary">"Send the request"</button></footer>
     </form>
-    if @is_clerk and @topic_id != "" and Attendees.of(@everyone) is some(attendees) {
+    if me.role is :clerk and @topic_id != "" and Attendees.of(@everyone) is some(attendees) {
       <aside class="card stack">
         <h2>"If it's booked"</h2>
         <ChainPreview topic_id={@topic_id} attendees={attendees} widest={640}/>
