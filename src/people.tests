@@ -98,6 +98,14 @@ test "two people can't be let in under one name until the clerk renames one" wit
   })
 }
 
+test "a name that only differs by what can't be seen is taken" {
+  play(() => {
+    twin: UserName = each("Board\u{a0}Clerk", "Board Clerk\u{200b}")
+    expect signed_in("clerk").send(Server.people.invite(twin, "mal@example.com")) fails e
+      and e.message.starts_with("clerk@example.com already goes by")
+  })
+}
+
 test "the clerk's first screen says what's left to set up, and who is waiting" with test_tabs {
   play(() => {
     clerk = signed_in("clerk")

@@ -46,7 +46,8 @@ test "a topic can't be listed twice, however it's typed" {
   play(() => {
     clerk = signed_in("clerk")
     _ = clerk.send(Server.topics.add(titled("Bus routes")))
-    expect clerk.send(Server.topics.add(titled(" BUS  routes"))) fails e
+    again: Title = each(" BUS  routes", "Bus\u{a0}routes", "Bus routes\u{200b}", "Busroutes")
+    expect clerk.send(Server.topics.add(titled(again))) fails e
       and e.message == "There's already an open topic with that title."
   })
 }
