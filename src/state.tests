@@ -191,3 +191,20 @@ test "a refusal is in the name of whoever asked" {
   expect is_allowed("ann", current => current.refusals.put(("buses", "1"), refusal))
   expect not is_allowed("bo", current => current.refusals.put(("buses", "1"), refusal))
 }
+
+// ## Names and titles
+
+test "no character that leaves no mark tells two names apart, wherever it is" {
+  (start, end) = each(("", "Zoë Lee"), ("Zoe", "\u{308} Lee"), ("Zoë ", "Lee"), ("Zoë Lee", ""))
+  for code in 0..=0x10ffff {
+    letter = Char.of(u32(code)) else continue
+    is_control = code < 0x20 or 0x7f <= code < 0xa0
+    if is_control or "{letter}".is_blank() or unicode.is_default_ignorable(letter) {
+      expect is_same_name("{start}{letter}{end}", "ZOË LEE")
+    }
+  }
+}
+
+test "any letter or digit that's added does tell them apart" (name: Text) {
+  expect not is_same_name(name, name + each("e", "2", "李"))
+}
