@@ -25,8 +25,14 @@ pub type Place = Text
 pub type Note = Text where it.char_count() <= 600, "Keep this to 600 characters."
 
 // Whether a reader would take two names or titles for the same one.
-pub fn is_same_name(one: Str, other: Str) -> Bool {
-  unicode.name_key(one).words().list() == unicode.name_key(other).words().list()
+pub fn is_same_name(one: Str, other: Str) -> Bool { comparable(one) == comparable(other) }
+
+fn comparable(name: Str) -> Text {
+  unicode.name_key(unicode.split_where(name, leaves_no_mark).join(""))
+}
+
+fn leaves_no_mark(letter: Char) -> Bool {
+  letter.is_space() or unicode.is_default_ignorable(letter) or unicode.category(letter) is :control
 }
 
 // People are known by their accounts' ids.
