@@ -106,6 +106,17 @@ test "a name that only differs by what can't be seen is taken" {
   })
 }
 
+test "inviting someone else at an invited address doesn't give them that person's seat" {
+  play(() => {
+    clerk = signed_in("clerk")
+    clerk.send(Server.people.invite("Ann Lee", "lees@example.com"))
+    seat(clerk, ["lees"])
+    expect clerk.send(Server.people.invite("Zed Lee", "lees@example.com")) fails e
+      and e.message.starts_with("Ann Lee has already been invited at that address.")
+    expect clerk.send(Server.board.roster()).members.map(it => copy it.name) == ["Ann Lee"]
+  })
+}
+
 test "the clerk's first screen says what's left to set up, and who is waiting" with test_tabs {
   play(() => {
     clerk = signed_in("clerk")
