@@ -41,5 +41,6 @@ A *chain* is any meetings on one topic that are linked by sharing a person, dire
 - Closing a topic calls off its meetings that haven't begun. Its chains are then shown with the board as it was that day. A new topic may have the same title, and starts with no chains.
 - Someone who leaves the board stops counting, but still links meetings. Someone who joins it counts in the meetings that they've already had.
 - A disabled person can't be named in a new meeting, but still counts in their others, and keeps their seat until the clerk changes the board.
+- Inviting an address again sends a new link, and is refused if it's under another name.
 - Someone who has been invited can be seated and named before they accept. Once they have been, their invitation can't be deleted.
 - The people in a meeting get an email when someone else books, moves, cancels or calls it off, and a newcomer gets one when they're let in. It has a link, and not the topic, the time or the place.

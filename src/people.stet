@@ -93,7 +93,16 @@ data Invitation { name: UserName, email: Text }
 Invitation is backend.Change {
   fn save(self, staff: Staff, edit db: State, edit tx: Tx) {
     member = password_reset.invite(edit tx, @email, members.as_staff(staff), database)
-    db.names.put(member.id, @name)
+    if not db.names.has(member.id) { db.names.insert(member.id, @name) }
+
+    // Someone else at the same address would take over the first one's seat and meetings.
+    invitee = account.name_of(db, member.id)
+    if not state.is_same_name(invitee, @name) {
+      fail calls.invalid(
+        "{invitee} has already been invited at that address. Anyone else needs their own."
+      )
+    }
+
     admit(staff, db, edit tx, member.id)
   }
 }
