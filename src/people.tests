@@ -1,5 +1,5 @@
 import test_tabs { css, open_tab }
-import server/scenarios { TestClient, anonymous, becomes_true, checkpoint }
+import server/scenarios { TestClient, anonymous, becomes_true, checkpoint, start }
 import ./account { join_by_form, joined, mailed_code, signed_in }
 import ./board { seat }
 import ./topics { titled }
@@ -114,6 +114,14 @@ test "inviting someone else at an invited address doesn't give them that person'
     expect clerk.send(Server.people.invite("Zed Lee", "lees@example.com")) fails e
       and e.message.starts_with("Ann Lee has already been invited at that address.")
     expect clerk.send(Server.board.roster()).members.map(it => copy it.name) == ["Ann Lee"]
+  })
+}
+
+test "a clerk whom a new ADMIN_EMAIL adds doesn't share the first one's name" {
+  play(() => {
+    for deputy in ["second", "third"] { start(["ADMIN_EMAIL={deputy}@example.com"]) }
+    expect signed_in("third").send(Server.people.list()).map(it => copy it.name)
+      == ["Board Clerk", "Board Clerk 2", "Board Clerk 3"]
   })
 }
 
