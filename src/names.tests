@@ -1,7 +1,7 @@
 // People are picked for a meeting by name, so a name has to stand for one person. This plays
 // generated histories of all that can be done to an account, and checks the names after each step.
 import calls { Edit }
-import server/scenarios { TestClient }
+import server/scenarios { TestClient, start }
 import ./account { joined, signed_in }
 import ./main { play }
 import ./people { Account }
@@ -20,7 +20,14 @@ table spelling(name: Name) -> Str {
   :clerk    => "Board Clerk"
 }
 
-type Step = invite(Name) | join | let_in | rename(Name) | withdraw | set_disabled(Bool)
+type Step =
+  | invite(Name)
+  | join
+  | let_in
+  | rename(Name)
+  | withdraw
+  | set_disabled(Bool)
+  | start_as_admin
 
 // A step may be refused. What matters is the names that it leaves.
 fn perform(clerk: TestClient, mailbox: Mailbox, holder: Account?, step: Step) {
@@ -38,13 +45,17 @@ fn perform(clerk: TestClient, mailbox: Mailbox, holder: Account?, step: Step) {
     (:withdraw, some(person)) => clerk.post_call(Server.people.withdraw(person.id))
     (:set_disabled(is_disabled), some(person)) =>
       clerk.post_call(Server.people.set_disabled(person.id, is_disabled))
+    (:start_as_admin, _) => {
+      start(["ADMIN_EMAIL={email}"])
+      return
+    }
     else => return
   }
 
   expect reply.status() < 500
 }
 
-test "someone's name only changes when the clerk renames them" (steps: List<(Mailbox, Step)>) {
+test "no two members share a name, and only a renaming changes one" (steps: List<(Mailbox, Step)>) {
   set_time_limit(5m)
   play(() => {
     clerk = signed_in("clerk")
@@ -54,6 +65,8 @@ test "someone's name only changes when the clerk renames them" (steps: List<(Mai
       perform(clerk, mailbox, holder, step)
 
       after = clerk.send(Server.people.list())
+      names = after.filter(it => it.role is not :waiting).map(it => it.name.lower_ascii())
+      expect Set.of(names).size == names.size
       for was in before {
         if step is :rename(_) and was.id == holder?.id { continue }
         expect after.all(now => now.id != was.id or now.name == was.name)
