@@ -32,6 +32,7 @@ A *chain* is any meetings on one topic that are linked by sharing a person, dire
 ## Other rules
 - The clerk lets each person in, since someone with two accounts could carry a conversation between chains unseen.
 - No two people who have been let in share a name, and no two open topics share a title. Case, spacing and invisible characters don't tell them apart, but a look-alike letter from another alphabet does.
+- A clerk whom ADMIN_EMAIL adds is called "Board Clerk", with a number if that has been used.
 - A meeting has 2 to 6 people, and starts in the next 366 days. It needn't have a board member, since two parents can link two chains.
 - No meeting can be requested until the clerk has listed the board.
 - Someone who is no longer a clerk can't see, move or cancel the meetings that they booked for others.

@@ -24,12 +24,25 @@ pub fn add_first_clerk() {
     "ADMIN_PASSWORD",
     database,
     Role.clerk.rank(),
-    (draft, clerk) => { draft.state.names.insert(clerk.id, "Board Clerk") },
+    (draft, clerk) => {
+      draft.state.names.insert(clerk.id, unused_clerks_name(draft.state))
+    },
   )
 
   if not database.members().list().items.any(member => roles.with_rank(member.role) is :clerk) {
     logging.warn("nobody can be let in until ADMIN_EMAIL and ADMIN_PASSWORD add a clerk")
   }
+}
+
+fn unused_clerks_name(db: State) -> UserName {
+  names = db.names.all().values()
+  var name = "Board Clerk", number = 1
+  while names.any(taken => state.is_same_name(taken, name)) {
+    number += 1
+    name = "Board Clerk {number}"
+  }
+
+  UserName(name)
 }
 
 pub type Status = waiting | invited | active | disabled
