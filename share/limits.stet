@@ -3,6 +3,9 @@ pub const fewest_people = 2
 pub const most_people = 6
 pub const most_days_ahead = 366
 
+// How many requests and moves one member may send in a day. Each one saves a row or sends mail.
+pub const most_requests_a_day = 100
+
 // The fewest board members that are a majority.
 pub fn majority_of(board_size: Size) -> Int {
   claim 2 * result > board_size and 2 * (result - 1) <= board_size

@@ -9,7 +9,7 @@ pub State is saved_state.Stored {
 
   fn rules(before: State, after: State, edit tx: saved_state.Tx) {
     // A new table won't compile until it's listed here.
-    State { names, board, topics, meetings, refusals } = after
+    State { names, board, topics, meetings, refusals, tallies } = after
     is_clerk = tx.role >= Role.clerk.rank()
 
     only_own_name = names.all_changes(before.names, (id, _, _) => id == tx.user_id or is_clerk)
@@ -75,6 +75,22 @@ pub State is saved_state.Stored {
       tx.keeps_rule("a refusal is in the name of whoever asked, and isn't removed", own_refusals)
     proved require kept_refusals
 
+    // Canceling and bowing out are free, so that nobody is kept in a meeting.
+    is_free = meetings.all_changes(before.meetings, (_, was, now) => keeps_its_plan(was, now))
+      and refusals.all_changes(before.refusals, (_, _, _) => false)
+    next = Tally { day: time.date(tx.now), count: before.sent_today(tx.user_id, tx.now) + 1 }
+    is_counted = tallies.get(tx.user_id) == some(next) and next.count <= most_requests_a_day
+    kept_limit = tx.keeps_rule(
+      "a member's requests and moves count toward their limit for the day",
+      is_clerk or is_free or is_counted,
+    )
+    proved require kept_limit
+
+    only_counts_up =
+      tallies.all_changes(before.tallies, (id, _, now) => id == tx.user_id and now == some(next))
+    kept_tallies = tx.keeps_rule("a tally only goes up, by its own member's doing", only_counts_up)
+    proved require kept_tallies
+
     // No change brings a majority into a chain. `invariants` tests that too, as the server runs.
     if not tx.skips_proof {
       proved require if before.is_valid() { after.is_valid() }
@@ -107,6 +123,10 @@ fn has_true_record(was: Topic?, now: Topic?, board: [Text], time: Moment) -> Boo
 fn is_only_ahead(was: Private<Meeting>?, now: Private<Meeting>?, time: Moment) -> Bool {
   if was is some(earlier) and opened(earlier).plan.starts <= time { return false }
   now is some(later) and opened(later).plan.starts > time
+}
+
+fn keeps_its_plan(was: Private<Meeting>?, now: Private<Meeting>?) -> Bool {
+  was is some(earlier) and now is some(later) and opened(later).plan == opened(earlier).plan
 }
 
 fn is_canceled(stored: Private<Meeting>?) -> Bool {

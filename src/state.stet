@@ -3,12 +3,13 @@
 part quorum
 part rules
 
+import time
 import unicode
 import server/members
 import server/private_rows { Private }
 import server/saved_state
 import server/store
-import ../share/limits { fewest_people, has_no_repeats, most_people }
+import ../share/limits { fewest_people, has_no_repeats, most_people, most_requests_a_day }
 import ./chain { Group }
 import ./roles { Role }
 
@@ -59,6 +60,9 @@ pub data Meeting {
 // A request that would have made a majority.
 pub data Refusal { attendees: Attendees, at: Moment }
 
+// How many requests and moves a member sent on the last day that they sent any. Days are UTC's.
+pub data Tally { day: time.Date, count: Int }
+
 pub data MeetingIndexes { person: store.Index<Text> }
 
 pub MeetingIndexes is store.Indexes<(Text, Text), Private<Meeting>> {
@@ -81,6 +85,11 @@ pub type State {
 
   // By the topic's id and a hash of the request. A refusal's owner is whoever asked.
   pub refusals: store.Table<(Text, Text), Private<Refusal>> = store.Table(),
+  pub tallies: store.Table<Text, Tally> = store.Table(),  // by user id
+}
+
+pub fn State.sent_today(self, user_id: Str, now: Moment) -> Int {
+  if @tallies.get(user_id) is some(tally) and tally.day == time.date(now) { tally.count } else { 0 }
 }
 
 // The board that counts for a topic.
