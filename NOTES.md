@@ -20,6 +20,7 @@ A *chain* is any meetings on one topic that are linked by sharing a person, dire
 7. Nobody requests a meeting in someone else's name, and nobody but the clerk requests one that they won't attend.
 8. Only whoever requested a meeting, or the clerk, can move or cancel it. Anyone else in it can only take themselves out. Nobody is added to a meeting, its requester doesn't leave it, and once it's canceled it stays as it is.
 9. Only the clerk and the people in a meeting can see it. Only the clerk sees chains and refused requests.
+10. A member sends at most 100 requests and moves in a day, which ends at midnight UTC. Those refused as a majority count. Canceling and bowing out don't, and the clerk has no limit.
 
 ## Who may do what
 | Person | May see | May do |

@@ -1,7 +1,10 @@
-import calls { Edit }
-import server/scenarios { checkpoint, wait }
+import calls { Edit, Seen }
+import tasks
+import server/scenarios { checkpoint, kill, start, wait }
 import ./changes { first_booking }
 import ./main { play }
+import ./meetings { own_meetings }
+import ./state { Plan }
 import ./town { plan_in, town }
 import ./requests
 import ./oversight
@@ -30,5 +33,45 @@ test "a parent can't fill the book, or a board member's mailbox" {
     mails = since.outgoing_calls("MAIL ann@example.com").size
     booked = here.clerk.send(Server.oversight.book()).size
     expect (mails, booked) == (100, if is_moving { 1 } else { 100 })
+  })
+}
+
+test "a board member's busiest day fits, and at the limit they can still get out of a meeting" {
+  set_time_limit(2m)
+  play(() => {
+    here = town()
+    (ann, pat) = (here.join("Ann"), here.join("Pat"))
+    for hours in 48..98 { expect here.ask(ann, "Ann Quinn", hours: hours) is :booked }
+    for meeting in own_meetings(ann) {
+      plan = meeting.booking.plan
+      elsewhere = Edit.of(plan, Plan { ..plan, place: "Gym" })
+      _ = ann.send(Server.changes.move(here.buses, meeting.booking.id, elsewhere))
+    }
+
+    // The limit outlasts a restart, and its answer doesn't say whether there would be a majority.
+    kill()
+    start([])
+    for names in ["Ann Rae", "Ann Bob Cy"] {
+      expect here.ask(ann, names) fails e and e.message.contains("Wait a day, or ask the clerk.")
+    }
+
+    ann.send(Server.changes.cancel(Seen.of(first_booking(ann))))
+    expect here.ask(pat, "Pat Ann") is :booked
+    ann.send(Server.changes.bow_out(Seen.of(first_booking(ann))))
+    here.book("Ann Rae")
+    wait(24h)
+    expect here.ask(ann, "Ann Rae") is :booked
+  })
+}
+
+test "refusals count too, and requests that arrive together can't pass the limit" {
+  set_time_limit(2m)
+  play(() => {
+    here = town()
+    pat = here.join("Pat")
+    for _ in 0..98 { expect here.ask(pat, "Pat Ann Bob Cy") is :would_be_majority }
+    request = Server.requests.send(here.buses, here.group("Pat Ann"), plan_in(24))
+    statuses = tasks.map_index(5, _ => pat.post_call(request).status())
+    expect statuses.sorted() == [200, 200, 400, 400, 400]
   })
 }

@@ -25,12 +25,16 @@ export mutation move(
     == (may_change(old db, old tx, key, :manage)
       and meeting_at(old db, key) is some(was)
       and change.over(was.plan) returns plan
-      and requests.is_in_the_next_year(plan.starts, old tx.now))
+      and requests.is_in_the_next_year(plan.starts, old tx.now)
+      and requests.is_under_the_limit(old db, old tx))
 
   claim if succeeds {
     meeting_at(old db, key) is some(was)
       and change.over(was.plan) == result
-      and is_only_change(old db, db, key, Meeting { ..was, plan: result })
+      and is_only_change(old db, State { ..db, tallies: (old db).tallies }, key, Meeting {
+        ..was,
+        plan: result,
+      })
   }
 
   var entry = upcoming(db, tx, topic_id, id, :manage)
@@ -39,6 +43,7 @@ export mutation move(
   if plan != entry.meeting.plan { news_mail.tell(edit tx, entry.meeting.attendees, :moved) }
   entry.meeting.plan = plan
   save(edit db, entry)
+  requests.count_toward_limit(edit db, tx)
   plan
 }
 

@@ -162,3 +162,13 @@ test "it agrees over a long history, in which each action is both accepted and r
     }
   })
 }
+
+test "it agrees when a member sends more than a day's requests" {
+  set_time_limit(5m)
+  one_day = List.filled(101, Step.request(5, true, [0, 1, 2], 0, 1))
+  late_evening: List<Step> = [:let_time_pass(13), :let_time_pass(1), one_day[0]]
+  play(() => {
+    tried = play_history(one_day + late_evening + [:let_time_pass(1), one_day[0]])
+    expect tried.has("request majority") and tried.has("request refused")
+  })
+}

@@ -21,6 +21,7 @@ pub data Model {
   topics: List<Closed?> = [none, none],
   booked: List<Booked> = [],
   refused: List<(Int, Int, List<Int>)> = [],  // the topic, who asked, and for whom
+  sent: List<(Int, Int)> = [],  // who sent each request or move that counts, and on which day
   now: Int = 0,
 }
 
@@ -83,6 +84,15 @@ fn Model.is_lawful(self) -> Bool {
 }
 
 pub fn Model.apply(edit self, by: Int, action: Action) -> Outcome {
+  is_limited = not @clerks.has(by) and action is :request(_, _, _) | :change(_, _, :move(_))
+  today = (9 + @now) / 24  // A scene starts at 09:00.
+  if is_limited and @sent.count(it => it == (by, today)) == 100 { return :refused }
+  outcome = @attempt(by, action)
+  if is_limited and outcome is not :refused { @sent.push((by, today)) }
+  outcome
+}
+
+fn Model.attempt(edit self, by: Int, action: Action) -> Outcome {
   if action is :request(topic, people, hour) {
     return @request(Booked { topic, requester: by, people, hour })
   }

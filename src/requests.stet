@@ -3,14 +3,15 @@
 import calls
 import codec
 import sha256
+import time
 import server/backend { Tx }
 import server/private_rows { Private }
-import ../share/limits { most_days_ahead }
+import ../share/limits { most_days_ahead, most_requests_a_day }
 import ./access
 import ./news_mail
 import ./people
 import ./roles { Role }
-import ./state { Meeting, Plan, Refusal, State }
+import ./state { Meeting, Plan, Refusal, State, Tally }
 import ./topics
 
 pub type Attendees = state.Attendees
@@ -31,9 +32,9 @@ export mutation send(
     (result is :would_be_majority) == (old db).would_have_majority_chain(topic_id, attendees)
   }
 
-  // "Booked" means that this meeting was added to this topic, and that nothing else changed.
+  // "Booked" means that this meeting was added to this topic, and nothing else in the book changed.
   claim if succeeds and result is :booked {
-    identical(db, State { ..old db, meetings: db.meetings }) and any id: Text {
+    identical(db, State { ..old db, meetings: db.meetings, tallies: db.tallies }) and any id: Text {
       (old db).meetings.row((topic_id, id)) is none
         and db.meetings.differs_only_at((old db).meetings, (topic_id, id))
         and db.meetings.row((topic_id, id))
@@ -43,7 +44,7 @@ export mutation send(
 
   // One that's turned down books nothing, and is kept for the clerk.
   claim if succeeds and result is :would_be_majority {
-    identical(db, State { ..old db, refusals: db.refusals }) and any id: Text {
+    identical(db, State { ..old db, refusals: db.refusals, tallies: db.tallies }) and any id: Text {
       db.refusals.differs_only_at((old db).refusals, (topic_id, id))
         and db.refusals.row((topic_id, id))
           == some(Private(old tx.user_id, Refusal { attendees, at: old tx.now }))
@@ -54,6 +55,7 @@ export mutation send(
   check_takes_meetings(db, topic_id)
   people.check_available(db, tx, attendees)
   check_start(plan.starts, tx.now)
+  count_toward_limit(edit db, tx)
 
   if db.would_reach_majority(topic_id, attendees) {
     record_refusal(edit db, tx, topic_id, attendees)
@@ -73,6 +75,11 @@ spec fn is_in_order(db: State, tx: Tx, topic_id: Text, attendees: [Text], plan: 
     and db.board.size > 0
     and (every id in attendees { people.can_be_named(tx, id) })
     and is_in_the_next_year(plan.starts, tx.now)
+    and is_under_the_limit(db, tx)
+}
+
+pub spec fn is_under_the_limit(db: State, tx: Tx) -> Bool {
+  tx.role >= Role.clerk.rank() or db.sent_today(tx.user_id, tx.now) < 100
 }
 
 pub spec fn is_in_the_next_year(starts: Moment, now: Moment) -> Bool {
@@ -96,6 +103,20 @@ pub fn check_start(starts: Moment, now: Moment) {
   if starts > now + 24h * most_days_ahead {
     fail calls.invalid("Choose a time in the next year.", field: "starts")
   }
+}
+
+// Meetings and refusals are never removed, so without a limit one member could fill the book, and
+// other people's mailboxes.
+pub fn count_toward_limit(edit db: State, tx: Tx) {
+  if access.actor(tx).is_clerk { return }
+  sent = db.sent_today(tx.user_id, tx.now)
+  if sent >= most_requests_a_day {
+    fail calls.invalid(
+      "You can send {most_requests_a_day} requests and changes a day. Wait a day, or ask the clerk."
+    )
+  }
+
+  db.tallies.put(tx.user_id, Tally { day: time.date(tx.now), count: sent + 1 })
 }
 
 // The key depends only on who asked for what, so asking again replaces the earlier refusal.

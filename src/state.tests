@@ -42,10 +42,18 @@ fn sample_state() -> State {
   sample
 }
 
-// Returns whether the rules let `user_id` make this edit.
+fn tally(count: Int, on: Int = 10) -> Tally { Tally { day: time.date(day(on)), count } }
+
+// Returns whether the rules let `user_id` make this edit, as their first request of the day.
 fn is_allowed(user_id: Str, make_edit: fn(edit State)) -> Bool {
+  is_allowed_from(sample_state(), user_id, current => {
+    current.tallies.put(user_id, tally(1))
+    make_edit(edit current)
+  })
+}
+
+fn is_allowed_from(before: State, user_id: Str, make_edit: fn(edit State)) -> Bool {
   role = Role.from_name(user_id) else :member
-  before = sample_state()
   var after = copy before, tx = saved_state.fake_tx(user_id, day(10), role.rank())
   make_edit(edit after)
   saved_state.run_rules(before, after, edit tx)
@@ -190,6 +198,47 @@ test "a refusal is in the name of whoever asked" {
   refusal = Private("ann", Refusal { attendees: ["ann", "cy"], at: day(10) })
   expect is_allowed("ann", current => current.refusals.put(("buses", "1"), refusal))
   expect not is_allowed("bo", current => current.refusals.put(("buses", "1"), refusal))
+}
+
+// ## The daily limit
+
+// Pat has sent `earlier`, and their change leaves `later` as their tally.
+fn may_count(earlier: Tally, later: Tally, make_edit: fn(edit State)) -> Bool {
+  var before = sample_state()
+  before.tallies.put("pat", earlier)
+  is_allowed_from(before, "pat", current => {
+    current.tallies.put("pat", later)
+    make_edit(edit current)
+  })
+}
+
+test "a booking, a move or a refusal has to be counted, and only 100 are in a day" {
+  (earlier, later, is_fine) = each(
+    (tally(99), tally(100), true),
+    (tally(100, on: 9), tally(1), true),
+    (tally(5), tally(5), false),
+    (tally(5), tally(1), false),
+    (tally(100), tally(101), false),
+    (tally(100), tally(1, on: 11), false),
+  )
+
+  moved = Private("pat", meeting_of(next_meeting().attendees, on: 21))
+  id = each("new", "next")
+  expect may_count(earlier, later, current => current.meetings.put(("buses", id), moved)) == is_fine
+  refusal = Private("pat", Refusal { attendees: ["pat", "cy"], at: day(10) })
+  expect may_count(earlier, later, current => current.refusals.put(("buses", "1"), refusal))
+    == is_fine
+}
+
+test "canceling is free, but nobody clears a tally or adds to another's" {
+  called_off = Private("pat", canceled(next_meeting(), "pat"))
+  expect may_count(
+    tally(100),
+    tally(100),
+    current => current.meetings.put(("buses", "next"), called_off),
+  )
+  expect not may_count(tally(100), tally(100), current => current.tallies.remove("pat"))
+  expect not is_allowed("pat", current => current.tallies.put("bo", tally(1)))
 }
 
 // ## Names and titles
