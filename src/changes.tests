@@ -129,3 +129,19 @@ test "a decision from an old screen is refused" {
       and e.code == "changed_elsewhere"
   })
 }
+
+test "the clerk's change to a meeting isn't lost when someone books an earlier one" with test_tabs {
+  play(() => {
+    here = town()
+    here.book("Ann Pat", hours: 48)
+    tab = here.clerk.open_tab("/topics/{here.buses}")
+    tab.click("1 meeting")
+    tab.click("Change")
+    tab.type("Where", "Gym")
+    here.book("Ann Quinn", hours: 2)
+    wait(5s)
+    expect tab.is_visible("Change the meeting")
+    tab.click("Save")
+    expect own_meetings(here.clerk).map(it => copy it.booking.plan.place) == ["Library", "Gym"]
+  })
+}
