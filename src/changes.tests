@@ -2,7 +2,8 @@ import test_tabs { css }
 import server/scenarios { TestClient, becomes_true, wait }
 import ./main { play }
 import ./meetings { own_meetings }
-import ./town { plan_in, town }
+import ./people { id_of }
+import ./town { Town, plan_in, town }
 
 with scenarios
 
@@ -143,5 +144,42 @@ test "the clerk's change to a meeting isn't lost when someone books an earlier o
     expect tab.is_visible("Change the meeting")
     tab.click("Save")
     expect own_meetings(here.clerk).map(it => copy it.booking.plan.place) == ["Library", "Gym"]
+  })
+}
+
+type Reshaping = starts_earlier | joins_another | splits | loses_its_first | is_reordered
+
+// One chain is Ann and Quinn, Quinn and Pat, and Pat and Rae. The other is Bob and the clerk.
+fn reshape(here: Town, how: Reshaping) {
+  bookings = own_meetings(here.clerk).map(it => copy it.booking)
+  match how {
+    :starts_earlier => here.book("Ann Quinn", hours: 2)
+    :joins_another => here.book("Bob Rae", hours: 96)
+    :splits => here.clerk.send(Server.changes.cancel(Seen.of(bookings[2])))
+    :loses_its_first => here.clerk.send(Server.changes.cancel(Seen.of(bookings[1])))
+    :is_reordered => _ = here.clerk.send(moving(bookings[1], plan_in(60)))
+  }
+}
+
+test "a change that's being typed outlasts whatever happens to its chain" with test_tabs {
+  how = Reshaping.all[each(0..Reshaping.all.size)]
+  play(() => {
+    here = town()
+    with_clerk: Attendees = [id_of(here.clerk, "bob"), id_of(here.clerk, "clerk")]
+    _ = here.clerk.send(Server.requests.send(here.buses, with_clerk, plan_in(1)))
+    here.book("Ann Quinn", hours: 24)
+    here.book("Quinn Pat", hours: 48)
+    here.book("Pat Rae", hours: 72)
+
+    tab = here.clerk.open_tab("/topics/{here.buses}")
+    tab.click("3 meetings")
+    tab.click(css(".meeting:nth-child(3) button", text: "Change"))
+    tab.type("Where", "Gym")
+    reshape(here, how)
+    wait(5s)
+    expect tab.is_visible("Change the meeting")
+    tab.click("Save")
+    in_the_gym = own_meetings(here.clerk).filter(it => it.booking.plan.place == "Gym")
+    expect in_the_gym.map(it => copy it.booking.attendees) == [here.group("Pat Rae")]
   })
 }
