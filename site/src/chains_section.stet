@@ -4,11 +4,15 @@ import ../../share/limits { majority_of }
 import ../../src/board { Person }
 import ../../src/oversight { ShownChain }
 import ./chain_diagram { ChainDiagram, Legend, Ticket }
-import ./meeting_card { MeetingList }
+import ./meeting_actions { MoveDialog }
+import ./meeting_card { MeetingCards }
 import ./seats { Seats }
 
 pub view ChainsSection(topic_id: Text, is_open: Bool) {
   live found = Server.oversight.chains(topic_id)
+
+  // The dialog isn't in a chain's card, which may be replaced whenever anyone books a meeting.
+  var moving_id: Text? = none
 
   if @found is some(found) {
     <section>
@@ -20,12 +24,21 @@ pub view ChainsSection(topic_id: Text, is_open: Bool) {
         <p class="empty">"No private meetings count on this topic."</p>
       }
       for chain in found.chains key chain.meetings[0].booking.id {
-        <ChainCard chain={chain} board_size={found.board_size} is_open={is_open}/>
+        <ChainCard
+          chain={chain}
+          board_size={found.board_size}
+          is_open={is_open}
+          on.move={@moving_id = value}
+        />
       }
       if not found.chains.is_empty() and not found.unlinked.is_empty() {
         <p class="muted unlinked">"In no chain: {names(found.unlinked)}."</p>
       }
     </section>
+    meetings = found.chains.flat_map(chain => chain.meetings)
+    if meetings.first_where(it => it.booking.id == @moving_id) is some(meeting) {
+      <MoveDialog booking={meeting.booking} on.close={@moving_id = none}/>
+    }
   } else {
     <div class="skeleton" style.height="14rem"></div>
   }
@@ -33,7 +46,7 @@ pub view ChainsSection(topic_id: Text, is_open: Bool) {
 
 pub fn names(people: [Person]) -> Text { locale.list(people.map(person => copy person.name)) }
 
-view ChainCard(chain: ShownChain, board_size: Size, is_open: Bool) {
+view ChainCard(chain: ShownChain, board_size: Size, is_open: Bool, on.move: Text) {
   live on_board = chain.people.filter(person => person.is_on_board)
 
   <article class="card stack chain">
@@ -52,7 +65,7 @@ view ChainCard(chain: ShownChain, board_size: Size, is_open: Bool) {
     <ChainDiagram people={chain.people} tickets={chain.meetings.map(it => Ticket(it))}/>
     <details>
       <summary>{chain.meetings.size.with_noun("meeting", "meetings")}</summary>
-      <MeetingList meetings={chain.meetings}/>
+      <MeetingCards meetings={chain.meetings} on.move={on.move(value)}/>
     </details>
   </article>
 }

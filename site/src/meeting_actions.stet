@@ -9,9 +9,8 @@ import ../../src/changes
 import ../../src/meetings { Booking, ListedMeeting }
 import ./layout { Field }
 
-pub view MeetingActions(meeting: ListedMeeting) {
+pub view MeetingActions(meeting: ListedMeeting, on.move) {
   live decision = calls.deciding_on(meeting.booking)
-  var is_moving = false
 
   fn cancel() {
     detail = "It will stop counting toward a chain, so the conversation mustn't take place."
@@ -49,7 +48,7 @@ pub view MeetingActions(meeting: ListedMeeting) {
   if meeting.may_manage or meeting.may_bow_out {
     <div class="row actions">
       if meeting.may_manage {
-        <button class="small" on.click={@is_moving = true}>"Change"</button>
+        <button class="small" on.click={on.move()}>"Change"</button>
         <button class="small" on.click={await cancel()}>"Cancel meeting"</button>
       }
       if meeting.may_bow_out {
@@ -57,12 +56,9 @@ pub view MeetingActions(meeting: ListedMeeting) {
       }
     </div>
   }
-  if @is_moving {
-    <MoveDialog booking={meeting.booking} on.close={@is_moving = false}/>
-  }
 }
 
-view MoveDialog(booking: Booking, on.close) {
+pub view MoveDialog(booking: Booking, on.close) {
   var draft = Draft.of(booking.plan)
 
   <Dialog aria-label="Change the meeting" on.close={on.close()}>

@@ -3,7 +3,7 @@ import icons { Icon }
 import locale
 import ../../src/board { Person }
 import ../../src/meetings { ListedMeeting, Status }
-import ./meeting_actions { MeetingActions }
+import ./meeting_actions { MeetingActions, MoveDialog }
 
 pub table status_label(status: Status) -> Str {
   :upcoming   => "Upcoming"
@@ -12,13 +12,25 @@ pub table status_label(status: Status) -> Str {
   :called_off => "Called off"
 }
 
-pub view MeetingList(meetings: [ListedMeeting], ...ul) {
+pub view MeetingList(meetings: [ListedMeeting], ...MeetingCards) {
+  var moving_id: Text? = none
+
+  <MeetingCards meetings={meetings} on.move={@moving_id = value} .../>
+  if meetings.first_where(it => it.booking.id == @moving_id) is some(meeting) {
+    <MoveDialog booking={meeting.booking} on.close={@moving_id = none}/>
+  }
+}
+
+// `on.move` is given the id of a meeting whose Change button was pressed.
+pub view MeetingCards(meetings: [ListedMeeting], on.move: Text, ...ul) {
   <ul class="meetings" ...>
-    for meeting in meetings key meeting.booking.id { <MeetingCard meeting={meeting}/> }
+    for meeting in meetings key meeting.booking.id {
+      <MeetingCard meeting={meeting} on.move={on.move(meeting.booking.id)}/>
+    }
   </ul>
 }
 
-view MeetingCard(meeting: ListedMeeting) {
+view MeetingCard(meeting: ListedMeeting, on.move) {
   live plan = meeting.booking.plan
 
   <li class="card meeting {meeting.status.name}">
@@ -41,7 +53,7 @@ view MeetingCard(meeting: ListedMeeting) {
       if not @plan.purpose.is_blank() { <p class="purpose">{@plan.purpose}</p> }
       <p class="history">{history(meeting)}</p>
     </div>
-    <MeetingActions meeting={meeting}/>
+    <MeetingActions meeting={meeting} on.move={on.move()}/>
   </li>
 }
 
