@@ -75,6 +75,13 @@ pub State is saved_state.Stored {
       tx.keeps_rule("a refusal is in the name of whoever asked, and isn't removed", own_refusals)
     proved require kept_refusals
 
+    // This is only guarded, since a proof would have to know that two keys' hashes can't collide.
+    only_repeats = refusals.all_changes(before.refusals, (_, was, now) => {
+      was is none or (was is some(earlier) and now is some(later) and is_repeat(earlier, later))
+    })
+
+    tx.guard_rule("a refusal is only replaced by a repeat of its request", only_repeats)
+
     // Canceling and bowing out are free, so that nobody is kept in a meeting.
     is_free = meetings.all_changes(before.meetings, (_, was, now) => keeps_its_plan(was, now))
       and refusals.all_changes(before.refusals, (_, _, _) => false)
@@ -123,6 +130,11 @@ fn has_true_record(was: Topic?, now: Topic?, board: [Text], time: Moment) -> Boo
 fn is_only_ahead(was: Private<Meeting>?, now: Private<Meeting>?, time: Moment) -> Bool {
   if was is some(earlier) and opened(earlier).plan.starts <= time { return false }
   now is some(later) and opened(later).plan.starts > time
+}
+
+fn is_repeat(earlier: Private<Refusal>, later: Private<Refusal>) -> Bool {
+  later.owner == earlier.owner
+    and opened(later).attendees.sorted() == opened(earlier).attendees.sorted()
 }
 
 fn keeps_its_plan(was: Private<Meeting>?, now: Private<Meeting>?) -> Bool {

@@ -97,8 +97,8 @@ pub fn State.board_for(self, topic: Topic) -> List<Text> {
   if topic.closing is some(closing) { closing.board } else { @board }
 }
 
-// The rules have to look inside every meeting. This is private, so that no query can.
-fn opened(stored: Private<Meeting>) -> read Meeting {
+// The rules have to look inside every row. This is private, so that no query can.
+fn opened<T>(stored: Private<T>) -> read T {
   from stored
 
   stored.read(private_rows.read_as(stored.owner)) else never

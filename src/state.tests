@@ -200,6 +200,22 @@ test "a refusal is in the name of whoever asked" {
   expect not is_allowed("bo", current => current.refusals.put(("buses", "1"), refusal))
 }
 
+test "a refusal isn't removed, or replaced by that of another request" {
+  var before = sample_state()
+  key = ("buses", "1")
+  before.refusals.put(key, Private("ann", Refusal { attendees: ["ann", "cy"], at: day(9) }))
+  (user_id, attendees, is_fine): (Str, Attendees, Bool) =
+    each(("ann", ["cy", "ann"], true), ("ann", ["ann", "di"], false), ("cy", ["ann", "cy"], false))
+
+  is_replaced = is_allowed_from(before, user_id, current => {
+    current.tallies.put(user_id, tally(1))
+    current.refusals.put(key, Private(user_id, Refusal { attendees, at: day(10) }))
+  })
+
+  expect is_replaced == is_fine
+  expect not is_allowed_from(before, "clerk", current => current.refusals.remove(key))
+}
+
 // ## The daily limit
 
 // Pat has sent `earlier`, and their change leaves `later` as their tally.
