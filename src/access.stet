@@ -9,7 +9,15 @@ import ./state { Meeting, Refusal, State }
 // Someone who has been let in. Only this module can make one.
 pub check Viewer { pub readonly id: Text, pub readonly is_clerk: Bool }
 
-pub fn viewer(user: User) -> Viewer { viewer_with(user.id, user.role) }
+pub fn viewer(user: User) -> Viewer {
+  // Every query trusts this, and `open_meeting` is only as private as its Viewer is true.
+  claim succeeds == (user.role >= Role.member.rank())
+  claim if succeeds {
+    result.id == user.id and result.is_clerk == (user.role >= Role.clerk.rank())
+  }
+
+  viewer_with(user.id, user.role)
+}
 
 // Whoever a change is made for. The rules know them by the Tx, so a mutation has to as well.
 pub fn actor(tx: Tx) -> Viewer { viewer_with(tx.user_id, tx.role) }

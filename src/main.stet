@@ -13,7 +13,9 @@ import server/http
 import server/private_rows
 import server/saved_state
 import ./access
+import ./board
 import ./people
+import ./requests
 import ./routes
 import ./state { database }
 
@@ -27,6 +29,11 @@ claim never uses private_rows.read_as except [
   state.State.topics_with_majority,
   state.State.would_reach_majority,
 ]
+
+// A query that could ask whether there would be a majority would let a member map the chains
+// unseen.
+claim never uses state.State.would_reach_majority except [requests.send]
+claim never uses state.State.topics_with_majority except [board.set, state.State.invariants]
 
 fn main() {
   system.private_file_modes()  // so that this machine's other users can't read what it saves
