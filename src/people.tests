@@ -1,3 +1,4 @@
+import tasks
 import test_tabs { css, open_tab }
 import server/scenarios { TestClient, anonymous, becomes_true, checkpoint, start }
 import ./account { join_by_form, joined, mailed_code, signed_in }
@@ -52,6 +53,24 @@ test "a clerk can disable another, even the first, but not themselves" {
     ann.send(Server.people.set_disabled(id_of(ann, "clerk"), true))
     expect first.send(Server.people.list()) fails e and e.kind is :signed_out
     expect ann.send(Server.people.set_disabled(ann_id, true)) fails e and e.kind is :forbidden
+  })
+}
+
+test "if two clerks demote or disable each other at once, one is left" {
+  is_disabling = each(false, true)
+  play(() => {
+    ((ann, ann_id), first) = (invited("ann"), signed_in("clerk"))
+    first.send(Server.people.set_clerk(ann_id, true))
+    rivals = [(copy first, ann_id), (ann, id_of(first, "clerk"))]
+    _ = simulate(only: [], () => tasks.map(rivals, ((clerk, other_id)) => {
+      if is_disabling {
+        return clerk.post_call(Server.people.set_disabled(other_id, true))
+      }
+
+      clerk.post_call(Server.people.set_clerk(other_id, false))
+    }))
+
+    expect rivals.count(((clerk, _)) => clerk.post_call(Server.people.list()).status() == 200) == 1
   })
 }
 

@@ -104,6 +104,13 @@ test "the change that closes a topic can't slip in a meeting, or the board that 
   })
 }
 
+test "the change that adds a topic can't book on it" {
+  expect not is_allowed("clerk", current => {
+    current.topics.put("lunch", Topic { ..buses(), opened_at: day(10) })
+    current.meetings.put(("lunch", "new"), Private("clerk", meeting_of(["cy", "quinn"])))
+  })
+}
+
 test "only the clerk changes the board" {
   larger: Board = ["ann", "bo", "cy", "di", "ed", "flo"]
   expect is_allowed("clerk", current => { current.board = larger })
