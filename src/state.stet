@@ -89,6 +89,10 @@ pub type State {
 }
 
 pub fn State.sent_today(self, user_id: Str, now: Moment) -> Int {
+  // The rule and the code both call this, so only this claim would notice a mistake in it.
+  spec saved = @tallies.row(user_id)
+  claim if saved?.day == time.date(now) { result == saved?.count } else { result == 0 }
+
   if @tallies.get(user_id) is some(tally) and tally.day == time.date(now) { tally.count } else { 0 }
 }
 
