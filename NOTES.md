@@ -1,12 +1,17 @@
 # Notes
 
 ## Open questions
-The brief doesn't settle these, so each has the answer that the app gives today.
+The brief doesn't settle these, so each has the answer that the app gives today. The first four can do harm as they stand, so settle those before a release.
 
+- **What if a change to the board would turn a chain into a majority?** The change is refused, and the clerk is told which topics are in the way. Until those are closed, *every* topic goes by the old board, so a new member counts as a parent and a real majority can be booked. The alternative is to accept the change, and stop bookings in just those chains.
+- **Can a member name people who haven't agreed, at a moment's notice?** Yes. So a parent can book two of five board members for a second from now, and until the topic is closed, neither can meet a third. Nobody can undo that. The alternatives are a minimum notice, having guests accept, or letting the clerk strike a meeting.
+- **What if someone needs a new email address?** It can't be changed. A new account doesn't link to their earlier meetings, so a majority can be missed. The alternatives are a confirmed change of address, or letting the clerk merge two accounts.
+- **What if the server's clock is set back?** A meeting that was held is then upcoming again, and stops counting if it's canceled. The alternative is to go by the latest time ever seen, but then a clock that once ran fast would lock meetings that are still to come.
 - **Is it a majority of the seats, or of the people in them?** Of the people, which is the stricter reading. An empty seat can lower the limit, and never raises it.
-- **What if a change to the board would turn a chain into a majority?** The change is refused, and the clerk is told which topics are in the way. So a resignation or an election may have to wait until those are closed.
 - **Can a conversation be entered after it has happened?** No. The app could only refuse one that made a majority, and the book would then be wrong.
 - **Does a meeting count if someone didn't turn up?** Yes, as it was booked. Not even the clerk can correct one that has begun.
+- **May the clerk retitle a topic that has meetings?** Yes, to anything, and no record is kept. A new topic under the old title then starts with no chains, though nothing was closed.
+- **Is 100 requests and moves a day enough for a member?** The brief has no limit, but without one a member could fill the book and the board's mailboxes.
 
 ## Rules that always hold
 A *chain* is any meetings on one topic that are linked by sharing a person, directly or through other meetings. A *majority* is more than half of the board.
@@ -44,5 +49,5 @@ A *chain* is any meetings on one topic that are linked by sharing a person, dire
 - Someone who leaves the board stops counting, but still links meetings. Someone who joins it counts in the meetings that they've already had.
 - A disabled person can't be named in a new meeting, but still counts in their others, and keeps their seat until the clerk changes the board.
 - Inviting an address again sends a new link, and is refused if it's under another name.
-- Someone who has been invited can be seated and named before they accept. Once they have been, their invitation can't be deleted.
+- Someone who has been invited can be seated and named before they accept. Their invitation can't be deleted while they have a seat, or once a meeting has been booked with them.
 - The people in a meeting get an email when someone else books, moves, cancels or calls it off, and a newcomer gets one when they're let in. It has a link, and not the topic, the time or the place.
