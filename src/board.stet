@@ -42,12 +42,11 @@ export query directory(user: User) -> List<Person> {
 
 // The whole board is saved at once, so that an election never passes through a smaller one.
 export mutation set(edit db: State, edit tx: Tx, change: Edit<Board>) -> Board {
-  // The clerk's board is only refused for an old screen, an inactive newcomer or a real majority.
+  // The clerk's board is only refused for an old screen or an inactive newcomer, and never for a chain.
   claim succeeds
     == (old tx.role >= Role.clerk.rank()
       and change.over(old db.board) returns wanted
-      and (every id in wanted { (old db.board).has(id) or people.can_be_named(old tx, id) })
-      and (old db).keeps_out_majorities(wanted))
+      and (every id in wanted { (old db.board).has(id) or people.can_be_named(old tx, id) }))
 
   claim if succeeds {
     result == change.over(old db.board) and identical(db, State { ..old db, board: result })

@@ -21,7 +21,7 @@ type Step =
   | move(Part, meeting: u8, ahead: Hours)
   | cancel(Part, meeting: u8)
   | bow_out(Part, meeting: u8)
-  | toggle_seat(by: Who?, Who)
+  | toggle_seat(by: Who?, Who, confirms: Bool)
   | close(by: Who?, topic: u8)
   | add_topic(by: Who?)
   | toggle_clerk(Who)
@@ -43,10 +43,13 @@ fn action_for(model: Model, step: Step) -> (Int, Action)? {
     :move(part, meeting, ahead) => changing(model, part, meeting, :move(model.now + ahead))
     :cancel(part, meeting) => changing(model, part, meeting, :cancel)
     :bow_out(part, meeting) => changing(model, part, meeting, :bow_out)
-    :toggle_seat(by, who) => {
+    :toggle_seat(by, who, confirms) => {
       others = model.board.filter(other => other != who)
       board = if model.board.has(who) { others } else { others + [Int(who)] }
-      (by else first_clerk, :seat(model.board, board))
+      (
+        by else first_clerk,
+        :seat(model.board, board, if confirms { model.warnings(board) } else { [] }),
+      )
     }
     :close(by, choice) => {
       topic = recent(model.topics.size, choice)
@@ -110,7 +113,8 @@ table kind_of(action: Action) -> Str {
   :change(_, _, :move(_)) => "move"
   :change(_, _, :cancel)  => "cancel"
   :change(_, _, :bow_out) => "bow_out"
-  :seat(_, _)             => "seat"
+  :seat(_, _, [])         => "seat"
+  :seat(_, _, _)          => "confirm"
   :close(_, _)            => "close"
   :add_topic              => "add_topic"
   :set_clerk(_, _)        => "set_clerk"
@@ -136,7 +140,7 @@ fn busy_history(seed: u64, length: Int) -> List<Step> {
       11 | 12 => :move(part, choice, ahead)
       13 | 14 => :cancel(part, choice)
       15..=17 => :bow_out(if is_usual { :guest } else { part }, choice)
-      18 | 19 => :toggle_seat(by, other)
+      18 | 19 => :toggle_seat(by, other, choice > 0)
       20 => :close(by, choice)
       21 => :add_topic(by)
       22 => :toggle_clerk(other)
@@ -156,7 +160,7 @@ test "it agrees over a long history, in which each action is both accepted and r
   set_time_limit(5m)
   play(() => {
     tried = play_history(busy_history(1, 300))
-    expect tried.has("request majority")
+    expect tried.has("request majority") and tried.has("confirm done")
     for kind in ["request", "move", "cancel", "bow_out", "seat", "close", "add_topic"] {
       expect tried.has("{kind} done") and tried.has("{kind} refused")
     }

@@ -105,7 +105,7 @@ fn Mirror.send(self, client: TestClient, action: Action) -> Outcome {
         :bow_out => client.send(Server.changes.bow_out(Seen.of(booking)))
       }
     }
-    :seat(seen, board) => _ = client.send(Server.board.set(Edit.of(@ids(seen), @ids(board))))
+    :seat(seen, board, _) => _ = client.send(Server.board.set(Edit.of(@ids(seen), @ids(board))))
     :close(topic, upcoming) => {
       effect = ClosingEffect { id: @topic_ids[topic], title: title_of(topic), upcoming }
       client.send(Server.topics.close(Seen.of(effect), ""))

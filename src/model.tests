@@ -12,13 +12,18 @@ pub data Booked {
   is_canceled: Bool = false,
 }
 
-pub data Closed { hour: Int, board: List<Int> }
+// When a topic was closed or became public only, and the board that it had until then.
+pub data Ending { hour: Int, board: List<Int> }
+
+// What the clerk is shown of a topic that a new board would make public only.
+pub data Warned { topic: Int, majority: List<Int>, upcoming: Int }
 
 // `now` is in whole hours from the start of the scene.
 pub data Model {
   board: List<Int> = [0, 1, 2, 3, 4],
   clerks: List<Int> = [first_clerk],
-  topics: List<Closed?> = [none, none],
+  topics: List<Ending?> = [none, none],  // each one's closing
+  public_only: Map<Int, Ending> = Map(),
   booked: List<Booked> = [],
   refused: List<(Int, Int, List<Int>)> = [],  // the topic, who asked, and for whom
   sent: List<(Int, Int)> = [],  // who sent each request or move that counts, and on which day
@@ -31,7 +36,7 @@ pub type Change = move(hour: Int) | cancel | bow_out
 pub type Action =
   | request(topic: Int, people: List<Int>, hour: Int)
   | change(position: Int, seen: Booked, change: Change)
-  | seat(seen: List<Int>, board: List<Int>)
+  | seat(seen: List<Int>, board: List<Int>, confirmed: List<Warned>)
   | close(topic: Int, seen: Int)
   | add_topic
   | set_clerk(who: Int, is_clerk: Bool)
@@ -40,9 +45,14 @@ pub type Outcome = done | majority | refused
 
 pub fn up_to(count: Size) -> List<Int> { List.filled_by(count, i => Int(i)) }
 
+// Whichever came first, if the topic takes no more meetings.
+fn Model.ending(self, topic: Int) -> Ending? {
+  if @public_only.get(topic) is some(ending) { copy ending } else { @topics[topic] }
+}
+
 pub fn Model.status(self, meeting: Booked) -> Str {
   if meeting.is_canceled { return "canceled" }
-  if @topics[meeting.topic] is some(closed) and meeting.hour > closed.hour { return "called_off" }
+  if @ending(meeting.topic) is some(ending) and meeting.hour > ending.hour { return "called_off" }
   if meeting.hour > @now { "upcoming" } else { "held" }
 }
 
@@ -70,7 +80,7 @@ pub fn Model.chains(self, topic: Int) -> List<List<Int>> {
   merged.map(group => group.keys().sorted())
 }
 
-pub fn Model.seats_on(self, topic: Int) -> List<Int> { @topics[topic]?.board else @board }
+pub fn Model.seats_on(self, topic: Int) -> List<Int> { @ending(topic)?.board else @board }
 
 // How many board members are in each chain, largest first.
 pub fn Model.counts(self, topic: Int) -> List<Int> {
@@ -81,6 +91,21 @@ fn Model.is_lawful(self) -> Bool {
   up_to(@topics.size).all(topic => {
     @counts(topic).all(count => count <= @seats_on(topic).size - count)
   })
+}
+
+pub fn Model.warnings(self, board: [Int]) -> List<Warned> {
+  var found = List<Warned>()
+  for topic in 0..@topics.size {
+    if @ending(topic) is not none { continue }
+    for people in @chains(topic) {
+      majority = people.filter(who => board.has(who))
+      if majority.size > board.size - majority.size {
+        found.push(Warned { topic, majority, upcoming: @upcoming_on(topic) })
+      }
+    }
+  }
+
+  found
 }
 
 pub fn Model.apply(edit self, by: Int, action: Action) -> Outcome {
@@ -102,12 +127,13 @@ fn Model.attempt(edit self, by: Int, action: Action) -> Outcome {
   is_allowed = match action {
     :request(_, _, _) => false
     :change(position, seen, change) => next.change(by, position, seen, change)
-    :seat(seen, board) => {
+    :seat(seen, board, confirmed) => {
       next.board = board
-      is_clerk and seen == @board
+      for warned in confirmed { next.public_only[warned.topic] = Ending { hour: @now, board: @board } }
+      is_clerk and seen == @board and confirmed == @warnings(board)
     }
     :close(topic, seen) => {
-      next.topics[topic] = Closed { hour: @now, board: @board }
+      next.topics[topic] = Ending { hour: @now, board: @board }
       is_clerk and @topics[topic] is none and seen == @upcoming_on(topic)
     }
     :add_topic => {
@@ -121,7 +147,7 @@ fn Model.attempt(edit self, by: Int, action: Action) -> Outcome {
     }
   }
 
-  if not is_allowed or not next.is_lawful() { return :refused }
+  if not is_allowed { return :refused }
   self = next
   :done
 }
@@ -130,7 +156,7 @@ fn Model.is_bookable(self, hour: Int) -> Bool { @now < hour <= @now + 366 * 24 }
 
 fn Model.request(edit self, wanted: Booked) -> Outcome {
   may_ask = wanted.people.has(wanted.requester) or @clerks.has(wanted.requester)
-  is_open = @topics[wanted.topic] is none and not @board.is_empty()
+  is_open = @ending(wanted.topic) is none and not @board.is_empty()
   if not (may_ask and is_open and @is_bookable(wanted.hour)) { return :refused }
   @booked.push(wanted)
   if @is_lawful() { return :done }

@@ -4,7 +4,7 @@ import tasks
 import server/scenarios { wait }
 import ./main { play }
 import ./mirror { Mirror }
-import ./model { Action, Booked, Model, Outcome, first_clerk, up_to }
+import ./model { Action, Booked, Model, Outcome, Warned, first_clerk, up_to }
 
 with scenarios
 
@@ -25,6 +25,12 @@ fn quinns_meeting() -> Booked {
   Booked { topic: 0, requester: quinn, people: [quinn, bob, rae], hour: 24 }
 }
 
+// This makes Quinn's meeting a majority.
+fn election() -> Action {
+  warned = Warned { topic: 0, majority: [bob, quinn, rae], upcoming: 2 }
+  :seat([0, 1, 2, 3, 4], [ann, bob, cy, quinn, rae], [warned])
+}
+
 // Each is allowed if it comes first, but for `add_two`, which needs a cancellation to come before.
 type Racer =
   | join_the_chains
@@ -33,6 +39,7 @@ type Racer =
   | add_two
   | shrink_the_board
   | seat_pat
+  | confirm_an_election
   | cancel_pats
   | cancel_quinns
   | move_quinns
@@ -41,18 +48,19 @@ type Racer =
   | close
 
 table action_of(racer: Racer) -> (Int, Action) {
-  :join_the_chains  => (pat, :request(0, [pat, quinn], 48))
-  :add_to_pats      => (pat, :request(0, [pat, di], 48))
-  :add_to_quinns    => (rae, :request(0, [rae, cy], 48))
-  :add_two          => (pat, :request(0, [pat, cy, di], 48))
-  :shrink_the_board => (first_clerk, :seat([0, 1, 2, 3, 4], [ann, bob, di]))
-  :seat_pat         => (first_clerk, :seat([0, 1, 2, 3, 4], [ann, bob, cy, di, pat]))
-  :cancel_pats      => (pat, :change(0, pats_meeting(), :cancel))
-  :cancel_quinns    => (first_clerk, :change(1, quinns_meeting(), :cancel))
-  :move_quinns      => (quinn, :change(1, quinns_meeting(), :move(30)))
-  :rae_bows_out     => (rae, :change(1, quinns_meeting(), :bow_out))
-  :bob_bows_out     => (bob, :change(1, quinns_meeting(), :bow_out))
-  :close            => (first_clerk, :close(0, 2))
+  :join_the_chains     => (pat, :request(0, [pat, quinn], 48))
+  :add_to_pats         => (pat, :request(0, [pat, di], 48))
+  :add_to_quinns       => (rae, :request(0, [rae, cy], 48))
+  :add_two             => (pat, :request(0, [pat, cy, di], 48))
+  :shrink_the_board    => (first_clerk, :seat([0, 1, 2, 3, 4], [ann, bob, di], []))
+  :seat_pat            => (first_clerk, :seat([0, 1, 2, 3, 4], [ann, bob, cy, di, pat], []))
+  :confirm_an_election => (first_clerk, election())
+  :cancel_pats         => (pat, :change(0, pats_meeting(), :cancel))
+  :cancel_quinns       => (first_clerk, :change(1, quinns_meeting(), :cancel))
+  :move_quinns         => (quinn, :change(1, quinns_meeting(), :move(30)))
+  :rae_bows_out        => (rae, :change(1, quinns_meeting(), :bow_out))
+  :bob_bows_out        => (bob, :change(1, quinns_meeting(), :bow_out))
+  :close               => (first_clerk, :close(0, 2))
 }
 
 fn set_up(racers: [Racer]) -> (Mirror, Model) {
