@@ -98,7 +98,7 @@ fn upcoming(db: State, tx: Tx, topic_id: Str, id: Str, action: MeetingAction) ->
 
   entry = access.actor(tx).meeting_for(db, topic_id, id, action)
   if entry.meeting.canceled_by is not none { fail calls.invalid("This meeting has been canceled.") }
-  _ = topics.find_open(db, topic_id)
+  topics.check_takes_meetings(db, topic_id)
   if entry.meeting.plan.starts <= tx.now {
     fail calls.invalid("This meeting has begun, so it stays in the book until the topic is closed.")
   }
@@ -127,7 +127,7 @@ spec fn may_change(db: State, tx: Tx, key: (Text, Text), action: MeetingAction) 
 
   tx.role >= Role.member.rank()
     and has_the_right
-    and db.is_open(key.0)
+    and db.takes_meetings(key.0)
     and meeting.canceled_by is none
     and meeting.plan.starts > tx.now
 }

@@ -6,7 +6,7 @@ import ./account
 import ./board { Person }
 import ./state { Meeting, Plan, State, Topic }
 
-// A meeting is called off if its topic is closed before it begins.
+// A meeting is called off if its topic becomes public only or is closed before it begins.
 pub type Status = upcoming | held | canceled | called_off
 
 // What someone's decision to cancel or bow out depends on.
@@ -26,6 +26,7 @@ pub data ListedMeeting {
 
 pub fn status_of(meeting: Meeting, topic: Topic, now: Moment) -> Status {
   if meeting.canceled_by is not none { return :canceled }
+  if topic.public_only is some(it) and it.since < meeting.plan.starts { return :called_off }
   if topic.closing is some(closing) and closing.at < meeting.plan.starts { return :called_off }
   if meeting.plan.starts <= now { :held } else { :upcoming }
 }

@@ -127,6 +127,16 @@ test "a meeting that begins just as its topic is closed was held, and any later 
   expect status_of(Meeting { attendees: ["ann", "pat"], plan }, topic, closed_at + 1h) == status
 }
 
+test "the same goes for a topic that becomes public only, whenever it's closed afterward" {
+  since = Clock.now()
+  closing = each(none, some(state.Closing { at: since + 1h, outcome: "", board: [] }))
+  public_only = state.PublicOnly { since, board: [] }
+  topic = Topic { title: "Bus routes", summary: "", opened_at: since, closing, public_only }
+  (delay, status) = each((0ms, Status.held), (1ms, Status.called_off))
+  plan = Plan { starts: since + delay, place: "Library", purpose: "" }
+  expect status_of(Meeting { attendees: ["ann", "pat"], plan }, topic, since + 2h) == status
+}
+
 test "a guest who is disabled while the form is open isn't left out of the request" with test_tabs {
   play(() => {
     here = town()

@@ -31,7 +31,7 @@ pub data ShownChain { people: List<Person>, meetings: List<ListedMeeting>, board
 pub data TopicChains { board_size: Size, chains: List<ShownChain>, unlinked: List<Person> }
 
 export query chains(user: User, db: State, now: Now, topic_id: Text) -> TopicChains {
-  claim if succeeds and db.is_open(topic_id) { result.is_true_of(db, topic_id) }
+  claim if succeeds and db.takes_meetings(topic_id) { result.is_true_of(db, topic_id) }
 
   viewer = access.viewer(user)
   viewer.permit(:see_everything)
@@ -39,7 +39,10 @@ export query chains(user: User, db: State, now: Now, topic_id: Text) -> TopicCha
 }
 
 fn chains_on(db: State, viewer: Viewer, topic_id: Str, now: Moment) -> TopicChains {
-  claim if succeeds and viewer.is_clerk and db.is_open(topic_id) { result.is_true_of(db, topic_id) }
+  claim if succeeds and viewer.is_clerk and db.takes_meetings(topic_id) {
+    result.is_true_of(db, topic_id)
+  }
+
   claim if succeeds {
     every it in result.chains { it.board_members <= result.chains[0].board_members }
   }
@@ -48,7 +51,7 @@ fn chains_on(db: State, viewer: Viewer, topic_id: Str, now: Moment) -> TopicChai
   counted = counted_meetings(db, viewer, topic_id, now)
   groups = groups_of(counted)
   found = chain.chains_in(groups)
-  spec is_as_ruled = viewer.is_clerk and db.is_open(topic_id)
+  spec is_as_ruled = viewer.is_clerk and db.takes_meetings(topic_id)
   prove if is_as_ruled {
     every group: Group { groups.has(group) == db.counts(topic_id, group) }
   }
@@ -71,7 +74,7 @@ fn chains_on(db: State, viewer: Viewer, topic_id: Str, now: Moment) -> TopicChai
 
 fn counted_meetings(db: State, viewer: Viewer, topic_id: Str, now: Moment) -> List<ListedMeeting> {
   // This goes by each meeting's status, and finds the very meetings that the rule counts.
-  claim if viewer.is_clerk and db.is_open(topic_id) {
+  claim if viewer.is_clerk and db.takes_meetings(topic_id) {
     every group: Group {
       (any meeting in result { meeting.booking.attendees == group }) == db.counts(topic_id, group)
     }
@@ -115,7 +118,9 @@ pub data Standing { topic_id: Text, chains: Int, meetings: Int, fullest: Int, re
 // There's one for each open topic.
 export query standings(user: User, db: State, now: Now) -> List<Standing> {
   claim if succeeds {
-    every it in result { is_fullest(db, it.topic_id, it.fullest) }
+    every it in result {
+      if db.takes_meetings(it.topic_id) { is_fullest(db, it.topic_id, it.fullest) }
+    }
   }
 
   claim every topic_id: Text {
@@ -130,14 +135,15 @@ export query standings(user: User, db: State, now: Now) -> List<Standing> {
 }
 
 fn standing(db: State, viewer: Viewer, topic_id: Str, now: Moment) -> Standing {
-  claim if succeeds and viewer.is_clerk and db.is_open(topic_id) {
-    result.topic_id == topic_id and is_fullest(db, topic_id, result.fullest)
+  claim if succeeds { result.topic_id == topic_id }
+  claim if succeeds and viewer.is_clerk and db.takes_meetings(topic_id) {
+    is_fullest(db, topic_id, result.fullest)
   }
 
   picture = chains_on(db, viewer, topic_id, now)
   found = picture.chains
   prove every other: List<Group> {
-    if viewer.is_clerk and db.is_open(topic_id) and db.is_chain_on(topic_id, other) {
+    if viewer.is_clerk and db.takes_meetings(topic_id) and db.is_chain_on(topic_id, other) {
       board_members_in(db, other) <= (found.first()?.board_members else 0)
     }
   } by {
@@ -165,7 +171,7 @@ export query preview(
   attendees: Attendees,
 ) -> Preview {
   // `send` claims the same of its answer, so a request that follows gets what this predicts.
-  claim if succeeds and db.is_valid() and db.is_open(topic_id) {
+  claim if succeeds and db.is_valid() and db.takes_meetings(topic_id) {
     result.is_majority == db.would_have_majority_chain(topic_id, attendees)
   }
 
@@ -176,12 +182,15 @@ export query preview(
   groups = groups_of(counted)
   found = chain.chain_from(attendees, groups)
   proof chain.only_its_own_chain_matters(seats, groups, attendees, found)
-  prove if db.is_open(topic_id) {
+  prove if db.takes_meetings(topic_id) {
     every group: Group { groups.has(group) == db.counts(topic_id, group) }
   }
 
-  prove if db.is_open(topic_id) and db.is_valid() { not chain.has_majority_chain(seats, groups) }
-  prove if db.is_open(topic_id) {
+  prove if db.takes_meetings(topic_id) and db.is_valid() {
+    not chain.has_majority_chain(seats, groups)
+  }
+
+  prove if db.takes_meetings(topic_id) {
     chain.has_majority_chain(seats, groups + [attendees])
       == db.would_have_majority_chain(topic_id, attendees)
   }

@@ -1,5 +1,5 @@
-// The rule that the app is for, in terms of what's saved: no chain on an open topic holds a
-// majority of the board. chain.stet says what a chain is.
+// The rule that the app is for, in terms of what's saved: no chain on a topic that takes
+// meetings holds a majority of the board. chain.stet says what a chain is.
 part of state
 
 // ## The rule
@@ -31,7 +31,7 @@ spec fn State.is_majority_chain(self, board: [Text], topic_id: Text, groups: [Gr
   @is_chain_on(topic_id, groups) and chain.is_a_majority(board, groups)
 }
 
-spec fn State.has_majority_chain(self, board: [Text], topic_id: Text) -> Bool {
+pub spec fn State.has_majority_chain(self, board: [Text], topic_id: Text) -> Bool {
   any groups: List<Group> { @is_majority_chain(board, topic_id, groups) }
 }
 
@@ -46,7 +46,7 @@ pub spec fn State.would_have_majority_chain(self, topic_id: Text, newcomers: Gro
 
 pub spec fn State.keeps_out_majorities(self, board: [Text]) -> Bool {
   every topic_id: Text {
-    if @is_open(topic_id) { not @has_majority_chain(board, topic_id) }
+    if @takes_meetings(topic_id) { not @has_majority_chain(board, topic_id) }
   }
 }
 
@@ -63,10 +63,16 @@ pub spec fn State.is_valid(self) -> Bool {
 pub proof fn new_state_is_valid() { claim State {}.is_valid() }
 
 pub fn State.is_open(self, topic_id: Str) -> Bool {
-  // If this were false by mistake, the rule would say nothing of that topic.
   claim result == (@topics.row(topic_id) is not none and @topics.row(topic_id)?.closing is none)
 
   @topics.get(topic_id) is some(topic) and topic.closing is none
+}
+
+pub fn State.takes_meetings(self, topic_id: Str) -> Bool {
+  // If this were false by mistake, the rule would say nothing of that topic.
+  claim result == (@is_open(topic_id) and @topics.row(topic_id)?.public_only is none)
+
+  @topics.get(topic_id) is some(topic) and topic.closing is none and topic.public_only is none
 }
 
 // ## Testing for a majority
@@ -89,11 +95,14 @@ fn State.reaches_majority(self, board: [Text], topic_id: Str) -> Bool {
   chain.reaches_majority(board, @groups_on(topic_id))
 }
 
-// The open topics on which some chain would hold a majority, if this were the board.
+// The topics that take meetings, and where a chain would hold a majority if this were the board.
 pub fn State.topics_with_majority(self, board: [Text]) -> List<Text> {
   claim result.is_empty() == @keeps_out_majorities(board)
+  claim every id: Text {
+    result.has(id) == (@takes_meetings(id) and @has_majority_chain(board, id))
+  }
 
-  @topics.all().keys().filter(id => @is_open(id) and @reaches_majority(board, id))
+  @topics.all().keys().filter(id => @takes_meetings(id) and @reaches_majority(board, id))
 }
 
 pub fn State.would_reach_majority(self, topic_id: Str, newcomers: Group) -> Bool {

@@ -71,7 +71,7 @@ export mutation send(
 spec fn is_in_order(db: State, tx: Tx, topic_id: Text, attendees: [Text], plan: Plan) -> Bool {
   tx.role >= Role.member.rank()
     and (attendees.has(tx.user_id) or tx.role >= Role.clerk.rank())
-    and db.is_open(topic_id)
+    and db.takes_meetings(topic_id)
     and db.board.size > 0
     and (every id in attendees { people.can_be_named(tx, id) })
     and is_in_the_next_year(plan.starts, tx.now)
@@ -87,7 +87,7 @@ pub spec fn is_in_the_next_year(starts: Moment, now: Moment) -> Bool {
 }
 
 fn check_takes_meetings(db: State, topic_id: Str) {
-  _ = topics.find_open(db, topic_id)
+  topics.check_takes_meetings(db, topic_id)
 
   // Until then, board members would be taken for parents, and nothing would be refused.
   if db.board.is_empty() {

@@ -39,12 +39,27 @@ pub State is saved_state.Stored {
     kept_records = tx.keeps_rule("a topic's record has its real dates and board", true_records)
     proved require kept_records
 
-    // No closed topic is tested for a majority, so the change that closes one can't book on it.
-    on_open_topics = meetings.all_changes(before.meetings, (key, _, _) => {
-      before.is_open(key.0) and after.is_open(key.0)
+    // The old board had no majority, so only a change of board can pass this.
+    only_for_a_majority = topics.all_changes(before.topics, (id, was, now) => {
+      now?.public_only == was?.public_only
+        or (before.takes_meetings(id)
+          and now?.public_only == some(PublicOnly { since: tx.now, board: before.board })
+          and before.reaches_majority(board, id))
     })
 
-    kept_open = tx.keeps_rule("meetings only change while their topic is open", on_open_topics)
+    kept_public = tx.keeps_rule(
+      "a topic is only made public only by a board that makes a majority there, and stays so",
+      only_for_a_majority,
+    )
+    proved require kept_public
+
+    // Only a topic that takes meetings is tested for a majority, so the change that closes one or
+    // makes it public only can't book on it.
+    on_open_topics = meetings.all_changes(before.meetings, (key, _, _) => {
+      before.takes_meetings(key.0) and after.takes_meetings(key.0)
+    })
+
+    kept_open = tx.keeps_rule("meetings only change while their topic takes them", on_open_topics)
     proved require kept_open
 
     only_ahead =
@@ -110,7 +125,7 @@ pub State is saved_state.Stored {
     checks.guard_rule("a meeting's topic exists", has_topic)
 
     no_majority = after.topics_with_majority(after.board).is_empty()
-    checks.guard_rule("no chain on an open topic holds a majority of the board", no_majority)
+    checks.guard_rule("no chain on a topic that takes meetings holds a majority", no_majority)
 
     // Any rows that pass those two tests are valid, so no release starts on others. `is_valid`
     // implies `has_topic`, but with an empty cache the prover only finds this proof if it's named.

@@ -46,7 +46,17 @@ pub type Attendees = List<Text>
 // This keeps the board of that day, so that a later election doesn't change the record.
 pub data Closing { at: Moment, outcome: Note, board: List<Text> }
 
-pub data Topic { title: Title, summary: Note, opened_at: Moment, closing: Closing? = none }
+// A change of board would have made a majority of one of the topic's chains. `board` is the one
+// from before that change.
+pub data PublicOnly { since: Moment, board: List<Text> }
+
+pub data Topic {
+  title: Title,
+  summary: Note,
+  opened_at: Moment,
+  closing: Closing? = none,
+  public_only: PublicOnly? = none,
+}
 
 pub data Plan { starts: Moment, place: Place, purpose: Note }
 
@@ -98,6 +108,7 @@ pub fn State.sent_today(self, user_id: Str, now: Moment) -> Int {
 
 // The board that counts for a topic.
 pub fn State.board_for(self, topic: Topic) -> List<Text> {
+  if topic.public_only is some(public_only) { return public_only.board }
   if topic.closing is some(closing) { closing.board } else { @board }
 }
 

@@ -223,6 +223,65 @@ test "a refusal isn't removed, or replaced by that of another request" {
   expect not is_allowed_from(before, "clerk", current => current.refusals.remove(key))
 }
 
+// ## Topics that are public only
+
+// On buses, this makes a majority of Ann, Bo and Pat.
+const with_pat: Board = ["ann", "bo", "pat", "di", "ed"]
+
+fn made_public(topic: Topic, on: Int = 10, board: [Text] = five) -> Topic {
+  Topic { ..topic, public_only: PublicOnly { since: day(on), board } }
+}
+
+fn elect(edit current: State, board: Board, topic: Topic) {
+  current.board = board
+  current.topics.put("buses", topic)
+}
+
+test "only the clerk's change of board makes a topic public only, and only for a majority" {
+  public = made_public(buses())
+  expect is_allowed("clerk", current => elect(edit current, with_pat, public))
+  expect not is_allowed("ann", current => elect(edit current, with_pat, public))
+  harmless: Board = each(five, ["ann", "bo", "cy", "di"], [])
+  expect not is_allowed("clerk", current => elect(edit current, harmless, public))
+}
+
+test "a majority on one topic doesn't make another public only" {
+  var before = sample_state()
+  before.topics.insert("lunch", buses())
+  id = each("lunch", "new")
+  expect not is_allowed_from(before, "clerk", current => {
+    elect(edit current, with_pat, made_public(buses()))
+    opened_at = day(if id == "new" { 10 } else { 0 })
+    current.topics.put(id, made_public(Topic { ..buses(), opened_at }))
+  })
+}
+
+test "a topic becomes public only with today's date and the old board, and with no new meeting" {
+  untrue = each(made_public(buses(), on: each(9, 11)), made_public(buses(), board: with_pat))
+  expect not is_allowed("clerk", current => elect(edit current, with_pat, untrue))
+  expect not is_allowed("clerk", current => {
+    elect(edit current, with_pat, made_public(buses()))
+    current.meetings.put(("buses", "new"), Private("clerk", meeting_of(["cy", "di"])))
+  })
+}
+
+test "a topic stays public only as it was, and its meetings don't change or grow in number" {
+  var before = sample_state()
+  public = made_public(buses(), on: 9)
+  elect(edit before, with_pat, public)
+  expect is_allowed_from(before, "clerk", current => elect(edit current, five, public))
+  ended = closed(public, board: with_pat)
+  expect is_allowed_from(before, "clerk", current => current.topics.put("buses", ended))
+
+  altered = each(buses(), closed(buses(), board: with_pat), made_public(buses(), board: with_pat))
+  expect not is_allowed_from(before, "clerk", current => elect(edit current, five, altered))
+  (id, row) = each(
+    ("new", Private("clerk", meeting_of(["cy", "di"]))),
+    ("next", Private("pat", canceled(next_meeting(), "clerk"))),
+  )
+  expect not is_allowed_from(before, "clerk", current => current.meetings.put(("buses", id), row))
+}
+
 // ## The daily limit
 
 // Pat has sent `earlier`, and their change leaves `later` as their tally.
