@@ -1,9 +1,8 @@
 # Notes
 
 ## Open questions
-The brief doesn't settle these, so each has the answer that the app gives today. The first four can do harm as they stand, so settle those before a release.
+The brief doesn't settle these, so each has the answer that the app gives today. The first three can do harm as they stand, so settle those before a release.
 
-- **What if a change to the board would turn a chain into a majority?** The change is refused, and the clerk is told which topics are in the way. Until those are closed, *every* topic goes by the old board, so a new member counts as a parent and a real majority can be booked. The alternative is to accept the change, and stop bookings in just those chains.
 - **Can a member name people who haven't agreed, at a moment's notice?** Yes. So a parent can book two of five board members for a second from now, and until the topic is closed, neither can meet a third. Nobody can undo that. The alternatives are a minimum notice, having guests accept, or letting the clerk strike a meeting.
 - **What if someone needs a new email address?** It can't be changed. A new account doesn't link to their earlier meetings, so a majority can be missed. The alternatives are a confirmed change of address, or letting the clerk merge two accounts.
 - **What if the server's clock is set back?** A meeting that was held is then upcoming again, and stops counting if it's canceled. The alternative is to go by the latest time ever seen, but then a clock that once ran fast would lock meetings that are still to come.
@@ -14,9 +13,9 @@ The brief doesn't settle these, so each has the answer that the app gives today.
 - **Is 100 requests and moves a day enough for a member?** The brief has no limit, but without one a member could fill the book and the board's mailboxes.
 
 ## Rules that always hold
-A *chain* is any meetings on one topic that are linked by sharing a person, directly or through other meetings. A *majority* is more than half of the board.
+A *chain* is any meetings on one topic that are linked by sharing a person, directly or through other meetings. A *majority* is more than half of the board. A topic *takes meetings* until it's closed or becomes *public only*.
 
-1. No chain on an open topic holds a majority of the board, even when two requests arrive together, or the board changes.
+1. No chain on a topic that takes meetings holds a majority of today's board, even when two requests arrive together, or a request and a change of board do.
 2. A board member counts once in a chain, however many of its meetings they attend. Anyone else links meetings, but doesn't count.
 3. A request is only turned down as a majority if it really would make one.
 4. A meeting that has begun is never changed, canceled or removed. It counts until its topic is closed.
@@ -26,6 +25,7 @@ A *chain* is any meetings on one topic that are linked by sharing a person, dire
 8. Only whoever requested a meeting, or the clerk, can move or cancel it. Anyone else in it can only take themselves out. Nobody is added to a meeting, its requester doesn't leave it, and once it's canceled it stays as it is.
 9. Only the clerk and the people in a meeting can see it. Only the clerk sees chains and refused requests.
 10. A member sends at most 100 requests and moves in a day, which ends at midnight UTC. Those refused as a majority count. Canceling and bowing out don't, and the clerk has no limit.
+11. No chain keeps a board from being saved. Only the clerk's change of board makes a topic public only, and only if a chain there really would hold a majority. It stays so, and its meetings then never change or grow in number.
 
 ## Who may do what
 | Person | May see | May do |
@@ -45,7 +45,10 @@ A *chain* is any meetings on one topic that are linked by sharing a person, dire
 - A request that's allowed is booked at once, and counts from then on. The order of meetings' dates makes no difference to a chain.
 - A canceled meeting stops counting, and so does someone's place in a meeting that they bow out of. If just one person would be left, the meeting is canceled.
 - A refusal tells a parent or a board member that there would be a majority, but not who has met whom. The clerk sees each refusal, and the latest if one is repeated.
-- Closing a topic calls off its meetings that haven't begun. Its chains are then shown with the board as it was that day. A new topic may have the same title, and starts with no chains.
+- Closing a topic calls off its meetings that haven't begun. Unless it was public only, its chains are then shown with the board as it was that day. A new topic may have the same title, and starts with no chains.
+- If a new board would make a majority on any topics, the clerk first has to confirm each topic, who makes its majority, and how many meetings would be called off. If any of that has changed by then, nothing is saved, and it's shown again. Meetings that are still to come count toward that majority.
+- Confirming saves the board, makes just those topics public only, and calls off their meetings that haven't begun. Each person in those gets one email.
+- A topic that's public only turns down every request, even the clerk's. Its chains are shown with the board from before the change, also once it's closed. Until then it's among the open topics and keeps its title. Every member sees that it's public only, and since when.
 - Someone who leaves the board stops counting, but still links meetings. Someone who joins it counts in the meetings that they've already had.
 - A disabled person can't be named in a new meeting, but still counts in their others, and keeps their seat until the clerk changes the board.
 - Inviting an address again sends a new link, and is refused if it's under another name.

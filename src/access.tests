@@ -105,9 +105,10 @@ fn try_calls(here: Town, pat: TestClient) {
 
   for outsider in [copy pat, anonymous()] {
     _ = outsider.post_call(Server.oversight.preview(here.buses, here.group("Pat Ann")))
+    _ = outsider.post_call(Server.oversight.warnings(here.group("Ann Bob")))
   }
 
-  _ = pat.post_call(Server.board.set(Edit.of([], here.group("Pat Ann"))))
+  _ = pat.post_call(Server.board.set([], Edit.of([], here.group("Pat Ann"))))
 }
 
 // This lists what someone may use while they wait, so a route that's added later is refused too.

@@ -3,9 +3,11 @@ import calls { Edit }
 import server/backend { Tx, User }
 import ./access
 import ./account
+import ./oversight { Warning }
 import ./people
 import ./roles { Role }
 import ./state { Board, database, State }
+import ./topics
 
 pub data Person { key id: Text, name: Text, is_on_board: Bool }
 
@@ -41,29 +43,35 @@ export query directory(user: User) -> List<Person> {
 }
 
 // The whole board is saved at once, so that an election never passes through a smaller one.
-export mutation set(edit db: State, edit tx: Tx, change: Edit<Board>) -> Board {
-  // The clerk's board is only refused for an old screen or an inactive newcomer, and never for a chain.
+// `confirmed` is what the clerk was warned of.
+export mutation set(
+  edit db: State,
+  edit tx: Tx,
+  confirmed: List<Warning>,
+  change: Edit<Board>,
+) -> Board {
+  // The clerk's board is only refused for an old screen or an inactive newcomer, and never for a
+  // chain that they've been warned of.
   claim succeeds
     == (old tx.role >= Role.clerk.rank()
       and change.over(old db.board) returns wanted
-      and (every id in wanted { (old db.board).has(id) or people.can_be_named(old tx, id) }))
+      and (every id in wanted { (old db.board).has(id) or people.can_be_named(old tx, id) })
+      and oversight.warnings_for(old db, access.actor(old tx), wanted, old tx.now) == confirmed)
 
   claim if succeeds {
-    result == change.over(old db.board) and identical(db, State { ..old db, board: result })
+    result == change.over(old db.board)
+      and identical(db, State { ..old db, board: result, topics: db.topics })
   }
 
-  access.actor(tx).permit(:change_board)
+  viewer = access.actor(tx)
+  viewer.permit(:change_board)
   board = change.over(db.board)
   people.check_available(db, tx, board.filter(id => not db.board.has(id)))
-
-  in_the_way = db.topics_with_majority(board)
-  if not in_the_way.is_empty() {
-    titles = in_the_way.filter_map(id => db.topics.get(id)).map(topic => "“{topic.title}”")
-    fail calls.invalid(
-      "With that board, a chain would hold a majority on {titles.join(" and ")}. Close the topic first, or cancel meetings that haven't begun."
-    )
+  if oversight.warnings_for(db, viewer, board, tx.now) != confirmed {
+    fail calls.invalid("Confirm which topics would become public only.").with_code("unconfirmed")
   }
 
+  topics.make_public_only(edit db, edit tx, confirmed.map(warning => copy warning.topic_id))
   db.board = board
   board
 }

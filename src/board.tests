@@ -9,7 +9,7 @@ with scenarios
 // Seats just these people, who have accounts.
 pub fn seat(clerk: TestClient, names: [Str]) {
   seats = clerk.send(Server.board.roster()).seats
-  _ = clerk.send(Server.board.set(Edit.of(seats, names.map(name => id_of(clerk, name)))))
+  _ = clerk.send(Server.board.set([], Edit.of(seats, names.map(name => id_of(clerk, name)))))
 }
 
 pub fn pick(tab: BrowserTab, field: Str, names: [Str]) {
@@ -47,10 +47,10 @@ test "the clerk seats people who haven't yet accepted, and members see the limit
 test "only the clerk changes the board, and only to people who have been let in" {
   play(() => {
     (clerk, (pat, pat_id), _) = (signed_in("clerk"), invited("pat"), joined("mal"))
-    expect pat.send(Server.board.set(Edit.of([], [pat_id]))) fails e
+    expect pat.send(Server.board.set([], Edit.of([], [pat_id]))) fails e
       and e.message == "Only the clerk can change the board."
     expect seat(clerk, ["mal"]) fails e and e.message.contains("doesn't have an active account")
-    expect clerk.send(Server.board.set(Edit.of([], ["nobody"]))) fails e and e.kind is :invalid
+    expect clerk.send(Server.board.set([], Edit.of([], ["nobody"]))) fails e and e.kind is :invalid
     expect pat.send(Server.board.directory()).map(it => copy it.name) == ["Board Clerk", "pat"]
   })
 }
@@ -60,7 +60,7 @@ test "a change to the board from an old screen doesn't undo a newer one" {
     clerk = signed_in("clerk")
     invite_all(clerk, ["ann", "bob"])
     seat(clerk, ["ann"])
-    expect clerk.send(Server.board.set(Edit.of([], [id_of(clerk, "bob")]))) fails e
+    expect clerk.send(Server.board.set([], Edit.of([], [id_of(clerk, "bob")]))) fails e
       and e.code == "changed_elsewhere"
   })
 }

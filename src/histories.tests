@@ -90,6 +90,7 @@ fn play_history(steps: [Step]) -> Set<Text> {
       (by, action) = action_for(model, step) else continue
       server.sign_in(by)
       if action is :set_clerk(who, _) { server.sign_in(who) }
+      if action is :seat(_, board, _) { server.check_warnings(model, board) }
       outcome = model.apply(by, action)
       if action is :request(topic, people, _) and outcome is not :refused {
         expect server.previews_majority(topic, people) == (outcome is :majority)

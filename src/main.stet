@@ -13,7 +13,7 @@ import server/http
 import server/private_rows
 import server/saved_state
 import ./access
-import ./board
+import ./oversight
 import ./people
 import ./requests
 import ./routes
@@ -33,7 +33,11 @@ claim never uses private_rows.read_as except [
 // A query that could ask whether there would be a majority would let a member map the chains
 // unseen.
 claim never uses state.State.would_reach_majority except [requests.send]
-claim never uses state.State.topics_with_majority except [board.set, state.State.invariants]
+
+claim never uses state.State.topics_with_majority except [
+  oversight.warnings_for,
+  state.State.invariants,
+]
 
 fn main() {
   system.private_file_modes()  // so that this machine's other users can't read what it saves

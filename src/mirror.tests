@@ -5,8 +5,8 @@ import ./account { signed_in }
 import ./board { Person }
 import ./changes
 import ./meetings { Booking, own_meetings }
-import ./model { Action, Booked, Model, Outcome, everyone, first_clerk, up_to }
-import ./oversight { Standing }
+import ./model { Action, Booked, Model, Outcome, Warned, everyone, first_clerk, up_to }
+import ./oversight { Standing, Warning }
 import ./people
 import ./requests
 import ./state { Plan }
@@ -70,6 +70,21 @@ fn Mirror.booking(self, position: Int, meeting: Booked) -> Booking {
   }
 }
 
+fn Mirror.warning(self, warned: Warned) -> Warning {
+  majority = warned.majority.map(who => Person {
+    id: @ids([who])[0],
+    name: everyone[who],
+    is_on_board: true,
+  })
+
+  Warning {
+    topic_id: @topic_ids[warned.topic],
+    title: title_of(warned.topic),
+    majority: majority.sorted_by(it => it.name[..]),
+    upcoming: warned.upcoming,
+  }
+}
+
 fn title_of(topic: Int) -> Text {
   match topic {
     0 => "Bus routes"
@@ -105,7 +120,10 @@ fn Mirror.send(self, client: TestClient, action: Action) -> Outcome {
         :bow_out => client.send(Server.changes.bow_out(Seen.of(booking)))
       }
     }
-    :seat(seen, board, _) => _ = client.send(Server.board.set(Edit.of(@ids(seen), @ids(board))))
+    :seat(seen, board, confirmed) => {
+      warnings = confirmed.map(it => @warning(it))
+      _ = client.send(Server.board.set(warnings, Edit.of(@ids(seen), @ids(board))))
+    }
     :close(topic, upcoming) => {
       effect = ClosingEffect { id: @topic_ids[topic], title: title_of(topic), upcoming }
       client.send(Server.topics.close(Seen.of(effect), ""))
@@ -119,6 +137,11 @@ fn Mirror.send(self, client: TestClient, action: Action) -> Outcome {
 
 pub fn Mirror.previews_majority(self, topic: Int, people: [Int]) -> Bool {
   @town.clerk.send(Server.oversight.preview(@topic_ids[topic], @ids(people))).is_majority
+}
+
+pub fn Mirror.check_warnings(self, model: Model, board: [Int]) {
+  expect @town.clerk.send(Server.oversight.warnings(@ids(board)))
+    == model.warnings(board).map(it => @warning(it))
 }
 
 // ## Looking

@@ -129,7 +129,10 @@ fn Model.attempt(edit self, by: Int, action: Action) -> Outcome {
     :change(position, seen, change) => next.change(by, position, seen, change)
     :seat(seen, board, confirmed) => {
       next.board = board
-      for warned in confirmed { next.public_only[warned.topic] = Ending { hour: @now, board: @board } }
+      for warned in confirmed {
+        next.public_only[warned.topic] = Ending { hour: @now, board: @board }
+      }
+
       is_clerk and seen == @board and confirmed == @warnings(board)
     }
     :close(topic, seen) => {

@@ -15,6 +15,7 @@ pub table News | subject: Str                               | advice: Str {
   moved        | "One of your meetings has changed"         | "Check when and where it is."
   canceled     | "One of your meetings has been canceled"   | "Please don't hold it."
   called_off   | "One of your meetings has been called off" | "The clerk has closed its topic."
+  public_only  | "One of your meetings has been called off" | "Its topic may now only be discussed in public."
 }
 
 News is Json { is_saved = true }

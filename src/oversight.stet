@@ -9,7 +9,7 @@ import ./account
 import ./board { Person }
 import ./chain { Chain, Group }
 import ./meetings { ListedMeeting }
-import ./state { Attendees, State }
+import ./state { Attendees, Board, State }
 import ./topics
 
 // Every meeting on every topic.
@@ -199,6 +199,31 @@ export query preview(
     board_size: seats.size,
     chain: shown(db, seats, found, counted),
     is_majority: found.is_majority_of(seats),
+  }
+}
+
+// A topic that a new board would make public only. `upcoming` meetings would be called off.
+pub data Warning { key topic_id: Text, title: Text, majority: List<Person>, upcoming: Int }
+
+// What the clerk has to confirm, to save this board.
+export query warnings(user: User, db: State, now: Now, seats: Board) -> List<Warning> {
+  warnings_for(db, access.viewer(user), seats, now)
+}
+
+pub fn warnings_for(db: State, viewer: Viewer, seats: [Text], now: Moment) -> List<Warning> {
+  viewer.permit(:see_everything)
+  db.topics_with_majority(seats).map(id => warning(db, viewer, seats, id, now))
+}
+
+fn warning(db: State, viewer: Viewer, seats: [Text], topic_id: Str, now: Moment) -> Warning {
+  topic = db.topics.get(topic_id) else panic("a topic that has a majority exists")
+  counted = counted_meetings(db, viewer, topic_id, now)
+  too_full = chain.chains_in(groups_of(counted)).filter(it => it.is_majority_of(seats))
+  Warning {
+    topic_id,
+    title: topic.title,
+    majority: board.persons(db, seats, seats.filter(id => too_full.any(it => it.has(id)))),
+    upcoming: counted.count(meeting => meeting.status is :upcoming),
   }
 }
 

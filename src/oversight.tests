@@ -123,6 +123,8 @@ test "a board member sees their own meetings on a topic, and no chains" with tes
     expect bob.send(Server.oversight.refusals(here.buses)) fails e and e.kind is :forbidden
     expect bob.send(Server.oversight.preview(here.buses, here.group("Bob Cy"))) fails e
       and e.kind is :forbidden
+    expect bob.send(Server.oversight.warnings(here.group("Ann Bob"))) fails e
+      and e.kind is :forbidden
     expect bob.send(Server.oversight.book()) fails e and e.kind is :forbidden
     expect bob.send(Server.oversight.standings()) fails e and e.kind is :forbidden
   })

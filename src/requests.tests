@@ -113,13 +113,12 @@ test "a stranger can't request a meeting, or be named in one" {
   })
 }
 
-test "the board can't be changed in a way that makes a chain a majority" {
+test "a board that makes a chain a majority isn't saved unless the clerk confirms it" {
   play(() => {
     here = town()
     here.book("Ann Bob Pat")
     for board in [["ann", "bob", "cy"].list(), ["ann", "bob", "cy", "di", "pat"].list()] {
-      expect seat(here.clerk, board) fails e
-        and e.message.starts_with("With that board, a chain would hold a majority on “Bus routes”.")
+      expect seat(here.clerk, board) fails e and e.code == "unconfirmed"
     }
 
     // Ann no longer counts once she has left, but she still links her meetings.

@@ -5,7 +5,7 @@ import ./access
 import ./access { Entry, Viewer }
 import ./meetings
 import ./news_mail
-import ./state { Closing, State, Title, Topic }
+import ./state { Closing, PublicOnly, State, Title, Topic }
 
 pub type Note = state.Note
 
@@ -69,9 +69,21 @@ export mutation close(edit db: State, edit tx: Tx, seen: Seen<ClosingEffect>, ou
   viewer.permit(:close_topic)
   topic = find_open(db, id)
   seen.check_unchanged(effect_of_closing(db, viewer, id, tx.now))
-  called_off = upcoming_on(db, viewer, id, tx.now).flat_map(entry => entry.meeting.attendees)
-  news_mail.tell(edit tx, Set.of(called_off).keys(), :called_off)
+  news_mail.tell(edit tx, still_to_meet(db, viewer, [id], tx.now), :called_off)
   db.topics.put(id, Topic { ..topic, closing: Closing { at: tx.now, outcome, board: db.board } })
+}
+
+// Call this before the board is changed, since these topics keep the old one.
+pub fn make_public_only(edit db: State, edit tx: Tx, ids: [Text]) {
+  news_mail.tell(edit tx, still_to_meet(db, access.actor(tx), ids, tx.now), :public_only)
+  public_only = PublicOnly { since: tx.now, board: db.board }
+  for id in ids { db.topics.put(id, Topic { ..find(db, id), public_only }) }
+}
+
+// Everyone who is in an upcoming meeting on any of these topics.
+fn still_to_meet(db: State, viewer: Viewer, ids: [Text], now: Moment) -> List<Text> {
+  upcoming = ids.flat_map(id => upcoming_on(db, viewer, id, now))
+  Set.of(upcoming.flat_map(entry => entry.meeting.attendees)).keys()
 }
 
 fn effect_of_closing(db: State, viewer: Viewer, id: Str, now: Moment) -> ClosingEffect {

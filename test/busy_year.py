@@ -52,7 +52,7 @@ def set_up():
     for number in range(BOARD + PARENTS):
         call("people/invite", name=f"Person {number}", email=f"p{number}@example.com")
     people = [person["id"] for person in call("board/directory")]
-    call("board/set", change={"was": [], "now": people[:BOARD]})
+    call("board/set", confirmed=[], change={"was": [], "now": people[:BOARD]})
     topics = [call("topics/add", details={"title": f"Topic {n}", "summary": ""}) for n in range(TOPICS)]
     return people[:BOARD], people[BOARD:], topics
 

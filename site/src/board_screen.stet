@@ -2,9 +2,12 @@
 import avatar { Avatar }
 import editing { Draft }
 import icons { Icon }
+import widgets/dialog { AlertDialog }
 import ../../share/limits { majority_of }
 import ../../src/account
 import ../../src/board { Person, Roster }
+import ../../src/oversight { Warning }
+import ./chains_section { names }
 import ./layout { Shell }
 import ./people_picker { PeoplePicker }
 import ./seats { RuleBanner }
@@ -46,6 +49,10 @@ view BoardEditor(roster: Roster, directory: [Person], on.close) {
   var draft = Draft.of(roster.seats)
   live chosen = @draft.value() else []
 
+  // This isn't live, so that the clerk confirms what they've read, and not what has just arrived.
+  var warnings: List<Warning>? = none
+  var have_changed = false
+
   // A board member whose account is disabled isn't in the directory, but still has a seat.
   live people = roster.members + directory.filter(person => not person.is_on_board)
 
@@ -54,7 +61,14 @@ view BoardEditor(roster: Roster, directory: [Person], on.close) {
     edits={edit @draft}
     key={1}
     on.submit={
-      await Server.board.set(form)
+      confirmed = @warnings.take()
+      await Server.board.set(confirmed else [], form) catch error {
+        if error.code != "unconfirmed" { fail error }
+        @have_changed = confirmed is not none
+        @warnings = await Server.oversight.warnings(@chosen)
+        return
+      }
+
       on.close()
     }
   >
@@ -77,5 +91,48 @@ view BoardEditor(roster: Roster, directory: [Person], on.close) {
       <button type="button" on.click={on.close()}>"Cancel"</button>
       <button class="primary">"Save the board"</button>
     </footer>
+    if @warnings is some(warnings) {
+      <WarningsDialog warnings={warnings} have_changed={@have_changed} on.close={@warnings = none}/>
+    }
   </form>
+}
+
+// Its button sends the form that it's drawn in.
+view WarningsDialog(warnings: [Warning], have_changed: Bool, on.close) {
+  <AlertDialog aria-label="Confirm the board" on.close={on.close()}>
+    <div class="stack">
+      <h2>"Save this board?"</h2>
+      if have_changed {
+        <p class="alert warning" role="alert">
+          "Something has changed, so nothing was saved. Look again."
+        </p>
+      }
+      if warnings.is_empty() {
+        <p>"No topic would become public only."</p>
+      } else {
+        <p>
+          "A chain would hold a majority of it on each topic below. Those topics would become "
+          <strong>"public only"</strong>
+          ", and take no more private meetings. That can't be undone."
+        </p>
+        <ul class="list" id="warnings">
+          for warning in warnings {
+            <li>
+              <div>
+                <strong>{warning.title}</strong>
+                <small>"The majority: {names(warning.majority)}."</small>
+                <small>
+                  "{warning.upcoming.with_noun("meeting", "meetings")} would be called off."
+                </small>
+              </div>
+            </li>
+          }
+        </ul>
+      }
+      <div class="row">
+        <button type="button" class="end" autofocus on.click={on.close()}>"Go back"</button>
+        <button class="danger">"Confirm and save"</button>
+      </div>
+    </div>
+  </AlertDialog>
 }
