@@ -1,14 +1,14 @@
 // Changes of board that would turn a chain into a majority.
 import calls { Seen }
 import test_tabs { BrowserTab, css }
-import server/scenarios { checkpoint, last_as_reply, wait }
+import server/scenarios { checkpoint, kill, last_as_reply, start, wait }
 import ./board { pick, seat }
 import ./changes { first_booking }
 import ./main { play }
-import ./meetings { Status }
+import ./meetings { Status, fill_request }
 import ./oversight
 import ./requests { Answer }
-import ./topics { close_topic }
+import ./topics { close_topic, titled }
 import ./town { Town, plan_in, town }
 
 with scenarios
@@ -112,6 +112,8 @@ test "a request that arrives while the clerk reads the warning is added to it" w
     tab.click("Confirm and save")
     expect (seated(here), statuses(here))
       == ("Ann Bob Cy Di Pat", [:held, :called_off, :called_off])
+    tab.click("Topics")
+    expect tab.texts(css(".standing p"))[0] == "No private meetings were held"
   })
 }
 
@@ -165,5 +167,104 @@ test "a confirmation whose reply is lost is saved once" with test_tabs {
     wait(45s)
     expect tab.is_visible("Change the board") and seated(here) == "Ann Bob Cy Di Pat"
     expect since.outgoing_calls("MAIL").size == 2
+  })
+}
+
+// ## Afterward
+
+fn after_the_election() -> Town {
+  here = before_the_election()
+  tab = put_pat_in_eds_place(here)
+  tab.click("Confirm and save")
+  tab.close()
+  here
+}
+
+// Each chain's board members, and their count.
+fn chains_in(tab: BrowserTab) -> List<Text> { tab.texts(css(".chain > .row h3, .chain .count")) }
+
+const only_in_public = "This topic may now only be discussed in public."
+
+test "a member sees that a topic is public only and since when, but not who met" with test_tabs {
+  play(() => {
+    here = after_the_election()
+    kill()
+    start([])
+    wait(24h * 14, jumps: 2)
+    tab = here.join("Quinn").open_tab("/")
+    expect tab.texts(css("#open h3, .public-only"))
+      == ["School lunches", "Bus routes", "Public only since Mar 1, 2027"]
+
+    tab.click("Bus routes")
+    expect tab.texts(css(".public-only strong")) == ["Public only since March 1, 2027."]
+    expect not tab.is_visible("Request a meeting")
+    expect tab.texts(css(".people li")) == ["Ann Board", "Quinn"]
+      and not tab.has_text(css("main"), "Cy")
+    expect tab.texts(css(".history"))
+      == ["Requested by Board Clerk. The topic became public only before it began."]
+  })
+}
+
+test "it takes no request, and keeps its title and its old board, until it's closed"
+    with test_tabs {
+  play(() => {
+    here = after_the_election()
+    kill()
+    start([])
+    wait(24h * 14, jumps: 2)
+    expect here.ask(here.clerk, "Ann Quinn") fails e and e.message == only_in_public
+    expect here.clerk.send(Server.topics.add(titled("Bus routes"))) fails e
+      and e.message == "There's already an open topic with that title."
+
+    tab = here.clerk.open_tab("/topics/{here.buses}")
+    expect chains_in(tab) == ["Cy and Di", "2 of 5"] and tab.count(css(".room")) == 0
+    expect tab.texts(css(".node .name")) == ["Cy", "Di", "Pat"]
+    since = checkpoint()
+    tab.click("Close topic")
+    tab.click("Close it for good")
+    expect tab.has_text(css("main"), "The clerk closed this topic on March 15, 2027.")
+    expect chains_in(tab) == ["Cy and Di", "2 of 5"] and statuses(here) == [:held, :called_off]
+    wait(1m)
+    expect since.outgoing_calls("MAIL").is_empty()
+
+    again = here.clerk.send(Server.topics.add(titled("Bus routes")))
+    expect here.clerk.send(Server.requests.send(again, here.group("Ann Quinn"), plan_in(1)))
+      is :booked
+  })
+}
+
+test "a form that was open says that its topic has become public only" with test_tabs {
+  play(() => {
+    here = before_the_election()
+    tab = here.join("Rae").open_tab("/request")
+    fill_request(tab, "Who else will attend?", ["Bob"])
+    put_pat_in_eds_place(here).click("Confirm and save")
+    wait(5s)
+    expect tab.has_text(css("aside"), "Public only since March 1, 2027.")
+    tab.click("Send the request")
+    expect tab.has_text(css("form"), only_in_public)
+  })
+}
+
+test "no later board lifts it, or changes the board that it's counted against" with test_tabs {
+  play(() => {
+    here = town()
+    here.book("Ann Bob", hours: 1)
+    wait(2h)
+    tab = here.clerk.open_tab("/board")
+    tab.click("Change the board")
+    for name in ["Di", "Ed"] { tab.click("Remove: {name}") }
+    tab.click("Save the board")
+    expect warnings_in(tab)
+      == ["Bus routes", "The majority: Ann and Bob.", "0 meetings would be called off."]
+    tab.click("Confirm and save")
+    tab.click("Topics")
+    expect tab.texts(css(".standing p"))[1] == "1 meeting in 1 chain. The fullest has 2 of 5."
+    expect tab.texts(css(".standing .room")) == ["Room for 1 more"]
+
+    seat(here.clerk, each(["ann", "bob", "cy", "di", "ed"].list(), ["ann", "bob"].list()))
+    expect here.ask(here.clerk, "Di Pat") fails e and e.message == only_in_public
+    tab.visit("/topics/{here.buses}")
+    expect chains_in(tab) == ["Ann and Bob", "2 of 5"]
   })
 }

@@ -15,6 +15,7 @@ pub data Booking { key id: Text, topic_id: Text, plan: Plan, attendees: List<Tex
 pub data ListedMeeting {
   booking: Booking,
   topic: Text,
+  is_public_only: Bool,
   status: Status,
   people: List<Person>,
   requested_by: Text,
@@ -64,6 +65,7 @@ fn describe(db: State, viewer: Viewer, entry: Entry, now: Moment) -> ListedMeeti
   ListedMeeting {
     booking: Booking(entry),
     topic: topic.title,
+    is_public_only: topic.public_only is not none,
     status,
     people: board.persons(db, db.board_for(topic), meeting.attendees),
     requested_by: account.name_of(db, entry.requester_id),

@@ -151,6 +151,7 @@ pub data Picture {
   board: List<Text>,
   book: List<BookLine>,
   topics: List<TopicPicture>,
+  public_only: List<Text>,
   standings: List<Standing>,
 }
 
@@ -169,13 +170,15 @@ pub fn Mirror.look(edit self) -> Picture {
   clerk = copy @town.clerk
   book = clerk.send(Server.oversight.book()).sorted_by(it => it.booking.id[..])
   @meeting_ids = book.map(it => copy it.booking.id)
-  @topic_ids = clerk.send(Server.topics.list()).map(it => copy it.id).sorted()
+  listed = clerk.send(Server.topics.list()).sorted_by(it => it.id[..])
+  @topic_ids = listed.map(it => copy it.id)
   Picture {
     board: clerk.send(Server.board.roster()).seats,
     book: book.map(it => {
       BookLine { booking: it.booking, status: it.status.name, requester: it.requested_by }
     }),
     topics: @topic_ids.map(id => look_at_topic(clerk, id)),
+    public_only: listed.filter(it => it.public_only_since is not none).map(it => copy it.id),
     standings: clerk.send(Server.oversight.standings()),
   }
 }
@@ -205,8 +208,10 @@ pub fn Mirror.picture_of(self, model: Model) -> Picture {
       requester: everyone[model.booked[i].requester],
     }),
     topics: topics.map(topic => @picture_of_topic(model, topic)),
+    public_only: model.public_only.keys().sorted().map(topic => copy @topic_ids[topic]),
     standings: topics.filter(topic => model.topics[topic] is none).map(topic => Standing {
       topic_id: @topic_ids[topic],
+      board_size: model.seats_on(topic).size,
       chains: model.chains(topic).size,
       meetings: model.counted_on(topic).size,
       fullest: model.counts(topic).first() else 0,

@@ -113,7 +113,14 @@ fn shown(db: State, seats: [Text], found: Chain, counted: [ListedMeeting]) -> Sh
 }
 
 // `fullest` is the most board members in any one chain.
-pub data Standing { topic_id: Text, chains: Int, meetings: Int, fullest: Int, refusals: Int }
+pub data Standing {
+  topic_id: Text,
+  board_size: Size,
+  chains: Int,
+  meetings: Int,
+  fullest: Int,
+  refusals: Int,
+}
 
 // There's one for each open topic.
 export query standings(user: User, db: State, now: Now) -> List<Standing> {
@@ -152,6 +159,7 @@ fn standing(db: State, viewer: Viewer, topic_id: Str, now: Moment) -> Standing {
 
   Standing {
     topic_id,
+    board_size: picture.board_size,
     chains: found.size,
     meetings: found.sum(it => Int(it.meetings.size)),
     fullest: found.first()?.board_members else 0,

@@ -11,7 +11,14 @@ pub type Note = state.Note
 
 pub data Details { title: Title, summary: Note }
 pub data Closed { at: Moment, outcome: Text }
-pub data ListedTopic { key id: Text, details: Details, opened_at: Moment, closed: Closed? }
+
+pub data ListedTopic {
+  key id: Text,
+  details: Details,
+  opened_at: Moment,
+  public_only_since: Moment?,
+  closed: Closed?,
+}
 
 // What the clerk is told before closing a topic. `upcoming` meetings would be called off.
 pub data ClosingEffect { id: Text, title: Text, upcoming: Int }
@@ -20,7 +27,8 @@ fn Details.new(topic: Topic) -> Details { Details { title: topic.title, summary:
 
 fn ListedTopic.new(id: Str, topic: Topic) -> ListedTopic {
   closed = topic.closing.map(closing => Closed { at: closing.at, outcome: closing.outcome })
-  ListedTopic { id, details: Details(topic), opened_at: topic.opened_at, closed }
+  public_only_since = topic.public_only?.since
+  ListedTopic { id, details: Details(topic), opened_at: topic.opened_at, public_only_since, closed }
 }
 
 // The newest comes first.

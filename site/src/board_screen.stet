@@ -111,7 +111,7 @@ view WarningsDialog(warnings: [Warning], have_changed: Bool, on.close) {
         <p>"No topic would become public only."</p>
       } else {
         <p>
-          "A chain would hold a majority of it on each topic below. Those topics would become "
+          "A chain would hold a majority of this board on each topic below. Those topics would become "
           <strong>"public only"</strong>
           ", and take no more private meetings. That can't be undone."
         </p>

@@ -8,7 +8,7 @@ import ./meeting_actions { MoveDialog }
 import ./meeting_card { MeetingCards }
 import ./seats { Seats }
 
-pub view ChainsSection(topic_id: Text, is_open: Bool) {
+pub view ChainsSection(topic_id: Text, takes_meetings: Bool) {
   live found = Server.oversight.chains(topic_id)
 
   // The dialog isn't in a chain's card, which may be replaced whenever anyone books a meeting.
@@ -27,7 +27,7 @@ pub view ChainsSection(topic_id: Text, is_open: Bool) {
         <ChainCard
           chain={chain}
           board_size={found.board_size}
-          is_open={is_open}
+          takes_meetings={takes_meetings}
           on.move={@moving_id = value}
         />
       }
@@ -46,7 +46,7 @@ pub view ChainsSection(topic_id: Text, is_open: Bool) {
 
 pub fn names(people: [Person]) -> Text { locale.list(people.map(person => copy person.name)) }
 
-view ChainCard(chain: ShownChain, board_size: Size, is_open: Bool, on.move: Text) {
+view ChainCard(chain: ShownChain, board_size: Size, takes_meetings: Bool, on.move: Text) {
   live on_board = chain.people.filter(person => person.is_on_board)
 
   <article class="card stack chain">
@@ -57,7 +57,7 @@ view ChainCard(chain: ShownChain, board_size: Size, is_open: Bool, on.move: Text
       <div class="row end">
         <span class="count">"{chain.board_members} of {board_size}"</span>
         <Seats size={board_size} taken={chain.board_members}/>
-        if is_open {
+        if takes_meetings {
           <Room board_size={board_size} taken={chain.board_members}/>
         }
       </div>

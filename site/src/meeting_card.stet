@@ -65,7 +65,8 @@ fn history(meeting: ListedMeeting) -> Text {
   var told = "Requested by {meeting.requested_by}."
   if not meeting.bowed_out.is_empty() { told += " {locale.list(meeting.bowed_out)} bowed out." }
   if meeting.canceled_by is some(name) { told += " Canceled by {name}." }
-  if meeting.status is :called_off { told += " The topic was closed before it began." }
+  ending = if meeting.is_public_only { "became public only" } else { "was closed" }
+  if meeting.status is :called_off { told += " The topic {ending} before it began." }
   told
 }
 

@@ -5,7 +5,7 @@ import ../../src/oversight { ShownRefusal }
 import ./meeting_card { PeopleChips }
 import ./preview { ChainPreview }
 
-pub view RefusalsSection(topic_id: Text, is_open: Bool) {
+pub view RefusalsSection(topic_id: Text, takes_meetings: Bool) {
   live refusals = Server.oversight.refusals(topic_id)
 
   if @refusals is some(refusals) and not refusals.is_empty() {
@@ -18,14 +18,14 @@ pub view RefusalsSection(topic_id: Text, is_open: Bool) {
       </hgroup>
       <ul class="list" id="refusals">
         for refusal in refusals {
-          <RefusalRow topic_id={topic_id} refusal={refusal} is_open={is_open}/>
+          <RefusalRow topic_id={topic_id} refusal={refusal} takes_meetings={takes_meetings}/>
         }
       </ul>
     </section>
   }
 }
 
-view RefusalRow(topic_id: Text, refusal: ShownRefusal, is_open: Bool) {
+view RefusalRow(topic_id: Text, refusal: ShownRefusal, takes_meetings: Bool) {
   var is_explaining = false
 
   <li>
@@ -33,7 +33,7 @@ view RefusalRow(topic_id: Text, refusal: ShownRefusal, is_open: Bool) {
       <PeopleChips people={refusal.people}/>
       <small>"Requested by {refusal.requested_by}, {locale.date_time(refusal.at)}"</small>
     </div>
-    if is_open {
+    if takes_meetings {
       <button class="small" on.click={@is_explaining = true}>"Show the chain"</button>
     }
     if @is_explaining {

@@ -11,6 +11,7 @@ import ./layout { Field, Shell }
 import ./people_picker { PeoplePicker }
 import ./preview { ChainPreview }
 import ./seats { RuleBanner, Seats }
+import ./topic_screen { PublicOnlyNotice }
 
 view RequestScreen(topic: Text = "") at "/request" in Shell {
   live me = await Server.account.me()
@@ -103,7 +104,9 @@ view RequestForm(
       if @refused == some((@topic_id, @everyone)) { <Refused board_size={seats.size}/> }
       <footer><button class="primary">"Send the request"</button></footer>
     </form>
-    if me.role is :clerk and @topic_id != "" and Attendees.of(@everyone) is some(attendees) {
+    if topics.first_where(it => it.id == @topic_id)?.public_only_since is some(since) {
+      <aside><PublicOnlyNotice since={since}/></aside>
+    } else if me.role is :clerk and @topic_id != "" and Attendees.of(@everyone) is some(attendees) {
       <aside class="card stack">
         <h2>"If it's booked"</h2>
         <ChainPreview topic_id={@topic_id} attendees={attendees} widest={640}/>

@@ -17,6 +17,7 @@ view TopicScreen(id: Text) at "/topics/{id}" in Shell {
   live topic = await Server.topics.one(id)
   live mine = await Server.meetings.mine()
   live mine_here = @mine.filter(it => it.booking.topic_id == id)
+  live takes_meetings = @topic.closed is none and @topic.public_only_since is none
   var open_form: Form? = none
 
   <title>{@topic.details.title}</title>
@@ -31,17 +32,20 @@ view TopicScreen(id: Text) at "/topics/{id}" in Shell {
           <button class="ghost" on.click={@open_form = :editing}>"Edit"</button>
           <button on.click={@open_form = :closing}><Icon name={icons.gavel}/>"Close topic"</button>
         }
-        <a class="button primary" href="/request?topic={id}">
-          <Icon name={icons.calendar_plus}/>"Request a meeting"
-        </a>
+        if @takes_meetings {
+          <a class="button primary" href="/request?topic={id}">
+            <Icon name={icons.calendar_plus}/>"Request a meeting"
+          </a>
+        }
       </div>
     }
   </header>
   if not @topic.details.summary.is_blank() { <p class="prose">{@topic.details.summary}</p> }
+  if @topic.public_only_since is some(since) { <PublicOnlyNotice since={since}/> }
   if @topic.closed is some(closed) { <ClosedNotice closed={closed}/> }
   if @me.role is :clerk {
-    <ChainsSection topic_id={id} is_open={@topic.closed is none}/>
-    <RefusalsSection topic_id={id} is_open={@topic.closed is none}/>
+    <ChainsSection topic_id={id} takes_meetings={@takes_meetings}/>
+    <RefusalsSection topic_id={id} takes_meetings={@takes_meetings}/>
   } else {
     <section>
       <h2>"Your meetings on this topic"</h2>
@@ -54,6 +58,16 @@ view TopicScreen(id: Text) at "/topics/{id}" in Shell {
     some(:closing) => <CloseTopicDialog id={id} on.close={@open_form = none}/>
     none => {}
   }
+}
+
+pub view PublicOnlyNotice(since: Moment) {
+  <p class="alert warning public-only">
+    <Icon name={icons.megaphone}/>
+    <span>
+      <strong>"Public only since {locale.moment_date(since, :long)}. "</strong>
+      "The board changed, and a chain of meetings on this topic would have held a majority of the new one."
+    </span>
+  </p>
 }
 
 view ClosedNotice(closed: Closed) {

@@ -46,7 +46,7 @@ view TopicsScreen() at "/" in Shell {
   if @open_topics.is_empty() { <p class="empty">"There are no open topics."</p> }
   <ul class="cards" id="open">
     if @me.role is :clerk {
-      <ClerksCards topics={@open_topics} board_size={@roster.members.size}/>
+      <ClerksCards topics={@open_topics}/>
     } else {
       for topic in @open_topics {
         <TopicCard topic={topic}>
@@ -69,24 +69,29 @@ view TopicsScreen() at "/" in Shell {
 view TopicCard(topic: ListedTopic, children: view()) {
   <li class="card topic">
     <h3><a href="/topics/{topic.id}">{topic.details.title}</a></h3>
+    if topic.public_only_since is some(since) {
+      <p class="status warning public-only">"Public only since {locale.moment_date(since)}"</p>
+    }
     <p class="summary">{topic.details.summary}</p>
     <div class="standing">children()</div>
   </li>
 }
 
-view ClerksCards(topics: [ListedTopic], board_size: Size) {
+view ClerksCards(topics: [ListedTopic]) {
   live standings = Server.oversight.standings()
 
   for topic in topics {
     <TopicCard topic={topic}>
       if @standings?.first_where(it => it.topic_id == topic.id) is some(standing) {
-        <FullestChain standing={standing} board_size={board_size}/>
+        <FullestChain standing={standing} takes_meetings={topic.public_only_since is none}/>
       }
     </TopicCard>
   }
 }
 
-view FullestChain(standing: Standing, board_size: Size) {
+view FullestChain(standing: Standing, takes_meetings: Bool) {
+  board_size = standing.board_size
+
   if board_size > 0 {
     <div class="row">
       <Seats size={board_size} taken={standing.fullest}/>
@@ -94,13 +99,13 @@ view FullestChain(standing: Standing, board_size: Size) {
         if standing.refusals > 0 {
           <span class="badge danger refused">"{standing.refusals} refused"</span>
         }
-        <Room board_size={board_size} taken={standing.fullest}/>
+        if takes_meetings { <Room board_size={board_size} taken={standing.fullest}/> }
       </span>
     </div>
   }
   <p class="muted">
     if standing.meetings == 0 {
-      "No private meetings yet"
+      if takes_meetings { "No private meetings yet" } else { "No private meetings were held" }
     } else {
       "{standing.meetings.with_noun("meeting", "meetings")} in {standing.chains.with_noun("chain", "chains")}. "
       "The fullest has {standing.fullest} of {board_size}."
