@@ -61,7 +61,7 @@ test "nothing else tells an outsider of a meeting or a refused request" {
       (ann, pat) = (here.join("Ann"), here.join("Pat"))
       _ = worlds.secretly(owner: ann, outsiders: [pat, anonymous()], () => {
         _ = here.ask(ann, "Ann Bob Cy")
-        ann.post_call(Server.requests.send(here.buses, here.group("Ann Bob Quinn"), plan_in(24)))
+        ann.post_call(Server.requests.send(here.buses, here.group("Ann Bob Quinn"), plan_in(25)))
       })
 
       try_calls(here, pat)
@@ -81,7 +81,7 @@ test "a refused request doesn't tell its sender who has met whom, or when or whe
     _ = worlds.secretly_either(
       owner: ann,
       outsiders: [pat, anonymous()],
-      () => ann.post_call(Server.requests.send(here.buses, here.group("Ann Bob"), plan_in(24))),
+      () => ann.post_call(Server.requests.send(here.buses, here.group("Ann Bob"), plan_in(25))),
       () => ann.post_call(
         Server.requests.send(here.buses, here.group("Ann Quinn"), plan_in(48, place: "Gym"))
       ),
@@ -96,11 +96,11 @@ fn try_calls(here: Town, pat: TestClient) {
   _ = here.ask(pat, "Pat Di")
 
   // A mistaken request is refused before any chain is looked at, so it has nothing to tell.
-  _ = pat.post_call(Server.requests.send("nothing", here.group("Pat Bob"), plan_in(24)))
-  _ = pat.post_call(Server.requests.send(here.buses, here.group("Ann Bob"), plan_in(24)))
+  _ = pat.post_call(Server.requests.send("nothing", here.group("Pat Bob"), plan_in(25)))
+  _ = pat.post_call(Server.requests.send(here.buses, here.group("Ann Bob"), plan_in(25)))
   _ = pat.post_call(Server.requests.send(here.buses, here.group("Pat Bob"), plan_in(-1)))
   _ = pat.post_call(
-    Server.requests.send(here.buses, here.group("Pat Bob") + ["nobody"], plan_in(24))
+    Server.requests.send(here.buses, here.group("Pat Bob") + ["nobody"], plan_in(25))
   )
 
   for outsider in [copy pat, anonymous()] {

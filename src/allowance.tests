@@ -70,7 +70,7 @@ test "refusals count too, and requests that arrive together can't pass the limit
     here = town()
     pat = here.join("Pat")
     for _ in 0..98 { expect here.ask(pat, "Pat Ann Bob Cy") is :would_be_majority }
-    request = Server.requests.send(here.buses, here.group("Pat Ann"), plan_in(24))
+    request = Server.requests.send(here.buses, here.group("Pat Ann"), plan_in(25))
     statuses = tasks.map_index(5, _ => pat.post_call(request).status())
     expect statuses.sorted() == [200, 200, 400, 400, 400]
   })

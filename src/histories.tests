@@ -10,6 +10,7 @@ with scenarios
 
 type Who = Int where 0 <= it <= first_clerk
 type Hours = Int where 0 <= it <= 13
+type Ahead = Int where 0 <= it <= 37
 type Guests = List<Who> where it.size <= 4
 
 // Who acts on a meeting. If it were just anyone, nearly every step would be refused.
@@ -17,8 +18,8 @@ type Part = requester | guest | other(Who)
 
 // A u8 chooses a topic or a meeting, counting back from the newest. A `Who?` is the clerk if none.
 type Step =
-  | request(by: Who, attends: Bool, guests: Guests, topic: u8, ahead: Hours)
-  | move(Part, meeting: u8, ahead: Hours)
+  | request(by: Who, attends: Bool, guests: Guests, topic: u8, ahead: Ahead)
+  | move(Part, meeting: u8, ahead: Ahead)
   | cancel(Part, meeting: u8)
   | bow_out(Part, meeting: u8)
   | toggle_seat(by: Who?, Who, confirms: Bool)
@@ -132,7 +133,8 @@ fn busy_history(seed: u64, length: Int) -> List<Step> {
   var dice = random.new(seed)
   List.filled_by(length, _ => {
     (who, other, third) = (Who(dice.below(9)), Who(dice.below(9)), Who(dice.below(9)))
-    (choice, ahead, is_usual) = (u8(dice.below(3)), Hours(dice.below(14)), dice.below(4) > 0)
+    (choice, is_usual) = (u8(dice.below(3)), dice.below(4) > 0)
+    ahead = Ahead(if dice.below(4) > 0 { 24 + dice.below(8) } else { dice.below(14) })
     (by, part): (Who?, Part) = if is_usual { (none, :requester) } else { (who, :other(who)) }
     match dice.below(26) {
       0..=5 => :request(who, is_usual, [other], choice, ahead)
@@ -145,7 +147,7 @@ fn busy_history(seed: u64, length: Int) -> List<Step> {
       20 => :close(by, choice)
       21 => :add_topic(by)
       22 => :toggle_clerk(other)
-      23 | 24 => :let_time_pass(Hours(1 + choice))
+      23 | 24 => :let_time_pass(Hours(1 + 6 * choice))
       else => :restart
     }
   })
@@ -170,7 +172,7 @@ test "it agrees over a long history, in which each action is both accepted and r
 
 test "it agrees when a member sends more than a day's requests" {
   set_time_limit(5m)
-  one_day = List.filled(101, Step.request(5, true, [0, 1, 2], 0, 1))
+  one_day = List.filled(101, Step.request(5, true, [0, 1, 2], 0, 25))
   late_evening: List<Step> = [:let_time_pass(13), :let_time_pass(1), one_day[0]]
   play(() => {
     tried = play_history(one_day + late_evening + [:let_time_pass(1), one_day[0]])

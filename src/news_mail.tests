@@ -28,7 +28,7 @@ test "the others in a meeting are told when it's booked, moved and canceled" {
     expect mail_from(() => _ = here.ask(pat, "Pat Ann")) == ["ann: You've been named in a meeting"]
 
     booking = first_booking(pat)
-    move = Server.changes.move(here.buses, booking.id, Edit.of(booking.plan, plan_in(5)))
+    move = Server.changes.move(here.buses, booking.id, Edit.of(booking.plan, plan_in(50)))
     expect mail_from(() => _ = pat.send(move)) == ["ann: One of your meetings has changed"]
     expect mail_from(() => here.clerk.send(Server.changes.cancel(Seen.of(first_booking(pat))))) == [
       "ann: One of your meetings has been canceled",

@@ -115,7 +115,7 @@ test "a board member sees their own meetings on a topic, and no chains" with tes
   play(() => {
     here = busy_town()
     bob = here.join("Bob")
-    _ = bob.send(Server.requests.send(here.lunches, here.group("Bob Rae"), plan_in(24)))
+    _ = bob.send(Server.requests.send(here.lunches, here.group("Bob Rae"), plan_in(25)))
     tab = bob.open_tab("/topics/{here.buses}")
     expect tab.texts(css(".people li")) == ["Bob Board", "Pat"] and tab.count(css(".chain")) == 0
     expect bob.send(Server.oversight.chains(here.buses)) fails e

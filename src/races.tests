@@ -18,11 +18,11 @@ const rae = 7
 
 // Each race starts with these two chains. Three of the five on the board are a majority.
 fn pats_meeting() -> Booked {
-  Booked { topic: 0, requester: pat, people: [pat, ann], hour: 24 }
+  Booked { topic: 0, requester: pat, people: [pat, ann], hour: 25 }
 }
 
 fn quinns_meeting() -> Booked {
-  Booked { topic: 0, requester: quinn, people: [quinn, bob, rae], hour: 24 }
+  Booked { topic: 0, requester: quinn, people: [quinn, bob, rae], hour: 25 }
 }
 
 // This makes Quinn's meeting a majority.

@@ -44,7 +44,7 @@ pub fn plan_in(hours: Int, place: Str = "Library") -> Plan {
 }
 
 // Sends a request about the buses.
-pub fn Town.ask(self, asker: TestClient, names: Str, hours: Int = 24) -> Answer {
+pub fn Town.ask(self, asker: TestClient, names: Str, hours: Int = 25) -> Answer {
   asker.send(Server.requests.send(@buses, @group(names), plan_in(hours)))
 }
 
