@@ -157,10 +157,14 @@ fn Model.attempt(edit self, by: Int, action: Action) -> Outcome {
 
 fn Model.is_bookable(self, hour: Int) -> Bool { @now < hour <= @now + 366 * 24 }
 
+// The real clock is always a little past `now`, so 24 hours on from that is just too soon.
+fn Model.has_notice(self, by: Int, hour: Int) -> Bool { @clerks.has(by) or hour > @now + 24 }
+
 fn Model.request(edit self, wanted: Booked) -> Outcome {
   may_ask = wanted.people.has(wanted.requester) or @clerks.has(wanted.requester)
   is_open = @ending(wanted.topic) is none and not @board.is_empty()
   if not (may_ask and is_open and @is_bookable(wanted.hour)) { return :refused }
+  if not @has_notice(wanted.requester, wanted.hour) { return :refused }
   @booked.push(wanted)
   if @is_lawful() { return :done }
 
@@ -178,7 +182,7 @@ fn Model.change(edit self, by: Int, position: Int, seen: Booked, change: Change)
   match change {
     :move(hour) => {
       @booked[position].hour = hour
-      may_manage and @is_bookable(hour)
+      may_manage and @is_bookable(hour) and (hour >= was.hour or @has_notice(by, hour))
     }
     :cancel => {
       @booked[position].is_canceled = true

@@ -67,6 +67,16 @@ pub State is saved_state.Stored {
     kept_past = tx.keeps_rule("the past is never changed or added to", only_ahead)
     proved require kept_past
 
+    with_notice = meetings.all_changes(
+      before.meetings,
+      (_, was, now) => is_clerk or gives_notice(was, now, tx.now),
+    )
+    kept_notice = tx.keeps_rule(
+      "only the clerk books a meeting, or brings one forward, at short notice",
+      with_notice,
+    )
+    proved require kept_notice
+
     by_right = meetings.all_changes(before.meetings, (_, was, now) => {
       tx.role >= Role.member.rank() and may_change(was, now, tx.user_id, is_clerk)
     })
@@ -145,6 +155,12 @@ fn has_true_record(was: Topic?, now: Topic?, board: [Text], time: Moment) -> Boo
 fn is_only_ahead(was: Private<Meeting>?, now: Private<Meeting>?, time: Moment) -> Bool {
   if was is some(earlier) and opened(earlier).plan.starts <= time { return false }
   now is some(later) and opened(later).plan.starts > time
+}
+
+fn gives_notice(was: Private<Meeting>?, now: Private<Meeting>?, time: Moment) -> Bool {
+  starts = opened(now else return false).plan.starts
+  starts >= time + 1h * hours_of_notice
+    or (was is some(earlier) and starts >= opened(earlier).plan.starts)
 }
 
 fn is_repeat(earlier: Private<Refusal>, later: Private<Refusal>) -> Bool {

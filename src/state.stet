@@ -9,7 +9,9 @@ import server/members
 import server/private_rows { Private }
 import server/saved_state
 import server/store
-import ../share/limits { fewest_people, has_no_repeats, most_people, most_requests_a_day }
+import ../share/limits {
+  fewest_people, has_no_repeats, hours_of_notice, most_people, most_requests_a_day,
+}
 import ./chain { Group }
 import ./roles { Role }
 

@@ -143,6 +143,29 @@ test "the past is never changed or added to" {
   )
 }
 
+fn starting(meeting: Meeting, ahead: Duration) -> Meeting {
+  Meeting { ..meeting, plan: Plan { ..meeting.plan, starts: day(10) + ahead } }
+}
+
+test "only the clerk books a meeting, or brings one forward, to less than 24 hours away" {
+  (user_id, ahead) = (each("pat", "clerk"), each(1ms, 24h - 1ms, 24h))
+  (id, owner) = each(("new", user_id), ("next", "pat"))
+  expect may_save(user_id, id, owner, starting(next_meeting(), ahead))
+    == (user_id == "clerk" or ahead == 24h)
+}
+
+test "a member can put off a meeting that's nearer than that, but not bring it forward" {
+  var before = sample_state()
+  before.meetings.put(("buses", "next"), Private("pat", starting(next_meeting(), 2h)))
+  ahead = each(2h - 1ms, 2h, 3h)
+  is_moved = is_allowed_from(before, "pat", current => {
+    current.tallies.put("pat", tally(1))
+    current.meetings.put(("buses", "next"), Private("pat", starting(next_meeting(), ahead)))
+  })
+
+  expect is_moved == (ahead >= 2h)
+}
+
 test "a member only requests meetings in their own name, and attends them" {
   expect not may_save("di", "new", "cy", meeting_of(["cy", "di"]))
   expect not may_save("ed", "new", "ed", meeting_of(["cy", "di"]))
