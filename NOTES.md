@@ -1,9 +1,8 @@
 # Notes
 
 ## Open questions
-The brief doesn't settle these, so each has the answer that the app gives today. The first three can do harm as they stand, so settle those before a release.
+The brief doesn't settle these, so each has the answer that the app gives today. The first two can do harm as they stand, so settle those before a release.
 
-- **Can a member name people who haven't agreed, at a moment's notice?** Yes. So a parent can book two of five board members for a second from now, and until the topic is closed, neither can meet a third. Nobody can undo that. The alternatives are a minimum notice, having guests accept, or letting the clerk strike a meeting.
 - **What if someone needs a new email address?** It can't be changed. A new account doesn't link to their earlier meetings, so a majority can be missed. The alternatives are a confirmed change of address, or letting the clerk merge two accounts.
 - **What if the server's clock is set back?** A meeting that was held is then upcoming again, and stops counting if it's canceled. The alternative is to go by the latest time ever seen, but then a clock that once ran fast would lock meetings that are still to come.
 - **Is it a majority of the seats, or of the people in them?** Of the people, which is the stricter reading. An empty seat can lower the limit, and never raises it.
@@ -26,6 +25,7 @@ A *chain* is any meetings on one topic that are linked by sharing a person, dire
 9. Only the clerk and the people in a meeting can see it. Only the clerk sees chains and refused requests.
 10. A member sends at most 100 requests and moves in a day, which ends at midnight UTC. Those refused as a majority count. Canceling and bowing out don't, and the clerk has no limit.
 11. No chain keeps a board from being saved. Only the clerk's change of board makes a topic public only, and only if a chain there really would hold a majority. It stays so, and its meetings then never change or grow in number.
+12. Only the clerk can book a meeting, or bring one forward, to less than 24 hours away. Exactly 24 is enough for anyone.
 
 ## Who may do what
 | Person | May see | May do |
@@ -40,6 +40,7 @@ A *chain* is any meetings on one topic that are linked by sharing a person, dire
 - No two people who have been let in share a name, and no two open topics share a title. Case, spacing and invisible characters don't tell them apart, but a look-alike letter from another alphabet does.
 - A clerk whom ADMIN_EMAIL adds is called "Board Clerk", with a number if that has been used.
 - A meeting has 2 to 6 people, and starts in the next 366 days. It needn't have a board member, since two parents can link two chains.
+- A request with too little notice is turned down before any chain is looked at, and says that the clerk can book it. It isn't saved as a refusal, and doesn't count toward the day's limit. A meeting that's less than 24 hours away can still be put off, or have its place or purpose changed.
 - No meeting can be requested until the clerk has listed the board.
 - Someone who is no longer a clerk can't see, move or cancel the meetings that they booked for others.
 - A request that's allowed is booked at once, and counts from then on. The order of meetings' dates makes no difference to a chain.

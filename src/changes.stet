@@ -26,6 +26,7 @@ export mutation move(
       and meeting_at(old db, key) is some(was)
       and change.over(was.plan) returns plan
       and requests.is_in_the_next_year(plan.starts, old tx.now)
+      and (plan.starts >= was.plan.starts or requests.has_notice(old tx, plan.starts))
       and requests.is_under_the_limit(old db, old tx))
 
   claim if succeeds {
@@ -40,6 +41,7 @@ export mutation move(
   var entry = upcoming(db, tx, topic_id, id, :manage)
   plan = change.over(entry.meeting.plan)
   requests.check_start(plan.starts, tx.now)
+  if plan.starts < entry.meeting.plan.starts { requests.check_notice(tx, plan.starts) }
   if plan != entry.meeting.plan { news_mail.tell(edit tx, entry.meeting.attendees, :moved) }
   entry.meeting.plan = plan
   save(edit db, entry)

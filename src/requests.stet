@@ -6,7 +6,7 @@ import sha256
 import time
 import server/backend { Tx }
 import server/private_rows { Private }
-import ../share/limits { most_days_ahead, most_requests_a_day }
+import ../share/limits { hours_of_notice, most_days_ahead, most_requests_a_day }
 import ./access
 import ./news_mail
 import ./people
@@ -55,6 +55,7 @@ export mutation send(
   check_takes_meetings(db, topic_id)
   people.check_available(db, tx, attendees)
   check_start(plan.starts, tx.now)
+  check_notice(tx, plan.starts)
   count_toward_limit(edit db, tx)
 
   if db.would_reach_majority(topic_id, attendees) {
@@ -75,7 +76,12 @@ spec fn is_in_order(db: State, tx: Tx, topic_id: Text, attendees: [Text], plan: 
     and db.board.size > 0
     and (every id in attendees { people.can_be_named(tx, id) })
     and is_in_the_next_year(plan.starts, tx.now)
+    and has_notice(tx, plan.starts)
     and is_under_the_limit(db, tx)
+}
+
+pub spec fn has_notice(tx: Tx, starts: Moment) -> Bool {
+  tx.role >= Role.clerk.rank() or starts >= tx.now + 24h
 }
 
 pub spec fn is_under_the_limit(db: State, tx: Tx) -> Bool {
@@ -102,6 +108,15 @@ pub fn check_start(starts: Moment, now: Moment) {
 
   if starts > now + 24h * most_days_ahead {
     fail calls.invalid("Choose a time in the next year.", field: "starts")
+  }
+}
+
+pub fn check_notice(tx: Tx, starts: Moment) {
+  if starts < tx.now + 1h * hours_of_notice and not access.actor(tx).is_clerk {
+    fail calls.invalid(
+      "Give {hours_of_notice} hours' notice, or ask the clerk, who can book it sooner.",
+      field: "starts",
+    )
   }
 }
 

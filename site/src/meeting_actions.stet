@@ -4,7 +4,7 @@ import editing { Draft }
 import widgets/dialog
 import widgets/dialog { Dialog }
 import widgets/toasts
-import ../../share/limits { fewest_people }
+import ../../share/limits { fewest_people, hours_of_notice }
 import ../../src/changes
 import ../../src/meetings { Booking, ListedMeeting }
 import ./layout { Field }
@@ -71,7 +71,10 @@ pub view MoveDialog(booking: Booking, on.close) {
       }
     >
       <h2>"Change the meeting"</h2>
-      <p class="muted">"To add someone, cancel this meeting and request a new one."</p>
+      <p class="muted">
+        "To add someone, cancel this meeting and request a new one. "
+        "Only the clerk can bring it forward to less than {hours_of_notice} hours away."
+      </p>
       <Field label="When" type="datetime-local" value={edit @draft.starts} required/>
       <Field label="Where" value={edit @draft.place} required/>
       <div>

@@ -2,7 +2,7 @@
 import calls
 import router
 import widgets/toasts
-import ../../share/limits { fewest_people, majority_of, most_people }
+import ../../share/limits { fewest_people, hours_of_notice, majority_of, most_people }
 import ../../src/account { Me }
 import ../../src/board { Person }
 import ../../src/requests { Attendees }
@@ -92,6 +92,7 @@ view RequestForm(
         <PeoplePicker label={@label} people={@others} chosen={@chosen} on.change={@chosen = value}/>
         <small>"Name everyone who will be there. A meeting has up to {most_people} people."</small>
       </fieldset>
+      <small>"Anyone but the clerk must give {hours_of_notice} hours' notice."</small>
       <div class="columns pair">
         <Field label="When" name="starts" type="datetime-local" required/>
         <Field label="Where" name="place" required placeholder="A room, or “By phone”"/>
