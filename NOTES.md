@@ -1,9 +1,8 @@
 # Notes
 
 ## Open questions
-The brief doesn't settle these, so each has the answer that the app gives today. The first two can do harm as they stand, so settle those before a release.
+The brief doesn't settle these, so each has the answer that the app gives today. The first can do harm as it stands, so settle that before a release.
 
-- **What if someone needs a new email address?** It can't be changed. A new account doesn't link to their earlier meetings, so a majority can be missed. The alternatives are a confirmed change of address, or letting the clerk merge two accounts.
 - **What if the server's clock is set back?** A meeting that was held is then upcoming again, and stops counting if it's canceled. The alternative is to go by the latest time ever seen, but then a clock that once ran fast would lock meetings that are still to come.
 - **Is it a majority of the seats, or of the people in them?** Of the people, which is the stricter reading. An empty seat can lower the limit, and never raises it.
 - **Can a conversation be entered after it has happened?** No. The app could only refuse one that made a majority, and the book would then be wrong.
@@ -26,18 +25,21 @@ A *chain* is any meetings on one topic that are linked by sharing a person, dire
 10. A member sends at most 100 requests and moves in a day, which ends at midnight UTC. Those refused as a majority count. Canceling and bowing out don't, and the clerk has no limit.
 11. No chain keeps a board from being saved. Only the clerk's change of board makes a topic public only, and only if a chain there really would hold a majority. It stays so, and its meetings then never change or grow in number.
 12. Only the clerk can book a meeting, or bring one forward, to less than 24 hours away. Exactly 24 is enough for anyone.
+13. Nobody, not even the clerk, changes someone else's email address.
 
 ## Who may do what
 | Person | May see | May do |
 |-|-|-|
 | A visitor | The sign-in page | Ask to join |
-| Someone who has asked to join | That they're waiting | Change their password |
+| Someone who has asked to join | That they're waiting | Change their password and their email address |
 | A parent or a board member | The topics, the board, everyone's name, and their own meetings | Request a meeting, move or cancel one that they requested, and bow out of any other |
 | The clerk | All of that, and every meeting, chain, refused request and email address | Keep the topics and the board, let people in, invite, rename and disable them, appoint another clerk, and request, move or cancel a meeting for others |
 
 ## Other rules
 - The clerk lets each person in, since someone with two accounts could carry a conversation between chains unseen.
 - No two people who have been let in share a name, and no two open topics share a title. Case, spacing and invisible characters don't tell them apart, but a look-alike letter from another alphabet does.
+- People change their own address with their password and a code that's mailed to the new one. They keep their name, role, seat and meetings, and stay signed in. Signing in, resets and mail then go by the new address. The old one is told of the change, but not what the new one is.
+- Another account's address is refused, even if its invitation hasn't been accepted. That's only said once its code has been entered, since addresses are private.
 - A clerk whom ADMIN_EMAIL adds is called "Board Clerk", with a number if that has been used.
 - A meeting has 2 to 6 people, and starts in the next 366 days. It needn't have a board member, since two parents can link two chains.
 - A request with too little notice is turned down before any chain is looked at, and says that the clerk can book it. It isn't saved as a refusal, and doesn't count toward the day's limit. A meeting that's less than 24 hours away can still be put off, or have its place or purpose changed.

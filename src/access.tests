@@ -3,6 +3,7 @@ import server/access_test { Customer }
 import server/scenarios { TestClient, anonymous }
 import server/two_worlds
 import ./account { joined, signed_in }
+import ./address { change_email }
 import ./board { seat }
 import ./changes
 import ./main { play }
@@ -47,6 +48,10 @@ test "only the clerk can tell what a member's email address is" {
       () => here.clerk.post_call(Server.people.invite("Sam", "sam@example.com")),
       () => here.clerk.post_call(Server.people.invite("Sam", "sal@example.com")),
     )
+    for code in [none, some(Text("k7qm-2x9d-ht4b"))] {
+      _ = pat.post_call(Server.account.change_email("sam@example.com", "a-password", code))
+    }
+
     try_calls(here, pat)
   })
 }
@@ -132,6 +137,7 @@ fn set_up_users(name: Str) -> Customer {
   clerk.send(Server.people.set_disabled(leaver_id, true))
 
   use_meetings(clerk, member, [member_id, friend_id], name)
+  change_email(member, "moved-{name}")
 
   Customer {
     people: [member],

@@ -1,5 +1,7 @@
 // Joining, signing in, and a user's own account.
+import calls
 import server/backend { Password, Session, User }
+import server/email_codes
 import ./account_mail
 import ./roles { Role }
 import ./state { database, State }
@@ -11,9 +13,13 @@ pub fn name_of(db: State, user_id: Str) -> UserName { db.names.get(user_id) else
 
 pub data Me { id: Text, name: Text, role: Role }
 
-// This is all that someone may read while they wait to be let in.
+// This and their own address are all that someone may read while they wait to be let in.
 export query me(user: User, db: State) -> Me {
   Me { id: user.id, name: name_of(db, user.id), role: roles.with_rank(user.role) }
+}
+
+export query own_email(user: User) -> Text {
+  (database.members().get(user.id) else fail calls.not_found()).name
 }
 
 // The page calls this twice: the first call mails a code, and the second brings it. Without that, a
@@ -48,4 +54,31 @@ export mutation change_password(
   new_password: Password,
 ) {
   backend.change_password(edit session, user, old_password, new_password, database, (_, _) => {})
+}
+
+// The page calls this twice, as it does `join`. The account keeps its id, and so its seat and its
+// meetings. Nobody learns that an address has an account until they've brought its code.
+export mutation change_email(
+  edit session: Session,
+  user: User,
+  new_email: Text,
+  password: Password,
+  code: Text?,
+) {
+  account_mail.check_can_send()
+  typed = code else {
+    backend.confirm_password(session.request, user, password, database)
+    return email_codes.request(session.request, new_email, database)
+  }
+
+  if not email_codes.is_valid(new_email, typed, database) {
+    fail calls.invalid("That code is wrong or has expired.", field: "code")
+  }
+
+  backend.change_name(session, user, new_email, password, database, (draft, member, old_email) => {
+    email_codes.confirm(edit draft.tx, user.owner(), typed, database)
+    if member.name != old_email {
+      account_mail.tell_old_address(edit draft.tx, user.id, old_email)
+    }
+  })
 }

@@ -1,12 +1,11 @@
 // Changing one's email address.
-import test_tabs { BrowserTab }
-import server/scenarios { checkpoint, wait }
-import ./account { mailed_code, signed_in }
-import ./board { seat }
+import test_tabs { BrowserTab, css }
+import server/scenarios { TestClient, anonymous, checkpoint, kill, last_as_reply, start, wait }
+import ./account { joined, mailed_code, signed_in }
 import ./main { play }
-import ./people { id_of, invited }
-import ./requests
-import ./town { plan_in, town }
+import ./people
+import ./reset
+import ./town { town }
 
 with scenarios
 
@@ -21,22 +20,121 @@ fn enter_code(tab: BrowserTab, code: Str) {
   tab.click("Change email")
 }
 
-test "a board member who needs a new address keeps her chains" with test_tabs {
+pub fn change_email(member: TestClient, mailbox: Str) {
+  wait(1s)  // so that no earlier mail is taken for the code
+  (email, since) = ("{mailbox}@example.com", checkpoint())
+  member.send(Server.account.change_email(email, "a-password", none))
+  member.send(Server.account.change_email(email, "a-password", mailed_code(mailbox, since)))
+}
+
+fn can_sign_in(mailbox: Str) -> Bool {
+  anonymous().post_call(Server.account.sign_in("{mailbox}@example.com", "a-password")).status()
+    < 300
+}
+
+test "a board member who needs a new address keeps her name, her seat and her chains"
+    with test_tabs {
   play(() => {
     here = town()
     here.book("Ann Bob", hours: 1)
     wait(2h)
     (tab, since) = (here.join("Ann").open_tab("/account"), checkpoint())
-    if tab.is_visible("New email") {
-      ask_for_code(tab, "ann.lee@example.com")
-      enter_code(tab, mailed_code("ann.lee", since))
-    } else {
-      _ = invited("ann.lee")
-      seat(here.clerk, ["ann.lee", "bob", "cy", "di", "ed"])
+    ask_for_code(tab, "ann.lee@example.com")
+    enter_code(tab, mailed_code("ann.lee", since))
+    expect tab.is_visible("Your email address has been changed.")
+    expect tab.texts(css("#email")) == ["ann.lee@example.com"]
+    wait(1m)
+    expect last_as_reply(since.outgoing_calls("MAIL ann@example.com")).body
+      .starts_with("Your account now has another email address.")
+
+    expect not can_sign_in("ann")
+    expect here.clerk.open_tab("/people").texts(css("tbody tr:first-child td"))[1..4]
+      == ["ann.lee@example.com", "Board member", "Active"]
+    ann = signed_in("ann.lee")
+    expect ann.send(Server.account.me()).name == "Ann"
+    expect here.ask(ann, "Ann Cy", hours: 24 * 7) is :would_be_majority
+  })
+}
+
+test "a wrong password, a wrong code or another account's address changes nothing" with test_tabs {
+  play(() => {
+    here = town()
+    (ann, _) = (here.join("Ann"), here.join("Bob"))
+    wait(1m)
+    (tab, since) = (ann.open_tab("/account"), checkpoint())
+    ask_for_code(tab, "ann.lee@example.com", password: "a-wrong-one")
+    expect tab.has_text(css("main"), "That isn't your password.") and not tab.is_visible("Code")
+
+    ask_for_code(tab, "ann.lee@example.com")
+    code = mailed_code("ann.lee", since)
+    enter_code(tab, " ")
+    expect not tab.is_visible("Your email address has been changed.")
+    enter_code(tab, "k7qm-2x9d-ht4b")
+    expect tab.has_text(css("main"), "That code is wrong or has expired.")
+    tab.type("Your password", "a-wrong-one")
+    enter_code(tab, code)
+    expect tab.has_text(css("main"), "That isn't your password.")
+
+    // Bob has accepted his invitation, and Cy hasn't.
+    other = each("bob", "BOB", "cy")
+    tab.click("Start over")
+    ask_for_code(tab, "{other}@example.com")
+    enter_code(tab, code)
+    expect tab.has_text(css("main"), "That code is wrong or has expired.")
+    enter_code(tab, mailed_code(other, since))
+    expect tab.has_text(css("main"), "That email address already has an account.")
+
+    wait(1m)
+    expect ann.send(Server.account.own_email()) == "ann@example.com" and can_sign_in("ann")
+    expect since.outgoing_calls("MAIL ann@example.com").is_empty()
+  })
+}
+
+test "mail and resets go by the new address, and a link to the old one stops working" {
+  play(() => {
+    here = town()
+    ann = here.join("Ann")
+    wait(1m)
+    earlier = checkpoint()
+    anonymous().send(Server.reset.send_link("ann@example.com"))
+    old_link = mailed_code("ann", earlier)
+    change_email(ann, "ann.lee")
+    expect anonymous().send(Server.reset.set_password(old_link, "another-password")) fails _
+
+    wait(20m)
+    since = checkpoint()
+    here.book("Ann Pat")
+    for email in ["ann@example.com", "ann.lee@example.com"] {
+      anonymous().send(Server.reset.send_link(email))
     }
 
-    with_cy = [id_of(here.clerk, "ann.lee"), id_of(here.clerk, "cy")].list()
-    request = Server.requests.send(here.buses, with_cy, plan_in(24 * 7))
-    expect signed_in("ann.lee").send(request) is :would_be_majority
+    wait(1m)
+    expect since.outgoing_calls("MAIL ann@example.com").is_empty()
+    expect since.outgoing_calls("MAIL ann.lee@example.com").size == 2
+  })
+}
+
+test "the clerk keeps their role, and a restart doesn't add a clerk at their old address" {
+  play(() => {
+    change_email(signed_in("clerk"), "office")
+    kill()
+    start([])
+    expect not can_sign_in("clerk")
+    expect signed_in("office").send(Server.people.list()).map(it => copy it.email)
+      == ["office@example.com"]
+  })
+}
+
+test "a change whose reply is lost can be sent again" with test_tabs {
+  play(() => {
+    (tab, since) = (joined("ann").open_tab("/account"), checkpoint())
+    ask_for_code(tab, "ann.lee@example.com")
+    code = mailed_code("ann.lee", since)
+    tab.set_network(:lost_reply(1))
+    enter_code(tab, code)
+    wait(45s)
+    tab.click("Change email")
+    wait(45s)
+    expect tab.is_visible("Your email address has been changed.")
   })
 }

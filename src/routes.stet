@@ -35,6 +35,7 @@ pub fn add(edit router: backend.Router) {
   backend.add_sign_out(edit router, database)
   router.background(() => account_mail.send_codes(database))
   router.background(() => account_mail.send_links(database))
+  router.background(() => account_mail.send_to_old_addresses())
   router.background(() => news_mail.send_queued())
 }
 
