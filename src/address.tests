@@ -1,4 +1,5 @@
 // Changing one's email address.
+import tasks
 import test_tabs { BrowserTab, css }
 import server/scenarios { TestClient, anonymous, checkpoint, kill, last_as_reply, start, wait }
 import ./account { joined, mailed_code, signed_in }
@@ -136,5 +137,18 @@ test "a change whose reply is lost can be sent again" with test_tabs {
     tab.click("Change email")
     wait(45s)
     expect tab.is_visible("Your email address has been changed.")
+  })
+}
+
+test "of two people who ask for one address at once, just one gets it" {
+  play(() => {
+    (rivals, since) = ([joined("ann"), joined("zed")], checkpoint())
+    rivals[0].send(Server.account.change_email("lees@example.com", "a-password", none))
+    change =
+      Server.account.change_email("lees@example.com", "a-password", mailed_code("lees", since))
+    _ = simulate(only: [], () => tasks.map(rivals, rival => rival.post_call(change)))
+    addresses = rivals.map(rival => rival.send(Server.account.own_email()))
+    expect addresses == ["lees@example.com", "zed@example.com"]
+      or addresses == ["ann@example.com", "lees@example.com"]
   })
 }

@@ -4,7 +4,7 @@ import random
 import server/scenarios { kill, start }
 import ./main { play }
 import ./mirror { Mirror }
-import ./model { Action, Change, Model, first_clerk }
+import ./model { Action, Change, Model, first_clerk, up_to }
 
 with scenarios
 
@@ -26,6 +26,7 @@ type Step =
   | close(by: Who?, topic: u8)
   | add_topic(by: Who?)
   | toggle_clerk(Who)
+  | change_address(Who)
   | let_time_pass(Hours)
   | restart
 
@@ -39,7 +40,10 @@ fn action_for(model: Model, step: Step) -> (Int, Action)? {
       if attends { people.add(by) }
       for guest in guests { people.add(guest) }
       if people.size < 2 { return none }
-      (by, :request(recent(model.topics.size, topic), people.keys(), model.now + ahead))
+
+      // Those that take meetings count as the newest, so that their chains fill up.
+      topics = up_to(model.topics.size).sorted_by(it => model.ending(it) is none)
+      (by, :request(topics[recent(topics.size, topic)], people.keys(), model.now + ahead))
     }
     :move(part, meeting, ahead) => changing(model, part, meeting, :move(model.now + ahead))
     :cancel(part, meeting) => changing(model, part, meeting, :cancel)
@@ -79,11 +83,14 @@ fn changing(model: Model, part: Part, choice: Int, change: Change) -> (Int, Acti
 // Returns each kind of action that was tried, with how it ended, as in "cancel refused".
 fn play_history(steps: [Step]) -> Set<Text> {
   var server = Mirror(), model = Model {}, tried = Set<Text>()
-  for step in steps {
+  for number, step in steps {
     var viewer = first_clerk
     if step is :let_time_pass(hours) and hours > 0 {
       model.now += hours
       server.wait_until(model.now)
+    } else if step is :change_address(who) and who != first_clerk {
+      server.change_address(who, "moved{number}")
+      viewer = who
     } else if step is :restart {
       kill()
       start([])
@@ -134,11 +141,11 @@ fn busy_history(seed: u64, length: Int) -> List<Step> {
   List.filled_by(length, _ => {
     (who, other, third) = (Who(dice.below(9)), Who(dice.below(9)), Who(dice.below(9)))
     (choice, is_usual) = (u8(dice.below(3)), dice.below(4) > 0)
-    ahead = Ahead(if dice.below(4) > 0 { 24 + dice.below(8) } else { dice.below(14) })
+    ahead = Ahead(if dice.below(6) > 0 { 25 + dice.below(8) } else { dice.below(25) })
     (by, part): (Who?, Part) = if is_usual { (none, :requester) } else { (who, :other(who)) }
-    match dice.below(26) {
-      0..=5 => :request(who, is_usual, [other], choice, ahead)
-      6..=9 => :request(who, is_usual, [other, third], choice, ahead)
+    match dice.below(27) {
+      0..=5 => :request(who, is_usual, [other], choice / 2, ahead)
+      6..=9 => :request(who, is_usual, [other, third], choice / 2, ahead)
       10 => :request(first_clerk, false, [other, third], choice, ahead)
       11 | 12 => :move(part, choice, ahead)
       13 | 14 => :cancel(part, choice)
@@ -148,6 +155,7 @@ fn busy_history(seed: u64, length: Int) -> List<Step> {
       21 => :add_topic(by)
       22 => :toggle_clerk(other)
       23 | 24 => :let_time_pass(Hours(1 + 6 * choice))
+      25 => :change_address(who)
       else => :restart
     }
   })

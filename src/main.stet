@@ -10,9 +10,11 @@ import server/compression
 import server/config
 import server/earlier_pages
 import server/http
+import server/members
 import server/private_rows
 import server/saved_state
 import ./access
+import ./account
 import ./oversight
 import ./people
 import ./requests
@@ -38,6 +40,11 @@ claim never uses state.State.topics_with_majority except [
   oversight.warnings_for,
   state.State.invariants,
 ]
+
+// Whoever can set an account's address can sign in as its owner. This one way asks for the
+// caller's password, and only changes their own.
+claim never uses members.set_name
+claim never uses members.change_name except [account.change_email]
 
 fn main() {
   system.private_file_modes()  // so that this machine's other users can't read what it saves

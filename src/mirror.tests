@@ -2,6 +2,7 @@
 import calls { Edit, Seen }
 import server/scenarios { TestClient, wait }
 import ./account { signed_in }
+import ./address { change_email }
 import ./board { Person }
 import ./changes
 import ./meetings { Booking, own_meetings }
@@ -20,6 +21,7 @@ pub data Mirror {
   clients: Map<Int, TestClient>,
   topic_ids: List<Text>,
   meeting_ids: List<Text> = [],
+  new_mailboxes: Map<Int, Text> = Map(),
 }
 
 pub fn Mirror.new() -> Mirror {
@@ -37,6 +39,14 @@ pub fn Mirror.sign_in(edit self, who: Int) {
   if not @clients.has(who) { @clients[who] = @town.join(everyone[who]) }
 }
 
+// The model has no addresses, since they should make no difference.
+pub fn Mirror.change_address(edit self, who: Int, mailbox: Str) {
+  @sign_in(who)
+  change_email(@client(who), mailbox)
+  @new_mailboxes[who] = mailbox
+  @clients[who] = signed_in(mailbox)
+}
+
 pub fn Mirror.wait_until(edit self, hour: Int) {
   wait(@began + 1h * hour - Clock.now(), jumps: 2)
 
@@ -46,7 +56,7 @@ pub fn Mirror.wait_until(edit self, hour: Int) {
     @clients[who] = if who == first_clerk {
       @town.clerk
     } else {
-      signed_in(everyone[who].lower_ascii())
+      signed_in(@new_mailboxes.get(who) else everyone[who].lower_ascii())
     }
   }
 }

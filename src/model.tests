@@ -46,7 +46,7 @@ pub type Outcome = done | majority | refused
 pub fn up_to(count: Size) -> List<Int> { List.filled_by(count, i => Int(i)) }
 
 // Whichever came first, if the topic takes no more meetings.
-fn Model.ending(self, topic: Int) -> Ending? {
+pub fn Model.ending(self, topic: Int) -> Ending? {
   if @public_only.get(topic) is some(ending) { copy ending } else { @topics[topic] }
 }
 
