@@ -63,6 +63,18 @@ export mutation set(
       and identical(db, State { ..old db, board: result, topics: db.topics })
   }
 
+  // Just the topics where a chain would hold a majority become public only.
+  claim every id: Text {
+    if succeeds {
+      db.topics.row(id)
+        == if (old db).takes_meetings(id) and (old db).has_majority_chain(result, id) {
+          topics.as_public_only(old db, id, old tx.now)
+        } else {
+          (old db).topics.row(id)
+        }
+    }
+  }
+
   viewer = access.actor(tx)
   viewer.permit(:change_board)
   board = change.over(db.board)
@@ -71,7 +83,12 @@ export mutation set(
     fail calls.invalid("Confirm which topics would become public only.").with_code("unconfirmed")
   }
 
-  topics.make_public_only(edit db, edit tx, confirmed.map(warning => copy warning.topic_id))
+  warned_of = confirmed.map(warning => copy warning.topic_id)
+  prove every id: Text {
+    warned_of.has(id) == (db.takes_meetings(id) and db.has_majority_chain(board, id))
+  }
+
+  topics.make_public_only(edit db, edit tx, warned_of)
   db.board = board
   board
 }

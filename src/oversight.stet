@@ -219,6 +219,14 @@ export query warnings(user: User, db: State, now: Now, seats: Board) -> List<War
 }
 
 pub fn warnings_for(db: State, viewer: Viewer, seats: [Text], now: Moment) -> List<Warning> {
+  claim succeeds == viewer.is_clerk
+  claim every id: Text {
+    if succeeds {
+      (any it in result { it.topic_id == id })
+        == (db.takes_meetings(id) and db.has_majority_chain(seats, id))
+    }
+  }
+
   viewer.permit(:see_everything)
   db.topics_with_majority(seats).map(id => warning(db, viewer, seats, id, now))
 }

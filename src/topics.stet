@@ -5,6 +5,7 @@ import ./access
 import ./access { Entry, Viewer }
 import ./meetings
 import ./news_mail
+import ./roles { Role }
 import ./state { Closing, PublicOnly, State, Title, Topic }
 
 pub type Note = state.Note
@@ -83,9 +84,30 @@ export mutation close(edit db: State, edit tx: Tx, seen: Seen<ClosingEffect>, ou
 
 // Call this before the board is changed, since these topics keep the old one.
 pub fn make_public_only(edit db: State, edit tx: Tx, ids: [Text]) {
+  claim succeeds
+    == (old tx.role >= Role.member.rank()
+      and every id in ids { (old db).topics.row(id) is not none })
+
   news_mail.tell(edit tx, still_to_meet(db, access.actor(tx), ids, tx.now), :public_only)
   public_only = PublicOnly { since: tx.now, board: db.board }
-  for id in ids { db.topics.put(id, Topic { ..find(db, id), public_only }) }
+  spec before = db
+  for done, id in ids {
+    invariant identical(db, State { ..before, topics: db.topics })
+    invariant every other: Text {
+      db.topics.row(other)
+        == if ids[..done].has(other) {
+          as_public_only(before, other, tx.now)
+        } else {
+          before.topics.row(other)
+        }
+    }
+
+    db.topics.put(id, Topic { ..find(db, id), public_only })
+  }
+}
+
+pub spec fn as_public_only(db: State, id: Text, now: Moment) -> Topic? {
+  Topic { ..try db.topics.row(id), public_only: PublicOnly { since: now, board: db.board } }
 }
 
 // Everyone who is in an upcoming meeting on any of these topics.
