@@ -2,7 +2,7 @@
 """Sends a large district's year of requests to the built server, 16 at a time.
 
 It then works out the chains for itself, and checks that none holds a majority, that each refused
-request would have made one, and that the clerk is shown the same.
+request would have made one, and that the clerk is shown the same. Last, it enters an election.
 """
 import json
 import os
@@ -57,6 +57,22 @@ def set_up():
     return people[:BOARD], people[BOARD:], topics
 
 
+def elect(board, elected, meetings_by_topic):
+    """Checks that the clerk is warned of just the topics that then become public only."""
+    too_full = {
+        topic: len(meetings)
+        for topic, meetings in meetings_by_topic.items()
+        if board_counts(elected, meetings)[0] * 2 > len(elected)
+    }
+
+    started = time.monotonic()
+    warnings = call("oversight/warnings", seats=elected)
+    call("board/set", confirmed=warnings, change={"was": board, "now": elected})
+    print(f"making {len(too_full)} topics public only took {time.monotonic() - started:.2f} s")
+    assert {warning["topic_id"]: warning["upcoming"] for warning in warnings} == too_full
+    assert {topic["id"] for topic in call("topics/list") if topic.get("public_only_since")} == set(too_full)
+
+
 def play():
     board, parents, topics = set_up()
     tomorrow = (datetime.now(timezone.utc) + timedelta(days=1)).strftime("%Y-%m-%dT%H:%M:%SZ")
@@ -75,9 +91,11 @@ def play():
     print(f"{answers.count('booked')} of {REQUESTS} booked in {time.monotonic() - started:.1f} s")
     assert set(answers) == {"booked", "would_be_majority"}
 
+    meetings_by_topic = {}
     for topic in topics:
         asked = [(people, answer) for (on, people), answer in zip(requests, answers) if on == topic]
         booked = [people for people, answer in asked if answer == "booked"]
+        meetings_by_topic[topic] = booked
         counts = board_counts(board, booked)
         assert counts[0] * 2 <= BOARD, "a chain holds a majority"
         for people, answer in asked:
@@ -89,6 +107,9 @@ def play():
     assert len(call("oversight/book")) == answers.count("booked")
     assert len(call("oversight/standings")) == TOPICS
     print(f"the clerk's two largest reads took {time.monotonic() - started:.2f} s")
+
+    # These three have met on the first topic, so at least that one has a majority.
+    elect(board, next(people for people in meetings_by_topic[topics[0]] if len(people) == 3), meetings_by_topic)
 
 
 with tempfile.TemporaryDirectory() as folder:
