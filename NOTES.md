@@ -1,22 +1,18 @@
 # Notes
 
 ## Open questions
-The brief doesn't settle these, so each has the answer that the app gives today. The first can do harm as it stands, so settle that before a release.
+The brief and the tickets don't settle these, so each has the answer that the app gives today.
 
-- **What if the server's clock is set back?** A meeting that was held is then upcoming again, and stops counting if it's canceled. The alternative is to go by the latest time ever seen, but then a clock that once ran fast would lock meetings that are still to come.
-- **Is it a majority of the seats, or of the people in them?** Of the people, which is the stricter reading. An empty seat can lower the limit, and never raises it.
-- **Can a conversation be entered after it has happened?** No. The app could only refuse one that made a majority, and the book would then be wrong.
-- **Does a meeting count if someone didn't turn up?** Yes, as it was booked. Not even the clerk can correct one that has begun.
-- **May the clerk retitle a topic that has meetings?** Yes, to anything, and no record is kept. A new topic under the old title then starts with no chains, though nothing was closed.
-- **Is 100 requests and moves a day enough for a member?** The brief has no limit, but without one a member could fill the book and the board's mailboxes.
+- **May the clerk retitle a topic that's public only?** Yes, like any open topic. That frees its old title for a new topic that takes meetings, as closing it would, but leaves no record. The alternative is to fix its title until it's closed.
+- **What if someone with a stolen password changes an account's address?** The old address is told, and the clerk can disable the account, but nobody can change the address back. Its owner then needs a second account, which doesn't link to their meetings.
 
 ## Rules that always hold
-A *chain* is any meetings on one topic that are linked by sharing a person, directly or through other meetings. A *majority* is more than half of the board. A topic *takes meetings* until it's closed or becomes *public only*.
+A *chain* is any meetings on one topic that are linked by sharing a person, directly or through other meetings. A *majority* is more than half of the sitting members, so an empty seat doesn't count. A topic *takes meetings* until it's closed or becomes *public only*.
 
 1. No chain on a topic that takes meetings holds a majority of today's board, even when two requests arrive together, or a request and a change of board do.
 2. A board member counts once in a chain, however many of its meetings they attend. Anyone else links meetings, but doesn't count.
 3. A request is only turned down as a majority if it really would make one.
-4. A meeting that has begun is never changed, canceled or removed. It counts until its topic is closed.
+4. A meeting that has begun is never changed, canceled or removed. It counts as it was booked until its topic is closed, even if someone didn't turn up. Nothing is entered after it has happened.
 5. Only the clerk adds, edits or closes a topic, or changes the board.
 6. A closed topic stays closed, and its meetings stay as they are. Its record has the date that it was closed, and the board of that day.
 7. Nobody requests a meeting in someone else's name, and nobody but the clerk requests one that they won't attend.
@@ -36,6 +32,8 @@ A *chain* is any meetings on one topic that are linked by sharing a person, dire
 | The clerk | All of that, and every meeting, chain, refused request and email address | Keep the topics and the board, let people in, invite, rename and disable them, appoint another clerk, and request, move or cancel a meeting for others |
 
 ## Other rules
+- The book trusts the server's clock. If that's set back, a meeting that was held is upcoming again, and can be canceled.
+- The clerk may retitle an open topic, and no record is kept. It keeps its chains, and a new topic under the old title starts with none.
 - The clerk lets each person in, since someone with two accounts could carry a conversation between chains unseen.
 - No two people who have been let in share a name, and no two open topics share a title. Case, spacing and invisible characters don't tell them apart, but a look-alike letter from another alphabet does.
 - People change their own address with their password and a code that's mailed to the new one. They keep their name, role, seat and meetings, and stay signed in. Signing in, resets and mail then go by the new address. The old one is told of the change, but not what the new one is.
