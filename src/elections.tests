@@ -1,5 +1,5 @@
 // Changes of board that would turn a chain into a majority.
-import calls { Seen }
+import calls { Edit, Seen }
 import test_tabs { BrowserTab, css }
 import server/scenarios { checkpoint, kill, last_as_reply, start, wait }
 import ./board { pick, seat }
@@ -230,6 +230,22 @@ test "it takes no request, and keeps its title and its old board, until it's clo
     again = here.clerk.send(Server.topics.add(titled("Bus routes")))
     expect here.clerk.send(Server.requests.send(again, here.group("Ann Quinn"), plan_in(1)))
       is :booked
+  })
+}
+
+test "it can't be retitled, but its summary can be edited" with test_tabs {
+  play(() => {
+    here = after_the_election()
+    change = Edit.of(titled("Bus routes"), titled(each("Vans", "BUS ROUTES")))
+    expect here.clerk.send(Server.topics.update(here.buses, change)) fails e
+      and e.message == "A topic that's public only keeps its title."
+
+    tab = here.clerk.open_tab("/topics/{here.buses}")
+    tab.click("Edit")
+    expect tab.attribute("Title", "readonly") is not none
+    tab.type("Summary (optional)", "On the April agenda.")
+    tab.click("Save")
+    expect tab.texts(css("h1, .prose")) == ["Bus routes", "On the April agenda."]
   })
 }
 

@@ -53,6 +53,14 @@ pub State is saved_state.Stored {
     )
     proved require kept_public
 
+    // Otherwise a new topic could take its title, and its meetings would go on under that.
+    same_title = topics.all_changes(before.topics, (_, was, now) => {
+      now?.public_only is none or now?.title == was?.title
+    })
+
+    kept_title = tx.keeps_rule("a topic that's public only keeps its title", same_title)
+    proved require kept_title
+
     // Only a topic that takes meetings is tested for a majority, so the change that closes one or
     // makes it public only can't book on it.
     on_open_topics = meetings.all_changes(before.meetings, (key, _, _) => {

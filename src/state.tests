@@ -305,6 +305,18 @@ test "a topic stays public only as it was, and its meetings don't change or grow
   expect not is_allowed_from(before, "clerk", current => current.meetings.put(("buses", id), row))
 }
 
+test "a topic that's public only keeps its title, from the change that makes it so" {
+  public = made_public(buses())
+  retitled = Topic { ..public, title: "Vans" }
+  expect not is_allowed("clerk", current => elect(edit current, with_pat, retitled))
+
+  var before = sample_state()
+  elect(edit before, with_pat, public)
+  expect not is_allowed_from(before, "clerk", current => current.topics.put("buses", retitled))
+  summarized = Topic { ..public, summary: "On the April agenda." }
+  expect is_allowed_from(before, "clerk", current => current.topics.put("buses", summarized))
+}
+
 // ## The daily limit
 
 // Pat has sent `earlier`, and their change leaves `later` as their tally.

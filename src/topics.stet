@@ -55,6 +55,10 @@ export mutation update(edit db: State, edit tx: Tx, id: Text, change: Edit<Detai
   access.actor(tx).permit(:keep_topics)
   topic = find_open(db, id)
   details = change.over(Details(topic))
+  if topic.public_only is not none and details.title != topic.title {
+    fail calls.invalid("A topic that's public only keeps its title.", field: "title")
+  }
+
   check_title_is_free(db, id, details.title)
   db.topics.put(id, Topic { ..topic, title: details.title, summary: details.summary })
   details

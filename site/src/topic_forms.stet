@@ -31,6 +31,7 @@ pub view NewTopicDialog(on.close) {
 
 pub view EditTopicDialog(topic: ListedTopic, on.close) {
   var draft = Draft.of(topic.details)
+  live is_public_only = topic.public_only_since is not none
 
   <Dialog aria-label="Edit the topic" on.close={on.close()}>
     <form
@@ -42,7 +43,8 @@ pub view EditTopicDialog(topic: ListedTopic, on.close) {
       }
     >
       <h2>"Edit the topic"</h2>
-      <TopicFields details={edit @draft}/>
+      if @is_public_only { <p class="muted">"It's public only, so it keeps its title."</p> }
+      <TopicFields details={edit @draft} is_title_fixed={@is_public_only}/>
       <footer>
         <button type="button" on.click={on.close()}>"Cancel"</button>
         <button class="primary">"Save"</button>
@@ -51,8 +53,8 @@ pub view EditTopicDialog(topic: ListedTopic, on.close) {
   </Dialog>
 }
 
-view TopicFields(edit details: Draft<Details>) {
-  <Field label="Title" value={edit @details.title} required autofocus/>
+view TopicFields(edit details: Draft<Details>, is_title_fixed: Bool = false) {
+  <Field label="Title" value={edit @details.title} readonly={is_title_fixed} required autofocus/>
   <div>
     <label>"Summary (optional)" <textarea rows="3" value={edit @details.summary}></textarea></label>
   </div>
