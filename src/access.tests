@@ -145,6 +145,7 @@ fn set_up_users(name: Str) -> Customer {
     staff_only: [
       "/_calls/people/*", "/_calls/oversight/*", "/_calls/topics/add", "/_calls/topics/update",
       "/_calls/topics/close", "/_calls/topics/closing_effect", "/_calls/board/set",
+      "/_calls/causes/*",
     ],
     refused: [
       (signed_out, "/_calls/account/me"),

@@ -68,7 +68,7 @@ export mutation set(
     if succeeds {
       db.topics.row(id)
         == if (old db).takes_meetings(id) and (old db).has_majority_chain(result, id) {
-          topics.as_public_only(old db, id, old tx.now)
+          topics.as_public_only(old db, id, old tx.now, :election(result))
         } else {
           (old db).topics.row(id)
         }
@@ -88,7 +88,7 @@ export mutation set(
     warned_of.has(id) == (db.takes_meetings(id) and db.has_majority_chain(board, id))
   }
 
-  topics.make_public_only(edit db, edit tx, warned_of)
+  topics.make_public_only(edit db, edit tx, warned_of, :election(board))
   db.board = board
   board
 }

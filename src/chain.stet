@@ -145,6 +145,12 @@ pub fn reaches_majority(board: [Text], meetings: [Group]) -> Bool {
   is_reached
 }
 
+// The board members of the chain that holds a majority, if one does.
+pub fn majority_among(board: [Text], meetings: [Group]) -> List<Text> {
+  too_full = chains_in(meetings).filter(found => found.is_majority_of(board))
+  board.filter(member => too_full.any(found => found.has(member)))
+}
+
 proof fn is_no_larger_than_one_found(
   board: [Text],
   meetings: [Group],

@@ -3,6 +3,7 @@ import calls { Edit, Seen }
 import test_tabs { BrowserTab, css }
 import server/scenarios { checkpoint, kill, last_as_reply, start, wait }
 import ./board { pick, seat }
+import ./causes
 import ./changes { first_booking }
 import ./main { play }
 import ./meetings { Status, fill_request }
@@ -230,6 +231,35 @@ test "it takes no request, and keeps its title and its old board, until it's clo
     again = here.clerk.send(Server.topics.add(titled("Bus routes")))
     expect here.clerk.send(Server.requests.send(again, here.group("Ann Quinn"), plan_in(1)))
       is :booked
+  })
+}
+
+test "the clerk alone sees who made the majority, though its meetings were called off"
+    with test_tabs {
+  play(() => {
+    here = town()
+    here.book("Ann Pat")
+    here.clerk.send(Server.changes.cancel(Seen.of(first_booking(here.clerk))))
+    here.book("Cy Pat", hours: 1)
+    here.book("Di Pat", hours: 24 * 7)
+    wait(2h)
+    tab = put_pat_in_eds_place(here)
+    tab.click("Confirm and save")
+    tab.click("Topics")
+    expect tab.texts(css(".standing p"))[1] == "1 meeting in 1 chain. The fullest has 1 of 5."
+    expect tab.texts(css(".majority")) == ["The majority: Cy, Di, and Pat."]
+
+    seat(here.clerk, ["ann", "bob", "quinn"])
+    close_topic(here.clerk, here.buses)
+    tab.visit("/topics/{here.buses}")
+    expect tab.has_text(
+      css("#cause"),
+      "The majority: Cy, Di, and Pat. That was 3 of the new board's 5",
+    )
+
+    quinn = here.join("Quinn")
+    expect quinn.open_tab("/topics/{here.buses}").count(css("#cause")) == 0
+    expect quinn.send(Server.causes.of_topic(here.buses)) fails e and e.kind is :forbidden
   })
 }
 

@@ -4,6 +4,7 @@ import server/scenarios { TestClient, wait }
 import ./account { signed_in }
 import ./address { change_email }
 import ./board { Person }
+import ./causes
 import ./changes
 import ./meetings { Booking, own_meetings }
 import ./model { Action, Booked, Model, Outcome, Warned, everyone, first_clerk, up_to }
@@ -80,17 +81,17 @@ fn Mirror.booking(self, position: Int, meeting: Booked) -> Booking {
   }
 }
 
-fn Mirror.warning(self, warned: Warned) -> Warning {
-  majority = warned.majority.map(who => Person {
-    id: @ids([who])[0],
-    name: everyone[who],
-    is_on_board: true,
-  })
+fn Mirror.board_members(self, people: [Int]) -> List<Person> {
+  people
+    .map(who => Person { id: @ids([who])[0], name: everyone[who], is_on_board: true })
+    .sorted_by(it => it.name[..])
+}
 
+fn Mirror.warning(self, warned: Warned) -> Warning {
   Warning {
     topic_id: @topic_ids[warned.topic],
     title: title_of(warned.topic),
-    majority: majority.sorted_by(it => it.name[..]),
+    majority: @board_members(warned.majority),
     upcoming: warned.upcoming,
   }
 }
@@ -173,6 +174,7 @@ pub data TopicPicture {
   chains: List<(List<Text>, Int)>,  // each one's people, and how many meetings it has
   unlinked: List<Text>,
   refusals: List<(Text, List<Text>)>,  // who asked, and for whom
+  majority: List<Person>,
 }
 
 // This also learns the ids of any new topics and meetings.
@@ -202,6 +204,7 @@ fn look_at_topic(clerk: TestClient, id: Str) -> TopicPicture {
     chains: shown.chains.map(it => (ids_of(it.people), Int(it.meetings.size))).sorted(),
     unlinked: ids_of(shown.unlinked),
     refusals: refusals.map(it => (copy it.requested_by, ids_of(it.people))).sorted(),
+    majority: clerk.send(Server.causes.of_topic(id))?.majority else [],
   }
 }
 
@@ -226,6 +229,7 @@ pub fn Mirror.picture_of(self, model: Model) -> Picture {
       meetings: model.counted_on(topic).size,
       fullest: model.counts(topic).first() else 0,
       refusals: model.refused.count(it => it.0 == topic),
+      majority: @board_members(model.majorities.get(topic) else []),
     }),
   }
 }
@@ -241,6 +245,7 @@ fn Mirror.picture_of_topic(self, model: Model, topic: Int) -> TopicPicture {
       .sorted(),
     unlinked: @ids(seats.filter(who => not chains.any(people => people.has(who)))).sorted(),
     refusals: refused.map(it => (Text(everyone[it.1]), @ids(it.2).sorted())).sorted(),
+    majority: @board_members(model.majorities.get(topic) else []),
   }
 }
 

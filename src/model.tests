@@ -24,6 +24,7 @@ pub data Model {
   clerks: List<Int> = [first_clerk],
   topics: List<Ending?> = [none, none],  // each one's closing
   public_only: Map<Int, Ending> = Map(),
+  majorities: Map<Int, List<Int>> = Map(),  // who made each of those public only
   booked: List<Booked> = [],
   refused: List<(Int, Int, List<Int>)> = [],  // the topic, who asked, and for whom
   sent: List<(Int, Int)> = [],  // who sent each request or move that counts, and on which day
@@ -131,6 +132,7 @@ fn Model.attempt(edit self, by: Int, action: Action) -> Outcome {
       next.board = board
       for warned in confirmed {
         next.public_only[warned.topic] = Ending { hour: @now, board: @board }
+        next.majorities[warned.topic] = warned.majority
       }
 
       is_clerk and seen == @board and confirmed == @warnings(board)

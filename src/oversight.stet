@@ -7,6 +7,7 @@ import ./access
 import ./access { Viewer }
 import ./account
 import ./board { Person }
+import ./causes
 import ./chain { Chain, Group }
 import ./meetings { ListedMeeting }
 import ./state { Attendees, Board, State }
@@ -112,7 +113,7 @@ fn shown(db: State, seats: [Text], found: Chain, counted: [ListedMeeting]) -> Sh
   }
 }
 
-// `fullest` is the most board members in any one chain.
+// `fullest` is the most board members in any one chain. `majority` is who made it public only.
 pub data Standing {
   topic_id: Text,
   board_size: Size,
@@ -120,6 +121,7 @@ pub data Standing {
   meetings: Int,
   fullest: Int,
   refusals: Int,
+  majority: List<Person>,
 }
 
 // There's one for each open topic.
@@ -164,6 +166,7 @@ fn standing(db: State, viewer: Viewer, topic_id: Str, now: Moment) -> Standing {
     meetings: found.sum(it => Int(it.meetings.size)),
     fullest: found.first()?.board_members else 0,
     refusals: db.refusals.count_under(topic_id),
+    majority: causes.cause_of(db, viewer, topic_id)?.majority else [],
   }
 }
 
@@ -234,11 +237,10 @@ pub fn warnings_for(db: State, viewer: Viewer, seats: [Text], now: Moment) -> Li
 fn warning(db: State, viewer: Viewer, seats: [Text], topic_id: Str, now: Moment) -> Warning {
   topic = db.topics.get(topic_id) else panic("a topic that has a majority exists")
   counted = counted_meetings(db, viewer, topic_id, now)
-  too_full = chain.chains_in(groups_of(counted)).filter(it => it.is_majority_of(seats))
   Warning {
     topic_id,
     title: topic.title,
-    majority: board.persons(db, seats, seats.filter(id => too_full.any(it => it.has(id)))),
+    majority: board.persons(db, seats, chain.majority_among(seats, groups_of(counted))),
     upcoming: counted.count(meeting => meeting.status is :upcoming),
   }
 }

@@ -4,6 +4,7 @@ import server/http
 import ./account
 import ./account_mail
 import ./board
+import ./causes
 import ./changes
 import ./meetings
 import ./news_mail
@@ -25,6 +26,7 @@ pub fn config() -> http.Config {
 pub fn add(edit router: backend.Router) {
   account.add_routes(edit router)
   board.add_routes(edit router)
+  causes.add_routes(edit router)
   changes.add_routes(edit router)
   meetings.add_routes(edit router)
   oversight.add_routes(edit router)

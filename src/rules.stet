@@ -43,7 +43,8 @@ pub State is saved_state.Stored {
     only_for_a_majority = topics.all_changes(before.topics, (id, was, now) => {
       now?.public_only == was?.public_only
         or (before.takes_meetings(id)
-          and now?.public_only == some(PublicOnly { since: tx.now, board: before.board })
+          and now?.public_only
+            == some(PublicOnly { since: tx.now, board: before.board, cause: :election(board) })
           and before.reaches_majority(board, id))
     })
 

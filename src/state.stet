@@ -48,9 +48,13 @@ pub type Attendees = List<Text>
 // This keeps the board of that day, so that a later election doesn't change the record.
 pub data Closing { at: Moment, outcome: Note, board: List<Text> }
 
-// A change of board would have made a majority of one of the topic's chains. `board` is the one
-// from before that change.
-pub data PublicOnly { since: Moment, board: List<Text> }
+// A topic's meetings never change once it's public only, so its cause is enough to tell who made
+// the majority. Only someone who can open those meetings can work that out.
+pub type Cause = election(new_board: List<Text>)
+
+// `board` is the one that sat until then. Early releases didn't keep the `cause`, which was always
+// an election.
+pub data PublicOnly { since: Moment, board: List<Text>, cause: Cause? = none }
 
 pub data Topic {
   title: Title,

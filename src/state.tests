@@ -251,8 +251,13 @@ test "a refusal isn't removed, or replaced by that of another request" {
 // On buses, this makes a majority of Ann, Bo and Pat.
 const with_pat: Board = ["ann", "bo", "pat", "di", "ed"]
 
-fn made_public(topic: Topic, on: Int = 10, board: [Text] = five) -> Topic {
-  Topic { ..topic, public_only: PublicOnly { since: day(on), board } }
+fn made_public(
+  topic: Topic,
+  on: Int = 10,
+  board: [Text] = five,
+  cause: Cause? = :election(with_pat),
+) -> Topic {
+  Topic { ..topic, public_only: PublicOnly { since: day(on), board, cause } }
 }
 
 fn elect(edit current: State, board: Board, topic: Topic) {
@@ -265,7 +270,8 @@ test "only the clerk's change of board makes a topic public only, and only for a
   expect is_allowed("clerk", current => elect(edit current, with_pat, public))
   expect not is_allowed("ann", current => elect(edit current, with_pat, public))
   harmless: Board = each(five, ["ann", "bo", "cy", "di"], [])
-  expect not is_allowed("clerk", current => elect(edit current, harmless, public))
+  needless = made_public(buses(), cause: :election(harmless))
+  expect not is_allowed("clerk", current => elect(edit current, harmless, needless))
 }
 
 test "a majority on one topic doesn't make another public only" {
@@ -279,8 +285,12 @@ test "a majority on one topic doesn't make another public only" {
   })
 }
 
-test "a topic becomes public only with today's date and the old board, and with no new meeting" {
-  untrue = each(made_public(buses(), on: each(9, 11)), made_public(buses(), board: with_pat))
+test "a topic becomes public only with today's date and both boards, and with no new meeting" {
+  untrue = each(
+    made_public(buses(), on: each(9, 11)),
+    made_public(buses(), board: with_pat),
+    made_public(buses(), cause: each(none, some(Cause.election(five)))),
+  )
   expect not is_allowed("clerk", current => elect(edit current, with_pat, untrue))
   expect not is_allowed("clerk", current => {
     elect(edit current, with_pat, made_public(buses()))

@@ -6,7 +6,7 @@ import ./access { Entry, Viewer }
 import ./meetings
 import ./news_mail
 import ./roles { Role }
-import ./state { Closing, PublicOnly, State, Title, Topic }
+import ./state { Cause, Closing, PublicOnly, State, Title, Topic }
 
 pub type Note = state.Note
 
@@ -87,20 +87,20 @@ export mutation close(edit db: State, edit tx: Tx, seen: Seen<ClosingEffect>, ou
 }
 
 // Call this before the board is changed, since these topics keep the old one.
-pub fn make_public_only(edit db: State, edit tx: Tx, ids: [Text]) {
+pub fn make_public_only(edit db: State, edit tx: Tx, ids: [Text], cause: Cause) {
   claim succeeds
     == (old tx.role >= Role.member.rank()
       and every id in ids { (old db).topics.row(id) is not none })
 
   news_mail.tell(edit tx, still_to_meet(db, access.actor(tx), ids, tx.now), :public_only)
-  public_only = PublicOnly { since: tx.now, board: db.board }
+  public_only = PublicOnly { since: tx.now, board: db.board, cause }
   spec before = db
   for done, id in ids {
     invariant identical(db, State { ..before, topics: db.topics })
     invariant every other: Text {
       db.topics.row(other)
         == if ids[..done].has(other) {
-          as_public_only(before, other, tx.now)
+          as_public_only(before, other, tx.now, cause)
         } else {
           before.topics.row(other)
         }
@@ -110,8 +110,8 @@ pub fn make_public_only(edit db: State, edit tx: Tx, ids: [Text]) {
   }
 }
 
-pub spec fn as_public_only(db: State, id: Text, now: Moment) -> Topic? {
-  Topic { ..try db.topics.row(id), public_only: PublicOnly { since: now, board: db.board } }
+pub spec fn as_public_only(db: State, id: Text, now: Moment, cause: Cause) -> Topic? {
+  Topic { ..try db.topics.row(id), public_only: PublicOnly { since: now, board: db.board, cause } }
 }
 
 // Everyone who is in an upcoming meeting on any of these topics.

@@ -43,7 +43,9 @@ pub view EditTopicDialog(topic: ListedTopic, on.close) {
       }
     >
       <h2>"Edit the topic"</h2>
-      if @is_public_only { <p class="muted">"It's public only, so it keeps its title."</p> }
+      if @is_public_only {
+        <p class="muted">"It's public only, so it keeps its title."</p>
+      }
       <TopicFields details={edit @draft} is_title_fixed={@is_public_only}/>
       <footer>
         <button type="button" on.click={on.close()}>"Cancel"</button>

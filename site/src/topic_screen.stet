@@ -4,6 +4,7 @@ import locale
 import ../../src/account
 import ../../src/meetings
 import ../../src/topics { Closed }
+import ./cause_section { CauseSection }
 import ./chains_section { ChainsSection }
 import ./layout { Shell }
 import ./meeting_card { MeetingList }
@@ -44,6 +45,7 @@ view TopicScreen(id: Text) at "/topics/{id}" in Shell {
   if @topic.public_only_since is some(since) { <PublicOnlyNotice since={since}/> }
   if @topic.closed is some(closed) { <ClosedNotice closed={closed}/> }
   if @me.role is :clerk {
+    <CauseSection topic_id={id}/>
     <ChainsSection topic_id={id} takes_meetings={@takes_meetings}/>
     <RefusalsSection topic_id={id} takes_meetings={@takes_meetings}/>
   } else {

@@ -6,7 +6,7 @@ import ../../src/board
 import ../../src/meetings
 import ../../src/oversight { Standing }
 import ../../src/topics { ListedTopic }
-import ./chains_section { Room }
+import ./chains_section { Room, names }
 import ./clerks_desk { ClerksDesk }
 import ./layout { Shell }
 import ./seats { RuleBanner, Seats }
@@ -111,6 +111,9 @@ view FullestChain(standing: Standing, takes_meetings: Bool) {
       "The fullest has {standing.fullest} of {board_size}."
     }
   </p>
+  if not standing.majority.is_empty() {
+    <div class="muted majority">"The majority: {names(standing.majority)}."</div>
+  }
 }
 
 view OwnMeetings(meetings: [meetings.ListedMeeting]) {

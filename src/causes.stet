@@ -1,0 +1,28 @@
+// Why a topic is public only, and who made its majority. Only the clerk sees this.
+import server/backend { User }
+import ./access
+import ./access { Viewer }
+import ./board { Person }
+import ./chain
+import ./state { State }
+import ./topics
+
+pub data ShownCause { majority: List<Person>, board_size: Size }
+
+// This is none unless the topic is public only, and its cause was kept.
+export query of_topic(user: User, db: State, topic_id: Text) -> ShownCause? {
+  cause_of(db, access.viewer(user), topic_id)
+}
+
+pub fn cause_of(db: State, viewer: Viewer, topic_id: Str) -> ShownCause? {
+  claim if succeeds { viewer.is_clerk }
+
+  viewer.permit(:see_everything)
+  public_only = try topics.find(db, topic_id).public_only
+  :election(seats) = try public_only.cause
+
+  // The meetings that it called off counted toward that majority, though they're in no chain now.
+  counted = viewer.meetings_on(db, topic_id).filter(entry => entry.meeting.canceled_by is none)
+  majority = chain.majority_among(seats, counted.map(entry => entry.meeting.attendees))
+  ShownCause { majority: board.persons(db, seats, majority), board_size: seats.size }
+}
