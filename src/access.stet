@@ -4,7 +4,7 @@ import calls
 import server/backend { Tx, User }
 import server/private_rows { Private }
 import ./roles { Role }
-import ./state { Meeting, Refusal, State }
+import ./state { Meeting, Refusal, Report, State }
 
 // Someone who has been let in. Only this module can make one.
 pub check Viewer { pub readonly id: Text, pub readonly is_clerk: Bool }
@@ -139,4 +139,40 @@ pub fn Viewer.open_refusal(self, stored: Private<Refusal>) -> Refusal {
 
   @permit(:see_everything)
   stored.read(private_rows.read_as(stored.owner)) else never
+}
+
+// ## Reports
+
+// A report that a viewer may see, and where it's saved.
+pub data Filed { topic_id: Text, id: Text, reporter_id: Text, report: Report }
+
+// Every report that's shown comes through here. As with a meeting, having sent it isn't enough.
+pub fn Viewer.open_report(self, key: (Text, Text), stored: Private<Report>) -> Filed? {
+  spec saved = state.contents(stored)
+  claim if @is_clerk or saved.attendees.has(@id) {
+    result == some(Filed { topic_id: key.0, id: key.1, reporter_id: stored.owner, report: saved })
+  } else {
+    result is none
+  }
+
+  report = try stored.read(private_rows.read_as(stored.owner))
+  if not (@is_clerk or report.attendees.has(@id)) { return none }
+  Filed { topic_id: key.0, id: key.1, reporter_id: stored.owner, report }
+}
+
+// Every report that the viewer may see.
+pub fn Viewer.reports(self, db: State) -> List<Filed> {
+  rows = if @is_clerk {
+    db.reports.all().to_list()
+  } else {
+    db.reports.all_with_key(it => it.person, @id).to_list()
+  }
+
+  rows.filter_map(((key, stored)) => @open_report(key, stored))
+}
+
+pub fn Viewer.check_may_report(self, attendees: [Text]) {
+  if not (@is_clerk or attendees.has(@id)) {
+    fail calls.forbidden("You can only report a conversation that you were in.")
+  }
 }

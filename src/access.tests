@@ -12,6 +12,7 @@ import ./state { Attendees }
 import ./people { invited }
 import ./topics { titled }
 import ./town { Town, plan_in, town }
+import ./reports
 import ./requests
 import ./oversight
 
@@ -32,6 +33,8 @@ test "each route keeps members apart" {
     // Any member may ask to meet any other, on any topic.
     :shared_input("POST /_calls/requests/send", "attendees"),
     :shared_input("POST /_calls/requests/send", "topic_id"),
+    :shared_input("POST /_calls/reports/send", "attendees"),
+    :shared_input("POST /_calls/reports/send", "topic_id"),
   ])
 }
 
@@ -57,7 +60,7 @@ test "only the clerk can tell what a member's email address is" {
 }
 
 // A request is left out, since a refusal is meant to tell its sender that there's a chain.
-test "nothing else tells an outsider of a meeting or a refused request" {
+test "nothing else tells an outsider of a meeting, a report or a refused request" {
   set_time_limit(5m)
   two_worlds.run(
     play,
@@ -66,6 +69,7 @@ test "nothing else tells an outsider of a meeting or a refused request" {
       (ann, pat) = (here.join("Ann"), here.join("Pat"))
       _ = worlds.secretly(owner: ann, outsiders: [pat, anonymous()], () => {
         _ = here.ask(ann, "Ann Bob Cy")
+        _ = here.report(ann, "Ann Rae")
         ann.post_call(Server.requests.send(here.buses, here.group("Ann Bob Quinn"), plan_in(25)))
       })
 
@@ -99,6 +103,9 @@ test "a refused request doesn't tell its sender who has met whom, or when or whe
 // Sends the calls whose arguments have to agree, which two_worlds can't make up.
 fn try_calls(here: Town, pat: TestClient) {
   _ = here.ask(pat, "Pat Di")
+
+  // This would be a majority with some of the secret meetings.
+  _ = pat.post_call(Server.reports.send(here.buses, here.group("Pat Cy Quinn"), plan_in(-1)))
 
   // A mistaken request is refused before any chain is looked at, so it has nothing to tell.
   _ = pat.post_call(Server.requests.send("nothing", here.group("Pat Bob"), plan_in(25)))
@@ -168,4 +175,5 @@ fn use_meetings(clerk: TestClient, member: TestClient, attendees: Attendees, nam
   later = Edit.of(bookings[2].plan, plan_in(99, place: place))
   _ = member.send(Server.changes.move(topic_id, bookings[2].id, later))
   member.send(Server.changes.bow_out(Seen.of(bookings[0])))
+  member.send(Server.reports.send(topic_id, attendees, plan_in(-24, place: place)))
 }

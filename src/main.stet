@@ -21,11 +21,12 @@ import ./requests
 import ./routes
 import ./state { database }
 
-// Only these can look inside a saved meeting or refusal. Those in state tell no more than whether
-// there's a majority.
+// Only these can look inside a saved meeting, refusal or report. Those in state tell no more than
+// whether there's a majority.
 claim never uses private_rows.read_as except [
   access.Viewer.open_meeting,
   access.Viewer.open_refusal,
+  access.Viewer.open_report,
   state.State.rules,
   state.State.invariants,
   state.State.topics_with_majority,

@@ -7,6 +7,7 @@ import server/backend { Tx }
 import server/jobs
 import server/mail
 import ./mail_settings { Mailer }
+import ./roles { Role }
 import ./state { database }
 
 pub table News | subject: Str                               | advice: Str {
@@ -16,6 +17,13 @@ pub table News | subject: Str                               | advice: Str {
   canceled     | "One of your meetings has been canceled"   | "Please don't hold it."
   called_off   | "One of your meetings has been called off" | "The clerk has closed its topic."
   public_only  | "One of your meetings has been called off" | "Its topic may now only be discussed in public."
+  reported     | "A conversation has been reported"         | "It's waiting for the clerk."
+}
+
+// The screen that a message links to.
+table screen_for(news: News) -> Str {
+  :reported => "reports"
+  else      => "meetings"
 }
 
 News is Json { is_saved = true }
@@ -40,6 +48,12 @@ pub fn tell(edit tx: Tx, recipient_ids: [Text], news: News) {
   }
 }
 
+// The same, for these people and every clerk.
+pub fn tell_with_clerks(edit tx: Tx, recipient_ids: [Text], news: News) {
+  clerks = tx.members.list().items.filter(member => member.role >= Role.clerk.rank())
+  tell(edit tx, Set.of(recipient_ids + clerks.map(clerk => copy clerk.id)).keys(), news)
+}
+
 // Sends what's queued until the server stops. account_mail logs what's wrong with the settings.
 pub fn send_queued() {
   (mailer, site_url) = mail_settings.for_links() catch _ { return }
@@ -52,7 +66,7 @@ fn send(mailer: Mailer, site_url: Href, job: jobs.Job<Letter>) {
   if member.disabled { return }
   address =
     smtp.Address.parse_international(member.name) else fail jobs.give_up(error.other("bad address"))
-  link: Href = "{site_url}/meetings"
+  link: Href = "{site_url}/{screen_for(job.value.news)}"
   message = smtp.Mail {
     sender: smtp.Mailbox { name: "School board meeting book", address: mailer.sender },
     to: [smtp.Mailbox { name: "", address }],

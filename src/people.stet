@@ -162,8 +162,12 @@ fn check_name_is_free(db: State, tx: Tx, id: Str, name: Str) {
 // Removes someone who hasn't accepted, which ends their link and frees their address. If they were
 // invited again they'd be a new person, and their earlier meetings wouldn't link to their later.
 export mutation withdraw(staff: Staff, edit db: State, edit tx: Tx, id: Text) {
-  if db.board.has(id) or db.meetings.count_by(it => it.person, id) > 0 {
-    fail calls.invalid("They're on the board or in a meeting, so disable them instead.")
+  is_named =
+    db.meetings.count_by(it => it.person, id) > 0 or db.reports.count_by(it => it.person, id) > 0
+  if db.board.has(id) or is_named {
+    fail calls.invalid(
+      "They're on the board, or in a meeting or a report, so disable them instead."
+    )
   }
 
   members.withdraw_invitation(edit tx, id, members.as_staff(staff), database)

@@ -92,7 +92,7 @@ pub spec fn is_in_the_next_year(starts: Moment, now: Moment) -> Bool {
   now < starts <= now + 24h * 366
 }
 
-fn check_takes_meetings(db: State, topic_id: Str) {
+pub fn check_takes_meetings(db: State, topic_id: Str) {
   topics.check_takes_meetings(db, topic_id)
 
   // Until then, board members would be taken for parents, and nothing would be refused.
@@ -120,14 +120,14 @@ pub fn check_notice(tx: Tx, starts: Moment) {
   }
 }
 
-// Meetings and refusals are never removed, so without a limit one member could fill the book, and
-// other people's mailboxes.
+// Meetings, refusals and reports are never removed, so without a limit one member could fill the
+// book, and other people's mailboxes.
 pub fn count_toward_limit(edit db: State, tx: Tx) {
   if access.actor(tx).is_clerk { return }
   sent = db.sent_today(tx.user_id, tx.now)
   if sent >= most_requests_a_day {
     fail calls.invalid(
-      "You can send {most_requests_a_day} requests and changes a day. Wait a day, or ask the clerk."
+      "You can send {most_requests_a_day} requests, changes and reports a day. Wait a day, or ask the clerk."
     )
   }
 

@@ -10,6 +10,7 @@ import ./meetings
 import ./news_mail
 import ./oversight
 import ./people
+import ./reports
 import ./requests
 import ./reset
 import ./state { database }
@@ -31,6 +32,7 @@ pub fn add(edit router: backend.Router) {
   meetings.add_routes(edit router)
   oversight.add_routes(edit router)
   people.add_routes(edit router)
+  reports.add_routes(edit router)
   requests.add_routes(edit router)
   reset.add_routes(edit router)
   topics.add_routes(edit router)

@@ -9,7 +9,7 @@ pub State is saved_state.Stored {
 
   fn rules(before: State, after: State, edit tx: saved_state.Tx) {
     // A new table won't compile until it's listed here.
-    State { names, board, topics, meetings, refusals, tallies } = after
+    State { names, board, topics, meetings, refusals, reports, tallies } = after
     is_clerk = tx.role >= Role.clerk.rank()
 
     only_own_name = names.all_changes(before.names, (id, _, _) => id == tx.user_id or is_clerk)
@@ -116,13 +116,30 @@ pub State is saved_state.Stored {
 
     tx.guard_rule("a refusal is only replaced by a repeat of its request", only_repeats)
 
+    while_taken = reports.all_changes(before.reports, (key, _, _) => before.takes_meetings(key.0))
+    kept_lapsed = tx.keeps_rule("reports only change while their topic takes meetings", while_taken)
+    proved require kept_lapsed
+
+    own_reports = reports.all_changes(before.reports, (_, was, now) => {
+      was is not none
+        or (tx.role >= Role.member.rank() and may_report(now, tx.user_id, is_clerk, tx.now))
+    })
+
+    kept_reporter = tx.keeps_rule("a report is of the past, and in its sender's name", own_reports)
+    proved require kept_reporter
+
+    as_sent = reports.all_old_rows(before.reports, _ => false)
+    kept_reports = tx.keeps_rule("a report isn't edited or removed", as_sent)
+    proved require kept_reports
+
     // Canceling and bowing out are free, so that nobody is kept in a meeting.
     is_free = meetings.all_changes(before.meetings, (_, was, now) => keeps_its_plan(was, now))
       and refusals.all_changes(before.refusals, (_, _, _) => false)
+      and reports.all_changes(before.reports, (_, _, _) => false)
     next = Tally { day: time.date(tx.now), count: before.sent_today(tx.user_id, tx.now) + 1 }
     is_counted = tallies.get(tx.user_id) == some(next) and next.count <= most_requests_a_day
     kept_limit = tx.keeps_rule(
-      "a member's requests and moves count toward their limit for the day",
+      "a member's requests, moves and reports count toward their limit for the day",
       is_clerk or is_free or is_counted,
     )
     proved require kept_limit
@@ -222,4 +239,15 @@ fn keeps_its_people(was: Private<Meeting>?, now: Private<Meeting>?, user_id: Str
     and earlier.attendees.has(user_id)
     and later.attendees == earlier.attendees.filter(id => id != user_id)
     and later.bowed_out == earlier.bowed_out + [Text(user_id)]
+}
+
+// ## Reports
+
+fn may_report(now: Private<Report>?, user_id: Str, is_clerk: Bool, time: Moment) -> Bool {
+  saved = now else return false
+  report = opened(saved)
+  saved.owner == user_id
+    and (is_clerk or report.attendees.has(user_id))
+    and report.plan.starts <= time
+    and report.at == time
 }

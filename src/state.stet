@@ -76,7 +76,11 @@ pub data Meeting {
 // A request that would have made a majority.
 pub data Refusal { attendees: Attendees, at: Moment }
 
-// How many requests and moves a member sent on the last day that they sent any. Days are UTC's.
+// A conversation that was never booked. `at` is when it was reported.
+pub data Report { attendees: Attendees, plan: Plan, at: Moment }
+
+// How many requests, moves and reports a member sent on the last day that they sent any. Days are
+// UTC's.
 pub data Tally { day: time.Date, count: Int }
 
 pub data MeetingIndexes { person: store.Index<Text> }
@@ -86,6 +90,15 @@ pub MeetingIndexes is store.Indexes<(Text, Text), Private<Meeting>> {
     attendees = copy stored.read_for_index(@person).attendees
     for id in attendees { @person.add(id) }
     if not attendees.has(stored.owner) { @person.add(stored.owner) }
+  }
+}
+
+pub data ReportIndexes { person: store.Index<Text> }
+
+pub ReportIndexes is store.Indexes<(Text, Text), Private<Report>> {
+  fn add_keys(edit self, _key: (Text, Text), stored: Private<Report>) {
+    attendees = copy stored.read_for_index(@person).attendees
+    for id in attendees { @person.add(id) }
   }
 }
 
@@ -101,6 +114,11 @@ pub type State {
 
   // By the topic's id and a hash of the request. A refusal's owner is whoever asked.
   pub refusals: store.Table<(Text, Text), Private<Refusal>> = store.Table(),
+
+  // By the topic's id and the report's. A report's owner is whoever sent it.
+  pub reports: store.Table<(Text, Text), Private<Report>, store.InMemory, ReportIndexes> =
+    store.Table(),
+
   pub tallies: store.Table<Text, Tally> = store.Table(),  // by user id
 }
 
@@ -126,7 +144,7 @@ fn opened<T>(stored: Private<T>) -> read T {
 }
 
 // For other modules' claims. It never runs, so it shows nobody anything.
-pub spec fn contents(stored: Private<Meeting>) -> Meeting { opened(stored) }
+pub spec fn contents<T>(stored: Private<T>) -> T { opened(stored) }
 
 pub State is store.Tables
 

@@ -327,6 +327,47 @@ test "a topic that's public only keeps its title, from the change that makes it 
   expect is_allowed_from(before, "clerk", current => current.topics.put("buses", summarized))
 }
 
+// ## Reports
+
+fn report_of(attendees: Attendees, on: Int = 9) -> Report {
+  Report { attendees, plan: meeting_of(attendees, on: on).plan, at: day(10) }
+}
+
+fn may_file(user_id: Str, owner: Str, report: Report, topic: Str = "buses") -> Bool {
+  is_allowed(user_id, current => current.reports.put((topic, "new"), Private(owner, copy report)))
+}
+
+test "a member only reports their own conversations, in their own name" {
+  call = report_of(["cy", "pat"])
+  expect may_file("cy", "cy", call) and may_file("clerk", "clerk", call)
+  expect not may_file(each("pat", "clerk"), "cy", call)
+  expect not may_file("di", "di", call)
+  expect not may_file("waiting", "waiting", report_of(["waiting", "pat"]))
+}
+
+test "a report is of the past, has today's date, and needs a topic that takes meetings" {
+  expect may_file("cy", "cy", report_of(["cy", "pat"], on: 10))
+  expect not may_file("cy", "cy", report_of(["cy", "pat"], on: 11))
+  expect not may_file("cy", "cy", Report { ..report_of(["cy", "pat"]), at: day(9) })
+  expect not may_file("cy", "cy", report_of(["cy", "pat"]), topic: each("budget", "nothing"))
+}
+
+const call_key: (Text, Text) = ("buses", "call")
+
+// The first of these people has reported their conversation.
+fn with_report(attendees: Attendees) -> State {
+  var sample = sample_state()
+  sample.reports.insert(call_key, Private(attendees[0], report_of(attendees)))
+  sample
+}
+
+test "a report isn't edited or removed" {
+  before = with_report(["cy", "di"])
+  edited = each(Private("cy", report_of(["cy", "ed"])), Private("clerk", report_of(["cy", "di"])))
+  expect not is_allowed_from(before, "clerk", current => current.reports.put(call_key, edited))
+  expect not is_allowed_from(before, "clerk", current => current.reports.remove(call_key))
+}
+
 // ## The daily limit
 
 // Pat has sent `earlier`, and their change leaves `later` as their tally.
@@ -339,7 +380,7 @@ fn may_count(earlier: Tally, later: Tally, make_edit: fn(edit State)) -> Bool {
   })
 }
 
-test "a booking, a move or a refusal has to be counted, and only 100 are in a day" {
+test "a booking, a move, a refusal or a report has to be counted, and only 100 are in a day" {
   (earlier, later, is_fine) = each(
     (tally(99), tally(100), true),
     (tally(100, on: 9), tally(1), true),
@@ -355,6 +396,8 @@ test "a booking, a move or a refusal has to be counted, and only 100 are in a da
   refusal = Private("pat", Refusal { attendees: ["pat", "cy"], at: day(10) })
   expect may_count(earlier, later, current => current.refusals.put(("buses", "1"), refusal))
     == is_fine
+  report = Private("pat", report_of(["pat", "cy"]))
+  expect may_count(earlier, later, current => current.reports.put(call_key, report)) == is_fine
 }
 
 test "canceling is free, but nobody clears a tally or adds to another's" {

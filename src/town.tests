@@ -3,6 +3,7 @@
 import server/scenarios { TestClient, anonymous, checkpoint, wait }
 import ./account { mailed_code, signed_in }
 import ./board { seat }
+import ./reports
 import ./requests { Answer }
 import ./reset
 import ./state { Attendees, Plan }
@@ -51,4 +52,10 @@ pub fn Town.ask(self, asker: TestClient, names: Str, hours: Int = 25) -> Answer 
 // Has the clerk book a meeting about the buses.
 pub fn Town.book(self, names: Str, hours: Int = 24) {
   expect @ask(@clerk, names, hours: hours) is :booked
+}
+
+// Reports a conversation about the buses, and returns the report's id.
+pub fn Town.report(self, reporter: TestClient, names: Str, hours_ago: Int = 24) -> Text {
+  reporter.send(Server.reports.send(@buses, @group(names), plan_in(-hours_ago, place: "By phone")))
+  (reporter.send(Server.reports.list()).last() else never).id
 }

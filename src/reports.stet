@@ -1,0 +1,110 @@
+// Reports of conversations that were never booked. Nothing here looks at a chain.
+import calls
+import server/backend { Tx, User }
+import server/private_rows { Private }
+import ../share/limits { most_days_ago }
+import ./access
+import ./access { Filed }
+import ./account
+import ./board { Person }
+import ./news_mail
+import ./people
+import ./requests
+import ./roles { Role }
+import ./state { Attendees, Plan, Report, State }
+
+export mutation send(
+  edit db: State,
+  edit tx: Tx,
+  topic_id: Text,
+  attendees: Attendees,
+  plan: Plan,
+) {
+  // No meeting has a say in whether it's accepted, so the reply can't hint at a majority.
+  claim succeeds == is_in_order(old db, old tx, topic_id, attendees, plan)
+
+  // It adds this report, and nothing else in the book changes.
+  claim if succeeds {
+    identical(db, State { ..old db, reports: db.reports, tallies: db.tallies }) and any id: Text {
+      (old db).reports.row((topic_id, id)) is none
+        and db.reports.differs_only_at((old db).reports, (topic_id, id))
+        and db.reports.row((topic_id, id))
+          == some(Private(old tx.user_id, Report { attendees, plan, at: old tx.now }))
+    }
+  }
+
+  access.actor(tx).check_may_report(attendees)
+  requests.check_takes_meetings(db, topic_id)
+  people.check_available(db, tx, attendees)
+  check_start(plan.starts, tx.now)
+  requests.count_toward_limit(edit db, tx)
+
+  report = Report { attendees, plan, at: tx.now }
+  db.reports.insert((topic_id, tx.new_id()), Private(tx.user_id, report))
+  news_mail.tell_with_clerks(edit tx, attendees, :reported)
+}
+
+// All that NOTES.md asks of a report.
+spec fn is_in_order(db: State, tx: Tx, topic_id: Text, attendees: [Text], plan: Plan) -> Bool {
+  tx.role >= Role.member.rank()
+    and (attendees.has(tx.user_id) or tx.role >= Role.clerk.rank())
+    and db.takes_meetings(topic_id)
+    and db.board.size > 0
+    and (every id in attendees { people.can_be_named(tx, id) })
+    and tx.now - 24h * 366 <= plan.starts <= tx.now
+    and requests.is_under_the_limit(db, tx)
+}
+
+fn check_start(starts: Moment, now: Moment) {
+  if starts > now {
+    fail calls.invalid("That time hasn't come yet, so request a meeting instead.", field: "starts")
+  }
+
+  if starts < now - 24h * most_days_ago {
+    fail calls.invalid("Choose a time in the past year.", field: "starts")
+  }
+}
+
+// ## As they're shown
+
+// A report lapses if its topic stops taking meetings while it waits.
+pub type Status = waiting | lapsed
+
+pub data ListedReport {
+  key id: Text,
+  topic_id: Text,
+  topic: Text,
+  plan: Plan,
+  people: List<Person>,
+  reported_by: Text,
+  reported_at: Moment,
+  status: Status,
+}
+
+fn status_of(db: State, filed: Filed) -> Status {
+  if db.takes_meetings(filed.topic_id) { :waiting } else { :lapsed }
+}
+
+fn describe(db: State, filed: Filed) -> ListedReport {
+  topic = db.topics.get(filed.topic_id) else panic("a report's topic exists")
+  ListedReport {
+    id: filed.id,
+    topic_id: filed.topic_id,
+    topic: topic.title,
+    plan: filed.report.plan,
+    people: board.persons(db, db.board_for(topic), filed.report.attendees),
+    reported_by: account.name_of(db, filed.reporter_id),
+    reported_at: filed.report.at,
+    status: status_of(db, filed),
+  }
+}
+
+// The reports that the user is in, or all of them for the clerk, in the order that they were sent.
+export query list(user: User, db: State) -> List<ListedReport> {
+  access.viewer(user).reports(db).map(filed => describe(db, filed)).sorted_by(it => it.id[..])
+}
+
+// How many of those are waiting.
+export query waiting(user: User, db: State) -> Int {
+  access.viewer(user).reports(db).count(filed => status_of(db, filed) is :waiting)
+}

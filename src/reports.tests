@@ -1,0 +1,108 @@
+import calls { Edit }
+import server/scenarios { TestClient, checkpoint, last_as_reply, wait }
+import ./changes { first_booking }
+import ./main { play }
+import ./people { id_of }
+import ./topics { close_topic }
+import ./town { Town, plan_in, town }
+
+with scenarios
+
+// Each report that someone sees, as in "Bob Pat waiting".
+pub fn reports_for(viewer: TestClient) -> List<Text> {
+  viewer.send(Server.reports.list()).map(report => {
+    "{report.people.map(it => copy it.name).join(" ")} {report.status.name}"
+  })
+}
+
+test "only the clerk and the people in a report see it, and are mailed a bare link" {
+  play(() => {
+    here = town()
+    (ann, bob, pat) = (here.join("Ann"), here.join("Bob"), here.join("Pat"))
+    wait(1m)
+    since = checkpoint()
+    _ = here.report(bob, "Bob Pat")
+    for viewer in [bob, pat, copy here.clerk] { expect reports_for(viewer) == ["Bob Pat waiting"] }
+    expect reports_for(ann).is_empty() and ann.send(Server.reports.waiting()) == 0
+
+    wait(1m)
+    expect since.outgoing_calls("MAIL").size == 2
+    for name in ["pat", "clerk"] {
+      expect last_as_reply(since.outgoing_calls("MAIL {name}@example.com")).body.lines() == [
+        "A conversation has been reported. It's waiting for the clerk.",
+        "",
+        "https://app.example/reports",
+      ]
+    }
+  })
+}
+
+test "a report is turned down for its time, its people or its topic" {
+  play(() => {
+    here = town()
+    bob = here.join("Bob")
+    soon = Plan { ..plan_in(0), starts: Clock.now() + 1m }
+    expect bob.send(Server.reports.send(here.buses, here.group("Bob Pat"), soon)) fails e
+      and e.message == "That time hasn't come yet, so request a meeting instead."
+    expect here.report(bob, "Bob Pat", hours_ago: 24 * 367) fails e
+      and e.message == "Choose a time in the past year."
+    expect here.report(bob, "Ann Pat") fails e
+      and e.message == "You can only report a conversation that you were in."
+
+    here.clerk.send(Server.people.set_disabled(id_of(here.clerk, "rae"), true))
+    expect here.report(bob, "Bob Rae") fails e
+      and e.message == "Rae doesn't have an active account."
+    expect reports_for(here.clerk).is_empty()
+
+    _ = here.report(bob, "Bob Pat", hours_ago: 24 * 366 - 1)
+    close_topic(here.clerk, here.buses)
+    expect here.report(bob, "Bob Pat") fails e and e.message == "The clerk has closed this topic."
+    expect reports_for(bob) == ["Bob Pat lapsed"]
+  })
+}
+
+test "its time can be this very moment, or exactly 366 days ago" {
+  now = Clock.now()
+  expect check_start(each(now, now - 24h * 366), now) succeeds
+  expect check_start(each(now + 1ms, now - 24h * 366 - 1ms), now) fails _
+}
+
+test "requests, moves and reports share the day's limit" {
+  set_time_limit(2m)
+  play(() => {
+    here = town()
+    bob = here.join("Bob")
+    for _ in 0..49 {
+      expect here.ask(bob, "Bob Pat") is :booked
+      bob.send(Server.reports.send(here.buses, here.group("Bob Pat"), plan_in(-1)))
+    }
+
+    booking = first_booking(bob)
+    _ = bob.send(Server.changes.move(here.buses, booking.id, Edit.of(booking.plan, plan_in(50))))
+    _ = here.report(bob, "Bob Pat")
+    expect here.report(bob, "Bob Pat") fails e and e.message.contains("Wait a day")
+    expect here.ask(bob, "Bob Pat") fails e and e.message.contains("Wait a day")
+    wait(24h)
+    _ = here.report(bob, "Bob Pat")
+  })
+}
+
+test "someone who is in a report can't have their invitation deleted" {
+  play(() => {
+    here = town()
+    _ = here.report(here.clerk, "Ann Pat")
+    expect here.clerk.send(Server.people.withdraw(id_of(here.clerk, "pat"))) fails e
+      and e.message.contains("disable them instead")
+  })
+}
+
+test "a former clerk can't see what they reported for others" {
+  play(() => {
+    here = town()
+    ann = here.join("Ann")
+    here.clerk.send(Server.people.set_clerk(id_of(here.clerk, "ann"), true))
+    for names in ["Bob Pat", "Ann Rae"] { _ = here.report(ann, names) }
+    here.clerk.send(Server.people.set_clerk(id_of(here.clerk, "ann"), false))
+    expect reports_for(ann) == ["Ann Rae waiting"]
+  })
+}
