@@ -4,7 +4,9 @@ import ./access
 import ./access { Entry, Viewer }
 import ./account
 import ./board { Person }
-import ./state { Meeting, Plan, State, Topic }
+import ./state { Meeting, State, Topic }
+
+pub type Plan = state.Plan
 
 // A meeting is called off if its topic becomes public only or is closed before it begins.
 pub type Status = upcoming | held | canceled | called_off

@@ -1,5 +1,7 @@
 import calls { Edit }
+import test_tabs { BrowserTab, css }
 import server/scenarios { TestClient, checkpoint, last_as_reply, wait }
+import ./board { pick }
 import ./changes { first_booking }
 import ./main { play }
 import ./people { id_of }
@@ -104,5 +106,54 @@ test "a former clerk can't see what they reported for others" {
     for names in ["Bob Pat", "Ann Rae"] { _ = here.report(ann, names) }
     here.clerk.send(Server.people.set_clerk(id_of(here.clerk, "ann"), false))
     expect reports_for(ann) == ["Ann Rae waiting"]
+  })
+}
+
+// ## On the page
+
+// Fills in a report of a call about the buses, on the day before the scene.
+pub fn fill_report(tab: BrowserTab, field: Str, names: [Str]) {
+  tab.type("Topic", "Bus routes")
+  pick(tab, field, names)
+  tab.type("When", "2027-02-28T16:30")
+  tab.type("Where", "By phone")
+}
+
+test "a member reports a call, and the clerk's first screen counts it" with test_tabs {
+  play(() => {
+    here = town()
+    tab = here.join("Bob").open_tab("/reports")
+    expect tab.is_visible("No reports are waiting.")
+    tab.click("Report a conversation")
+    fill_report(tab, "Who else was there?", ["Pat"])
+    tab.set_network(each(:ok, :lost_reply(1), :repeat(5s)))
+    tab.click("Send the report")
+    wait(45s)
+    expect tab.address() == "/reports"
+
+    pat = here.join("Pat").open_tab("/reports")
+    expect pat.texts(css("#waiting h3, #waiting .badge, .facts span, .people li"))
+      == ["Bus routes", "Waiting", "Sun, Feb 28, 2027, 4:30 PM", "By phone", "Bob Board", "Pat"]
+    expect pat.texts(css(".history"))
+      == ["Reported by Bob on Mar 1, 2027. It doesn't count unless the clerk enters it."]
+
+    desk = here.clerk.open_tab("/")
+    expect desk.texts(css(".alert")) == ["1 report is waiting for you to enter or dismiss."]
+    close_topic(here.clerk, here.buses)
+    wait(5s)
+    expect desk.count(css(".alert")) == 0 and pat.texts(css("#earlier .badge")) == ["Lapsed"]
+  })
+}
+
+test "the form says nothing of a majority, and explains a time that hasn't come" with test_tabs {
+  play(() => {
+    here = town()
+    tab = here.join("Cy").open_tab("/topics/{here.buses}")
+    tab.click("Report a conversation")
+    fill_report(tab, "Who else was there?", ["Ann", "Bob"])
+    tab.type("When", "2027-03-02T16:30")
+    tab.click("Send the report")
+    expect tab.has_text(css("form"), "That time hasn't come yet")
+    expect not tab.screen().contains("majority")
   })
 }

@@ -6,6 +6,8 @@ import ./board_screen
 import ./layout { Layout }
 import ./meetings_screen
 import ./people_screen
+import ./report_screen
+import ./reports_screen
 import ./request_screen
 import ./reset_screens
 import ./topic_screen

@@ -1,10 +1,21 @@
 // What needs the clerk's attention, at the top of the first screen.
 import icons { Icon }
 import ../../src/people
+import ../../src/reports
 
 pub view ClerksDesk(has_board: Bool, has_topics: Bool) {
   live accounts = Server.people.list()
+  live waiting_reports = Server.reports.waiting()
 
+  if @waiting_reports is some(count) and count > 0 {
+    <p class="alert primary">
+      <Icon name={icons.message_square}/>
+      <span>
+        <a href="/reports">{count.with_noun("report is", "reports are")} " waiting"</a>
+        " for you to enter or dismiss."
+      </span>
+    </p>
+  }
   if @accounts is some(accounts) {
     waiting = accounts.count(account => account.status is :waiting)
     if waiting > 0 {

@@ -54,6 +54,9 @@ view MainNav(is_clerk: Bool) {
     <NavLink href="/meetings" sections={["meetings", "request"]} icon={icons.calendar}>
       "Meetings"
     </NavLink>
+    <NavLink href="/reports" sections={["reports", "report"]} icon={icons.message_square}>
+      "Reports"
+    </NavLink>
     <NavLink href="/board" sections={["board"]} icon={icons.landmark}>"Board"</NavLink>
     if is_clerk {
       <NavLink href="/people" sections={["people"]} icon={icons.users}>"People"</NavLink>

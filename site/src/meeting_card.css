@@ -9,8 +9,8 @@
 .leaf { display: grid; width: 3.1rem; overflow: hidden; border: 1px solid var(--border); border-radius: 0.45rem; text-align: center }
 .leaf small { background: var(--muted); color: var(--muted-foreground); font-size: 0.7rem; font-weight: 600; text-transform: uppercase }
 .leaf b { font: 600 1.35rem/1.6 var(--font-heading) }
-.upcoming .leaf small { background: var(--primary); color: var(--primary-foreground) }
-:is(.canceled, .called_off) .when { text-decoration: line-through }
+.pending .leaf small { background: var(--primary); color: var(--primary-foreground) }
+.struck .when { text-decoration: line-through }
 
 .facts { display: flex; flex-wrap: wrap; gap: 0.2rem 1.1rem; color: var(--muted-foreground) }
 .facts span { display: inline-flex; align-items: center; gap: 0.35rem }

@@ -2,7 +2,7 @@
 import icons { Icon }
 import locale
 import ../../src/board { Person }
-import ../../src/meetings { ListedMeeting, Status }
+import ../../src/meetings { ListedMeeting, Plan, Status }
 import ./meeting_actions { MeetingActions, MoveDialog }
 
 pub table status_label(status: Status) -> Str {
@@ -22,38 +22,58 @@ pub view MeetingList(meetings: [ListedMeeting], ...MeetingCards) {
 }
 
 // `on.move` is given the id of a meeting whose Change button was pressed.
-pub view MeetingCards(meetings: [ListedMeeting], on.move: Text, ...ul) {
-  <ul class="meetings" ...>
+pub view MeetingCards(meetings: [ListedMeeting], on.move: Text, ...CardList) {
+  <CardList ...>
     for meeting in meetings key meeting.booking.id {
-      <MeetingCard meeting={meeting} on.move={on.move(meeting.booking.id)}/>
+      <Card
+        topic_id={meeting.booking.topic_id}
+        topic={meeting.topic}
+        plan={meeting.booking.plan}
+        people={meeting.people}
+        status={status_label(meeting.status)}
+        is_pending={meeting.status is :upcoming}
+        is_struck={meeting.status is :canceled | :called_off}
+        history={history(meeting)}
+      >
+        <MeetingActions meeting={meeting} on.move={on.move(meeting.booking.id)}/>
+      </Card>
     }
-  </ul>
+  </CardList>
 }
 
-view MeetingCard(meeting: ListedMeeting, on.move) {
-  live plan = meeting.booking.plan
+pub view CardList(children: view(), ...ul) {<ul class="meetings" ...>children()</ul>}
 
-  <li class="card meeting {meeting.status.name}">
+// A meeting or a report. Its children are its buttons.
+pub view Card(
+  topic_id: Str,
+  topic: Str,
+  plan: Plan,
+  people: [Person],
+  status: Str,
+  is_pending: Bool,
+  history: Str,
+  children: view(),
+  is_struck: Bool = false,
+) {
+  <li class="card meeting" class.pending={is_pending} class.struck={is_struck}>
     <div class="leaf" aria-hidden="true">
-      <small>{locale.moment_date(@plan.starts, :short_month)}</small>
-      <b>{locale.local_date(@plan.starts)?.day else 0}</b>
+      <small>{locale.moment_date(plan.starts, :short_month)}</small>
+      <b>{locale.local_date(plan.starts)?.day else 0}</b>
     </div>
     <div class="about">
       <div class="row">
-        <h3><a href="/topics/{meeting.booking.topic_id}">{meeting.topic}</a></h3>
-        <span class="badge" class.primary={meeting.status is :upcoming}>
-          {status_label(meeting.status)}
-        </span>
+        <h3><a href="/topics/{topic_id}">{topic}</a></h3>
+        <span class="badge" class.primary={is_pending}>{status}</span>
       </div>
       <p class="facts">
-        <span class="when"><Icon name={icons.clock}/>{when(@plan.starts)}</span>
-        <span class="where"><Icon name={icons.map_pin}/>{@plan.place}</span>
+        <span class="when"><Icon name={icons.clock}/>{when(plan.starts)}</span>
+        <span class="where"><Icon name={icons.map_pin}/>{plan.place}</span>
       </p>
-      <PeopleChips people={meeting.people}/>
-      if not @plan.purpose.is_blank() { <p class="purpose">{@plan.purpose}</p> }
-      <p class="history">{history(meeting)}</p>
+      <PeopleChips people={people}/>
+      if not plan.purpose.is_blank() { <p class="purpose">{plan.purpose}</p> }
+      <p class="history">{history}</p>
     </div>
-    <MeetingActions meeting={meeting} on.move={on.move()}/>
+    children()
   </li>
 }
 

@@ -1,13 +1,13 @@
 // The form for requesting a meeting.
-import calls
 import router
 import widgets/toasts
-import ../../share/limits { fewest_people, hours_of_notice, majority_of, most_people }
+import ../../share/limits { hours_of_notice, majority_of, most_people }
 import ../../src/account { Me }
 import ../../src/board { Person }
 import ../../src/requests { Attendees }
 import ../../src/topics { ListedTopic }
-import ./layout { Field, Shell }
+import ./layout { Shell }
+import ./meeting_fields { PlanFields, TopicField, as_attendees }
 import ./people_picker { PeoplePicker }
 import ./preview { ChainPreview }
 import ./seats { RuleBanner, Seats }
@@ -58,13 +58,6 @@ view RequestForm(
   live others = directory.filter(person => not @includes_me or person.id != me.id)
   live everyone: List<Text> = if @includes_me { @chosen + [me.id] } else { @chosen }
 
-  // The chosen topic may be closed while the form is open.
-  task forget_closed_topic {
-    restart on topics
-
-    if not topics.any(it => it.id == @topic_id) { @topic_id = "" }
-  }
-
   <div class="request">
     // allow(unchecked-edit): this adds a meeting, and its named fields start blank.
     <form
@@ -80,28 +73,14 @@ view RequestForm(
         }
       }
     >
-      <label>
-        "Topic"
-        <select value={edit @topic_id} required>
-          <option value="">"Choose a topic"</option>
-          for topic in topics { <option value={topic.id}>{topic.details.title}</option> }
-        </select>
-      </label>
+      <TopicField topics={topics} topic_id={edit @topic_id}/>
       <fieldset name="attendees" class="bare">
         <legend>{@label}</legend>
         <PeoplePicker label={@label} people={@others} chosen={@chosen} on.change={@chosen = value}/>
         <small>"Name everyone who will be there. A meeting has up to {most_people} people."</small>
       </fieldset>
       <small>"Anyone but the clerk must give {hours_of_notice} hours' notice."</small>
-      <div class="columns pair">
-        <Field label="When" name="starts" type="datetime-local" required/>
-        <Field label="Where" name="place" required placeholder="A room, or “By phone”"/>
-      </div>
-      <div>
-        <label>
-          "What you'd like to discuss (optional)" <textarea name="purpose" rows="3"></textarea>
-        </label>
-      </div>
+      <PlanFields purpose_label="What you'd like to discuss (optional)"/>
       if @refused == some((@topic_id, @everyone)) { <Refused board_size={seats.size}/> }
       <footer><button class="primary">"Send the request"</button></footer>
     </form>
@@ -116,13 +95,6 @@ view RequestForm(
       <HeadCount size={seats.size} count={@everyone.count(id => seats.has(id))}/>
     }
   </div>
-}
-
-fn as_attendees(ids: List<Text>) -> Attendees {
-  Attendees.of(ids) else fail calls.invalid(
-    "A meeting needs from {fewest_people} to {most_people} people.",
-    field: "attendees",
-  )
 }
 
 view Refused(board_size: Size) {

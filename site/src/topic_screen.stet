@@ -34,6 +34,7 @@ view TopicScreen(id: Text) at "/topics/{id}" in Shell {
           <button on.click={@open_form = :closing}><Icon name={icons.gavel}/>"Close topic"</button>
         }
         if @takes_meetings {
+          <a class="button" href="/report?topic={id}">"Report a conversation"</a>
           <a class="button primary" href="/request?topic={id}">
             <Icon name={icons.calendar_plus}/>"Request a meeting"
           </a>

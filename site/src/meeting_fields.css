@@ -1,0 +1,1 @@
+.pair { --column-width: 12rem; --gap: 1rem }
