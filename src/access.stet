@@ -42,6 +42,7 @@ pub table Duty   | refusal: Str {
   close_topic    | "Only the clerk can close a topic."
   see_everything | "Only the clerk can see other people's meetings."
   change_board   | "Only the clerk can change the board."
+  decide_report  | "Only the clerk can enter or dismiss a report."
 }
 
 pub fn Viewer.permit(self, duty: Duty) {
@@ -160,6 +161,13 @@ pub fn Viewer.open_report(self, key: (Text, Text), stored: Private<Report>) -> F
   Filed { topic_id: key.0, id: key.1, reporter_id: stored.owner, report }
 }
 
+pub fn Viewer.reports_on(self, db: State, topic_id: Str) -> List<Filed> {
+  db.reports.all()
+    .under(topic_id)
+    .to_list()
+    .filter_map(((key, stored)) => @open_report(key, stored))
+}
+
 // Every report that the viewer may see.
 pub fn Viewer.reports(self, db: State) -> List<Filed> {
   rows = if @is_clerk {
@@ -169,6 +177,13 @@ pub fn Viewer.reports(self, db: State) -> List<Filed> {
   }
 
   rows.filter_map(((key, stored)) => @open_report(key, stored))
+}
+
+pub fn Viewer.report_to_decide(self, db: State, topic_id: Str, id: Str) -> Filed {
+  @permit(:decide_report)
+  missing = "There's no such report."
+  stored = db.reports.get((topic_id, id)) else fail calls.not_found(missing)
+  @open_report((topic_id, id), stored) else fail calls.not_found(missing)
 }
 
 pub fn Viewer.check_may_report(self, attendees: [Text]) {

@@ -152,7 +152,7 @@ fn set_up_users(name: Str) -> Customer {
     staff_only: [
       "/_calls/people/*", "/_calls/oversight/*", "/_calls/topics/add", "/_calls/topics/update",
       "/_calls/topics/close", "/_calls/topics/closing_effect", "/_calls/board/set",
-      "/_calls/causes/*",
+      "/_calls/causes/*", "/_calls/reports/dismiss",
     ],
     refused: [
       (signed_out, "/_calls/account/me"),
@@ -175,5 +175,10 @@ fn use_meetings(clerk: TestClient, member: TestClient, attendees: Attendees, nam
   later = Edit.of(bookings[2].plan, plan_in(99, place: place))
   _ = member.send(Server.changes.move(topic_id, bookings[2].id, later))
   member.send(Server.changes.bow_out(Seen.of(bookings[0])))
-  member.send(Server.reports.send(topic_id, attendees, plan_in(-24, place: place)))
+  for hours in [-24, -48] {
+    member.send(Server.reports.send(topic_id, attendees, plan_in(hours, place: place)))
+  }
+
+  ids = member.send(Server.reports.list()).map(it => copy it.id)
+  clerk.send(Server.reports.dismiss(topic_id, ids[0], "Not so, {name}"))
 }

@@ -8,6 +8,7 @@ import ./changes { first_booking }
 import ./main { play }
 import ./meetings { Status, fill_request }
 import ./oversight
+import ./reports { reports_for }
 import ./requests { Answer }
 import ./topics { close_topic, titled }
 import ./town { Town, plan_in, town }
@@ -144,6 +145,22 @@ test "nothing is saved if anything else that the warning says has changed" with 
     expect (seated(here), warnings_in(tab)) == ("Ann Bob Cy Di Ed", now_shown)
     tab.click("Confirm and save")
     expect seated(here) == "Ann Bob Cy Di Pat"
+  })
+}
+
+test "the warning says how many reports would lapse, even one that has just come" with test_tabs {
+  play(() => {
+    here = before_the_election()
+    _ = here.report(here.clerk, "Ed Rae")
+    tab = put_pat_in_eds_place(here)
+    expect warnings_in(tab) == about_buses + ["1 report would lapse."]
+    _ = here.report(here.clerk, "Bob Rae")
+    tab.click("Confirm and save")
+    expect tab.is_visible(look_again)
+    expect warnings_in(tab) == about_buses + ["2 reports would lapse."]
+    tab.click("Confirm and save")
+    expect reports_for(here.clerk) == ["Ed Rae lapsed", "Bob Rae lapsed"]
+    expect here.clerk.send(Server.topics.closing_effect(here.buses)).lapsing == 0
   })
 }
 

@@ -93,6 +93,7 @@ fn Mirror.warning(self, warned: Warned) -> Warning {
     title: title_of(warned.topic),
     majority: @board_members(warned.majority),
     upcoming: warned.upcoming,
+    lapsing: 0,
   }
 }
 
@@ -136,7 +137,7 @@ fn Mirror.send(self, client: TestClient, action: Action) -> Outcome {
       _ = client.send(Server.board.set(warnings, Edit.of(@ids(seen), @ids(board))))
     }
     :close(topic, upcoming) => {
-      effect = ClosingEffect { id: @topic_ids[topic], title: title_of(topic), upcoming }
+      effect = ClosingEffect { id: @topic_ids[topic], title: title_of(topic), upcoming, lapsing: 0 }
       client.send(Server.topics.close(Seen.of(effect), ""))
     }
     :add_topic => _ = client.send(Server.topics.add(titled(title_of(@topic_ids.size))))

@@ -18,12 +18,13 @@ pub table News | subject: Str                               | advice: Str {
   called_off   | "One of your meetings has been called off" | "The clerk has closed its topic."
   public_only  | "One of your meetings has been called off" | "Its topic may now only be discussed in public."
   reported     | "A conversation has been reported"         | "It's waiting for the clerk."
+  dismissed    | "A report has been dismissed"              | "The clerk has given a reason."
 }
 
 // The screen that a message links to.
 table screen_for(news: News) -> Str {
-  :reported => "reports"
-  else      => "meetings"
+  :reported or :dismissed => "reports"
+  else                    => "meetings"
 }
 
 News is Json { is_saved = true }

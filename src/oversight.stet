@@ -10,6 +10,7 @@ import ./board { Person }
 import ./causes
 import ./chain { Chain, Group }
 import ./meetings { ListedMeeting }
+import ./reports
 import ./state { Attendees, Board, State }
 import ./topics
 
@@ -213,8 +214,15 @@ export query preview(
   }
 }
 
-// A topic that a new board would make public only. `upcoming` meetings would be called off.
-pub data Warning { key topic_id: Text, title: Text, majority: List<Person>, upcoming: Int }
+// A topic that a new board would make public only. `upcoming` meetings would be called off, and
+// `lapsing` reports would lapse.
+pub data Warning {
+  key topic_id: Text,
+  title: Text,
+  majority: List<Person>,
+  upcoming: Int,
+  lapsing: Int,
+}
 
 // What the clerk has to confirm, to save this board.
 export query warnings(user: User, db: State, now: Now, seats: Board) -> List<Warning> {
@@ -242,6 +250,7 @@ fn warning(db: State, viewer: Viewer, seats: [Text], topic_id: Str, now: Moment)
     title: topic.title,
     majority: board.persons(db, seats, chain.majority_among(seats, groups_of(counted))),
     upcoming: counted.count(meeting => meeting.status is :upcoming),
+    lapsing: reports.waiting_on(db, viewer, topic_id),
   }
 }
 

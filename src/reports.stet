@@ -4,14 +4,14 @@ import server/backend { Tx, User }
 import server/private_rows { Private }
 import ../share/limits { most_days_ago }
 import ./access
-import ./access { Filed }
+import ./access { Filed, Viewer }
 import ./account
 import ./board { Person }
 import ./news_mail
 import ./people
 import ./requests
 import ./roles { Role }
-import ./state { Attendees, Plan, Report, State }
+import ./state { Attendees, Decision, Plan, Reason, Report, State, Verdict }
 
 export mutation send(
   edit db: State,
@@ -65,10 +65,61 @@ fn check_start(starts: Moment, now: Moment) {
   }
 }
 
+// ## Deciding
+
+// A report never changes while it waits, so its id is all that a decision depends on.
+export mutation dismiss(edit db: State, edit tx: Tx, topic_id: Text, id: Text, reason: Reason) {
+  claim succeeds == (old tx.role >= Role.clerk.rank() and is_waiting(old db, (topic_id, id)))
+  claim if succeeds {
+    identical(db, State { ..old db, reports: db.reports })
+      and db.reports.differs_only_at((old db).reports, (topic_id, id))
+      and verdict_at(db, (topic_id, id)) == some(Verdict.dismissed(reason))
+  }
+
+  filed = find_waiting(db, access.actor(tx), topic_id, id)
+  decide(edit db, tx, filed, :dismissed(reason))
+  news_mail.tell_with_clerks(edit tx, filed.report.attendees, :dismissed)
+}
+
+pub spec fn is_waiting(db: State, key: (Text, Text)) -> Bool {
+  db.reports.row(key) is some(stored)
+    and state.contents(stored).decision is none
+    and db.takes_meetings(key.0)
+}
+
+pub spec fn verdict_at(db: State, key: (Text, Text)) -> Verdict? {
+  state.contents(try db.reports.row(key)).decision?.verdict
+}
+
+pub fn find_waiting(db: State, viewer: Viewer, topic_id: Str, id: Str) -> Filed {
+  filed = viewer.report_to_decide(db, topic_id, id)
+  if filed.report.decision is not none {
+    fail calls.invalid("This report has already been entered or dismissed.")
+  }
+
+  if not db.takes_meetings(topic_id) {
+    fail calls.invalid("This report has lapsed, since its topic takes no more meetings.")
+  }
+
+  filed
+}
+
+pub fn decide(edit db: State, tx: Tx, filed: Filed, verdict: Verdict) {
+  decided = Report { ..filed.report, decision: Decision { by: tx.user_id, at: tx.now, verdict } }
+  db.reports.put((filed.topic_id, filed.id), Private(filed.reporter_id, decided))
+}
+
+// How many reports would lapse if the topic stopped taking meetings.
+pub fn waiting_on(db: State, viewer: Viewer, topic_id: Str) -> Int {
+  viewer.reports_on(db, topic_id).count(filed => status_of(db, filed) is :waiting)
+}
+
 // ## As they're shown
 
 // A report lapses if its topic stops taking meetings while it waits.
-pub type Status = waiting | lapsed
+pub type Status = waiting | lapsed | dismissed
+
+pub data Decided { by: Text, at: Moment, reason: Text? }
 
 pub data ListedReport {
   key id: Text,
@@ -79,10 +130,14 @@ pub data ListedReport {
   reported_by: Text,
   reported_at: Moment,
   status: Status,
+  decided: Decided?,
 }
 
 fn status_of(db: State, filed: Filed) -> Status {
-  if db.takes_meetings(filed.topic_id) { :waiting } else { :lapsed }
+  match filed.report.decision?.verdict {
+    some(:dismissed(_)) => :dismissed
+    none => if db.takes_meetings(filed.topic_id) { :waiting } else { :lapsed }
+  }
 }
 
 fn describe(db: State, filed: Filed) -> ListedReport {
@@ -96,6 +151,13 @@ fn describe(db: State, filed: Filed) -> ListedReport {
     reported_by: account.name_of(db, filed.reporter_id),
     reported_at: filed.report.at,
     status: status_of(db, filed),
+    decided: filed.report.decision.map(decision => Decided {
+      by: account.name_of(db, decision.by),
+      at: decision.at,
+      reason: match decision.verdict {
+        :dismissed(reason) => Text(reason)
+      },
+    }),
   }
 }
 

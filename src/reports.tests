@@ -1,4 +1,4 @@
-import calls { Edit }
+import calls { Edit, Seen }
 import test_tabs { BrowserTab, css }
 import server/scenarios { TestClient, checkpoint, last_as_reply, wait }
 import ./board { pick }
@@ -7,6 +7,7 @@ import ./main { play }
 import ./people { id_of }
 import ./topics { close_topic }
 import ./town { Town, plan_in, town }
+import ./meetings
 
 with scenarios
 
@@ -155,5 +156,61 @@ test "the form says nothing of a majority, and explains a time that hasn't come"
     tab.click("Send the report")
     expect tab.has_text(css("form"), "That time hasn't come yet")
     expect not tab.screen().contains("majority")
+  })
+}
+
+test "a waiting report counts for nothing, and its people see why it was dismissed" with test_tabs {
+  play(() => {
+    here = town()
+    (ann, bob, rae) = (here.join("Ann"), here.join("Bob"), here.join("Rae"))
+    id = here.report(rae, "Rae Ann Bob")
+    expect here.ask(ann, "Ann Cy", hours: 24 * 7) is :booked
+    expect rae.open_tab("/reports").count(css(".actions")) == 0
+    expect rae.send(Server.reports.dismiss(here.buses, id, "Oops")) fails e
+      and e.message == "Only the clerk can enter or dismiss a report."
+
+    wait(1m)
+    (tab, since) = (here.clerk.open_tab("/reports"), checkpoint())
+    tab.click("Dismiss")
+    tab.type("Reason", " ")
+    tab.click("Dismiss it for good")
+    expect tab.has_text(css("dialog"), "Give a reason")
+    tab.type("Reason", "Ann and Bob were away")
+    tab.click("Dismiss it for good")
+    for viewer in [rae, copy ann, bob] {
+      expect viewer.open_tab("/reports").texts(css(".badge, .history")) == [
+        "Dismissed",
+        "Reported by Rae on Mar 1, 2027. Dismissed by Board Clerk on Mar 1, 2027: “Ann and Bob were away”",
+      ]
+    }
+
+    wait(1m)
+    expect since.outgoing_calls("MAIL").size == 3
+    expect last_as_reply(since.outgoing_calls("MAIL rae@example.com")).body.lines()[0]
+      == "A report has been dismissed. The clerk has given a reason."
+    expect here.clerk.send(Server.reports.dismiss(here.buses, id, "Again")) fails e
+      and e.message == "This report has already been entered or dismissed."
+    expect ann.send(Server.meetings.mine()).map(it => it.status) == [:upcoming]
+  })
+}
+
+test "the clerk is told how many reports would lapse before closing a topic" with test_tabs {
+  play(() => {
+    here = town()
+    dismissed = here.report(here.clerk, "Ann Pat")
+    here.clerk.send(Server.reports.dismiss(here.buses, dismissed, "Not so"))
+    here.clerk.send(Server.reports.send(here.lunches, here.group("Di Ed"), plan_in(-1)))
+    earlier = here.clerk.send(Server.topics.closing_effect(here.buses))
+    id = here.report(here.clerk, "Bob Pat")
+    expect here.clerk.send(Server.topics.close(Seen.of(earlier), "")) fails e
+      and e.code == "changed_elsewhere"
+
+    tab = here.clerk.open_tab("/topics/{here.buses}")
+    tab.click("Close topic")
+    expect tab.is_visible("1 waiting report will lapse.")
+    tab.click("Close it for good")
+    expect reports_for(here.clerk) == ["Ann Pat dismissed", "Di Ed waiting", "Bob Pat lapsed"]
+    expect here.clerk.send(Server.reports.dismiss(here.buses, id, "Too late")) fails e
+      and e.message == "This report has lapsed, since its topic takes no more meetings."
   })
 }

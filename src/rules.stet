@@ -128,8 +128,11 @@ pub State is saved_state.Stored {
     kept_reporter = tx.keeps_rule("a report is of the past, and in its sender's name", own_reports)
     proved require kept_reporter
 
-    as_sent = reports.all_old_rows(before.reports, _ => false)
-    kept_reports = tx.keeps_rule("a report isn't edited or removed", as_sent)
+    as_sent = reports.all_changes(before.reports, (_, was, now) => {
+      was is none or (is_clerk and is_only_decided(was, now, tx.user_id, tx.now))
+    })
+
+    kept_reports = tx.keeps_rule("a report only changes when the clerk decides it, once", as_sent)
     proved require kept_reports
 
     // Canceling and bowing out are free, so that nobody is kept in a meeting.
@@ -250,4 +253,19 @@ fn may_report(now: Private<Report>?, user_id: Str, is_clerk: Bool, time: Moment)
     and (is_clerk or report.attendees.has(user_id))
     and report.plan.starts <= time
     and report.at == time
+    and report.decision is none
+}
+
+fn is_only_decided(
+  was: Private<Report>?,
+  now: Private<Report>?,
+  user_id: Str,
+  time: Moment,
+) -> Bool {
+  (some(earlier), some(later)) = (was, now) else return false
+  later.owner == earlier.owner
+    and opened(earlier) == Report { ..opened(later), decision: none }
+    and opened(later).decision is some(decision)
+    and decision.by == user_id
+    and decision.at == time
 }

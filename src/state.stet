@@ -27,6 +27,9 @@ pub type Place = Text
 
 pub type Note = Text where it.char_count() <= 600, "Keep this to 600 characters."
 
+pub type Reason = Text
+  where not it.is_blank() and it.char_count() <= 600, "Give a reason, in up to 600 characters."
+
 // Whether a reader would take two names or titles for the same one.
 pub fn is_same_name(one: Str, other: Str) -> Bool { comparable(one) == comparable(other) }
 
@@ -76,8 +79,12 @@ pub data Meeting {
 // A request that would have made a majority.
 pub data Refusal { attendees: Attendees, at: Moment }
 
+pub type Verdict = dismissed(reason: Reason)
+
+pub data Decision { by: Text, at: Moment, verdict: Verdict }
+
 // A conversation that was never booked. `at` is when it was reported.
-pub data Report { attendees: Attendees, plan: Plan, at: Moment }
+pub data Report { attendees: Attendees, plan: Plan, at: Moment, decision: Decision? = none }
 
 // How many requests, moves and reports a member sent on the last day that they sent any. Days are
 // UTC's.

@@ -368,6 +368,43 @@ test "a report isn't edited or removed" {
   expect not is_allowed_from(before, "clerk", current => current.reports.remove(call_key))
 }
 
+fn decided(report: Report, verdict: Verdict, by: Str = "clerk", on: Int = 10) -> Report {
+  Report { ..report, decision: Decision { by, at: day(on), verdict } }
+}
+
+fn may_decide(before: State, user_id: Str, report: Report) -> Bool {
+  is_allowed_from(before, user_id, current => {
+    current.tallies.put(user_id, tally(1))
+    current.reports.put(call_key, Private("cy", copy report))
+  })
+}
+
+test "only the clerk decides a report, in their own name and on today's date" {
+  (before, call) = (with_report(["cy", "di"]), report_of(["cy", "di"]))
+  expect may_decide(before, "clerk", decided(call, :dismissed("No")))
+  expect not may_decide(before, "cy", decided(call, :dismissed("No"), by: each("cy", "clerk")))
+  untrue = each(
+    decided(call, :dismissed("No"), by: "cy"),
+    decided(call, :dismissed("No"), on: 9),
+    decided(report_of(["cy", "ed"]), :dismissed("No")),
+  )
+  expect not may_decide(before, "clerk", untrue)
+  expect not may_file("clerk", "clerk", decided(call, :dismissed("No")))
+}
+
+test "a report is decided once, and not after it has lapsed" {
+  var before = with_report(["cy", "di"])
+  call = report_of(["cy", "di"])
+  if each(true, false) {
+    before.reports.put(call_key, Private("cy", decided(call, :dismissed("Not so"))))
+    expect not may_decide(before, "clerk", call)
+  } else {
+    before.topics.put("buses", each(closed(buses()), made_public(buses())))
+  }
+
+  expect not may_decide(before, "clerk", decided(call, :dismissed("No")))
+}
+
 // ## The daily limit
 
 // Pat has sent `earlier`, and their change leaves `later` as their tally.

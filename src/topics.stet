@@ -5,6 +5,7 @@ import ./access
 import ./access { Entry, Viewer }
 import ./meetings
 import ./news_mail
+import ./reports
 import ./roles { Role }
 import ./state { Cause, Closing, PublicOnly, State, Title, Topic }
 
@@ -21,8 +22,9 @@ pub data ListedTopic {
   closed: Closed?,
 }
 
-// What the clerk is told before closing a topic. `upcoming` meetings would be called off.
-pub data ClosingEffect { id: Text, title: Text, upcoming: Int }
+// What the clerk is told before closing a topic. `upcoming` meetings would be called off, and
+// `lapsing` reports would lapse.
+pub data ClosingEffect { id: Text, title: Text, upcoming: Int, lapsing: Int }
 
 fn Details.new(topic: Topic) -> Details { Details { title: topic.title, summary: topic.summary } }
 
@@ -121,7 +123,12 @@ fn still_to_meet(db: State, viewer: Viewer, ids: [Text], now: Moment) -> List<Te
 }
 
 fn effect_of_closing(db: State, viewer: Viewer, id: Str, now: Moment) -> ClosingEffect {
-  ClosingEffect { id, title: find(db, id).title, upcoming: upcoming_on(db, viewer, id, now).size }
+  ClosingEffect {
+    id,
+    title: find(db, id).title,
+    upcoming: upcoming_on(db, viewer, id, now).size,
+    lapsing: reports.waiting_on(db, viewer, id),
+  }
 }
 
 fn upcoming_on(db: State, viewer: Viewer, id: Str, now: Moment) -> List<Entry> {

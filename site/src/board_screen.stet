@@ -124,6 +124,9 @@ view WarningsDialog(warnings: [Warning], have_changed: Bool, on.close) {
                 <small>
                   "{warning.upcoming.with_noun("meeting", "meetings")} would be called off."
                 </small>
+                if warning.lapsing > 0 {
+                  <small>"{warning.lapsing.with_noun("report", "reports")} would lapse."</small>
+                }
               </div>
             </li>
           }

@@ -1,10 +1,12 @@
 // The reports that someone is in. The clerk gets them all.
 import icons { Icon }
+import ../../src/account
 import ../../src/reports
 import ./layout { Shell }
 import ./report_card { ReportCards }
 
 view ReportsScreen() at "/reports" in Shell {
+  live me = await Server.account.me()
   live listed = await Server.reports.list()
   live waiting = @listed.filter(it => it.status is :waiting)
   live earlier = @listed.filter(it => it.status is not :waiting).reversed()
@@ -26,13 +28,13 @@ view ReportsScreen() at "/reports" in Shell {
     if @waiting.is_empty() {
       <p class="empty">"No reports are waiting."</p>
     } else {
-      <ReportCards reports={@waiting} id="waiting"/>
+      <ReportCards reports={@waiting} is_clerk={@me.role is :clerk} id="waiting"/>
     }
   </section>
   if not @earlier.is_empty() {
     <section>
       <h2>"Earlier"</h2>
-      <ReportCards reports={@earlier} id="earlier"/>
+      <ReportCards reports={@earlier} is_clerk={@me.role is :clerk} id="earlier"/>
     </section>
   }
 }

@@ -91,6 +91,11 @@ view CloseForm(effect: ClosingEffect, on.close) {
         "{effect.upcoming.with_noun("upcoming meeting", "upcoming meetings")} will be called off."
       </p>
     }
+    if effect.lapsing > 0 {
+      <p class="alert warning">
+        "{effect.lapsing.with_noun("waiting report", "waiting reports")} will lapse."
+      </p>
+    }
     <div>
       <label>
         "How it was settled (optional)"
