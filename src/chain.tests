@@ -56,3 +56,25 @@ test "each person is in one chain, with just those who are linked to them" (
     }
   }
 }
+
+test "taking meetings one at a time finds the same majorities as starting afresh" (
+  pairs: List<(Person, Person)>,
+  board_size: Person,
+) {
+  board = List.filled_by(board_size, member => "{member}")
+  var chains = Chains([])
+  for (one, other) in pairs {
+    group: Group = ["{one}", "{other}"]
+    is_majority = reaches_majority(board, chains.meetings + [group])
+    expect chains.would_reach_majority(board, group) == is_majority
+    if not is_majority { chains.add(group) }
+  }
+}
+
+test "a meeting that joins two chains counts both, and each board member once" {
+  var chains = Chains(groups("Ap Bq Cr"))
+  expect not chains.would_reach_majority(people("ABCDE"), people("pqAB"))
+  chains.add(people("pq"))
+  expect chains.would_reach_majority(people("ABCDE"), people(each("pr", "qC", "AD")))
+  expect not chains.would_reach_majority(people("ABCDE"), people(each("rD", "ps")))
+}
