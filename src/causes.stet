@@ -19,10 +19,10 @@ pub fn cause_of(db: State, viewer: Viewer, topic_id: Str) -> ShownCause? {
 
   viewer.permit(:see_everything)
   public_only = try topics.find(db, topic_id).public_only
-  :election(seats) = try public_only.cause
+  some(:election(seats)) = public_only.cause else return none
 
   // The meetings that it called off counted toward that majority, though they're in no chain now.
-  counted = viewer.meetings_on(db, topic_id).filter(entry => entry.meeting.canceled_by is none)
+  counted = viewer.meetings_on(db, topic_id).filter(entry => entry.meeting.stands())
   majority = chain.majority_among(seats, counted.map(entry => entry.meeting.attendees))
   ShownCause { majority: board.persons(db, seats, majority), board_size: seats.size }
 }

@@ -100,6 +100,7 @@ fn upcoming(db: State, tx: Tx, topic_id: Str, id: Str, action: MeetingAction) ->
 
   entry = access.actor(tx).meeting_for(db, topic_id, id, action)
   if entry.meeting.canceled_by is not none { fail calls.invalid("This meeting has been canceled.") }
+  if entry.meeting.displaced_by is not none { fail calls.invalid("This meeting was called off.") }
   topics.check_takes_meetings(db, topic_id)
   if entry.meeting.plan.starts <= tx.now {
     fail calls.invalid("This meeting has begun, so it stays in the book until the topic is closed.")
@@ -130,7 +131,7 @@ spec fn may_change(db: State, tx: Tx, key: (Text, Text), action: MeetingAction) 
   tx.role >= Role.member.rank()
     and has_the_right
     and db.takes_meetings(key.0)
-    and meeting.canceled_by is none
+    and meeting.stands()
     and meeting.plan.starts > tx.now
 }
 

@@ -8,7 +8,8 @@ import ./state { Meeting, State, Topic }
 
 pub type Plan = state.Plan
 
-// A meeting is called off if its topic becomes public only or is closed before it begins.
+// A meeting is called off if its topic becomes public only or is closed before it begins, or if an
+// entry displaces it.
 pub type Status = upcoming | held | canceled | called_off
 
 // What someone's decision to cancel or bow out depends on.
@@ -29,6 +30,7 @@ pub data ListedMeeting {
 
 pub fn status_of(meeting: Meeting, topic: Topic, now: Moment) -> Status {
   if meeting.canceled_by is not none { return :canceled }
+  if meeting.displaced_by is not none { return :called_off }
   if topic.public_only is some(it) and it.since < meeting.plan.starts { return :called_off }
   if topic.closing is some(closing) and closing.at < meeting.plan.starts { return :called_off }
   if meeting.plan.starts <= now { :held } else { :upcoming }

@@ -84,12 +84,12 @@ fn counted_meetings(db: State, viewer: Viewer, topic_id: Str, now: Moment) -> Li
 
   entries = viewer.meetings_on(db, topic_id)
   prove every entry in entries {
-    if entry.meeting.canceled_by is none { db.counts(topic_id, entry.meeting.attendees) }
+    if entry.meeting.stands() { db.counts(topic_id, entry.meeting.attendees) }
   }
 
   all = meetings.listed(db, viewer, entries, now)
   prove every meeting in all {
-    if meeting.status is not :canceled { db.counts(topic_id, meeting.booking.attendees) }
+    if meeting.status is :upcoming | :held { db.counts(topic_id, meeting.booking.attendees) }
   }
 
   all.filter(meeting => meeting.status is :upcoming | :held)

@@ -4,17 +4,18 @@ part of state
 
 // ## The rule
 
-// Every meeting counts unless it was canceled, whether it's past or still to come.
+// Every meeting counts unless it was canceled or an entry called it off, whether it's past or still
+// to come.
 fn counted(stored: Private<Meeting>?) -> Group? {
   // The rule and the code both call this, so only this claim would notice a mistake in it.
-  claim if stored is some(row) and opened(row).canceled_by is none {
+  claim if stored is some(row) and opened(row).stands() {
     result == some(opened(row).attendees)
   } else {
     result is none
   }
 
   meeting = opened(try stored)
-  if meeting.canceled_by is none { copy meeting.attendees } else { none }
+  if meeting.stands() { copy meeting.attendees } else { none }
 }
 
 pub spec fn State.counts(self, topic_id: Text, group: Group) -> Bool {
@@ -116,7 +117,7 @@ pub fn State.would_reach_majority(self, topic_id: Str, newcomers: Group) -> Bool
 // The meeting that's saved under this key counts, and has each of these people in it.
 pub spec fn State.has_all_of(self, key: (Text, Text), people: Group) -> Bool {
   @meetings.row(key) is some(stored)
-    and contents(stored).canceled_by is none
+    and contents(stored).stands()
     and every person in people { contents(stored).attendees.has(person) }
 }
 

@@ -117,7 +117,7 @@ pub fn waiting_on(db: State, viewer: Viewer, topic_id: Str) -> Int {
 // ## As they're shown
 
 // A report lapses if its topic stops taking meetings while it waits.
-pub type Status = waiting | lapsed | dismissed
+pub type Status = waiting | lapsed | dismissed | entered
 
 pub data Decided { by: Text, at: Moment, reason: Text? }
 
@@ -135,6 +135,7 @@ pub data ListedReport {
 
 fn status_of(db: State, filed: Filed) -> Status {
   match filed.report.decision?.verdict {
+    some(:entered) => :entered
     some(:dismissed(_)) => :dismissed
     none => if db.takes_meetings(filed.topic_id) { :waiting } else { :lapsed }
   }
@@ -154,9 +155,7 @@ fn describe(db: State, filed: Filed) -> ListedReport {
     decided: filed.report.decision.map(decision => Decided {
       by: account.name_of(db, decision.by),
       at: decision.at,
-      reason: match decision.verdict {
-        :dismissed(reason) => Text(reason)
-      },
+      reason: if decision.verdict is :dismissed(reason) { Text(reason) } else { none },
     }),
   }
 }

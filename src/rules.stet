@@ -39,17 +39,17 @@ pub State is saved_state.Stored {
     kept_records = tx.keeps_rule("a topic's record has its real dates and board", true_records)
     proved require kept_records
 
-    // The old board had no majority, so only a change of board can pass this.
     only_for_a_majority = topics.all_changes(before.topics, (id, was, now) => {
       now?.public_only == was?.public_only
         or (before.takes_meetings(id)
-          and now?.public_only
-            == some(PublicOnly { since: tx.now, board: before.board, cause: :election(board) })
-          and before.reaches_majority(board, id))
+          and now?.public_only is some(public_only)
+          and public_only.since == tx.now
+          and public_only.board == before.board
+          and is_real_cause(before, after, id, public_only.cause, tx.now))
     })
 
     kept_public = tx.keeps_rule(
-      "a topic is only made public only by a board that makes a majority there, and stays so",
+      "a topic is only made public only by a real majority, and stays so",
       only_for_a_majority,
     )
     proved require kept_public
@@ -71,9 +71,11 @@ pub State is saved_state.Stored {
     kept_open = tx.keeps_rule("meetings only change while their topic takes them", on_open_topics)
     proved require kept_open
 
-    only_ahead =
-      meetings.all_changes(before.meetings, (_, was, now) => { is_only_ahead(was, now, tx.now) })
-    kept_past = tx.keeps_rule("the past is never changed or added to", only_ahead)
+    only_ahead = meetings.all_changes(before.meetings, (key, was, now) => {
+      is_only_ahead(was, now, tx.now) or is_entered_late(before, after, key)
+    })
+
+    kept_past = tx.keeps_rule("the past is never changed, and only an entry adds to it", only_ahead)
     proved require kept_past
 
     with_notice = meetings.all_changes(
@@ -86,15 +88,16 @@ pub State is saved_state.Stored {
     )
     proved require kept_notice
 
-    by_right = meetings.all_changes(before.meetings, (_, was, now) => {
-      tx.role >= Role.member.rank() and may_change(was, now, tx.user_id, is_clerk)
+    by_right = meetings.all_changes(before.meetings, (key, was, now) => {
+      (tx.role >= Role.member.rank() and may_change(was, now, tx.user_id, is_clerk))
+        or is_entered_late(before, after, key)
     })
 
     kept_rights = tx.keeps_rule("nobody makes or changes someone else's meeting", by_right)
     proved require kept_rights
 
-    stays_canceled = meetings.all_changes(before.meetings, (_, was, _) => not is_canceled(was))
-    kept_canceled = tx.keeps_rule("a canceled meeting isn't changed", stays_canceled)
+    stays_off = meetings.all_changes(before.meetings, (_, was, _) => not is_off(was))
+    kept_canceled = tx.keeps_rule("a canceled or displaced meeting isn't changed", stays_off)
     proved require kept_canceled
 
     same_people = meetings.all_changes(before.meetings, (_, was, now) => {
@@ -134,6 +137,25 @@ pub State is saved_state.Stored {
 
     kept_reports = tx.keeps_rule("a report only changes when the clerk decides it, once", as_sent)
     proved require kept_reports
+
+    all_count = reports.all_changes(before.reports, (key, _, _) => {
+      entered_at(before, after, key) is none
+        or topics.get(key.0)?.public_only?.cause == some(:breach(key.1))
+        or (is_entered_late(before, after, key) and displaces_only_majorities(before, after, key.0))
+    })
+
+    kept_entries = tx.keeps_rule(
+      "an entry is a breach, or adds its meeting and calls off only those that make a majority",
+      all_count,
+    )
+    proved require kept_entries
+
+    only_entries = meetings.all_changes(before.meetings, (key, was, now) => {
+      has_true_marks(before, after, key, was, now)
+    })
+
+    kept_marks = tx.keeps_rule("only an entry marks a meeting as late or displaced", only_entries)
+    proved require kept_marks
 
     // Canceling and bowing out are free, so that nobody is kept in a meeting.
     is_free = meetings.all_changes(before.meetings, (_, was, now) => keeps_its_plan(was, now))
@@ -180,6 +202,17 @@ fn has_true_record(was: Topic?, now: Topic?, board: [Text], time: Moment) -> Boo
   closing.at == time and closing.board == board
 }
 
+// The old board had no majority, so an election can only pass this if the board has changed.
+fn is_real_cause(before: State, after: State, topic_id: Str, cause: Cause?, time: Moment) -> Bool {
+  match cause {
+    none => false
+    some(:election(new_board)) =>
+      new_board == after.board and before.reaches_majority(new_board, topic_id)
+    some(:breach(report_id)) => entered_at(before, after, (topic_id, report_id)) is some(stored)
+      and before.breaches(topic_id, opened(stored).attendees, time)
+  }
+}
+
 // A meeting is never removed, and it has to be in the future both before and after a change.
 fn is_only_ahead(was: Private<Meeting>?, now: Private<Meeting>?, time: Moment) -> Bool {
   if was is some(earlier) and opened(earlier).plan.starts <= time { return false }
@@ -201,9 +234,7 @@ fn keeps_its_plan(was: Private<Meeting>?, now: Private<Meeting>?) -> Bool {
   was is some(earlier) and now is some(later) and opened(later).plan == opened(earlier).plan
 }
 
-fn is_canceled(stored: Private<Meeting>?) -> Bool {
-  stored is some(row) and opened(row).canceled_by is not none
-}
+fn is_off(stored: Private<Meeting>?) -> Bool { stored is some(row) and not opened(row).stands() }
 
 // Who may book, move or cancel a meeting. `keeps_its_people` says who may leave one.
 fn may_change(
@@ -268,4 +299,21 @@ fn is_only_decided(
     and opened(later).decision is some(decision)
     and decision.by == user_id
     and decision.at == time
+}
+
+fn has_true_marks(
+  before: State,
+  after: State,
+  key: (Text, Text),
+  was: Private<Meeting>?,
+  now: Private<Meeting>?,
+) -> Bool {
+  later = opened(now else return false)
+  stored = was
+    else return is_entered_late(before, after, key)
+      or (later.entered_late is none and later.displaced_by is none)
+
+  report_id = later.displaced_by else return later.entered_late == opened(stored).entered_late
+  later == Meeting { ..opened(stored), displaced_by: report_id }
+    and is_entered_late(before, after, (key.0, report_id))
 }

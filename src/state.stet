@@ -1,5 +1,6 @@
 // What the server saves. Rows are held in memory, and each change is synced to a log on disk before
 // the reply is sent. rules.stet says how they may change.
+part late_entries
 part quorum
 part rules
 
@@ -12,7 +13,7 @@ import server/store
 import ../share/limits {
   fewest_people, has_no_repeats, hours_of_notice, most_people, most_requests_a_day,
 }
-import ./chain { Group }
+import ./chain { Chains, Group }
 import ./roles { Role }
 
 // A form shows the message that follows each `where`.
@@ -53,7 +54,7 @@ pub data Closing { at: Moment, outcome: Note, board: List<Text> }
 
 // A topic's meetings never change once it's public only, so its cause is enough to tell who made
 // the majority. Only someone who can open those meetings can work that out.
-pub type Cause = election(new_board: List<Text>)
+pub type Cause = election(new_board: List<Text>) | breach(report_id: Text)
 
 // `board` is the one that sat until then. Early releases didn't keep the `cause`, which was always
 // an election.
@@ -69,17 +70,30 @@ pub data Topic {
 
 pub data Plan { starts: Moment, place: Place, purpose: Note }
 
+// Which clerk entered a report as a meeting, and when.
+pub data LateEntry { by: Text, at: Moment }
+
 pub data Meeting {
   attendees: Attendees,
   plan: Plan,
   bowed_out: List<Text> = [],
   canceled_by: Text? = none,
+  entered_late: LateEntry? = none,
+  displaced_by: Text? = none,  // the id of the report whose entry called it off
+}
+
+// Whether it counts in a chain, for as long as its topic takes meetings.
+pub fn Meeting.stands(self) -> Bool {
+  claim result == (@canceled_by is none and @displaced_by is none)
+
+  @canceled_by is none and @displaced_by is none
 }
 
 // A request that would have made a majority.
 pub data Refusal { attendees: Attendees, at: Moment }
 
-pub type Verdict = dismissed(reason: Reason)
+// A breach is `entered` too. Its topic's Cause tells them apart, so its own people can't.
+pub type Verdict = entered | dismissed(reason: Reason)
 
 pub data Decision { by: Text, at: Moment, verdict: Verdict }
 
@@ -115,7 +129,8 @@ pub type State {
   pub board: Board = [],
   pub topics: store.Table<Text, Topic> = store.Table(),  // by id
 
-  // By the topic's id and the meeting's. A meeting's owner is whoever requested it.
+  // By the topic's id and the meeting's. A meeting's owner is whoever requested it. One that was
+  // entered late has its report's key and owner.
   pub meetings: store.Table<(Text, Text), Private<Meeting>, store.InMemory, MeetingIndexes> =
     store.Table(),
 

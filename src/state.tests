@@ -128,7 +128,7 @@ test "a meeting needs an open topic" {
   expect not may_save("cy", "new", "cy", meeting_of(["cy", "di"]), topic: each("budget", "nothing"))
 }
 
-test "the past is never changed or added to" {
+test "the past is never changed, or added to without a report" {
   past = meeting_of(["ann", "pat"], on: 5)
   expect not may_save(
     "clerk",
@@ -403,6 +403,113 @@ test "a report is decided once, and not after it has lapsed" {
   }
 
   expect not may_decide(before, "clerk", decided(call, :dismissed("No")))
+}
+
+// ## Entries
+
+fn late(attendees: Attendees, by: Str = "clerk") -> Meeting {
+  Meeting { ..meeting_of(attendees, on: 9), entered_late: LateEntry { by, at: day(10) } }
+}
+
+fn displaced(meeting: Meeting, by: Str = "call") -> Meeting {
+  Meeting { ..meeting, displaced_by: by }
+}
+
+// The clerk enters a report of these people, and makes this edit in the same change.
+fn may_enter(attendees: Attendees, make_edit: fn(edit State)) -> Bool {
+  is_allowed_from(with_report(attendees), "clerk", current => {
+    current.reports.put(call_key, Private(attendees[0], decided(report_of(attendees), :entered)))
+    make_edit(edit current)
+  })
+}
+
+test "an entry adds just the meeting that was reported, and says who entered it" {
+  pair_of: Attendees = ["cy", "di"]
+  expect may_enter(pair_of, current => current.meetings.put(call_key, Private("cy", late(pair_of))))
+  expect not may_enter(pair_of, _ => {})
+  untrue = each(
+    Private("clerk", late(pair_of)),
+    Private("cy", late(["cy", "ed"])),
+    Private("cy", late(pair_of, by: "cy")),
+    Private("cy", meeting_of(pair_of, on: 9)),
+  )
+  expect not may_enter(pair_of, current => current.meetings.put(call_key, untrue))
+  expect not may_enter(pair_of, current => {
+    for id in ["call", "twice"] {
+      current.meetings.put(("buses", id), Private("cy", late(pair_of)))
+    }
+  })
+}
+
+test "a report adds no meeting unless the clerk enters it in that change" {
+  (user_id, call) = (each("cy", "clerk"), report_of(["cy", "di"]))
+  var before = with_report(call.attendees)
+  if user_id == "clerk" and each(true, false) {
+    before.reports.put(call_key, Private("cy", decided(call, each(:entered, :dismissed("No")))))
+  }
+
+  expect not is_allowed_from(before, user_id, current => {
+    current.tallies.put(user_id, tally(1))
+    if user_id == "cy" {
+      current.reports.put(call_key, Private("cy", decided(call, :entered, by: "cy")))
+    }
+
+    current.meetings.put(call_key, Private("cy", late(call.attendees, by: user_id)))
+  })
+}
+
+// With Cy's call to Pat, Pat's next meeting would bring in Bo as a third.
+test "an entry calls off the meetings that would make a majority, and no others" {
+  (id, row, is_needed) = each(
+    ("next", Private("pat", displaced(next_meeting())), true),
+    ("next", Private("pat", displaced(next_meeting(), by: "another")), false),
+    ("next", Private("pat", next_meeting()), false),
+    ("past", Private("ann", displaced(meeting_of(["ann", "pat"], on: 5))), false),
+  )
+  has_spare = each(false, true)
+  is_saved = may_enter(["cy", "pat"], current => {
+    current.meetings.put(call_key, Private("cy", late(["cy", "pat"])))
+    current.meetings.put(("buses", id), row)
+    if has_spare {
+      current.meetings.put(("buses", "pair"), Private("tom", displaced(pair())))
+    }
+  })
+
+  expect is_saved == (is_needed and not has_spare)
+}
+
+test "nothing else marks a meeting as late or displaced, and a displaced one stays so" {
+  marked =
+    each(displaced(pair()), Meeting { ..pair(), entered_late: late(["a", "b"]).entered_late })
+  (id, owner) = each(("pair", "tom"), ("new", "clerk"))
+  expect not may_save("clerk", id, owner, marked)
+
+  var before = sample_state()
+  before.meetings.put(("buses", "pair"), Private("tom", displaced(pair())))
+  row = Private("tom", each(pair(), canceled(displaced(pair()), "clerk")))
+  expect not is_allowed_from(
+    before,
+    "clerk",
+    current => current.meetings.put(("buses", "pair"), row),
+  )
+}
+
+test "only a real breach makes a topic public only, and it joins no chain" {
+  public = made_public(buses(), cause: :breach("call"))
+  three: Attendees = ["cy", "di", "pat"]
+  expect may_enter(three, current => current.topics.put("buses", public))
+  expect not is_allowed_from(
+    with_report(three),
+    "clerk",
+    current => current.topics.put("buses", public),
+  )
+  expect not may_enter(three, current => {
+    current.meetings.put(call_key, Private("cy", late(three)))
+    if each(true, false) { current.topics.put("buses", public) }
+  })
+
+  // This only makes a majority with a meeting that hasn't begun.
+  expect not may_enter(["cy", "pat"], current => current.topics.put("buses", public))
 }
 
 // ## The daily limit

@@ -8,6 +8,7 @@ table status_label(status: Status) -> Str {
   :waiting   => "Waiting"
   :lapsed    => "Lapsed"
   :dismissed => "Dismissed"
+  :entered   => "Entered"
 }
 
 pub view ReportCards(reports: [ListedReport], is_clerk: Bool, ...CardList) {
