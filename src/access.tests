@@ -6,6 +6,7 @@ import ./account { joined, signed_in }
 import ./address { change_email }
 import ./board { seat }
 import ./changes
+import ./entering { enter_as_shown }
 import ./main { play }
 import ./meetings { own_meetings }
 import ./state { Attendees }
@@ -105,7 +106,7 @@ fn try_calls(here: Town, pat: TestClient) {
   _ = here.ask(pat, "Pat Di")
 
   // This would be a majority with some of the secret meetings.
-  _ = pat.post_call(Server.reports.send(here.buses, here.group("Pat Cy Quinn"), plan_in(-1)))
+  report_id = here.report(pat, "Pat Cy Quinn")
 
   // A mistaken request is refused before any chain is looked at, so it has nothing to tell.
   _ = pat.post_call(Server.requests.send("nothing", here.group("Pat Bob"), plan_in(25)))
@@ -118,6 +119,7 @@ fn try_calls(here: Town, pat: TestClient) {
   for outsider in [copy pat, anonymous()] {
     _ = outsider.post_call(Server.oversight.preview(here.buses, here.group("Pat Ann")))
     _ = outsider.post_call(Server.oversight.warnings(here.group("Ann Bob")))
+    _ = outsider.post_call(Server.entering.effect(here.buses, report_id))
   }
 
   _ = pat.post_call(Server.board.set([], Edit.of([], here.group("Pat Ann"))))
@@ -152,7 +154,7 @@ fn set_up_users(name: Str) -> Customer {
     staff_only: [
       "/_calls/people/*", "/_calls/oversight/*", "/_calls/topics/add", "/_calls/topics/update",
       "/_calls/topics/close", "/_calls/topics/closing_effect", "/_calls/board/set",
-      "/_calls/causes/*", "/_calls/reports/dismiss",
+      "/_calls/causes/*", "/_calls/reports/dismiss", "/_calls/entering/*",
     ],
     refused: [
       (signed_out, "/_calls/account/me"),
@@ -175,10 +177,11 @@ fn use_meetings(clerk: TestClient, member: TestClient, attendees: Attendees, nam
   later = Edit.of(bookings[2].plan, plan_in(99, place: place))
   _ = member.send(Server.changes.move(topic_id, bookings[2].id, later))
   member.send(Server.changes.bow_out(Seen.of(bookings[0])))
-  for hours in [-24, -48] {
+  for hours in [-24, -48, -72] {
     member.send(Server.reports.send(topic_id, attendees, plan_in(hours, place: place)))
   }
 
   ids = member.send(Server.reports.list()).map(it => copy it.id)
   clerk.send(Server.reports.dismiss(topic_id, ids[0], "Not so, {name}"))
+  enter_as_shown(clerk, topic_id, ids[1])
 }

@@ -1,5 +1,6 @@
 // Who sits on the board, and who else can be named in a meeting.
 import calls { Edit }
+import json { Json }
 import server/backend { Tx, User }
 import ./access
 import ./account
@@ -10,6 +11,8 @@ import ./state { Board, database, State }
 import ./topics
 
 pub data Person { key id: Text, name: Text, is_on_board: Bool }
+
+pub Person is Json
 
 // `board` is the one to go by, since a closed topic keeps the board that it had.
 pub fn person(db: State, board: [Text], id: Str) -> Person {

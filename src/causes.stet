@@ -1,9 +1,11 @@
 // Why a topic is public only, and who made its majority. Only the clerk sees this.
 import server/backend { User }
 import ./access
-import ./access { Viewer }
+import ./access { Filed, Viewer }
 import ./board { Person }
 import ./chain
+import ./meetings
+import ./oversight { ShownChain }
 import ./state { State }
 import ./topics
 
@@ -25,4 +27,12 @@ pub fn cause_of(db: State, viewer: Viewer, topic_id: Str) -> ShownCause? {
   counted = viewer.meetings_on(db, topic_id).filter(entry => entry.meeting.stands())
   majority = chain.majority_among(seats, counted.map(entry => entry.meeting.attendees))
   ShownCause { majority: board.persons(db, seats, majority), board_size: seats.size }
+}
+
+// The chain that a reported conversation forms with the meetings that had begun by `then`.
+pub fn breach_of(db: State, viewer: Viewer, filed: Filed, then: Moment) -> ShownChain {
+  listed = meetings.listed(db, viewer, viewer.meetings_on(db, filed.topic_id), then)
+  held = listed.filter(meeting => meeting.status is :held)
+  found = chain.chain_from(filed.report.attendees, oversight.groups_of(held))
+  oversight.shown(db, db.board_for(topics.find(db, filed.topic_id)), found, held)
 }

@@ -60,6 +60,17 @@ pub fn State.consequence_of(self, topic_id: Str, people: Group, now: Moment) -> 
   :displaces(displaced)
 }
 
+// Adds the meeting under its report's key, and calls off the topic's meetings that have these ids.
+pub fn State.enter_late(edit self, key: (Text, Text), late: Private<Meeting>, displaced: [Text]) {
+  for id in displaced {
+    stored = @meetings.get((key.0, id)) else panic("a displaced meeting exists")
+    called_off = Meeting { ..opened(stored), displaced_by: key.1 }
+    @meetings.put((key.0, id), Private(stored.owner, called_off))
+  }
+
+  @meetings.insert(key, late)
+}
+
 // ## For the rules
 
 // The report that this change enters under this key, if there is one.

@@ -15,6 +15,7 @@ import server/private_rows
 import server/saved_state
 import ./access
 import ./account
+import ./entering
 import ./oversight
 import ./people
 import ./requests
@@ -22,7 +23,7 @@ import ./routes
 import ./state { database }
 
 // Only these can look inside a saved meeting, refusal or report. Those in state tell no more than
-// whether there's a majority.
+// whether there's a majority, and which meetings would make one.
 claim never uses private_rows.read_as except [
   access.Viewer.open_meeting,
   access.Viewer.open_refusal,
@@ -31,6 +32,8 @@ claim never uses private_rows.read_as except [
   state.State.invariants,
   state.State.topics_with_majority,
   state.State.would_reach_majority,
+  state.State.consequence_of,
+  state.State.enter_late,
 ]
 
 // A query that could ask whether there would be a majority would let a member map the chains
@@ -41,6 +44,8 @@ claim never uses state.State.topics_with_majority except [
   oversight.warnings_for,
   state.State.invariants,
 ]
+
+claim never uses state.State.consequence_of except [entering.effect, entering.enter]
 
 // Whoever can set an account's address can sign in as its owner. This one way asks for the
 // caller's password, and only changes their own.

@@ -19,12 +19,14 @@ pub table News | subject: Str                               | advice: Str {
   public_only  | "One of your meetings has been called off" | "Its topic may now only be discussed in public."
   reported     | "A conversation has been reported"         | "It's waiting for the clerk."
   dismissed    | "A report has been dismissed"              | "The clerk has given a reason."
+  entered      | "A report has been entered"                | "It's now in the meeting book."
+  displaced    | "One of your meetings has been called off" | "Please don't hold it."
 }
 
 // The screen that a message links to.
 table screen_for(news: News) -> Str {
-  :reported or :dismissed => "reports"
-  else                    => "meetings"
+  :reported or :dismissed or :entered => "reports"
+  else                                => "meetings"
 }
 
 News is Json { is_saved = true }

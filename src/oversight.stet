@@ -95,11 +95,11 @@ fn counted_meetings(db: State, viewer: Viewer, topic_id: Str, now: Moment) -> Li
   all.filter(meeting => meeting.status is :upcoming | :held)
 }
 
-fn groups_of(listed: [ListedMeeting]) -> List<Group> {
+pub fn groups_of(listed: [ListedMeeting]) -> List<Group> {
   listed.map(meeting => meeting.booking.attendees)
 }
 
-fn shown(db: State, seats: [Text], found: Chain, counted: [ListedMeeting]) -> ShownChain {
+pub fn shown(db: State, seats: [Text], found: Chain, counted: [ListedMeeting]) -> ShownChain {
   claim every id: Text { result.has(id) == found.has(id) }
   claim result.is_counted_by(seats)
   claim every group: Group {

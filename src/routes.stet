@@ -6,6 +6,7 @@ import ./account_mail
 import ./board
 import ./causes
 import ./changes
+import ./entering
 import ./meetings
 import ./news_mail
 import ./oversight
@@ -29,6 +30,7 @@ pub fn add(edit router: backend.Router) {
   board.add_routes(edit router)
   causes.add_routes(edit router)
   changes.add_routes(edit router)
+  entering.add_routes(edit router)
   meetings.add_routes(edit router)
   oversight.add_routes(edit router)
   people.add_routes(edit router)

@@ -131,7 +131,7 @@ fn effect_of_closing(db: State, viewer: Viewer, id: Str, now: Moment) -> Closing
   }
 }
 
-fn upcoming_on(db: State, viewer: Viewer, id: Str, now: Moment) -> List<Entry> {
+pub fn upcoming_on(db: State, viewer: Viewer, id: Str, now: Moment) -> List<Entry> {
   topic = find(db, id)
   viewer.meetings_on(db, id)
     .filter(entry => meetings.status_of(entry.meeting, topic, now) is :upcoming)

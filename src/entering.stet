@@ -1,0 +1,127 @@
+// The clerk enters a report. What that does is worked out and saved in one change, so of two
+// changes that arrive together the second is tested against the first.
+import calls
+import codec
+import json { Json }
+import sha256
+import server/backend { Now, Tx, User }
+import server/private_rows { Private }
+import ./access
+import ./access { Entry, Filed, Viewer }
+import ./board { Person }
+import ./causes
+import ./news_mail
+import ./reports
+import ./roles { Role }
+import ./state { Consequence, LateEntry, Meeting, Report, State, Verdict }
+import ./topics
+
+pub data CalledOff { key id: Text, starts: Moment, people: List<Person> }
+
+CalledOff is Json
+
+// What the clerk is shown before entering a report. `lapsing` other reports would lapse.
+pub data Effect {
+  breach_by: List<Person>?,
+  called_off: List<CalledOff>,
+  lapsing: Int,
+  digest: Text,
+}
+
+// The clerk confirms a digest, since thousands of meetings wouldn't fit in a request.
+pub fn Effect.new(breach_by: List<Person>?, called_off: List<CalledOff>, lapsing: Int) -> Effect {
+  digest = codec.hex(sha256.sha256(json.encode((breach_by, called_off, lapsing))))
+  Effect { breach_by, called_off, lapsing, digest }
+}
+
+export query effect(user: User, db: State, now: Now, topic_id: Text, id: Text) -> Effect {
+  claim if succeeds {
+    user.role >= Role.clerk.rank()
+      and (result.breach_by is not none) == is_breach_at(db, (topic_id, id), now)
+  }
+
+  viewer = access.viewer(user)
+  filed = reports.find_waiting(db, viewer, topic_id, id)
+  effect_of(db, viewer, filed, db.consequence_of(topic_id, filed.report.attendees, now), now)
+}
+
+fn effect_of(
+  db: State,
+  viewer: Viewer,
+  filed: Filed,
+  consequence: Consequence,
+  now: Moment,
+) -> Effect {
+  claim if succeeds { (result.breach_by is not none) == (consequence is :breach) }
+
+  called_off = called_off_by(db, viewer, filed.topic_id, consequence, now).map(entry => CalledOff {
+    id: entry.id,
+    starts: entry.meeting.plan.starts,
+    people: board.persons(db, db.board, entry.meeting.attendees),
+  })
+
+  if consequence is not :breach { return Effect(none, called_off, 0) }
+  majority = causes.breach_of(db, viewer, filed, now).people.filter(person => person.is_on_board)
+  Effect(majority, called_off, reports.waiting_on(db, viewer, filed.topic_id) - 1)
+}
+
+// In the order that they were booked.
+fn called_off_by(
+  db: State,
+  viewer: Viewer,
+  topic_id: Str,
+  consequence: Consequence,
+  now: Moment,
+) -> List<Entry> {
+  upcoming = topics.upcoming_on(db, viewer, topic_id, now)
+  :displaces(ids) = consequence else return upcoming
+  displaced = Set.of(ids)
+  upcoming.filter(entry => displaced.has(entry.id))
+}
+
+// `confirmed` is the digest of the Effect that the clerk was shown.
+export mutation enter(edit db: State, edit tx: Tx, topic_id: Text, id: Text, confirmed: Text) {
+  spec key = (topic_id, id)
+  claim if succeeds {
+    old tx.role >= Role.clerk.rank()
+      and reports.is_waiting(old db, key)
+      and reports.verdict_at(db, key) == some(Verdict.entered)
+      and db.reports.differs_only_at((old db).reports, key)
+  }
+
+  // A breach changes no meeting, and anything else changes no topic.
+  claim if succeeds and is_breach_at(old db, key, old tx.now) {
+    identical(db, State { ..old db, reports: db.reports, topics: db.topics })
+      and db.topics.row(topic_id)
+        == topics.as_public_only(old db, topic_id, old tx.now, :breach(id))
+  } else if succeeds {
+    identical(db, State { ..old db, reports: db.reports, meetings: db.meetings })
+  }
+
+  viewer = access.actor(tx)
+  filed = reports.find_waiting(db, viewer, topic_id, id)
+  consequence = db.consequence_of(topic_id, filed.report.attendees, tx.now)
+  effect = effect_of(db, viewer, filed, consequence, tx.now)
+  if effect.digest != confirmed {
+    fail calls.invalid("Confirm what entering this report would do.").with_code("unconfirmed")
+  }
+
+  match consequence {
+    :breach => topics.make_public_only(edit db, edit tx, [topic_id], :breach(id))
+    :displaces(ids) => {
+      let_down = effect.called_off.flat_map(meeting => meeting.people.map(it => copy it.id))
+      news_mail.tell(edit tx, Set.of(let_down).keys(), :displaced)
+      Report { attendees, plan, .. } = filed.report
+      entered_late = LateEntry { by: tx.user_id, at: tx.now }
+      meeting = Private(filed.reporter_id, Meeting { attendees, plan, entered_late })
+      db.enter_late((topic_id, id), meeting, ids)
+    }
+  }
+
+  reports.decide(edit db, tx, filed, :entered)
+  news_mail.tell_with_clerks(edit tx, filed.report.attendees, :entered)
+}
+
+spec fn is_breach_at(db: State, key: (Text, Text), now: Moment) -> Bool {
+  db.reports.row(key) is some(stored) and db.is_breach(key.0, state.contents(stored).attendees, now)
+}

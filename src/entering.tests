@@ -1,0 +1,142 @@
+import calls { Edit, Seen }
+import server/scenarios { Checkpoint, TestClient, checkpoint, kill, last_as_reply, start, wait }
+import ./changes { first_booking }
+import ./main { play }
+import ./meetings { own_meetings }
+import ./oversight
+import ./people { id_of }
+import ./reports { reports_for }
+import ./town { Town, plan_in, town }
+
+with scenarios
+
+pub fn enter_as_shown(clerk: TestClient, topic_id: Str, id: Str) {
+  shown = clerk.send(Server.entering.effect(topic_id, id))
+  clerk.send(Server.entering.enter(topic_id, id, shown.digest))
+}
+
+// These people have met about the buses.
+pub fn town_where_met(meetings: [Str]) -> Town {
+  here = town()
+  for names in meetings { here.book(names, hours: 1) }
+  wait(2h)
+  here
+}
+
+fn spelled(people: [Person]) -> Text { people.map(it => copy it.name).join(" ") }
+
+// The chains on buses, as in "Ann Bob Pat: 2".
+pub fn chains_on_buses(here: Town) -> List<Text> {
+  found = here.clerk.send(Server.oversight.chains(here.buses)).chains
+  found.map(it => "{spelled(it.people)}: {it.board_members}").sorted()
+}
+
+// Who makes a breach, if anyone does, and who is in each meeting that would be called off.
+fn effect_in(here: Town, id: Str) -> (Text, List<Text>) {
+  shown = here.clerk.send(Server.entering.effect(here.buses, id))
+  (spelled(shown.breach_by else []), shown.called_off.map(it => spelled(it.people)))
+}
+
+// The first line of each mail that this person has been sent.
+pub fn mail_for(name: Str, since: Checkpoint) -> List<Text> {
+  sent = since.outgoing_calls("MAIL {name}@example.com")
+  List.filled_by(sent.size, i => Text(last_as_reply(sent[..=i]).body.lines()[0]))
+}
+
+pub const entered_mail = "A report has been entered. It's now in the meeting book."
+
+test "an entered call counts like any held meeting, and can't be changed" {
+  play(() => {
+    here = town_where_met(["Ann Pat"])
+    (bob, cy) = (here.join("Bob"), here.join("Cy"))
+    id = here.report(bob, "Bob Pat")
+    expect chains_on_buses(here) == ["Ann Pat: 1"] and effect_in(here, id) == ("", [])
+    enter_as_shown(here.clerk, here.buses, id)
+    expect chains_on_buses(here) == ["Ann Bob Pat: 2"] and reports_for(bob) == ["Bob Pat entered"]
+
+    call = first_booking(bob)
+    later = Edit.of(call.plan, plan_in(48))
+    for client in [bob, copy here.clerk] {
+      expect client.send(Server.changes.cancel(Seen.of(call))) fails e
+        and e.message.contains("has begun")
+      expect client.send(Server.changes.move(here.buses, id, later)) fails e
+        and e.message.contains("has begun")
+    }
+
+    kill()
+    start([])
+    expect here.ask(cy, "Cy Pat") is :would_be_majority
+  })
+}
+
+test "upcoming meetings are taken in the order that they were booked, and called off for good" {
+  play(() => {
+    here = town_where_met(["Ann Pat"])
+    (quinn, rae) = (here.join("Quinn"), here.join("Rae"))
+    expect here.ask(quinn, "Quinn Bob", hours: 24 * 9) is :booked
+    expect here.ask(rae, "Rae Cy", hours: 24 * 3) is :booked
+    here.book("Di Ed", hours: 24 * 4)
+    id = here.report(here.clerk, "Pat Quinn Rae")
+    expect effect_in(here, id) == ("", ["Cy Rae"])
+
+    wait(1m)
+    (since, displaced) = (checkpoint(), first_booking(rae))
+    enter_as_shown(here.clerk, here.buses, id)
+    wait(1m)
+    called_off = "One of your meetings has been called off. Please don't hold it."
+    expect mail_for("cy", since) == [called_off]
+    expect mail_for("rae", since) == [called_off, entered_mail]
+    expect since.outgoing_calls("MAIL").size == 5  // with Pat's and Quinn's
+    expect chains_on_buses(here) == ["Ann Bob Pat Quinn Rae: 2", "Di Ed: 2"]
+
+    quinn.send(Server.changes.cancel(Seen.of(own_meetings(quinn)[1].booking)))
+    expect rae.send(Server.changes.cancel(Seen.of(displaced))) fails e
+      and e.message == "This meeting was called off."
+    wait(24h * 5)
+    expect own_meetings(rae).map(it => it.status) == [:held, :called_off]
+    expect chains_on_buses(here) == ["Ann Pat Quinn Rae: 1", "Di Ed: 2"]
+    expect here.ask(rae, "Rae Cy") is :booked
+  })
+}
+
+test "a meeting that's called off doesn't count against a later one, and nobody is mailed twice" {
+  play(() => {
+    here = town_where_met(["Ann Pat"])
+    for names in ["Quinn Cy Rae", "Rae Cy", "Quinn Cy"] { here.book(names) }
+    id = here.report(here.clerk, "Bob Pat Quinn")
+    expect effect_in(here, id) == ("", ["Cy Quinn Rae", "Cy Quinn"])
+    wait(1m)
+    since = checkpoint()
+    enter_as_shown(here.clerk, here.buses, id)
+    wait(1m)
+    expect mail_for("cy", since).size == 1
+    expect chains_on_buses(here) == ["Ann Bob Pat Quinn: 2", "Cy Rae: 1"]
+  })
+}
+
+test "a member can't enter a report or see what that would do, and nor is a dismissed one entered" {
+  play(() => {
+    here = town()
+    bob = here.join("Bob")
+    id = here.report(bob, "Bob Pat")
+    digest = here.clerk.send(Server.entering.effect(here.buses, id)).digest
+    refusal = "Only the clerk can enter or dismiss a report."
+    expect bob.send(Server.entering.effect(here.buses, id)) fails e and e.message == refusal
+    expect bob.send(Server.entering.enter(here.buses, id, digest)) fails e and e.message == refusal
+
+    here.clerk.send(Server.reports.dismiss(here.buses, id, "Not so"))
+    expect here.clerk.send(Server.entering.enter(here.buses, id, digest)) fails e
+      and e.message == "This report has already been entered or dismissed."
+    expect chains_on_buses(here).is_empty()
+  })
+}
+
+test "a report is entered though its sender has since been disabled" {
+  play(() => {
+    here = town()
+    id = here.report(here.join("Bob"), "Bob Pat")
+    here.clerk.send(Server.people.set_disabled(id_of(here.clerk, "bob"), true))
+    enter_as_shown(here.clerk, here.buses, id)
+    expect chains_on_buses(here) == ["Bob Pat: 1"]
+  })
+}
