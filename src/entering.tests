@@ -1,4 +1,5 @@
 import calls { Edit, Seen }
+import test_tabs { BrowserTab, css }
 import server/scenarios { Checkpoint, TestClient, checkpoint, kill, last_as_reply, start, wait }
 import ./changes { first_booking }
 import ./main { play }
@@ -138,5 +139,87 @@ test "a report is entered though its sender has since been disabled" {
     here.clerk.send(Server.people.set_disabled(id_of(here.clerk, "bob"), true))
     enter_as_shown(here.clerk, here.buses, id)
     expect chains_on_buses(here) == ["Bob Pat: 1"]
+  })
+}
+
+// ## On the page
+
+// The clerk presses Enter on the report that has waited longest.
+pub fn begin_entering(here: Town) -> BrowserTab {
+  tab = here.clerk.open_tab("/reports")
+  tab.click(css("#waiting > li:first-child button", text: "Enter"))
+  tab
+}
+
+pub fn effect_on(tab: BrowserTab) -> List<Text> {
+  tab.texts(css("#effect strong, #effect > p:not(:first-child), #effect li"))
+}
+
+const harmless = "It would become a held meeting."
+const look_again = "Something has changed, so nothing was saved. Look again."
+
+test "the clerk enters a call, and its card and the diagram mark it as late" with test_tabs {
+  play(() => {
+    here = town_where_met(["Ann Pat"])
+    bob = here.join("Bob")
+    _ = here.report(bob, "Bob Pat")
+    tab = begin_entering(here)
+    expect effect_on(tab) == [harmless, "No meeting would be called off."]
+    tab.click("Go back")
+    expect reports_for(bob) == ["Bob Pat waiting"]
+
+    tab.click("Enter")
+    tab.set_network(each(:ok, :lost_reply(1), :repeat(5s)))
+    tab.click("Confirm and enter")
+    wait(45s)
+    expect tab.texts(css("#earlier .history"))
+      == ["Reported by Bob on Mar 1, 2027. Entered by Board Clerk on Mar 1, 2027."]
+    tab.click("Bus routes")
+    expect tab.texts(css(".chain .count, .chain summary")) == ["2 of 5", "2 meetings"]
+    expect tab.texts(css(".chain .ticket.late text")) == ["Feb 28", "entered late"]
+    expect tab.attribute(css(".chain svg[role=img]"), "aria-label")
+      == "Feb 28, entered late: Bob and Pat. Mar 1: Ann and Pat."
+
+    card = bob.open_tab("/meetings")
+    expect card.texts(css(".badge, .history"))
+      == ["Held, entered late", "Reported by Bob. Entered by Board Clerk on Mar 1, 2027, 11:00 AM."]
+    expect card.count(css(".actions")) == 0
+  })
+}
+
+test "nothing is saved if what an entry would do has changed, and it's shown again" with test_tabs {
+  play(() => {
+    here = town_where_met(["Ann Pat"])
+    (bob, cy) = (here.join("Bob"), here.join("Cy"))
+    _ = here.report(bob, "Bob Pat")
+    tab = begin_entering(here)
+    expect here.ask(cy, "Cy Pat", hours: 24 * 7) is :booked
+    wait(5s)
+    expect not tab.is_visible(look_again)
+    tab.click("Confirm and enter")
+    expect tab.is_visible(look_again) and reports_for(bob) == ["Bob Pat waiting"]
+    expect effect_on(tab)
+      == [harmless, "1 meeting would be called off:", "Cy and Pat Mar 8, 2027, 11:00 AM"]
+
+    tab.click("Confirm and enter")
+    expect cy.open_tab("/meetings").texts(css(".badge, .history")) == [
+      "Called off",
+      "Requested by Cy. It would have made a majority, given a conversation that was entered late.",
+    ]
+  })
+}
+
+test "if that meeting begins while the clerk looks, it's shown again as a breach" with test_tabs {
+  play(() => {
+    here = town_where_met(["Ann Pat"])
+    _ = here.report(here.clerk, "Bob Pat")
+    here.book("Cy Pat", hours: 1)
+    tab = begin_entering(here)
+    expect effect_on(tab)[..2] == [harmless, "1 meeting would be called off:"]
+    wait(1h)
+    tab.click("Confirm and enter")
+    expect tab.is_visible(look_again) and reports_for(here.clerk) == ["Bob Pat waiting"]
+    expect effect_on(tab)
+      == ["This is a breach by Ann, Bob, and Cy.", "No meeting would be called off."]
   })
 }

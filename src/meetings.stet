@@ -15,6 +15,10 @@ pub type Status = upcoming | held | canceled | called_off
 // What someone's decision to cancel or bow out depends on.
 pub data Booking { key id: Text, topic_id: Text, plan: Plan, attendees: List<Text> }
 
+// Which clerk entered a meeting late, by name, and when.
+pub data Entered { by: Text, at: Moment }
+
+// If it was entered late, `requested_by` is who reported it.
 pub data ListedMeeting {
   booking: Booking,
   topic: Text,
@@ -24,6 +28,8 @@ pub data ListedMeeting {
   requested_by: Text,
   canceled_by: Text?,
   bowed_out: List<Text>,
+  entered_late: Entered?,
+  is_displaced: Bool,
   may_manage: Bool,
   may_bow_out: Bool,
 }
@@ -75,6 +81,11 @@ fn describe(db: State, viewer: Viewer, entry: Entry, now: Moment) -> ListedMeeti
     requested_by: account.name_of(db, entry.requester_id),
     canceled_by: meeting.canceled_by.map(id => Text(account.name_of(db, id))),
     bowed_out: meeting.bowed_out.map(id => Text(account.name_of(db, id))),
+    entered_late: meeting.entered_late.map(it => Entered {
+      by: account.name_of(db, it.by),
+      at: it.at,
+    }),
+    is_displaced: meeting.displaced_by is not none,
     may_manage: status is :upcoming and viewer.objection(entry, :manage) is none,
     may_bow_out: status is :upcoming and viewer.objection(entry, :bow_out) is none,
   }

@@ -6,16 +6,23 @@ import ../../src/board { Person }
 import ../../src/meetings { ListedMeeting }
 import ./chain_layout { Layout, Spot }
 
-pub type Stage = held | upcoming | proposed | refused
+pub table Stage | note: Str {
+  held          | ""
+  late          | "entered late"
+  upcoming      | ""
+  proposed      | ""
+  refused       | ""
+}
 
 // A meeting, as it's drawn. `attendees` are ids.
 pub data Ticket { key id: Text, label: Text, stage: Stage, attendees: List<Text> }
 
 pub fn Ticket.new(meeting: ListedMeeting) -> Ticket {
+  held: Stage = if meeting.entered_late is none { :held } else { :late }
   Ticket {
     id: meeting.booking.id,
     label: locale.moment_date(meeting.booking.plan.starts, :month_and_day),
-    stage: if meeting.status is :held { :held } else { :upcoming },
+    stage: if meeting.status is :held { held } else { :upcoming },
     attendees: meeting.booking.attendees,
   }
 }
@@ -95,7 +102,8 @@ pub view ChainPicture(people: [Person], tickets: [Ticket], widest: Int = 1090, .
 fn in_words(people: [Person], tickets: [Ticket]) -> Text {
   sentences = tickets.map(ticket => {
     names = people.filter(it => ticket.attendees.has(it.id)).map(it => copy it.name)
-    "{ticket.label}: {locale.list(names)}."
+    note = if ticket.stage.note.is_empty() { "" } else { ", {ticket.stage.note}" }
+    "{ticket.label}{note}: {locale.list(names)}."
   })
 
   sentences.join(" ")
@@ -119,6 +127,7 @@ view TicketNode(ticket: Ticket, at: Point) {
   <g class="ticket {ticket.stage.name}" transform="translate({at.x} {at.y})">
     <rect x="-34" y="-14" width="68" height="28" rx="6"/>
     <text>{ticket.label}</text>
+    if not ticket.stage.note.is_empty() { <text class="note" y="-23">{ticket.stage.note}</text> }
   </g>
 }
 
@@ -154,12 +163,13 @@ pub view Legend() {
   <ul class="legend" aria-label="Key to the diagrams">
     <li><svg viewBox="-8 -8 16 16" class="node on-board"><circle r="7"/></svg>"Board member"</li>
     <li><svg viewBox="-8 -8 16 16" class="node"><circle r="7"/></svg>"Anyone else"</li>
-    for stage in [Stage.held, :upcoming] {
+    for (stage, meaning) in [(Stage.held, "Held"), (:late, "Entered late"), (:upcoming, "Upcoming")]
+        key stage {
       <li>
         <svg viewBox="0 0 22 16" class="ticket {stage.name}">
           <rect x="1" y="2" width="20" height="12" rx="3"/>
         </svg>
-        if stage is :held { "Held" } else { "Upcoming" }
+        {meaning}
       </li>
     }
   </ul>

@@ -5,7 +5,7 @@ import extra/data_table { DataTable }
 import widgets/dialog { Dialog }
 import ../../src/meetings { ListedMeeting }
 import ../../src/oversight
-import ./meeting_card { MeetingList, status_label }
+import ./meeting_card { MeetingList, label_of, status_label }
 
 data Row { id: Text, starts: Moment, topic: Text, people: Text, place: Text, status: Text }
 
@@ -18,7 +18,7 @@ fn Row.new(meeting: ListedMeeting) -> Row {
     topic: meeting.topic,
     people: meeting.people.map(person => copy person.name).join(", "),
     place: meeting.booking.plan.place,
-    status: status_label(meeting.status),
+    status: label_of(meeting),
   }
 }
 

@@ -5,6 +5,11 @@ import ../../src/board { Person }
 import ../../src/meetings { ListedMeeting, Plan, Status }
 import ./meeting_actions { MeetingActions, MoveDialog }
 
+pub fn label_of(meeting: ListedMeeting) -> Str {
+  is_late = meeting.status is :held and meeting.entered_late is not none
+  if is_late { "Held, entered late" } else { status_label(meeting.status) }
+}
+
 pub table status_label(status: Status) -> Str {
   :upcoming   => "Upcoming"
   :held       => "Held"
@@ -30,7 +35,7 @@ pub view MeetingCards(meetings: [ListedMeeting], on.move: Text, ...CardList) {
         topic={meeting.topic}
         plan={meeting.booking.plan}
         people={meeting.people}
-        status={status_label(meeting.status)}
+        status={label_of(meeting)}
         is_pending={meeting.status is :upcoming}
         is_struck={meeting.status is :canceled | :called_off}
         history={history(meeting)}
@@ -82,9 +87,17 @@ fn when(starts: Moment) -> Text {
 }
 
 fn history(meeting: ListedMeeting) -> Text {
+  if meeting.entered_late is some(entered) {
+    return "Reported by {meeting.requested_by}. Entered by {entered.by} on {locale.date_time(entered.at)}."
+  }
+
   var told = "Requested by {meeting.requested_by}."
   if not meeting.bowed_out.is_empty() { told += " {locale.list(meeting.bowed_out)} bowed out." }
   if meeting.canceled_by is some(name) { told += " Canceled by {name}." }
+  if meeting.is_displaced {
+    return "{told} It would have made a majority, given a conversation that was entered late."
+  }
+
   ending = if meeting.is_public_only { "became public only" } else { "was closed" }
   if meeting.status is :called_off { told += " The topic {ending} before it began." }
   told
