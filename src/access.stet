@@ -179,8 +179,7 @@ pub fn Viewer.reports(self, db: State) -> List<Filed> {
   rows.filter_map(((key, stored)) => @open_report(key, stored))
 }
 
-pub fn Viewer.report_to_decide(self, db: State, topic_id: Str, id: Str) -> Filed {
-  @permit(:decide_report)
+pub fn Viewer.report_for(self, db: State, topic_id: Str, id: Str) -> Filed {
   missing = "There's no such report."
   stored = db.reports.get((topic_id, id)) else fail calls.not_found(missing)
   @open_report((topic_id, id), stored) else fail calls.not_found(missing)

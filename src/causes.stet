@@ -6,10 +6,15 @@ import ./board { Person }
 import ./chain
 import ./meetings
 import ./oversight { ShownChain }
+import ./reports { ListedReport }
 import ./state { State }
 import ./topics
 
-pub data ShownCause { majority: List<Person>, board_size: Size }
+// `chain` has the held meetings that the conversation linked, and its own people.
+pub data Breach { report: ListedReport, chain: ShownChain }
+
+// If there's no `breach`, the cause was an election.
+pub data ShownCause { majority: List<Person>, board_size: Size, breach: Breach? }
 
 // This is none unless the topic is public only, and its cause was kept.
 export query of_topic(user: User, db: State, topic_id: Text) -> ShownCause? {
@@ -21,12 +26,24 @@ pub fn cause_of(db: State, viewer: Viewer, topic_id: Str) -> ShownCause? {
 
   viewer.permit(:see_everything)
   public_only = try topics.find(db, topic_id).public_only
-  some(:election(seats)) = public_only.cause else return none
-
-  // The meetings that it called off counted toward that majority, though they're in no chain now.
-  counted = viewer.meetings_on(db, topic_id).filter(entry => entry.meeting.stands())
-  majority = chain.majority_among(seats, counted.map(entry => entry.meeting.attendees))
-  ShownCause { majority: board.persons(db, seats, majority), board_size: seats.size }
+  match try public_only.cause {
+    :election(seats) => {
+      // The meetings that it called off counted toward the majority, though they're in no chain
+      // now.
+      counted = viewer.meetings_on(db, topic_id).filter(entry => entry.meeting.stands())
+      ids = chain.majority_among(seats, counted.map(entry => entry.meeting.attendees))
+      ShownCause { majority: board.persons(db, seats, ids), board_size: seats.size, breach: none }
+    }
+    :breach(report_id) => {
+      filed = viewer.report_for(db, topic_id, report_id)
+      found = breach_of(db, viewer, filed, public_only.since)
+      ShownCause {
+        majority: found.people.filter(person => person.is_on_board),
+        board_size: public_only.board.size,
+        breach: Breach { report: reports.describe(db, viewer, filed), chain: found },
+      }
+    }
+  }
 }
 
 // The chain that a reported conversation forms with the meetings that had begun by `then`.

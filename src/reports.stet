@@ -92,7 +92,8 @@ pub spec fn verdict_at(db: State, key: (Text, Text)) -> Verdict? {
 }
 
 pub fn find_waiting(db: State, viewer: Viewer, topic_id: Str, id: Str) -> Filed {
-  filed = viewer.report_to_decide(db, topic_id, id)
+  viewer.permit(:decide_report)
+  filed = viewer.report_for(db, topic_id, id)
   if filed.report.decision is not none {
     fail calls.invalid("This report has already been entered or dismissed.")
   }
@@ -130,6 +131,7 @@ pub data ListedReport {
   reported_by: Text,
   reported_at: Moment,
   status: Status,
+  is_breach: Bool,  // Only the clerk is told.
   decided: Decided?,
 }
 
@@ -141,7 +143,7 @@ fn status_of(db: State, filed: Filed) -> Status {
   }
 }
 
-fn describe(db: State, filed: Filed) -> ListedReport {
+pub fn describe(db: State, viewer: Viewer, filed: Filed) -> ListedReport {
   topic = db.topics.get(filed.topic_id) else panic("a report's topic exists")
   ListedReport {
     id: filed.id,
@@ -152,6 +154,7 @@ fn describe(db: State, filed: Filed) -> ListedReport {
     reported_by: account.name_of(db, filed.reporter_id),
     reported_at: filed.report.at,
     status: status_of(db, filed),
+    is_breach: viewer.is_clerk and topic.public_only?.cause == some(:breach(filed.id)),
     decided: filed.report.decision.map(decision => Decided {
       by: account.name_of(db, decision.by),
       at: decision.at,
@@ -162,7 +165,8 @@ fn describe(db: State, filed: Filed) -> ListedReport {
 
 // The reports that the user is in, or all of them for the clerk, in the order that they were sent.
 export query list(user: User, db: State) -> List<ListedReport> {
-  access.viewer(user).reports(db).map(filed => describe(db, filed)).sorted_by(it => it.id[..])
+  viewer = access.viewer(user)
+  viewer.reports(db).map(filed => describe(db, viewer, filed)).sorted_by(it => it.id[..])
 }
 
 // How many of those are waiting.

@@ -19,6 +19,7 @@ pub data ListedTopic {
   details: Details,
   opened_at: Moment,
   public_only_since: Moment?,
+  was_breached: Bool,
   closed: Closed?,
 }
 
@@ -31,7 +32,15 @@ fn Details.new(topic: Topic) -> Details { Details { title: topic.title, summary:
 fn ListedTopic.new(id: Str, topic: Topic) -> ListedTopic {
   closed = topic.closing.map(closing => Closed { at: closing.at, outcome: closing.outcome })
   public_only_since = topic.public_only?.since
-  ListedTopic { id, details: Details(topic), opened_at: topic.opened_at, public_only_since, closed }
+  was_breached = topic.public_only?.cause is some(:breach(_))
+  ListedTopic {
+    id,
+    details: Details(topic),
+    opened_at: topic.opened_at,
+    public_only_since,
+    was_breached,
+    closed,
+  }
 }
 
 // The newest comes first.

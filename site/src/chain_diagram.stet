@@ -12,6 +12,7 @@ pub table Stage | note: Str {
   upcoming      | ""
   proposed      | ""
   refused       | ""
+  breach        | "the breach"
 }
 
 // A meeting, as it's drawn. `attendees` are ids.

@@ -19,7 +19,7 @@ pub view ReportCards(reports: [ListedReport], is_clerk: Bool, ...CardList) {
         topic={report.topic}
         plan={report.plan}
         people={report.people}
-        status={status_label(report.status)}
+        status={if report.is_breach { "Entered as a breach" } else { status_label(report.status) }}
         is_pending={report.status is :waiting}
         history={history(report)}
       >

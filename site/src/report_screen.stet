@@ -50,8 +50,8 @@ view ReportForm(me: Me, topics: [ListedTopic], first_topic_id: Str, directory: [
     }
   >
     <TopicField topics={topics} topic_id={edit @topic_id}/>
-    if topics.first_where(it => it.id == @topic_id)?.public_only_since is some(since) {
-      <PublicOnlyNotice since={since}/>
+    if topics.first_where(it => it.id == @topic_id) is some(topic) {
+      <PublicOnlyNotice topic={topic}/>
     }
     <fieldset name="attendees" class="bare">
       <legend>{@label}</legend>

@@ -84,8 +84,9 @@ view RequestForm(
       if @refused == some((@topic_id, @everyone)) { <Refused board_size={seats.size}/> }
       <footer><button class="primary">"Send the request"</button></footer>
     </form>
-    if topics.first_where(it => it.id == @topic_id)?.public_only_since is some(since) {
-      <aside><PublicOnlyNotice since={since}/></aside>
+    if topics.first_where(it => it.id == @topic_id) is some(topic)
+        and topic.public_only_since is not none {
+      <aside><PublicOnlyNotice topic={topic}/></aside>
     } else if me.role is :clerk and @topic_id != "" and Attendees.of(@everyone) is some(attendees) {
       <aside class="card stack">
         <h2>"If it's booked"</h2>

@@ -3,7 +3,7 @@ import icons { Icon }
 import locale
 import ../../src/account
 import ../../src/meetings
-import ../../src/topics { Closed }
+import ../../src/topics { Closed, ListedTopic }
 import ./cause_section { CauseSection }
 import ./chains_section { ChainsSection }
 import ./layout { Shell }
@@ -43,7 +43,7 @@ view TopicScreen(id: Text) at "/topics/{id}" in Shell {
     }
   </header>
   if not @topic.details.summary.is_blank() { <p class="prose">{@topic.details.summary}</p> }
-  if @topic.public_only_since is some(since) { <PublicOnlyNotice since={since}/> }
+  <PublicOnlyNotice topic={@topic}/>
   if @topic.closed is some(closed) { <ClosedNotice closed={closed}/> }
   if @me.role is :clerk {
     <CauseSection topic_id={id}/>
@@ -63,12 +63,18 @@ view TopicScreen(id: Text) at "/topics/{id}" in Shell {
   }
 }
 
-pub view PublicOnlyNotice(since: Moment) {
+pub view PublicOnlyNotice(topic: ListedTopic) {
+  since = topic.public_only_since else return
+
   <p class="alert warning public-only">
     <Icon name={icons.megaphone}/>
     <span>
       <strong>"Public only since {locale.moment_date(since, :long)}. "</strong>
-      "The board changed, and a chain of meetings on this topic would have held a majority of the new one."
+      if topic.was_breached {
+        "An unbooked conversation brought a majority of the board into one chain on this topic."
+      } else {
+        "The board changed, and a chain of meetings on this topic would have held a majority of the new one."
+      }
     </span>
   </p>
 }

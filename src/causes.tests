@@ -1,0 +1,154 @@
+// Breaches. elections.tests has the other cause.
+import calls { Edit }
+import test_tabs { BrowserTab, css }
+import server/scenarios { checkpoint, kill, start, wait }
+import ./board { pick, seat }
+import ./entering {
+  begin_entering, chains_on_buses, effect_on, enter_as_shown, entered_mail, mail_for,
+  town_where_met,
+}
+import ./main { play }
+import ./reports { reports_for }
+import ./topics { close_topic, titled }
+import ./town { Town, plan_in, town }
+
+with scenarios
+
+// Pat has met Ann and Bob, Di and Quinn will meet next week, and two reports are waiting.
+fn before_the_breach() -> Town {
+  here = town_where_met(["Pat Ann", "Pat Bob"])
+  here.book("Di Quinn", hours: 24 * 7)
+  for names in ["Cy Pat", "Ed Rae"] { _ = here.report(here.clerk, names) }
+  here
+}
+
+fn after_the_breach() -> Town {
+  here = before_the_breach()
+  enter_as_shown(here.clerk, here.buses, here.clerk.send(Server.reports.list())[0].id)
+  here
+}
+
+fn statuses(here: Town) -> List<meetings.Status> {
+  here.clerk.send(Server.oversight.book()).map(it => it.status)
+}
+
+fn breach_on(tab: BrowserTab) -> List<Text> {
+  tab.texts(css("#cause strong, #cause .on-board .name, #cause .badge"))
+}
+
+test "a report of a breach gets the same reply as any other" {
+  play(() => {
+    here = town_where_met(["Pat Ann", "Pat Bob"])
+    replies = ["Bob", "Cy"].map(name => {
+      report = Server.reports.send(here.buses, here.group("{name} Pat"), plan_in(-24))
+      reply = here.join(name).post_call(report)
+      (reply.status(), copy reply.body)
+    })
+
+    expect replies[0] == replies[1] and reports_for(here.clerk).size == 2
+  })
+}
+
+test "the clerk confirms a breach, which makes the topic public only" with test_tabs {
+  play(() => {
+    here = before_the_breach()
+    wait(1m)
+    (tab, since) = (begin_entering(here), checkpoint())
+    expect effect_on(tab) == [
+      "This is a breach by Ann, Bob, and Cy.",
+      "1 other report would lapse.",
+      "1 meeting would be called off:",
+      "Di and Quinn Mar 8, 2027, 11:00 AM",
+    ]
+    tab.click("Go back")
+    expect statuses(here) == [:held, :held, :upcoming]
+    expect reports_for(here.clerk) == ["Cy Pat waiting", "Ed Rae waiting"]
+
+    tab.click(css("#waiting > li:first-child button", text: "Enter"))
+    tab.click("Confirm and enter")
+    expect tab.texts(css(".badge")) == ["Lapsed", "Entered as a breach"]
+    expect statuses(here) == [:held, :held, :called_off]
+    expect chains_on_buses(here) == ["Ann Bob Pat: 2"]
+    wait(1m)
+    called_off =
+      "One of your meetings has been called off. Its topic may now only be discussed in public."
+    expect ["di", "quinn", "cy", "pat"].flat_map(name => mail_for(name, since))
+      == [called_off, called_off, entered_mail, entered_mail]
+    expect since.outgoing_calls("MAIL").size == 4
+  })
+}
+
+test "the topic then takes no request, report or new title" {
+  play(() => {
+    here = after_the_breach()
+    in_public = "This topic may now only be discussed in public."
+    expect here.ask(here.clerk, "Di Rae") fails e and e.message == in_public
+    expect here.report(here.clerk, "Di Rae") fails e and e.message == in_public
+    change = Edit.of(titled("Bus routes"), titled("Vans"))
+    expect here.clerk.send(Server.topics.update(here.buses, change)) fails e
+      and e.message == "A topic that's public only keeps its title."
+  })
+}
+
+test "the clerk alone sees the breach, even after an election and a closing" with test_tabs {
+  play(() => {
+    here = after_the_breach()
+    seat(here.clerk, ["ann", "bob", "quinn", "di", "ed"])
+    wait(24h * 14, jumps: 2)
+    close_topic(here.clerk, here.buses)
+    kill()
+    start([])
+
+    tab = here.clerk.open_tab("/topics/{here.buses}")
+    expect breach_on(tab)
+      == ["The majority: Ann, Bob, and Cy.", "Ann", "Bob", "Cy", "Entered as a breach"]
+    expect tab.attribute(css("#cause svg[role=img]"), "aria-label")
+      == "Mar 1: Ann and Pat. Mar 1: Bob and Pat. Feb 28, the breach: Cy and Pat."
+    expect tab.texts(css(".chain > .row h3, .chain .count")) == ["Ann and Bob", "2 of 5"]
+
+    cy = here.join("Cy")
+    page = cy.open_tab("/topics/{here.buses}")
+    expect page.texts(css(".public-only")) == [
+      "Public only since March 1, 2027. An unbooked conversation brought a majority of the board into one chain on this topic.",
+    ]
+    expect page.count(css("#cause")) == 0 and not page.has_text(css("main"), "Pat")
+    page.click("Reports")
+    expect page.texts(css(".badge")) == ["Entered"]
+    expect cy.send(Server.causes.of_topic(here.buses)) fails e and e.kind is :forbidden
+  })
+}
+
+test "a report goes by the board of the day that it's entered" with test_tabs {
+  play(() => {
+    here = town()
+    _ = here.report(here.clerk, "Cy Di Pat")
+    seat(here.clerk, ["ann", "bob", "cy", "di", "pat"])
+    tab = begin_entering(here)
+    expect effect_on(tab)[0] == "This is a breach by Cy, Di, and Pat."
+    tab.click("Confirm and enter")
+    tab.click("Bus routes")
+    expect breach_on(tab)[..4] == ["The majority: Cy, Di, and Pat.", "Cy", "Di", "Pat"]
+    expect tab.is_visible("No private meetings count on this topic.")
+  })
+}
+
+test "if it's entered before the election, it's the election that makes the majority"
+    with test_tabs {
+  play(() => {
+    here = town()
+    enter_as_shown(here.clerk, here.buses, here.report(here.clerk, "Cy Di Pat"))
+    expect chains_on_buses(here) == ["Cy Di Pat: 2"] and statuses(here) == [:held]
+    tab = here.clerk.open_tab("/board")
+    tab.click("Change the board")
+    tab.click("Remove: Ed")
+    pick(tab, "Board members", ["Pat"])
+    tab.click("Save the board")
+    tab.click("Confirm and save")
+
+    tab.visit("/topics/{here.buses}")
+    expect breach_on(tab) == ["The majority: Cy, Di, and Pat."]
+    quinn = here.join("Quinn").open_tab("/topics/{here.buses}")
+    expect quinn.has_text(css(".public-only"), "The board changed")
+    expect not ["Cy", "Di", "Pat"].any(name => quinn.has_text(css("main"), name))
+  })
+}
