@@ -1,4 +1,5 @@
 import calls { Edit, Seen }
+import tasks
 import test_tabs { BrowserTab, css }
 import server/scenarios { Checkpoint, TestClient, checkpoint, kill, last_as_reply, start, wait }
 import ./changes { first_booking }
@@ -139,6 +140,29 @@ test "a report is entered though its sender has since been disabled" {
     here.clerk.send(Server.people.set_disabled(id_of(here.clerk, "bob"), true))
     enter_as_shown(here.clerk, here.buses, id)
     expect chains_on_buses(here) == ["Bob Pat: 1"]
+  })
+}
+
+test "of two entries that two clerks confirm at once, just one is saved" {
+  is_same_report = each(false, true)
+  play(() => {
+    here = town_where_met(["Ann Pat"])
+    clerks = [copy here.clerk, here.join("Rae")]
+    here.clerk.send(Server.people.set_clerk(id_of(here.clerk, "rae"), true))
+    ids = ["Bob Pat", "Cy Pat"].map(names => here.report(here.clerk, names))
+    expect ids.all(id => effect_in(here, id) == ("", []))
+    digests = ids.map(id => here.clerk.send(Server.entering.effect(here.buses, id)).digest)
+    statuses = simulate(only: [], () => tasks.map_index(2, i => {
+      which = if is_same_report { 0 } else { i }
+      clerks[i].post_call(Server.entering.enter(here.buses, ids[which], digests[which])).status()
+    }))
+
+    expect statuses.sorted() == [200, 400] and here.clerk.send(Server.oversight.book()).size == 2
+    [left] = here.clerk.send(Server.reports.list()).filter(it => it.status is :waiting) else {
+      panic("one still waits")
+    }
+
+    expect effect_in(here, left.id) == ("Ann Bob Cy", [])
   })
 }
 

@@ -4,24 +4,29 @@ import random
 import server/scenarios { kill, start }
 import ./main { play }
 import ./mirror { Mirror }
-import ./model { Action, Change, Model, first_clerk, up_to }
+import ./model { Action, Change, Foreseen, Model, first_clerk, up_to }
 
 with scenarios
 
 type Who = Int where 0 <= it <= first_clerk
 type Hours = Int where 0 <= it <= 13
 type Ahead = Int where 0 <= it <= 37
+type Behind = Int where -30 <= it <= 1
 type Guests = List<Who> where it.size <= 4
 
 // Who acts on a meeting. If it were just anyone, nearly every step would be refused.
 type Part = requester | guest | other(Who)
 
-// A u8 chooses a topic or a meeting, counting back from the newest. A `Who?` is the clerk if none.
+// A u8 chooses a topic, a meeting or a report, counting back from the newest. A `Who?` is the
+// clerk if none.
 type Step =
   | request(by: Who, attends: Bool, guests: Guests, topic: u8, ahead: Ahead)
   | move(Part, meeting: u8, ahead: Ahead)
   | cancel(Part, meeting: u8)
   | bow_out(Part, meeting: u8)
+  | report(by: Who, attends: Bool, guests: Guests, topic: u8, ahead: Behind)
+  | enter(by: Who?, report: u8, confirms: Bool)
+  | dismiss(by: Who?, report: u8)
   | toggle_seat(by: Who?, Who, confirms: Bool)
   | close(by: Who?, topic: u8)
   | add_topic(by: Who?)
@@ -32,19 +37,45 @@ type Step =
 
 fn recent(count: Int, choice: Int) -> Int { count - 1 - choice % count }
 
+fn people_of(by: Int, attends: Bool, guests: Guests) -> List<Int>? {
+  var people = Set<Int>()
+  if attends { people.add(by) }
+  for guest in guests { people.add(guest) }
+  if people.size < 2 { none } else { people.keys() }
+}
+
+// Those that take meetings count as the newest, so that their chains fill up.
+fn recent_topic(model: Model, choice: Int) -> Int {
+  topics = up_to(model.topics.size).sorted_by(it => model.ending(it) is none)
+  topics[recent(topics.size, choice)]
+}
+
+// Those that are waiting count as the newest.
+fn recent_report(model: Model, choice: Int) -> Int? {
+  reports = up_to(model.reports.size).sorted_by(i => model.fate_of(model.reports[i]) == "waiting")
+  if reports.is_empty() { none } else { reports[recent(reports.size, choice)] }
+}
+
 // Returns who does what, or none if the step means nothing here.
 fn action_for(model: Model, step: Step) -> (Int, Action)? {
   match step {
     :request(by, attends, guests, topic, ahead) => {
-      var people = Set<Int>()
-      if attends { people.add(by) }
-      for guest in guests { people.add(guest) }
-      if people.size < 2 { return none }
-
-      // Those that take meetings count as the newest, so that their chains fill up.
-      topics = up_to(model.topics.size).sorted_by(it => model.ending(it) is none)
-      (by, :request(topics[recent(topics.size, topic)], people.keys(), model.now + ahead))
+      people = try people_of(by, attends, guests)
+      (by, :request(recent_topic(model, topic), people, model.now + ahead))
     }
+    :report(by, attends, guests, topic, ahead) => {
+      people = try people_of(by, attends, guests)
+      (by, :report(recent_topic(model, topic), people, model.now + ahead))
+    }
+    :enter(by, choice, confirms) => {
+      position = try recent_report(model, choice)
+      harmless = Foreseen { breach_by: none, called_off: [], lapsing: 0 }
+      (
+        by else first_clerk,
+        :enter(position, if confirms { model.foresee(position) } else { harmless }),
+      )
+    }
+    :dismiss(by, choice) => (by else first_clerk, :dismiss(try recent_report(model, choice)))
     :move(part, meeting, ahead) => changing(model, part, meeting, :move(model.now + ahead))
     :cancel(part, meeting) => changing(model, part, meeting, :cancel)
     :bow_out(part, meeting) => changing(model, part, meeting, :bow_out)
@@ -58,7 +89,7 @@ fn action_for(model: Model, step: Step) -> (Int, Action)? {
     }
     :close(by, choice) => {
       topic = recent(model.topics.size, choice)
-      (by else first_clerk, :close(topic, model.upcoming_on(topic)))
+      (by else first_clerk, :close(topic, model.upcoming_on(topic), model.waiting_on(topic)))
     }
     :add_topic(by) => (by else first_clerk, :add_topic)
     :toggle_clerk(who) if who != first_clerk =>
@@ -99,6 +130,10 @@ fn play_history(steps: [Step]) -> Set<Text> {
       server.sign_in(by)
       if action is :set_clerk(who, _) { server.sign_in(who) }
       if action is :seat(_, board, _) { server.check_warnings(model, board) }
+      if action is :enter(position, _) and model.fate_of(model.reports[position]) == "waiting" {
+        server.check_effect(model, position)
+      }
+
       outcome = model.apply(by, action)
       if action is :request(topic, people, _) and outcome is not :refused {
         expect server.previews_majority(topic, people) == (outcome is :majority)
@@ -112,21 +147,27 @@ fn play_history(steps: [Step]) -> Set<Text> {
     shown = server.look()
     expect shown == server.picture_of(model)
     server.check_own_meetings(model, viewer)
+    server.check_own_reports(model, viewer)
   }
 
   tried
 }
 
 table kind_of(action: Action) -> Str {
-  :request(_, _, _)       => "request"
-  :change(_, _, :move(_)) => "move"
-  :change(_, _, :cancel)  => "cancel"
-  :change(_, _, :bow_out) => "bow_out"
-  :seat(_, _, [])         => "seat"
-  :seat(_, _, _)          => "confirm"
-  :close(_, _)            => "close"
-  :add_topic              => "add_topic"
-  :set_clerk(_, _)        => "set_clerk"
+  :request(_, _, _)                              => "request"
+  :change(_, _, :move(_))                        => "move"
+  :change(_, _, :cancel)                         => "cancel"
+  :change(_, _, :bow_out)                        => "bow_out"
+  :seat(_, _, [])                                => "seat"
+  :seat(_, _, _)                                 => "confirm"
+  :report(_, _, _)                               => "report"
+  :enter(_, Foreseen { breach_by: some(_), .. }) => "breach"
+  :enter(_, Foreseen { called_off: [], .. })     => "enter"
+  :enter(_, _)                                   => "displace"
+  :dismiss(_)                                    => "dismiss"
+  :close(_, _, _)                                => "close"
+  :add_topic                                     => "add_topic"
+  :set_clerk(_, _)                               => "set_clerk"
 }
 
 test "the server agrees with a slow model" (steps: List<Step>) {
@@ -143,7 +184,7 @@ fn busy_history(seed: u64, length: Int) -> List<Step> {
     (choice, is_usual) = (u8(dice.below(3)), dice.below(4) > 0)
     ahead = Ahead(if dice.below(6) > 0 { 25 + dice.below(8) } else { dice.below(25) })
     (by, part): (Who?, Part) = if is_usual { (none, :requester) } else { (who, :other(who)) }
-    match dice.below(27) {
+    match dice.below(35) {
       0..=5 => :request(who, is_usual, [other], choice / 2, ahead)
       6..=9 => :request(who, is_usual, [other, third], choice / 2, ahead)
       10 => :request(first_clerk, false, [other, third], choice, ahead)
@@ -156,6 +197,10 @@ fn busy_history(seed: u64, length: Int) -> List<Step> {
       22 => :toggle_clerk(other)
       23 | 24 => :let_time_pass(Hours(1 + 6 * choice))
       25 => :change_address(who)
+      26 | 27 => :report(who, is_usual, [other], choice / 2, Behind(1 - dice.below(12)))
+      28 | 29 => :report(who, is_usual, [other, third], choice / 2, Behind(1 - dice.below(12)))
+      30..=32 => :enter(by, choice / 2, choice != 1)
+      33 => :dismiss(by, choice)
       else => :restart
     }
   })
@@ -163,16 +208,22 @@ fn busy_history(seed: u64, length: Int) -> List<Step> {
 
 test "it agrees over busy histories" (seed: u64) {
   set_time_limit(5m)
-  play(() => { _ = play_history(busy_history(seed, 60)) })
+  play(() => { _ = play_history(busy_history(seed, 80)) })
 }
 
 // This also shows that the test above isn't passing because every step is refused or skipped.
 test "it agrees over a long history, in which each action is both accepted and refused" {
   set_time_limit(5m)
   play(() => {
-    tried = play_history(busy_history(1, 300))
+    // The dice happen never to have a member add a topic.
+    tried = play_history([Step.add_topic(5)] + busy_history(1, 400))
     expect tried.has("request majority") and tried.has("confirm done")
-    for kind in ["request", "move", "cancel", "bow_out", "seat", "close", "add_topic"] {
+    expect tried.has("displace done") and tried.has("breach done")
+    kinds: [Str] = [
+      "request", "move", "cancel", "bow_out", "report", "enter", "dismiss", "seat", "close",
+      "add_topic",
+    ]
+    for kind in kinds {
       expect tried.has("{kind} done") and tried.has("{kind} refused")
     }
   })

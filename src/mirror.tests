@@ -6,22 +6,25 @@ import ./address { change_email }
 import ./board { Person }
 import ./causes
 import ./changes
+import ./entering { CalledOff, Effect }
 import ./meetings { Booking, own_meetings }
-import ./model { Action, Booked, Model, Outcome, Warned, everyone, first_clerk, up_to }
+import ./model { Action, Booked, Foreseen, Model, Outcome, Warned, everyone, first_clerk, up_to }
 import ./oversight { Standing, Warning }
 import ./people
+import ./reports
 import ./requests
 import ./state { Plan }
 import ./topics { ClosingEffect, titled }
 import ./town { Town, town }
 
-// The topics' and the meetings' ids are in the model's order.
+// The ids of the topics, the booked meetings and the reports are in the model's order.
 pub data Mirror {
   town: Town,
   began: Moment,
   clients: Map<Int, TestClient>,
   topic_ids: List<Text>,
   meeting_ids: List<Text> = [],
+  report_keys: List<(Text, Text)> = [],
   new_mailboxes: Map<Int, Text> = Map(),
 }
 
@@ -72,9 +75,9 @@ fn Mirror.plan(self, hour: Int) -> Plan {
   Plan { starts: @began + 1h * hour, place: "Library", purpose: "" }
 }
 
-fn Mirror.booking(self, position: Int, meeting: Booked) -> Booking {
+fn Mirror.booking(self, id: Str, meeting: Booked) -> Booking {
   Booking {
-    id: @meeting_ids[position],
+    id,
     topic_id: @topic_ids[meeting.topic],
     plan: @plan(meeting.hour),
     attendees: @ids(meeting.people),
@@ -93,8 +96,20 @@ fn Mirror.warning(self, warned: Warned) -> Warning {
     title: title_of(warned.topic),
     majority: @board_members(warned.majority),
     upcoming: warned.upcoming,
-    lapsing: 0,
+    lapsing: warned.lapsing,
   }
+}
+
+fn Mirror.effect(self, foreseen: Foreseen) -> Effect {
+  called_off = foreseen.called_off.map(((position, hour, people)) => CalledOff {
+    id: @meeting_ids[position],
+    starts: @plan(hour).starts,
+    people: people
+      .map(((who, is_on_board)) => Person { id: @ids([who])[0], name: everyone[who], is_on_board })
+      .sorted_by(it => (not it.is_on_board, it.name[..])),
+  })
+
+  Effect(foreseen.breach_by.map(people => @board_members(people)), called_off, foreseen.lapsing)
 }
 
 fn title_of(topic: Int) -> Text {
@@ -122,7 +137,7 @@ fn Mirror.send(self, client: TestClient, action: Action) -> Outcome {
       if answer is :would_be_majority { return :majority }
     }
     :change(position, seen, change) => {
-      booking = @booking(position, seen)
+      booking = @booking(@meeting_ids[position], seen)
       match change {
         :move(hour) => {
           moved = Edit.of(booking.plan, @plan(hour))
@@ -136,8 +151,18 @@ fn Mirror.send(self, client: TestClient, action: Action) -> Outcome {
       warnings = confirmed.map(it => @warning(it))
       _ = client.send(Server.board.set(warnings, Edit.of(@ids(seen), @ids(board))))
     }
-    :close(topic, upcoming) => {
-      effect = ClosingEffect { id: @topic_ids[topic], title: title_of(topic), upcoming, lapsing: 0 }
+    :report(topic, people, hour) =>
+      client.send(Server.reports.send(@topic_ids[topic], @ids(people), @plan(hour)))
+    :enter(position, seen) => {
+      (topic_id, id) = @report_keys[position]
+      client.send(Server.entering.enter(topic_id, id, @effect(seen).digest))
+    }
+    :dismiss(position) => {
+      (topic_id, id) = @report_keys[position]
+      client.send(Server.reports.dismiss(topic_id, id, "Not so"))
+    }
+    :close(topic, upcoming, lapsing) => {
+      effect = ClosingEffect { id: @topic_ids[topic], title: title_of(topic), upcoming, lapsing }
       client.send(Server.topics.close(Seen.of(effect), ""))
     }
     :add_topic => _ = client.send(Server.topics.add(titled(title_of(@topic_ids.size))))
@@ -156,12 +181,18 @@ pub fn Mirror.check_warnings(self, model: Model, board: [Int]) {
     == model.warnings(board).map(it => @warning(it))
 }
 
+pub fn Mirror.check_effect(self, model: Model, position: Int) {
+  (topic_id, id) = @report_keys[position]
+  expect @town.clerk.send(Server.entering.effect(topic_id, id)) == @effect(model.foresee(position))
+}
+
 // ## Looking
 
-// All that the clerk is shown. Meetings are in the order that they were booked.
+// All that the clerk is shown. Meetings are in the order of `Model.meetings`.
 pub data Picture {
   board: List<Text>,
   book: List<BookLine>,
+  reports: List<BookLine>,
   topics: List<TopicPicture>,
   public_only: List<Text>,
   standings: List<Standing>,
@@ -178,17 +209,30 @@ pub data TopicPicture {
   majority: List<Person>,
 }
 
-// This also learns the ids of any new topics and meetings.
+// This also learns the ids of any new topics, meetings and reports.
 pub fn Mirror.look(edit self) -> Picture {
   clerk = copy @town.clerk
-  book = clerk.send(Server.oversight.book()).sorted_by(it => it.booking.id[..])
-  @meeting_ids = book.map(it => copy it.booking.id)
+  book = clerk.send(Server.oversight.book())
+    .sorted_by(it => (it.entered_late is not none, it.booking.id[..]))
+  @meeting_ids = book.filter(it => it.entered_late is none).map(it => copy it.booking.id)
+  reported = clerk.send(Server.reports.list())
+  @report_keys = reported.map(it => (copy it.topic_id, copy it.id))
   listed = clerk.send(Server.topics.list()).sorted_by(it => it.id[..])
   @topic_ids = listed.map(it => copy it.id)
   Picture {
     board: clerk.send(Server.board.roster()).seats,
     book: book.map(it => {
       BookLine { booking: it.booking, status: it.status.name, requester: it.requested_by }
+    }),
+    reports: reported.map(it => BookLine {
+      booking: Booking {
+        id: it.id,
+        topic_id: it.topic_id,
+        plan: it.plan,
+        attendees: ids_of(it.people),
+      },
+      status: if it.is_breach { "breach" } else { it.status.name },
+      requester: it.reported_by,
     }),
     topics: @topic_ids.map(id => look_at_topic(clerk, id)),
     public_only: listed.filter(it => it.public_only_since is not none).map(it => copy it.id),
@@ -211,15 +255,30 @@ fn look_at_topic(clerk: TestClient, id: Str) -> TopicPicture {
 
 fn ids_of(people: [Person]) -> List<Text> { people.map(it => copy it.id).sorted() }
 
+// A meeting that was entered late has its report's id.
+fn Mirror.with_ids(self, model: Model) -> List<(Text, Booked)> {
+  entered = up_to(model.reports.size).filter(i => model.reports[i].fate is :entered)
+  up_to(model.booked.size).map(i => (copy @meeting_ids[i], copy model.booked[i]))
+    + entered.map(i => (copy @report_keys[i].1, copy model.reports[i].meeting))
+}
+
 // What `look` should return, if the server holds what this model does.
 pub fn Mirror.picture_of(self, model: Model) -> Picture {
   topics = up_to(model.topics.size)
   Picture {
     board: @ids(model.board),
-    book: up_to(model.booked.size).map(i => BookLine {
-      booking: @booking(i, model.booked[i]),
-      status: model.status(model.booked[i]),
-      requester: everyone[model.booked[i].requester],
+    book: @with_ids(model).map(((id, meeting)) => BookLine {
+      booking: @booking(id, meeting),
+      status: model.status(meeting),
+      requester: everyone[meeting.requester],
+    }),
+    reports: up_to(model.reports.size).map(i => {
+      booking = @booking(@report_keys[i].1, model.reports[i].meeting)
+      BookLine {
+        booking: Booking { ..booking, attendees: booking.attendees.sorted() },
+        status: model.fate_of(model.reports[i]),
+        requester: everyone[model.reports[i].meeting.requester],
+      }
     }),
     topics: topics.map(topic => @picture_of_topic(model, topic)),
     public_only: model.public_only.keys().sorted().map(topic => copy @topic_ids[topic]),
@@ -252,10 +311,19 @@ fn Mirror.picture_of_topic(self, model: Model, topic: Int) -> TopicPicture {
 
 // Someone sees the meetings that they're in, and a clerk those that they requested too.
 pub fn Mirror.check_own_meetings(self, model: Model, who: Int) {
-  theirs = up_to(model.booked.size).filter(i => {
-    model.booked[i].people.has(who) or (model.booked[i].requester == who and model.clerks.has(who))
+  theirs = @with_ids(model).filter(((_, meeting)) => {
+    meeting.people.has(who) or (meeting.requester == who and model.clerks.has(who))
   })
 
   expect own_meetings(@client(who)).map(it => copy it.booking.id).sorted()
-    == theirs.map(i => copy @meeting_ids[i])
+    == theirs.map(it => copy it.0).sorted()
+}
+
+// Someone sees the reports that they're in. A clerk sees them all, and which was a breach.
+pub fn Mirror.check_own_reports(self, model: Model, who: Int) {
+  is_clerk = model.clerks.has(who)
+  theirs =
+    up_to(model.reports.size).filter(i => is_clerk or model.reports[i].meeting.people.has(who))
+  expect @client(who).send(Server.reports.list()).map(it => (copy it.id, it.is_breach))
+    == theirs.map(i => (copy @report_keys[i].1, is_clerk and model.reports[i].fate is :breach))
 }

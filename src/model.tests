@@ -10,13 +10,27 @@ pub data Booked {
   people: List<Int>,
   hour: Int,
   is_canceled: Bool = false,
+  is_displaced: Bool = false,
+}
+
+pub type Fate = waiting | dismissed | entered | breach
+
+// The meeting's `requester` is who reported it.
+pub data Reported { meeting: Booked, fate: Fate = :waiting }
+
+// What the clerk is shown before entering a report. Each meeting has its position, its hour, and
+// its people with whether they're on the board.
+pub data Foreseen {
+  breach_by: List<Int>?,
+  called_off: List<(Int, Int, List<(Int, Bool)>)>,
+  lapsing: Int,
 }
 
 // When a topic was closed or became public only, and the board that it had until then.
 pub data Ending { hour: Int, board: List<Int> }
 
 // What the clerk is shown of a topic that a new board would make public only.
-pub data Warned { topic: Int, majority: List<Int>, upcoming: Int }
+pub data Warned { topic: Int, majority: List<Int>, upcoming: Int, lapsing: Int }
 
 // `now` is in whole hours from the start of the scene.
 pub data Model {
@@ -26,8 +40,9 @@ pub data Model {
   public_only: Map<Int, Ending> = Map(),
   majorities: Map<Int, List<Int>> = Map(),  // who made each of those public only
   booked: List<Booked> = [],
+  reports: List<Reported> = [],
   refused: List<(Int, Int, List<Int>)> = [],  // the topic, who asked, and for whom
-  sent: List<(Int, Int)> = [],  // who sent each request or move that counts, and on which day
+  sent: List<(Int, Int)> = [],  // who sent each request, move or report, and on which day
   now: Int = 0,
 }
 
@@ -38,7 +53,10 @@ pub type Action =
   | request(topic: Int, people: List<Int>, hour: Int)
   | change(position: Int, seen: Booked, change: Change)
   | seat(seen: List<Int>, board: List<Int>, confirmed: List<Warned>)
-  | close(topic: Int, seen: Int)
+  | report(topic: Int, people: List<Int>, hour: Int)
+  | enter(position: Int, seen: Foreseen)
+  | dismiss(position: Int)
+  | close(topic: Int, upcoming: Int, lapsing: Int)
   | add_topic
   | set_clerk(who: Int, is_clerk: Bool)
 
@@ -53,6 +71,7 @@ pub fn Model.ending(self, topic: Int) -> Ending? {
 
 pub fn Model.status(self, meeting: Booked) -> Str {
   if meeting.is_canceled { return "canceled" }
+  if meeting.is_displaced { return "called_off" }
   if @ending(meeting.topic) is some(ending) and meeting.hour > ending.hour { return "called_off" }
   if meeting.hour > @now { "upcoming" } else { "held" }
 }
@@ -61,14 +80,30 @@ pub fn Model.upcoming_on(self, topic: Int) -> Int {
   @booked.count(it => it.topic == topic and @status(it) == "upcoming")
 }
 
-pub fn Model.counted_on(self, topic: Int) -> List<Booked> {
-  @booked.filter(it => it.topic == topic and @status(it) is "upcoming" | "held")
+pub fn Model.fate_of(self, report: Reported) -> Str {
+  has_lapsed = report.fate is :waiting and @ending(report.meeting.topic) is not none
+  if has_lapsed { "lapsed" } else { report.fate.name }
 }
 
+pub fn Model.waiting_on(self, topic: Int) -> Int {
+  @reports.count(it => it.meeting.topic == topic and @fate_of(it) == "waiting")
+}
+
+// Those that were booked, and then those that were entered late.
+pub fn Model.meetings(self) -> List<Booked> {
+  @booked + @reports.filter(it => it.fate is :entered).map(it => copy it.meeting)
+}
+
+pub fn Model.counted_on(self, topic: Int) -> List<Booked> {
+  @meetings().filter(it => it.topic == topic and @status(it) is "upcoming" | "held")
+}
+
+pub fn Model.chains(self, topic: Int) -> List<List<Int>> { chains_of(@counted_on(topic)) }
+
 // The people in each chain. This merges any two groups that overlap.
-pub fn Model.chains(self, topic: Int) -> List<List<Int>> {
+fn chains_of(meetings: [Booked]) -> List<List<Int>> {
   var merged = List<Set<Int>>()
-  for meeting in @counted_on(topic) {
+  for meeting in meetings {
     var group = Set.of(meeting.people)
     for other in merged {
       if meeting.people.any(person => other.has(person)) { group.add_all(other) }
@@ -101,7 +136,12 @@ pub fn Model.warnings(self, board: [Int]) -> List<Warned> {
     for people in @chains(topic) {
       majority = people.filter(who => board.has(who))
       if majority.size > board.size - majority.size {
-        found.push(Warned { topic, majority, upcoming: @upcoming_on(topic) })
+        found.push(Warned {
+          topic,
+          majority,
+          upcoming: @upcoming_on(topic),
+          lapsing: @waiting_on(topic),
+        })
       }
     }
   }
@@ -109,8 +149,33 @@ pub fn Model.warnings(self, board: [Int]) -> List<Warned> {
   found
 }
 
+fn Model.majority_in(self, meetings: [Booked]) -> List<Int>? {
+  chains_of(meetings)
+    .map(people => people.filter(who => @board.has(who)))
+    .first_where(members => members.size > @board.size - members.size)
+}
+
+pub fn Model.foresee(self, position: Int) -> Foreseen {
+  talk = @reports[position].meeting
+  var kept = @counted_on(talk.topic).filter(it => it.hour <= @now) + [talk]
+  breach_by = @majority_in(kept)
+  var called_off = List<(Int, Int, List<(Int, Bool)>)>()
+  for i, meeting in @booked {
+    if meeting.topic != talk.topic or @status(meeting) != "upcoming" { continue }
+    if @majority_in(kept + [meeting]) is none {
+      kept.push(meeting)
+    } else {
+      called_off.push((i, meeting.hour, meeting.people.map(who => (who, @board.has(who)))))
+    }
+  }
+
+  lapsing = if breach_by is none { 0 } else { @waiting_on(talk.topic) - 1 }
+  Foreseen { breach_by, called_off, lapsing }
+}
+
 pub fn Model.apply(edit self, by: Int, action: Action) -> Outcome {
-  is_limited = not @clerks.has(by) and action is :request(_, _, _) | :change(_, _, :move(_))
+  is_limited =
+    not @clerks.has(by) and action is :request(_, _, _) | :report(_, _, _) | :change(_, _, :move(_))
   today = (9 + @now) / 24  // A scene starts at 09:00.
   if is_limited and @sent.count(it => it == (by, today)) == 100 { return :refused }
   outcome = @attempt(by, action)
@@ -137,9 +202,24 @@ fn Model.attempt(edit self, by: Int, action: Action) -> Outcome {
 
       is_clerk and seen == @board and confirmed == @warnings(board)
     }
-    :close(topic, seen) => {
+    :report(topic, people, hour) => {
+      next.reports.push(Reported { meeting: Booked { topic, requester: by, people, hour } })
+      is_open = @ending(topic) is none and not @board.is_empty()
+      (is_clerk or people.has(by)) and is_open and @now - 366 * 24 < hour <= @now
+    }
+    :enter(position, seen) => {
+      next.enter(position)
+      is_clerk and @fate_of(@reports[position]) == "waiting" and seen == @foresee(position)
+    }
+    :dismiss(position) => {
+      next.reports[position].fate = :dismissed
+      is_clerk and @fate_of(@reports[position]) == "waiting"
+    }
+    :close(topic, upcoming, lapsing) => {
       next.topics[topic] = Ending { hour: @now, board: @board }
-      is_clerk and @topics[topic] is none and seen == @upcoming_on(topic)
+      is_clerk
+        and @topics[topic] is none
+        and (upcoming, lapsing) == (@upcoming_on(topic), @waiting_on(topic))
     }
     :add_topic => {
       next.topics.push(none)
@@ -155,6 +235,18 @@ fn Model.attempt(edit self, by: Int, action: Action) -> Outcome {
   if not is_allowed { return :refused }
   self = next
   :done
+}
+
+fn Model.enter(edit self, position: Int) {
+  (foreseen, topic) = (@foresee(position), copy @reports[position].meeting.topic)
+  if foreseen.breach_by is some(majority) {
+    @reports[position].fate = :breach
+    @public_only[topic] = Ending { hour: @now, board: @board }
+    @majorities[topic] = majority
+  } else {
+    @reports[position].fate = :entered
+    for (i, _, _) in foreseen.called_off { @booked[i].is_displaced = true }
+  }
 }
 
 fn Model.is_bookable(self, hour: Int) -> Bool { @now < hour <= @now + 366 * 24 }

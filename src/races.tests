@@ -12,6 +12,7 @@ const ann = 0
 const bob = 1
 const cy = 2
 const di = 3
+const ed = 4
 const pat = 5
 const quinn = 6
 const rae = 7
@@ -25,9 +26,28 @@ fn quinns_meeting() -> Booked {
   Booked { topic: 0, requester: quinn, people: [quinn, bob, rae], hour: 25 }
 }
 
+// Three reports are waiting too. The first would displace Pat's meeting, the second is harmless
+// unless the first has been entered, and the third is a breach.
+fn opening() -> List<(Int, Action)> {
+  reports: List<List<Int>> = [[pat, cy, di], [di, ed], [cy, di, ed]]
+  requests = [pats_meeting(), quinns_meeting()].map(meeting => {
+    (meeting.requester, Action.request(meeting.topic, meeting.people, meeting.hour))
+  })
+
+  requests + reports.map(people => (first_clerk, Action.report(0, people, -1)))
+}
+
+fn opening_model() -> Model {
+  var model = Model {}
+  for (by, action) in opening() { _ = model.apply(by, action) }
+  model
+}
+
+fn entry_of(report: Int) -> Action { :enter(report, opening_model().foresee(report)) }
+
 // This makes Quinn's meeting a majority.
 fn election() -> Action {
-  warned = Warned { topic: 0, majority: [bob, quinn, rae], upcoming: 2 }
+  warned = Warned { topic: 0, majority: [bob, quinn, rae], upcoming: 2, lapsing: 3 }
   :seat([0, 1, 2, 3, 4], [ann, bob, cy, quinn, rae], [warned])
 }
 
@@ -45,6 +65,11 @@ type Racer =
   | move_quinns
   | rae_bows_out
   | bob_bows_out
+  | enter_pats_report
+  | enter_dis_report
+  | enter_a_breach
+  | dismiss_pats_report
+  | report
   | close
 
 table action_of(racer: Racer) -> (Int, Action) {
@@ -60,21 +85,24 @@ table action_of(racer: Racer) -> (Int, Action) {
   :move_quinns         => (quinn, :change(1, quinns_meeting(), :move(30)))
   :rae_bows_out        => (rae, :change(1, quinns_meeting(), :bow_out))
   :bob_bows_out        => (bob, :change(1, quinns_meeting(), :bow_out))
-  :close               => (first_clerk, :close(0, 2))
+  :enter_pats_report   => (first_clerk, entry_of(0))
+  :enter_dis_report    => (first_clerk, entry_of(1))
+  :enter_a_breach      => (first_clerk, entry_of(2))
+  :dismiss_pats_report => (first_clerk, :dismiss(0))
+  :report              => (rae, :report(0, [rae, cy], -1))
+  :close               => (first_clerk, :close(0, 2, 3))
 }
 
 fn set_up(racers: [Racer]) -> (Mirror, Model) {
-  var server = Mirror(), model = Model {}
+  var server = Mirror()
   for racer in racers { server.sign_in(action_of(racer).0) }
-  for meeting in [pats_meeting(), quinns_meeting()] {
-    request: Action = :request(meeting.topic, meeting.people, meeting.hour)
-    server.sign_in(meeting.requester)
-    expect server.perform(meeting.requester, request) is :done
-    _ = model.apply(meeting.requester, request)
+  for (by, action) in opening() {
+    server.sign_in(by)
+    expect server.perform(by, action) is :done
   }
 
   _ = server.look()
-  (server, model)
+  (server, opening_model())
 }
 
 // What the model ends as, for each order of the racers in which they get these answers.
