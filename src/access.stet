@@ -147,6 +147,12 @@ pub fn Viewer.open_refusal(self, stored: Private<Refusal>) -> Refusal {
 // A report that a viewer may see, and where it's saved.
 pub data Filed { topic_id: Text, id: Text, reporter_id: Text, report: Report }
 
+pub spec fn Filed.is_saved_in(self, db: State) -> Bool {
+  db.reports.row((@topic_id, @id)) is some(stored)
+    and stored.owner == @reporter_id
+    and state.contents(stored) == @report
+}
+
 // Every report that's shown comes through here. As with a meeting, having sent it isn't enough.
 pub fn Viewer.open_report(self, key: (Text, Text), stored: Private<Report>) -> Filed? {
   spec saved = state.contents(stored)

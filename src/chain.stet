@@ -1,5 +1,7 @@
 // How meetings link into chains, and when a chain is a majority of the board. Nothing here knows
 // about topics, dates or the store. A meeting is just the ids of the people in it.
+part growing_chains
+
 import ../share/limits { majority_of }
 
 pub type Group = List<Text>
@@ -227,44 +229,4 @@ pub proof fn survives_more_people(board: [Text], fewer: [Group], more: [Group]) 
   prove every member in board {
     if is_in(fewer, member) { is_in(more, member) }
   }
-}
-
-// ## Taking meetings one at a time
-
-// The chains that some meetings form. Testing one more against these doesn't go through the
-// meetings again, which matters when there are thousands to test.
-pub type Chains { pub readonly meetings: List<Group>, all: List<Chain> }
-  claim every found in @all {
-    is_made_from(@meetings, found.groups) and found.is_whole(@meetings)
-  }
-  claim every group in @meetings {
-    any found in @all { found.includes(group) }
-  }
-
-pub fn Chains.new(meetings: [Group]) -> Chains {
-  claim result.meetings == meetings
-
-  Chains { meetings, all: chains_in(meetings) }
-}
-
-pub fn Chains.would_reach_majority(self, board: [Text], group: Group) -> Bool {
-  claim if group.size > 0 and not has_majority_chain(board, @meetings) {
-    result == has_majority_chain(board, @meetings + [group])
-  }
-
-  board.count(member => @links(group, member)) >= majority_of(board.size)
-}
-
-// Whether the person would be in this group's chain.
-fn Chains.links(self, group: Group, person: Text) -> Bool {
-  group.has(person) or @all.any(found => found.has(person) and found.touches(group))
-}
-
-pub fn Chains.add(edit self, group: Group) {
-  claim @meetings == old @meetings + [group]
-
-  @meetings.push(group)
-  if @all.any(found => found.includes(group)) { return }
-  @all.retain(found => not found.touches(group))
-  @all.push(chain_from(group, @meetings))
 }

@@ -13,7 +13,7 @@ import ./causes
 import ./news_mail
 import ./reports
 import ./roles { Role }
-import ./state { Consequence, LateEntry, Meeting, Report, State, Verdict }
+import ./state { Consequence, LateEntry, Meeting, Report, State }
 import ./topics
 
 pub data CalledOff { key id: Text, starts: Moment, people: List<Person> }
@@ -85,18 +85,44 @@ export mutation enter(edit db: State, edit tx: Tx, topic_id: Text, id: Text, con
   claim if succeeds {
     old tx.role >= Role.clerk.rank()
       and reports.is_waiting(old db, key)
-      and reports.verdict_at(db, key) == some(Verdict.entered)
-      and db.reports.differs_only_at((old db).reports, key)
+      and reports.is_decided(old db, db, old tx, key, :entered)
   }
 
-  // A breach changes no meeting, and anything else changes no topic.
+  // A breach makes just its topic public only, and changes no meeting.
   claim if succeeds and is_breach_at(old db, key, old tx.now) {
     identical(db, State { ..old db, reports: db.reports, topics: db.topics })
-      and db.topics.row(topic_id)
-        == topics.as_public_only(old db, topic_id, old tx.now, :breach(id))
-  } else if succeeds {
-    identical(db, State { ..old db, reports: db.reports, meetings: db.meetings })
+      and every other: Text {
+        db.topics.row(other)
+          == if other == topic_id {
+            topics.as_public_only(old db, other, old tx.now, :breach(id))
+          } else {
+            (old db).topics.row(other)
+          }
+      }
   }
+
+  // Anything else becomes a meeting, and changes no topic.
+  claim if succeeds and not is_breach_at(old db, key, old tx.now) {
+    identical(db, State { ..old db, reports: db.reports, meetings: db.meetings })
+      and (old db).meetings.row(key) is none
+      and db.meetings.row(key) == as_meeting(old db, old tx, key)
+      and not db.has_majority_chain(db.board, topic_id)
+  }
+
+  // No other meeting changes, unless it hasn't begun and would make a majority with those that
+  // stand.
+  claim every other: (Text, Text) {
+    if succeeds and other != key and db.meetings.row(other) != (old db).meetings.row(other) {
+      other.0 == topic_id
+        and (old db).is_upcoming(other, old tx.now)
+        and (old db).meetings.row(other) is some(was)
+        and db.meetings.row(other)
+          == some(Private(was.owner, Meeting { ..state.contents(was), displaced_by: id }))
+        and db.would_have_majority_chain(topic_id, state.contents(was).attendees)
+    }
+  }
+
+  claim if succeeds and (old db).is_valid() { db.is_valid() }
 
   viewer = access.actor(tx)
   filed = reports.find_waiting(db, viewer, topic_id, id)
@@ -124,4 +150,11 @@ export mutation enter(edit db: State, edit tx: Tx, topic_id: Text, id: Text, con
 
 spec fn is_breach_at(db: State, key: (Text, Text), now: Moment) -> Bool {
   db.reports.row(key) is some(stored) and db.is_breach(key.0, state.contents(stored).attendees, now)
+}
+
+spec fn as_meeting(db: State, tx: Tx, key: (Text, Text)) -> Private<Meeting>? {
+  stored = try db.reports.row(key)
+  Report { attendees, plan, .. } = state.contents(stored)
+  entered_late = LateEntry { by: tx.user_id, at: tx.now }
+  Private(stored.owner, Meeting { attendees, plan, entered_late })
 }

@@ -8,7 +8,9 @@ part of state
 // to come.
 fn counted(stored: Private<Meeting>?) -> Group? {
   // The rule and the code both call this, so only this claim would notice a mistake in it.
-  claim if stored is some(row) and opened(row).stands() {
+  claim if stored is some(row)
+      and opened(row).canceled_by is none
+      and opened(row).displaced_by is none {
     result == some(opened(row).attendees)
   } else {
     result is none
@@ -78,16 +80,24 @@ pub fn State.takes_meetings(self, topic_id: Str) -> Bool {
 
 // ## Testing for a majority
 
+// In the order that the meetings were booked.
+fn State.keys_on(self, topic_id: Str) -> List<(Text, Text)> {
+  claim every key: (Text, Text) {
+    result.has(key) == (key.0 == topic_id and @meetings.row(key) is not none)
+  }
+
+  claim every i in 0..result.size {
+    every j in 0..i { result[i] != result[j] }
+  }
+
+  @meetings.all().under(topic_id).keys()
+}
+
 // The people in each of a topic's meetings that count.
 fn State.groups_on(self, topic_id: Str) -> List<Group> {
   claim every group: Group { result.has(group) == @counts(topic_id, group) }
 
-  keys = @meetings.all().under(topic_id).keys()
-  prove every key: (Text, Text) {
-    keys.has(key) == (key.0 == topic_id and @meetings.row(key) is not none)
-  }
-
-  keys.filter_map(key => counted(@meetings.get(key)))
+  @keys_on(topic_id).filter_map(key => counted(@meetings.get(key)))
 }
 
 fn State.reaches_majority(self, board: [Text], topic_id: Str) -> Bool {

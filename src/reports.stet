@@ -72,8 +72,7 @@ export mutation dismiss(edit db: State, edit tx: Tx, topic_id: Text, id: Text, r
   claim succeeds == (old tx.role >= Role.clerk.rank() and is_waiting(old db, (topic_id, id)))
   claim if succeeds {
     identical(db, State { ..old db, reports: db.reports })
-      and db.reports.differs_only_at((old db).reports, (topic_id, id))
-      and verdict_at(db, (topic_id, id)) == some(Verdict.dismissed(reason))
+      and is_decided(old db, db, old tx, (topic_id, id), :dismissed(reason))
   }
 
   filed = find_waiting(db, access.actor(tx), topic_id, id)
@@ -87,11 +86,28 @@ pub spec fn is_waiting(db: State, key: (Text, Text)) -> Bool {
     and db.takes_meetings(key.0)
 }
 
-pub spec fn verdict_at(db: State, key: (Text, Text)) -> Verdict? {
-  state.contents(try db.reports.row(key)).decision?.verdict
+// Just this report has changed, and only by being given this verdict.
+pub spec fn is_decided(
+  before: State,
+  after: State,
+  tx: Tx,
+  key: (Text, Text),
+  verdict: Verdict,
+) -> Bool {
+  decision = Decision { by: tx.user_id, at: tx.now, verdict }
+  after.reports.differs_only_at(before.reports, key)
+    and before.reports.row(key) is some(was)
+    and after.reports.row(key) is some(now)
+    and now.owner == was.owner
+    and state.contents(now) == Report { ..state.contents(was), decision }
 }
 
 pub fn find_waiting(db: State, viewer: Viewer, topic_id: Str, id: Str) -> Filed {
+  claim succeeds == (viewer.is_clerk and is_waiting(db, (topic_id, id)))
+  claim if succeeds {
+    result.topic_id == topic_id and result.id == id and result.is_saved_in(db)
+  }
+
   viewer.permit(:decide_report)
   filed = viewer.report_for(db, topic_id, id)
   if filed.report.decision is not none {

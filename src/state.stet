@@ -83,11 +83,7 @@ pub data Meeting {
 }
 
 // Whether it counts in a chain, for as long as its topic takes meetings.
-pub fn Meeting.stands(self) -> Bool {
-  claim result == (@canceled_by is none and @displaced_by is none)
-
-  @canceled_by is none and @displaced_by is none
-}
+pub fn Meeting.stands(self) -> Bool { @canceled_by is none and @displaced_by is none }
 
 // A request that would have made a majority.
 pub data Refusal { attendees: Attendees, at: Moment }
