@@ -43,7 +43,7 @@ fn lines_in(tab: BrowserTab, card: Str) -> List<Text> {
   for i in 1..=tab.count(css("{card} .line")) {
     path = tab.attribute(css("{card} .line:nth-of-type({i})"), "d") else never
     parts = path.words().list()
-    (from, to) = ("translate({parts[1]} {parts[2]})", "translate({parts[8]} {parts[9]})")
+    (from, to) = ("translate({parts[1]} {parts[2]})", "translate({parts.last_items(2).join(" ")})")
     lines.push("{labels.get(from) else "nothing"} – {labels.get(to) else "nothing"}")
   }
 
@@ -73,6 +73,20 @@ test "a diagram joins each meeting to just the people in it" with test_tabs {
     expect tab.texts(css("{first} .ticket.held")) == ["Mar 1"]
     expect tab.attribute(css("{first} svg[role=img]"), "aria-label")
       == "Mar 1: Ann and Pat. Mar 2: Bob and Pat. Mar 3: Ann and Pat."
+  })
+}
+
+test "a long chain turns into rows, and still joins each meeting to its people" with test_tabs {
+  play(() => {
+    here = town()
+    line = ["Ann", "Pat", "Quinn", "Rae", "Bob"]
+    for i in 0..4 { here.book("{line[i]} {line[i + 1]}", hours: 24 * (i + 1)) }
+    tab = here.clerk.open_tab("/topics/{here.buses}")
+    expect tab.attribute(css("{first} svg[role=img]"), "viewBox") == "0 0 768 92"
+    tab.resize(390, 800)
+    expect tab.attribute(css("{first} svg[role=img]"), "viewBox") == "0 0 368 276"
+    expect lines_in(tab, first).join(", ")
+      == "Ann – Mar 2, Pat – Mar 2, Pat – Mar 3, Quinn – Mar 3, Quinn – Mar 4, Rae – Mar 4, Bob – Mar 5, Rae – Mar 5"
   })
 }
 

@@ -21,9 +21,6 @@ text { fill: var(--foreground); font-size: 12px; text-anchor: middle; dominant-b
 .on-board .initials { fill: var(--primary-foreground) }
 .on-board .name { font-weight: 650 }
 
-/* The halo keeps a name readable where a line passes behind it. */
-.name { stroke: var(--card); stroke-width: 5; stroke-linejoin: round; paint-order: stroke }
-
 .legend { display: flex; flex-wrap: wrap; gap: 0.3rem 1.1rem; margin: 0; padding: 0; color: var(--muted-foreground); font-size: 0.85em; list-style: none }
 .legend li { display: flex; align-items: center; gap: 0.35rem; margin: 0 }
 .legend svg { width: auto; height: 1rem }

@@ -4,7 +4,8 @@ import locale
 import extra/zoomable { Zoomable }
 import ../../src/board { Person }
 import ../../src/meetings { ListedMeeting }
-import ./chain_layout { Layout, Spot }
+import ./chain_frame { Frame, Point, Route, name_width, ticket_width }
+import ./chain_layout
 
 pub table Stage | note: Str {
   held          | ""
@@ -28,36 +29,6 @@ pub fn Ticket.new(meeting: ListedMeeting) -> Ticket {
   }
 }
 
-data Point { x: F64, y: F64 }
-
-data Frame { layout: Layout, is_upright: Bool }
-
-// A chain runs across, unless that would shrink it too much to read and it's narrower upright.
-fn Frame.new(layout: Layout, room: Int) -> Frame {
-  across = Frame { layout, is_upright: false }
-  is_cramped = across.size().x > 1.3 * F64(room)
-  Frame { layout, is_upright: is_cramped and layout.layers > layout.lanes }
-}
-
-fn Frame.size(self) -> Point {
-  (layers, lanes) = (F64(@layout.layers), F64(@layout.lanes))
-  if @is_upright {
-    Point { x: 104.0 * lanes, y: 84.0 * layers + 16.0 }
-  } else {
-    Point { x: 108.0 * layers, y: 92.0 * lanes }
-  }
-}
-
-fn Frame.at(self, spot: Spot) -> Point {
-  (layer, size) = (F64(spot.layer), @size())
-  if @is_upright {
-    return Point { x: size.x / 2.0 + 104.0 * spot.lane, y: 30.0 + 84.0 * layer }
-  }
-
-  // Circles sit above the middle of their lanes, to leave room for the names under them.
-  Point { x: 54.0 + 108.0 * layer, y: size.y / 2.0 - 16.0 + 92.0 * spot.lane }
-}
-
 // `widest` is about how many pixels it has on a large screen.
 pub view ChainDiagram(people: [Person], tickets: [Ticket], widest: Int = 1090) {
   <Zoomable label="Diagram of the chain">
@@ -70,8 +41,17 @@ pub view ChainPicture(people: [Person], tickets: [Ticket], widest: Int = 1090, .
   live groups = tickets.map(
     ticket => ticket.attendees.filter_map(id => people.find_where(it => it.id == id)).sorted()
   )
-  live frame = Frame(chain_layout.lay_out(people.size, @groups), min(widest, @window_width - 64))
-  live size = @frame.size()
+  live layout = chain_layout.lay_out(people.size, @groups)
+  live frame = Frame(@layout, min(widest, @window_width - 64))
+  live size = @frame.size
+
+  // A phone may be turned on its side.
+  task follow_width {
+    loop {
+      await Window.wait_for(["resize"])
+      @window_width = Window.size().0
+    }
+  }
 
   <svg
     viewBox="0 0 {@size.x} {@size.y}"
@@ -83,18 +63,16 @@ pub view ChainPicture(people: [Person], tickets: [Ticket], widest: Int = 1090, .
     for i, ticket in tickets {
       for attendee in @groups[i] {
         <Link
-          from={@frame.at(@frame.layout.people[attendee])}
-          to={@frame.at(@frame.layout.meetings[i])}
+          route={@frame.route(@layout.people[attendee], @layout.meetings[i])}
           stage={ticket.stage}
-          is_upright={@frame.is_upright}
         />
       }
     }
     for i, ticket in tickets {
-      <TicketNode ticket={ticket} at={@frame.at(@frame.layout.meetings[i])}/>
+      <TicketNode ticket={ticket} at={@frame.at(@layout.meetings[i])}/>
     }
     for i, person in people {
-      <PersonNode person={person} at={@frame.at(@frame.layout.people[i])}/>
+      <PersonNode person={person} at={@frame.at(@layout.people[i])}/>
     }
   </svg>
 }
@@ -110,23 +88,18 @@ fn in_words(people: [Person], tickets: [Ticket]) -> Text {
   sentences.join(" ")
 }
 
-view Link(from: Point, to: Point, stage: Stage, is_upright: Bool) {
-  middle = Point { x: (from.x + to.x) / 2.0, y: (from.y + to.y) / 2.0 }
-  (first, second) = if is_upright {
-    (Point { x: from.x, y: middle.y }, Point { x: to.x, y: middle.y })
-  } else {
-    (Point { x: middle.x, y: from.y }, Point { x: middle.x, y: to.y })
-  }
+view Link(route: Route, stage: Stage) {
+  Route { from, from_bend, pull, to_bend, to } = route
 
   <path
     class="line {stage.name}"
-    d="M {from.x} {from.y} C {first.x} {first.y} {second.x} {second.y} {to.x} {to.y}"
+    d="M {from.x} {from.y} H {from_bend} C {pull} {from.y} {pull} {to.y} {to_bend} {to.y} L {to.x} {to.y}"
   />
 }
 
 view TicketNode(ticket: Ticket, at: Point) {
   <g class="ticket {ticket.stage.name}" transform="translate({at.x} {at.y})">
-    <rect x="-34" y="-14" width="68" height="28" rx="6"/>
+    <rect x="{-ticket_width / 2.0}" y="-14" width="{ticket_width}" height="28" rx="6"/>
     <text>{ticket.label}</text>
     if not ticket.stage.note.is_empty() { <text class="note" y="-23">{ticket.stage.note}</text> }
   </g>
@@ -140,7 +113,16 @@ view PersonNode(person: Person, at: Point) {
     <text class="initials">
       {@lines.map(line => first_letters(line, 1)).join("").upper_ascii()}
     </text>
-    for i, line in @lines key i { <text class="name" y="{31 + 14 * i}">{line}</text> }
+    for i, line in @lines key i {
+      <text
+        class="name"
+        y="{31 + 14 * i}"
+        textLength={if likely_width(line) > name_width { "{name_width}" }}
+        lengthAdjust="spacingAndGlyphs"
+      >
+        {line}
+      </text>
+    }
   </g>
 }
 
@@ -149,6 +131,20 @@ fn name_lines(name: Str) -> List<Text> {
   (given, family) = name.trim().cut_last(' ')
   lines: List<Text> = if family is some(last) { [given.trim(), last] } else { [given] }
   lines.map(line => if line.char_count() > 14 { "{first_letters(line, 13)}…" } else { line })
+}
+
+// In pixels. A line that's wider than its place is squeezed, so that no link runs through it.
+fn likely_width(line: Str) -> F64 {
+  var width = 0.0
+  for letter in line.chars {
+    width += match letter {
+      'M' | 'W' | 'm' | 'w' | '\u{1100}'..='\u{10ffff}' => 12.0
+      'A'..='Z' => 9.0
+      else => 7.0
+    }
+  }
+
+  width
 }
 
 fn first_letters(text: Str, count: Int) -> Text {
