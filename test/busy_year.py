@@ -2,7 +2,8 @@
 """Sends a large district's year of requests to the built server, 16 at a time.
 
 It then works out the chains for itself, and checks that none holds a majority, that each refused
-request would have made one, and that the clerk is shown the same. Last, it enters an election.
+request would have made one, and that the clerk is shown the same. Last, it enters two reports and
+an election.
 """
 import json
 import os
@@ -57,6 +58,43 @@ def set_up():
     return people[:BOARD], people[BOARD:], topics
 
 
+def enter_report(topic, people):
+    """Reports yesterday's conversation, enters it, and returns what the clerk was shown."""
+    yesterday = (datetime.now(timezone.utc) - timedelta(days=1)).strftime("%Y-%m-%dT%H:%M:%SZ")
+    call("reports/send", topic_id=topic, attendees=people, plan={"starts": yesterday, "place": "Gate", "purpose": ""})
+    report = call("reports/list")[-1]["id"]
+    effect = call("entering/effect", topic_id=topic, id=report)
+    call("entering/enter", topic_id=topic, id=report, confirmed=effect["digest"])
+    return effect
+
+
+def bookings_on(topic, status):
+    """Returns them in the order that they were booked."""
+    listed = [it["booking"] for it in call("oversight/book") if it["status"] == status]
+    return sorted((it for it in listed if it["topic_id"] == topic), key=lambda it: it["id"])
+
+
+def enter_late(board, parents, topic):
+    """Checks which meetings an entry calls off, and then that a breach calls off the rest."""
+    talk = board[:4] + parents[:2]
+    kept, displaced = [talk], []
+    for booking in bookings_on(topic, "upcoming"):
+        if board_counts(board, kept + [booking["attendees"]])[0] * 2 > BOARD:
+            displaced.append(booking["id"])
+        else:
+            kept.append(booking["attendees"])
+
+    assert [meeting["id"] for meeting in enter_report(topic, talk)["called_off"]] == displaced != []
+    assert [booking["id"] for booking in bookings_on(topic, "called_off")] == displaced
+    breach = enter_report(topic, [parents[0], board[4]])
+    assert {person["id"] for person in breach["breach_by"]} == set(board[:5])
+    assert len(breach["called_off"]) == len(kept) - 1 and not bookings_on(topic, "upcoming")
+
+
+def public_only():
+    return {topic["id"] for topic in call("topics/list") if topic.get("public_only_since")}
+
+
 def elect(board, elected, meetings_by_topic):
     """Checks that the clerk is warned of just the topics that then become public only."""
     too_full = {
@@ -65,12 +103,13 @@ def elect(board, elected, meetings_by_topic):
         if board_counts(elected, meetings)[0] * 2 > len(elected)
     }
 
+    already = public_only()
     started = time.monotonic()
     warnings = call("oversight/warnings", seats=elected)
     call("board/set", confirmed=warnings, change={"was": board, "now": elected})
     print(f"making {len(too_full)} topics public only took {time.monotonic() - started:.2f} s")
     assert {warning["topic_id"]: warning["upcoming"] for warning in warnings} == too_full
-    assert {topic["id"] for topic in call("topics/list") if topic.get("public_only_since")} == set(too_full)
+    assert public_only() == already | set(too_full)
 
 
 def play():
@@ -107,6 +146,10 @@ def play():
     assert len(call("oversight/book")) == answers.count("booked")
     assert len(call("oversight/standings")) == TOPICS
     print(f"the clerk's two largest reads took {time.monotonic() - started:.2f} s")
+
+    enter_late(board, parents, topics[-1])
+    assert public_only() == {topics[-1]}
+    del meetings_by_topic[topics[-1]]
 
     # These three have met on the first topic, so at least that one has a majority.
     elect(board, next(people for people in meetings_by_topic[topics[0]] if len(people) == 3), meetings_by_topic)
