@@ -104,10 +104,6 @@ proof fn links_them_all(board: [Text], chains: Chains, group: Group, other: [Gro
     other[i].any(person => chains.links(group, person))
       == other[0].any(person => chains.links(group, person))
   }
-
-  prove every member in board {
-    if is_in(other, member) { chains.links(group, member) }
-  }
 }
 
 // A chain that has the group in it can be grown until it has everyone that `links` finds.

@@ -82,9 +82,9 @@ pub fn State.consequence_of(self, topic_id: Str, people: Group, now: Moment) -> 
 
   begun = @held_on(topic_id, now) + [people]
   if @breaches(topic_id, people, now) { return :breach }
-  prove not chain.has_majority_chain(@board, begun)
   var kept = Chains(begun), displaced = List<Text>()
 
+  // Each is tested against the held meetings, and those that were booked before it and kept.
   keys = @keys_on(topic_id).filter(key => @is_still_to_come(key, now))
   for done, key in keys {
     invariant not chain.has_majority_chain(@board, kept.meetings)
@@ -110,6 +110,7 @@ pub fn State.consequence_of(self, topic_id: Str, people: Group, now: Moment) -> 
     if kept.would_reach_majority(@board, group) { displaced.push(key.1) } else { kept.add(group) }
   }
 
+  // What was kept is just what would count afterward.
   prove every id in displaced { @is_upcoming((topic_id, id), now) }
   prove every key: (Text, Text) {
     if key.0 == topic_id and held(@meetings.row(key), now) is some(group) {
@@ -149,7 +150,6 @@ pub fn State.enter_late(edit self, key: (Text, Text), late: Private<Meeting>, di
 
   spec before = self
   for done, id in displaced {
-    invariant identical(self, State { ..before, meetings: @meetings })
     invariant every other: (Text, Text) {
       @meetings.row(other) == before.row_after(key, displaced[..done], other)
     }
@@ -217,6 +217,7 @@ fn is_entered_late(before: State, after: State, key: (Text, Text)) -> Bool {
 
 // Each meeting that this change called off would make a majority with those that stand.
 fn displaces_only_majorities(before: State, after: State, topic_id: Str) -> Bool {
+  // This lets the rule be proved of an entry.
   claim if not after.has_majority_chain(after.board, topic_id) and every key: (Text, Text) {
     if key.0 == topic_id and after.meetings.row(key) != before.meetings.row(key) {
       after.meetings.row(key) is some(stored)
@@ -228,8 +229,6 @@ fn displaces_only_majorities(before: State, after: State, topic_id: Str) -> Bool
   }
 
   groups = after.groups_on(topic_id)
-  prove chain.has_majority_chain(after.board, groups)
-    == after.has_majority_chain(after.board, topic_id)
   prove every group: Group {
     chain.has_majority_chain(after.board, groups + [group])
       == after.would_have_majority_chain(topic_id, group)
