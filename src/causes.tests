@@ -129,6 +129,9 @@ test "a report goes by the board of the day that it's entered" with test_tabs {
     tab.click("Bus routes")
     expect breach_on(tab)[..4] == ["The majority: Cy, Di, and Pat.", "Cy", "Di", "Pat"]
     expect tab.is_visible("No private meetings count on this topic.")
+    tab.click("Topics")
+    expect tab.texts(css(".standing p"))
+      == ["No private meetings yet", "No meetings besides the breach"]
   })
 }
 

@@ -83,13 +83,14 @@ view ClerksCards(topics: [ListedTopic]) {
   for topic in topics {
     <TopicCard topic={topic}>
       if @standings?.first_where(it => it.topic_id == topic.id) is some(standing) {
-        <FullestChain standing={standing} takes_meetings={topic.public_only_since is none}/>
+        <FullestChain topic={topic} standing={standing}/>
       }
     </TopicCard>
   }
 }
 
-view FullestChain(standing: Standing, takes_meetings: Bool) {
+view FullestChain(topic: ListedTopic, standing: Standing) {
+  takes_meetings = topic.public_only_since is none
   board_size = standing.board_size
 
   if board_size > 0 {
@@ -105,7 +106,13 @@ view FullestChain(standing: Standing, takes_meetings: Bool) {
   }
   <p class="muted">
     if standing.meetings == 0 {
-      if takes_meetings { "No private meetings yet" } else { "No private meetings were held" }
+      if takes_meetings {
+        "No private meetings yet"
+      } else if topic.was_breached {
+        "No meetings besides the breach"
+      } else {
+        "No private meetings were held"
+      }
     } else {
       "{standing.meetings.with_noun("meeting", "meetings")} in {standing.chains.with_noun("chain", "chains")}. "
       "The fullest has {standing.fullest} of {board_size}."
