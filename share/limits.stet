@@ -7,7 +7,8 @@ pub const most_days_ago = 366  // for a report
 // Anyone but the clerk has to give this much, so that the people they name have time to bow out.
 pub const hours_of_notice = 24
 
-// How many requests, moves and reports a member may send in a day. Each saves a row or sends mail.
+// How many requests, moves, put-backs and reports a member may send in a day. Each saves a row or
+// sends mail.
 pub const most_requests_a_day = 100
 
 // The fewest board members that are a majority.

@@ -83,7 +83,7 @@ pub State is saved_state.Stored {
       (_, was, now) => is_clerk or gives_notice(was, now, tx.now),
     )
     kept_notice = tx.keeps_rule(
-      "only the clerk books a meeting, or brings one forward, at short notice",
+      "only the clerk books a meeting, puts one back or brings one forward at short notice",
       with_notice,
     )
     proved require kept_notice
@@ -96,8 +96,18 @@ pub State is saved_state.Stored {
     kept_rights = tx.keeps_rule("nobody makes or changes someone else's meeting", by_right)
     proved require kept_rights
 
-    stays_off = meetings.all_changes(before.meetings, (_, was, _) => not is_off(was))
-    kept_canceled = tx.keeps_rule("a canceled or displaced meeting isn't changed", stays_off)
+    stays_off = meetings.all_changes(before.meetings, (_, was, now) => {
+      if is_off(was) {
+        is_only_put_back(was, now, tx.user_id, tx.now)
+      } else {
+        last_put_back(now) == last_put_back(was)
+      }
+    })
+
+    kept_canceled = tx.keeps_rule(
+      "a meeting that's off only changes by being put back, and the record of that is true",
+      stays_off,
+    )
     proved require kept_canceled
 
     same_people = meetings.all_changes(before.meetings, (_, was, now) => {
@@ -158,13 +168,13 @@ pub State is saved_state.Stored {
     proved require kept_marks
 
     // Canceling and bowing out are free, so that nobody is kept in a meeting.
-    is_free = meetings.all_changes(before.meetings, (_, was, now) => keeps_its_plan(was, now))
+    is_free = meetings.all_changes(before.meetings, (_, was, now) => is_free_change(was, now))
       and refusals.all_changes(before.refusals, (_, _, _) => false)
       and reports.all_changes(before.reports, (_, _, _) => false)
     next = Tally { day: time.date(tx.now), count: before.sent_today(tx.user_id, tx.now) + 1 }
     is_counted = tallies.get(tx.user_id) == some(next) and next.count <= most_requests_a_day
     kept_limit = tx.keeps_rule(
-      "a member's requests, moves and reports count toward their limit for the day",
+      "a member's requests, moves, put-backs and reports count toward their limit for the day",
       is_clerk or is_free or is_counted,
     )
     proved require kept_limit
@@ -219,10 +229,11 @@ fn is_only_ahead(was: Private<Meeting>?, now: Private<Meeting>?, time: Moment) -
   now is some(later) and opened(later).plan.starts > time
 }
 
+// Nobody can bow out of a canceled meeting, so the notice that it once had doesn't count.
 fn gives_notice(was: Private<Meeting>?, now: Private<Meeting>?, time: Moment) -> Bool {
   starts = opened(now else return false).plan.starts
   starts >= time + 1h * hours_of_notice
-    or (was is some(earlier) and starts >= opened(earlier).plan.starts)
+    or (was is some(earlier) and opened(earlier).stands() and starts >= opened(earlier).plan.starts)
 }
 
 fn is_repeat(earlier: Private<Refusal>, later: Private<Refusal>) -> Bool {
@@ -230,13 +241,29 @@ fn is_repeat(earlier: Private<Refusal>, later: Private<Refusal>) -> Bool {
     and opened(later).attendees.sorted() == opened(earlier).attendees.sorted()
 }
 
-fn keeps_its_plan(was: Private<Meeting>?, now: Private<Meeting>?) -> Bool {
-  was is some(earlier) and now is some(later) and opened(later).plan == opened(earlier).plan
+fn is_free_change(was: Private<Meeting>?, now: Private<Meeting>?) -> Bool {
+  (some(earlier), some(later)) = (was, now) else return false
+  opened(earlier).stands() and opened(later).plan == opened(earlier).plan
 }
 
 fn is_off(stored: Private<Meeting>?) -> Bool { stored is some(row) and not opened(row).stands() }
 
-// Who may book, move or cancel a meeting. `keeps_its_people` says who may leave one.
+// A canceled meeting stands again, says who put it back and when, and is otherwise as it was.
+fn is_only_put_back(
+  was: Private<Meeting>?,
+  now: Private<Meeting>?,
+  user_id: Str,
+  time: Moment,
+) -> Bool {
+  (some(earlier), some(later)) = (was, now) else return false
+  put_back = PutBack { by: user_id, at: time }
+  opened(later).stands()
+    and opened(later) == Meeting { ..opened(earlier), canceled_by: none, put_back }
+}
+
+fn last_put_back(stored: Private<Meeting>?) -> PutBack? { opened(try stored).put_back }
+
+// Who may book, move, cancel or put back a meeting. `keeps_its_people` says who may leave one.
 fn may_change(
   was: Private<Meeting>?,
   now: Private<Meeting>?,
@@ -257,9 +284,16 @@ fn may_change(
   // A guest cancels a meeting by bowing out of it, if that would leave one person.
   may_cancel = may_manage or (attends and earlier.attendees.size == fewest_people)
 
+  is_ended_by_guest = earlier.attendees.size == fewest_people
+    and earlier.attendees.any(id => id != stored.owner and earlier.canceled_by == id)
+  may_put_back =
+    may_manage and (is_clerk or earlier.canceled_by == user_id) and not is_ended_by_guest
+
   saved.owner == stored.owner
     and (later.plan == earlier.plan or may_manage)
-    and (later.canceled_by == earlier.canceled_by or (later.canceled_by == user_id and may_cancel))
+    and (later.canceled_by == earlier.canceled_by
+      or (later.canceled_by == user_id and may_cancel)
+      or (later.canceled_by is none and may_put_back))
 }
 
 // A meeting's people only change when a guest takes themselves out, and that goes on record.

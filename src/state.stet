@@ -73,6 +73,9 @@ pub data Plan { starts: Moment, place: Place, purpose: Note }
 // Which clerk entered a report as a meeting, and when.
 pub data LateEntry { by: Text, at: Moment }
 
+// Who last put a meeting back after it was canceled, and when.
+pub data PutBack { by: Text, at: Moment }
+
 pub data Meeting {
   attendees: Attendees,
   plan: Plan,
@@ -80,6 +83,7 @@ pub data Meeting {
   canceled_by: Text? = none,
   entered_late: LateEntry? = none,
   displaced_by: Text? = none,  // the id of the report whose entry called it off
+  put_back: PutBack? = none,
 }
 
 // Whether it counts in a chain, for as long as its topic takes meetings.
@@ -96,8 +100,8 @@ pub data Decision { by: Text, at: Moment, verdict: Verdict }
 // A conversation that was never booked. `at` is when it was reported.
 pub data Report { attendees: Attendees, plan: Plan, at: Moment, decision: Decision? = none }
 
-// How many requests, moves and reports a member sent on the last day that they sent any. Days are
-// UTC's.
+// How many requests, moves, put-backs and reports a member sent on the last day that they sent any.
+// Days are UTC's.
 pub data Tally { day: time.Date, count: Int }
 
 pub data MeetingIndexes { person: store.Index<Text> }

@@ -191,7 +191,7 @@ test "a meeting is canceled in the name of whoever canceled it, and not as it's 
   expect not may_save("rae", "new", "rae", canceled(pair(), "rae"))
 }
 
-test "a canceled meeting isn't brought back or changed" {
+test "a canceled meeting isn't changed, or brought back with no record" {
   moved = canceled(meeting_of(pair().attendees, on: 21), "rae")
   expect not may_save(each("rae", "clerk"), "off", "rae", each(pair(), moved))
 }
@@ -244,6 +244,82 @@ test "a refusal isn't removed, or replaced by that of another request" {
 
   expect is_replaced == is_fine
   expect not is_allowed_from(before, "clerk", current => current.refusals.remove(key))
+}
+
+// ## Putting a meeting back
+
+fn restored(meeting: Meeting, by: Str, on: Int = 10) -> Meeting {
+  Meeting { ..meeting, canceled_by: none, put_back: PutBack { by, at: day(on) } }
+}
+
+fn may_put_back(user_id: Str, owner: Str, was: Meeting, topic: Str = "buses") -> Bool {
+  var before = sample_state()
+  before.meetings.put((topic, "off"), Private(owner, copy was))
+  is_allowed_from(before, user_id, current => {
+    current.tallies.put(user_id, tally(1))
+    current.meetings.put((topic, "off"), Private(owner, restored(was, user_id)))
+  })
+}
+
+test "only the clerk, or the requester who canceled it, puts a meeting back" {
+  (user_id, canceler) = (each("pat", "clerk", "bo", "cy"), each("pat", "clerk", "bo"))
+  expect may_put_back(user_id, "pat", canceled(next_meeting(), canceler))
+    == (user_id == "clerk" or (user_id == "pat" and canceler == "pat"))
+}
+
+test "a former clerk can't put back a meeting that they booked for others, but the clerk can" {
+  user_id = each("tom", "clerk")
+  expect may_put_back(user_id, "tom", canceled(pair(), "tom")) == (user_id == "clerk")
+}
+
+test "nobody puts back a meeting that its only guest ended, or that was called off" {
+  off = each(canceled(pair(), "sam"), displaced(pair()))
+  expect not may_put_back(each("rae", "sam", "clerk"), each("rae", "clerk"), off)
+}
+
+test "a meeting isn't put back in the past, on a closed topic, or to make a majority" {
+  user_id = each("rae", "clerk")
+  off = canceled(pair(), "rae")
+  expect may_put_back(user_id, "rae", off)
+  expect not may_put_back(user_id, "rae", starting(off, 0s))
+  expect not may_put_back(user_id, "rae", off, topic: "budget")
+  expect not may_put_back(user_id, "rae", canceled(meeting_of(["rae", "cy", "pat"]), "rae"))
+}
+
+test "only the clerk puts back a meeting that's less than 24 hours away" {
+  (user_id, ahead) = (each("rae", "clerk"), each(1ms, 24h - 1ms, 24h))
+  expect may_put_back(user_id, "rae", starting(canceled(pair(), "rae"), ahead))
+    == (user_id == "clerk" or ahead == 24h)
+}
+
+test "a meeting is put back as it was, with a true record that nothing else changes" {
+  expect may_save("rae", "off", "rae", restored(pair(), "rae"))
+  untrue = each(
+    restored(pair(), "clerk"),
+    restored(pair(), "rae", on: 9),
+    restored(meeting_of(pair().attendees, on: 21), "rae"),
+    canceled(restored(pair(), "rae"), "rae"),
+  )
+  expect not may_save("rae", "off", "rae", untrue)
+  expect not may_save("pat", each("next", "new"), "pat", restored(next_meeting(), "pat"))
+
+  var before = sample_state()
+  key = ("buses", "off")
+  before.meetings.put(key, Private("rae", restored(pair(), "rae", on: 9)))
+  expect not is_allowed_from(
+    before,
+    "clerk",
+    current => current.meetings.put(key, Private("rae", pair())),
+  )
+}
+
+test "a member's putting back counts toward their limit" {
+  back = Private("rae", restored(pair(), "rae"))
+  expect not is_allowed_from(
+    sample_state(),
+    "rae",
+    current => current.meetings.put(("buses", "off"), back),
+  )
 }
 
 // ## Topics that are public only
