@@ -3,6 +3,7 @@
 import calls
 import server/backend { Tx, User }
 import server/private_rows { Private }
+import ../share/limits { fewest_people }
 import ./roles { Role }
 import ./state { Meeting, Refusal, Report, State }
 
@@ -96,12 +97,29 @@ pub fn Viewer.meetings_on(self, db: State, topic_id: Str) -> List<Entry> {
 }
 
 // To manage a meeting is to move it or cancel it.
-pub type MeetingAction = manage | bow_out
+pub type MeetingAction = manage | bow_out | put_back
 
 // Returns why the viewer may not do this, or none if they may. Lists ask this too, so the page
 // offers only what the server would allow.
 pub fn Viewer.objection(self, entry: Entry, action: MeetingAction) -> Str? {
-  meeting_rules(action, @is_clerk, entry.requester_id == @id, entry.meeting.attendees.has(@id))
+  meeting_rules(
+    action,
+    @is_clerk,
+    entry.requester_id == @id,
+    entry.meeting.attendees.has(@id),
+    @canceler_of(entry),
+  )
+}
+
+// Who canceled a meeting. A guest who ended a meeting of two is a `guest_of_two`, whoever is
+// looking.
+type Canceler = nobody | guest_of_two | viewer | another
+
+fn Viewer.canceler_of(self, entry: Entry) -> Canceler {
+  id = entry.meeting.canceled_by else return :nobody
+  is_guest = id != entry.requester_id and entry.meeting.attendees.has(id)
+  if is_guest and entry.meeting.attendees.size == fewest_people { return :guest_of_two }
+  if id == @id { :viewer } else { :another }
 }
 
 // The first row that matches wins.
@@ -110,13 +128,18 @@ table meeting_rules(
   is_clerk: Bool,
   is_requester: Bool,
   attends: Bool,
+  canceler: Canceler,
 ) -> Str? {
-  :manage  | true | _    | _     => none
-  :manage  | _    | true | _     => none
-  :manage  | _    | _    | _     => "Only whoever requested a meeting, or the clerk, can change or cancel it."
-  :bow_out | _    | _    | false => "You aren't in this meeting."
-  :bow_out | _    | true | _     => "You requested this meeting, so cancel it instead."
-  :bow_out | _    | _    | _     => none
+  :manage   | true | _    | _     | _                  => none
+  :manage   | _    | true | _     | _                  => none
+  :manage   | _    | _    | _     | _                  => "Only whoever requested a meeting, or the clerk, can change or cancel it."
+  :bow_out  | _    | _    | false | _                  => "You aren't in this meeting."
+  :bow_out  | _    | true | _     | _                  => "You requested this meeting, so cancel it instead."
+  :bow_out  | _    | _    | _     | _                  => none
+  :put_back | _    | _    | _     | :guest_of_two      => "A guest ended this meeting of two, so it stays canceled."
+  :put_back | true | _    | _     | _                  => none
+  :put_back | _    | true | _     | :viewer or :nobody => none
+  :put_back | _    | _    | _     | _                  => "Only the clerk, or whoever requested a meeting and canceled it, can put it back."
 }
 
 // A meeting that the viewer may not see gets the same answer as one that doesn't exist.

@@ -174,6 +174,8 @@ fn use_meetings(clerk: TestClient, member: TestClient, attendees: Attendees, nam
 
   bookings = own_meetings(member).map(it => copy it.booking)
   member.send(Server.changes.cancel(Seen.of(bookings[1])))
+  _ = member.send(Server.changes.put_back(Seen.of(bookings[1])))
+  member.send(Server.changes.cancel(Seen.of(bookings[1])))
   later = Edit.of(bookings[2].plan, plan_in(99, place: place))
   _ = member.send(Server.changes.move(topic_id, bookings[2].id, later))
   member.send(Server.changes.bow_out(Seen.of(bookings[0])))

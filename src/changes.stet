@@ -1,16 +1,18 @@
-// Moving, canceling or bowing out of a meeting that hasn't begun. None of them adds a person, so
-// none can lengthen a chain.
+// Moving, canceling, bowing out of or putting back a meeting whose time is still ahead. Only
+// putting one back can lengthen a chain, so that's tested for a majority as a request is.
 import calls { Edit, Seen }
 import server/backend { Tx }
 import server/private_rows { Private }
-import ../share/limits { fewest_people }
+import ../share/limits { fewest_people, hours_of_notice }
 import ./access
 import ./access { Entry, MeetingAction }
 import ./meetings { Booking }
 import ./news_mail
+import ./people
 import ./requests
+import ./requests { Answer }
 import ./roles { Role }
-import ./state { Attendees, Meeting, Plan, State }
+import ./state { Attendees, Meeting, Plan, PutBack, Refusal, State }
 import ./topics
 
 export mutation move(
@@ -91,6 +93,42 @@ export mutation bow_out(edit db: State, edit tx: Tx, seen: Seen<Booking>) {
   save(edit db, entry)
 }
 
+export mutation put_back(edit db: State, edit tx: Tx, seen: Seen<Booking>) -> Answer {
+  var entry = canceled(db, tx, seen.value.topic_id, seen.value.id)
+  seen.check_unchanged(Booking(entry))
+  people.check_available(db, tx, entry.meeting.attendees)
+  if requests.is_too_soon(tx, entry.meeting.plan.starts) {
+    fail calls.invalid(
+      "This meeting is less than {hours_of_notice} hours away, so only the clerk can put it back."
+    )
+  }
+
+  requests.count_toward_limit(edit db, tx)
+  if db.would_reach_majority(entry.topic_id, entry.meeting.attendees) {
+    requests.record_refusal(edit db, tx, entry.topic_id, entry.meeting.attendees)
+    return :would_be_majority
+  }
+
+  entry.meeting.canceled_by = none
+  entry.meeting.put_back = PutBack { by: tx.user_id, at: tx.now }
+  news_mail.tell(edit tx, entry.meeting.attendees, :put_back)
+  db.meetings.put((entry.topic_id, entry.id), Private(entry.requester_id, entry.meeting))
+  :booked
+}
+
+// Returns a canceled meeting that the user has the right to put back, if it isn't too late.
+fn canceled(db: State, tx: Tx, topic_id: Str, id: Str) -> Entry {
+  entry = access.actor(tx).meeting_for(db, topic_id, id, :put_back)
+  if entry.meeting.displaced_by is not none { fail calls.invalid("This meeting was called off.") }
+  topics.check_takes_meetings(db, topic_id)
+  if entry.meeting.canceled_by is none { fail calls.invalid("This meeting isn't canceled.") }
+  if entry.meeting.plan.starts <= tx.now {
+    fail calls.invalid("This meeting's time has come, so it stays canceled.")
+  }
+
+  entry
+}
+
 // Returns a meeting that the user may do this to, and that can still be changed.
 fn upcoming(db: State, tx: Tx, topic_id: Str, id: Str, action: MeetingAction) -> Entry {
   claim succeeds == may_change(db, tx, (topic_id, id), action)
@@ -126,6 +164,7 @@ spec fn may_change(db: State, tx: Tx, key: (Text, Text), action: MeetingAction) 
   has_the_right = match action {
     :manage => tx.role >= Role.clerk.rank() or (attends and is_requester)
     :bow_out => attends and not is_requester
+    :put_back => false
   }
 
   tx.role >= Role.member.rank()

@@ -15,6 +15,7 @@ import server/private_rows
 import server/saved_state
 import ./access
 import ./account
+import ./changes
 import ./entering
 import ./oversight
 import ./people
@@ -37,8 +38,8 @@ claim never uses private_rows.read_as except [
 ]
 
 // A query that could ask whether there would be a majority would let a member map the chains
-// unseen.
-claim never uses state.State.would_reach_majority except [requests.send]
+// unseen. These two save each refusal for the clerk, and count toward the day's limit.
+claim never uses state.State.would_reach_majority except [requests.send, changes.put_back]
 
 claim never uses state.State.topics_with_majority except [
   oversight.warnings_for,

@@ -12,11 +12,11 @@ pub type Plan = state.Plan
 // entry displaces it.
 pub type Status = upcoming | held | canceled | called_off
 
-// What someone's decision to cancel or bow out depends on.
+// What someone's decision to cancel, bow out or put it back depends on.
 pub data Booking { key id: Text, topic_id: Text, plan: Plan, attendees: List<Text> }
 
-// Which clerk entered a meeting late, by name, and when.
-pub data Entered { by: Text, at: Moment }
+// Who did something to a meeting, by name, and when.
+pub data Stamp { by: Text, at: Moment }
 
 // If it was entered late, `requested_by` is who reported it.
 pub data ListedMeeting {
@@ -28,10 +28,12 @@ pub data ListedMeeting {
   requested_by: Text,
   canceled_by: Text?,
   bowed_out: List<Text>,
-  entered_late: Entered?,
+  entered_late: Stamp?,
+  put_back: Stamp?,
   is_displaced: Bool,
   may_manage: Bool,
   may_bow_out: Bool,
+  may_put_back: Bool,
 }
 
 pub fn status_of(meeting: Meeting, topic: Topic, now: Moment) -> Status {
@@ -81,13 +83,20 @@ fn describe(db: State, viewer: Viewer, entry: Entry, now: Moment) -> ListedMeeti
     requested_by: account.name_of(db, entry.requester_id),
     canceled_by: meeting.canceled_by.map(id => Text(account.name_of(db, id))),
     bowed_out: meeting.bowed_out.map(id => Text(account.name_of(db, id))),
-    entered_late: meeting.entered_late.map(it => Entered {
+    entered_late: meeting.entered_late.map(it => Stamp {
       by: account.name_of(db, it.by),
       at: it.at,
     }),
+    put_back: meeting.put_back.map(it => Stamp { by: account.name_of(db, it.by), at: it.at }),
     is_displaced: meeting.displaced_by is not none,
     may_manage: status is :upcoming and viewer.objection(entry, :manage) is none,
     may_bow_out: status is :upcoming and viewer.objection(entry, :bow_out) is none,
+
+    // This mustn't depend on the chains, or a member could watch them through the button.
+    may_put_back: status is :canceled
+      and meeting.plan.starts > now
+      and db.takes_meetings(entry.topic_id)
+      and viewer.objection(entry, :put_back) is none,
   }
 }
 

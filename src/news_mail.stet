@@ -21,6 +21,7 @@ pub table News | subject: Str                               | advice: Str {
   dismissed    | "A report has been dismissed"              | "The clerk has given a reason."
   entered      | "A report has been entered"                | "It's now in the meeting book."
   displaced    | "One of your meetings has been called off" | "Please don't hold it."
+  put_back     | "One of your meetings has been put back"   | "If you can't attend, bow out before it begins, or it will count."
 }
 
 // The screen that a message links to.

@@ -111,8 +111,12 @@ pub fn check_start(starts: Moment, now: Moment) {
   }
 }
 
+pub fn is_too_soon(tx: Tx, starts: Moment) -> Bool {
+  starts < tx.now + 1h * hours_of_notice and not access.actor(tx).is_clerk
+}
+
 pub fn check_notice(tx: Tx, starts: Moment) {
-  if starts < tx.now + 1h * hours_of_notice and not access.actor(tx).is_clerk {
+  if is_too_soon(tx, starts) {
     fail calls.invalid(
       "Give {hours_of_notice} hours' notice, or ask the clerk, who can book it sooner.",
       field: "starts",
@@ -135,7 +139,7 @@ pub fn count_toward_limit(edit db: State, tx: Tx) {
 }
 
 // The key depends only on who asked for what, so asking again replaces the earlier refusal.
-fn record_refusal(edit db: State, tx: Tx, topic_id: Str, attendees: Attendees) {
+pub fn record_refusal(edit db: State, tx: Tx, topic_id: Str, attendees: Attendees) {
   request = codec.hex(sha256.sha256("{tx.user_id} {attendees.sorted().join(" ")}"))
   db.refusals.put((topic_id, request), Private(tx.user_id, Refusal { attendees, at: tx.now }))
 }
