@@ -1,6 +1,7 @@
 // Putting back a canceled meeting.
 import calls { Edit, Seen }
 import tasks
+import test_tabs { css }
 import server/scenarios { Checkpoint, TestClient, checkpoint, kill, last_as_reply, start, wait }
 import ./changes { first_booking }
 import ./entering { chains_on_buses, enter_as_shown, mail_for, town_where_met }
@@ -278,5 +279,63 @@ test "a parent can't put a meeting back before its guests can bow out, but the c
     expect why_not(pat, booking)
       == "This meeting is less than 24 hours away, so only the clerk can put it back."
     expect here.clerk.send(putting_back(booking)) is :booked
+  })
+}
+
+// ## On the page
+
+test "the button puts a meeting back once, and its card says who last did and when" with test_tabs {
+  play(() => {
+    here = town()
+    (pat, ann) = (here.join("Pat"), here.join("Ann"))
+    booking = canceled_by(here, pat)
+    (host, guest) = (pat.open_tab("/meetings"), ann.open_tab("/meetings"))
+    expect guest.is_visible("Canceled") and not guest.is_visible("Put it back")
+    since = after_the_mail()
+    host.set_network(each(:ok, :lost_reply(1), :repeat(5s)))
+    host.click("Put it back")
+    expect mail_count(since) == 1
+    for tab in [copy host, copy guest] {
+      expect tab.texts(css(".meeting .badge, .facts span, .purpose, .history")) == [
+        "Upcoming",
+        "Mon, Mar 8, 2027, 9:00 AM",
+        "Library",
+        "The late bus",
+        "Requested by Pat. Put back by Pat on Mar 1, 2027, 9:01 AM.",
+      ]
+      expect not tab.is_visible("Put it back")
+    }
+
+    cancel(here.clerk, booking)
+    wait(1h)
+    expect host.texts(css("#earlier .history"))
+      == ["Requested by Pat. Put back by Pat on Mar 1, 2027, 9:01 AM. Canceled by Board Clerk."]
+    expect not host.is_visible("Put it back")
+    book = here.clerk.open_tab("/meetings")
+    book.click("Mar 8, 2027, 9:00 AM")
+    book.click("Put it back")
+    expect book.texts(css("dialog .badge, dialog .history"))
+      == ["Upcoming", "Requested by Pat. Put back by Board Clerk on Mar 1, 2027, 10:02 AM."]
+  })
+}
+
+test "the page says why a meeting stays canceled" with test_tabs {
+  is_clerk = each(false, true)
+  play(() => {
+    here = town()
+    (pat, _) = (here.join("Pat"), here.join("Ann"))
+    _ = canceled_by(here, pat)
+    for names in ["Ann Bob", "Cy Pat"] { here.book(names, hours: 2 * next_week) }
+    tab = (if is_clerk { copy here.clerk } else { pat }).open_tab("/meetings")
+    if is_clerk { tab.click("Mar 8, 2027, 9:00 AM") }
+    tab.click("Put it back")
+    expect tab.texts(css(".meeting .alert")) == [
+      "This meeting stays canceled. It would now bring a majority of the board into one chain of meetings on this topic. The clerk can see this request.",
+    ]
+
+    here.clerk.send(Server.people.set_disabled(id_of(here.clerk, "ann"), true))
+    tab.click("Put it back")
+    expect tab.is_visible(reason_for(:disabled)) and tab.count(css(".meeting .alert")) == 0
+    expect book_of(here)[0] == (:canceled, true)
   })
 }

@@ -56,6 +56,29 @@ pub view MeetingActions(meeting: ListedMeeting, on.move) {
       }
     </div>
   }
+  if meeting.may_put_back { <PutBackButton booking={meeting.booking}/> }
+}
+
+view PutBackButton(booking: Booking) {
+  live decision = calls.deciding_on(booking)
+  var is_refused = false
+
+  fn put_back() {
+    @is_refused = false
+    match await Server.changes.put_back(@decision.seen) {
+      :would_be_majority => @is_refused = true
+      :booked => toasts.show("The meeting is back on.", kind: :success)
+    }
+  }
+
+  <div class="row actions">
+    <button class="small" on.click={await put_back()}>"Put it back"</button>
+  </div>
+  if @is_refused {
+    <p class="alert danger" role="alert" style.flex-basis="100%">
+      "This meeting stays canceled. It would now bring a majority of the board into one chain of meetings on this topic. The clerk can see this request."
+    </p>
+  }
 }
 
 pub view MoveDialog(booking: Booking, on.close) {
