@@ -4,7 +4,7 @@ import random
 import server/scenarios { kill, start }
 import ./main { play }
 import ./mirror { Mirror }
-import ./model { Action, Change, Foreseen, Model, first_clerk, up_to }
+import ./model { Action, Booked, Change, Foreseen, Model, first_clerk, up_to }
 
 with scenarios
 
@@ -24,6 +24,7 @@ type Step =
   | move(Part, meeting: u8, ahead: Ahead)
   | cancel(Part, meeting: u8)
   | bow_out(Part, meeting: u8)
+  | put_back(Part, meeting: u8)
   | report(by: Who, attends: Bool, guests: Guests, topic: u8, ahead: Behind)
   | enter(by: Who?, report: u8, confirms: Bool)
   | dismiss(by: Who?, report: u8)
@@ -56,6 +57,12 @@ fn recent_report(model: Model, choice: Int) -> Int? {
   if reports.is_empty() { none } else { reports[recent(reports.size, choice)] }
 }
 
+// Those that are canceled count as the newest.
+fn recent_canceled(model: Model, choice: Int) -> Int? {
+  booked = up_to(model.booked.size).sorted_by(i => model.booked[i].canceled_by is not none)
+  if booked.is_empty() { none } else { booked[recent(booked.size, choice)] }
+}
+
 // Returns who does what, or none if the step means nothing here.
 fn action_for(model: Model, step: Step) -> (Int, Action)? {
   match step {
@@ -79,6 +86,11 @@ fn action_for(model: Model, step: Step) -> (Int, Action)? {
     :move(part, meeting, ahead) => changing(model, part, meeting, :move(model.now + ahead))
     :cancel(part, meeting) => changing(model, part, meeting, :cancel)
     :bow_out(part, meeting) => changing(model, part, meeting, :bow_out)
+    :put_back(part, choice) => {
+      position = try recent_canceled(model, choice)
+      meeting = model.booked[position]
+      (player_of(part, meeting), :put_back(position, meeting))
+    }
     :toggle_seat(by, who, confirms) => {
       others = model.board.filter(other => other != who)
       board = if model.board.has(who) { others } else { others + [Int(who)] }
@@ -102,13 +114,15 @@ fn changing(model: Model, part: Part, choice: Int, change: Change) -> (Int, Acti
   if model.booked.is_empty() { return none }
   position = recent(model.booked.size, choice)
   meeting = model.booked[position]
-  by: Int = match part {
+  (player_of(part, meeting), :change(position, meeting, change))
+}
+
+fn player_of(part: Part, meeting: Booked) -> Int {
+  match part {
     :requester => meeting.requester
     :guest => meeting.people.last_where(who => who != meeting.requester) else never
     :other(who) => who
   }
-
-  (by, :change(position, meeting, change))
 }
 
 // Returns each kind of action that was tried, with how it ended, as in "cancel refused".
@@ -158,6 +172,7 @@ table kind_of(action: Action) -> Str {
   :change(_, _, :move(_))                        => "move"
   :change(_, _, :cancel)                         => "cancel"
   :change(_, _, :bow_out)                        => "bow_out"
+  :put_back(_, _)                                => "put_back"
   :seat(_, _, [])                                => "seat"
   :seat(_, _, _)                                 => "confirm"
   :report(_, _, _)                               => "report"
@@ -184,7 +199,7 @@ fn busy_history(seed: u64, length: Int) -> List<Step> {
     (choice, is_usual) = (u8(dice.below(3)), dice.below(4) > 0)
     ahead = Ahead(if dice.below(6) > 0 { 25 + dice.below(8) } else { dice.below(25) })
     (by, part): (Who?, Part) = if is_usual { (none, :requester) } else { (who, :other(who)) }
-    match dice.below(35) {
+    match dice.below(41) {
       0..=5 => :request(who, is_usual, [other], choice / 2, ahead)
       6..=9 => :request(who, is_usual, [other, third], choice / 2, ahead)
       10 => :request(first_clerk, false, [other, third], choice, ahead)
@@ -201,6 +216,9 @@ fn busy_history(seed: u64, length: Int) -> List<Step> {
       28 | 29 => :report(who, is_usual, [other, third], choice / 2, Behind(1 - dice.below(12)))
       30..=32 => :enter(by, choice / 2, choice != 1)
       33 => :dismiss(by, choice)
+      34 | 35 => :cancel(part, 0)
+      36..=38 => :put_back(part, choice)
+      39 => :put_back(:other(first_clerk), choice)
       else => :restart
     }
   })
@@ -216,16 +234,31 @@ test "it agrees over a long history, in which each action is both accepted and r
   set_time_limit(5m)
   play(() => {
     // The dice happen never to have a member add a topic.
-    tried = play_history([Step.add_topic(5)] + busy_history(1, 400))
+    tried = play_history([Step.add_topic(5)] + busy_history(8, 400))
     expect tried.has("request majority") and tried.has("confirm done")
     expect tried.has("displace done") and tried.has("breach done")
     kinds: [Str] = [
       "request", "move", "cancel", "bow_out", "report", "enter", "dismiss", "seat", "close",
-      "add_topic",
+      "add_topic", "put_back",
     ]
     for kind in kinds {
       expect tried.has("{kind} done") and tried.has("{kind} refused")
     }
+  })
+}
+
+test "it agrees when a chain has filled up since a meeting was canceled" {
+  steps: List<Step> = [
+    :request(5, true, [0], 0, 30),
+    :cancel(:requester, 0),
+    :request(5, true, [1, 2], 0, 30),
+    :put_back(:requester, 0),
+    :bow_out(:guest, 0),
+    :put_back(:requester, 0),
+  ]
+  play(() => {
+    tried = play_history(steps)
+    expect tried.has("put_back majority") and tried.has("put_back done")
   })
 }
 

@@ -147,6 +147,10 @@ fn Mirror.send(self, client: TestClient, action: Action) -> Outcome {
         :bow_out => client.send(Server.changes.bow_out(Seen.of(booking)))
       }
     }
+    :put_back(position, seen) => {
+      answer = client.send(Server.changes.put_back(Seen.of(@booking(@meeting_ids[position], seen))))
+      if answer is :would_be_majority { return :majority }
+    }
     :seat(seen, board, confirmed) => {
       warnings = confirmed.map(it => @warning(it))
       _ = client.send(Server.board.set(warnings, Edit.of(@ids(seen), @ids(board))))
@@ -198,7 +202,7 @@ pub data Picture {
   standings: List<Standing>,
 }
 
-pub data BookLine { booking: Booking, status: Text, requester: Text }
+pub data BookLine { booking: Booking, status: Text, requester: Text, put_back_by: Text? = none }
 
 pub data TopicPicture {
   board_size: Int,
@@ -221,8 +225,11 @@ pub fn Mirror.look(edit self) -> Picture {
   @topic_ids = listed.map(it => copy it.id)
   Picture {
     board: clerk.send(Server.board.roster()).seats,
-    book: book.map(it => {
-      BookLine { booking: it.booking, status: it.status.name, requester: it.requested_by }
+    book: book.map(it => BookLine {
+      booking: it.booking,
+      status: it.status.name,
+      requester: it.requested_by,
+      put_back_by: it.put_back?.by,
     }),
     reports: reported.map(it => BookLine {
       booking: Booking {
@@ -271,6 +278,7 @@ pub fn Mirror.picture_of(self, model: Model) -> Picture {
       booking: @booking(id, meeting),
       status: model.status(meeting),
       requester: everyone[meeting.requester],
+      put_back_by: meeting.put_back_by.map(who => Text(everyone[who])),
     }),
     reports: up_to(model.reports.size).map(i => {
       booking = @booking(@report_keys[i].1, model.reports[i].meeting)
@@ -315,8 +323,8 @@ pub fn Mirror.check_own_meetings(self, model: Model, who: Int) {
     meeting.people.has(who) or (meeting.requester == who and model.clerks.has(who))
   })
 
-  expect own_meetings(@client(who)).map(it => copy it.booking.id).sorted()
-    == theirs.map(it => copy it.0).sorted()
+  expect own_meetings(@client(who)).map(it => (copy it.booking.id, it.may_put_back)).sorted()
+    == theirs.map(it => (copy it.0, model.offers_put_back(who, it.1))).sorted()
 }
 
 // Someone sees the reports that they're in. A clerk sees them all, and which was a breach.

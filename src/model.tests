@@ -9,8 +9,10 @@ pub data Booked {
   requester: Int,
   people: List<Int>,
   hour: Int,
-  is_canceled: Bool = false,
+  canceled_by: Int? = none,
+  is_ended_by_guest: Bool = false,
   is_displaced: Bool = false,
+  put_back_by: Int? = none,
 }
 
 pub type Fate = waiting | dismissed | entered | breach
@@ -42,7 +44,7 @@ pub data Model {
   booked: List<Booked> = [],
   reports: List<Reported> = [],
   refused: List<(Int, Int, List<Int>)> = [],  // the topic, who asked, and for whom
-  sent: List<(Int, Int)> = [],  // who sent each request, move or report, and on which day
+  sent: List<(Int, Int)> = [],  // who sent each request, move, put-back or report, and on which day
   now: Int = 0,
 }
 
@@ -52,6 +54,7 @@ pub type Change = move(hour: Int) | cancel | bow_out
 pub type Action =
   | request(topic: Int, people: List<Int>, hour: Int)
   | change(position: Int, seen: Booked, change: Change)
+  | put_back(position: Int, seen: Booked)
   | seat(seen: List<Int>, board: List<Int>, confirmed: List<Warned>)
   | report(topic: Int, people: List<Int>, hour: Int)
   | enter(position: Int, seen: Foreseen)
@@ -70,7 +73,7 @@ pub fn Model.ending(self, topic: Int) -> Ending? {
 }
 
 pub fn Model.status(self, meeting: Booked) -> Str {
-  if meeting.is_canceled { return "canceled" }
+  if meeting.canceled_by is not none { return "canceled" }
   if meeting.is_displaced { return "called_off" }
   if @ending(meeting.topic) is some(ending) and meeting.hour > ending.hour { return "called_off" }
   if meeting.hour > @now { "upcoming" } else { "held" }
@@ -174,8 +177,8 @@ pub fn Model.foresee(self, position: Int) -> Foreseen {
 }
 
 pub fn Model.apply(edit self, by: Int, action: Action) -> Outcome {
-  is_limited =
-    not @clerks.has(by) and action is :request(_, _, _) | :report(_, _, _) | :change(_, _, :move(_))
+  is_limited = not @clerks.has(by)
+    and action is :request(_, _, _) | :report(_, _, _) | :change(_, _, :move(_)) | :put_back(_, _)
   today = (9 + @now) / 24  // A scene starts at 09:00.
   if is_limited and @sent.count(it => it == (by, today)) == 100 { return :refused }
   outcome = @attempt(by, action)
@@ -188,10 +191,11 @@ fn Model.attempt(edit self, by: Int, action: Action) -> Outcome {
     return @request(Booked { topic, requester: by, people, hour })
   }
 
+  if action is :put_back(position, seen) { return @put_back(by, position, seen) }
   is_clerk = @clerks.has(by)
   var next = copy self
   is_allowed = match action {
-    :request(_, _, _) => false
+    :request(_, _, _) | :put_back(_, _) => false
     :change(position, seen, change) => next.change(by, position, seen, change)
     :seat(seen, board, confirmed) => {
       next.board = board
@@ -263,9 +267,33 @@ fn Model.request(edit self, wanted: Booked) -> Outcome {
   if @is_lawful() { return :done }
 
   _ = @booked.pop()
-  refusal = (wanted.topic, wanted.requester, wanted.people.sorted())
+  @refuse(wanted.requester, wanted)
+}
+
+fn Model.refuse(edit self, by: Int, wanted: Booked) -> Outcome {
+  refusal = (wanted.topic, by, wanted.people.sorted())
   if not @refused.has(refusal) { @refused.push(refusal) }
   :majority
+}
+
+pub fn Model.offers_put_back(self, who: Int, meeting: Booked) -> Bool {
+  canceler = meeting.canceled_by else return false
+  is_own = meeting.requester == who and canceler == who and meeting.people.has(who)
+  (is_own or @clerks.has(who))
+    and not meeting.is_ended_by_guest
+    and meeting.hour > @now
+    and @ending(meeting.topic) is none
+}
+
+fn Model.put_back(edit self, by: Int, position: Int, seen: Booked) -> Outcome {
+  was = copy @booked[position]
+  if not (@offers_put_back(by, was) and @has_notice(by, was.hour)) { return :refused }
+  if seen.hour != was.hour or seen.people != was.people { return :refused }
+  @booked[position] = Booked { ..was, canceled_by: none, put_back_by: by }
+  if @is_lawful() { return :done }
+
+  @booked[position] = was
+  @refuse(by, was)
 }
 
 // Returns whether the change is allowed. If it isn't, this model is no use afterward.
@@ -273,23 +301,26 @@ fn Model.change(edit self, by: Int, position: Int, seen: Booked, change: Change)
   was = copy @booked[position]
   if @status(was) != "upcoming" or seen.hour != was.hour { return false }
   may_manage = @clerks.has(by) or (was.requester == by and was.people.has(by))
+  is_guest = was.people.has(by) and was.requester != by
   match change {
     :move(hour) => {
       @booked[position].hour = hour
       may_manage and @is_bookable(hour) and (hour >= was.hour or @has_notice(by, hour))
     }
     :cancel => {
-      @booked[position].is_canceled = true
+      @booked[position].canceled_by = by
+      @booked[position].is_ended_by_guest = is_guest and was.people.size == 2
       may_manage and seen.people == was.people
     }
     :bow_out => {
       if was.people.size == 2 {
-        @booked[position].is_canceled = true
+        @booked[position].canceled_by = by
+        @booked[position].is_ended_by_guest = true
       } else {
         @booked[position].people.retain(who => who != by)
       }
 
-      was.people.has(by) and was.requester != by and seen.people == was.people
+      is_guest and seen.people == was.people
     }
   }
 }

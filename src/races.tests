@@ -26,15 +26,22 @@ fn quinns_meeting() -> Booked {
   Booked { topic: 0, requester: quinn, people: [quinn, bob, rae], hour: 25 }
 }
 
+// Pat has canceled this one.
+fn eds_meeting() -> Booked {
+  Booked { topic: 0, requester: pat, people: [pat, ed], hour: 25 }
+}
+
 // Three reports are waiting too. The first would displace Pat's meeting, the second is harmless
 // unless the first has been entered, and the third is a breach.
 fn opening() -> List<(Int, Action)> {
   reports: List<List<Int>> = [[pat, cy, di], [di, ed], [cy, di, ed]]
-  requests = [pats_meeting(), quinns_meeting()].map(meeting => {
+  requests = [pats_meeting(), quinns_meeting(), eds_meeting()].map(meeting => {
     (meeting.requester, Action.request(meeting.topic, meeting.people, meeting.hour))
   })
 
-  requests + reports.map(people => (first_clerk, Action.report(0, people, -1)))
+  requests
+    + [(pat, Action.change(2, eds_meeting(), :cancel))]
+    + reports.map(people => (first_clerk, Action.report(0, people, -1)))
 }
 
 fn opening_model() -> Model {
@@ -65,6 +72,8 @@ type Racer =
   | move_quinns
   | rae_bows_out
   | bob_bows_out
+  | pat_puts_back
+  | clerk_puts_back
   | enter_pats_report
   | enter_dis_report
   | enter_a_breach
@@ -85,6 +94,8 @@ table action_of(racer: Racer) -> (Int, Action) {
   :move_quinns         => (quinn, :change(1, quinns_meeting(), :move(30)))
   :rae_bows_out        => (rae, :change(1, quinns_meeting(), :bow_out))
   :bob_bows_out        => (bob, :change(1, quinns_meeting(), :bow_out))
+  :pat_puts_back       => (pat, :put_back(2, eds_meeting()))
+  :clerk_puts_back     => (first_clerk, :put_back(2, eds_meeting()))
   :enter_pats_report   => (first_clerk, entry_of(0))
   :enter_dis_report    => (first_clerk, entry_of(1))
   :enter_a_breach      => (first_clerk, entry_of(2))
@@ -98,6 +109,7 @@ fn set_up(racers: [Racer]) -> (Mirror, Model) {
   for racer in racers { server.sign_in(action_of(racer).0) }
   for (by, action) in opening() {
     server.sign_in(by)
+    if action is :change(_, _, _) { _ = server.look() }  // to learn the meeting's id
     expect server.perform(by, action) is :done
   }
 

@@ -93,7 +93,10 @@ fn history(meeting: ListedMeeting) -> Text {
 
   var told = "Requested by {meeting.requested_by}."
   if not meeting.bowed_out.is_empty() { told += " {locale.list(meeting.bowed_out)} bowed out." }
-  if meeting.put_back is some(last) { told += " Put back by {last.by} on {locale.date_time(last.at)}." }
+  if meeting.put_back is some(last) {
+    told += " Put back by {last.by} on {locale.date_time(last.at)}."
+  }
+
   if meeting.canceled_by is some(name) { told += " Canceled by {name}." }
   if meeting.is_displaced {
     return "{told} It would have made a majority, given a conversation that was entered late."
