@@ -94,6 +94,40 @@ export mutation bow_out(edit db: State, edit tx: Tx, seen: Seen<Booking>) {
 }
 
 export mutation put_back(edit db: State, edit tx: Tx, seen: Seen<Booking>) -> Answer {
+  spec key = (seen.value.topic_id, seen.value.id)
+  claim succeeds
+    == (may_change(old db, old tx, key, :put_back)
+      and is_current(old db, seen.value)
+      and (every id in seen.value.attendees { people.can_be_named(old tx, id) })
+      and requests.has_notice(old tx, seen.value.plan.starts)
+      and requests.is_under_the_limit(old db, old tx))
+
+  claim if succeeds {
+    (result is :would_be_majority)
+      == (old db).would_have_majority_chain(key.0, seen.value.attendees)
+  }
+
+  // It's the same meeting under the same key, so no other changes and there's no second one.
+  claim if succeeds and result is :booked {
+    meeting_at(old db, key) is some(was)
+      and db.meetings.row(key)?.owner == (old db).meetings.row(key)?.owner
+      and is_only_change(old db, State { ..db, tallies: (old db).tallies }, key, Meeting {
+        ..was,
+        canceled_by: none,
+        put_back: PutBack { by: old tx.user_id, at: old tx.now },
+      })
+  }
+
+  // One that's turned down stays canceled, and the refusal is kept for the clerk.
+  claim if succeeds and result is :would_be_majority {
+    identical(db, State { ..old db, refusals: db.refusals, tallies: db.tallies })
+      and meeting_at(old db, key) is some(was)
+      and any id: Text {
+        db.refusals.row((key.0, id))
+          == some(Private(old tx.user_id, Refusal { attendees: was.attendees, at: old tx.now }))
+      }
+  }
+
   var entry = canceled(db, tx, seen.value.topic_id, seen.value.id)
   seen.check_unchanged(Booking(entry))
   people.check_available(db, tx, entry.meeting.attendees)
@@ -118,6 +152,11 @@ export mutation put_back(edit db: State, edit tx: Tx, seen: Seen<Booking>) -> An
 
 // Returns a canceled meeting that the user has the right to put back, if it isn't too late.
 fn canceled(db: State, tx: Tx, topic_id: Str, id: Str) -> Entry {
+  claim succeeds == may_change(db, tx, (topic_id, id), :put_back)
+  claim if succeeds {
+    result.topic_id == topic_id and result.id == id and result.is_saved_in(db)
+  }
+
   entry = access.actor(tx).meeting_for(db, topic_id, id, :put_back)
   if entry.meeting.displaced_by is not none { fail calls.invalid("This meeting was called off.") }
   topics.check_takes_meetings(db, topic_id)
@@ -131,6 +170,7 @@ fn canceled(db: State, tx: Tx, topic_id: Str, id: Str) -> Entry {
 
 // Returns a meeting that the user may do this to, and that can still be changed.
 fn upcoming(db: State, tx: Tx, topic_id: Str, id: Str, action: MeetingAction) -> Entry {
+  proved require action is not :put_back
   claim succeeds == may_change(db, tx, (topic_id, id), action)
   claim if succeeds {
     result.topic_id == topic_id and result.id == id and result.is_saved_in(db)
@@ -164,13 +204,18 @@ spec fn may_change(db: State, tx: Tx, key: (Text, Text), action: MeetingAction) 
   has_the_right = match action {
     :manage => tx.role >= Role.clerk.rank() or (attends and is_requester)
     :bow_out => attends and not is_requester
-    :put_back => false
+    :put_back => meeting.canceled_by is some(canceler)
+      and (tx.role >= Role.clerk.rank() or (attends and is_requester and canceler == tx.user_id))
+      and not (meeting.attendees.size == 2
+        and meeting.attendees.has(canceler)
+        and canceler != stored.owner)
   }
 
   tx.role >= Role.member.rank()
     and has_the_right
     and db.takes_meetings(key.0)
-    and meeting.stands()
+    and meeting.displaced_by is none
+    and (meeting.canceled_by is none or action is :put_back)
     and meeting.plan.starts > tx.now
 }
 
