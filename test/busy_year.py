@@ -2,8 +2,8 @@
 """Sends a large district's year of requests to the built server, 16 at a time.
 
 It then works out the chains for itself, and checks that none holds a majority, that each refused
-request would have made one, and that the clerk is shown the same. Last, it enters two reports and
-an election.
+request would have made one, and that the clerk is shown the same. Last, it puts canceled meetings
+back, and enters two reports and an election.
 """
 import json
 import os
@@ -11,6 +11,7 @@ import random
 import subprocess
 import tempfile
 import time
+import urllib.error
 import urllib.request
 import uuid
 from concurrent.futures import ThreadPoolExecutor
@@ -72,6 +73,35 @@ def bookings_on(topic, status):
     """Returns them in the order that they were booked."""
     listed = [it["booking"] for it in call("oversight/book") if it["status"] == status]
     return sorted((it for it in listed if it["topic_id"] == topic), key=lambda it: it["id"])
+
+
+def put_back(board, topic):
+    """Cancels a topic's meetings, books a rival, and puts each back twice, all at once."""
+    bookings = bookings_on(topic, "upcoming")
+    for booking in bookings:
+        call("changes/cancel", seen=booking)
+    rival = board[:4]
+    assert call("requests/send", topic_id=topic, attendees=rival, plan=bookings[0]["plan"]) == "booked"
+
+    def answer_for(booking):
+        try:
+            return call("changes/put_back", seen=booking)
+        except urllib.error.HTTPError as error:
+            assert error.code == 400 and "isn't canceled" in error.read().decode()
+            return "already back"
+
+    with ThreadPoolExecutor(16) as pool:
+        answers = list(pool.map(answer_for, [booking for booking in bookings for _ in range(2)]))
+    pairs = [sorted(pair) for pair in zip(answers[::2], answers[1::2])]
+    back = [it for it, pair in zip(bookings, pairs) if pair == ["already back", "booked"]]
+    refused = [it for it, pair in zip(bookings, pairs) if pair == ["would_be_majority"] * 2]
+    assert back and refused and len(back) + len(refused) == len(bookings)
+    assert bookings_on(topic, "upcoming")[:-1] == back and bookings_on(topic, "canceled") == refused
+
+    standing = [booking["attendees"] for booking in back] + [rival]
+    assert board_counts(board, standing)[0] * 2 <= BOARD, "a chain holds a majority"
+    assert all(board_counts(board, standing + [it["attendees"]])[0] * 2 > BOARD for it in refused)
+    return standing
 
 
 def enter_late(board, parents, topic):
@@ -147,6 +177,7 @@ def play():
     assert len(call("oversight/standings")) == TOPICS
     print(f"the clerk's two largest reads took {time.monotonic() - started:.2f} s")
 
+    meetings_by_topic[topics[1]] = put_back(board, topics[1])
     enter_late(board, parents, topics[-1])
     assert public_only() == {topics[-1]}
     del meetings_by_topic[topics[-1]]
