@@ -17,6 +17,7 @@ import ./topics
 pub type Attendees = state.Attendees
 
 // A majority is an answer and not a failure, since a failure would save nothing for the clerk.
+// Putting a meeting back is answered in the same way.
 pub type Answer = booked | would_be_majority
 
 export mutation send(
