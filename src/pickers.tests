@@ -1,12 +1,13 @@
-// A form that picks people has to keep just those who were picked, whatever the clerk does to
-// anyone's account while it's open.
+// A form that picks people has to save just those whom it shows, whatever is typed in it, and
+// whatever the clerk does to anyone's account while it's open.
 import calls { Edit }
-import test_tabs { css }
+import test_tabs { BrowserTab, css }
 import server/scenarios { wait }
 import ./board { pick }
 import ./main { play }
-import ./meetings { fill_request }
+import ./meetings { fill_request, own_meetings }
 import ./people
+import ./reports { fill_report, reports_for }
 import ./town { Town, town }
 import ./oversight
 
@@ -57,5 +58,83 @@ test "the board's form shows everyone that it would save" with test_tabs {
     upset(here, what)
     expect tab.is_visible("A majority would be 4 of 6.")
     expect tab.count(css(".chip-remove")) == 6
+  })
+}
+
+// ## Names that are typed, but not picked
+
+const guests = "Who else will attend?"
+
+fn says_not_picked(tab: BrowserTab, typed: Str) -> Bool {
+  tab.has_text(css("main form"), "“{typed}” hasn't been picked.")
+}
+
+fn board_of(here: Town) -> List<Text> {
+  here.clerk.send(Server.board.roster()).members.map(it => copy it.name)
+}
+
+test "a request waits until a typed name is picked or cleared" with test_tabs {
+  is_picked = each(true, false)
+  play(() => {
+    here = town()
+    here.book("Bob Cy", hours: 24 * 7)
+    pat = here.join("Pat")
+    tab = pat.open_tab("/request")
+    pick(tab, guests, ["Ann"])
+    tab.type(guests, "Bob")
+    tab.press("tab")
+    fill_request(tab, guests, [])
+    tab.click("Send the request")
+    expect own_meetings(pat).is_empty()
+    expect here.clerk.send(Server.oversight.refusals(here.buses)).is_empty()
+    expect says_not_picked(tab, "Bob") and tab.is_visible("Remove: Ann")
+    expect ["Topic", guests, "When", "Where"].map(field => tab.value(field))
+      == [here.buses, "Bob", "2027-03-02T16:30", "Library"]
+
+    if is_picked { pick(tab, guests, ["Bob"]) } else { tab.type(guests, "") }
+    tab.click("Send the request")
+    booked = own_meetings(pat).map(it => copy it.booking.attendees)
+    expect booked == if is_picked { [] } else { [here.group("Ann Pat")] }
+    expect tab.is_visible("This meeting can't be held in private.") == is_picked
+  })
+}
+
+test "Enter books nothing while the field names someone who has no account" with test_tabs {
+  play(() => {
+    pat = town().join("Pat")
+    tab = pat.open_tab("/request")
+    fill_request(tab, guests, ["Ann"])
+    tab.type(guests, "Robert")
+    tab.press("enter")
+    expect own_meetings(pat).is_empty() and says_not_picked(tab, "Robert")
+  })
+}
+
+test "a report isn't saved without someone whose name is typed" with test_tabs {
+  play(() => {
+    here = town()
+    tab = here.join("Pat").open_tab("/report")
+    fill_report(tab, "Who else was there?", ["Ann", "Bob"])
+    tab.type("Who else was there?", "Cy")
+    tab.press("tab")
+    tab.click("Send the report")
+    expect reports_for(here.clerk).is_empty() and says_not_picked(tab, "Cy")
+  })
+}
+
+test "nor is the board" with test_tabs {
+  play(() => {
+    here = town()
+    tab = here.clerk.open_tab("/board")
+    tab.click("Change the board")
+    tab.click("Remove: Ed")
+    tab.type("Board members", "Rae")
+    tab.press("tab")
+    tab.click("Save the board")
+    expect board_of(here) == ["Ann", "Bob", "Cy", "Di", "Ed"] and says_not_picked(tab, "Rae")
+
+    pick(tab, "Board members", ["Rae"])
+    tab.click("Save the board")
+    expect board_of(here) == ["Ann", "Bob", "Cy", "Di", "Rae"]
   })
 }
