@@ -1,7 +1,8 @@
 // A form that picks people has to save just those whom it shows, whatever is typed in it, and
 // whatever the clerk does to anyone's account while it's open.
 import calls { Edit }
-import test_tabs { BrowserTab, css }
+import test_tabs { BrowserTab, css, role }
+import unicode
 import server/scenarios { wait }
 import ./board { pick }
 import ./main { play }
@@ -136,5 +137,91 @@ test "nor is the board" with test_tabs {
     pick(tab, "Board members", ["Rae"])
     tab.click("Save the board")
     expect board_of(here) == ["Ann", "Bob", "Cy", "Di", "Rae"]
+  })
+}
+
+// ## Whatever is done in the field
+
+table Form | address: Str | field: Str         | button: Str {
+  request  | "/request"   | "Who will attend?" | "Send the request"
+  report   | "/report"    | "Who was there?"   | "Send the report"
+  board    | "/board"     | "Board members"    | "Save the board"
+}
+
+// None of these can add a third board member, so no request is refused as a majority.
+table Words | text: Str {
+  a_name    | "Rae"
+  a_part    | "Qu"
+  padded    | " Pat "
+  picked    | "Ann"
+  two_names | "Pat, Quinn"
+  stranger  | "Robert"
+  spaces    | " \u{a0} "
+  nothing   | ""
+}
+
+type Key = enter | tab | escape | backspace | down
+type Gesture = type_in(Words) | paste(Words) | press(Key) | click_an_option | remove_a_chip
+type Gestures = List<Gesture> where it.size <= 6
+
+fn make(tab: BrowserTab, field: Str, gesture: Gesture) {
+  match gesture {
+    :type_in(words) => tab.type(field, words.text)
+    :paste(words) => tab.paste(field, words.text)
+    :press(key) => tab.press_in(field, key.name)
+    :click_an_option => if tab.count(css("[role=option]", text: "Rae")) > 0 {
+      tab.click(css("[role=option]", text: "Rae"))
+    }
+    :remove_a_chip => if tab.is_visible("Remove: Bob") { tab.click("Remove: Bob") }
+  }
+}
+
+// Who has a chip, and whatever else is in the field.
+fn shown_in(here: Town, tab: BrowserTab, field: Str) -> (List<Text>, Text) {
+  chips = here.ids.keys().filter(name => tab.count(role(:button, "Remove: {name}")) > 0)
+  (chips.sorted(), unicode.trim(tab.value(field)))
+}
+
+fn saved_by(here: Town, form: Form) -> List<Text> {
+  people = match form {
+    :request => here.clerk.send(Server.oversight.book()).flat_map(it => copy it.people)
+    :report => here.clerk.send(Server.reports.list()).flat_map(it => copy it.people)
+    :board => here.clerk.send(Server.board.roster()).members
+  }
+
+  people.map(it => copy it.name).sorted()
+}
+
+test "a form saves everyone that its field shows, or says why not" (
+  first: Words,
+  gestures: Gestures,
+) with test_tabs {
+  set_time_limit(5m)
+  form = Form.all[each(0..Form.all.size)]
+  play(() => {
+    here = town()
+    (tab, before) = (here.clerk.open_tab(form.address), saved_by(here, form))
+    match form {
+      :request => fill_request(tab, form.field, ["Ann", "Bob"])
+      :report => fill_report(tab, form.field, ["Ann", "Bob"])
+      :board => tab.click("Change the board")
+    }
+
+    // Enter may send the form before its button does.
+    tab.type(form.field, first.text)
+    var shown = shown_in(here, tab, form.field)
+    for gesture in gestures {
+      make(tab, form.field, gesture)
+      if tab.count(css("main form")) == 0 { break }
+      shown = shown_in(here, tab, form.field)
+    }
+
+    if tab.count(css("main form")) > 0 { tab.press_in(form.button, "enter") }
+    (chips, typed) = shown
+    may_save = typed == "" and (form is :board or chips.size >= 2)
+    expect saved_by(here, form) == if may_save { chips } else { before }
+    if typed != "" {
+      expect says_not_picked(tab, typed) and shown_in(here, tab, form.field) == shown
+    }
   })
 }
