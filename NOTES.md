@@ -27,6 +27,7 @@ A *chain* is any meetings on one topic that are linked by sharing a person, dire
 15. An entry changes no meeting that has begun. Unless it's really a breach, it leaves the topic taking meetings, and calls off only those that would make a majority.
 16. Only the clerk, or the requester who canceled it, puts a meeting back. A meeting of two that its guest ended stays canceled.
 17. Putting a meeting back changes no other meeting, and never makes a second one.
+18. No form saves fewer people than it shows.
 
 ## Who may do what
 | Person | May see | May do |
@@ -45,6 +46,7 @@ A *chain* is any meetings on one topic that are linked by sharing a person, dire
 - Another account's address is refused, even if its invitation hasn't been accepted. That's only said once its code has been entered, since addresses are private.
 - A clerk whom ADMIN_EMAIL adds is called "Board Clerk", with a number if that has been used.
 - A meeting has 2 to 6 people, and starts in the next 366 days. It needn't have a board member, since two parents can link two chains.
+- While a field for people holds anything but spaces that hasn't been picked, its form saves nothing, says what wasn't picked, and keeps all that was filled in. Someone is picked by a click on their name in the list, or by Enter while it's highlighted there. Nobody is picked by typing alone, even their whole name.
 - A request with too little notice is turned down before any chain is looked at, and says that the clerk can book it. It isn't saved as a refusal, and doesn't count toward the day's limit. A meeting that's less than 24 hours away can still be put off, or have its place or purpose changed.
 - No meeting can be requested or reported until the clerk has listed the board. One can be put back while the board is empty.
 - Someone who is no longer a clerk can't see, move, cancel or put back the meetings that they booked for others, or see the reports that they made for others.

@@ -176,10 +176,10 @@ fn make(tab: BrowserTab, field: Str, gesture: Gesture) {
   }
 }
 
-// Who has a chip, and whatever else is in the field.
+// Who has a chip, and whatever else is in the field. A page shows a run of spaces as one.
 fn shown_in(here: Town, tab: BrowserTab, field: Str) -> (List<Text>, Text) {
   chips = here.ids.keys().filter(name => tab.count(role(:button, "Remove: {name}")) > 0)
-  (chips.sorted(), unicode.trim(tab.value(field)))
+  (chips.sorted(), unicode.trim(tab.value(field)).words().list().join(" "))
 }
 
 fn saved_by(here: Town, form: Form) -> List<Text> {
@@ -193,11 +193,11 @@ fn saved_by(here: Town, form: Form) -> List<Text> {
 }
 
 test "a form saves everyone that its field shows, or says why not" (
+  form: Form,
   first: Words,
   gestures: Gestures,
 ) with test_tabs {
   set_time_limit(5m)
-  form = Form.all[each(0..Form.all.size)]
   play(() => {
     here = town()
     (tab, before) = (here.clerk.open_tab(form.address), saved_by(here, form))
