@@ -95,7 +95,7 @@ test "the clerk can go back, cancel the meeting that's in the way, and save with
   })
 }
 
-const look_again = "Something has changed, so nothing was saved. Look again."
+pub const look_again = "Something has changed, so nothing was saved. Look again."
 
 test "a request that arrives while the clerk reads the warning is added to it" with test_tabs {
   play(() => {

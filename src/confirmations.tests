@@ -1,0 +1,104 @@
+// What the clerk can see of a confirmation without scrolling. These run in Chromium.
+import test_tabs { BrowserTab, css }
+import server/scenarios { wait }
+import ./board { pick }
+import ./elections { look_again }
+import ./entering { town_where_met }
+import ./main { play }
+import ./reports { reports_for }
+import ./requests
+import ./state { Plan }
+import ./topics { titled }
+import ./town { Town, plan_in, town }
+
+with scenarios
+
+table Device | width: Int | height: Int {
+  laptop     | 1366       | 768
+  phone      | 375        | 667
+}
+
+fn open_on(here: Town, device: Device, address: Str) -> BrowserTab {
+  tab = here.clerk.open_tab(address)
+  tab.resize(device.width, device.height)
+  tab
+}
+
+// A dialog is never taller than the window, and scrolls what doesn't fit.
+fn is_in_sight(tab: BrowserTab, target: Str) -> Bool {
+  (frame, box) = (tab.bounding_box(css("dialog")), tab.bounding_box(target))
+  frame.y <= box.y and box.y + box.height <= frame.y + frame.height
+}
+
+// The heading is in sight, and so is the whole of each paragraph that has these words.
+fn shows(tab: BrowserTab, sayings: [Str]) -> Bool {
+  is_in_sight(tab, css("dialog h2"))
+    and sayings.all(words => is_in_sight(tab, css("dialog p", showing: words)))
+}
+
+fn scroll_to_the_foot(tab: BrowserTab) { tab.scroll_by(css("dialog"), 0.0, 100_000.0) }
+
+fn book_cy_and_pat(here: Town, count: Int) {
+  for i in 0..count { here.book("Cy Pat", hours: 24 * 7 + i) }
+}
+
+// Each has a meeting of Ann, Bob and Pat.
+fn add_topics(here: Town, titles: [Text]) {
+  for title in titles {
+    id = here.clerk.send(Server.topics.add(titled(title)))
+    request = Server.requests.send(id, here.group("Ann Bob Pat"), plan_in(24 * 7))
+    expect here.clerk.send(request) is :booked
+  }
+}
+
+fn put_pat_in_eds_place(tab: BrowserTab) {
+  tab.click("Change the board")
+  tab.click("Remove: Ed")
+  pick(tab, "Board members", ["Pat"])
+  tab.click("Save the board")
+}
+
+const breach = "This is a breach by Ann, Bob, and Cy."
+
+test "a breach that calls off ten meetings opens at its warning" with test_tabs {
+  device = each(Device.laptop, Device.phone)
+  play(() => {
+    here = town_where_met(["Cy Pat"])
+    book_cy_and_pat(here, 10)
+    _ = here.report(here.clerk, "Ann Bob Pat")
+    tab = open_on(here, device, "/reports")
+    tab.click("Enter")
+    expect shows(tab, [breach]) and tab.count(css("#effect li")) == 10
+    scroll_to_the_foot(tab)
+    expect is_in_sight(tab, css("#effect li:last-child")) and is_in_sight(tab, "Confirm and enter")
+  })
+}
+
+test "so does a board that makes nine topics public only" with test_tabs {
+  device = each(Device.laptop, Device.phone)
+  play(() => {
+    here = town()
+    add_topics(here, List.filled_by(9, i => "Topic {i}"))
+    tab = open_on(here, device, "/board")
+    put_pat_in_eds_place(tab)
+    expect shows(tab, ["would become public only"]) and tab.count(css("#warnings li")) == 9
+  })
+}
+
+test "a press at the foot brings into sight that it has become a breach" with test_tabs {
+  device = each(Device.laptop, Device.phone)
+  play(() => {
+    here = town()
+    book_cy_and_pat(here, 12)
+    soon = Plan { ..plan_in(0), starts: Clock.now() + 1m }
+    expect here.clerk.send(Server.requests.send(here.buses, here.group("Cy Pat"), soon)) is :booked
+    _ = here.report(here.clerk, "Ann Bob Pat")
+    tab = open_on(here, device, "/reports")
+    tab.click("Enter")
+    expect tab.has_text(css("dialog"), "It would become a held meeting.")
+    scroll_to_the_foot(tab)
+    wait(2m)
+    tab.click("Confirm and enter")
+    expect reports_for(here.clerk) == ["Ann Bob Pat waiting"] and shows(tab, [look_again, breach])
+  })
+}
