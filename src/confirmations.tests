@@ -1,10 +1,12 @@
 // What the clerk can see of a confirmation without scrolling. These run in Chromium.
+import calls { Edit }
 import test_tabs { BrowserTab, css }
 import server/scenarios { wait }
 import ./board { pick }
 import ./elections { look_again }
 import ./entering { town_where_met }
 import ./main { play }
+import ./people
 import ./reports { reports_for }
 import ./requests
 import ./state { Plan }
@@ -100,5 +102,95 @@ test "a press at the foot brings into sight that it has become a breach" with te
     wait(2m)
     tab.click("Confirm and enter")
     expect reports_for(here.clerk) == ["Ann Bob Pat waiting"] and shows(tab, [look_again, breach])
+  })
+}
+
+// ## Every confirmation
+
+// Each is of something that can't be undone.
+table Confirmation | warning: Str               | button: Str {
+  entry            | "This is a breach by"      | "Confirm and enter"
+  election         | "would become public only" | "Confirm and save"
+  closing          | "It can't be reopened."    | "Close it for good"
+  dismissal        | "It can't be entered"      | "Dismiss it for good"
+}
+
+type Bulk = short | long_lists | long_lists_and_names
+
+// A name or a title of the most characters that are allowed.
+fn longest(start: Str) -> Text { "{start}{" Wolfeschlegel".repeat(8)}".first_bytes(100) }
+
+// The waiting report is a breach, and a board with Pat on it would have a majority on the buses.
+fn town_of(bulk: Bulk) -> Town {
+  here = town_where_met(["Cy Di Pat"])
+  rows = if bulk is :short { 1 } else { 20 }
+  book_cy_and_pat(here, rows)
+  add_topics(here, List.filled_by(rows, i => "Topic {i}"))
+  _ = here.report(here.clerk, "Ann Bob Cy Pat Quinn Rae")
+  if bulk is :long_lists_and_names {
+    for name in ["Ann", "Bob", "Cy", "Di", "Quinn", "Rae"] {
+      id = here.ids.get(name) else never
+      _ = here.clerk.send(Server.people.rename(id, Edit.of(name, longest(name))))
+    }
+
+    retitling = Edit.of(titled("Bus routes"), titled(longest("Bus routes")))
+    _ = here.clerk.send(Server.topics.update(here.buses, retitling))
+  }
+
+  here
+}
+
+fn open(here: Town, device: Device, confirmation: Confirmation) -> BrowserTab {
+  address: Text = match confirmation {
+    :entry | :dismissal => "/reports"
+    :election => "/board"
+    :closing => "/topics/{here.buses}"
+  }
+
+  tab = open_on(here, device, address)
+  match confirmation {
+    :entry => tab.click("Enter")
+    :election => put_pat_in_eds_place(tab)
+    :closing => tab.click("Close topic")
+    :dismissal => tab.click("Dismiss")
+  }
+
+  tab
+}
+
+fn check_press_is_explained(tab: BrowserTab, confirmation: Confirmation, reason: Str) {
+  scroll_to_the_foot(tab)
+  tab.click(confirmation.button)
+  wait(40s)
+  expect shows(tab, [confirmation.warning])
+  expect is_in_sight(tab, css("dialog [role=alert]", showing: reason))
+}
+
+test "a confirmation's warning is in sight as it opens, and after each press that saves nothing"
+    with test_tabs {
+  set_time_limit(5m)
+  confirmation = Confirmation.all[each(0..Confirmation.all.size)]
+  (bulk, device) = (Bulk.all[each(0..Bulk.all.size)], each(Device.laptop, Device.phone))
+  play(() => {
+    here = town_of(bulk)
+    tab = open(here, device, confirmation)
+    expect shows(tab, [confirmation.warning])
+
+    // A field grows with what's typed in it.
+    if confirmation is :closing | :dismissal {
+      tab.paste(css("dialog textarea"), "A line.\n".repeat(if bulk is :short { 1 } else { 20 }))
+    }
+
+    // The same reason comes into sight a second time too.
+    if confirmation is not :dismissal {
+      for _ in 0..2 {
+        book_cy_and_pat(here, 1)
+        wait(5s)
+        check_press_is_explained(tab, confirmation, "changed")
+      }
+    }
+
+    tab.set_network(:offline)
+    check_press_is_explained(tab, confirmation, "The server can't be reached.")
   })
 }
