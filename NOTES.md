@@ -64,6 +64,7 @@ A *chain* is any meetings on one topic that are linked by sharing a person, dire
 - Before entering a report, the clerk confirms whether it's a breach of today's board and by whom, each meeting that would be called off, and how many other reports would lapse. If any of that has changed by then, nothing is saved, and it's shown again. A report can be entered even if someone in it has since been disabled.
 - A report that isn't a breach becomes a held meeting, marked as entered late, with who reported it, who entered it and when. The topic's upcoming meetings are then taken in the order that they were booked, which moving one or putting it back doesn't change. Each that would make a majority with the held ones and those kept so far is called off for good. Its people each get one email, and its card says that a late entry was the cause, but not whose.
 - A breach joins no chain, and makes its topic public only just as a change of board does. The clerk sees it apart from the chains, with the board of that day. The people in it see only that it was entered.
+- However long it is, the confirmation of an entry, a board, a closing or a dismissal opens with its heading and warning in sight, on a phone too. If a press saves nothing, it goes back to its top, and gives the reason above the warning. But if another clerk has saved a board meanwhile, the board's confirmation closes, and the form says so.
 - Someone who leaves the board stops counting, but still links meetings. Someone who joins it counts in the meetings that they've already had.
 - A disabled person can't be named in a new meeting, but still counts in their others, and keeps their seat until the clerk changes the board.
 - Inviting an address again sends a new link, and is refused if it's under another name.

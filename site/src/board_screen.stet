@@ -8,6 +8,7 @@ import ../../src/account
 import ../../src/board { Person, Roster }
 import ../../src/oversight { Warning }
 import ./chains_section { names }
+import ./confirmation { Question, look_again }
 import ./layout { Shell }
 import ./people_picker { PeoplePicker }
 import ./seats { RuleBanner }
@@ -51,7 +52,7 @@ view BoardEditor(roster: Roster, directory: [Person], on.close) {
 
   // This isn't live, so that the clerk confirms what they've read, and not what has just arrived.
   var warnings: List<Warning>? = none
-  var have_changed = false
+  var problem: Text? = none
 
   // A board member whose account is disabled isn't in the directory, but still has a seat.
   live people = roster.members + directory.filter(person => not person.is_on_board)
@@ -63,9 +64,15 @@ view BoardEditor(roster: Roster, directory: [Person], on.close) {
     on.submit={
       confirmed = @warnings.take()
       await Server.board.set(confirmed else [], form) catch error {
-        if error.code != "unconfirmed" { fail error }
-        @have_changed = confirmed is not none
-        @warnings = await Server.oversight.warnings(@chosen)
+        if error.code == "unconfirmed" {
+          @problem = if confirmed is none { none } else { look_again }
+          @warnings = await Server.oversight.warnings(@chosen)
+        } else if confirmed is none or error.code == "changed_elsewhere" {
+          fail error  // The form shows another clerk's board itself, and asks which to keep.
+        } else {
+          (@warnings, @problem) = (confirmed, error.message)
+        }
+
         return
       }
 
@@ -92,21 +99,16 @@ view BoardEditor(roster: Roster, directory: [Person], on.close) {
       <button class="primary">"Save the board"</button>
     </footer>
     if @warnings is some(warnings) {
-      <WarningsDialog warnings={warnings} have_changed={@have_changed} on.close={@warnings = none}/>
+      <WarningsDialog warnings={warnings} problem={@problem} on.close={@warnings = none}/>
     }
   </form>
 }
 
 // Its button sends the form that it's drawn in.
-view WarningsDialog(warnings: [Warning], have_changed: Bool, on.close) {
+view WarningsDialog(warnings: [Warning], problem: Text?, on.close) {
   <AlertDialog aria-label="Confirm the board" on.close={on.close()}>
     <div class="stack">
-      <h2>"Save this board?"</h2>
-      if have_changed {
-        <p class="alert warning" role="alert">
-          "Something has changed, so nothing was saved. Look again."
-        </p>
-      }
+      <Question problem={problem}>"Save this board?"</Question>
       if warnings.is_empty() {
         <p>"No topic would become public only."</p>
       } else {

@@ -5,23 +5,24 @@ import widgets/toasts
 import ../../src/entering { Effect }
 import ../../src/reports { ListedReport }
 import ./chains_section { names }
+import ./confirmation { Question, look_again }
 
 pub view ReportActions(report: ListedReport) {
   var is_dismissing = false
 
   // This isn't live, so that the clerk confirms what they've read, and not what has just arrived.
   var effect: Effect? = none
-  var has_changed = false
+  var problem: Text? = none
 
-  fn show_effect(is_again: Bool) {
+  fn show_effect(why: Text?) {
     @effect = await Server.entering.effect(report.topic_id, report.id)
-    @has_changed = is_again
+    @problem = why
   }
 
   fn enter(confirmed: Text) {
     await Server.entering.enter(report.topic_id, report.id, confirmed) catch error {
       if error.code != "unconfirmed" { fail error }
-      await show_effect(true)
+      await show_effect(look_again)
       return
     }
 
@@ -30,7 +31,7 @@ pub view ReportActions(report: ListedReport) {
   }
 
   <div class="row actions">
-    <button class="small" on.click={await show_effect(false)}>"Enter"</button>
+    <button class="small" on.click={await show_effect(none)}>"Enter"</button>
     <button class="small" on.click={@is_dismissing = true}>"Dismiss"</button>
   </div>
   if @is_dismissing {
@@ -38,13 +39,13 @@ pub view ReportActions(report: ListedReport) {
   }
   if @effect is some(effect) {
     <AlertDialog aria-label="Enter the report" on.close={@effect = none}>
-      <form on.submit={await enter(effect.digest)}>
-        <h2>"Enter the conversation of {names(report.people)}?"</h2>
-        if @has_changed {
-          <p class="alert warning" role="alert">
-            "Something has changed, so nothing was saved. Look again."
-          </p>
+      <form
+        on.submit={
+          @problem = none
+          await enter(effect.digest) catch error { @problem = error.message }
         }
+      >
+        <Question problem={@problem}>"Enter the conversation of {names(report.people)}?"</Question>
         <EffectSummary effect={effect}/>
         <footer>
           <button type="button" autofocus on.click={@effect = none}>"Go back"</button>
@@ -60,12 +61,12 @@ view EffectSummary(effect: Effect) {
     if effect.breach_by is some(majority) {
       <p>
         <strong>"This is a breach by {names(majority)}. "</strong>
-        "With the meetings that have begun, it makes a majority. The topic would become public only."
+        "With the meetings that have begun, it makes a majority. The topic would become public only. That can't be undone."
       </p>
     } else {
       <p>
         <strong>"It would become a held meeting. "</strong>
-        "With the meetings that have begun, it makes no majority."
+        "With the meetings that have begun, it makes no majority. Entering it can't be undone."
       </p>
     }
     if effect.lapsing > 0 {
@@ -84,19 +85,25 @@ view EffectSummary(effect: Effect) {
       </ul>
     }
   </div>
-  <p class="muted">"This can't be undone."</p>
 }
 
 view DismissDialog(report: ListedReport, on.close) {
+  var problem: Text? = none
+
   <Dialog aria-label="Dismiss the report" on.close={on.close()}>
     <form
       on.submit={
-        await Server.reports.dismiss(report.topic_id, report.id, form)
+        @problem = none
+        await Server.reports.dismiss(report.topic_id, report.id, form) catch error {
+          @problem = error.message
+          return
+        }
+
         toasts.show("The report is dismissed.")
         on.close()
       }
     >
-      <h2>"Dismiss this report?"</h2>
+      <Question problem={@problem}>"Dismiss this report?"</Question>
       <p>"It can't be entered afterward. {names(report.people)} will see your reason."</p>
       <div>
         <label>"Reason" <textarea name="reason" rows="2" required autofocus></textarea></label>

@@ -4,6 +4,7 @@ import editing { Draft }
 import widgets/dialog { Dialog }
 import widgets/toasts
 import ../../src/topics { ClosingEffect, Details, ListedTopic }
+import ./confirmation { Question }
 import ./layout { Field }
 
 pub view NewTopicDialog(on.close) {
@@ -74,15 +75,21 @@ pub view CloseTopicDialog(id: Text, on.close) {
 
 view CloseForm(effect: ClosingEffect, on.close) {
   live decision = calls.deciding_on(effect)
+  var problem: Text? = none
 
   <form
     on.submit={
-      await Server.topics.close(@decision.seen, form)
+      @problem = none
+      await Server.topics.close(@decision.seen, form) catch error {
+        @problem = error.message
+        return
+      }
+
       toasts.show("The topic is closed.", kind: :success)
       on.close()
     }
   >
-    <h2>"Close “{effect.title}”?"</h2>
+    <Question problem={@problem}>"Close “{effect.title}”?"</Question>
     <p>
       "Its meetings will stop counting, and stay in the book as a record. It can't be reopened."
     </p>
