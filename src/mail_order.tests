@@ -1,12 +1,13 @@
 // Mail has no date or details, so its order is all that its reader has to go by.
 import calls { Seen }
 import server/scenarios {
-  Behavior, Checkpoint, PeerResponse, TestClient, checkpoint, kill, set_peer, set_peer_behavior,
-  start, wait,
+  Behavior, Checkpoint, PeerResponse, TestClient, checkpoint, kill, power_loss, send_sigterm,
+  set_peer, set_peer_behavior, start, wait,
 }
 import ./changes { first_booking }
 import ./main { play }
 import ./meetings { own_meetings }
+import ./reports
 import ./town { Town, town }
 
 with scenarios
@@ -85,5 +86,104 @@ test "a mail that's refused for good is dropped, and holds up nothing" {
     expect subjects_for("ann", since) == [put_back]
     wait(10m)
     expect subjects_for("ann", since) == [put_back]
+  })
+}
+
+// ## Whatever the relay and the server do
+
+type Relay = sound | puts_off_ann | refuses_ann | puts_off_everyone | down | stalls | hangs_up
+type Pause = moment | seconds | minutes
+type Restart = killed | power_cut | stopped
+
+// Each step sets the relay, makes a change that Ann and Bob are told of, and lets time pass.
+data Step { relay: Relay, change: Change, pause: Pause, restart: Restart? }
+type Change = cancel_or_put_back | book | report_or_dismiss
+type Steps = List<Step> where it.size <= 8
+
+fn set_relay(relay: Relay) {
+  mend_the_relay()
+  match relay {
+    :sound => {}
+    :puts_off_ann => answer_ann_with(451)
+    :refuses_ann => answer_ann_with(552)
+    :puts_off_everyone => set_peer("smtp", :status(451), optional: true)
+    :down => set_peer("smtp", :down, optional: true)
+    :stalls => set_peer("smtp", :stall, optional: true)
+    :hangs_up => set_peer("smtp", :drop, optional: true)
+  }
+}
+
+// Returns the subject of the mail about it.
+fn make(here: Town, pat: TestClient, change: Change) -> Text {
+  match change {
+    :cancel_or_put_back => switch(pat)
+    :book => {
+      expect here.ask(pat, "Pat Ann Bob", hours: 24 * 31) is :booked
+      "You've been named in a meeting"
+    }
+    :report_or_dismiss => {
+      waiting = pat.send(Server.reports.list()).first_where(it => it.status is :waiting) else {
+        _ = here.report(pat, "Pat Ann Bob")
+        return "A conversation has been reported"
+      }
+
+      here.clerk.send(Server.reports.dismiss(here.buses, waiting.id, "Not so"))
+      "A report has been dismissed"
+    }
+  }
+}
+
+// A mail may be sent again if its answer was lost, but only before the next one is.
+fn without_repeats(name: Str, since: Checkpoint) -> List<Text> {
+  var subjects = List<Text>(), last_id = ""
+  for sent in since.outgoing_calls("MAIL {name}@example.com") {
+    if sent.header("message-id") != last_id { subjects.push(sent.header("subject")) }
+    last_id = sent.header("message-id")
+  }
+
+  subjects
+}
+
+fn is_in_order_among(got: [Text], told: [Text]) -> Bool {
+  var found = 0
+  for subject in told {
+    if got.get(found) == subject { found += 1 }
+  }
+
+  found == got.size
+}
+
+test "each person is sent every change's mail in order, unless it's refused" (steps: Steps) {
+  set_time_limit(5m)
+  play(() => {
+    (here, pat) = town_with_a_meeting()
+    since = checkpoint()
+    var told = List<Text>()
+    for step in steps {
+      set_relay(step.relay)
+      told.push(make(here, pat, step.change))
+      match step.pause {
+        :moment => wait(1ms)
+        :seconds => wait(10s)
+        :minutes => wait(4m)
+      }
+
+      match step.restart else continue {
+        :killed => kill()
+        :power_cut => power_loss()
+        :stopped => send_sigterm()
+      }
+
+      start([])
+    }
+
+    mend_the_relay()
+    wait(25m)
+    expect without_repeats("bob", since) == told
+    if steps.any(step => step.relay is :refuses_ann) {
+      expect is_in_order_among(without_repeats("ann", since), told)
+    } else {
+      expect without_repeats("ann", since) == told
+    }
   })
 }
