@@ -28,6 +28,7 @@ A *chain* is any meetings on one topic that are linked by sharing a person, dire
 16. Only the clerk, or the requester who canceled it, puts a meeting back. A meeting of two that its guest ended stays canceled.
 17. Putting a meeting back changes no other meeting, and never makes a second one.
 18. No form saves fewer people than it shows.
+19. Nobody is sent a mail about a meeting after one about a later change to it.
 
 ## Who may do what
 | Person | May see | May do |
@@ -70,3 +71,4 @@ A *chain* is any meetings on one topic that are linked by sharing a person, dire
 - Inviting an address again sends a new link, and is refused if it's under another name.
 - Someone who has been invited can be seated and named before they accept. Their invitation can't be deleted while they have a seat, or once they've been named in a meeting or a report.
 - The people in a meeting get an email when someone else books, moves, cancels, puts back or calls it off, and a newcomer gets one when they're let in. The people in a report, and the clerks, get one when someone else reports, enters or dismisses it. Each has a link, and not the topic, the time or the place.
+- Each person gets those mails in the order of the changes, also across a restart. One that the relay puts off holds up that person's later ones, whether they're about meetings or reports, and nobody else's. Codes and links for accounts don't wait behind it.

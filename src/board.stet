@@ -63,7 +63,7 @@ export mutation set(
 
   claim if succeeds {
     result == change.over(old db.board)
-      and identical(db, State { ..old db, board: result, topics: db.topics })
+      and identical(db, State { ..old db, board: result, topics: db.topics, outbox: db.outbox })
   }
 
   // Just the topics where a chain would hold a majority become public only.

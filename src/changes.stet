@@ -44,7 +44,10 @@ export mutation move(
   plan = change.over(entry.meeting.plan)
   requests.check_start(plan.starts, tx.now)
   if plan.starts < entry.meeting.plan.starts { requests.check_notice(tx, plan.starts) }
-  if plan != entry.meeting.plan { news_mail.tell(edit tx, entry.meeting.attendees, :moved) }
+  if plan != entry.meeting.plan {
+    news_mail.tell(edit db.outbox, edit tx, entry.meeting.attendees, :moved)
+  }
+
   entry.meeting.plan = plan
   save(edit db, entry)
   requests.count_toward_limit(edit db, tx)
@@ -62,7 +65,7 @@ export mutation cancel(edit db: State, edit tx: Tx, seen: Seen<Booking>) {
   var entry = upcoming(db, tx, seen.value.topic_id, seen.value.id, :manage)
   seen.check_unchanged(Booking(entry))
   entry.meeting.canceled_by = tx.user_id
-  news_mail.tell(edit tx, entry.meeting.attendees, :canceled)
+  news_mail.tell(edit db.outbox, edit tx, entry.meeting.attendees, :canceled)
   save(edit db, entry)
 }
 
@@ -82,7 +85,7 @@ export mutation bow_out(edit db: State, edit tx: Tx, seen: Seen<Booking>) {
   prove meeting_at(db, key) == some(as_it_was)
   if entry.meeting.attendees.size == fewest_people {
     entry.meeting.canceled_by = tx.user_id
-    news_mail.tell(edit tx, entry.meeting.attendees, :canceled)
+    news_mail.tell(edit db.outbox, edit tx, entry.meeting.attendees, :canceled)
   } else {
     staying = entry.meeting.attendees.filter(id => id != tx.user_id)
     entry.meeting.attendees = Attendees.of(staying) else panic("at least two are left")
@@ -145,7 +148,7 @@ export mutation put_back(edit db: State, edit tx: Tx, seen: Seen<Booking>) -> An
 
   entry.meeting.canceled_by = none
   entry.meeting.put_back = PutBack { by: tx.user_id, at: tx.now }
-  news_mail.tell(edit tx, entry.meeting.attendees, :put_back)
+  news_mail.tell(edit db.outbox, edit tx, entry.meeting.attendees, :put_back)
   db.meetings.put((entry.topic_id, entry.id), Private(entry.requester_id, entry.meeting))
   :booked
 }
@@ -233,7 +236,7 @@ spec fn is_current(db: State, seen: Booking) -> Bool {
 spec fn is_only_change(before: State, after: State, key: (Text, Text), amended: Meeting) -> Bool {
   meeting_at(after, key) == some(amended)
     and after.meetings.differs_only_at(before.meetings, key)
-    and identical(after, State { ..before, meetings: after.meetings })
+    and identical(after, State { ..before, meetings: after.meetings, outbox: after.outbox })
 }
 
 spec fn has_left(was: Meeting, now: Meeting, guest_id: Text) -> Bool {

@@ -90,7 +90,7 @@ export mutation enter(edit db: State, edit tx: Tx, topic_id: Text, id: Text, con
 
   // A breach makes just its topic public only, and changes no meeting.
   claim if succeeds and is_breach_at(old db, key, old tx.now) {
-    identical(db, State { ..old db, reports: db.reports, topics: db.topics })
+    identical(db, State { ..old db, reports: db.reports, topics: db.topics, outbox: db.outbox })
       and every other: Text {
         db.topics.row(other)
           == if other == topic_id {
@@ -103,7 +103,7 @@ export mutation enter(edit db: State, edit tx: Tx, topic_id: Text, id: Text, con
 
   // Anything else becomes a meeting, and changes no topic.
   claim if succeeds and not is_breach_at(old db, key, old tx.now) {
-    identical(db, State { ..old db, reports: db.reports, meetings: db.meetings })
+    identical(db, State { ..old db, reports: db.reports, meetings: db.meetings, outbox: db.outbox })
       and (old db).meetings.row(key) is none
       and db.meetings.row(key) == as_meeting(old db, old tx, key)
       and not db.has_majority_chain(db.board, topic_id)
@@ -136,7 +136,7 @@ export mutation enter(edit db: State, edit tx: Tx, topic_id: Text, id: Text, con
     :breach => topics.make_public_only(edit db, edit tx, [topic_id], :breach(id))
     :displaces(ids) => {
       let_down = effect.called_off.flat_map(meeting => meeting.people.map(it => copy it.id))
-      news_mail.tell(edit tx, Set.of(let_down).keys(), :displaced)
+      news_mail.tell(edit db.outbox, edit tx, Set.of(let_down).keys(), :displaced)
       Report { attendees, plan, .. } = filed.report
       entered_late = LateEntry { by: tx.user_id, at: tx.now }
       meeting = Private(filed.reporter_id, Meeting { attendees, plan, entered_late })
@@ -145,7 +145,7 @@ export mutation enter(edit db: State, edit tx: Tx, topic_id: Text, id: Text, con
   }
 
   reports.decide(edit db, tx, filed, :entered)
-  news_mail.tell_with_clerks(edit tx, filed.report.attendees, :entered)
+  news_mail.tell_with_clerks(edit db.outbox, edit tx, filed.report.attendees, :entered)
 }
 
 spec fn is_breach_at(db: State, key: (Text, Text), now: Moment) -> Bool {

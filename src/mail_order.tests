@@ -1,8 +1,9 @@
 // Mail has no date or details, so its order is all that its reader has to go by.
 import calls { Seen }
+import tasks
 import server/scenarios {
-  Behavior, Checkpoint, PeerResponse, TestClient, checkpoint, kill, power_loss, send_sigterm,
-  set_peer, set_peer_behavior, start, wait,
+  Behavior, Checkpoint, PeerResponse, TestClient, becomes_true, checkpoint, kill, power_loss,
+  send_sigterm, set_peer, set_peer_behavior, start, wait,
 }
 import ./changes { first_booking }
 import ./main { play }
@@ -86,6 +87,44 @@ test "a mail that's refused for good is dropped, and holds up nothing" {
     expect subjects_for("ann", since) == [put_back]
     wait(10m)
     expect subjects_for("ann", since) == [put_back]
+  })
+}
+
+test "a mail that's put off for three days is dropped, and the next still goes" {
+  set_time_limit(2m)
+  play(() => {
+    (_, pat) = town_with_a_meeting()
+    since = checkpoint()
+    answer_ann_with(451)
+    _ = switch(pat)
+    _ = switch(pat)
+    wait(71h, jumps: 10)
+    expect not since.was_logged("gave up on")
+    expect becomes_true(2h, () => since.was_logged("gave up on"))
+    mend_the_relay()
+    wait(15m)
+    expect subjects_for("ann", since) == [put_back]
+  })
+}
+
+test "changes that arrive together are mailed in the order that they were saved" {
+  play(() => {
+    (here, pat) = town_with_a_meeting()
+    (seen, since) = (Seen.of(first_booking(pat)), checkpoint())
+    statuses = simulate(only: [], () => tasks.map_index(4, i => {
+      sender = if i < 2 { copy pat } else { copy here.clerk }
+      if i % 2 == 0 {
+        return sender.post_call(Server.changes.cancel(seen)).status()
+      }
+
+      sender.post_call(Server.changes.put_back(seen)).status()
+    }))
+
+    wait(1m)
+    saved = statuses.count(status => status == 200)
+    expect saved > 0
+    in_order: List<Text> = [canceled, put_back, canceled, put_back]
+    expect subjects_for("ann", since) == in_order[..saved]
   })
 }
 
@@ -185,5 +224,20 @@ test "each person is sent every change's mail in order, unless it's refused" (st
     } else {
       expect without_repeats("ann", since) == told
     }
+  })
+}
+
+test "a crash at any point in sending them keeps the order" {
+  set_time_limit(5m)
+  play(() => {
+    (here, pat) = town_with_a_meeting()
+    since = checkpoint()
+    set_relay(:puts_off_everyone)
+    told = Change.all.map(change => make(here, pat, change))
+    wait(290s)
+    mend_the_relay()
+    simulate(only: [:crash, :power_loss], () => wait(2m))
+    wait(15m)
+    expect without_repeats("ann", since) == told
   })
 }

@@ -122,7 +122,7 @@ Invitation is backend.Change {
 
 export mutation let_in(staff: Staff, edit db: State, edit tx: Tx, id: Text) {
   admit(staff, db, edit tx, id)
-  news_mail.tell(edit tx, [id], :let_in)
+  news_mail.tell(edit db.outbox, edit tx, [id], :let_in)
 }
 
 fn admit(staff: Staff, db: State, edit tx: Tx, id: Str) {

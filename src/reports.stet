@@ -25,12 +25,13 @@ export mutation send(
 
   // It adds this report, and nothing else in the book changes.
   claim if succeeds {
-    identical(db, State { ..old db, reports: db.reports, tallies: db.tallies }) and any id: Text {
-      (old db).reports.row((topic_id, id)) is none
-        and db.reports.differs_only_at((old db).reports, (topic_id, id))
-        and db.reports.row((topic_id, id))
-          == some(Private(old tx.user_id, Report { attendees, plan, at: old tx.now }))
-    }
+    identical(db, State { ..old db, reports: db.reports, tallies: db.tallies, outbox: db.outbox })
+      and any id: Text {
+        (old db).reports.row((topic_id, id)) is none
+          and db.reports.differs_only_at((old db).reports, (topic_id, id))
+          and db.reports.row((topic_id, id))
+            == some(Private(old tx.user_id, Report { attendees, plan, at: old tx.now }))
+      }
   }
 
   access.actor(tx).check_may_report(attendees)
@@ -41,7 +42,7 @@ export mutation send(
 
   report = Report { attendees, plan, at: tx.now }
   db.reports.insert((topic_id, tx.new_id()), Private(tx.user_id, report))
-  news_mail.tell_with_clerks(edit tx, attendees, :reported)
+  news_mail.tell_with_clerks(edit db.outbox, edit tx, attendees, :reported)
 }
 
 // All that NOTES.md asks of a report.
@@ -71,13 +72,13 @@ fn check_start(starts: Moment, now: Moment) {
 export mutation dismiss(edit db: State, edit tx: Tx, topic_id: Text, id: Text, reason: Reason) {
   claim succeeds == (old tx.role >= Role.clerk.rank() and is_waiting(old db, (topic_id, id)))
   claim if succeeds {
-    identical(db, State { ..old db, reports: db.reports })
+    identical(db, State { ..old db, reports: db.reports, outbox: db.outbox })
       and is_decided(old db, db, old tx, (topic_id, id), :dismissed(reason))
   }
 
   filed = find_waiting(db, access.actor(tx), topic_id, id)
   decide(edit db, tx, filed, :dismissed(reason))
-  news_mail.tell_with_clerks(edit tx, filed.report.attendees, :dismissed)
+  news_mail.tell_with_clerks(edit db.outbox, edit tx, filed.report.attendees, :dismissed)
 }
 
 pub spec fn is_waiting(db: State, key: (Text, Text)) -> Bool {

@@ -35,12 +35,13 @@ export mutation send(
 
   // "Booked" means that this meeting was added to this topic, and nothing else in the book changed.
   claim if succeeds and result is :booked {
-    identical(db, State { ..old db, meetings: db.meetings, tallies: db.tallies }) and any id: Text {
-      (old db).meetings.row((topic_id, id)) is none
-        and db.meetings.differs_only_at((old db).meetings, (topic_id, id))
-        and db.meetings.row((topic_id, id))
-          == some(Private(old tx.user_id, Meeting { attendees, plan }))
-    }
+    identical(db, State { ..old db, meetings: db.meetings, tallies: db.tallies, outbox: db.outbox })
+      and any id: Text {
+        (old db).meetings.row((topic_id, id)) is none
+          and db.meetings.differs_only_at((old db).meetings, (topic_id, id))
+          and db.meetings.row((topic_id, id))
+            == some(Private(old tx.user_id, Meeting { attendees, plan }))
+      }
   }
 
   // One that's turned down books nothing, and is kept for the clerk.
@@ -65,7 +66,7 @@ export mutation send(
   }
 
   db.meetings.insert((topic_id, tx.new_id()), Private(tx.user_id, Meeting { attendees, plan }))
-  news_mail.tell(edit tx, attendees, :booked)
+  news_mail.tell(edit db.outbox, edit tx, attendees, :booked)
   :booked
 }
 

@@ -9,7 +9,7 @@ pub State is saved_state.Stored {
 
   fn rules(before: State, after: State, edit tx: saved_state.Tx) {
     // A new table won't compile until it's listed here.
-    State { names, board, topics, meetings, refusals, reports, tallies } = after
+    State { names, board, topics, meetings, refusals, reports, tallies, outbox: _ } = after
     is_clerk = tx.role >= Role.clerk.rank()
 
     only_own_name = names.all_changes(before.names, (id, _, _) => id == tx.user_id or is_clerk)
@@ -195,7 +195,11 @@ pub State is saved_state.Stored {
     has_topic = after.meetings.all_changes(before.meetings, (key, _, _) => after.topics.has(key.0))
     checks.guard_rule("a meeting's topic exists", has_topic)
 
-    no_majority = after.topics_with_majority(after.board).is_empty()
+    // Sending a mail is a change too, and needn't go through every meeting.
+    has_same_chains = after.board == before.board
+      and after.topics.all_changes(before.topics, (_, _, _) => false)
+      and after.meetings.all_changes(before.meetings, (_, _, _) => false)
+    no_majority = has_same_chains or after.topics_with_majority(after.board).is_empty()
     checks.guard_rule("no chain on a topic that takes meetings holds a majority", no_majority)
 
     // Any rows that pass those two tests are valid, so no release starts on others. `is_valid`

@@ -14,6 +14,7 @@ import ../share/limits {
   fewest_people, has_no_repeats, hours_of_notice, most_people, most_requests_a_day,
 }
 import ./chain { Chains, Group }
+import ./news_mail { Outbox }
 import ./roles { Role }
 
 // A form shows the message that follows each `where`.
@@ -142,6 +143,7 @@ pub type State {
     store.Table(),
 
   pub tallies: store.Table<Text, Tally> = store.Table(),  // by user id
+  pub outbox: Outbox = store.Table(),
 }
 
 pub fn State.sent_today(self, user_id: Str, now: Moment) -> Int {

@@ -86,14 +86,14 @@ export mutation close(edit db: State, edit tx: Tx, seen: Seen<ClosingEffect>, ou
     (old db).is_open(seen.value.id)
       and not db.is_open(seen.value.id)
       and db.topics.differs_only_at((old db).topics, seen.value.id)
-      and identical(db, State { ..old db, topics: db.topics })
+      and identical(db, State { ..old db, topics: db.topics, outbox: db.outbox })
   }
 
   (viewer, id) = (access.actor(tx), seen.value.id)
   viewer.permit(:close_topic)
   topic = find_open(db, id)
   seen.check_unchanged(effect_of_closing(db, viewer, id, tx.now))
-  news_mail.tell(edit tx, still_to_meet(db, viewer, [id], tx.now), :called_off)
+  news_mail.tell(edit db.outbox, edit tx, still_to_meet(db, viewer, [id], tx.now), :called_off)
   db.topics.put(id, Topic { ..topic, closing: Closing { at: tx.now, outcome, board: db.board } })
 }
 
@@ -103,7 +103,23 @@ pub fn make_public_only(edit db: State, edit tx: Tx, ids: [Text], cause: Cause) 
     == (old tx.role >= Role.member.rank()
       and every id in ids { (old db).topics.row(id) is not none })
 
-  news_mail.tell(edit tx, still_to_meet(db, access.actor(tx), ids, tx.now), :public_only)
+  claim every id: Text {
+    if succeeds {
+      db.topics.row(id)
+        == if ids.has(id) {
+          as_public_only(old db, id, old tx.now, cause)
+        } else {
+          (old db).topics.row(id)
+        }
+    }
+  }
+
+  news_mail.tell(
+    edit db.outbox,
+    edit tx,
+    still_to_meet(db, access.actor(tx), ids, tx.now),
+    :public_only,
+  )
   public_only = PublicOnly { since: tx.now, board: db.board, cause }
   spec before = db
   for done, id in ids {
