@@ -1,0 +1,79 @@
+// While the board is empty nothing is a majority, so nothing may be added to a chain.
+import calls { Seen }
+import test_tabs { css }
+import server/scenarios { checkpoint, stored_rows, wait }
+import ./board { seat }
+import ./changes { first_booking }
+import ./entering { begin_entering, effect_on }
+import ./main { play }
+import ./meetings { own_meetings }
+import ./oversight
+import ./reports { reports_for }
+import ./topics
+import ./town { Town, town }
+
+with scenarios
+
+const next_week = 24 * 7
+const list_it_first = "The board has to be listed first."
+
+// This confirms no warning, so it fails if there is one.
+fn list_the_same_five(here: Town) { seat(here.clerk, ["ann", "bob", "cy", "di", "ed"]) }
+
+test "nobody puts a meeting back until the board is listed again" with test_tabs {
+  play(() => {
+    here = town()
+    pat = here.join("Pat")
+    expect here.ask(pat, "Pat Ann Bob", hours: next_week) is :booked
+    first = Seen.of(first_booking(pat))
+    pat.send(Server.changes.cancel(first))
+    expect here.ask(pat, "Pat Cy", hours: next_week + 1) is :booked
+    seat(here.clerk, [])
+    wait(1m)
+    (since, tallies) = (checkpoint(), stored_rows("tallies"))
+    for client in [copy pat, copy here.clerk] {
+      expect client.send(Server.changes.put_back(first)) fails e
+        and e.message.starts_with(list_it_first)
+    }
+
+    tab = pat.open_tab("/meetings")
+    tab.click("Put it back")
+    expect tab.has_text(css("body"), list_it_first)
+    wait(1m)
+    expect since.outgoing_calls("MAIL").is_empty()
+    expect tallies.size == 1 and stored_rows("tallies") == tallies
+    expect here.clerk.send(Server.oversight.refusals(here.buses)).is_empty()
+
+    list_the_same_five(here)
+    expect pat.send(Server.topics.one(here.buses)).public_only_since is none
+    expect pat.send(Server.changes.put_back(first)) is :would_be_majority
+    pat.send(Server.changes.cancel(Seen.of(own_meetings(pat)[1].booking)))
+    expect pat.send(Server.changes.put_back(first)) is :booked
+  })
+}
+
+test "nor is a report entered, even from a confirmation that was open" with test_tabs {
+  play(() => {
+    here = town()
+    _ = here.report(here.clerk, "Ann Bob Cy")
+    tab = begin_entering(here)
+    seat(here.clerk, [])
+    wait(1m)
+    since = checkpoint()
+    tab.click("Confirm and enter")
+    expect tab.has_text(css("dialog"), list_it_first)
+    tab.click("Go back")
+    tab.click("Enter")
+    expect tab.has_text(css("body"), list_it_first) and tab.count(css("dialog")) == 0
+    wait(1m)
+    expect since.outgoing_calls("MAIL").is_empty()
+    expect reports_for(here.clerk) == ["Ann Bob Cy waiting"]
+
+    list_the_same_five(here)
+    wait(5s)
+    tab.click("Enter")
+    expect effect_on(tab)[0] == "This is a breach by Ann, Bob, and Cy."
+    tab.click("Confirm and enter")
+    expect tab.texts(css("#earlier .badge")) == ["Entered as a breach"]
+  })
+}
