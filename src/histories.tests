@@ -29,6 +29,7 @@ type Step =
   | enter(by: Who?, report: u8, confirms: Bool)
   | dismiss(by: Who?, report: u8)
   | toggle_seat(by: Who?, Who, confirms: Bool)
+  | empty_or_refill_board
   | close(by: Who?, topic: u8)
   | add_topic(by: Who?)
   | toggle_clerk(Who)
@@ -99,6 +100,10 @@ fn action_for(model: Model, step: Step) -> (Int, Action)? {
         :seat(model.board, board, if confirms { model.warnings(board) } else { [] }),
       )
     }
+    :empty_or_refill_board => {
+      board = if model.board.is_empty() { up_to(5) } else { [] }
+      (first_clerk, :seat(model.board, board, model.warnings(board)))
+    }
     :close(by, choice) => {
       topic = recent(model.topics.size, choice)
       (by else first_clerk, :close(topic, model.upcoming_on(topic), model.waiting_on(topic)))
@@ -144,7 +149,7 @@ fn play_history(steps: [Step]) -> Set<Text> {
       server.sign_in(by)
       if action is :set_clerk(who, _) { server.sign_in(who) }
       if action is :seat(_, board, _) { server.check_warnings(model, board) }
-      if action is :enter(position, _) and model.fate_of(model.reports[position]) == "waiting" {
+      if action is :enter(position, _) and model.may_be_entered(position) {
         server.check_effect(model, position)
       }
 
@@ -259,6 +264,15 @@ test "it agrees when a chain has filled up since a meeting was canceled" {
   play(() => {
     tried = play_history(steps)
     expect tried.has("put_back majority") and tried.has("put_back done")
+  })
+}
+
+test "it agrees whatever is tried while the board is empty" (seed: u64) {
+  set_time_limit(5m)
+  steps = busy_history(seed, 50).filter(step => step is not :toggle_seat(_, _, _))
+  (before, during) = (steps[..steps.size / 2], steps[steps.size / 2..])
+  play(() => {
+    _ = play_history(before + [Step.empty_or_refill_board] + during + [Step.empty_or_refill_board])
   })
 }
 

@@ -158,6 +158,10 @@ fn Model.majority_in(self, meetings: [Booked]) -> List<Int>? {
     .first_where(members => members.size > @board.size - members.size)
 }
 
+pub fn Model.may_be_entered(self, position: Int) -> Bool {
+  @fate_of(@reports[position]) == "waiting" and not @board.is_empty()
+}
+
 pub fn Model.foresee(self, position: Int) -> Foreseen {
   talk = @reports[position].meeting
   var kept = @counted_on(talk.topic).filter(it => it.hour <= @now) + [talk]
@@ -213,7 +217,7 @@ fn Model.attempt(edit self, by: Int, action: Action) -> Outcome {
     }
     :enter(position, seen) => {
       next.enter(position)
-      is_clerk and @fate_of(@reports[position]) == "waiting" and seen == @foresee(position)
+      is_clerk and @may_be_entered(position) and seen == @foresee(position)
     }
     :dismiss(position) => {
       next.reports[position].fate = :dismissed
@@ -288,7 +292,7 @@ pub fn Model.offers_put_back(self, who: Int, meeting: Booked) -> Bool {
 fn Model.put_back(edit self, by: Int, position: Int, seen: Booked) -> Outcome {
   was = copy @booked[position]
   if not (@offers_put_back(by, was) and @has_notice(by, was.hour)) { return :refused }
-  if seen.hour != was.hour or seen.people != was.people { return :refused }
+  if @board.is_empty() or seen.hour != was.hour or seen.people != was.people { return :refused }
   @booked[position] = Booked { ..was, canceled_by: none, put_back_by: by }
   if @is_lawful() { return :done }
 

@@ -65,6 +65,7 @@ type Racer =
   | add_to_quinns
   | add_two
   | shrink_the_board
+  | empty_the_board
   | seat_pat
   | confirm_an_election
   | cancel_pats
@@ -87,6 +88,7 @@ table action_of(racer: Racer) -> (Int, Action) {
   :add_to_quinns       => (rae, :request(0, [rae, cy], 48))
   :add_two             => (pat, :request(0, [pat, cy, di], 48))
   :shrink_the_board    => (first_clerk, :seat([0, 1, 2, 3, 4], [ann, bob, di], []))
+  :empty_the_board     => (first_clerk, :seat([0, 1, 2, 3, 4], [], []))
   :seat_pat            => (first_clerk, :seat([0, 1, 2, 3, 4], [ann, bob, cy, di, pat], []))
   :confirm_an_election => (first_clerk, election())
   :cancel_pats         => (pat, :change(0, pats_meeting(), :cancel))

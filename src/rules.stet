@@ -71,6 +71,15 @@ pub State is saved_state.Stored {
     kept_open = tx.keeps_rule("meetings only change while their topic takes them", on_open_topics)
     proved require kept_open
 
+    // Nothing is a majority of an empty board, so the test for one would let any meeting in.
+    has_a_board = not before.board.is_empty() and not board.is_empty()
+    counted_before = meetings.all_changes(before.meetings, (_, was, _) => counted(was) is not none)
+    kept_unlisted = tx.keeps_rule(
+      "while the board is empty, no meeting is booked, put back or entered",
+      has_a_board or counted_before,
+    )
+    proved require kept_unlisted
+
     only_ahead = meetings.all_changes(before.meetings, (key, was, now) => {
       is_only_ahead(was, now, tx.now) or is_entered_late(before, after, key)
     })

@@ -588,6 +588,41 @@ test "only a real breach makes a topic public only, and it joins no chain" {
   expect not may_enter(["cy", "pat"], current => current.topics.put("buses", public))
 }
 
+// ## An empty board
+
+test "no meeting is booked, put back or entered unless there's a board before and after" {
+  (was, now) = (each(copy five, Board([])), each(copy five, Board([])))
+  var before = with_report(["cy", "di"])
+  before.board = was
+  how = each("book", "put back", "enter")
+  is_added = is_allowed_from(before, "clerk", current => {
+    current.board = now
+    match how {
+      "book" => current.meetings.put(("buses", "new"), Private("clerk", pair()))
+      "put back" =>
+        current.meetings.put(("buses", "off"), Private("rae", restored(pair(), "clerk")))
+      else => {
+        current.reports.put(call_key, Private("cy", decided(report_of(["cy", "di"]), :entered)))
+        current.meetings.put(call_key, Private("cy", late(["cy", "di"])))
+      }
+    }
+  })
+
+  expect is_added == (was == five and now == five)
+}
+
+test "a meeting can still be moved, canceled or bowed out of while the board is empty" {
+  (user_id, meeting) = each(
+    ("pat", starting(next_meeting(), 48h)),
+    ("pat", canceled(next_meeting(), "pat")),
+    ("bo", without(next_meeting(), "bo")),
+  )
+  expect is_allowed_from(State { ..sample_state(), board: [] }, user_id, current => {
+    current.tallies.put(user_id, tally(1))
+    current.meetings.put(("buses", "next"), Private("pat", copy meeting))
+  })
+}
+
 // ## The daily limit
 
 // Pat has sent `earlier`, and their change leaves `later` as their tally.
