@@ -29,6 +29,7 @@ A *chain* is any meetings on one topic that are linked by sharing a person, dire
 17. Putting a meeting back changes no other meeting, and never makes a second one.
 18. No form saves fewer people than it shows.
 19. Nobody is sent a mail about a meeting after one about a later change to it.
+20. While the board is empty, no meeting is booked, put back or entered.
 
 ## Who may do what
 | Person | May see | May do |
@@ -49,12 +50,12 @@ A *chain* is any meetings on one topic that are linked by sharing a person, dire
 - A meeting has 2 to 6 people, and starts in the next 366 days. It needn't have a board member, since two parents can link two chains.
 - While a field for people holds anything but spaces that hasn't been picked, its form saves nothing, says what wasn't picked, and keeps all that was filled in. Someone is picked by a click on their name in the list, or by Enter while it's highlighted there. Nobody is picked by typing alone, even their whole name.
 - A request with too little notice is turned down before any chain is looked at, and says that the clerk can book it. It isn't saved as a refusal, and doesn't count toward the day's limit. A meeting that's less than 24 hours away can still be put off, or have its place or purpose changed.
-- No meeting can be requested or reported until the clerk has listed the board. One can be put back while the board is empty.
+- No meeting can be requested or reported until the clerk has listed the board. While it's empty, nobody puts a meeting back, and the clerk neither enters a report nor sees what that would do. They're told that the board has to be listed first. That leaves no refusal, sends no mail, and doesn't count toward the day's limit.
 - Someone who is no longer a clerk can't see, move, cancel or put back the meetings that they booked for others, or see the reports that they made for others.
 - A request that's allowed is booked at once, and counts from then on. The order of meetings' dates makes no difference to a chain.
 - A canceled meeting stops counting, and so does someone's place in a meeting that they bow out of. If just one person would be left, the meeting is canceled.
 - A canceled meeting can be put back as often as needed, if its time is still ahead, its topic takes meetings, and nobody in it is disabled. It keeps its topic, requester, time, place, purpose and people, and anyone who had bowed out stays out. Its card says who last put it back, and when, even once it's canceled again. If it can't be put back, it stays canceled, and the sender is told why.
-- Whoever has the right to put a meeting back sees the button until its time comes or its topic stops taking meetings. A disabled person, short notice, the day's limit or a majority doesn't hide it, and is explained when it's pressed. A majority is looked for last, and the others leave no refusal and don't count toward the limit.
+- Whoever has the right to put a meeting back sees the button until its time comes or its topic stops taking meetings. An empty board, a disabled person, short notice, the day's limit or a majority doesn't hide it, and is explained when it's pressed. A majority is looked for last, and the others leave no refusal and don't count toward the limit.
 - A refusal tells a parent or a board member that there would be a majority, but not who has met whom. The clerk sees each refusal, and the latest if one is repeated.
 - Closing a topic calls off its meetings that haven't begun. Unless it was public only, its chains are then shown with the board as it was that day. A new topic may have the same title, and starts with no chains.
 - If a new board would make a majority on any topics, the clerk first has to confirm each topic, who makes its majority, how many meetings would be called off, and how many reports would lapse. If any of that has changed by then, nothing is saved, and it's shown again. Meetings that are still to come count toward that majority.

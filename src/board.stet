@@ -30,6 +30,15 @@ pub fn persons(db: State, board: [Text], ids: [Text]) -> List<Person> {
   ids.map(id => person(db, board, id)).sorted_by(it => (not it.is_on_board, it.name.lower_ascii()))
 }
 
+// Nothing is a majority of an empty board, so no test for one means anything until it's listed.
+pub fn check_is_listed(db: State) {
+  if db.board.is_empty() {
+    fail calls.invalid(
+      "The board has to be listed first. Until then, no meeting can be put back, or report entered."
+    )
+  }
+}
+
 pub data Roster { seats: Board, members: List<Person> }
 
 export query roster(user: User, db: State) -> Roster {

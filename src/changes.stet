@@ -6,6 +6,7 @@ import server/private_rows { Private }
 import ../share/limits { fewest_people, hours_of_notice }
 import ./access
 import ./access { Entry, MeetingAction }
+import ./board
 import ./meetings { Booking }
 import ./news_mail
 import ./people
@@ -100,6 +101,7 @@ export mutation put_back(edit db: State, edit tx: Tx, seen: Seen<Booking>) -> An
   spec key = (seen.value.topic_id, seen.value.id)
   claim succeeds
     == (may_change(old db, old tx, key, :put_back)
+      and (old db).board.size > 0
       and is_current(old db, seen.value)
       and (every id in seen.value.attendees { people.can_be_named(old tx, id) })
       and requests.has_notice(old tx, seen.value.plan.starts)
@@ -132,6 +134,7 @@ export mutation put_back(edit db: State, edit tx: Tx, seen: Seen<Booking>) -> An
   }
 
   var entry = canceled(db, tx, seen.value.topic_id, seen.value.id)
+  board.check_is_listed(db)
   seen.check_unchanged(Booking(entry))
   people.check_available(db, tx, entry.meeting.attendees)
   if requests.is_too_soon(tx, entry.meeting.plan.starts) {

@@ -37,11 +37,13 @@ pub fn Effect.new(breach_by: List<Person>?, called_off: List<CalledOff>, lapsing
 export query effect(user: User, db: State, now: Now, topic_id: Text, id: Text) -> Effect {
   claim if succeeds {
     user.role >= Role.clerk.rank()
+      and db.board.size > 0
       and (result.breach_by is not none) == is_breach_at(db, (topic_id, id), now)
   }
 
   viewer = access.viewer(user)
   filed = reports.find_waiting(db, viewer, topic_id, id)
+  board.check_is_listed(db)
   effect_of(db, viewer, filed, db.consequence_of(topic_id, filed.report.attendees, now), now)
 }
 
@@ -84,6 +86,7 @@ export mutation enter(edit db: State, edit tx: Tx, topic_id: Text, id: Text, con
   spec key = (topic_id, id)
   claim if succeeds {
     old tx.role >= Role.clerk.rank()
+      and (old db).board.size > 0
       and reports.is_waiting(old db, key)
       and reports.is_decided(old db, db, old tx, key, :entered)
   }
@@ -126,6 +129,7 @@ export mutation enter(edit db: State, edit tx: Tx, topic_id: Text, id: Text, con
 
   viewer = access.actor(tx)
   filed = reports.find_waiting(db, viewer, topic_id, id)
+  board.check_is_listed(db)
   consequence = db.consequence_of(topic_id, filed.report.attendees, tx.now)
   effect = effect_of(db, viewer, filed, consequence, tx.now)
   if effect.digest != confirmed {
