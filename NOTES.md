@@ -69,6 +69,7 @@ A *chain* is any meetings on one topic that are linked by sharing a person, dire
 - However long it is, the confirmation of an entry, a board, a closing or a dismissal opens with its heading and warning in sight, on a phone too. If a press saves nothing, it goes back to its top, and gives the reason above the warning. But if another clerk has saved a board meanwhile, the board's confirmation closes, and the form says so.
 - Someone who leaves the board stops counting, but still links meetings. Someone who joins it counts in the meetings that they've already had.
 - A disabled person can't be named in a new meeting, but still counts in their others, and keeps their seat until the clerk changes the board.
+- If a change's replies are lost, pressing again in the same form or on the same card saves it only once. A form that's opened afresh is a new change, and so is canceling or putting back a meeting that has been put back since.
 - Inviting an address again sends a new link, and is refused if it's under another name.
 - Someone who has been invited can be seated and named before they accept. Their invitation can't be deleted while they have a seat, or once they've been named in a meeting or a report.
 - The people in a meeting get an email when someone else books, moves, cancels, puts back or calls it off, and a newcomer gets one when they're let in. The people in a report, and the clerks, get one when someone else reports, enters or dismisses it. Each has a link, and not the topic, the time or the place.

@@ -2,6 +2,7 @@
 import calls { Edit }
 import json { Json }
 import server/backend { Tx, User }
+import ../share/occasion { Occasion }
 import ./access
 import ./account
 import ./oversight { Warning }
@@ -61,6 +62,7 @@ export mutation set(
   edit tx: Tx,
   confirmed: List<Warning>,
   change: Edit<Board>,
+  _occasion: Occasion = "",
 ) -> Board {
   // The clerk's board is only refused for an old screen or an inactive newcomer, and never for a
   // chain that they've been warned of.

@@ -4,6 +4,7 @@ import calls { Edit, Seen }
 import server/backend { Tx }
 import server/private_rows { Private }
 import ../share/limits { fewest_people, hours_of_notice }
+import ../share/occasion { Occasion }
 import ./access
 import ./access { Entry, MeetingAction }
 import ./board
@@ -22,6 +23,7 @@ export mutation move(
   topic_id: Text,
   id: Text,
   change: Edit<Plan>,
+  _occasion: Occasion = "",
 ) -> Plan {
   spec key = (topic_id, id)
   claim succeeds
@@ -55,7 +57,7 @@ export mutation move(
   plan
 }
 
-export mutation cancel(edit db: State, edit tx: Tx, seen: Seen<Booking>) {
+export mutation cancel(edit db: State, edit tx: Tx, seen: Seen<Booking>, _occasion: Occasion = "") {
   spec key = (seen.value.topic_id, seen.value.id)
   claim succeeds == (may_change(old db, old tx, key, :manage) and is_current(old db, seen.value))
   claim if succeeds {
@@ -97,7 +99,12 @@ export mutation bow_out(edit db: State, edit tx: Tx, seen: Seen<Booking>) {
   save(edit db, entry)
 }
 
-export mutation put_back(edit db: State, edit tx: Tx, seen: Seen<Booking>) -> Answer {
+export mutation put_back(
+  edit db: State,
+  edit tx: Tx,
+  seen: Seen<Booking>,
+  _occasion: Occasion = "",
+) -> Answer {
   spec key = (seen.value.topic_id, seen.value.id)
   claim succeeds
     == (may_change(old db, old tx, key, :put_back)

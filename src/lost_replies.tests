@@ -2,7 +2,7 @@
 import calls { Edit, Seen }
 import test_server
 import test_tabs { BrowserTab, css, role }
-import server/scenarios { checkpoint, wait }
+import server/scenarios { checkpoint, stored_rows, wait }
 import ./account { joined }
 import ./board { seat }
 import ./changes { first_booking }
@@ -51,6 +51,23 @@ test "a meeting is canceled again at the first try, after its first cancellation
       "One of your meetings has been put back",
       "One of your meetings has been canceled",
     ]
+  })
+}
+
+test "a put-back that's pressed again on the same card counts once toward the day's limit"
+    with test_tabs {
+  play(() => {
+    here = town()
+    pat = here.join("Pat")
+    expect here.ask(pat, "Pat Ann Bob", hours: 24 * 7) is :booked
+    pat.send(Server.changes.cancel(Seen.of(first_booking(pat))))
+    here.book("Pat Cy")
+    tab = pat.open_tab("/meetings")
+    lose_the_replies(tab, () => tab.click("Put it back"))
+    tallies = stored_rows("tallies")
+    tab.click("Put it back")
+    expect tab.has_text(css(".meeting .alert"), "This meeting stays canceled.")
+    expect tallies.size == 1 and stored_rows("tallies") == tallies
   })
 }
 

@@ -8,6 +8,7 @@ import logging
 import server/backend { After, Staff, Tx }
 import server/members
 import server/password_reset
+import ../share/occasion { Occasion }
 import ./account
 import ./account { UserName }
 import ./account_mail
@@ -96,7 +97,12 @@ pub fn check_available(db: State, tx: Tx, ids: [Text]) {
 // Adds a member, and mails them a link. Until they've used it, inviting them again sends a new one.
 // Checking the mail settings needs a port, which a transaction can't use. So this returns `After`,
 // and Invitation's `save` is the transaction.
-export mutation invite(_: Staff, name: UserName, email: Text) -> After<Invitation, ()> {
+export mutation invite(
+  _: Staff,
+  name: UserName,
+  email: Text,
+  _occasion: Occasion = "",
+) -> After<Invitation, ()> {
   account_mail.check_can_send()
   After(Invitation { name, email })
 }
@@ -139,6 +145,7 @@ export mutation rename(
   edit tx: Tx,
   id: Text,
   name: Edit<UserName>,
+  _occasion: Occasion = "",
 ) -> UserName {
   _ = find(tx, id)
   new_name = name.over(account.name_of(db, id))
@@ -186,6 +193,7 @@ export mutation set_disabled(
   edit tx: Tx,
   id: Text,
   is_disabled: Bool,
+  _occasion: Occasion = "",
 ) {
   if is_disabled {
     members.disable(edit tx, id, members.as_staff(staff), database)

@@ -1,6 +1,7 @@
 // The list of topics, which the clerk keeps and every member can read.
 import calls { Edit, Seen }
 import server/backend { Now, Tx, User }
+import ../share/occasion { Occasion }
 import ./access
 import ./access { Entry, Viewer }
 import ./meetings
@@ -54,7 +55,12 @@ export query one(user: User, db: State, id: Text) -> ListedTopic {
   ListedTopic(id, find(db, id))
 }
 
-export mutation add(edit db: State, edit tx: Tx, details: Details) -> Text {
+export mutation add(
+  edit db: State,
+  edit tx: Tx,
+  details: Details,
+  _occasion: Occasion = "",
+) -> Text {
   access.actor(tx).permit(:keep_topics)
   id = tx.new_id()
   check_title_is_free(db, id, details.title)
@@ -62,7 +68,13 @@ export mutation add(edit db: State, edit tx: Tx, details: Details) -> Text {
   id
 }
 
-export mutation update(edit db: State, edit tx: Tx, id: Text, change: Edit<Details>) -> Details {
+export mutation update(
+  edit db: State,
+  edit tx: Tx,
+  id: Text,
+  change: Edit<Details>,
+  _occasion: Occasion = "",
+) -> Details {
   access.actor(tx).permit(:keep_topics)
   topic = find_open(db, id)
   details = change.over(Details(topic))

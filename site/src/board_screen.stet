@@ -9,7 +9,7 @@ import ../../src/board { Person, Roster }
 import ../../src/oversight { Warning }
 import ./chains_section { names }
 import ./confirmation { Question, look_again }
-import ./layout { Shell }
+import ./layout { OccasionField, Shell }
 import ./people_picker { PeoplePicker }
 import ./seats { RuleBanner }
 
@@ -94,6 +94,7 @@ view BoardEditor(roster: Roster, directory: [Person], on.close) {
     if not @chosen.is_empty() {
       <p role="status">"A majority would be {majority_of(@chosen.size)} of {@chosen.size}."</p>
     }
+    <OccasionField/>
     <footer>
       <button type="button" on.click={on.close()}>"Cancel"</button>
       <button class="primary">"Save the board"</button>

@@ -5,9 +5,15 @@ import widgets/dialog
 import widgets/dialog { Dialog }
 import widgets/toasts
 import ../../share/limits { fewest_people, hours_of_notice }
+import ../../share/occasion { Occasion }
 import ../../src/changes
 import ../../src/meetings { Booking, ListedMeeting }
-import ./layout { Field }
+import ./layout { Field, OccasionField }
+
+// Canceling a meeting or putting it back is a new decision each time that it has been put back.
+fn occasion_of(meeting: ListedMeeting) -> Occasion {
+  if meeting.put_back is some(last) { "{last.at}" } else { "" }
+}
 
 pub view MeetingActions(meeting: ListedMeeting, on.move) {
   live decision = calls.deciding_on(meeting.booking)
@@ -21,7 +27,7 @@ pub view MeetingActions(meeting: ListedMeeting, on.move) {
       decline: "Keep it",
       is_destructive: true,
     ) {
-      await Server.changes.cancel(@decision.seen)
+      await Server.changes.cancel(@decision.seen, _occasion: occasion_of(meeting))
       toasts.show("The meeting is canceled.")
     }
   }
@@ -56,16 +62,16 @@ pub view MeetingActions(meeting: ListedMeeting, on.move) {
       }
     </div>
   }
-  if meeting.may_put_back { <PutBackButton booking={meeting.booking}/> }
+  if meeting.may_put_back { <PutBackButton meeting={meeting}/> }
 }
 
-view PutBackButton(booking: Booking) {
-  live decision = calls.deciding_on(booking)
+view PutBackButton(meeting: ListedMeeting) {
+  live decision = calls.deciding_on(meeting.booking)
   var is_refused = false
 
   fn put_back() {
     @is_refused = false
-    match await Server.changes.put_back(@decision.seen) {
+    match await Server.changes.put_back(@decision.seen, _occasion: occasion_of(meeting)) {
       :would_be_majority => @is_refused = true
       :booked => toasts.show("The meeting is back on.", kind: :success)
     }
@@ -105,6 +111,7 @@ pub view MoveDialog(booking: Booking, on.close) {
           "What you'd like to discuss (optional)" <textarea value={edit @draft.purpose}></textarea>
         </label>
       </div>
+      <OccasionField/>
       <footer>
         <button type="button" on.click={on.close()}>"Leave it as it is"</button>
         <button class="primary">"Save"</button>

@@ -3,7 +3,7 @@ import editing { Draft }
 import widgets/dialog { Dialog }
 import widgets/toasts
 import ../../src/people { Account }
-import ./layout { Field }
+import ./layout { Field, OccasionField }
 
 pub view InviteDialog(on.close) {
   <Dialog aria-label="Invite someone" on.close={on.close()}>
@@ -20,6 +20,7 @@ pub view InviteDialog(on.close) {
       </p>
       <Field label="Their name" name="name" required autocomplete="off" autofocus/>
       <Field label="Their email" name="email" type="email" required autocomplete="off"/>
+      <OccasionField/>
       <footer>
         <button type="button" on.click={on.close()}>"Cancel"</button>
         <button class="primary">"Invite"</button>
@@ -42,6 +43,7 @@ pub view RenameDialog(account: Account, on.close) {
     >
       <h2>"Rename {account.email}"</h2>
       <Field label="Name" value={edit @draft} required autofocus/>
+      <OccasionField/>
       <footer>
         <button type="button" on.click={on.close()}>"Cancel"</button>
         <button class="primary">"Save"</button>

@@ -2,6 +2,7 @@
 import avatar { Avatar }
 import fields
 import icons { Icon }
+import page
 import extra/data_table { DataTable }
 import widgets/menus { MenuItem }
 import ../../src/account
@@ -91,6 +92,8 @@ view PeopleScreen() at "/people" in Shell {
 }
 
 view Newcomer(account: Account, on.rename) {
+  var occasion = page.uuid()
+
   <li class="newcomer">
     <div>{account.name}<small>{account.email}</small></div>
     <div class="row">
@@ -100,7 +103,7 @@ view Newcomer(account: Account, on.rename) {
       <button
         class="ghost"
         aria-label="Turn away {account.email}"
-        on.click={await Server.people.set_disabled(account.id, true)}
+        on.click={await Server.people.set_disabled(account.id, true, _occasion: @occasion)}
       >
         "Turn away"
       </button>

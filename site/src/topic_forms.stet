@@ -5,7 +5,7 @@ import widgets/dialog { Dialog }
 import widgets/toasts
 import ../../src/topics { ClosingEffect, Details, ListedTopic }
 import ./confirmation { Question }
-import ./layout { Field }
+import ./layout { Field, OccasionField }
 
 pub view NewTopicDialog(on.close) {
   var draft = Draft<Details>.blank()
@@ -22,6 +22,7 @@ pub view NewTopicDialog(on.close) {
       <h2>"Add a topic"</h2>
       <p class="muted">"Meetings only link within a topic, so list each matter just once."</p>
       <TopicFields details={edit @draft}/>
+      <OccasionField/>
       <footer>
         <button type="button" on.click={on.close()}>"Cancel"</button>
         <button class="primary">"Add topic"</button>
@@ -48,6 +49,7 @@ pub view EditTopicDialog(topic: ListedTopic, on.close) {
         <p class="muted">"It's public only, so it keeps its title."</p>
       }
       <TopicFields details={edit @draft} is_title_fixed={@is_public_only}/>
+      <OccasionField/>
       <footer>
         <button type="button" on.click={on.close()}>"Cancel"</button>
         <button class="primary">"Save"</button>
