@@ -148,6 +148,7 @@ export mutation enter(edit db: State, edit tx: Tx, topic_id: Text, id: Text, con
     }
   }
 
+  prove filed.is_saved_in(db)
   reports.decide(edit db, tx, filed, :entered)
   news_mail.tell_with_clerks(edit db.outbox, edit tx, filed.report.attendees, :entered)
 }

@@ -123,6 +123,10 @@ pub fn find_waiting(db: State, viewer: Viewer, topic_id: Str, id: Str) -> Filed 
 }
 
 pub fn decide(edit db: State, tx: Tx, filed: Filed, verdict: Verdict) {
+  claim if filed.is_saved_in(old db) {
+    is_decided(old db, db, tx, (filed.topic_id, filed.id), verdict)
+  }
+
   decided = Report { ..filed.report, decision: Decision { by: tx.user_id, at: tx.now, verdict } }
   db.reports.put((filed.topic_id, filed.id), Private(filed.reporter_id, decided))
 }
