@@ -148,7 +148,6 @@ table Form | address: Str | field: Str         | button: Str {
   board    | "/board"     | "Board members"    | "Save the board"
 }
 
-// None of these can add a third board member, so no request is refused as a majority.
 table Words | text: Str {
   a_name    | "Rae"
   a_part    | "Qu"
@@ -182,9 +181,15 @@ fn shown_in(here: Town, tab: BrowserTab, field: Str) -> (List<Text>, Text) {
   (chips.sorted(), unicode.trim(tab.value(field)).words().list().join(" "))
 }
 
+fn was_sent(tab: BrowserTab) -> Bool {
+  tab.count(css("main form")) == 0 or tab.is_visible("This meeting can't be held in private.")
+}
+
+// A request for a majority is saved as a refusal.
 fn saved_by(here: Town, form: Form) -> List<Text> {
   people = match form {
     :request => here.clerk.send(Server.oversight.book()).flat_map(it => copy it.people)
+      + here.clerk.send(Server.oversight.refusals(here.buses)).flat_map(it => copy it.people)
     :report => here.clerk.send(Server.reports.list()).flat_map(it => copy it.people)
     :board => here.clerk.send(Server.board.roster()).members
   }
@@ -212,13 +217,13 @@ test "a form saves everyone that its field shows, or says why not" (
     var shown = shown_in(here, tab, form.field)
     for gesture in gestures {
       make(tab, form.field, gesture)
-      if tab.count(css("main form")) == 0 { break }
+      if was_sent(tab) { break }
       shown = shown_in(here, tab, form.field)
     }
 
-    if tab.count(css("main form")) > 0 { tab.press_in(form.button, "enter") }
+    if not was_sent(tab) { tab.press_in(form.button, "enter") }
     (chips, typed) = shown
-    may_save = typed == "" and (form is :board or chips.size >= 2)
+    may_save = typed == "" and (form is :board or 2 <= chips.size <= 6)
     expect saved_by(here, form) == if may_save { chips } else { before }
     if typed != "" {
       expect says_not_picked(tab, typed) and shown_in(here, tab, form.field) == shown
