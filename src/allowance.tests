@@ -1,5 +1,6 @@
 import calls { Edit, Seen }
 import tasks
+import time
 import server/scenarios { checkpoint, kill, start, wait }
 import ./changes { first_booking }
 import ./main { play }
@@ -73,5 +74,42 @@ test "refusals count too, and requests that arrive together can't pass the limit
     request = Server.requests.send(here.buses, here.group("Pat Ann"), plan_in(25))
     statuses = tasks.map_index(5, _ => pat.post_call(request).status())
     expect statuses.sorted() == [200, 200, 400, 400, 400]
+  })
+}
+
+const over_the_limit =
+  "You can send 100 requests, changes and reports a day. Wait a day, or ask the clerk."
+
+test "a save that changes nothing mails nobody, but counts" {
+  set_time_limit(2m)
+  play(() => {
+    here = town()
+    pat = here.join("Pat")
+    expect here.ask(pat, "Pat Ann", hours: 24 * 7) is :booked
+    wait(1m)
+    (booking, since) = (first_booking(pat), checkpoint())
+    same_plan = Server.changes.move(here.buses, booking.id, Edit.of(booking.plan, booking.plan))
+    for _ in 0..99 { expect pat.send(same_plan) == booking.plan }
+    wait(1m)
+    expect since.outgoing_calls("MAIL").is_empty()
+
+    expect pat.send(same_plan) fails e and e.message == over_the_limit
+    expect here.ask(pat, "Pat Ann", hours: 24 * 7) fails e and e.message == over_the_limit
+    pat.send(Server.changes.cancel(Seen.of(booking)))
+    expect own_meetings(pat).map(it => it.status) == [:canceled]
+  })
+}
+
+test "the day ends at midnight UTC" {
+  set_time_limit(2m)
+  play(() => {
+    here = town()
+    pat = here.join("Pat")
+    midnight = time.parse("2027-03-02T00:00:00Z") else never
+    wait(midnight - 2m - Clock.now())
+    for _ in 0..100 { expect here.ask(pat, "Pat Ann", hours: 24 * 7) is :booked }
+    expect here.ask(pat, "Pat Ann", hours: 24 * 7) fails e and e.message == over_the_limit
+    wait(midnight + 1m - Clock.now())
+    expect here.ask(pat, "Pat Ann", hours: 24 * 7) is :booked
   })
 }

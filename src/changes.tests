@@ -1,8 +1,10 @@
 import test_tabs { css }
 import server/scenarios { TestClient, becomes_true, wait }
+import ./board { seat }
 import ./main { play }
 import ./meetings { own_meetings }
 import ./people { id_of }
+import ./topics { close_topic }
 import ./town { Town, plan_in, town }
 
 with scenarios
@@ -181,5 +183,25 @@ test "a change that's being typed outlasts whatever happens to its chain" with t
     tab.click("Save")
     in_the_gym = own_meetings(here.clerk).filter(it => it.booking.plan.place == "Gym")
     expect in_the_gym.map(it => copy it.booking.attendees) == [here.group("Pat Rae")]
+  })
+}
+
+test "a meeting that's canceled and on a closed topic gives each change its own reason" {
+  play(() => {
+    here = town()
+    pat = here.join("Pat")
+    expect here.ask(pat, "Pat Ann", hours: 24 * 7) is :booked
+    booking = first_booking(pat)
+    pat.send(Server.changes.cancel(Seen.of(booking)))
+    close_topic(here.clerk, here.buses)
+
+    is_canceled = "This meeting has been canceled."
+    expect pat.send(moving(booking, plan_in(24 * 8))) fails e and e.message == is_canceled
+    expect pat.send(Server.changes.cancel(Seen.of(booking))) fails e and e.message == is_canceled
+    for has_no_board in [false, true] {
+      if has_no_board { seat(here.clerk, []) }
+      expect pat.send(Server.changes.put_back(Seen.of(booking))) fails e
+        and e.message == "The clerk has closed this topic."
+    }
   })
 }

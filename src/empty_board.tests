@@ -1,5 +1,5 @@
 // While the board is empty nothing is a majority, so nothing may be added to a chain.
-import calls { Seen }
+import calls { Edit, Seen }
 import test_tabs { css }
 import server/scenarios { checkpoint, stored_rows, wait }
 import ./board { seat }
@@ -9,6 +9,7 @@ import ./main { play }
 import ./meetings { own_meetings }
 import ./oversight
 import ./reports { reports_for }
+import ./state { Plan }
 import ./topics
 import ./town { Town, town }
 
@@ -75,5 +76,30 @@ test "nor is a report entered, even from a confirmation that was open" with test
     expect effect_on(tab)[0] == "This is a breach by Ann, Bob, and Cy."
     tab.click("Confirm and enter")
     expect tab.texts(css("#earlier .badge")) == ["Entered as a breach"]
+  })
+}
+
+test "nor is a request or a report taken, but what's in the book can be changed or dismissed" {
+  play(() => {
+    here = town()
+    (pat, ann) = (here.join("Pat"), here.join("Ann"))
+    expect here.ask(pat, "Pat Ann Bob", hours: next_week) is :booked
+    report_id = here.report(pat, "Pat Cy")
+    seat(here.clerk, [])
+    no_requests = "No meetings can be requested until the clerk has listed the board."
+    expect here.ask(pat, "Pat Quinn", hours: next_week) fails e and e.message == no_requests
+    expect here.report(pat, "Pat Quinn") fails e and e.message == no_requests
+
+    booking = first_booking(pat)
+    to_the_gym = Edit.of(booking.plan, Plan { ..booking.plan, place: "Gym" })
+    _ = pat.send(Server.changes.move(here.buses, booking.id, to_the_gym))
+    ann.send(Server.changes.bow_out(Seen.of(first_booking(ann))))
+    here.clerk.send(Server.reports.dismiss(here.buses, report_id, "Not so"))
+    pat.send(Server.changes.cancel(Seen.of(first_booking(pat))))
+    [meeting] = own_meetings(pat) else panic("Pat has one meeting")
+    expect meeting.booking.plan.place == "Gym" and meeting.bowed_out == ["Ann"]
+    expect meeting.status is :canceled and reports_for(pat) == ["Cy Pat dismissed"]
+    expect pat.send(Server.changes.put_back(Seen.of(meeting.booking))) fails e
+      and e.message == "{list_it_first} Until then, no meeting can be put back, or report entered."
   })
 }

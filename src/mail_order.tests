@@ -2,13 +2,15 @@
 import calls { Seen }
 import tasks
 import server/scenarios {
-  Behavior, Checkpoint, PeerResponse, TestClient, becomes_true, checkpoint, kill, power_loss,
-  send_sigterm, set_peer, set_peer_behavior, start, wait,
+  Behavior, Checkpoint, PeerResponse, TestClient, anonymous, becomes_true, checkpoint, kill,
+  power_loss, send_sigterm, set_peer, set_peer_behavior, start, wait,
 }
+import ./account { mailed_code }
 import ./changes { first_booking }
 import ./main { play }
 import ./meetings { own_meetings }
 import ./reports
+import ./reset
 import ./town { Town, town }
 
 with scenarios
@@ -37,8 +39,8 @@ fn switch(pat: TestClient) -> Text {
   put_back
 }
 
-fn answer_ann_with(code: Int) {
-  behavior = Behavior { response: :status(code), path: "ann@example.com" }
+fn answer_mail_to(name: Str, code: Int) {
+  behavior = Behavior { response: :status(code), path: "{name}@example.com" }
   set_peer_behavior("smtp", behavior, optional: true)
 }
 
@@ -55,7 +57,7 @@ test "a mail that's put off still comes before the next, and holds up nobody els
     if begins_canceled { _ = switch(pat) }
     wait(1m)
     since = checkpoint()
-    answer_ann_with(451)
+    answer_mail_to("ann", 451)
     first = switch(pat)
     wait(1s)
     expect subjects_for("ann", since).is_empty() and subjects_for("bob", since) == [first]
@@ -74,11 +76,31 @@ test "a mail that's put off still comes before the next, and holds up nobody els
   })
 }
 
+test "a link to reset a password doesn't wait behind a mail that's put off" {
+  play(() => {
+    here = town()
+    di = here.join("Di")
+    wait(1m)
+    since = checkpoint()
+    answer_mail_to("di", 451)
+    here.book("Di Pat", hours: 24 * 7)
+    wait(1s)
+    mend_the_relay()
+    here.clerk.send(Server.changes.cancel(Seen.of(first_booking(di))))
+    anonymous().send(Server.reset.send_link("di@example.com"))
+    wait(1s)
+    [link] = subjects_for("di", since) else panic("just the link has come")
+    anonymous().send(Server.reset.set_password(mailed_code("di", since), "another-password"))
+    wait(10m)
+    expect subjects_for("di", since) == [link, "You've been named in a meeting", canceled]
+  })
+}
+
 test "a mail that's refused for good is dropped, and holds up nothing" {
   play(() => {
     (_, pat) = town_with_a_meeting()
     since = checkpoint()
-    answer_ann_with(552)
+    answer_mail_to("ann", 552)
     _ = switch(pat)
     wait(10s)
     mend_the_relay()
@@ -95,7 +117,7 @@ test "a mail that's put off for three days is dropped, and the next still goes" 
   play(() => {
     (_, pat) = town_with_a_meeting()
     since = checkpoint()
-    answer_ann_with(451)
+    answer_mail_to("ann", 451)
     _ = switch(pat)
     _ = switch(pat)
     wait(71h, jumps: 10)
@@ -143,8 +165,8 @@ fn set_relay(relay: Relay) {
   mend_the_relay()
   match relay {
     :sound => {}
-    :puts_off_ann => answer_ann_with(451)
-    :refuses_ann => answer_ann_with(552)
+    :puts_off_ann => answer_mail_to("ann", 451)
+    :refuses_ann => answer_mail_to("ann", 552)
     :puts_off_everyone => set_peer("smtp", :status(451), optional: true)
     :down => set_peer("smtp", :down, optional: true)
     :stalls => set_peer("smtp", :stall, optional: true)

@@ -4,6 +4,7 @@ import ./account { joined }
 import ./changes { first_booking }
 import ./main { play }
 import ./people { id_of }
+import ./state { Plan }
 import ./topics { close_topic }
 import ./town { plan_in, town }
 
@@ -65,5 +66,24 @@ test "a refused request mails nobody, and a newcomer hears when they're let in" 
     expect mail_from(() => _ = here.ask(here.clerk, "Ann Bob Cy")).is_empty()
     expect mail_from(() => here.clerk.send(Server.people.let_in(id_of(here.clerk, "sam"))))
       == ["sam: The clerk has let you in"]
+  })
+}
+
+test "a disabled guest still counts, but isn't told of a move, even once they're enabled again" {
+  play(() => {
+    here = town()
+    (pat, _) = (here.join("Pat"), here.join("Bob"))
+    expect here.ask(pat, "Pat Ann Bob", hours: 24 * 7) is :booked
+    (booking, bob_id) = (first_booking(pat), id_of(here.clerk, "bob"))
+    here.clerk.send(Server.people.set_disabled(bob_id, true))
+    in_the_gym = Plan { ..booking.plan, place: "Gym" }
+    move = Server.changes.move(here.buses, booking.id, Edit.of(booking.plan, in_the_gym))
+    expect mail_from(() => _ = pat.send(move)) == ["ann: One of your meetings has changed"]
+    expect first_booking(pat).plan == in_the_gym
+    expect here.ask(pat, "Pat Cy", hours: 24 * 7) is :would_be_majority
+    expect mail_from(() => {
+      here.clerk.send(Server.people.set_disabled(bob_id, false))
+      wait(1h)
+    }).is_empty()
   })
 }

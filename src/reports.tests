@@ -214,3 +214,36 @@ test "the clerk is told how many reports would lapse before closing a topic" wit
       and e.message == "This report has lapsed, since its topic takes no more meetings."
   })
 }
+
+test "someone who is made a clerk while they fill in the form is still in their report"
+    with test_tabs {
+  play(() => {
+    here = town()
+    tab = here.join("Pat").open_tab("/report")
+    fill_report(tab, "Who else was there?", ["Ann"])
+    here.clerk.send(Server.people.set_clerk(id_of(here.clerk, "pat"), true))
+    wait(5s)
+    expect tab.is_visible("People")
+    tab.click("Send the report")
+    expect reports_for(here.clerk) == ["Ann Pat waiting"]
+  })
+}
+
+test "a form whose topic is closed saves nothing, and keeps the rest for another topic"
+    with test_tabs {
+  play(() => {
+    here = town()
+    tab = here.join("Pat").open_tab("/report")
+    fill_report(tab, "Who else was there?", ["Ann"])
+    close_topic(here.clerk, here.buses)
+    wait(5s)
+    tab.click("Send the report")
+    expect reports_for(here.clerk).is_empty()
+
+    tab.type("Topic", "School lunches")
+    tab.click("Send the report")
+    expect reports_for(here.clerk) == ["Ann Pat waiting"]
+    saved = here.clerk.send(Server.reports.list())[0]
+    expect saved.topic == "School lunches" and saved.plan.place == "By phone"
+  })
+}
