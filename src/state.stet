@@ -3,6 +3,12 @@
 part late_entries
 part quorum
 part rules
+part rules/daily_limit
+part rules/entries
+part rules/meetings
+part rules/refusals
+part rules/reports
+part rules/topics
 
 import time
 import unicode
