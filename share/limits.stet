@@ -9,7 +9,7 @@ pub const hours_of_notice = 24
 
 // How many requests, moves, put-backs and reports a member may send in a day. Each saves a row or
 // sends mail.
-pub const most_requests_a_day = 100
+pub const most_sent_a_day = 100
 
 // The fewest board members that are a majority.
 pub fn majority_of(board_size: Size) -> Int {

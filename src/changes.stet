@@ -8,6 +8,7 @@ import ../share/occasion { Occasion }
 import ./access
 import ./access { Entry, MeetingAction }
 import ./board
+import ./daily_limit
 import ./meetings { Booking }
 import ./news_mail
 import ./people
@@ -32,7 +33,7 @@ export mutation move(
       and change.over(was.plan) returns plan
       and requests.is_in_the_next_year(plan.starts, old tx.now)
       and (plan.starts >= was.plan.starts or requests.has_notice(old tx, plan.starts))
-      and requests.is_under_the_limit(old db, old tx))
+      and daily_limit.is_under_the_limit(old db, old tx))
 
   claim if succeeds {
     meeting_at(old db, key) is some(was)
@@ -53,7 +54,7 @@ export mutation move(
 
   entry.meeting.plan = plan
   save(edit db, entry)
-  requests.count_toward_limit(edit db, tx)
+  daily_limit.count(edit db, tx)
   plan
 }
 
@@ -112,7 +113,7 @@ export mutation put_back(
       and is_current(old db, seen.value)
       and (every id in seen.value.attendees { people.can_be_named(old tx, id) })
       and requests.has_notice(old tx, seen.value.plan.starts)
-      and requests.is_under_the_limit(old db, old tx))
+      and daily_limit.is_under_the_limit(old db, old tx))
 
   claim if succeeds {
     (result is :would_be_majority)
@@ -150,7 +151,7 @@ export mutation put_back(
     )
   }
 
-  requests.count_toward_limit(edit db, tx)
+  daily_limit.count(edit db, tx)
   if db.would_reach_majority(entry.topic_id, entry.meeting.attendees) {
     requests.record_refusal(edit db, tx, entry.topic_id, entry.meeting.attendees)
     return :would_be_majority

@@ -7,6 +7,7 @@ import ./access
 import ./access { Filed, Viewer }
 import ./account
 import ./board { Person }
+import ./daily_limit
 import ./news_mail
 import ./people
 import ./requests
@@ -38,7 +39,7 @@ export mutation send(
   requests.check_takes_meetings(db, topic_id)
   people.check_available(db, tx, attendees)
   check_start(plan.starts, tx.now)
-  requests.count_toward_limit(edit db, tx)
+  daily_limit.count(edit db, tx)
 
   report = Report { attendees, plan, at: tx.now }
   db.reports.insert((topic_id, tx.new_id()), Private(tx.user_id, report))
@@ -53,7 +54,7 @@ spec fn is_in_order(db: State, tx: Tx, topic_id: Text, attendees: [Text], plan: 
     and db.board.size > 0
     and (every id in attendees { people.can_be_named(tx, id) })
     and tx.now - 24h * 366 <= plan.starts <= tx.now
-    and requests.is_under_the_limit(db, tx)
+    and daily_limit.is_under_the_limit(db, tx)
 }
 
 fn check_start(starts: Moment, now: Moment) {

@@ -3,15 +3,15 @@
 import calls
 import codec
 import sha256
-import time
 import server/backend { Tx }
 import server/private_rows { Private }
-import ../share/limits { hours_of_notice, most_days_ahead, most_requests_a_day }
+import ../share/limits { hours_of_notice, most_days_ahead }
 import ./access
+import ./daily_limit
 import ./news_mail
 import ./people
 import ./roles { Role }
-import ./state { Meeting, Plan, Refusal, State, Tally }
+import ./state { Meeting, Plan, Refusal, State }
 import ./topics
 
 pub type Attendees = state.Attendees
@@ -58,7 +58,7 @@ export mutation send(
   people.check_available(db, tx, attendees)
   check_start(plan.starts, tx.now)
   check_notice(tx, plan.starts)
-  count_toward_limit(edit db, tx)
+  daily_limit.count(edit db, tx)
 
   if db.would_reach_majority(topic_id, attendees) {
     record_refusal(edit db, tx, topic_id, attendees)
@@ -79,15 +79,11 @@ spec fn is_in_order(db: State, tx: Tx, topic_id: Text, attendees: [Text], plan: 
     and (every id in attendees { people.can_be_named(tx, id) })
     and is_in_the_next_year(plan.starts, tx.now)
     and has_notice(tx, plan.starts)
-    and is_under_the_limit(db, tx)
+    and daily_limit.is_under_the_limit(db, tx)
 }
 
 pub spec fn has_notice(tx: Tx, starts: Moment) -> Bool {
   tx.role >= Role.clerk.rank() or starts >= tx.now + 24h
-}
-
-pub spec fn is_under_the_limit(db: State, tx: Tx) -> Bool {
-  tx.role >= Role.clerk.rank() or db.sent_today(tx.user_id, tx.now) < 100
 }
 
 pub spec fn is_in_the_next_year(starts: Moment, now: Moment) -> Bool {
@@ -124,20 +120,6 @@ pub fn check_notice(tx: Tx, starts: Moment) {
       field: "starts",
     )
   }
-}
-
-// Meetings, refusals and reports are never removed, so without a limit one member could fill the
-// book, and other people's mailboxes.
-pub fn count_toward_limit(edit db: State, tx: Tx) {
-  if access.actor(tx).is_clerk { return }
-  sent = db.sent_today(tx.user_id, tx.now)
-  if sent >= most_requests_a_day {
-    fail calls.invalid(
-      "You can send {most_requests_a_day} requests, changes and reports a day. Wait a day, or ask the clerk."
-    )
-  }
-
-  db.tallies.put(tx.user_id, Tally { day: time.date(tx.now), count: sent + 1 })
 }
 
 // The key depends only on who asked for what, so asking again replaces the earlier refusal.

@@ -17,7 +17,7 @@ import server/private_rows { Private }
 import server/saved_state
 import server/store
 import ../share/limits {
-  fewest_people, has_no_repeats, hours_of_notice, most_people, most_requests_a_day,
+  fewest_people, has_no_repeats, hours_of_notice, most_people, most_sent_a_day,
 }
 import ./chain { Chains, Group }
 import ./news_mail { Outbox }

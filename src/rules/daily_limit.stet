@@ -6,7 +6,7 @@ fn what_a_member_sends_is_counted(before: State, after: State, edit tx: saved_st
     and after.refusals.all_changes(before.refusals, (_, _, _) => false)
     and after.reports.all_changes(before.reports, (_, _, _) => false)
   next = next_tally(before, tx)
-  is_counted = after.tallies.get(tx.user_id) == some(next) and next.count <= most_requests_a_day
+  is_counted = after.tallies.get(tx.user_id) == some(next) and next.count <= most_sent_a_day
   holds = is_by_clerk(tx) or is_free or is_counted
 
   kept = tx.keeps_rule(
