@@ -5,6 +5,7 @@ import server/backend { Tx, User }
 import ../share/occasion { Occasion }
 import ./access
 import ./account
+import ./checks { check_people_are_available }
 import ./oversight { Warning }
 import ./people
 import ./roles { Role }
@@ -29,15 +30,6 @@ pub fn persons(db: State, board: [Text], ids: [Text]) -> List<Person> {
   claim every it in result { it.is_on_board == board.has(it.id) }
 
   ids.map(id => person(db, board, id)).sorted_by(it => (not it.is_on_board, it.name.lower_ascii()))
-}
-
-// Nothing is a majority of an empty board, so no test for one means anything until it's listed.
-pub fn check_is_listed(db: State) {
-  if db.board.is_empty() {
-    fail calls.invalid(
-      "The board has to be listed first. Until then, no meeting can be put back, or report entered."
-    )
-  }
 }
 
 pub data Roster { seats: Board, members: List<Person> }
@@ -69,7 +61,7 @@ export mutation set(
   claim succeeds
     == (old tx.role >= Role.clerk.rank()
       and change.over(old db.board) returns wanted
-      and (every id in wanted { (old db.board).has(id) or people.can_be_named(old tx, id) })
+      and (every id in wanted { (old db.board).has(id) or checks.can_be_named(old tx, id) })
       and oversight.warnings_for(old db, access.actor(old tx), wanted, old tx.now) == confirmed)
 
   claim if succeeds {
@@ -92,7 +84,7 @@ export mutation set(
   viewer = access.actor(tx)
   viewer.permit(:change_board)
   board = change.over(db.board)
-  people.check_available(db, tx, board.filter(id => not db.board.has(id)))
+  check_people_are_available(db, tx, board.filter(id => not db.board.has(id)))
   if oversight.warnings_for(db, viewer, board, tx.now) != confirmed {
     fail calls.invalid("Confirm which topics would become public only.").with_code("unconfirmed")
   }

@@ -3,20 +3,18 @@
 import calls { Edit, Seen }
 import server/backend { Tx }
 import server/private_rows { Private }
-import ../share/limits { fewest_people, hours_of_notice }
+import ../share/limits { fewest_people }
 import ../share/occasion { Occasion }
 import ./access
 import ./access { Entry, MeetingAction }
-import ./board
+import ./checks { check_board_is_listed, check_in_the_next_year, check_notice, check_people_are_available, check_topic_takes_meetings }
 import ./daily_limit
 import ./meetings { Booking }
 import ./news_mail
-import ./people
 import ./requests
 import ./requests { Answer }
 import ./roles { Role }
 import ./state { Attendees, Meeting, Plan, PutBack, Refusal, State }
-import ./topics
 
 export mutation move(
   edit db: State,
@@ -31,8 +29,8 @@ export mutation move(
     == (may_change(old db, old tx, key, :manage)
       and meeting_at(old db, key) is some(was)
       and change.over(was.plan) returns plan
-      and requests.is_in_the_next_year(plan.starts, old tx.now)
-      and (plan.starts >= was.plan.starts or requests.has_notice(old tx, plan.starts))
+      and checks.is_in_the_next_year(plan.starts, old tx.now)
+      and (plan.starts >= was.plan.starts or checks.has_notice(old tx, plan.starts))
       and daily_limit.is_under_the_limit(old db, old tx))
 
   claim if succeeds {
@@ -46,8 +44,8 @@ export mutation move(
 
   var entry = upcoming(db, tx, topic_id, id, :manage)
   plan = change.over(entry.meeting.plan)
-  requests.check_start(plan.starts, tx.now)
-  if plan.starts < entry.meeting.plan.starts { requests.check_notice(tx, plan.starts) }
+  check_in_the_next_year(plan.starts, tx.now)
+  if plan.starts < entry.meeting.plan.starts { check_notice(tx, plan.starts) }
   if plan != entry.meeting.plan {
     news_mail.tell(edit db.outbox, edit tx, entry.meeting.attendees, :moved)
   }
@@ -111,8 +109,8 @@ export mutation put_back(
     == (may_change(old db, old tx, key, :put_back)
       and (old db).board.size > 0
       and is_current(old db, seen.value)
-      and (every id in seen.value.attendees { people.can_be_named(old tx, id) })
-      and requests.has_notice(old tx, seen.value.plan.starts)
+      and (every id in seen.value.attendees { checks.can_be_named(old tx, id) })
+      and checks.has_notice(old tx, seen.value.plan.starts)
       and daily_limit.is_under_the_limit(old db, old tx))
 
   claim if succeeds {
@@ -142,15 +140,10 @@ export mutation put_back(
   }
 
   var entry = canceled(db, tx, seen.value.topic_id, seen.value.id)
-  board.check_is_listed(db)
+  check_board_is_listed(db, :put_back)
   seen.check_unchanged(Booking(entry))
-  people.check_available(db, tx, entry.meeting.attendees)
-  if requests.is_too_soon(tx, entry.meeting.plan.starts) {
-    fail calls.invalid(
-      "This meeting is less than {hours_of_notice} hours away, so only the clerk can put it back."
-    )
-  }
-
+  check_people_are_available(db, tx, entry.meeting.attendees)
+  check_notice(tx, entry.meeting.plan.starts, is_put_back: true)
   daily_limit.count(edit db, tx)
   if db.would_reach_majority(entry.topic_id, entry.meeting.attendees) {
     requests.record_refusal(edit db, tx, entry.topic_id, entry.meeting.attendees)
@@ -173,7 +166,7 @@ fn canceled(db: State, tx: Tx, topic_id: Str, id: Str) -> Entry {
 
   entry = access.actor(tx).meeting_for(db, topic_id, id, :put_back)
   if entry.meeting.displaced_by is not none { fail calls.invalid("This meeting was called off.") }
-  topics.check_takes_meetings(db, topic_id)
+  check_topic_takes_meetings(db, topic_id)
   if entry.meeting.canceled_by is none { fail calls.invalid("This meeting isn't canceled.") }
   if entry.meeting.plan.starts <= tx.now {
     fail calls.invalid("This meeting's time has come, so it stays canceled.")
@@ -193,7 +186,7 @@ fn upcoming(db: State, tx: Tx, topic_id: Str, id: Str, action: MeetingAction) ->
   entry = access.actor(tx).meeting_for(db, topic_id, id, action)
   if entry.meeting.canceled_by is not none { fail calls.invalid("This meeting has been canceled.") }
   if entry.meeting.displaced_by is not none { fail calls.invalid("This meeting was called off.") }
-  topics.check_takes_meetings(db, topic_id)
+  check_topic_takes_meetings(db, topic_id)
   if entry.meeting.plan.starts <= tx.now {
     fail calls.invalid("This meeting has begun, so it stays in the book until the topic is closed.")
   }

@@ -10,6 +10,7 @@ import ./access
 import ./access { Entry, Filed, Viewer }
 import ./board { Person }
 import ./causes
+import ./checks { check_board_is_listed }
 import ./news_mail
 import ./reports
 import ./roles { Role }
@@ -43,7 +44,7 @@ export query effect(user: User, db: State, now: Now, topic_id: Text, id: Text) -
 
   viewer = access.viewer(user)
   filed = reports.find_waiting(db, viewer, topic_id, id)
-  board.check_is_listed(db)
+  check_board_is_listed(db, :entry)
   effect_of(db, viewer, filed, db.consequence_of(topic_id, filed.report.attendees, now), now)
 }
 
@@ -129,7 +130,7 @@ export mutation enter(edit db: State, edit tx: Tx, topic_id: Text, id: Text, con
 
   viewer = access.actor(tx)
   filed = reports.find_waiting(db, viewer, topic_id, id)
-  board.check_is_listed(db)
+  check_board_is_listed(db, :entry)
   consequence = db.consequence_of(topic_id, filed.report.attendees, tx.now)
   effect = effect_of(db, viewer, filed, consequence, tx.now)
   if effect.digest != confirmed {

@@ -4,6 +4,7 @@ import test_tabs { css }
 import server/saved_state
 import server/scenarios { TestClient, becomes_true, checkpoint, wait }
 import ./changes { first_booking }
+import ./checks
 import ./main { play }
 import ./meetings { Booking, fill_request, own_meetings }
 import ./oversight
@@ -74,8 +75,8 @@ test "a request at short notice leaves no trace, majority or not, but the clerk 
 // A scene can't say in which millisecond a request will arrive.
 test "exactly 24 hours is enough" {
   tx = saved_state.fake_tx("rae", Moment.epoch(), Role.member.rank())
-  expect requests.check_notice(tx, tx.now + 24h - 1ms) fails e and e.message == too_soon
-  requests.check_notice(tx, tx.now + 24h)
+  expect checks.check_notice(tx, tx.now + 24h - 1ms) fails e and e.message == too_soon
+  checks.check_notice(tx, tx.now + 24h)
 }
 
 fn move_by(mover: TestClient, booking: Booking, shift: Duration) {

@@ -78,22 +78,6 @@ fn status_of(member: members.Member) -> Status {
 // Whether someone can be named in a meeting or seated on the board.
 pub fn is_available(member: members.Member) -> Bool { status_of(member) is :invited | :active }
 
-pub spec fn can_be_named(tx: Tx, id: Text) -> Bool {
-  tx.members.get(id) is some(member) and not member.disabled and member.role >= Role.member.rank()
-}
-
-pub fn check_available(db: State, tx: Tx, ids: [Text]) {
-  claim succeeds == every id in ids { can_be_named(tx, id) }
-
-  for id in ids {
-    member = tx.members.get(id)
-    if member is some(found) and is_available(found) { continue }
-    is_known = member is some(found) and roles.with_rank(found.role) is not :waiting
-    name = if is_known { account.name_of(db, id) } else { "Someone you chose" }
-    fail calls.invalid("{name} doesn't have an active account.")
-  }
-}
-
 // Adds a member, and mails them a link. Until they've used it, inviting them again sends a new one.
 // Checking the mail settings needs a port, which a transaction can't use. So this returns `After`,
 // and Invitation's `save` is the transaction.

@@ -2,15 +2,16 @@
 import calls
 import server/backend { Tx, User }
 import server/private_rows { Private }
-import ../share/limits { most_days_ago }
 import ./access
 import ./access { Filed, Viewer }
 import ./account
 import ./board { Person }
+import ./checks {
+  check_board_is_listed, check_in_the_past_year, check_people_are_available,
+  check_topic_takes_meetings,
+}
 import ./daily_limit
 import ./news_mail
-import ./people
-import ./requests
 import ./roles { Role }
 import ./state { Attendees, Decision, Plan, Reason, Report, State, Verdict }
 
@@ -36,9 +37,10 @@ export mutation send(
   }
 
   access.actor(tx).check_may_report(attendees)
-  requests.check_takes_meetings(db, topic_id)
-  people.check_available(db, tx, attendees)
-  check_start(plan.starts, tx.now)
+  check_topic_takes_meetings(db, topic_id)
+  check_board_is_listed(db, :report)
+  check_people_are_available(db, tx, attendees)
+  check_in_the_past_year(plan.starts, tx.now)
   daily_limit.count(edit db, tx)
 
   report = Report { attendees, plan, at: tx.now }
@@ -52,19 +54,9 @@ spec fn is_in_order(db: State, tx: Tx, topic_id: Text, attendees: [Text], plan: 
     and (attendees.has(tx.user_id) or tx.role >= Role.clerk.rank())
     and db.takes_meetings(topic_id)
     and db.board.size > 0
-    and (every id in attendees { people.can_be_named(tx, id) })
+    and (every id in attendees { checks.can_be_named(tx, id) })
     and tx.now - 24h * 366 <= plan.starts <= tx.now
     and daily_limit.is_under_the_limit(db, tx)
-}
-
-fn check_start(starts: Moment, now: Moment) {
-  if starts > now {
-    fail calls.invalid("That time hasn't come yet, so request a meeting instead.", field: "starts")
-  }
-
-  if starts < now - 24h * most_days_ago {
-    fail calls.invalid("Choose a time in the past year.", field: "starts")
-  }
 }
 
 // ## Deciding

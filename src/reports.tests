@@ -66,8 +66,8 @@ test "a report is turned down for its time, its people or its topic" {
 
 test "its time can be this very moment, or exactly 366 days ago" {
   now = Clock.now()
-  expect check_start(each(now, now - 24h * 366), now) succeeds
-  expect check_start(each(now + 1ms, now - 24h * 366 - 1ms), now) fails _
+  expect check_in_the_past_year(each(now, now - 24h * 366), now) succeeds
+  expect check_in_the_past_year(each(now + 1ms, now - 24h * 366 - 1ms), now) fails _
 }
 
 test "requests, moves and reports share the day's limit" {

@@ -1,18 +1,18 @@
 // Requesting a meeting. A request is tested and booked in one change, and changes take effect one
 // at a time, so of two that arrive together the second is tested against the first.
-import calls
 import codec
 import sha256
 import server/backend { Tx }
 import server/private_rows { Private }
-import ../share/limits { hours_of_notice, most_days_ahead }
 import ./access
+import ./checks {
+  check_board_is_listed, check_in_the_next_year, check_notice, check_people_are_available,
+  check_topic_takes_meetings,
+}
 import ./daily_limit
 import ./news_mail
-import ./people
 import ./roles { Role }
 import ./state { Meeting, Plan, Refusal, State }
-import ./topics
 
 pub type Attendees = state.Attendees
 
@@ -54,9 +54,10 @@ export mutation send(
   }
 
   access.actor(tx).check_may_request(attendees)
-  check_takes_meetings(db, topic_id)
-  people.check_available(db, tx, attendees)
-  check_start(plan.starts, tx.now)
+  check_topic_takes_meetings(db, topic_id)
+  check_board_is_listed(db, :request)
+  check_people_are_available(db, tx, attendees)
+  check_in_the_next_year(plan.starts, tx.now)
   check_notice(tx, plan.starts)
   daily_limit.count(edit db, tx)
 
@@ -76,50 +77,10 @@ spec fn is_in_order(db: State, tx: Tx, topic_id: Text, attendees: [Text], plan: 
     and (attendees.has(tx.user_id) or tx.role >= Role.clerk.rank())
     and db.takes_meetings(topic_id)
     and db.board.size > 0
-    and (every id in attendees { people.can_be_named(tx, id) })
-    and is_in_the_next_year(plan.starts, tx.now)
-    and has_notice(tx, plan.starts)
+    and (every id in attendees { checks.can_be_named(tx, id) })
+    and checks.is_in_the_next_year(plan.starts, tx.now)
+    and checks.has_notice(tx, plan.starts)
     and daily_limit.is_under_the_limit(db, tx)
-}
-
-pub spec fn has_notice(tx: Tx, starts: Moment) -> Bool {
-  tx.role >= Role.clerk.rank() or starts >= tx.now + 24h
-}
-
-pub spec fn is_in_the_next_year(starts: Moment, now: Moment) -> Bool {
-  now < starts <= now + 24h * 366
-}
-
-pub fn check_takes_meetings(db: State, topic_id: Str) {
-  topics.check_takes_meetings(db, topic_id)
-
-  // Until then, board members would be taken for parents, and nothing would be refused.
-  if db.board.is_empty() {
-    fail calls.invalid("No meetings can be requested until the clerk has listed the board.")
-  }
-}
-
-pub fn check_start(starts: Moment, now: Moment) {
-  if starts <= now {
-    fail calls.invalid("That time has already passed.", field: "starts")
-  }
-
-  if starts > now + 24h * most_days_ahead {
-    fail calls.invalid("Choose a time in the next year.", field: "starts")
-  }
-}
-
-pub fn is_too_soon(tx: Tx, starts: Moment) -> Bool {
-  starts < tx.now + 1h * hours_of_notice and not access.actor(tx).is_clerk
-}
-
-pub fn check_notice(tx: Tx, starts: Moment) {
-  if is_too_soon(tx, starts) {
-    fail calls.invalid(
-      "Give {hours_of_notice} hours' notice, or ask the clerk, who can book it sooner.",
-      field: "starts",
-    )
-  }
 }
 
 // The key depends only on who asked for what, so asking again replaces the earlier refusal.

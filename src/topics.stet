@@ -184,14 +184,6 @@ pub fn find_open(db: State, id: Str) -> Topic {
   topic
 }
 
-pub fn check_takes_meetings(db: State, id: Str) {
-  claim succeeds == db.takes_meetings(id)
-
-  if find_open(db, id).public_only is not none {
-    fail calls.invalid("This topic may now only be discussed in public.")
-  }
-}
-
 // If one matter were listed twice, a majority could meet half under each.
 fn check_title_is_free(db: State, id: Str, title: Str) {
   for row in db.topics.all() {
