@@ -7,12 +7,14 @@ import ../share/limits { fewest_people }
 import ../share/occasion { Occasion }
 import ./access
 import ./access { Entry, MeetingAction }
-import ./checks { check_board_is_listed, check_in_the_next_year, check_notice, check_people_are_available, check_topic_takes_meetings }
+import ./answers { Answer }
+import ./checks {
+  check_board_is_listed, check_in_the_next_year, check_notice, check_people_are_available,
+  check_topic_takes_meetings,
+}
 import ./daily_limit
 import ./meetings { Booking }
 import ./news_mail
-import ./requests
-import ./requests { Answer }
 import ./roles { Role }
 import ./state { Attendees, Meeting, Plan, PutBack, Refusal, State }
 
@@ -42,7 +44,7 @@ export mutation move(
       })
   }
 
-  var entry = upcoming(db, tx, topic_id, id, :manage)
+  var entry = find_changeable(db, tx, topic_id, id, :manage)
   plan = change.over(entry.meeting.plan)
   check_in_the_next_year(plan.starts, tx.now)
   if plan.starts < entry.meeting.plan.starts { check_notice(tx, plan.starts) }
@@ -64,7 +66,7 @@ export mutation cancel(edit db: State, edit tx: Tx, seen: Seen<Booking>, _occasi
       and is_only_change(old db, db, key, Meeting { ..was, canceled_by: old tx.user_id })
   }
 
-  var entry = upcoming(db, tx, seen.value.topic_id, seen.value.id, :manage)
+  var entry = find_changeable(db, tx, seen.value.topic_id, seen.value.id, :manage)
   seen.check_unchanged(Booking(entry))
   entry.meeting.canceled_by = tx.user_id
   news_mail.tell(edit db.outbox, edit tx, entry.meeting.attendees, :canceled)
@@ -81,7 +83,7 @@ export mutation bow_out(edit db: State, edit tx: Tx, seen: Seen<Booking>) {
       and has_left(was, now, old tx.user_id)
   }
 
-  var entry = upcoming(db, tx, seen.value.topic_id, seen.value.id, :bow_out)
+  var entry = find_changeable(db, tx, seen.value.topic_id, seen.value.id, :bow_out)
   seen.check_unchanged(Booking(entry))
   spec as_it_was = entry.meeting
   prove meeting_at(db, key) == some(as_it_was)
@@ -139,59 +141,42 @@ export mutation put_back(
       }
   }
 
-  var entry = canceled(db, tx, seen.value.topic_id, seen.value.id)
+  var entry = find_changeable(db, tx, seen.value.topic_id, seen.value.id, :put_back)
   check_board_is_listed(db, :put_back)
   seen.check_unchanged(Booking(entry))
-  check_people_are_available(db, tx, entry.meeting.attendees)
-  check_notice(tx, entry.meeting.plan.starts, is_put_back: true)
-  daily_limit.count(edit db, tx)
-  if db.would_reach_majority(entry.topic_id, entry.meeting.attendees) {
-    requests.record_refusal(edit db, tx, entry.topic_id, entry.meeting.attendees)
-    return :would_be_majority
-  }
+  Meeting { attendees, plan, .. } = entry.meeting
+  check_people_are_available(db, tx, attendees)
+  answer = answers.decide(edit db, tx, entry.topic_id, attendees, plan.starts, is_put_back: true)
+  if answer is :would_be_majority { return answer }
 
   entry.meeting.canceled_by = none
   entry.meeting.put_back = PutBack { by: tx.user_id, at: tx.now }
   news_mail.tell(edit db.outbox, edit tx, entry.meeting.attendees, :put_back)
   db.meetings.put((entry.topic_id, entry.id), Private(entry.requester_id, entry.meeting))
-  :booked
+  answer
 }
 
-// Returns a canceled meeting that the user has the right to put back, if it isn't too late.
-fn canceled(db: State, tx: Tx, topic_id: Str, id: Str) -> Entry {
-  claim succeeds == may_change(db, tx, (topic_id, id), :put_back)
-  claim if succeeds {
-    result.topic_id == topic_id and result.id == id and result.is_saved_in(db)
-  }
-
-  entry = access.actor(tx).meeting_for(db, topic_id, id, :put_back)
-  if entry.meeting.displaced_by is not none { fail calls.invalid("This meeting was called off.") }
-  check_topic_takes_meetings(db, topic_id)
-  if entry.meeting.canceled_by is none { fail calls.invalid("This meeting isn't canceled.") }
-  if entry.meeting.plan.starts <= tx.now {
-    fail calls.invalid("This meeting's time has come, so it stays canceled.")
-  }
-
-  entry
-}
-
-// Returns a meeting that the user may do this to, and that can still be changed.
-fn upcoming(db: State, tx: Tx, topic_id: Str, id: Str, action: MeetingAction) -> Entry {
-  proved require action is not :put_back
+// Returns a meeting that the user may do this to, if it isn't too late. It has to be canceled to be
+// put back, and upcoming for anything else.
+fn find_changeable(db: State, tx: Tx, topic_id: Str, id: Str, action: MeetingAction) -> Entry {
   claim succeeds == may_change(db, tx, (topic_id, id), action)
   claim if succeeds {
     result.topic_id == topic_id and result.id == id and result.is_saved_in(db)
   }
 
   entry = access.actor(tx).meeting_for(db, topic_id, id, action)
-  if entry.meeting.canceled_by is not none { fail calls.invalid("This meeting has been canceled.") }
+  (is_canceled, is_put_back) = (entry.meeting.canceled_by is not none, action is :put_back)
+  if is_canceled and not is_put_back { fail calls.invalid("This meeting has been canceled.") }
   if entry.meeting.displaced_by is not none { fail calls.invalid("This meeting was called off.") }
   check_topic_takes_meetings(db, topic_id)
-  if entry.meeting.plan.starts <= tx.now {
-    fail calls.invalid("This meeting has begun, so it stays in the book until the topic is closed.")
-  }
-
+  if is_put_back and not is_canceled { fail calls.invalid("This meeting isn't canceled.") }
+  if entry.meeting.plan.starts <= tx.now { fail calls.invalid(too_late_to(action)) }
   entry
+}
+
+table too_late_to(action: MeetingAction) -> Str {
+  :put_back           => "This meeting's time has come, so it stays canceled."
+  :manage or :bow_out => "This meeting has begun, so it stays in the book until the topic is closed."
 }
 
 fn save(edit db: State, entry: Entry) {

@@ -6,6 +6,7 @@ import ./meetings { own_meetings }
 import ./people { id_of }
 import ./topics { close_topic }
 import ./town { Town, plan_in, town }
+import ./requests
 
 with scenarios
 

@@ -2,6 +2,7 @@
 import calls { Edit, Seen }
 import test_tabs { BrowserTab, css }
 import server/scenarios { checkpoint, kill, last_as_reply, start, wait }
+import ./answers { Answer }
 import ./board { pick, seat }
 import ./causes
 import ./changes { first_booking }
@@ -9,7 +10,7 @@ import ./main { play }
 import ./meetings { Status, fill_request }
 import ./oversight
 import ./reports { reports_for }
-import ./requests { Answer }
+import ./requests
 import ./topics { close_topic, titled }
 import ./town { Town, plan_in, town }
 

@@ -3,12 +3,13 @@ import calls { Edit, Seen }
 import test_tabs { css }
 import server/saved_state
 import server/scenarios { TestClient, becomes_true, checkpoint, wait }
+import ./answers { Answer }
 import ./changes { first_booking }
 import ./checks
 import ./main { play }
 import ./meetings { Booking, fill_request, own_meetings }
 import ./oversight
-import ./requests { Answer }
+import ./requests
 import ./roles { Role }
 import ./state { Plan }
 import ./town { Town, town }

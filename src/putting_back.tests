@@ -3,13 +3,14 @@ import calls { Edit, Seen }
 import tasks
 import test_tabs { css }
 import server/scenarios { Checkpoint, TestClient, checkpoint, kill, last_as_reply, start, wait }
+import ./answers { Answer }
 import ./changes { first_booking }
 import ./entering { chains_on_buses, enter_as_shown, mail_for, town_where_met }
 import ./main { play }
 import ./meetings { Booking, own_meetings }
 import ./oversight
 import ./people { id_of }
-import ./requests { Answer }
+import ./requests
 import ./state { Plan }
 import ./topics { close_topic }
 import ./town { Town, plan_in, town }

@@ -1,12 +1,11 @@
 // Requesting a meeting. A request is tested and booked in one change, and changes take effect one
 // at a time, so of two that arrive together the second is tested against the first.
-import codec
-import sha256
 import server/backend { Tx }
 import server/private_rows { Private }
 import ./access
+import ./answers { Answer }
 import ./checks {
-  check_board_is_listed, check_in_the_next_year, check_notice, check_people_are_available,
+  check_board_is_listed, check_in_the_next_year, check_people_are_available,
   check_topic_takes_meetings,
 }
 import ./daily_limit
@@ -15,10 +14,6 @@ import ./roles { Role }
 import ./state { Meeting, Plan, Refusal, State }
 
 pub type Attendees = state.Attendees
-
-// A majority is an answer and not a failure, since a failure would save nothing for the clerk.
-// Putting a meeting back is answered in the same way.
-pub type Answer = booked | would_be_majority
 
 export mutation send(
   edit db: State,
@@ -58,17 +53,12 @@ export mutation send(
   check_board_is_listed(db, :request)
   check_people_are_available(db, tx, attendees)
   check_in_the_next_year(plan.starts, tx.now)
-  check_notice(tx, plan.starts)
-  daily_limit.count(edit db, tx)
-
-  if db.would_reach_majority(topic_id, attendees) {
-    record_refusal(edit db, tx, topic_id, attendees)
-    return :would_be_majority
-  }
+  answer = answers.decide(edit db, tx, topic_id, attendees, plan.starts)
+  if answer is :would_be_majority { return answer }
 
   db.meetings.insert((topic_id, tx.new_id()), Private(tx.user_id, Meeting { attendees, plan }))
   news_mail.tell(edit db.outbox, edit tx, attendees, :booked)
-  :booked
+  answer
 }
 
 // All that NOTES.md asks of a request, apart from not making a majority.
@@ -81,10 +71,4 @@ spec fn is_in_order(db: State, tx: Tx, topic_id: Text, attendees: [Text], plan: 
     and checks.is_in_the_next_year(plan.starts, tx.now)
     and checks.has_notice(tx, plan.starts)
     and daily_limit.is_under_the_limit(db, tx)
-}
-
-// The key depends only on who asked for what, so asking again replaces the earlier refusal.
-pub fn record_refusal(edit db: State, tx: Tx, topic_id: Str, attendees: Attendees) {
-  request = codec.hex(sha256.sha256("{tx.user_id} {attendees.sorted().join(" ")}"))
-  db.refusals.put((topic_id, request), Private(tx.user_id, Refusal { attendees, at: tx.now }))
 }

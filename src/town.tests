@@ -2,9 +2,10 @@
 // majority, and Pat, Quinn and Rae are parents.
 import server/scenarios { TestClient, anonymous, checkpoint, wait }
 import ./account { mailed_code, signed_in }
+import ./answers { Answer }
 import ./board { seat }
 import ./reports
-import ./requests { Answer }
+import ./requests
 import ./reset
 import ./state { Attendees, Plan }
 import ./topics { titled }
