@@ -55,9 +55,9 @@ pub fn Viewer.permit(self, duty: Duty) {
 // ## Meetings
 
 // A meeting that a viewer may see, and where it's saved.
-pub data Entry { topic_id: Text, id: Text, requester_id: Text, meeting: Meeting }
+pub data VisibleMeeting { topic_id: Text, id: Text, requester_id: Text, meeting: Meeting }
 
-pub spec fn Entry.is_saved_in(self, db: State) -> Bool {
+pub spec fn VisibleMeeting.is_saved_in(self, db: State) -> Bool {
   db.meetings.row((@topic_id, @id)) is some(stored)
     and stored.owner == @requester_id
     and state.contents(stored) == @meeting
@@ -65,30 +65,35 @@ pub spec fn Entry.is_saved_in(self, db: State) -> Bool {
 
 // Every meeting that's shown comes through here. Having requested one isn't enough, or a former
 // clerk would go on seeing those that they booked for others.
-pub fn Viewer.open_meeting(self, key: (Text, Text), stored: Private<Meeting>) -> Entry? {
+pub fn Viewer.open_meeting(self, key: (Text, Text), stored: Private<Meeting>) -> VisibleMeeting? {
   spec saved = state.contents(stored)
   claim if @is_clerk or saved.attendees.has(@id) {
-    result == some(Entry { topic_id: key.0, id: key.1, requester_id: stored.owner, meeting: saved })
+    result == some(VisibleMeeting {
+      topic_id: key.0,
+      id: key.1,
+      requester_id: stored.owner,
+      meeting: saved,
+    })
   } else {
     result is none
   }
 
   meeting = try stored.read(private_rows.read_as(stored.owner))
   if not (@is_clerk or meeting.attendees.has(@id)) { return none }
-  Entry { topic_id: key.0, id: key.1, requester_id: stored.owner, meeting }
+  VisibleMeeting { topic_id: key.0, id: key.1, requester_id: stored.owner, meeting }
 }
 
-pub fn Viewer.own_meetings(self, db: State) -> List<Entry> {
+pub fn Viewer.own_meetings(self, db: State) -> List<VisibleMeeting> {
   rows = db.meetings.all_with_key(it => it.person, @id).to_list()
   rows.filter_map(((key, stored)) => @open_meeting(key, stored))
 }
 
 // Those of a topic's meetings that the viewer may see, in the order that they were booked.
-pub fn Viewer.meetings_on(self, db: State, topic_id: Str) -> List<Entry> {
-  claim every entry in result { entry.topic_id == topic_id and entry.is_saved_in(db) }
+pub fn Viewer.meetings_on(self, db: State, topic_id: Str) -> List<VisibleMeeting> {
+  claim every visible in result { visible.topic_id == topic_id and visible.is_saved_in(db) }
   claim every key: (Text, Text) {
     if @is_clerk and key.0 == topic_id and db.meetings.row(key) is not none {
-      any entry in result { entry.id == key.1 }
+      any visible in result { visible.id == key.1 }
     }
   }
 
@@ -101,13 +106,13 @@ pub type MeetingAction = manage | bow_out | put_back
 
 // Returns why the viewer may not do this, or none if they may. Lists ask this too, so the page
 // offers only what the server would allow.
-pub fn Viewer.objection(self, entry: Entry, action: MeetingAction) -> Str? {
+pub fn Viewer.objection(self, visible: VisibleMeeting, action: MeetingAction) -> Str? {
   meeting_rules(
     action,
     @is_clerk,
-    entry.requester_id == @id,
-    entry.meeting.attendees.has(@id),
-    @canceler_of(entry),
+    visible.requester_id == @id,
+    visible.meeting.attendees.has(@id),
+    @canceler_of(visible),
   )
 }
 
@@ -115,10 +120,10 @@ pub fn Viewer.objection(self, entry: Entry, action: MeetingAction) -> Str? {
 // looking.
 type Canceler = nobody | guest_of_two | viewer | another
 
-fn Viewer.canceler_of(self, entry: Entry) -> Canceler {
-  id = entry.meeting.canceled_by else return :nobody
-  is_guest = id != entry.requester_id and entry.meeting.attendees.has(id)
-  if is_guest and entry.meeting.attendees.size == fewest_people { return :guest_of_two }
+fn Viewer.canceler_of(self, visible: VisibleMeeting) -> Canceler {
+  id = visible.meeting.canceled_by else return :nobody
+  is_guest = id != visible.requester_id and visible.meeting.attendees.has(id)
+  if is_guest and visible.meeting.attendees.size == fewest_people { return :guest_of_two }
   if id == @id { :viewer } else { :another }
 }
 
@@ -143,12 +148,18 @@ table meeting_rules(
 }
 
 // A meeting that the viewer may not see gets the same answer as one that doesn't exist.
-pub fn Viewer.meeting_for(self, db: State, topic_id: Str, id: Str, action: MeetingAction) -> Entry {
+pub fn Viewer.meeting_for(
+  self,
+  db: State,
+  topic_id: Str,
+  id: Str,
+  action: MeetingAction,
+) -> VisibleMeeting {
   missing = "There's no such meeting, or you're no longer in it."
   stored = db.meetings.get((topic_id, id)) else fail calls.not_found(missing)
-  entry = @open_meeting((topic_id, id), stored) else fail calls.not_found(missing)
-  if @objection(entry, action) is some(reason) { fail calls.forbidden(reason) }
-  entry
+  visible = @open_meeting((topic_id, id), stored) else fail calls.not_found(missing)
+  if @objection(visible, action) is some(reason) { fail calls.forbidden(reason) }
+  visible
 }
 
 // The clerk takes requests from people who phone or write in, so needn't be in the meeting.
@@ -168,29 +179,34 @@ pub fn Viewer.open_refusal(self, stored: Private<Refusal>) -> Refusal {
 // ## Reports
 
 // A report that a viewer may see, and where it's saved.
-pub data Filed { topic_id: Text, id: Text, reporter_id: Text, report: Report }
+pub data VisibleReport { topic_id: Text, id: Text, reporter_id: Text, report: Report }
 
-pub spec fn Filed.is_saved_in(self, db: State) -> Bool {
+pub spec fn VisibleReport.is_saved_in(self, db: State) -> Bool {
   db.reports.row((@topic_id, @id)) is some(stored)
     and stored.owner == @reporter_id
     and state.contents(stored) == @report
 }
 
 // Every report that's shown comes through here. As with a meeting, having sent it isn't enough.
-pub fn Viewer.open_report(self, key: (Text, Text), stored: Private<Report>) -> Filed? {
+pub fn Viewer.open_report(self, key: (Text, Text), stored: Private<Report>) -> VisibleReport? {
   spec saved = state.contents(stored)
   claim if @is_clerk or saved.attendees.has(@id) {
-    result == some(Filed { topic_id: key.0, id: key.1, reporter_id: stored.owner, report: saved })
+    result == some(VisibleReport {
+      topic_id: key.0,
+      id: key.1,
+      reporter_id: stored.owner,
+      report: saved,
+    })
   } else {
     result is none
   }
 
   report = try stored.read(private_rows.read_as(stored.owner))
   if not (@is_clerk or report.attendees.has(@id)) { return none }
-  Filed { topic_id: key.0, id: key.1, reporter_id: stored.owner, report }
+  VisibleReport { topic_id: key.0, id: key.1, reporter_id: stored.owner, report }
 }
 
-pub fn Viewer.reports_on(self, db: State, topic_id: Str) -> List<Filed> {
+pub fn Viewer.reports_on(self, db: State, topic_id: Str) -> List<VisibleReport> {
   db.reports.all()
     .under(topic_id)
     .to_list()
@@ -198,7 +214,7 @@ pub fn Viewer.reports_on(self, db: State, topic_id: Str) -> List<Filed> {
 }
 
 // Every report that the viewer may see.
-pub fn Viewer.reports(self, db: State) -> List<Filed> {
+pub fn Viewer.reports(self, db: State) -> List<VisibleReport> {
   rows = if @is_clerk {
     db.reports.all().to_list()
   } else {
@@ -208,7 +224,7 @@ pub fn Viewer.reports(self, db: State) -> List<Filed> {
   rows.filter_map(((key, stored)) => @open_report(key, stored))
 }
 
-pub fn Viewer.report_for(self, db: State, topic_id: Str, id: Str) -> Filed {
+pub fn Viewer.report_for(self, db: State, topic_id: Str, id: Str) -> VisibleReport {
   missing = "There's no such report."
   stored = db.reports.get((topic_id, id)) else fail calls.not_found(missing)
   @open_report((topic_id, id), stored) else fail calls.not_found(missing)

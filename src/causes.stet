@@ -1,7 +1,7 @@
 // Why a topic is public only, and who made its majority. Only the clerk sees this.
 import server/backend { User }
 import ./access
-import ./access { Filed, Viewer }
+import ./access { Viewer, VisibleReport }
 import ./board { Person }
 import ./chain
 import ./meetings
@@ -30,26 +30,26 @@ pub fn cause_of(db: State, viewer: Viewer, topic_id: Str) -> ShownCause? {
     :election(seats) => {
       // The meetings that it called off counted toward the majority, though they're in no chain
       // now.
-      counted = viewer.meetings_on(db, topic_id).filter(entry => entry.meeting.stands())
-      ids = chain.majority_among(seats, counted.map(entry => entry.meeting.attendees))
+      counted = viewer.meetings_on(db, topic_id).filter(it => it.meeting.stands())
+      ids = chain.majority_among(seats, counted.map(it => it.meeting.attendees))
       ShownCause { majority: board.persons(db, seats, ids), board_size: seats.size, breach: none }
     }
     :breach(report_id) => {
-      filed = viewer.report_for(db, topic_id, report_id)
-      found = breach_of(db, viewer, filed, public_only.since)
+      visible = viewer.report_for(db, topic_id, report_id)
+      found = breach_of(db, viewer, visible, public_only.since)
       ShownCause {
         majority: found.people.filter(person => person.is_on_board),
         board_size: public_only.board.size,
-        breach: Breach { report: reports.describe(db, viewer, filed), chain: found },
+        breach: Breach { report: reports.describe(db, viewer, visible), chain: found },
       }
     }
   }
 }
 
 // The chain that a reported conversation forms with the meetings that had begun by `then`.
-pub fn breach_of(db: State, viewer: Viewer, filed: Filed, then: Moment) -> ShownChain {
-  listed = meetings.listed(db, viewer, viewer.meetings_on(db, filed.topic_id), then)
+pub fn breach_of(db: State, viewer: Viewer, visible: VisibleReport, then: Moment) -> ShownChain {
+  listed = meetings.listed(db, viewer, viewer.meetings_on(db, visible.topic_id), then)
   held = listed.filter(meeting => meeting.status is :held)
-  found = chain.chain_from(filed.report.attendees, oversight.groups_of(held))
-  oversight.shown(db, db.board_for(topics.find(db, filed.topic_id)), found, held)
+  found = chain.chain_from(visible.report.attendees, oversight.groups_of(held))
+  oversight.shown(db, db.board_for(topics.find(db, visible.topic_id)), found, held)
 }

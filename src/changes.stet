@@ -6,7 +6,7 @@ import server/private_rows { Private }
 import ../share/limits { fewest_people }
 import ../share/occasion { Occasion }
 import ./access
-import ./access { Entry, MeetingAction }
+import ./access { MeetingAction, VisibleMeeting }
 import ./answers { Answer }
 import ./checks {
   check_board_is_listed, check_in_the_next_year, check_notice, check_people_are_available,
@@ -44,16 +44,16 @@ export mutation move(
       })
   }
 
-  var entry = find_changeable(db, tx, topic_id, id, :manage)
-  plan = change.over(entry.meeting.plan)
+  var visible = find_changeable(db, tx, topic_id, id, :manage)
+  plan = change.over(visible.meeting.plan)
   check_in_the_next_year(plan.starts, tx.now)
-  if plan.starts < entry.meeting.plan.starts { check_notice(tx, plan.starts) }
-  if plan != entry.meeting.plan {
-    news_mail.tell(edit db.outbox, edit tx, entry.meeting.attendees, :moved)
+  if plan.starts < visible.meeting.plan.starts { check_notice(tx, plan.starts) }
+  if plan != visible.meeting.plan {
+    news_mail.tell(edit db.outbox, edit tx, visible.meeting.attendees, :moved)
   }
 
-  entry.meeting.plan = plan
-  save(edit db, entry)
+  visible.meeting.plan = plan
+  save(edit db, visible)
   daily_limit.count(edit db, tx)
   plan
 }
@@ -66,11 +66,11 @@ export mutation cancel(edit db: State, edit tx: Tx, seen: Seen<Booking>, _occasi
       and is_only_change(old db, db, key, Meeting { ..was, canceled_by: old tx.user_id })
   }
 
-  var entry = find_changeable(db, tx, seen.value.topic_id, seen.value.id, :manage)
-  seen.check_unchanged(Booking(entry))
-  entry.meeting.canceled_by = tx.user_id
-  news_mail.tell(edit db.outbox, edit tx, entry.meeting.attendees, :canceled)
-  save(edit db, entry)
+  var visible = find_changeable(db, tx, seen.value.topic_id, seen.value.id, :manage)
+  seen.check_unchanged(Booking(visible))
+  visible.meeting.canceled_by = tx.user_id
+  news_mail.tell(edit db.outbox, edit tx, visible.meeting.attendees, :canceled)
+  save(edit db, visible)
 }
 
 export mutation bow_out(edit db: State, edit tx: Tx, seen: Seen<Booking>) {
@@ -83,21 +83,21 @@ export mutation bow_out(edit db: State, edit tx: Tx, seen: Seen<Booking>) {
       and has_left(was, now, old tx.user_id)
   }
 
-  var entry = find_changeable(db, tx, seen.value.topic_id, seen.value.id, :bow_out)
-  seen.check_unchanged(Booking(entry))
-  spec as_it_was = entry.meeting
+  var visible = find_changeable(db, tx, seen.value.topic_id, seen.value.id, :bow_out)
+  seen.check_unchanged(Booking(visible))
+  spec as_it_was = visible.meeting
   prove meeting_at(db, key) == some(as_it_was)
-  if entry.meeting.attendees.size == fewest_people {
-    entry.meeting.canceled_by = tx.user_id
-    news_mail.tell(edit db.outbox, edit tx, entry.meeting.attendees, :canceled)
+  if visible.meeting.attendees.size == fewest_people {
+    visible.meeting.canceled_by = tx.user_id
+    news_mail.tell(edit db.outbox, edit tx, visible.meeting.attendees, :canceled)
   } else {
-    staying = entry.meeting.attendees.filter(id => id != tx.user_id)
-    entry.meeting.attendees = Attendees.of(staying) else panic("at least two are left")
-    entry.meeting.bowed_out.push(tx.user_id)
+    staying = visible.meeting.attendees.filter(id => id != tx.user_id)
+    visible.meeting.attendees = Attendees.of(staying) else panic("at least two are left")
+    visible.meeting.bowed_out.push(tx.user_id)
   }
 
-  prove has_left(as_it_was, entry.meeting, tx.user_id)
-  save(edit db, entry)
+  prove has_left(as_it_was, visible.meeting, tx.user_id)
+  save(edit db, visible)
 }
 
 export mutation put_back(
@@ -121,7 +121,7 @@ export mutation put_back(
   }
 
   // It's the same meeting under the same key, so no other changes and there's no second one.
-  claim if succeeds and result is :booked {
+  claim if succeeds and result is :accepted {
     meeting_at(old db, key) is some(was)
       and db.meetings.row(key)?.owner == (old db).meetings.row(key)?.owner
       and is_only_change(old db, State { ..db, tallies: (old db).tallies }, key, Meeting {
@@ -141,37 +141,43 @@ export mutation put_back(
       }
   }
 
-  var entry = find_changeable(db, tx, seen.value.topic_id, seen.value.id, :put_back)
+  var visible = find_changeable(db, tx, seen.value.topic_id, seen.value.id, :put_back)
   check_board_is_listed(db, :put_back)
-  seen.check_unchanged(Booking(entry))
-  Meeting { attendees, plan, .. } = entry.meeting
+  seen.check_unchanged(Booking(visible))
+  Meeting { attendees, plan, .. } = visible.meeting
   check_people_are_available(db, tx, attendees)
-  answer = answers.decide(edit db, tx, entry.topic_id, attendees, plan.starts, is_put_back: true)
+  answer = answers.decide(edit db, tx, visible.topic_id, attendees, plan.starts, is_put_back: true)
   if answer is :would_be_majority { return answer }
 
-  entry.meeting.canceled_by = none
-  entry.meeting.put_back = PutBack { by: tx.user_id, at: tx.now }
-  news_mail.tell(edit db.outbox, edit tx, entry.meeting.attendees, :put_back)
-  db.meetings.put((entry.topic_id, entry.id), Private(entry.requester_id, entry.meeting))
+  visible.meeting.canceled_by = none
+  visible.meeting.put_back = PutBack { by: tx.user_id, at: tx.now }
+  news_mail.tell(edit db.outbox, edit tx, visible.meeting.attendees, :put_back)
+  db.meetings.put((visible.topic_id, visible.id), Private(visible.requester_id, visible.meeting))
   answer
 }
 
 // Returns a meeting that the user may do this to, if it isn't too late. It has to be canceled to be
 // put back, and upcoming for anything else.
-fn find_changeable(db: State, tx: Tx, topic_id: Str, id: Str, action: MeetingAction) -> Entry {
+fn find_changeable(
+  db: State,
+  tx: Tx,
+  topic_id: Str,
+  id: Str,
+  action: MeetingAction,
+) -> VisibleMeeting {
   claim succeeds == may_change(db, tx, (topic_id, id), action)
   claim if succeeds {
     result.topic_id == topic_id and result.id == id and result.is_saved_in(db)
   }
 
-  entry = access.actor(tx).meeting_for(db, topic_id, id, action)
-  (is_canceled, is_put_back) = (entry.meeting.canceled_by is not none, action is :put_back)
+  visible = access.actor(tx).meeting_for(db, topic_id, id, action)
+  (is_canceled, is_put_back) = (visible.meeting.canceled_by is not none, action is :put_back)
   if is_canceled and not is_put_back { fail calls.invalid("This meeting has been canceled.") }
-  if entry.meeting.displaced_by is not none { fail calls.invalid("This meeting was called off.") }
+  if visible.meeting.displaced_by is not none { fail calls.invalid("This meeting was called off.") }
   check_topic_takes_meetings(db, topic_id)
   if is_put_back and not is_canceled { fail calls.invalid("This meeting isn't canceled.") }
-  if entry.meeting.plan.starts <= tx.now { fail calls.invalid(too_late_to(action)) }
-  entry
+  if visible.meeting.plan.starts <= tx.now { fail calls.invalid(too_late_to(action)) }
+  visible
 }
 
 table too_late_to(action: MeetingAction) -> Str {
@@ -179,12 +185,12 @@ table too_late_to(action: MeetingAction) -> Str {
   :manage or :bow_out => "This meeting has begun, so it stays in the book until the topic is closed."
 }
 
-fn save(edit db: State, entry: Entry) {
-  proved require db.has_all_of((entry.topic_id, entry.id), entry.meeting.attendees)
+fn save(edit db: State, visible: VisibleMeeting) {
+  proved require db.has_all_of((visible.topic_id, visible.id), visible.meeting.attendees)
   claim if (old db).is_valid() { db.is_valid() }
-  claim is_only_change(old db, db, (entry.topic_id, entry.id), entry.meeting)
+  claim is_only_change(old db, db, (visible.topic_id, visible.id), visible.meeting)
 
-  db.amend((entry.topic_id, entry.id), Private(entry.requester_id, entry.meeting))
+  db.amend((visible.topic_id, visible.id), Private(visible.requester_id, visible.meeting))
 }
 
 // ## What the claims above mean

@@ -46,7 +46,7 @@ test "a guest who bows out stops counting, and the others still do" with test_ta
     guest.click("Bow out")
     expect own_meetings(bob).is_empty()
     expect becomes_true(5s, () => host.is_visible("Requested by Pat. Bob bowed out."))
-    expect here.ask(pat, "Pat Cy") is :booked
+    expect here.ask(pat, "Pat Cy") is :accepted
     expect here.ask(pat, "Pat Bob") is :would_be_majority
   })
 }
@@ -191,7 +191,7 @@ test "a meeting that's canceled and on a closed topic gives each change its own 
   play(() => {
     here = town()
     pat = here.join("Pat")
-    expect here.ask(pat, "Pat Ann", hours: 24 * 7) is :booked
+    expect here.ask(pat, "Pat Ann", hours: 24 * 7) is :accepted
     booking = first_booking(pat)
     pat.send(Server.changes.cancel(Seen.of(booking)))
     close_topic(here.clerk, here.buses)

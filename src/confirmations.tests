@@ -49,7 +49,7 @@ fn add_topics(here: Town, titles: [Text]) {
   for title in titles {
     id = here.clerk.send(Server.topics.add(titled(title)))
     request = Server.requests.send(id, here.group("Ann Bob Pat"), plan_in(24 * 7))
-    expect here.clerk.send(request) is :booked
+    expect here.clerk.send(request) is :accepted
   }
 }
 
@@ -93,7 +93,8 @@ test "a press at the foot brings into sight that it has become a breach" with te
     here = town()
     book_cy_and_pat(here, 12)
     soon = Plan { ..plan_in(0), starts: Clock.now() + 1m }
-    expect here.clerk.send(Server.requests.send(here.buses, here.group("Cy Pat"), soon)) is :booked
+    expect here.clerk.send(Server.requests.send(here.buses, here.group("Cy Pat"), soon))
+      is :accepted
     _ = here.report(here.clerk, "Ann Bob Pat")
     tab = open_on(here, device, "/reports")
     tab.click("Enter")

@@ -42,7 +42,7 @@ test "a board member's busiest day fits, and at the limit they can still get out
   play(() => {
     here = town()
     (ann, pat) = (here.join("Ann"), here.join("Pat"))
-    for hours in 48..98 { expect here.ask(ann, "Ann Quinn", hours: hours) is :booked }
+    for hours in 48..98 { expect here.ask(ann, "Ann Quinn", hours: hours) is :accepted }
     for meeting in own_meetings(ann) {
       plan = meeting.booking.plan
       elsewhere = Edit.of(plan, Plan { ..plan, place: "Gym" })
@@ -57,11 +57,11 @@ test "a board member's busiest day fits, and at the limit they can still get out
     }
 
     ann.send(Server.changes.cancel(Seen.of(first_booking(ann))))
-    expect here.ask(pat, "Pat Ann") is :booked
+    expect here.ask(pat, "Pat Ann") is :accepted
     ann.send(Server.changes.bow_out(Seen.of(first_booking(ann))))
     here.book("Ann Rae")
     wait(24h)
-    expect here.ask(ann, "Ann Rae") is :booked
+    expect here.ask(ann, "Ann Rae") is :accepted
   })
 }
 
@@ -85,7 +85,7 @@ test "a save that changes nothing mails nobody, but counts" {
   play(() => {
     here = town()
     pat = here.join("Pat")
-    expect here.ask(pat, "Pat Ann", hours: 24 * 7) is :booked
+    expect here.ask(pat, "Pat Ann", hours: 24 * 7) is :accepted
     wait(1m)
     (booking, since) = (first_booking(pat), checkpoint())
     same_plan = Server.changes.move(here.buses, booking.id, Edit.of(booking.plan, booking.plan))
@@ -107,9 +107,9 @@ test "the day ends at midnight UTC" {
     pat = here.join("Pat")
     midnight = time.parse("2027-03-02T00:00:00Z") else never
     wait(midnight - 2m - Clock.now())
-    for _ in 0..100 { expect here.ask(pat, "Pat Ann", hours: 24 * 7) is :booked }
+    for _ in 0..100 { expect here.ask(pat, "Pat Ann", hours: 24 * 7) is :accepted }
     expect here.ask(pat, "Pat Ann", hours: 24 * 7) fails e and e.message == over_the_limit
     wait(midnight + 1m - Clock.now())
-    expect here.ask(pat, "Pat Ann", hours: 24 * 7) is :booked
+    expect here.ask(pat, "Pat Ann", hours: 24 * 7) is :accepted
   })
 }

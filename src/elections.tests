@@ -77,7 +77,7 @@ test "the clerk confirms an election, and the other topics go by the new board" 
     }
 
     expect ask_about_lunch(here, "Pat Ann Bob") is :would_be_majority
-    expect ask_about_lunch(here, "Pat Ann") is :booked
+    expect ask_about_lunch(here, "Pat Ann") is :accepted
   })
 }
 
@@ -92,7 +92,7 @@ test "the clerk can go back, cancel the meeting that's in the way, and save with
     here.clerk.send(Server.changes.cancel(Seen.of(first_booking(here.clerk))))
     tab.click("Save the board")
     expect seated(here) == "Ann Bob Cy Di Pat"
-    expect ask_about_lunch(here, "Pat Ann") is :booked
+    expect ask_about_lunch(here, "Pat Ann") is :accepted
   })
 }
 
@@ -103,7 +103,7 @@ test "a request that arrives while the clerk reads the warning is added to it" w
     here = before_the_election()
     (pat, tab) = (here.join("Pat"), put_pat_in_eds_place(here))
     request = Server.requests.send(here.lunches, here.group("Pat Ann Bob"), plan_in(24 * 7))
-    expect pat.send(request) is :booked
+    expect pat.send(request) is :accepted
     wait(5s)
     tab.click("Confirm and save")
     expect (seated(here), statuses(here)) == ("Ann Bob Cy Di Ed", [:held, :upcoming, :upcoming])
@@ -248,7 +248,7 @@ test "it takes no request, and keeps its title and its old board, until it's clo
 
     again = here.clerk.send(Server.topics.add(titled("Bus routes")))
     expect here.clerk.send(Server.requests.send(again, here.group("Ann Quinn"), plan_in(1)))
-      is :booked
+      is :accepted
   })
 }
 

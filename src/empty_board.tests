@@ -25,10 +25,10 @@ test "nobody puts a meeting back until the board is listed again" with test_tabs
   play(() => {
     here = town()
     pat = here.join("Pat")
-    expect here.ask(pat, "Pat Ann Bob", hours: next_week) is :booked
+    expect here.ask(pat, "Pat Ann Bob", hours: next_week) is :accepted
     first = Seen.of(first_booking(pat))
     pat.send(Server.changes.cancel(first))
-    expect here.ask(pat, "Pat Cy", hours: next_week + 1) is :booked
+    expect here.ask(pat, "Pat Cy", hours: next_week + 1) is :accepted
     seat(here.clerk, [])
     wait(1m)
     (since, tallies) = (checkpoint(), stored_rows("tallies"))
@@ -49,7 +49,7 @@ test "nobody puts a meeting back until the board is listed again" with test_tabs
     expect pat.send(Server.topics.one(here.buses)).public_only_since is none
     expect pat.send(Server.changes.put_back(first)) is :would_be_majority
     pat.send(Server.changes.cancel(Seen.of(own_meetings(pat)[1].booking)))
-    expect pat.send(Server.changes.put_back(first)) is :booked
+    expect pat.send(Server.changes.put_back(first)) is :accepted
   })
 }
 
@@ -83,7 +83,7 @@ test "nor is a request or a report taken, but what's in the book can be changed 
   play(() => {
     here = town()
     (pat, ann) = (here.join("Pat"), here.join("Ann"))
-    expect here.ask(pat, "Pat Ann Bob", hours: next_week) is :booked
+    expect here.ask(pat, "Pat Ann Bob", hours: next_week) is :accepted
     report_id = here.report(pat, "Pat Cy")
     seat(here.clerk, [])
     no_requests = "No meetings can be requested until the clerk has listed the board."

@@ -7,7 +7,7 @@ import sha256
 import server/backend { Now, Tx, User }
 import server/private_rows { Private }
 import ./access
-import ./access { Entry, Filed, Viewer }
+import ./access { Viewer, VisibleMeeting, VisibleReport }
 import ./board { Person }
 import ./causes
 import ./checks { check_board_is_listed }
@@ -43,29 +43,29 @@ export query effect(user: User, db: State, now: Now, topic_id: Text, id: Text) -
   }
 
   viewer = access.viewer(user)
-  filed = reports.find_waiting(db, viewer, topic_id, id)
+  waiting = reports.find_waiting(db, viewer, topic_id, id)
   check_board_is_listed(db, :entry)
-  effect_of(db, viewer, filed, db.consequence_of(topic_id, filed.report.attendees, now), now)
+  effect_of(db, viewer, waiting, db.consequence_of(topic_id, waiting.report.attendees, now), now)
 }
 
 fn effect_of(
   db: State,
   viewer: Viewer,
-  filed: Filed,
+  waiting: VisibleReport,
   consequence: Consequence,
   now: Moment,
 ) -> Effect {
   claim if succeeds { (result.breach_by is not none) == (consequence is :breach) }
 
-  called_off = called_off_by(db, viewer, filed.topic_id, consequence, now).map(entry => CalledOff {
-    id: entry.id,
-    starts: entry.meeting.plan.starts,
-    people: board.persons(db, db.board, entry.meeting.attendees),
+  called_off = called_off_by(db, viewer, waiting.topic_id, consequence, now).map(it => CalledOff {
+    id: it.id,
+    starts: it.meeting.plan.starts,
+    people: board.persons(db, db.board, it.meeting.attendees),
   })
 
   if consequence is not :breach { return Effect(none, called_off, 0) }
-  majority = causes.breach_of(db, viewer, filed, now).people.filter(person => person.is_on_board)
-  Effect(majority, called_off, reports.waiting_on(db, viewer, filed.topic_id) - 1)
+  majority = causes.breach_of(db, viewer, waiting, now).people.filter(person => person.is_on_board)
+  Effect(majority, called_off, reports.waiting_on(db, viewer, waiting.topic_id) - 1)
 }
 
 // In the order that they were booked.
@@ -75,11 +75,11 @@ fn called_off_by(
   topic_id: Str,
   consequence: Consequence,
   now: Moment,
-) -> List<Entry> {
+) -> List<VisibleMeeting> {
   upcoming = topics.upcoming_on(db, viewer, topic_id, now)
   :displaces(ids) = consequence else return upcoming
   displaced = Set.of(ids)
-  upcoming.filter(entry => displaced.has(entry.id))
+  upcoming.filter(it => displaced.has(it.id))
 }
 
 // `confirmed` is the digest of the Effect that the clerk was shown.
@@ -129,10 +129,10 @@ export mutation enter(edit db: State, edit tx: Tx, topic_id: Text, id: Text, con
   claim if succeeds and (old db).is_valid() { db.is_valid() }
 
   viewer = access.actor(tx)
-  filed = reports.find_waiting(db, viewer, topic_id, id)
+  waiting = reports.find_waiting(db, viewer, topic_id, id)
   check_board_is_listed(db, :entry)
-  consequence = db.consequence_of(topic_id, filed.report.attendees, tx.now)
-  effect = effect_of(db, viewer, filed, consequence, tx.now)
+  consequence = db.consequence_of(topic_id, waiting.report.attendees, tx.now)
+  effect = effect_of(db, viewer, waiting, consequence, tx.now)
   if effect.digest != confirmed {
     fail calls.invalid("Confirm what entering this report would do.").with_code("unconfirmed")
   }
@@ -142,16 +142,16 @@ export mutation enter(edit db: State, edit tx: Tx, topic_id: Text, id: Text, con
     :displaces(ids) => {
       let_down = effect.called_off.flat_map(meeting => meeting.people.map(it => copy it.id))
       news_mail.tell(edit db.outbox, edit tx, Set.of(let_down).keys(), :displaced)
-      Report { attendees, plan, .. } = filed.report
+      Report { attendees, plan, .. } = waiting.report
       entered_late = LateEntry { by: tx.user_id, at: tx.now }
-      meeting = Private(filed.reporter_id, Meeting { attendees, plan, entered_late })
+      meeting = Private(waiting.reporter_id, Meeting { attendees, plan, entered_late })
       db.enter_late((topic_id, id), meeting, ids)
     }
   }
 
-  prove filed.is_saved_in(db)
-  reports.decide(edit db, tx, filed, :entered)
-  news_mail.tell_with_clerks(edit db.outbox, edit tx, filed.report.attendees, :entered)
+  prove waiting.is_saved_in(db)
+  reports.decide(edit db, tx, waiting, :entered)
+  news_mail.tell_with_clerks(edit db.outbox, edit tx, waiting.report.attendees, :entered)
 }
 
 spec fn is_breach_at(db: State, key: (Text, Text), now: Moment) -> Bool {

@@ -75,8 +75,8 @@ test "upcoming meetings are taken in the order that they were booked, and called
   play(() => {
     here = town_where_met(["Ann Pat"])
     (quinn, rae) = (here.join("Quinn"), here.join("Rae"))
-    expect here.ask(quinn, "Quinn Bob", hours: 24 * 9) is :booked
-    expect here.ask(rae, "Rae Cy", hours: 24 * 3) is :booked
+    expect here.ask(quinn, "Quinn Bob", hours: 24 * 9) is :accepted
+    expect here.ask(rae, "Rae Cy", hours: 24 * 3) is :accepted
     here.book("Di Ed", hours: 24 * 4)
     id = here.report(here.clerk, "Pat Quinn Rae")
     expect effect_in(here, id) == ("", ["Cy Rae"])
@@ -97,7 +97,7 @@ test "upcoming meetings are taken in the order that they were booked, and called
     wait(24h * 5)
     expect own_meetings(rae).map(it => it.status) == [:held, :called_off]
     expect chains_on_buses(here) == ["Ann Pat Quinn Rae: 1", "Di Ed: 2"]
-    expect here.ask(rae, "Rae Cy") is :booked
+    expect here.ask(rae, "Rae Cy") is :accepted
   })
 }
 
@@ -217,7 +217,7 @@ test "nothing is saved if what an entry would do has changed, and it's shown aga
     (bob, cy) = (here.join("Bob"), here.join("Cy"))
     _ = here.report(bob, "Bob Pat")
     tab = begin_entering(here)
-    expect here.ask(cy, "Cy Pat", hours: 24 * 7) is :booked
+    expect here.ask(cy, "Cy Pat", hours: 24 * 7) is :accepted
     wait(5s)
     expect not tab.is_visible(look_again)
     tab.click("Confirm and enter")

@@ -1,7 +1,7 @@
 // What entering a report does to a topic's meetings, in terms of what's saved.
 part of state
 
-// ## What the ticket says
+// ## What an entry has to do
 
 // The people in a meeting that counts and has begun.
 fn held(stored: Private<Meeting>?, now: Moment) -> Group? {

@@ -35,7 +35,7 @@ test "a meeting is canceled again at the first try, after its first cancellation
   play(() => {
     here = town()
     pat = here.join("Pat")
-    expect here.ask(pat, "Pat Ann", hours: 24 * 7) is :booked
+    expect here.ask(pat, "Pat Ann", hours: 24 * 7) is :accepted
     wait(1m)
     (tab, since) = (pat.open_tab("/meetings"), checkpoint())
     lose_the_replies(tab, () => cancel_in(tab))
@@ -59,7 +59,7 @@ test "a put-back that's pressed again on the same card counts once toward the da
   play(() => {
     here = town()
     pat = here.join("Pat")
-    expect here.ask(pat, "Pat Ann Bob", hours: 24 * 7) is :booked
+    expect here.ask(pat, "Pat Ann Bob", hours: 24 * 7) is :accepted
     pat.send(Server.changes.cancel(Seen.of(first_booking(pat))))
     here.book("Pat Cy")
     tab = pat.open_tab("/meetings")

@@ -22,7 +22,7 @@ const put_back = "One of your meetings has been put back"
 fn town_with_a_meeting() -> (Town, TestClient) {
   here = town()
   pat = here.join("Pat")
-  expect here.ask(pat, "Pat Ann Bob", hours: 24 * 30) is :booked
+  expect here.ask(pat, "Pat Ann Bob", hours: 24 * 30) is :accepted
   wait(1m)
   (here, pat)
 }
@@ -35,7 +35,7 @@ fn switch(pat: TestClient) -> Text {
     return canceled
   }
 
-  expect pat.send(Server.changes.put_back(seen)) is :booked
+  expect pat.send(Server.changes.put_back(seen)) is :accepted
   put_back
 }
 
@@ -179,7 +179,7 @@ fn make(here: Town, pat: TestClient, change: Change) -> Text {
   match change {
     :cancel_or_put_back => switch(pat)
     :book => {
-      expect here.ask(pat, "Pat Ann Bob", hours: 24 * 31) is :booked
+      expect here.ask(pat, "Pat Ann Bob", hours: 24 * 31) is :accepted
       "You've been named in a meeting"
     }
     :report_or_dismiss => {

@@ -1,7 +1,7 @@
 // Meetings as they're shown: a member's own, and all of them for the clerk.
 import server/backend { Now, User }
 import ./access
-import ./access { Entry, Viewer }
+import ./access { Viewer, VisibleMeeting }
 import ./account
 import ./board { Person }
 import ./state { Meeting, State, Topic }
@@ -44,43 +44,48 @@ pub fn status_of(meeting: Meeting, topic: Topic, now: Moment) -> Status {
   if meeting.plan.starts <= now { :held } else { :upcoming }
 }
 
-pub fn Booking.new(entry: Entry) -> Booking {
-  Entry { id, topic_id, meeting, .. } = entry
+pub fn Booking.new(visible: VisibleMeeting) -> Booking {
+  VisibleMeeting { id, topic_id, meeting, .. } = visible
   Booking { id, topic_id, plan: meeting.plan, attendees: meeting.attendees }
 }
 
-pub spec fn ListedMeeting.shows(self, entry: Entry, db: State, now: Moment) -> Bool {
-  @booking.attendees == entry.meeting.attendees
-    and db.topics.row(entry.topic_id) is some(topic)
-    and @status == status_of(entry.meeting, topic, now)
+pub spec fn ListedMeeting.shows(self, visible: VisibleMeeting, db: State, now: Moment) -> Bool {
+  @booking.attendees == visible.meeting.attendees
+    and db.topics.row(visible.topic_id) is some(topic)
+    and @status == status_of(visible.meeting, topic, now)
 }
 
 // Returns them in order of their start.
-pub fn listed(db: State, viewer: Viewer, entries: [Entry], now: Moment) -> List<ListedMeeting> {
+pub fn listed(
+  db: State,
+  viewer: Viewer,
+  found: [VisibleMeeting],
+  now: Moment,
+) -> List<ListedMeeting> {
   claim every shown in result {
-    any entry in entries { shown.shows(entry, db, now) }
+    any visible in found { shown.shows(visible, db, now) }
   }
 
-  claim every entry in entries {
-    any shown in result { shown.shows(entry, db, now) }
+  claim every visible in found {
+    any shown in result { shown.shows(visible, db, now) }
   }
 
-  entries.map(entry => describe(db, viewer, entry, now)).sorted_by(it => it.booking.plan.starts)
+  found.map(visible => describe(db, viewer, visible, now)).sorted_by(it => it.booking.plan.starts)
 }
 
-fn describe(db: State, viewer: Viewer, entry: Entry, now: Moment) -> ListedMeeting {
-  claim result.shows(entry, db, now)
+fn describe(db: State, viewer: Viewer, visible: VisibleMeeting, now: Moment) -> ListedMeeting {
+  claim result.shows(visible, db, now)
 
-  meeting = entry.meeting
-  topic = db.topics.get(entry.topic_id) else panic("a meeting's topic exists")
+  meeting = visible.meeting
+  topic = db.topics.get(visible.topic_id) else panic("a meeting's topic exists")
   status = status_of(meeting, topic, now)
   ListedMeeting {
-    booking: Booking(entry),
+    booking: Booking(visible),
     topic: topic.title,
     is_public_only: topic.public_only is not none,
     status,
     people: board.persons(db, db.board_for(topic), meeting.attendees),
-    requested_by: account.name_of(db, entry.requester_id),
+    requested_by: account.name_of(db, visible.requester_id),
     canceled_by: meeting.canceled_by.map(id => Text(account.name_of(db, id))),
     bowed_out: meeting.bowed_out.map(id => Text(account.name_of(db, id))),
     entered_late: meeting.entered_late.map(it => Stamp {
@@ -89,14 +94,14 @@ fn describe(db: State, viewer: Viewer, entry: Entry, now: Moment) -> ListedMeeti
     }),
     put_back: meeting.put_back.map(it => Stamp { by: account.name_of(db, it.by), at: it.at }),
     is_displaced: meeting.displaced_by is not none,
-    may_manage: status is :upcoming and viewer.objection(entry, :manage) is none,
-    may_bow_out: status is :upcoming and viewer.objection(entry, :bow_out) is none,
+    may_manage: status is :upcoming and viewer.objection(visible, :manage) is none,
+    may_bow_out: status is :upcoming and viewer.objection(visible, :bow_out) is none,
 
     // This mustn't depend on the chains, or a member could watch them through the button.
     may_put_back: status is :canceled
       and meeting.plan.starts > now
-      and db.takes_meetings(entry.topic_id)
-      and viewer.objection(entry, :put_back) is none,
+      and db.takes_meetings(visible.topic_id)
+      and viewer.objection(visible, :put_back) is none,
   }
 }
 

@@ -73,7 +73,7 @@ test "a disabled guest still counts, but isn't told of a move, even once they're
   play(() => {
     here = town()
     (pat, _) = (here.join("Pat"), here.join("Bob"))
-    expect here.ask(pat, "Pat Ann Bob", hours: 24 * 7) is :booked
+    expect here.ask(pat, "Pat Ann Bob", hours: 24 * 7) is :accepted
     (booking, bob_id) = (first_booking(pat), id_of(here.clerk, "bob"))
     here.clerk.send(Server.people.set_disabled(bob_id, true))
     in_the_gym = Plan { ..booking.plan, place: "Gym" }

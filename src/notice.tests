@@ -40,7 +40,7 @@ test "a parent can't tie up board members before they can bow out" {
       _ = ann.post_call(Server.changes.bow_out(Seen.of(meeting.booking)))
     }
 
-    expect here.ask(ann, "Ann Cy") is :booked
+    expect here.ask(ann, "Ann Cy") is :accepted
   })
 }
 
@@ -68,8 +68,8 @@ test "a request at short notice leaves no trace, majority or not, but the clerk 
     wait(1m)
     expect since.outgoing_calls("MAIL").is_empty() and own_meetings(rae).is_empty()
     expect here.clerk.send(Server.oversight.refusals(here.buses)).is_empty()
-    expect ask_in(here, rae, "Rae Ann Bob", 24h + 1s) is :booked
-    expect ask_in(here, here.clerk, "Rae Ann Bob", 1m) is :booked
+    expect ask_in(here, rae, "Rae Ann Bob", 24h + 1s) is :accepted
+    expect ask_in(here, here.clerk, "Rae Ann Bob", 1m) is :accepted
   })
 }
 

@@ -82,12 +82,12 @@ fn counted_meetings(db: State, viewer: Viewer, topic_id: Str, now: Moment) -> Li
     }
   }
 
-  entries = viewer.meetings_on(db, topic_id)
-  prove every entry in entries {
-    if entry.meeting.stands() { db.counts(topic_id, entry.meeting.attendees) }
+  visible = viewer.meetings_on(db, topic_id)
+  prove every it in visible {
+    if it.meeting.stands() { db.counts(topic_id, it.meeting.attendees) }
   }
 
-  all = meetings.listed(db, viewer, entries, now)
+  all = meetings.listed(db, viewer, visible, now)
   prove every meeting in all {
     if meeting.status is :upcoming | :held { db.counts(topic_id, meeting.booking.attendees) }
   }

@@ -117,7 +117,7 @@ test "two people can't be let in under one name until the clerk renames one" wit
   })
 }
 
-test "a name that only differs by what can't be seen is taken" {
+test "a name that only differs by a no-break or a zero-width space is taken" {
   play(() => {
     twin: UserName = each("Board\u{a0}Clerk", "Board Clerk\u{200b}")
     expect signed_in("clerk").send(Server.people.invite(twin, "mal@example.com")) fails e

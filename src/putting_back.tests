@@ -37,7 +37,7 @@ fn why_not(client: TestClient, booking: Booking) -> Text {
 // Pat books a meeting with Ann, and cancels it.
 fn canceled_by(here: Town, pat: TestClient, hours: Int = next_week) -> Booking {
   plan = Plan { ..plan_in(hours), purpose: "The late bus" }
-  expect pat.send(Server.requests.send(here.buses, here.group("Pat Ann"), plan)) is :booked
+  expect pat.send(Server.requests.send(here.buses, here.group("Pat Ann"), plan)) is :accepted
   booking = first_booking(pat)
   cancel(pat, booking)
   booking
@@ -67,7 +67,7 @@ test "whoever canceled their own meeting puts the same one back, as often as the
     expect own_meetings(pat)[0].may_put_back and not own_meetings(ann)[0].may_put_back
     expect why_not(ann, booking) == not_yours
     since = after_the_mail()
-    expect pat.send(putting_back(booking)) is :booked
+    expect pat.send(putting_back(booking)) is :accepted
     expect mail_count(since) == 1 and mail_for("ann", since) == [put_back_mail]
     [_, "", link, ..] = last_as_reply(since.outgoing_calls("MAIL")).body.lines() else {
       panic("a mail has a link")
@@ -86,7 +86,7 @@ test "whoever canceled their own meeting puts the same one back, as often as the
     _ = pat.send(Server.changes.move(here.buses, booking.id, later))
     cancel(pat, first_booking(pat))
     expect pat.send(putting_back(booking)) fails e and e.code == "changed_elsewhere"
-    expect pat.send(putting_back(first_booking(pat))) is :booked
+    expect pat.send(putting_back(first_booking(pat))) is :accepted
     expect book_of(here) == [(:upcoming, false)]
   })
 }
@@ -110,7 +110,7 @@ test "only the clerk puts back what the clerk canceled, and whoever bowed out st
 
     expect book_of(here) == [(:canceled, true)]
     since = after_the_mail()
-    expect here.clerk.send(putting_back(booking)) is :booked
+    expect here.clerk.send(putting_back(booking)) is :accepted
     expect mail_count(since) == 2
     expect mail_for("pat", since) == [put_back_mail] and mail_for("ann", since) == [put_back_mail]
     shown = own_meetings(pat)[0]
@@ -169,7 +169,7 @@ test "nobody puts it back once it's too late, or while someone in it is disabled
     expect mail_count(since) == 0 and book_of(here) == [(:canceled, obstacle is :disabled)]
     if obstacle is :disabled {
       here.clerk.send(Server.people.set_disabled(ann_id, false))
-      expect pat.send(putting_back(booking)) is :booked
+      expect pat.send(putting_back(booking)) is :accepted
     }
   })
 }
@@ -181,12 +181,12 @@ test "putting back counts toward a member's limit for the day, but the clerk has
     pat = here.join("Pat")
     booking = canceled_by(here, pat)
     for _ in 0..98 { expect here.ask(pat, "Pat Ann Bob Cy") is :would_be_majority }
-    expect pat.send(putting_back(booking)) is :booked
+    expect pat.send(putting_back(booking)) is :accepted
     cancel(pat, booking)
     since = after_the_mail()
     expect why_not(pat, booking).contains("Wait a day, or ask the clerk.")
       and mail_count(since) == 0
-    expect here.clerk.send(putting_back(booking)) is :booked
+    expect here.clerk.send(putting_back(booking)) is :accepted
   })
 }
 
@@ -211,11 +211,11 @@ test "it keeps its place in the order of booking, and one that's called off stay
   play(() => {
     here = town_where_met(["Ann Pat"])
     (quinn, rae) = (here.join("Quinn"), here.join("Rae"))
-    expect here.ask(quinn, "Quinn Bob", hours: next_week) is :booked
-    expect here.ask(rae, "Rae Cy", hours: next_week) is :booked
+    expect here.ask(quinn, "Quinn Bob", hours: next_week) is :accepted
+    expect here.ask(rae, "Rae Cy", hours: next_week) is :accepted
     (quinns, raes) = (first_booking(quinn), first_booking(rae))
     cancel(quinn, quinns)
-    expect quinn.send(putting_back(quinns)) is :booked
+    expect quinn.send(putting_back(quinns)) is :accepted
 
     id = here.report(here.clerk, "Pat Quinn Rae")
     expect here.clerk.send(Server.entering.effect(here.buses, id)).called_off.map(it => copy it.id)
@@ -231,7 +231,7 @@ test "it keeps its place in the order of booking, and one that's called off stay
   })
 }
 
-// ## The rules that outrank the ticket
+// ## Majorities and notice, as for a request
 
 test "a meeting that would now make a majority stays canceled, and the clerk sees the refusal" {
   play(() => {
@@ -252,7 +252,7 @@ test "a meeting that would now make a majority stays canceled, and the clerk see
       == [("Board Clerk", booking.attendees), ("Pat", booking.attendees)]
 
     cancel(here.clerk, own_meetings(pat)[1].booking)
-    expect pat.send(putting_back(booking)) is :booked
+    expect pat.send(putting_back(booking)) is :accepted
   })
 }
 
@@ -274,12 +274,12 @@ test "a parent can't put a meeting back before its guests can bow out, but the c
     pat = here.join("Pat")
     booking = canceled_by(here, pat, hours: 25)
     wait(59m)
-    expect pat.send(putting_back(booking)) is :booked
+    expect pat.send(putting_back(booking)) is :accepted
     cancel(pat, booking)
     wait(2m)
     expect why_not(pat, booking)
       == "This meeting is less than 24 hours away, so only the clerk can put it back."
-    expect here.clerk.send(putting_back(booking)) is :booked
+    expect here.clerk.send(putting_back(booking)) is :accepted
   })
 }
 

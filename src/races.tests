@@ -135,8 +135,8 @@ fn endings(model: Model, answered: [(Racer, Outcome)]) -> List<Model> {
 }
 
 // Each racer sets off after its own delay.
-fn race(server: Mirror, entries: [(Racer, Delay)]) -> List<(Racer, Outcome)> {
-  tasks.map(entries, ((racer, delay)) => {
+fn race(server: Mirror, lineup: [(Racer, Delay)]) -> List<(Racer, Outcome)> {
+  tasks.map(lineup, ((racer, delay)) => {
     if delay > 0 { wait(1ms * delay) }
     (by, action) = action_of(racer)
     (racer, server.perform(by, action))
@@ -152,7 +152,7 @@ fn check_some_order_explains(edit server: Mirror, model: Model, answered: [(Race
 
 // In milliseconds. A call takes a few, so racers meet at each stage of one.
 type Delay = Int where 0 <= it <= 8
-type Entries = List<(Racer, Delay)> where 2 <= it.size <= 5
+type Lineup = List<(Racer, Delay)> where 2 <= it.size <= 5
 
 test "any two actions that are sent together end as they would one after the other" {
   set_time_limit(5m)
@@ -166,10 +166,10 @@ test "any two actions that are sent together end as they would one after the oth
 }
 
 // Each input also has the server's tasks run in another order.
-test "so do several, however they overlap" (entries: Entries) {
+test "so do several, however they overlap" (lineup: Lineup) {
   set_time_limit(5m)
   play(() => {
-    var (server, model) = set_up(entries.map(entry => entry.0))
-    check_some_order_explains(edit server, model, race(server, entries))
+    var (server, model) = set_up(lineup.map(it => it.0))
+    check_some_order_explains(edit server, model, race(server, lineup))
   })
 }

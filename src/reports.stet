@@ -3,7 +3,7 @@ import calls
 import server/backend { Tx, User }
 import server/private_rows { Private }
 import ./access
-import ./access { Filed, Viewer }
+import ./access { Viewer, VisibleReport }
 import ./account
 import ./board { Person }
 import ./checks {
@@ -69,9 +69,9 @@ export mutation dismiss(edit db: State, edit tx: Tx, topic_id: Text, id: Text, r
       and is_decided(old db, db, old tx, (topic_id, id), :dismissed(reason))
   }
 
-  filed = find_waiting(db, access.actor(tx), topic_id, id)
-  decide(edit db, tx, filed, :dismissed(reason))
-  news_mail.tell_with_clerks(edit db.outbox, edit tx, filed.report.attendees, :dismissed)
+  visible = find_waiting(db, access.actor(tx), topic_id, id)
+  decide(edit db, tx, visible, :dismissed(reason))
+  news_mail.tell_with_clerks(edit db.outbox, edit tx, visible.report.attendees, :dismissed)
 }
 
 pub spec fn is_waiting(db: State, key: (Text, Text)) -> Bool {
@@ -96,15 +96,15 @@ pub spec fn is_decided(
     and state.contents(now) == Report { ..state.contents(was), decision }
 }
 
-pub fn find_waiting(db: State, viewer: Viewer, topic_id: Str, id: Str) -> Filed {
+pub fn find_waiting(db: State, viewer: Viewer, topic_id: Str, id: Str) -> VisibleReport {
   claim succeeds == (viewer.is_clerk and is_waiting(db, (topic_id, id)))
   claim if succeeds {
     result.topic_id == topic_id and result.id == id and result.is_saved_in(db)
   }
 
   viewer.permit(:decide_report)
-  filed = viewer.report_for(db, topic_id, id)
-  if filed.report.decision is not none {
+  visible = viewer.report_for(db, topic_id, id)
+  if visible.report.decision is not none {
     fail calls.invalid("This report has already been entered or dismissed.")
   }
 
@@ -112,21 +112,21 @@ pub fn find_waiting(db: State, viewer: Viewer, topic_id: Str, id: Str) -> Filed 
     fail calls.invalid("This report has lapsed, since its topic takes no more meetings.")
   }
 
-  filed
+  visible
 }
 
-pub fn decide(edit db: State, tx: Tx, filed: Filed, verdict: Verdict) {
-  claim if filed.is_saved_in(old db) {
-    is_decided(old db, db, tx, (filed.topic_id, filed.id), verdict)
+pub fn decide(edit db: State, tx: Tx, visible: VisibleReport, verdict: Verdict) {
+  claim if visible.is_saved_in(old db) {
+    is_decided(old db, db, tx, (visible.topic_id, visible.id), verdict)
   }
 
-  decided = Report { ..filed.report, decision: Decision { by: tx.user_id, at: tx.now, verdict } }
-  db.reports.put((filed.topic_id, filed.id), Private(filed.reporter_id, decided))
+  decided = Report { ..visible.report, decision: Decision { by: tx.user_id, at: tx.now, verdict } }
+  db.reports.put((visible.topic_id, visible.id), Private(visible.reporter_id, decided))
 }
 
 // How many reports would lapse if the topic stopped taking meetings.
 pub fn waiting_on(db: State, viewer: Viewer, topic_id: Str) -> Int {
-  viewer.reports_on(db, topic_id).count(filed => status_of(db, filed) is :waiting)
+  viewer.reports_on(db, topic_id).count(visible => status_of(db, visible) is :waiting)
 }
 
 // ## As they're shown
@@ -149,27 +149,27 @@ pub data ListedReport {
   decided: Decided?,
 }
 
-fn status_of(db: State, filed: Filed) -> Status {
-  match filed.report.decision?.verdict {
+fn status_of(db: State, visible: VisibleReport) -> Status {
+  match visible.report.decision?.verdict {
     some(:entered) => :entered
     some(:dismissed(_)) => :dismissed
-    none => if db.takes_meetings(filed.topic_id) { :waiting } else { :lapsed }
+    none => if db.takes_meetings(visible.topic_id) { :waiting } else { :lapsed }
   }
 }
 
-pub fn describe(db: State, viewer: Viewer, filed: Filed) -> ListedReport {
-  topic = db.topics.get(filed.topic_id) else panic("a report's topic exists")
+pub fn describe(db: State, viewer: Viewer, visible: VisibleReport) -> ListedReport {
+  topic = db.topics.get(visible.topic_id) else panic("a report's topic exists")
   ListedReport {
-    id: filed.id,
-    topic_id: filed.topic_id,
+    id: visible.id,
+    topic_id: visible.topic_id,
     topic: topic.title,
-    plan: filed.report.plan,
-    people: board.persons(db, db.board_for(topic), filed.report.attendees),
-    reported_by: account.name_of(db, filed.reporter_id),
-    reported_at: filed.report.at,
-    status: status_of(db, filed),
-    is_breach: viewer.is_clerk and topic.public_only?.cause == some(:breach(filed.id)),
-    decided: filed.report.decision.map(decision => Decided {
+    plan: visible.report.plan,
+    people: board.persons(db, db.board_for(topic), visible.report.attendees),
+    reported_by: account.name_of(db, visible.reporter_id),
+    reported_at: visible.report.at,
+    status: status_of(db, visible),
+    is_breach: viewer.is_clerk and topic.public_only?.cause == some(:breach(visible.id)),
+    decided: visible.report.decision.map(decision => Decided {
       by: account.name_of(db, decision.by),
       at: decision.at,
       reason: if decision.verdict is :dismissed(reason) { Text(reason) } else { none },
@@ -180,10 +180,10 @@ pub fn describe(db: State, viewer: Viewer, filed: Filed) -> ListedReport {
 // The reports that the user is in, or all of them for the clerk, in the order that they were sent.
 export query list(user: User, db: State) -> List<ListedReport> {
   viewer = access.viewer(user)
-  viewer.reports(db).map(filed => describe(db, viewer, filed)).sorted_by(it => it.id[..])
+  viewer.reports(db).map(visible => describe(db, viewer, visible)).sorted_by(it => it.id[..])
 }
 
 // How many of those are waiting.
 export query waiting(user: User, db: State) -> Int {
-  access.viewer(user).reports(db).count(filed => status_of(db, filed) is :waiting)
+  access.viewer(user).reports(db).count(visible => status_of(db, visible) is :waiting)
 }

@@ -76,7 +76,7 @@ test "requests, moves and reports share the day's limit" {
     here = town()
     bob = here.join("Bob")
     for _ in 0..49 {
-      expect here.ask(bob, "Bob Pat") is :booked
+      expect here.ask(bob, "Bob Pat") is :accepted
       bob.send(Server.reports.send(here.buses, here.group("Bob Pat"), plan_in(-1)))
     }
 
@@ -164,7 +164,7 @@ test "a waiting report counts for nothing, and its people see why it was dismiss
     here = town()
     (ann, bob, rae) = (here.join("Ann"), here.join("Bob"), here.join("Rae"))
     id = here.report(rae, "Rae Ann Bob")
-    expect here.ask(ann, "Ann Cy", hours: 24 * 7) is :booked
+    expect here.ask(ann, "Ann Cy", hours: 24 * 7) is :accepted
     expect rae.open_tab("/reports").count(css(".actions")) == 0
     expect rae.send(Server.reports.dismiss(here.buses, id, "Oops")) fails e
       and e.message == "Only the clerk can enter or dismiss a report."

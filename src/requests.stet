@@ -28,8 +28,8 @@ export mutation send(
     (result is :would_be_majority) == (old db).would_have_majority_chain(topic_id, attendees)
   }
 
-  // "Booked" means that this meeting was added to this topic, and nothing else in the book changed.
-  claim if succeeds and result is :booked {
+  // One that's accepted adds this meeting to this topic, and changes nothing else in the book.
+  claim if succeeds and result is :accepted {
     identical(db, State { ..old db, meetings: db.meetings, tallies: db.tallies, outbox: db.outbox })
       and any id: Text {
         (old db).meetings.row((topic_id, id)) is none

@@ -14,10 +14,10 @@ test "a request is refused if it would link a majority, even through parents" {
     pat = here.join("Pat")
     here.book("Ann Bob Quinn")
     here.book("Cy Rae")
-    expect here.ask(pat, "Pat Quinn") is :booked
+    expect here.ask(pat, "Pat Quinn") is :accepted
     expect here.ask(pat, "Pat Rae") is :would_be_majority
     expect here.ask(pat, "Pat Di") is :would_be_majority
-    expect here.ask(pat, "Pat Ann Bob") is :booked
+    expect here.ask(pat, "Pat Ann Bob") is :accepted
   })
 }
 
@@ -35,7 +35,7 @@ test "chains on different topics don't link" {
     here = town()
     here.book("Ann Bob")
     about_lunch = Server.requests.send(here.lunches, here.group("Bob Cy"), plan_in(24))
-    expect here.clerk.send(about_lunch) is :booked
+    expect here.clerk.send(about_lunch) is :accepted
   })
 }
 
@@ -58,7 +58,7 @@ test "of several requests that arrive together, just those that fit are booked" 
     askers = names.map(name => here.join(name))
     simulate(only: [], () => {
       answers = tasks.map_index(names.size, i => here.ask(askers[i], "{names[i]} Pat"))
-      expect answers.count(answer => answer is :booked) == 2
+      expect answers.count(answer => answer is :accepted) == 2
     })
   })
 }
@@ -70,7 +70,7 @@ test "a request that was answered as booked survives a crash or a failing disk" 
     same_call = here.clerk.with_header("idempotency-key", "first")
     request = Server.requests.send(here.buses, here.group("Ann Bob"), plan_in(24))
     _ = simulate(() => same_call.post_call(request))
-    expect same_call.send(request) is :booked
+    expect same_call.send(request) is :accepted
     expect here.ask(here.clerk, "Bob Cy") is :would_be_majority
   })
 }

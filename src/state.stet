@@ -38,14 +38,15 @@ pub type Note = Text where it.char_count() <= 600, "Keep this to 600 characters.
 pub type Reason = Text
   where not it.is_blank() and it.char_count() <= 600, "Give a reason, in up to 600 characters."
 
-// Whether a reader would take two names or titles for the same one.
+// Whether two names or titles are the same, but for case, spacing, control characters and those
+// that Unicode says to ignore. Two that differ can still look alike, as README.md's limits say.
 pub fn is_same_name(one: Str, other: Str) -> Bool { comparable(one) == comparable(other) }
 
 fn comparable(name: Str) -> Text {
-  unicode.name_key(unicode.split_where(name, leaves_no_mark).join(""))
+  unicode.name_key(unicode.split_where(name, is_ignored).join(""))
 }
 
-fn leaves_no_mark(letter: Char) -> Bool {
+fn is_ignored(letter: Char) -> Bool {
   letter.is_space() or unicode.is_default_ignorable(letter) or unicode.category(letter) is :control
 }
 

@@ -668,7 +668,7 @@ test "canceling is free, but nobody clears a tally or adds to another's" {
 
 // ## Names and titles
 
-test "no character that leaves no mark tells two names apart, wherever it is" {
+test "no space, control character or default ignorable tells two names apart, wherever it is" {
   (start, end) = each(("", "Zoë Lee"), ("Zoe", "\u{308} Lee"), ("Zoë ", "Lee"), ("Zoë Lee", ""))
   for code in 0..=0x10ffff {
     letter = Char.of(u32(code)) else continue

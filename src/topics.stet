@@ -3,7 +3,7 @@ import calls { Edit, Seen }
 import server/backend { Now, Tx, User }
 import ../share/occasion { Occasion }
 import ./access
-import ./access { Entry, Viewer }
+import ./access { Viewer, VisibleMeeting }
 import ./meetings
 import ./news_mail
 import ./reports
@@ -156,7 +156,7 @@ pub spec fn as_public_only(db: State, id: Text, now: Moment, cause: Cause) -> To
 // Everyone who is in an upcoming meeting on any of these topics.
 fn still_to_meet(db: State, viewer: Viewer, ids: [Text], now: Moment) -> List<Text> {
   upcoming = ids.flat_map(id => upcoming_on(db, viewer, id, now))
-  Set.of(upcoming.flat_map(entry => entry.meeting.attendees)).keys()
+  Set.of(upcoming.flat_map(it => it.meeting.attendees)).keys()
 }
 
 fn effect_of_closing(db: State, viewer: Viewer, id: Str, now: Moment) -> ClosingEffect {
@@ -168,10 +168,10 @@ fn effect_of_closing(db: State, viewer: Viewer, id: Str, now: Moment) -> Closing
   }
 }
 
-pub fn upcoming_on(db: State, viewer: Viewer, id: Str, now: Moment) -> List<Entry> {
+pub fn upcoming_on(db: State, viewer: Viewer, id: Str, now: Moment) -> List<VisibleMeeting> {
   topic = find(db, id)
   viewer.meetings_on(db, id)
-    .filter(entry => meetings.status_of(entry.meeting, topic, now) is :upcoming)
+    .filter(it => meetings.status_of(it.meeting, topic, now) is :upcoming)
 }
 
 pub fn find(db: State, id: Str) -> Topic {

@@ -42,7 +42,7 @@ test "only the clerk can add a topic, and only those who have been let in can re
   })
 }
 
-test "a topic can't be listed twice, however it's typed" {
+test "a topic can't be listed again in another case, or with other spacing" {
   play(() => {
     clerk = signed_in("clerk")
     _ = clerk.send(Server.topics.add(titled("Bus routes")))
@@ -122,7 +122,8 @@ test "a closed topic takes nothing more, and a new one with its title starts afr
     expect here.clerk.send(Server.topics.update(here.buses, change)) fails e and e.message == closed
 
     again = here.clerk.send(Server.topics.add(titled("Bus routes")))
-    expect here.clerk.send(Server.requests.send(again, here.group("Bob Cy"), plan_in(1))) is :booked
+    expect here.clerk.send(Server.requests.send(again, here.group("Bob Cy"), plan_in(1)))
+      is :accepted
   })
 }
 

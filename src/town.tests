@@ -52,7 +52,7 @@ pub fn Town.ask(self, asker: TestClient, names: Str, hours: Int = 25) -> Answer 
 
 // Has the clerk book a meeting about the buses.
 pub fn Town.book(self, names: Str, hours: Int = 24) {
-  expect @ask(@clerk, names, hours: hours) is :booked
+  expect @ask(@clerk, names, hours: hours) is :accepted
 }
 
 // Reports a conversation about the buses, and returns the report's id.

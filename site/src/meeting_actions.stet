@@ -73,7 +73,7 @@ view PutBackButton(meeting: ListedMeeting) {
     @is_refused = false
     match await Server.changes.put_back(@decision.seen, _occasion: occasion_of(meeting)) {
       :would_be_majority => @is_refused = true
-      :booked => toasts.show("The meeting is back on.", kind: :success)
+      :accepted => toasts.show("The meeting is back on.", kind: :success)
     }
   }
 

@@ -66,7 +66,7 @@ view RequestForm(
         asked = (copy @topic_id, copy @everyone)
         match await Server.requests.send(asked.0, as_attendees(asked.1), form) {
           :would_be_majority => @refused = asked
-          :booked => {
+          :accepted => {
             toasts.show("The meeting is booked.", kind: :success)
             router.push("/meetings")
           }
