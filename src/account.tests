@@ -1,29 +1,19 @@
 // Scenes get their users from `joined`, `signed_in` and `join_by_form`, and from people.tests.
 import test_tabs { BrowserTab, open_tab }
-import server/scenarios {
-  Checkpoint, Reply, TestClient, anonymous, as_user, becomes_true, checkpoint, last_as_reply,
-}
+import server/scenarios { Reply, TestClient, anonymous, as_user }
+import ./helpers/mailbag { watch_mail }
 import ./main { play }
 
 // `Server.FILE.NAME(…)` makes the call that the page would. A client's `send` sends it and returns
 // the result, or fails as it would on the page. `post_call` returns the whole reply.
 pub fn joined(name: Str) -> TestClient {
-  since = checkpoint()
+  mail = watch_mail()
   _ = post_join(name, none)
-  as_user(name).with_login(post_join(name, mailed_code(name, since)))
+  as_user(name).with_login(post_join(name, mail.code_for(name)))
 }
 
 fn post_join(name: Str, code: Text?) -> Reply {
   anonymous().post_call(Server.account.join(name, "{name}@example.com", "a-password", code))
-}
-
-// Returns the code in the newest mail to them, which starts with that or with a link that ends in
-// it.
-pub fn mailed_code(name: Str, since: Checkpoint) -> Text {
-  to_them: Text = "MAIL {name.lower_ascii()}@example.com"
-  expect becomes_true(20s, () => not since.outgoing_calls(to_them).is_empty())
-  line = copy last_as_reply(since.outgoing_calls(to_them)).body.lines()[0]
-  Text(line.cut('#').1 else line)
 }
 
 // The settings in `play` add a clerk, who is `signed_in("clerk")`.
@@ -37,9 +27,9 @@ pub fn join_by_form(tab: BrowserTab, name: Str) {
   tab.type("Email", "{name}@example.com")
   tab.type("Name", name)
   tab.type("Password", "a-password")
-  since = checkpoint()
+  mail = watch_mail()
   tab.click("Join")
-  tab.type("Code", mailed_code(name, since))
+  tab.type("Code", mail.code_for(name))
   tab.click("Join")
 }
 
@@ -65,9 +55,9 @@ test "signing in takes the right password, which its owner can change" with scen
 
 test "nobody joins without the code that was mailed to their address" with scenarios {
   play(() => {
-    since = checkpoint()
+    mail = watch_mail()
     _ = post_join("ann", none)
-    expect post_join("bo", mailed_code("ann", since)).contains("That code is wrong")
+    expect post_join("bo", mail.code_for("ann")).contains("That code is wrong")
     expect anonymous().send(Server.account.sign_in("bo@example.com", "a-password")) fails _
   })
 }

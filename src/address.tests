@@ -1,8 +1,9 @@
 // Changing one's email address.
 import tasks
 import test_tabs { BrowserTab, css }
-import server/scenarios { TestClient, anonymous, checkpoint, kill, last_as_reply, start, wait }
-import ./account { joined, mailed_code, signed_in }
+import server/scenarios { TestClient, anonymous, kill, start, wait }
+import ./account { joined, signed_in }
+import ./helpers/mailbag { watch_mail }
 import ./main { play }
 import ./people
 import ./reset
@@ -23,9 +24,9 @@ fn enter_code(tab: BrowserTab, code: Str) {
 
 pub fn change_email(member: TestClient, mailbox: Str) {
   wait(1s)  // so that no earlier mail is taken for the code
-  (email, since) = ("{mailbox}@example.com", checkpoint())
+  (email, mail) = ("{mailbox}@example.com", watch_mail())
   member.send(Server.account.change_email(email, "a-password", none))
-  member.send(Server.account.change_email(email, "a-password", mailed_code(mailbox, since)))
+  member.send(Server.account.change_email(email, "a-password", mail.code_for(mailbox)))
 }
 
 fn can_sign_in(mailbox: Str) -> Bool {
@@ -39,14 +40,13 @@ test "a board member who needs a new address keeps her name, her seat and her ch
     here = town()
     here.book("Ann Bob", hours: 1)
     wait(2h)
-    (tab, since) = (here.join("Ann").open_tab("/account"), checkpoint())
+    (tab, mail) = (here.join("Ann").open_tab("/account"), watch_mail())
     ask_for_code(tab, "ann.lee@example.com")
-    enter_code(tab, mailed_code("ann.lee", since))
+    enter_code(tab, mail.code_for("ann.lee"))
     expect tab.is_visible("Your email address has been changed.")
     expect tab.texts(css("#email")) == ["ann.lee@example.com"]
     wait(1m)
-    expect last_as_reply(since.outgoing_calls("MAIL ann@example.com")).body
-      .starts_with("Your account now has another email address.")
+    expect mail.first_lines_to("ann")[0].starts_with("Your account now has another email address.")
 
     expect not can_sign_in("ann")
     expect here.clerk.open_tab("/people").texts(css("tbody tr:first-child td"))[1..4]
@@ -62,12 +62,12 @@ test "a wrong password, a wrong code or another account's address changes nothin
     here = town()
     (ann, _) = (here.join("Ann"), here.join("Bob"))
     wait(1m)
-    (tab, since) = (ann.open_tab("/account"), checkpoint())
+    (tab, mail) = (ann.open_tab("/account"), watch_mail())
     ask_for_code(tab, "ann.lee@example.com", password: "a-wrong-one")
     expect tab.has_text(css("main"), "That isn't your password.") and not tab.is_visible("Code")
 
     ask_for_code(tab, "ann.lee@example.com")
-    code = mailed_code("ann.lee", since)
+    code = mail.code_for("ann.lee")
     enter_code(tab, " ")
     expect not tab.is_visible("Your email address has been changed.")
     enter_code(tab, "k7qm-2x9d-ht4b")
@@ -82,12 +82,12 @@ test "a wrong password, a wrong code or another account's address changes nothin
     ask_for_code(tab, "{other}@example.com")
     enter_code(tab, code)
     expect tab.has_text(css("main"), "That code is wrong or has expired.")
-    enter_code(tab, mailed_code(other, since))
+    enter_code(tab, mail.code_for(other))
     expect tab.has_text(css("main"), "That email address already has an account.")
 
     wait(1m)
     expect ann.send(Server.account.own_email()) == "ann@example.com" and can_sign_in("ann")
-    expect since.outgoing_calls("MAIL ann@example.com").is_empty()
+    expect mail.to("ann").is_empty()
   })
 }
 
@@ -96,22 +96,22 @@ test "mail and resets go by the new address, and a link to the old one stops wor
     here = town()
     ann = here.join("Ann")
     wait(1m)
-    earlier = checkpoint()
+    earlier = watch_mail()
     anonymous().send(Server.reset.send_link("ann@example.com"))
-    old_link = mailed_code("ann", earlier)
+    old_link = earlier.code_for("ann")
     change_email(ann, "ann.lee")
     expect anonymous().send(Server.reset.set_password(old_link, "another-password")) fails _
 
     wait(20m)
-    since = checkpoint()
+    mail = watch_mail()
     here.book("Ann Pat")
     for email in ["ann@example.com", "ann.lee@example.com"] {
       anonymous().send(Server.reset.send_link(email))
     }
 
     wait(1m)
-    expect since.outgoing_calls("MAIL ann@example.com").is_empty()
-    expect since.outgoing_calls("MAIL ann.lee@example.com").size == 2
+    expect mail.to("ann").is_empty()
+    expect mail.to("ann.lee").size == 2
   })
 }
 
@@ -128,9 +128,9 @@ test "the clerk keeps their role, and a restart doesn't add a clerk at their old
 
 test "a change whose reply is lost can be sent again" with test_tabs {
   play(() => {
-    (tab, since) = (joined("ann").open_tab("/account"), checkpoint())
+    (tab, mail) = (joined("ann").open_tab("/account"), watch_mail())
     ask_for_code(tab, "ann.lee@example.com")
-    code = mailed_code("ann.lee", since)
+    code = mail.code_for("ann.lee")
     tab.set_network(:lost_reply(1))
     enter_code(tab, code)
     wait(45s)
@@ -142,10 +142,9 @@ test "a change whose reply is lost can be sent again" with test_tabs {
 
 test "of two people who ask for one address at once, just one gets it" {
   play(() => {
-    (rivals, since) = ([joined("ann"), joined("zed")], checkpoint())
+    (rivals, mail) = ([joined("ann"), joined("zed")], watch_mail())
     rivals[0].send(Server.account.change_email("lees@example.com", "a-password", none))
-    change =
-      Server.account.change_email("lees@example.com", "a-password", mailed_code("lees", since))
+    change = Server.account.change_email("lees@example.com", "a-password", mail.code_for("lees"))
     _ = simulate(only: [], () => tasks.map(rivals, rival => rival.post_call(change)))
     addresses = rivals.map(rival => rival.send(Server.account.own_email()))
     expect addresses == ["lees@example.com", "zed@example.com"]

@@ -1,12 +1,10 @@
 // Breaches. elections.tests has the other cause.
 import calls { Edit }
 import test_tabs { BrowserTab, css }
-import server/scenarios { checkpoint, kill, start, wait }
+import server/scenarios { kill, start, wait }
 import ./board { pick, seat }
-import ./entering {
-  begin_entering, chains_on_buses, effect_on, enter_as_shown, entered_mail, mail_for,
-  town_where_met,
-}
+import ./entering { begin_entering, chains_on_buses, effect_on, enter_as_shown, town_where_met }
+import ./helpers/mailbag { entered_mail, watch_mail }
 import ./main { play }
 import ./reports { reports_for }
 import ./topics { close_topic, titled }
@@ -53,7 +51,7 @@ test "the clerk confirms a breach, which makes the topic public only" with test_
   play(() => {
     here = before_the_breach()
     wait(1m)
-    (tab, since) = (begin_entering(here), checkpoint())
+    (tab, mail) = (begin_entering(here), watch_mail())
     expect effect_on(tab) == [
       "This is a breach by Ann, Bob, and Cy.",
       "1 other report would lapse.",
@@ -72,9 +70,9 @@ test "the clerk confirms a breach, which makes the topic public only" with test_
     wait(1m)
     called_off =
       "One of your meetings has been called off. Its topic may now only be discussed in public."
-    expect ["di", "quinn", "cy", "pat"].flat_map(name => mail_for(name, since))
+    expect ["di", "quinn", "cy", "pat"].flat_map(name => mail.first_lines_to(name))
       == [called_off, called_off, entered_mail, entered_mail]
-    expect since.outgoing_calls("MAIL").size == 4
+    expect mail.all().size == 4
   })
 }
 

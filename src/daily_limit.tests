@@ -1,8 +1,9 @@
 import calls { Edit, Seen }
 import tasks
 import time
-import server/scenarios { checkpoint, kill, start, wait }
+import server/scenarios { kill, start, wait }
 import ./changes { first_booking }
+import ./helpers/mailbag { watch_mail }
 import ./main { play }
 import ./meetings { own_meetings }
 import ./state { Plan }
@@ -18,7 +19,7 @@ test "a parent can't fill the book, or a board member's mailbox" {
   play(() => {
     here = town()
     pat = here.join("Pat")
-    since = checkpoint()
+    mail = watch_mail()
     _ = here.ask(pat, "Pat Ann")
     for hours in 25..175 {
       if is_moving {
@@ -31,7 +32,7 @@ test "a parent can't fill the book, or a board member's mailbox" {
     }
 
     wait(1m)
-    mails = since.outgoing_calls("MAIL ann@example.com").size
+    mails = mail.to("ann").size
     booked = here.clerk.send(Server.oversight.book()).size
     expect (mails, booked) == (100, if is_moving { 1 } else { 100 })
   })
@@ -87,11 +88,11 @@ test "a save that changes nothing mails nobody, but counts" {
     pat = here.join("Pat")
     expect here.ask(pat, "Pat Ann", hours: 24 * 7) is :accepted
     wait(1m)
-    (booking, since) = (first_booking(pat), checkpoint())
+    (booking, mail) = (first_booking(pat), watch_mail())
     same_plan = Server.changes.move(here.buses, booking.id, Edit.of(booking.plan, booking.plan))
     for _ in 0..99 { expect pat.send(same_plan) == booking.plan }
     wait(1m)
-    expect since.outgoing_calls("MAIL").is_empty()
+    expect mail.all().is_empty()
 
     expect pat.send(same_plan) fails e and e.message == over_the_limit
     expect here.ask(pat, "Pat Ann", hours: 24 * 7) fails e and e.message == over_the_limit

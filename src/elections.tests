@@ -1,11 +1,12 @@
 // Changes of board that would turn a chain into a majority.
 import calls { Edit, Seen }
 import test_tabs { BrowserTab, css }
-import server/scenarios { checkpoint, kill, last_as_reply, start, wait }
+import server/scenarios { kill, start, wait }
 import ./answers { Answer }
 import ./board { pick, seat }
 import ./causes
 import ./changes { first_booking }
+import ./helpers/mailbag { watch_mail }
 import ./main { play }
 import ./meetings { Status, fill_request }
 import ./oversight
@@ -59,7 +60,7 @@ fn statuses(here: Town) -> List<Status> {
 test "the clerk confirms an election, and the other topics go by the new board" with test_tabs {
   play(() => {
     here = before_the_election()
-    since = checkpoint()
+    mail = watch_mail()
     tab = put_pat_in_eds_place(here)
     expect warnings_in(tab) == about_buses and not tab.is_visible(look_again)
     tab.click("Go back")
@@ -70,10 +71,11 @@ test "the clerk confirms an election, and the other topics go by the new board" 
     expect tab.texts(css("main h3")) == ["Ann", "Bob", "Cy", "Di", "Pat"]
     expect statuses(here) == [:held, :called_off]
     wait(1m)
-    expect since.outgoing_calls("MAIL").size == 2
+    expect mail.all().size == 2
     for name in ["ann", "quinn"] {
-      expect last_as_reply(since.outgoing_calls("MAIL {name}@example.com")).body.lines()[0]
-        == "One of your meetings has been called off. Its topic may now only be discussed in public."
+      expect mail.first_lines_to(name) == [
+        "One of your meetings has been called off. Its topic may now only be discussed in public.",
+      ]
     }
 
     expect ask_about_lunch(here, "Pat Ann Bob") is :would_be_majority
@@ -180,12 +182,12 @@ test "confirming doesn't undo a board that another clerk has saved meanwhile" wi
 test "a confirmation whose reply is lost is saved once" with test_tabs {
   play(() => {
     here = before_the_election()
-    (tab, since) = (put_pat_in_eds_place(here), checkpoint())
+    (tab, mail) = (put_pat_in_eds_place(here), watch_mail())
     tab.set_network(each(:lost_request(1), :lost_reply(1), :repeat(5s)))
     tab.click("Confirm and save")
     wait(45s)
     expect tab.is_visible("Change the board") and seated(here) == "Ann Bob Cy Di Pat"
-    expect since.outgoing_calls("MAIL").size == 2
+    expect mail.all().size == 2
   })
 }
 
@@ -238,13 +240,13 @@ test "it takes no request, and keeps its title and its old board, until it's clo
     tab = here.clerk.open_tab("/topics/{here.buses}")
     expect chains_in(tab) == ["Cy and Di", "2 of 5"] and tab.count(css(".room")) == 0
     expect tab.texts(css(".node .name")) == ["Cy", "Di", "Pat"]
-    since = checkpoint()
+    mail = watch_mail()
     tab.click("Close topic")
     tab.click("Close it for good")
     expect tab.has_text(css("main"), "The clerk closed this topic on March 15, 2027.")
     expect chains_in(tab) == ["Cy and Di", "2 of 5"] and statuses(here) == [:held, :called_off]
     wait(1m)
-    expect since.outgoing_calls("MAIL").is_empty()
+    expect mail.all().is_empty()
 
     again = here.clerk.send(Server.topics.add(titled("Bus routes")))
     expect here.clerk.send(Server.requests.send(again, here.group("Ann Quinn"), plan_in(1)))

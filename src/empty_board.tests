@@ -1,10 +1,11 @@
 // While the board is empty nothing is a majority, so nothing may be added to a chain.
 import calls { Edit, Seen }
 import test_tabs { css }
-import server/scenarios { checkpoint, stored_rows, wait }
+import server/scenarios { stored_rows, wait }
 import ./board { seat }
 import ./changes { first_booking }
 import ./entering { begin_entering, effect_on }
+import ./helpers/mailbag { watch_mail }
 import ./main { play }
 import ./meetings { own_meetings }
 import ./oversight
@@ -31,7 +32,7 @@ test "nobody puts a meeting back until the board is listed again" with test_tabs
     expect here.ask(pat, "Pat Cy", hours: next_week + 1) is :accepted
     seat(here.clerk, [])
     wait(1m)
-    (since, tallies) = (checkpoint(), stored_rows("tallies"))
+    (mail, tallies) = (watch_mail(), stored_rows("tallies"))
     for client in [copy pat, copy here.clerk] {
       expect client.send(Server.changes.put_back(first)) fails e
         and e.message.starts_with(list_it_first)
@@ -41,7 +42,7 @@ test "nobody puts a meeting back until the board is listed again" with test_tabs
     tab.click("Put it back")
     expect tab.has_text(css("body"), list_it_first)
     wait(1m)
-    expect since.outgoing_calls("MAIL").is_empty()
+    expect mail.all().is_empty()
     expect tallies.size == 1 and stored_rows("tallies") == tallies
     expect here.clerk.send(Server.oversight.refusals(here.buses)).is_empty()
 
@@ -60,14 +61,14 @@ test "nor is a report entered, even from a confirmation that was open" with test
     tab = begin_entering(here)
     seat(here.clerk, [])
     wait(1m)
-    since = checkpoint()
+    mail = watch_mail()
     tab.click("Confirm and enter")
     expect tab.has_text(css("dialog"), list_it_first)
     tab.click("Go back")
     tab.click("Enter")
     expect tab.has_text(css("body"), list_it_first) and tab.count(css("dialog")) == 0
     wait(1m)
-    expect since.outgoing_calls("MAIL").is_empty()
+    expect mail.all().is_empty()
     expect reports_for(here.clerk) == ["Ann Bob Cy waiting"]
 
     list_the_same_five(here)

@@ -1,8 +1,9 @@
 import calls { Edit, Seen }
 import tasks
 import test_tabs { BrowserTab, css }
-import server/scenarios { Checkpoint, TestClient, checkpoint, kill, last_as_reply, start, wait }
+import server/scenarios { TestClient, kill, start, wait }
 import ./changes { first_booking }
+import ./helpers/mailbag { entered_mail, watch_mail }
 import ./main { play }
 import ./meetings { own_meetings }
 import ./oversight
@@ -39,14 +40,6 @@ fn effect_in(here: Town, id: Str) -> (Text, List<Text>) {
   (spelled(shown.breach_by else []), shown.called_off.map(it => spelled(it.people)))
 }
 
-// The first line of each mail that this person has been sent.
-pub fn mail_for(name: Str, since: Checkpoint) -> List<Text> {
-  sent = since.outgoing_calls("MAIL {name}@example.com")
-  List.filled_by(sent.size, i => Text(last_as_reply(sent[..=i]).body.lines()[0]))
-}
-
-pub const entered_mail = "A report has been entered. It's now in the meeting book."
-
 test "an entered call counts like any held meeting, and can't be changed" {
   play(() => {
     here = town_where_met(["Ann Pat"])
@@ -82,13 +75,13 @@ test "upcoming meetings are taken in the order that they were booked, and called
     expect effect_in(here, id) == ("", ["Cy Rae"])
 
     wait(1m)
-    (since, displaced) = (checkpoint(), first_booking(rae))
+    (mail, displaced) = (watch_mail(), first_booking(rae))
     enter_as_shown(here.clerk, here.buses, id)
     wait(1m)
     called_off = "One of your meetings has been called off. Please don't hold it."
-    expect mail_for("cy", since) == [called_off]
-    expect mail_for("rae", since) == [called_off, entered_mail]
-    expect since.outgoing_calls("MAIL").size == 5  // with Pat's and Quinn's
+    expect mail.first_lines_to("cy") == [called_off]
+    expect mail.first_lines_to("rae") == [called_off, entered_mail]
+    expect mail.all().size == 5  // with Pat's and Quinn's
     expect chains_on_buses(here) == ["Ann Bob Pat Quinn Rae: 2", "Di Ed: 2"]
 
     quinn.send(Server.changes.cancel(Seen.of(own_meetings(quinn)[1].booking)))
@@ -108,10 +101,10 @@ test "a meeting that's called off doesn't count against a later one, and nobody 
     id = here.report(here.clerk, "Bob Pat Quinn")
     expect effect_in(here, id) == ("", ["Cy Quinn Rae", "Cy Quinn"])
     wait(1m)
-    since = checkpoint()
+    mail = watch_mail()
     enter_as_shown(here.clerk, here.buses, id)
     wait(1m)
-    expect mail_for("cy", since).size == 1
+    expect mail.to("cy").size == 1
     expect chains_on_buses(here) == ["Ann Bob Pat Quinn: 2", "Cy Rae: 1"]
   })
 }

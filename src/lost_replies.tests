@@ -2,11 +2,11 @@
 import calls { Edit, Seen }
 import test_server
 import test_tabs { BrowserTab, css, role }
-import server/scenarios { checkpoint, stored_rows, wait }
+import server/scenarios { stored_rows, wait }
 import ./account { joined }
 import ./board { seat }
 import ./changes { first_booking }
-import ./entering { mail_for }
+import ./helpers/mailbag { watch_mail }
 import ./main { play }
 import ./meetings { own_meetings }
 import ./oversight
@@ -37,16 +37,16 @@ test "a meeting is canceled again at the first try, after its first cancellation
     pat = here.join("Pat")
     expect here.ask(pat, "Pat Ann", hours: 24 * 7) is :accepted
     wait(1m)
-    (tab, since) = (pat.open_tab("/meetings"), checkpoint())
+    (tab, mail) = (pat.open_tab("/meetings"), watch_mail())
     lose_the_replies(tab, () => cancel_in(tab))
-    expect tab.texts(css(".meeting .badge")) == ["Canceled"] and mail_for("ann", since).size == 1
+    expect tab.texts(css(".meeting .badge")) == ["Canceled"] and mail.to("ann").size == 1
 
     tab.click("Put it back")
     cancel_in(tab)
     expect own_meetings(pat)[0].status is :canceled
     expect tab.texts(css(".meeting .badge")) == ["Canceled"]
     wait(1m)
-    expect since.outgoing_calls("MAIL ann@example.com").map(it => it.header("subject")) == [
+    expect mail.subjects_to("ann") == [
       "One of your meetings has been canceled",
       "One of your meetings has been put back",
       "One of your meetings has been canceled",
@@ -212,9 +212,9 @@ test "but a form that's sent again after they were lost is saved only once" with
     here = town_for(change)
     tab = screen_for(here, change)
     lose_the_replies(tab, () => make(tab, change))
-    (after, since) = (how_things_stand(here), checkpoint())
+    (after, mail) = (how_things_stand(here), watch_mail())
     tab.click((buttons_of(change) else never).0)
     wait(1m)
-    expect how_things_stand(here) == after and since.outgoing_calls("MAIL").is_empty()
+    expect how_things_stand(here) == after and mail.all().is_empty()
   })
 }

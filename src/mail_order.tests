@@ -2,11 +2,11 @@
 import calls { Seen }
 import tasks
 import server/scenarios {
-  Behavior, Checkpoint, PeerResponse, TestClient, anonymous, becomes_true, checkpoint, kill,
-  power_loss, send_sigterm, set_peer, set_peer_behavior, start, wait,
+  Behavior, PeerResponse, TestClient, anonymous, becomes_true, checkpoint, kill, power_loss,
+  send_sigterm, set_peer, set_peer_behavior, start, wait,
 }
-import ./account { mailed_code }
 import ./changes { first_booking }
+import ./helpers/mailbag { Mail, watch_mail }
 import ./main { play }
 import ./meetings { own_meetings }
 import ./reports
@@ -46,21 +46,17 @@ fn answer_mail_to(name: Str, code: Int) {
 
 fn mend_the_relay() { set_peer("smtp", :ok) }
 
-fn subjects_for(name: Str, since: Checkpoint) -> List<Text> {
-  since.outgoing_calls("MAIL {name}@example.com").map(it => it.header("subject"))
-}
-
 test "a mail that's put off still comes before the next, and holds up nobody else's" {
   (begins_canceled, restarts) = (each(false, true), each(false, true))
   play(() => {
     (_, pat) = town_with_a_meeting()
     if begins_canceled { _ = switch(pat) }
     wait(1m)
-    since = checkpoint()
+    mail = watch_mail()
     answer_mail_to("ann", 451)
     first = switch(pat)
     wait(1s)
-    expect subjects_for("ann", since).is_empty() and subjects_for("bob", since) == [first]
+    expect mail.subjects_to("ann").is_empty() and mail.subjects_to("bob") == [first]
     mend_the_relay()
     wait(9s)
     if restarts {
@@ -70,9 +66,9 @@ test "a mail that's put off still comes before the next, and holds up nobody els
 
     second = switch(pat)
     wait(1s)
-    expect subjects_for("bob", since) == [first, second]
+    expect mail.subjects_to("bob") == [first, second]
     wait(10m)
-    expect subjects_for("ann", since) == [first, second]
+    expect mail.subjects_to("ann") == [first, second]
   })
 }
 
@@ -81,7 +77,7 @@ test "a link to reset a password doesn't wait behind a mail that's put off" {
     here = town()
     di = here.join("Di")
     wait(1m)
-    since = checkpoint()
+    mail = watch_mail()
     answer_mail_to("di", 451)
     here.book("Di Pat", hours: 24 * 7)
     wait(1s)
@@ -89,26 +85,26 @@ test "a link to reset a password doesn't wait behind a mail that's put off" {
     here.clerk.send(Server.changes.cancel(Seen.of(first_booking(di))))
     anonymous().send(Server.reset.send_link("di@example.com"))
     wait(1s)
-    [link] = subjects_for("di", since) else panic("just the link has come")
-    anonymous().send(Server.reset.set_password(mailed_code("di", since), "another-password"))
+    [link] = mail.subjects_to("di") else panic("just the link has come")
+    anonymous().send(Server.reset.set_password(mail.code_for("di"), "another-password"))
     wait(10m)
-    expect subjects_for("di", since) == [link, "You've been named in a meeting", canceled]
+    expect mail.subjects_to("di") == [link, "You've been named in a meeting", canceled]
   })
 }
 
 test "a mail that's refused for good is dropped, and holds up nothing" {
   play(() => {
     (_, pat) = town_with_a_meeting()
-    since = checkpoint()
+    mail = watch_mail()
     answer_mail_to("ann", 552)
     _ = switch(pat)
     wait(10s)
     mend_the_relay()
     _ = switch(pat)
     wait(1s)
-    expect subjects_for("ann", since) == [put_back]
+    expect mail.subjects_to("ann") == [put_back]
     wait(10m)
-    expect subjects_for("ann", since) == [put_back]
+    expect mail.subjects_to("ann") == [put_back]
   })
 }
 
@@ -116,23 +112,23 @@ test "a mail that's put off for three days is dropped, and the next still goes" 
   set_time_limit(2m)
   play(() => {
     (_, pat) = town_with_a_meeting()
-    since = checkpoint()
+    (mail, log) = (watch_mail(), checkpoint())
     answer_mail_to("ann", 451)
     _ = switch(pat)
     _ = switch(pat)
     wait(71h, jumps: 10)
-    expect not since.was_logged("gave up on")
-    expect becomes_true(2h, () => since.was_logged("gave up on"))
+    expect not log.was_logged("gave up on")
+    expect becomes_true(2h, () => log.was_logged("gave up on"))
     mend_the_relay()
     wait(15m)
-    expect subjects_for("ann", since) == [put_back]
+    expect mail.subjects_to("ann") == [put_back]
   })
 }
 
 test "changes that arrive together are mailed in the order that they were saved" {
   play(() => {
     (here, pat) = town_with_a_meeting()
-    (seen, since) = (Seen.of(first_booking(pat)), checkpoint())
+    (seen, mail) = (Seen.of(first_booking(pat)), watch_mail())
     statuses = simulate(only: [], () => tasks.map_index(4, i => {
       sender = if i < 2 { copy pat } else { copy here.clerk }
       if i % 2 == 0 {
@@ -146,7 +142,7 @@ test "changes that arrive together are mailed in the order that they were saved"
     saved = statuses.count(status => status == 200)
     expect saved > 0
     in_order: List<Text> = [canceled, put_back, canceled, put_back]
-    expect subjects_for("ann", since) == in_order[..saved]
+    expect mail.subjects_to("ann") == in_order[..saved]
   })
 }
 
@@ -195,11 +191,11 @@ fn make(here: Town, pat: TestClient, change: Change) -> Text {
 }
 
 // A mail may be sent again if its answer was lost, but only before the next one is.
-fn without_repeats(name: Str, since: Checkpoint) -> List<Text> {
+fn without_repeats(got: [Mail]) -> List<Text> {
   var subjects = List<Text>(), last_id = ""
-  for sent in since.outgoing_calls("MAIL {name}@example.com") {
-    if sent.header("message-id") != last_id { subjects.push(sent.header("subject")) }
-    last_id = sent.header("message-id")
+  for sent in got {
+    if sent.id != last_id { subjects.push(sent.subject) }
+    last_id = sent.id
   }
 
   subjects
@@ -218,7 +214,7 @@ test "each person is sent every change's mail in order, unless it's refused" (st
   set_time_limit(5m)
   play(() => {
     (here, pat) = town_with_a_meeting()
-    since = checkpoint()
+    mail = watch_mail()
     var told = List<Text>()
     for step in steps {
       set_relay(step.relay)
@@ -240,11 +236,11 @@ test "each person is sent every change's mail in order, unless it's refused" (st
 
     mend_the_relay()
     wait(25m)
-    expect without_repeats("bob", since) == told
+    expect without_repeats(mail.to("bob")) == told
     if steps.any(step => step.relay is :refuses_ann) {
-      expect is_in_order_among(without_repeats("ann", since), told)
+      expect is_in_order_among(without_repeats(mail.to("ann")), told)
     } else {
-      expect without_repeats("ann", since) == told
+      expect without_repeats(mail.to("ann")) == told
     }
   })
 }
@@ -253,13 +249,13 @@ test "a crash at any point in sending them keeps the order" {
   set_time_limit(5m)
   play(() => {
     (here, pat) = town_with_a_meeting()
-    since = checkpoint()
+    mail = watch_mail()
     set_relay(:puts_off_everyone)
     told = Change.all.map(change => make(here, pat, change))
     wait(290s)
     mend_the_relay()
     simulate(only: [:crash, :power_loss], () => wait(2m))
     wait(15m)
-    expect without_repeats("ann", since) == told
+    expect without_repeats(mail.to("ann")) == told
   })
 }

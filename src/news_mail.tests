@@ -1,7 +1,8 @@
 import calls { Edit, Seen }
-import server/scenarios { Checkpoint, checkpoint, last_as_reply, wait }
+import server/scenarios { wait }
 import ./account { joined }
 import ./changes { first_booking }
+import ./helpers/mailbag { watch_mail }
 import ./main { play }
 import ./people { id_of }
 import ./state { Plan }
@@ -10,31 +11,30 @@ import ./town { plan_in, town }
 
 with scenarios
 
-// Returns who is mailed because of `act`, and the first sentence that each gets.
-fn mail_from(act: fn()) -> List<Text> {
+// Everyone who is mailed because of `act`, and the first sentence that they get.
+fn who_is_told(act: fn()) -> List<Text> {
   wait(30s)
-  since = checkpoint()
+  mail = watch_mail()
   act()
   wait(30s)
-  ["ann", "bob", "pat", "sam"].filter_map(name => {
-    sent = since.outgoing_calls("MAIL {name}@example.com")
-    if sent.is_empty() { none } else { some("{name}: {last_as_reply(sent).body.cut('.').0}") }
-  })
+  mail.all().map(it => "{it.mailbox}: {it.lines[0].cut('.').0}").sorted()
 }
 
 test "the others in a meeting are told when it's booked, moved and canceled" {
   play(() => {
     here = town()
     pat = here.join("Pat")
-    expect mail_from(() => _ = here.ask(pat, "Pat Ann")) == ["ann: You've been named in a meeting"]
+    expect who_is_told(() => _ = here.ask(pat, "Pat Ann"))
+      == ["ann: You've been named in a meeting"]
 
     booking = first_booking(pat)
     move = Server.changes.move(here.buses, booking.id, Edit.of(booking.plan, plan_in(50)))
-    expect mail_from(() => _ = pat.send(move)) == ["ann: One of your meetings has changed"]
-    expect mail_from(() => here.clerk.send(Server.changes.cancel(Seen.of(first_booking(pat))))) == [
-      "ann: One of your meetings has been canceled",
-      "pat: One of your meetings has been canceled",
-    ]
+    expect who_is_told(() => _ = pat.send(move)) == ["ann: One of your meetings has changed"]
+    expect who_is_told(() => here.clerk.send(Server.changes.cancel(Seen.of(first_booking(pat)))))
+      == [
+        "ann: One of your meetings has been canceled",
+        "pat: One of your meetings has been canceled",
+      ]
   })
 }
 
@@ -43,8 +43,9 @@ test "bowing out only sends mail if it cancels the meeting" {
     here = town()
     (ann, bob) = (here.join("Ann"), here.join("Bob"))
     here.book("Ann Bob Pat")
-    expect mail_from(() => ann.send(Server.changes.bow_out(Seen.of(first_booking(ann))))).is_empty()
-    expect mail_from(() => bob.send(Server.changes.bow_out(Seen.of(first_booking(bob)))))
+    expect who_is_told(() => ann.send(Server.changes.bow_out(Seen.of(first_booking(ann)))))
+      .is_empty()
+    expect who_is_told(() => bob.send(Server.changes.bow_out(Seen.of(first_booking(bob)))))
       == ["pat: One of your meetings has been canceled"]
   })
 }
@@ -55,16 +56,18 @@ test "closing a topic tells just those whose meetings are called off" {
     here.book("Ann Quinn", hours: 1)
     here.book("Bob Quinn")
     wait(2h)
-    expect mail_from(() => close_topic(here.clerk, here.buses))
-      == ["bob: One of your meetings has been called off"]
+    expect who_is_told(() => close_topic(here.clerk, here.buses)) == [
+      "bob: One of your meetings has been called off",
+      "quinn: One of your meetings has been called off",
+    ]
   })
 }
 
 test "a refused request mails nobody, and a newcomer hears when they're let in" {
   play(() => {
     (here, _) = (town(), joined("sam"))
-    expect mail_from(() => _ = here.ask(here.clerk, "Ann Bob Cy")).is_empty()
-    expect mail_from(() => here.clerk.send(Server.people.let_in(id_of(here.clerk, "sam"))))
+    expect who_is_told(() => _ = here.ask(here.clerk, "Ann Bob Cy")).is_empty()
+    expect who_is_told(() => here.clerk.send(Server.people.let_in(id_of(here.clerk, "sam"))))
       == ["sam: The clerk has let you in"]
   })
 }
@@ -78,10 +81,10 @@ test "a disabled guest still counts, but isn't told of a move, even once they're
     here.clerk.send(Server.people.set_disabled(bob_id, true))
     in_the_gym = Plan { ..booking.plan, place: "Gym" }
     move = Server.changes.move(here.buses, booking.id, Edit.of(booking.plan, in_the_gym))
-    expect mail_from(() => _ = pat.send(move)) == ["ann: One of your meetings has changed"]
+    expect who_is_told(() => _ = pat.send(move)) == ["ann: One of your meetings has changed"]
     expect first_booking(pat).plan == in_the_gym
     expect here.ask(pat, "Pat Cy", hours: 24 * 7) is :would_be_majority
-    expect mail_from(() => {
+    expect who_is_told(() => {
       here.clerk.send(Server.people.set_disabled(bob_id, false))
       wait(1h)
     }).is_empty()

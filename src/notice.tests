@@ -2,10 +2,11 @@
 import calls { Edit, Seen }
 import test_tabs { css }
 import server/saved_state
-import server/scenarios { TestClient, becomes_true, checkpoint, wait }
+import server/scenarios { TestClient, becomes_true, wait }
 import ./answers { Answer }
 import ./changes { first_booking }
 import ./checks
+import ./helpers/mailbag { watch_mail }
 import ./main { play }
 import ./meetings { Booking, fill_request, own_meetings }
 import ./oversight
@@ -56,7 +57,7 @@ test "a request at short notice leaves no trace, majority or not, but the clerk 
     here = town()
     rae = here.join("Rae")
     wait(1m)
-    since = checkpoint()
+    mail = watch_mail()
 
     // These would use up the day's limit, if they counted.
     for _ in 0..50 {
@@ -66,7 +67,7 @@ test "a request at short notice leaves no trace, majority or not, but the clerk 
     }
 
     wait(1m)
-    expect since.outgoing_calls("MAIL").is_empty() and own_meetings(rae).is_empty()
+    expect mail.all().is_empty() and own_meetings(rae).is_empty()
     expect here.clerk.send(Server.oversight.refusals(here.buses)).is_empty()
     expect ask_in(here, rae, "Rae Ann Bob", 24h + 1s) is :accepted
     expect ask_in(here, here.clerk, "Rae Ann Bob", 1m) is :accepted

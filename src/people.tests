@@ -1,8 +1,9 @@
 import tasks
 import test_tabs { css, open_tab }
-import server/scenarios { TestClient, anonymous, becomes_true, checkpoint, start }
-import ./account { join_by_form, joined, mailed_code, signed_in }
+import server/scenarios { TestClient, anonymous, becomes_true, start }
+import ./account { join_by_form, joined, signed_in }
 import ./board { seat }
+import ./helpers/mailbag { watch_mail }
 import ./topics { titled }
 import ./main { play }
 import ./people
@@ -12,9 +13,9 @@ with scenarios
 
 // Returns a member whom the clerk has invited, and their account's id.
 pub fn invited(name: Str) -> (TestClient, Text) {
-  (clerk, since) = (signed_in("clerk"), checkpoint())
+  (clerk, mail) = (signed_in("clerk"), watch_mail())
   clerk.send(Server.people.invite(name, "{name}@example.com"))
-  anonymous().send(Server.reset.set_password(mailed_code(name, since), "a-password"))
+  anonymous().send(Server.reset.set_password(mail.code_for(name), "a-password"))
   (signed_in(name), id_of(clerk, name))
 }
 
@@ -25,13 +26,13 @@ pub fn id_of(clerk: TestClient, name: Str) -> Text {
 
 test "the clerk invites someone, appoints them, demotes them, and disables them" with test_tabs {
   play(() => {
-    (office, since) = (signed_in("clerk").open_tab("/"), checkpoint())
+    (office, mail) = (signed_in("clerk").open_tab("/"), watch_mail())
     office.click("People")
     office.click("Invite someone")
     office.type("Their name", "ann")
     office.type("Their email", "ann@example.com")
     office.click("Invite")
-    anonymous().send(Server.reset.set_password(mailed_code("ann", since), "a-password"))
+    anonymous().send(Server.reset.set_password(mail.code_for("ann"), "a-password"))
 
     ann = signed_in("ann")
     office.click("Actions for ann")

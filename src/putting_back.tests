@@ -2,10 +2,11 @@
 import calls { Edit, Seen }
 import tasks
 import test_tabs { css }
-import server/scenarios { Checkpoint, TestClient, checkpoint, kill, last_as_reply, start, wait }
+import server/scenarios { TestClient, kill, start, wait }
 import ./answers { Answer }
 import ./changes { first_booking }
-import ./entering { chains_on_buses, enter_as_shown, mail_for, town_where_met }
+import ./entering { chains_on_buses, enter_as_shown, town_where_met }
+import ./helpers/mailbag { watch_mail }
 import ./main { play }
 import ./meetings { Booking, own_meetings }
 import ./oversight
@@ -43,17 +44,6 @@ fn canceled_by(here: Town, pat: TestClient, hours: Int = next_week) -> Booking {
   booking
 }
 
-// Returns a checkpoint from after all earlier mail has gone.
-fn after_the_mail() -> Checkpoint {
-  wait(1m)
-  checkpoint()
-}
-
-fn mail_count(since: Checkpoint) -> Int {
-  wait(1m)
-  since.outgoing_calls("MAIL").size
-}
-
 // The status of each meeting in the clerk's book, and whether the clerk may put it back.
 fn book_of(here: Town) -> List<(meetings.Status, Bool)> {
   here.clerk.send(Server.oversight.book()).map(it => (it.status, it.may_put_back))
@@ -66,12 +56,12 @@ test "whoever canceled their own meeting puts the same one back, as often as the
     booking = canceled_by(here, pat)
     expect own_meetings(pat)[0].may_put_back and not own_meetings(ann)[0].may_put_back
     expect why_not(ann, booking) == not_yours
-    since = after_the_mail()
+    wait(1m)
+    mail = watch_mail()
     expect pat.send(putting_back(booking)) is :accepted
-    expect mail_count(since) == 1 and mail_for("ann", since) == [put_back_mail]
-    [_, "", link, ..] = last_as_reply(since.outgoing_calls("MAIL")).body.lines() else {
-      panic("a mail has a link")
-    }
+    wait(1m)
+    expect mail.all().size == 1 and mail.first_lines_to("ann") == [put_back_mail]
+    [_, "", link, ..] = mail.to("ann")[0].lines else { panic("a mail has a link") }
 
     expect link.ends_with("/meetings")
     kill()
@@ -109,10 +99,13 @@ test "only the clerk puts back what the clerk canceled, and whoever bowed out st
     }
 
     expect book_of(here) == [(:canceled, true)]
-    since = after_the_mail()
+    wait(1m)
+    mail = watch_mail()
     expect here.clerk.send(putting_back(booking)) is :accepted
-    expect mail_count(since) == 2
-    expect mail_for("pat", since) == [put_back_mail] and mail_for("ann", since) == [put_back_mail]
+    wait(1m)
+    expect mail.all().size == 2
+    expect mail.first_lines_to("pat") == [put_back_mail]
+      and mail.first_lines_to("ann") == [put_back_mail]
     shown = own_meetings(pat)[0]
     expect shown.booking.attendees == here.group("Pat Ann") and shown.bowed_out == ["Quinn"]
     expect shown.requested_by == "Pat" and shown.put_back?.by == "Board Clerk" and shown.may_manage
@@ -163,10 +156,12 @@ test "nobody puts it back once it's too late, or while someone in it is disabled
       :disabled => here.clerk.send(Server.people.set_disabled(ann_id, true))
     }
 
-    since = after_the_mail()
+    wait(1m)
+    mail = watch_mail()
     expect why_not(pat, booking) == reason_for(obstacle)
     expect why_not(here.clerk, booking) == reason_for(obstacle)
-    expect mail_count(since) == 0 and book_of(here) == [(:canceled, obstacle is :disabled)]
+    wait(1m)
+    expect mail.all().is_empty() and book_of(here) == [(:canceled, obstacle is :disabled)]
     if obstacle is :disabled {
       here.clerk.send(Server.people.set_disabled(ann_id, false))
       expect pat.send(putting_back(booking)) is :accepted
@@ -183,9 +178,11 @@ test "putting back counts toward a member's limit for the day, but the clerk has
     for _ in 0..98 { expect here.ask(pat, "Pat Ann Bob Cy") is :would_be_majority }
     expect pat.send(putting_back(booking)) is :accepted
     cancel(pat, booking)
-    since = after_the_mail()
+    wait(1m)
+    mail = watch_mail()
     expect why_not(pat, booking).contains("Wait a day, or ask the clerk.")
-      and mail_count(since) == 0
+    wait(1m)
+    expect mail.all().is_empty()
     expect here.clerk.send(putting_back(booking)) is :accepted
   })
 }
@@ -195,13 +192,14 @@ test "if its requester and the clerk put it back at once, it's put back once" {
     here = town()
     clients = [here.join("Pat"), copy here.clerk]
     booking = canceled_by(here, clients[0])
-    since = after_the_mail()
+    wait(1m)
+    mail = watch_mail()
     statuses = simulate(
       only: [],
       () => tasks.map_index(2, i => clients[i].post_call(putting_back(booking)).status()),
     )
     wait(1m)
-    expect statuses.sorted() == [200, 400] and mail_for("ann", since) == [put_back_mail]
+    expect statuses.sorted() == [200, 400] and mail.first_lines_to("ann") == [put_back_mail]
     expect book_of(here) == [(:upcoming, false)]
     expect why_not(clients[0], booking) == "This meeting isn't canceled."
   })
@@ -243,10 +241,12 @@ test "a meeting that would now make a majority stays canceled, and the clerk see
     here.book("Cy Pat", hours: 2 * next_week)
     expect own_meetings(pat)[0] == shown[0]
 
-    since = after_the_mail()
+    wait(1m)
+    mail = watch_mail()
     expect pat.send(putting_back(booking)) is :would_be_majority
     expect here.clerk.send(putting_back(booking)) is :would_be_majority
-    expect mail_count(since) == 0 and own_meetings(pat)[0] == shown[0]
+    wait(1m)
+    expect mail.all().is_empty() and own_meetings(pat)[0] == shown[0]
     refusals = here.clerk.send(Server.oversight.refusals(here.buses))
     expect refusals.map(it => (copy it.requested_by, copy it.attendees)).sorted()
       == [("Board Clerk", booking.attendees), ("Pat", booking.attendees)]
@@ -292,10 +292,12 @@ test "the button puts a meeting back once, and its card says who last did and wh
     booking = canceled_by(here, pat)
     (host, guest) = (pat.open_tab("/meetings"), ann.open_tab("/meetings"))
     expect guest.is_visible("Canceled") and not guest.is_visible("Put it back")
-    since = after_the_mail()
+    wait(1m)
+    mail = watch_mail()
     host.set_network(each(:ok, :lost_reply(1), :repeat(5s)))
     host.click("Put it back")
-    expect mail_count(since) == 1
+    wait(1m)
+    expect mail.all().size == 1
     for tab in [copy host, copy guest] {
       expect tab.texts(css(".meeting .badge, .facts span, .purpose, .history")) == [
         "Upcoming",

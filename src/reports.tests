@@ -1,8 +1,9 @@
 import calls { Edit, Seen }
 import test_tabs { BrowserTab, css }
-import server/scenarios { TestClient, checkpoint, last_as_reply, wait }
+import server/scenarios { TestClient, wait }
 import ./board { pick }
 import ./changes { first_booking }
+import ./helpers/mailbag { watch_mail }
 import ./main { play }
 import ./people { id_of }
 import ./topics { close_topic }
@@ -23,15 +24,15 @@ test "only the clerk and the people in a report see it, and are mailed a bare li
     here = town()
     (ann, bob, pat) = (here.join("Ann"), here.join("Bob"), here.join("Pat"))
     wait(1m)
-    since = checkpoint()
+    mail = watch_mail()
     _ = here.report(bob, "Bob Pat")
     for viewer in [bob, pat, copy here.clerk] { expect reports_for(viewer) == ["Bob Pat waiting"] }
     expect reports_for(ann).is_empty() and ann.send(Server.reports.waiting()) == 0
 
     wait(1m)
-    expect since.outgoing_calls("MAIL").size == 2
+    expect mail.all().size == 2
     for name in ["pat", "clerk"] {
-      expect last_as_reply(since.outgoing_calls("MAIL {name}@example.com")).body.lines() == [
+      expect mail.to(name)[0].lines == [
         "A conversation has been reported. It's waiting for the clerk.",
         "",
         "https://app.example/reports",
@@ -170,7 +171,7 @@ test "a waiting report counts for nothing, and its people see why it was dismiss
       and e.message == "Only the clerk can enter or dismiss a report."
 
     wait(1m)
-    (tab, since) = (here.clerk.open_tab("/reports"), checkpoint())
+    (tab, mail) = (here.clerk.open_tab("/reports"), watch_mail())
     tab.click("Dismiss")
     tab.type("Reason", " ")
     tab.click("Dismiss it for good")
@@ -185,9 +186,9 @@ test "a waiting report counts for nothing, and its people see why it was dismiss
     }
 
     wait(1m)
-    expect since.outgoing_calls("MAIL").size == 3
-    expect last_as_reply(since.outgoing_calls("MAIL rae@example.com")).body.lines()[0]
-      == "A report has been dismissed. The clerk has given a reason."
+    expect mail.all().size == 3
+    expect mail.first_lines_to("rae")
+      == ["A report has been dismissed. The clerk has given a reason."]
     expect here.clerk.send(Server.reports.dismiss(here.buses, id, "Again")) fails e
       and e.message == "This report has already been entered or dismissed."
     expect ann.send(Server.meetings.mine()).map(it => it.status) == [:upcoming]

@@ -1,15 +1,16 @@
 import test_tabs { open_tab }
-import server/scenarios { anonymous, checkpoint }
-import ./account { joined, mailed_code, sign_in_by_form }
+import server/scenarios { anonymous }
+import ./account { joined, sign_in_by_form }
+import ./helpers/mailbag { watch_mail }
 import ./main { play }
 
 test "a mailed link replaces a forgotten password, and works once" with scenarios, test_tabs {
   play(() => {
-    (old_session, tab, since) = (joined("ann"), open_tab("/"), checkpoint())
+    (old_session, tab, mail) = (joined("ann"), open_tab("/"), watch_mail())
     tab.click("Forgot your password?")
     tab.type("Email", "ann@example.com")
     tab.click("Send a link")
-    code = mailed_code("ann", since)
+    code = mail.code_for("ann")
 
     tab.visit("/reset#{code}")
     tab.type("Password", "another-password")

@@ -170,8 +170,7 @@ fn effect_of_closing(db: State, viewer: Viewer, id: Str, now: Moment) -> Closing
 
 pub fn upcoming_on(db: State, viewer: Viewer, id: Str, now: Moment) -> List<VisibleMeeting> {
   topic = find(db, id)
-  viewer.meetings_on(db, id)
-    .filter(it => meetings.status_of(it.meeting, topic, now) is :upcoming)
+  viewer.meetings_on(db, id).filter(it => meetings.status_of(it.meeting, topic, now) is :upcoming)
 }
 
 pub fn find(db: State, id: Str) -> Topic {

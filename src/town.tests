@@ -1,9 +1,10 @@
 // The town that most scenes are set in. Its board is Ann, Bob, Cy, Di and Ed, so three are a
 // majority, and Pat, Quinn and Rae are parents.
-import server/scenarios { TestClient, anonymous, checkpoint, wait }
-import ./account { mailed_code, signed_in }
+import server/scenarios { TestClient, anonymous, wait }
+import ./account { signed_in }
 import ./answers { Answer }
 import ./board { seat }
+import ./helpers/mailbag { watch_mail }
 import ./reports
 import ./requests
 import ./reset
@@ -29,9 +30,9 @@ pub fn town() -> Town {
 
 pub fn Town.join(self, name: Str) -> TestClient {
   wait(1s)  // so that no earlier mail is taken for the new link
-  since = checkpoint()
+  mail = watch_mail()
   @clerk.send(Server.people.invite(name, "{name.lower_ascii()}@example.com"))
-  anonymous().send(Server.reset.set_password(mailed_code(name, since), "a-password"))
+  anonymous().send(Server.reset.set_password(mail.code_for(name), "a-password"))
   signed_in(name.lower_ascii())
 }
 
