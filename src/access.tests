@@ -2,20 +2,20 @@ import calls { Edit, Seen }
 import server/access_test { Customer }
 import server/scenarios { TestClient, anonymous }
 import server/two_worlds
-import ./account { joined, signed_in }
-import ./address { change_email }
-import ./board { seat }
+import ./account
+import ./board
 import ./changes
-import ./entering { enter_as_shown }
+import ./entering
 import ./main { play }
-import ./meetings { own_meetings }
-import ./state { Attendees }
-import ./people { invited }
-import ./topics { titled }
-import ./town { Town, plan_in, town }
+import ./oversight
+import ./people
 import ./reports
 import ./requests
-import ./oversight
+import ./state { Attendees }
+import ./topics
+import ./helpers/accounts { change_email, invited, joined, signed_in }
+import ./helpers/book { enter_as_shown, own_meetings, seat, titled }
+import ./helpers/town { Town, plan_in, town }
 
 with scenarios
 

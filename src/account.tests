@@ -1,26 +1,8 @@
-// Scenes get their users from `joined`, `signed_in` and `join_by_form`, and from people.tests.
 import test_tabs { BrowserTab, open_tab }
-import server/scenarios { Reply, TestClient, anonymous, as_user }
-import ./helpers/mailbag { watch_mail }
+import server/scenarios { anonymous }
 import ./main { play }
-
-// `Server.FILE.NAME(…)` makes the call that the page would. A client's `send` sends it and returns
-// the result, or fails as it would on the page. `post_call` returns the whole reply.
-pub fn joined(name: Str) -> TestClient {
-  mail = watch_mail()
-  _ = post_join(name, none)
-  as_user(name).with_login(post_join(name, mail.code_for(name)))
-}
-
-fn post_join(name: Str, code: Text?) -> Reply {
-  anonymous().post_call(Server.account.join(name, "{name}@example.com", "a-password", code))
-}
-
-// The settings in `play` add a clerk, who is `signed_in("clerk")`.
-pub fn signed_in(name: Str) -> TestClient {
-  signing_in = Server.account.sign_in("{name}@example.com", "a-password")
-  as_user(name).with_login(anonymous().post_call(signing_in))
-}
+import ./helpers/accounts { joined, post_join }
+import ./helpers/mailbag { watch_mail }
 
 pub fn join_by_form(tab: BrowserTab, name: Str) {
   tab.click("Create an account")

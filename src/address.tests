@@ -1,13 +1,14 @@
 // Changing one's email address.
 import tasks
 import test_tabs { BrowserTab, css }
-import server/scenarios { TestClient, anonymous, kill, start, wait }
-import ./account { joined, signed_in }
-import ./helpers/mailbag { watch_mail }
+import server/scenarios { anonymous, kill, start, wait }
+import ./account
 import ./main { play }
 import ./people
 import ./reset
-import ./town { town }
+import ./helpers/accounts { change_email, joined, signed_in }
+import ./helpers/mailbag { watch_mail }
+import ./helpers/town { next_week, town }
 
 with scenarios
 
@@ -20,13 +21,6 @@ fn ask_for_code(tab: BrowserTab, email: Str, password: Str = "a-password") {
 fn enter_code(tab: BrowserTab, code: Str) {
   tab.type("Code", code)
   tab.click("Change email")
-}
-
-pub fn change_email(member: TestClient, mailbox: Str) {
-  wait(1s)  // so that no earlier mail is taken for the code
-  (email, mail) = ("{mailbox}@example.com", watch_mail())
-  member.send(Server.account.change_email(email, "a-password", none))
-  member.send(Server.account.change_email(email, "a-password", mail.code_for(mailbox)))
 }
 
 fn can_sign_in(mailbox: Str) -> Bool {
@@ -53,7 +47,7 @@ test "a board member who needs a new address keeps her name, her seat and her ch
       == ["ann.lee@example.com", "Board member", "Active"]
     ann = signed_in("ann.lee")
     expect ann.send(Server.account.me()).name == "Ann"
-    expect here.ask(ann, "Ann Cy", hours: 24 * 7) is :would_be_majority
+    expect here.ask(ann, "Ann Cy", hours: next_week) is :would_be_majority
   })
 }
 

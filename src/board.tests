@@ -1,16 +1,10 @@
 import test_tabs { BrowserTab, css, role }
 import server/scenarios { TestClient }
-import ./account { joined, signed_in }
 import ./main { play }
-import ./people { id_of, invited }
+import ./helpers/accounts { id_of, invited, joined, signed_in }
+import ./helpers/book { seat }
 
 with scenarios
-
-// Seats just these people, who have accounts.
-pub fn seat(clerk: TestClient, names: [Str]) {
-  seats = clerk.send(Server.board.roster()).seats
-  _ = clerk.send(Server.board.set([], Edit.of(seats, names.map(name => id_of(clerk, name)))))
-}
 
 pub fn pick(tab: BrowserTab, field: Str, names: [Str]) {
   for name in names {

@@ -2,20 +2,19 @@
 import calls { Edit }
 import test_tabs { BrowserTab, css }
 import server/scenarios { kill, start, wait }
-import ./board { pick, seat }
-import ./entering { begin_entering, chains_on_buses, effect_on, enter_as_shown, town_where_met }
-import ./helpers/mailbag { entered_mail, watch_mail }
+import ./board { pick }
+import ./entering { begin_entering, effect_on }
 import ./main { play }
-import ./reports { reports_for }
-import ./topics { close_topic, titled }
-import ./town { Town, plan_in, town }
+import ./helpers/book { close_topic, enter_as_shown, reports_for, seat, titled }
+import ./helpers/mailbag { entered_mail, watch_mail }
+import ./helpers/town { Town, next_week, plan_in, town, town_where_met }
 
 with scenarios
 
 // Pat has met Ann and Bob, Di and Quinn will meet next week, and two reports are waiting.
 fn before_the_breach() -> Town {
   here = town_where_met(["Pat Ann", "Pat Bob"])
-  here.book("Di Quinn", hours: 24 * 7)
+  here.book("Di Quinn", hours: next_week)
   for names in ["Cy Pat", "Ed Rae"] { _ = here.report(here.clerk, names) }
   here
 }
@@ -24,10 +23,6 @@ fn after_the_breach() -> Town {
   here = before_the_breach()
   enter_as_shown(here.clerk, here.buses, here.clerk.send(Server.reports.list())[0].id)
   here
-}
-
-fn statuses(here: Town) -> List<meetings.Status> {
-  here.clerk.send(Server.oversight.book()).map(it => it.status)
 }
 
 fn breach_on(tab: BrowserTab) -> List<Text> {
@@ -59,14 +54,14 @@ test "the clerk confirms a breach, which makes the topic public only" with test_
       "Di and Quinn Mar 8, 2027, 11:00 AM",
     ]
     tab.click("Go back")
-    expect statuses(here) == [:held, :held, :upcoming]
+    expect here.statuses() == [:held, :held, :upcoming]
     expect reports_for(here.clerk) == ["Cy Pat waiting", "Ed Rae waiting"]
 
     tab.click(css("#waiting > li:first-child button", text: "Enter"))
     tab.click("Confirm and enter")
     expect tab.texts(css(".badge")) == ["Lapsed", "Entered as a breach"]
-    expect statuses(here) == [:held, :held, :called_off]
-    expect chains_on_buses(here) == ["Ann Bob Pat: 2"]
+    expect here.statuses() == [:held, :held, :called_off]
+    expect here.chains() == ["Ann Bob Pat: 2"]
     wait(1m)
     called_off =
       "One of your meetings has been called off. Its topic may now only be discussed in public."
@@ -138,7 +133,7 @@ test "if it's entered before the election, it's the election that makes the majo
   play(() => {
     here = town()
     enter_as_shown(here.clerk, here.buses, here.report(here.clerk, "Cy Di Pat"))
-    expect chains_on_buses(here) == ["Cy Di Pat: 2"] and statuses(here) == [:held]
+    expect here.chains() == ["Cy Di Pat: 2"] and here.statuses() == [:held]
     tab = here.clerk.open_tab("/board")
     tab.click("Change the board")
     tab.click("Remove: Ed")

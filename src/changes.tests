@@ -1,16 +1,12 @@
 import test_tabs { css }
-import server/scenarios { TestClient, becomes_true, wait }
-import ./board { seat }
+import server/scenarios { becomes_true, wait }
 import ./main { play }
-import ./meetings { own_meetings }
-import ./people { id_of }
-import ./topics { close_topic }
-import ./town { Town, plan_in, town }
 import ./requests
+import ./helpers/accounts { id_of }
+import ./helpers/book { close_topic, first_booking, own_meetings, seat }
+import ./helpers/town { Town, next_week, plan_in, town }
 
 with scenarios
-
-pub fn first_booking(member: TestClient) -> Booking { copy own_meetings(member)[0].booking }
 
 fn moving(booking: Booking, plan: Plan) -> calls.ExportCall<Plan> {
   Server.changes.move(booking.topic_id, booking.id, Edit.of(booking.plan, plan))
@@ -191,7 +187,7 @@ test "a meeting that's canceled and on a closed topic gives each change its own 
   play(() => {
     here = town()
     pat = here.join("Pat")
-    expect here.ask(pat, "Pat Ann", hours: 24 * 7) is :accepted
+    expect here.ask(pat, "Pat Ann", hours: next_week) is :accepted
     booking = first_booking(pat)
     pat.send(Server.changes.cancel(Seen.of(booking)))
     close_topic(here.clerk, here.buses)

@@ -4,14 +4,13 @@ import test_tabs { BrowserTab, css }
 import server/scenarios { wait }
 import ./board { pick }
 import ./elections { look_again }
-import ./entering { town_where_met }
 import ./main { play }
 import ./people
-import ./reports { reports_for }
 import ./requests
 import ./state { Plan }
-import ./topics { titled }
-import ./town { Town, plan_in, town }
+import ./topics
+import ./helpers/book { reports_for, titled }
+import ./helpers/town { Town, next_week, plan_in, town, town_where_met }
 
 with scenarios
 
@@ -41,14 +40,14 @@ fn shows(tab: BrowserTab, sayings: [Str]) -> Bool {
 fn scroll_to_the_foot(tab: BrowserTab) { tab.scroll_by(css("dialog"), 0.0, 100_000.0) }
 
 fn book_cy_and_pat(here: Town, count: Int) {
-  for i in 0..count { here.book("Cy Pat", hours: 24 * 7 + i) }
+  for i in 0..count { here.book("Cy Pat", hours: next_week + i) }
 }
 
 // Each has a meeting of Ann, Bob and Pat.
 fn add_topics(here: Town, titles: [Text]) {
   for title in titles {
     id = here.clerk.send(Server.topics.add(titled(title)))
-    request = Server.requests.send(id, here.group("Ann Bob Pat"), plan_in(24 * 7))
+    request = Server.requests.send(id, here.group("Ann Bob Pat"), plan_in(next_week))
     expect here.clerk.send(request) is :accepted
   }
 }

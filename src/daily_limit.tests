@@ -2,14 +2,14 @@ import calls { Edit, Seen }
 import tasks
 import time
 import server/scenarios { kill, start, wait }
-import ./changes { first_booking }
-import ./helpers/mailbag { watch_mail }
+import ./changes
 import ./main { play }
-import ./meetings { own_meetings }
-import ./state { Plan }
-import ./town { plan_in, town }
-import ./requests
 import ./oversight
+import ./requests
+import ./state { Plan }
+import ./helpers/book { first_booking, own_meetings }
+import ./helpers/mailbag { watch_mail }
+import ./helpers/town { next_week, plan_in, town }
 
 with scenarios
 
@@ -86,7 +86,7 @@ test "a save that changes nothing mails nobody, but counts" {
   play(() => {
     here = town()
     pat = here.join("Pat")
-    expect here.ask(pat, "Pat Ann", hours: 24 * 7) is :accepted
+    expect here.ask(pat, "Pat Ann", hours: next_week) is :accepted
     wait(1m)
     (booking, mail) = (first_booking(pat), watch_mail())
     same_plan = Server.changes.move(here.buses, booking.id, Edit.of(booking.plan, booking.plan))
@@ -95,7 +95,7 @@ test "a save that changes nothing mails nobody, but counts" {
     expect mail.all().is_empty()
 
     expect pat.send(same_plan) fails e and e.message == over_the_limit
-    expect here.ask(pat, "Pat Ann", hours: 24 * 7) fails e and e.message == over_the_limit
+    expect here.ask(pat, "Pat Ann", hours: next_week) fails e and e.message == over_the_limit
     pat.send(Server.changes.cancel(Seen.of(booking)))
     expect own_meetings(pat).map(it => it.status) == [:canceled]
   })
@@ -108,9 +108,12 @@ test "the day ends at midnight UTC" {
     pat = here.join("Pat")
     midnight = time.parse("2027-03-02T00:00:00Z") else never
     wait(midnight - 2m - Clock.now())
-    for _ in 0..100 { expect here.ask(pat, "Pat Ann", hours: 24 * 7) is :accepted }
-    expect here.ask(pat, "Pat Ann", hours: 24 * 7) fails e and e.message == over_the_limit
+    for _ in 0..100 {
+      expect here.ask(pat, "Pat Ann", hours: next_week) is :accepted
+    }
+
+    expect here.ask(pat, "Pat Ann", hours: next_week) fails e and e.message == over_the_limit
     wait(midnight + 1m - Clock.now())
-    expect here.ask(pat, "Pat Ann", hours: 24 * 7) is :accepted
+    expect here.ask(pat, "Pat Ann", hours: next_week) is :accepted
   })
 }

@@ -3,17 +3,16 @@ import calls { Edit, Seen }
 import test_tabs { BrowserTab, css }
 import server/scenarios { kill, start, wait }
 import ./answers { Answer }
-import ./board { pick, seat }
+import ./board { pick }
 import ./causes
-import ./changes { first_booking }
-import ./helpers/mailbag { watch_mail }
+import ./changes
 import ./main { play }
-import ./meetings { Status, fill_request }
-import ./oversight
-import ./reports { reports_for }
+import ./meetings { fill_request }
 import ./requests
-import ./topics { close_topic, titled }
-import ./town { Town, plan_in, town }
+import ./topics
+import ./helpers/book { close_topic, first_booking, reports_for, seat, titled }
+import ./helpers/mailbag { watch_mail }
+import ./helpers/town { Town, next_week, plan_in, town }
 
 with scenarios
 
@@ -21,7 +20,7 @@ with scenarios
 fn before_the_election() -> Town {
   here = town()
   here.book("Cy Di Pat", hours: 1)
-  here.book("Ann Quinn", hours: 24 * 7)
+  here.book("Ann Quinn", hours: next_week)
   wait(2h)
   here
 }
@@ -36,7 +35,7 @@ fn put_pat_in_eds_place(here: Town) -> BrowserTab {
 }
 
 fn ask_about_lunch(here: Town, names: Str) -> Answer {
-  here.clerk.send(Server.requests.send(here.lunches, here.group(names), plan_in(24 * 7)))
+  here.clerk.send(Server.requests.send(here.lunches, here.group(names), plan_in(next_week)))
 }
 
 fn warnings_in(tab: BrowserTab) -> List<Text> {
@@ -49,14 +48,6 @@ const about_buses: List<Text> = [
   "1 meeting would be called off.",
 ]
 
-fn seated(here: Town) -> Text {
-  here.clerk.send(Server.board.roster()).members.map(it => copy it.name).join(" ")
-}
-
-fn statuses(here: Town) -> List<Status> {
-  here.clerk.send(Server.oversight.book()).map(it => it.status)
-}
-
 test "the clerk confirms an election, and the other topics go by the new board" with test_tabs {
   play(() => {
     here = before_the_election()
@@ -64,12 +55,12 @@ test "the clerk confirms an election, and the other topics go by the new board" 
     tab = put_pat_in_eds_place(here)
     expect warnings_in(tab) == about_buses and not tab.is_visible(look_again)
     tab.click("Go back")
-    expect (seated(here), statuses(here)) == ("Ann Bob Cy Di Ed", [:held, :upcoming])
+    expect (here.seated(), here.statuses()) == ("Ann Bob Cy Di Ed", [:held, :upcoming])
 
     tab.click("Save the board")
     tab.click("Confirm and save")
     expect tab.texts(css("main h3")) == ["Ann", "Bob", "Cy", "Di", "Pat"]
-    expect statuses(here) == [:held, :called_off]
+    expect here.statuses() == [:held, :called_off]
     wait(1m)
     expect mail.all().size == 2
     for name in ["ann", "quinn"] {
@@ -93,7 +84,7 @@ test "the clerk can go back, cancel the meeting that's in the way, and save with
     tab.click("Go back")
     here.clerk.send(Server.changes.cancel(Seen.of(first_booking(here.clerk))))
     tab.click("Save the board")
-    expect seated(here) == "Ann Bob Cy Di Pat"
+    expect here.seated() == "Ann Bob Cy Di Pat"
     expect ask_about_lunch(here, "Pat Ann") is :accepted
   })
 }
@@ -104,18 +95,18 @@ test "a request that arrives while the clerk reads the warning is added to it" w
   play(() => {
     here = before_the_election()
     (pat, tab) = (here.join("Pat"), put_pat_in_eds_place(here))
-    request = Server.requests.send(here.lunches, here.group("Pat Ann Bob"), plan_in(24 * 7))
+    request = Server.requests.send(here.lunches, here.group("Pat Ann Bob"), plan_in(next_week))
     expect pat.send(request) is :accepted
     wait(5s)
     tab.click("Confirm and save")
-    expect (seated(here), statuses(here)) == ("Ann Bob Cy Di Ed", [:held, :upcoming, :upcoming])
+    expect (here.seated(), here.statuses()) == ("Ann Bob Cy Di Ed", [:held, :upcoming, :upcoming])
     expect tab.is_visible(look_again)
     expect warnings_in(tab)
       == about_buses
         + ["School lunches", "The majority: Ann, Bob, and Pat.", "1 meeting would be called off."]
 
     tab.click("Confirm and save")
-    expect (seated(here), statuses(here))
+    expect (here.seated(), here.statuses())
       == ("Ann Bob Cy Di Pat", [:held, :called_off, :called_off])
     tab.click("Topics")
     expect tab.texts(css(".standing p"))[0] == "No private meetings were held"
@@ -145,9 +136,9 @@ test "nothing is saved if anything else that the warning says has changed" with 
     }
 
     tab.click("Confirm and save")
-    expect (seated(here), warnings_in(tab)) == ("Ann Bob Cy Di Ed", now_shown)
+    expect (here.seated(), warnings_in(tab)) == ("Ann Bob Cy Di Ed", now_shown)
     tab.click("Confirm and save")
-    expect seated(here) == "Ann Bob Cy Di Pat"
+    expect here.seated() == "Ann Bob Cy Di Pat"
   })
 }
 
@@ -174,7 +165,7 @@ test "confirming doesn't undo a board that another clerk has saved meanwhile" wi
     seat(here.clerk, ["ann", "bob", "cy", "di", "rae"])
     wait(5s)
     tab.click("Confirm and save")
-    expect (seated(here), statuses(here)) == ("Ann Bob Cy Di Rae", [:held, :upcoming])
+    expect (here.seated(), here.statuses()) == ("Ann Bob Cy Di Rae", [:held, :upcoming])
     expect tab.count(css("dialog")) == 0
   })
 }
@@ -186,7 +177,7 @@ test "a confirmation whose reply is lost is saved once" with test_tabs {
     tab.set_network(each(:lost_request(1), :lost_reply(1), :repeat(5s)))
     tab.click("Confirm and save")
     wait(45s)
-    expect tab.is_visible("Change the board") and seated(here) == "Ann Bob Cy Di Pat"
+    expect tab.is_visible("Change the board") and here.seated() == "Ann Bob Cy Di Pat"
     expect mail.all().size == 2
   })
 }
@@ -244,7 +235,7 @@ test "it takes no request, and keeps its title and its old board, until it's clo
     tab.click("Close topic")
     tab.click("Close it for good")
     expect tab.has_text(css("main"), "The clerk closed this topic on March 15, 2027.")
-    expect chains_in(tab) == ["Cy and Di", "2 of 5"] and statuses(here) == [:held, :called_off]
+    expect chains_in(tab) == ["Cy and Di", "2 of 5"] and here.statuses() == [:held, :called_off]
     wait(1m)
     expect mail.all().is_empty()
 
@@ -261,7 +252,7 @@ test "the clerk alone sees who made the majority, though its meetings were calle
     here.book("Ann Pat")
     here.clerk.send(Server.changes.cancel(Seen.of(first_booking(here.clerk))))
     here.book("Cy Pat", hours: 1)
-    here.book("Di Pat", hours: 24 * 7)
+    here.book("Di Pat", hours: next_week)
     wait(2h)
     tab = put_pat_in_eds_place(here)
     tab.click("Confirm and save")

@@ -2,21 +2,19 @@
 import calls { Edit, Seen }
 import test_tabs { css }
 import server/scenarios { stored_rows, wait }
-import ./board { seat }
-import ./changes { first_booking }
+import ./changes
 import ./entering { begin_entering, effect_on }
-import ./helpers/mailbag { watch_mail }
 import ./main { play }
-import ./meetings { own_meetings }
 import ./oversight
-import ./reports { reports_for }
+import ./reports
 import ./state { Plan }
 import ./topics
-import ./town { Town, town }
+import ./helpers/book { first_booking, own_meetings, reports_for, seat }
+import ./helpers/mailbag { watch_mail }
+import ./helpers/town { Town, next_week, town }
 
 with scenarios
 
-const next_week = 24 * 7
 const list_it_first = "The board has to be listed first."
 
 // This confirms no warning, so it fails if there is one.

@@ -1,38 +1,17 @@
 import calls { Edit, Seen }
 import tasks
 import test_tabs { BrowserTab, css }
-import server/scenarios { TestClient, kill, start, wait }
-import ./changes { first_booking }
-import ./helpers/mailbag { entered_mail, watch_mail }
+import server/scenarios { kill, start, wait }
+import ./changes
 import ./main { play }
-import ./meetings { own_meetings }
 import ./oversight
-import ./people { id_of }
-import ./reports { reports_for }
-import ./town { Town, plan_in, town }
+import ./people
+import ./helpers/accounts { id_of }
+import ./helpers/book { enter_as_shown, first_booking, own_meetings, reports_for, spelled }
+import ./helpers/mailbag { entered_mail, watch_mail }
+import ./helpers/town { Town, next_week, plan_in, town, town_where_met }
 
 with scenarios
-
-pub fn enter_as_shown(clerk: TestClient, topic_id: Str, id: Str) {
-  shown = clerk.send(Server.entering.effect(topic_id, id))
-  clerk.send(Server.entering.enter(topic_id, id, shown.digest))
-}
-
-// These people have met about the buses.
-pub fn town_where_met(meetings: [Str]) -> Town {
-  here = town()
-  for names in meetings { here.book(names, hours: 1) }
-  wait(2h)
-  here
-}
-
-fn spelled(people: [Person]) -> Text { people.map(it => copy it.name).join(" ") }
-
-// The chains on buses, as in "Ann Bob Pat: 2".
-pub fn chains_on_buses(here: Town) -> List<Text> {
-  found = here.clerk.send(Server.oversight.chains(here.buses)).chains
-  found.map(it => "{spelled(it.people)}: {it.board_members}").sorted()
-}
 
 // Who makes a breach, if anyone does, and who is in each meeting that would be called off.
 fn effect_in(here: Town, id: Str) -> (Text, List<Text>) {
@@ -45,9 +24,9 @@ test "an entered call counts like any held meeting, and can't be changed" {
     here = town_where_met(["Ann Pat"])
     (bob, cy) = (here.join("Bob"), here.join("Cy"))
     id = here.report(bob, "Bob Pat")
-    expect chains_on_buses(here) == ["Ann Pat: 1"] and effect_in(here, id) == ("", [])
+    expect here.chains() == ["Ann Pat: 1"] and effect_in(here, id) == ("", [])
     enter_as_shown(here.clerk, here.buses, id)
-    expect chains_on_buses(here) == ["Ann Bob Pat: 2"] and reports_for(bob) == ["Bob Pat entered"]
+    expect here.chains() == ["Ann Bob Pat: 2"] and reports_for(bob) == ["Bob Pat entered"]
 
     call = first_booking(bob)
     later = Edit.of(call.plan, plan_in(48))
@@ -82,14 +61,14 @@ test "upcoming meetings are taken in the order that they were booked, and called
     expect mail.first_lines_to("cy") == [called_off]
     expect mail.first_lines_to("rae") == [called_off, entered_mail]
     expect mail.all().size == 5  // with Pat's and Quinn's
-    expect chains_on_buses(here) == ["Ann Bob Pat Quinn Rae: 2", "Di Ed: 2"]
+    expect here.chains() == ["Ann Bob Pat Quinn Rae: 2", "Di Ed: 2"]
 
     quinn.send(Server.changes.cancel(Seen.of(own_meetings(quinn)[1].booking)))
     expect rae.send(Server.changes.cancel(Seen.of(displaced))) fails e
       and e.message == "This meeting was called off."
     wait(24h * 5)
     expect own_meetings(rae).map(it => it.status) == [:held, :called_off]
-    expect chains_on_buses(here) == ["Ann Pat Quinn Rae: 1", "Di Ed: 2"]
+    expect here.chains() == ["Ann Pat Quinn Rae: 1", "Di Ed: 2"]
     expect here.ask(rae, "Rae Cy") is :accepted
   })
 }
@@ -105,7 +84,7 @@ test "a meeting that's called off doesn't count against a later one, and nobody 
     enter_as_shown(here.clerk, here.buses, id)
     wait(1m)
     expect mail.to("cy").size == 1
-    expect chains_on_buses(here) == ["Ann Bob Pat Quinn: 2", "Cy Rae: 1"]
+    expect here.chains() == ["Ann Bob Pat Quinn: 2", "Cy Rae: 1"]
   })
 }
 
@@ -122,7 +101,7 @@ test "a member can't enter a report or see what that would do, and nor is a dism
     here.clerk.send(Server.reports.dismiss(here.buses, id, "Not so"))
     expect here.clerk.send(Server.entering.enter(here.buses, id, digest)) fails e
       and e.message == "This report has already been entered or dismissed."
-    expect chains_on_buses(here).is_empty()
+    expect here.chains().is_empty()
   })
 }
 
@@ -132,7 +111,7 @@ test "a report is entered though its sender has since been disabled" {
     id = here.report(here.join("Bob"), "Bob Pat")
     here.clerk.send(Server.people.set_disabled(id_of(here.clerk, "bob"), true))
     enter_as_shown(here.clerk, here.buses, id)
-    expect chains_on_buses(here) == ["Bob Pat: 1"]
+    expect here.chains() == ["Bob Pat: 1"]
   })
 }
 
@@ -210,7 +189,7 @@ test "nothing is saved if what an entry would do has changed, and it's shown aga
     (bob, cy) = (here.join("Bob"), here.join("Cy"))
     _ = here.report(bob, "Bob Pat")
     tab = begin_entering(here)
-    expect here.ask(cy, "Cy Pat", hours: 24 * 7) is :accepted
+    expect here.ask(cy, "Cy Pat", hours: next_week) is :accepted
     wait(5s)
     expect not tab.is_visible(look_again)
     tab.click("Confirm and enter")

@@ -3,17 +3,16 @@ import calls { Edit, Seen }
 import test_server
 import test_tabs { BrowserTab, css, role }
 import server/scenarios { stored_rows, wait }
-import ./account { joined }
-import ./board { seat }
-import ./changes { first_booking }
-import ./helpers/mailbag { watch_mail }
+import ./changes
 import ./main { play }
-import ./meetings { own_meetings }
 import ./oversight
-import ./people { id_of }
+import ./people
 import ./state { Plan }
-import ./topics { close_topic, titled }
-import ./town { Town, town }
+import ./topics
+import ./helpers/accounts { id_of, joined }
+import ./helpers/book { close_topic, first_booking, own_meetings, seat, titled }
+import ./helpers/mailbag { watch_mail }
+import ./helpers/town { Town, next_week, town }
 
 with scenarios
 
@@ -35,7 +34,7 @@ test "a meeting is canceled again at the first try, after its first cancellation
   play(() => {
     here = town()
     pat = here.join("Pat")
-    expect here.ask(pat, "Pat Ann", hours: 24 * 7) is :accepted
+    expect here.ask(pat, "Pat Ann", hours: next_week) is :accepted
     wait(1m)
     (tab, mail) = (pat.open_tab("/meetings"), watch_mail())
     lose_the_replies(tab, () => cancel_in(tab))
@@ -59,7 +58,7 @@ test "a put-back that's pressed again on the same card counts once toward the da
   play(() => {
     here = town()
     pat = here.join("Pat")
-    expect here.ask(pat, "Pat Ann Bob", hours: 24 * 7) is :accepted
+    expect here.ask(pat, "Pat Ann Bob", hours: next_week) is :accepted
     pat.send(Server.changes.cancel(Seen.of(first_booking(pat))))
     here.book("Pat Cy")
     tab = pat.open_tab("/meetings")
@@ -89,7 +88,7 @@ type Change =
 // Pat has a meeting with Ann, and Sam has asked to join.
 fn town_for(change: Change) -> Town {
   (here, _) = (town(), joined("sam"))
-  here.book("Pat Ann", hours: 24 * 7)
+  here.book("Pat Ann", hours: next_week)
   if change is :put_back { undo(here, change) }
   here
 }

@@ -5,13 +5,13 @@ import server/scenarios {
   Behavior, PeerResponse, TestClient, anonymous, becomes_true, checkpoint, kill, power_loss,
   send_sigterm, set_peer, set_peer_behavior, start, wait,
 }
-import ./changes { first_booking }
-import ./helpers/mailbag { Mail, watch_mail }
+import ./changes
 import ./main { play }
-import ./meetings { own_meetings }
 import ./reports
 import ./reset
-import ./town { Town, town }
+import ./helpers/book { first_booking, own_meetings }
+import ./helpers/mailbag { Mail, watch_mail }
+import ./helpers/town { Town, next_week, town }
 
 with scenarios
 
@@ -79,7 +79,7 @@ test "a link to reset a password doesn't wait behind a mail that's put off" {
     wait(1m)
     mail = watch_mail()
     answer_mail_to("di", 451)
-    here.book("Di Pat", hours: 24 * 7)
+    here.book("Di Pat", hours: next_week)
     wait(1s)
     mend_the_relay()
     here.clerk.send(Server.changes.cancel(Seen.of(first_booking(di))))

@@ -1,17 +1,15 @@
 import calls { Seen }
 import test_tabs { BrowserTab, css }
-import server/scenarios { TestClient, wait }
+import server/scenarios { wait }
 import ./board { pick }
-import ./changes { first_booking }
+import ./changes
 import ./main { play }
-import ./people { id_of }
-import ./town { town }
+import ./people
+import ./helpers/accounts { id_of }
+import ./helpers/book { first_booking, own_meetings }
+import ./helpers/town { town }
 
 with scenarios
-
-pub fn own_meetings(member: TestClient) -> List<ListedMeeting> {
-  member.send(Server.meetings.mine())
-}
 
 // Fills in the request form for a meeting about the buses, on the scene's second day.
 pub fn fill_request(tab: BrowserTab, field: Str, names: [Str]) {

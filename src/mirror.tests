@@ -1,21 +1,21 @@
 // Sends the model's actions to the real server, and checks that it shows what the model holds.
 import calls { Edit, Seen }
 import server/scenarios { TestClient, wait }
-import ./account { signed_in }
-import ./address { change_email }
 import ./board { Person }
 import ./causes
 import ./changes
 import ./entering { CalledOff, Effect }
-import ./meetings { Booking, own_meetings }
+import ./meetings { Booking }
 import ./model { Action, Booked, Foreseen, Model, Outcome, Warned, everyone, first_clerk, up_to }
 import ./oversight { Standing, Warning }
 import ./people
 import ./reports
 import ./requests
 import ./state { Plan }
-import ./topics { ClosingEffect, titled }
-import ./town { Town, town }
+import ./topics { ClosingEffect }
+import ./helpers/accounts { change_email, signed_in }
+import ./helpers/book { own_meetings, titled }
+import ./helpers/town { Town, town }
 
 // The ids of the topics, the booked meetings and the reports are in the model's order.
 pub data Mirror {

@@ -2,10 +2,10 @@
 // generated histories of all that can be done to an account, and checks the names after each step.
 import calls { Edit }
 import server/scenarios { TestClient, start }
-import ./account { joined, signed_in }
 import ./main { play }
 import ./people { Account }
 import ./state { UserName }
+import ./helpers/accounts { joined, signed_in }
 
 with scenarios
 

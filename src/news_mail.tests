@@ -1,13 +1,13 @@
 import calls { Edit, Seen }
 import server/scenarios { wait }
-import ./account { joined }
-import ./changes { first_booking }
-import ./helpers/mailbag { watch_mail }
+import ./changes
 import ./main { play }
-import ./people { id_of }
+import ./people
 import ./state { Plan }
-import ./topics { close_topic }
-import ./town { plan_in, town }
+import ./helpers/accounts { id_of, joined }
+import ./helpers/book { close_topic, first_booking }
+import ./helpers/mailbag { watch_mail }
+import ./helpers/town { next_week, plan_in, town }
 
 with scenarios
 
@@ -76,14 +76,14 @@ test "a disabled guest still counts, but isn't told of a move, even once they're
   play(() => {
     here = town()
     (pat, _) = (here.join("Pat"), here.join("Bob"))
-    expect here.ask(pat, "Pat Ann Bob", hours: 24 * 7) is :accepted
+    expect here.ask(pat, "Pat Ann Bob", hours: next_week) is :accepted
     (booking, bob_id) = (first_booking(pat), id_of(here.clerk, "bob"))
     here.clerk.send(Server.people.set_disabled(bob_id, true))
     in_the_gym = Plan { ..booking.plan, place: "Gym" }
     move = Server.changes.move(here.buses, booking.id, Edit.of(booking.plan, in_the_gym))
     expect who_is_told(() => _ = pat.send(move)) == ["ann: One of your meetings has changed"]
     expect first_booking(pat).plan == in_the_gym
-    expect here.ask(pat, "Pat Cy", hours: 24 * 7) is :would_be_majority
+    expect here.ask(pat, "Pat Cy", hours: next_week) is :would_be_majority
     expect who_is_told(() => {
       here.clerk.send(Server.people.set_disabled(bob_id, false))
       wait(1h)

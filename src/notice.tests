@@ -4,16 +4,17 @@ import test_tabs { css }
 import server/saved_state
 import server/scenarios { TestClient, becomes_true, wait }
 import ./answers { Answer }
-import ./changes { first_booking }
+import ./changes
 import ./checks
-import ./helpers/mailbag { watch_mail }
 import ./main { play }
-import ./meetings { Booking, fill_request, own_meetings }
+import ./meetings { Booking, fill_request }
 import ./oversight
 import ./requests
 import ./roles { Role }
 import ./state { Plan }
-import ./town { Town, town }
+import ./helpers/book { first_booking, own_meetings }
+import ./helpers/mailbag { watch_mail }
+import ./helpers/town { Town, town }
 
 with scenarios
 

@@ -1,13 +1,12 @@
 import calls { Seen }
 import test_tabs { BrowserTab, css }
 import server/scenarios { becomes_true, wait }
-import ./board { pick, seat }
-import ./main { play }
-import ./meetings { own_meetings }
-import ./topics { close_topic }
-import ./town { Town, plan_in, town }
+import ./board { pick }
 import ./changes
+import ./main { play }
 import ./requests
+import ./helpers/book { close_topic, own_meetings, seat }
+import ./helpers/town { Town, plan_in, town }
 
 with scenarios
 

@@ -1,28 +1,17 @@
 import tasks
 import test_tabs { css, open_tab }
-import server/scenarios { TestClient, anonymous, becomes_true, start }
-import ./account { join_by_form, joined, signed_in }
-import ./board { seat }
-import ./helpers/mailbag { watch_mail }
-import ./topics { titled }
+import server/scenarios { anonymous, becomes_true, start }
+import ./account { join_by_form }
+import ./board
 import ./main { play }
 import ./people
 import ./reset
+import ./topics
+import ./helpers/accounts { id_of, invited, joined, signed_in }
+import ./helpers/book { seat, titled }
+import ./helpers/mailbag { watch_mail }
 
 with scenarios
-
-// Returns a member whom the clerk has invited, and their account's id.
-pub fn invited(name: Str) -> (TestClient, Text) {
-  (clerk, mail) = (signed_in("clerk"), watch_mail())
-  clerk.send(Server.people.invite(name, "{name}@example.com"))
-  anonymous().send(Server.reset.set_password(mail.code_for(name), "a-password"))
-  (signed_in(name), id_of(clerk, name))
-}
-
-pub fn id_of(clerk: TestClient, name: Str) -> Text {
-  everyone = clerk.send(Server.people.list())
-  copy (everyone.first_where(it => it.email == "{name}@example.com") else panic("not listed")).id
-}
 
 test "the clerk invites someone, appoints them, demotes them, and disables them" with test_tabs {
   play(() => {

@@ -6,11 +6,12 @@ import unicode
 import server/scenarios { wait }
 import ./board { pick }
 import ./main { play }
-import ./meetings { fill_request, own_meetings }
-import ./people
-import ./reports { fill_report, reports_for }
-import ./town { Town, town }
+import ./meetings { fill_request }
 import ./oversight
+import ./people
+import ./reports { fill_report }
+import ./helpers/book { own_meetings, reports_for }
+import ./helpers/town { Town, next_week, town }
 
 with scenarios
 
@@ -70,15 +71,11 @@ fn says_not_picked(tab: BrowserTab, typed: Str) -> Bool {
   tab.has_text(css("main form"), "“{typed}” hasn't been picked.")
 }
 
-fn board_of(here: Town) -> List<Text> {
-  here.clerk.send(Server.board.roster()).members.map(it => copy it.name)
-}
-
 test "a request waits until a typed name is picked or cleared" with test_tabs {
   is_picked = each(true, false)
   play(() => {
     here = town()
-    here.book("Bob Cy", hours: 24 * 7)
+    here.book("Bob Cy", hours: next_week)
     pat = here.join("Pat")
     tab = pat.open_tab("/request")
     pick(tab, guests, ["Ann"])
@@ -132,11 +129,11 @@ test "nor is the board" with test_tabs {
     tab.type("Board members", "Rae")
     tab.press("tab")
     tab.click("Save the board")
-    expect board_of(here) == ["Ann", "Bob", "Cy", "Di", "Ed"] and says_not_picked(tab, "Rae")
+    expect here.seated() == "Ann Bob Cy Di Ed" and says_not_picked(tab, "Rae")
 
     pick(tab, "Board members", ["Rae"])
     tab.click("Save the board")
-    expect board_of(here) == ["Ann", "Bob", "Cy", "Di", "Rae"]
+    expect here.seated() == "Ann Bob Cy Di Rae"
   })
 }
 

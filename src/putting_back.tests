@@ -4,21 +4,21 @@ import tasks
 import test_tabs { css }
 import server/scenarios { TestClient, kill, start, wait }
 import ./answers { Answer }
-import ./changes { first_booking }
-import ./entering { chains_on_buses, enter_as_shown, town_where_met }
-import ./helpers/mailbag { watch_mail }
+import ./changes
+import ./entering
 import ./main { play }
-import ./meetings { Booking, own_meetings }
+import ./meetings { Booking }
 import ./oversight
-import ./people { id_of }
+import ./people
 import ./requests
 import ./state { Plan }
-import ./topics { close_topic }
-import ./town { Town, plan_in, town }
+import ./helpers/accounts { id_of }
+import ./helpers/book { close_topic, enter_as_shown, first_booking, own_meetings }
+import ./helpers/mailbag { watch_mail }
+import ./helpers/town { Town, next_week, plan_in, town, town_where_met }
 
 with scenarios
 
-const next_week = 24 * 7
 const not_yours = "Only the clerk, or whoever requested a meeting and canceled it, can put it back."
 const put_back_mail = "One of your meetings has been put back. If you can't attend, bow out before it begins, or it will count."
 
@@ -66,7 +66,7 @@ test "whoever canceled their own meeting puts the same one back, as often as the
     expect link.ends_with("/meetings")
     kill()
     start([])
-    expect chains_on_buses(here) == ["Ann Pat: 1"]
+    expect here.chains() == ["Ann Pat: 1"]
     for member in [copy pat, ann] {
       expect own_meetings(member).map(it => (copy it.booking, it.status, copy it.put_back?.by))
         == [(booking, :upcoming, "Pat")]

@@ -1,23 +1,18 @@
 import calls { Edit, Seen }
 import test_tabs { BrowserTab, css }
-import server/scenarios { TestClient, wait }
+import server/scenarios { wait }
 import ./board { pick }
-import ./changes { first_booking }
-import ./helpers/mailbag { watch_mail }
+import ./changes
 import ./main { play }
-import ./people { id_of }
-import ./topics { close_topic }
-import ./town { Town, plan_in, town }
 import ./meetings
+import ./people
+import ./topics
+import ./helpers/accounts { id_of }
+import ./helpers/book { close_topic, first_booking, reports_for }
+import ./helpers/mailbag { watch_mail }
+import ./helpers/town { next_week, plan_in, town }
 
 with scenarios
-
-// Each report that someone sees, as in "Bob Pat waiting".
-pub fn reports_for(viewer: TestClient) -> List<Text> {
-  viewer.send(Server.reports.list()).map(report => {
-    "{report.people.map(it => copy it.name).join(" ")} {report.status.name}"
-  })
-}
 
 test "only the clerk and the people in a report see it, and are mailed a bare link" {
   play(() => {
@@ -165,7 +160,7 @@ test "a waiting report counts for nothing, and its people see why it was dismiss
     here = town()
     (ann, bob, rae) = (here.join("Ann"), here.join("Bob"), here.join("Rae"))
     id = here.report(rae, "Rae Ann Bob")
-    expect here.ask(ann, "Ann Cy", hours: 24 * 7) is :accepted
+    expect here.ask(ann, "Ann Cy", hours: next_week) is :accepted
     expect rae.open_tab("/reports").count(css(".actions")) == 0
     expect rae.send(Server.reports.dismiss(here.buses, id, "Oops")) fails e
       and e.message == "Only the clerk can enter or dismiss a report."

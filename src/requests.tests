@@ -1,10 +1,10 @@
 import tasks
 import server/scenarios { anonymous, kill, start, wait }
-import ./account { joined, signed_in }
-import ./board { seat }
 import ./main { play }
-import ./people { id_of }
-import ./town { plan_in, town }
+import ./people
+import ./helpers/accounts { id_of, joined }
+import ./helpers/book { seat }
+import ./helpers/town { plan_in, town }
 
 with scenarios
 

@@ -1,8 +1,9 @@
 import test_tabs { open_tab }
 import server/scenarios { anonymous }
-import ./account { joined, sign_in_by_form }
-import ./helpers/mailbag { watch_mail }
+import ./account { sign_in_by_form }
 import ./main { play }
+import ./helpers/accounts { joined }
+import ./helpers/mailbag { watch_mail }
 
 test "a mailed link replaces a forgotten password, and works once" with scenarios, test_tabs {
   play(() => {

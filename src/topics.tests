@@ -1,20 +1,14 @@
 import test_tabs { css }
-import server/scenarios { TestClient, anonymous, wait }
-import ./account { joined, signed_in }
-import ./changes { first_booking }
+import server/scenarios { anonymous, wait }
+import ./changes
 import ./main { play }
-import ./meetings { fill_request, own_meetings }
-import ./people { invited }
-import ./town { plan_in, town }
+import ./meetings { fill_request }
 import ./requests
+import ./helpers/accounts { invited, joined, signed_in }
+import ./helpers/book { close_topic, first_booking, own_meetings, titled }
+import ./helpers/town { plan_in, town }
 
 with scenarios
-
-pub fn titled(title: Title) -> Details { Details { title, summary: "" } }
-
-pub fn close_topic(clerk: TestClient, id: Str) {
-  clerk.send(Server.topics.close(Seen.of(clerk.send(Server.topics.closing_effect(id))), ""))
-}
 
 test "the clerk adds topics, and a member sees the newest first" with test_tabs {
   play(() => {
