@@ -1,17 +1,11 @@
-import test_tabs { BrowserTab, css, role }
+import test_tabs { css, role }
 import server/scenarios { TestClient }
 import ./main { play }
 import ./helpers/accounts { id_of, invited, joined, signed_in }
 import ./helpers/book { seat }
+import ./helpers/screens { pick }
 
 with scenarios
-
-pub fn pick(tab: BrowserTab, field: Str, names: [Str]) {
-  for name in names {
-    tab.type(field, name)
-    tab.click(css("[role=option]", showing: name))
-  }
-}
 
 fn invite_all(clerk: TestClient, names: [Str]) {
   for name in names { clerk.send(Server.people.invite(name, "{name}@example.com")) }

@@ -2,11 +2,10 @@
 import calls { Edit }
 import test_tabs { BrowserTab, css }
 import server/scenarios { kill, start, wait }
-import ./board { pick }
-import ./entering { begin_entering, effect_on }
 import ./main { play }
 import ./helpers/book { close_topic, enter_as_shown, reports_for, seat, titled }
 import ./helpers/mailbag { entered_mail, watch_mail }
+import ./helpers/screens { begin_entering, effect_on, put_pat_in_eds_place }
 import ./helpers/town { Town, next_week, plan_in, town, town_where_met }
 
 with scenarios
@@ -135,10 +134,7 @@ test "if it's entered before the election, it's the election that makes the majo
     enter_as_shown(here.clerk, here.buses, here.report(here.clerk, "Cy Di Pat"))
     expect here.chains() == ["Cy Di Pat: 2"] and here.statuses() == [:held]
     tab = here.clerk.open_tab("/board")
-    tab.click("Change the board")
-    tab.click("Remove: Ed")
-    pick(tab, "Board members", ["Pat"])
-    tab.click("Save the board")
+    put_pat_in_eds_place(tab)
     tab.click("Confirm and save")
 
     tab.visit("/topics/{here.buses}")

@@ -2,14 +2,13 @@
 import calls { Edit }
 import test_tabs { BrowserTab, css }
 import server/scenarios { wait }
-import ./board { pick }
-import ./elections { look_again }
 import ./main { play }
 import ./people
 import ./requests
 import ./state { Plan }
 import ./topics
 import ./helpers/book { reports_for, titled }
+import ./helpers/screens { look_again, put_pat_in_eds_place }
 import ./helpers/town { Town, next_week, plan_in, town, town_where_met }
 
 with scenarios
@@ -50,13 +49,6 @@ fn add_topics(here: Town, titles: [Text]) {
     request = Server.requests.send(id, here.group("Ann Bob Pat"), plan_in(next_week))
     expect here.clerk.send(request) is :accepted
   }
-}
-
-fn put_pat_in_eds_place(tab: BrowserTab) {
-  tab.click("Change the board")
-  tab.click("Remove: Ed")
-  pick(tab, "Board members", ["Pat"])
-  tab.click("Save the board")
 }
 
 const breach = "This is a breach by Ann, Bob, and Cy."

@@ -3,15 +3,14 @@ import calls { Edit, Seen }
 import test_tabs { BrowserTab, css }
 import server/scenarios { kill, start, wait }
 import ./answers { Answer }
-import ./board { pick }
 import ./causes
 import ./changes
 import ./main { play }
-import ./meetings { fill_request }
 import ./requests
 import ./topics
 import ./helpers/book { close_topic, first_booking, reports_for, seat, titled }
 import ./helpers/mailbag { watch_mail }
+import ./helpers/screens { fill_in, look_again, put_pat_in_eds_place }
 import ./helpers/town { Town, next_week, plan_in, town }
 
 with scenarios
@@ -25,12 +24,9 @@ fn before_the_election() -> Town {
   here
 }
 
-fn put_pat_in_eds_place(here: Town) -> BrowserTab {
+fn begin_the_election(here: Town) -> BrowserTab {
   tab = here.clerk.open_tab("/board")
-  tab.click("Change the board")
-  tab.click("Remove: Ed")
-  pick(tab, "Board members", ["Pat"])
-  tab.click("Save the board")
+  put_pat_in_eds_place(tab)
   tab
 }
 
@@ -52,7 +48,7 @@ test "the clerk confirms an election, and the other topics go by the new board" 
   play(() => {
     here = before_the_election()
     mail = watch_mail()
-    tab = put_pat_in_eds_place(here)
+    tab = begin_the_election(here)
     expect warnings_in(tab) == about_buses and not tab.is_visible(look_again)
     tab.click("Go back")
     expect (here.seated(), here.statuses()) == ("Ann Bob Cy Di Ed", [:held, :upcoming])
@@ -79,7 +75,7 @@ test "the clerk can go back, cancel the meeting that's in the way, and save with
   play(() => {
     here = town()
     _ = ask_about_lunch(here, "Cy Di Pat")
-    tab = put_pat_in_eds_place(here)
+    tab = begin_the_election(here)
     expect warnings_in(tab) == ["School lunches"] + about_buses[1..]
     tab.click("Go back")
     here.clerk.send(Server.changes.cancel(Seen.of(first_booking(here.clerk))))
@@ -89,12 +85,10 @@ test "the clerk can go back, cancel the meeting that's in the way, and save with
   })
 }
 
-pub const look_again = "Something has changed, so nothing was saved. Look again."
-
 test "a request that arrives while the clerk reads the warning is added to it" with test_tabs {
   play(() => {
     here = before_the_election()
-    (pat, tab) = (here.join("Pat"), put_pat_in_eds_place(here))
+    (pat, tab) = (here.join("Pat"), begin_the_election(here))
     request = Server.requests.send(here.lunches, here.group("Pat Ann Bob"), plan_in(next_week))
     expect pat.send(request) is :accepted
     wait(5s)
@@ -118,7 +112,7 @@ test "nothing is saved if anything else that the warning says has changed" with 
   play(() => {
     here = town()
     here.book("Cy Di Pat", hours: 1)
-    tab = put_pat_in_eds_place(here)
+    tab = begin_the_election(here)
     expect warnings_in(tab) == about_buses
     now_shown: List<Text> = match what {
       "grows" => {
@@ -146,7 +140,7 @@ test "the warning says how many reports would lapse, even one that has just come
   play(() => {
     here = before_the_election()
     _ = here.report(here.clerk, "Ed Rae")
-    tab = put_pat_in_eds_place(here)
+    tab = begin_the_election(here)
     expect warnings_in(tab) == about_buses + ["1 report would lapse."]
     _ = here.report(here.clerk, "Bob Rae")
     tab.click("Confirm and save")
@@ -161,7 +155,7 @@ test "the warning says how many reports would lapse, even one that has just come
 test "confirming doesn't undo a board that another clerk has saved meanwhile" with test_tabs {
   play(() => {
     here = before_the_election()
-    tab = put_pat_in_eds_place(here)
+    tab = begin_the_election(here)
     seat(here.clerk, ["ann", "bob", "cy", "di", "rae"])
     wait(5s)
     tab.click("Confirm and save")
@@ -173,7 +167,7 @@ test "confirming doesn't undo a board that another clerk has saved meanwhile" wi
 test "a confirmation whose reply is lost is saved once" with test_tabs {
   play(() => {
     here = before_the_election()
-    (tab, mail) = (put_pat_in_eds_place(here), watch_mail())
+    (tab, mail) = (begin_the_election(here), watch_mail())
     tab.set_network(each(:lost_request(1), :lost_reply(1), :repeat(5s)))
     tab.click("Confirm and save")
     wait(45s)
@@ -186,7 +180,7 @@ test "a confirmation whose reply is lost is saved once" with test_tabs {
 
 fn after_the_election() -> Town {
   here = before_the_election()
-  tab = put_pat_in_eds_place(here)
+  tab = begin_the_election(here)
   tab.click("Confirm and save")
   tab.close()
   here
@@ -254,7 +248,7 @@ test "the clerk alone sees who made the majority, though its meetings were calle
     here.book("Cy Pat", hours: 1)
     here.book("Di Pat", hours: next_week)
     wait(2h)
-    tab = put_pat_in_eds_place(here)
+    tab = begin_the_election(here)
     tab.click("Confirm and save")
     tab.click("Topics")
     expect tab.texts(css(".standing p"))[1] == "1 meeting in 1 chain. The fullest has 1 of 5."
@@ -294,8 +288,8 @@ test "a form that was open says that its topic has become public only" with test
   play(() => {
     here = before_the_election()
     tab = here.join("Rae").open_tab("/request")
-    fill_request(tab, "Who else will attend?", ["Bob"])
-    put_pat_in_eds_place(here).click("Confirm and save")
+    fill_in(tab, :request, "Who else will attend?", ["Bob"])
+    begin_the_election(here).click("Confirm and save")
     wait(5s)
     expect tab.has_text(css("aside"), "Public only since March 1, 2027.")
     tab.click("Send the request")

@@ -3,7 +3,6 @@ import calls { Edit, Seen }
 import test_tabs { css }
 import server/scenarios { stored_rows, wait }
 import ./changes
-import ./entering { begin_entering, effect_on }
 import ./main { play }
 import ./oversight
 import ./reports
@@ -11,6 +10,7 @@ import ./state { Plan }
 import ./topics
 import ./helpers/book { first_booking, own_meetings, reports_for, seat }
 import ./helpers/mailbag { watch_mail }
+import ./helpers/screens { begin_entering, effect_on }
 import ./helpers/town { Town, next_week, town }
 
 with scenarios

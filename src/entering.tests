@@ -1,6 +1,6 @@
 import calls { Edit, Seen }
 import tasks
-import test_tabs { BrowserTab, css }
+import test_tabs { css }
 import server/scenarios { kill, start, wait }
 import ./changes
 import ./main { play }
@@ -9,6 +9,7 @@ import ./people
 import ./helpers/accounts { id_of }
 import ./helpers/book { enter_as_shown, first_booking, own_meetings, reports_for, spelled }
 import ./helpers/mailbag { entered_mail, watch_mail }
+import ./helpers/screens { begin_entering, effect_on, look_again }
 import ./helpers/town { Town, next_week, plan_in, town, town_where_met }
 
 with scenarios
@@ -140,19 +141,7 @@ test "of two entries that two clerks confirm at once, just one is saved" {
 
 // ## On the page
 
-// The clerk presses Enter on the report that has waited longest.
-pub fn begin_entering(here: Town) -> BrowserTab {
-  tab = here.clerk.open_tab("/reports")
-  tab.click(css("#waiting > li:first-child button", text: "Enter"))
-  tab
-}
-
-pub fn effect_on(tab: BrowserTab) -> List<Text> {
-  tab.texts(css("#effect strong, #effect > p:not(:first-child), #effect li"))
-}
-
 const harmless = "It would become a held meeting."
-const look_again = "Something has changed, so nothing was saved. Look again."
 
 test "the clerk enters a call, and its card and the diagram mark it as late" with test_tabs {
   play(() => {

@@ -1,23 +1,15 @@
 import calls { Seen }
-import test_tabs { BrowserTab, css }
+import test_tabs { css }
 import server/scenarios { wait }
-import ./board { pick }
 import ./changes
 import ./main { play }
 import ./people
 import ./helpers/accounts { id_of }
 import ./helpers/book { first_booking, own_meetings }
+import ./helpers/screens { fill_in, pick }
 import ./helpers/town { town }
 
 with scenarios
-
-// Fills in the request form for a meeting about the buses, on the scene's second day.
-pub fn fill_request(tab: BrowserTab, field: Str, names: [Str]) {
-  tab.type("Topic", "Bus routes")
-  pick(tab, field, names)
-  tab.type("When", "2027-03-02T16:30")
-  tab.type("Where", "Library")
-}
 
 test "a parent requests a meeting, and just the people in it see it" with test_tabs {
   play(() => {
@@ -25,7 +17,7 @@ test "a parent requests a meeting, and just the people in it see it" with test_t
     tab = here.join("Pat").open_tab("/meetings")
     expect tab.is_visible("You have no meetings coming up.")
     tab.click("Request a meeting")
-    fill_request(tab, "Who else will attend?", ["Quinn", "Ann"])
+    fill_in(tab, :request, "Who else will attend?", ["Quinn", "Ann"])
     expect tab.has_text(css(".head-count"), "1 of 5 board members.")
     tab.click("Send the request")
     expect tab.address() == "/meetings"
@@ -44,7 +36,7 @@ test "a refusal says why without naming anyone, and keeps the form for another t
     here = town()
     here.book("Ann Bob Quinn")
     tab = here.join("Cy").open_tab("/request")
-    fill_request(tab, "Who else will attend?", ["Quinn"])
+    fill_in(tab, :request, "Who else will attend?", ["Quinn"])
     expect tab.has_text(css(".head-count"), "1 of 5 board members.")
     tab.click("Send the request")
     expect tab.has_text(css(".alert"), "a majority of the board (3 or more of 5)")
@@ -61,7 +53,7 @@ test "a refusal says why without naming anyone, and keeps the form for another t
 test "the form explains a meeting of one, a majority and a time that has passed" with test_tabs {
   play(() => {
     tab = town().join("Ann").open_tab("/request")
-    fill_request(tab, "Who else will attend?", [])
+    fill_in(tab, :request, "Who else will attend?", [])
     tab.click("Send the request")
     expect tab.has_text(css("form"), "A meeting needs from 2 to 6 people.")
 
@@ -77,7 +69,7 @@ test "a meeting is booked once, whatever the network does" with test_tabs {
   play(() => {
     pat = town().join("Pat")
     tab = pat.open_tab("/request")
-    fill_request(tab, "Who else will attend?", ["Ann"])
+    fill_in(tab, :request, "Who else will attend?", ["Ann"])
     tab.set_network(each(:lost_request(1), :lost_reply(1), :repeat(5s)))
     tab.click("Send the request")
     wait(45s)
@@ -140,7 +132,7 @@ test "a guest who is disabled while the form is open isn't left out of the reque
     here = town()
     pat = here.join("Pat")
     tab = pat.open_tab("/request")
-    fill_request(tab, "Who else will attend?", ["Ann", "Bob", "Cy"])
+    fill_in(tab, :request, "Who else will attend?", ["Ann", "Bob", "Cy"])
     here.clerk.send(Server.people.set_disabled(id_of(here.clerk, "cy"), true))
     wait(5s)
     tab.click("Send the request")

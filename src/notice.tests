@@ -7,13 +7,14 @@ import ./answers { Answer }
 import ./changes
 import ./checks
 import ./main { play }
-import ./meetings { Booking, fill_request }
+import ./meetings { Booking }
 import ./oversight
 import ./requests
 import ./roles { Role }
 import ./state { Plan }
 import ./helpers/book { first_booking, own_meetings }
 import ./helpers/mailbag { watch_mail }
+import ./helpers/screens { fill_in }
 import ./helpers/town { Town, town }
 
 with scenarios
@@ -118,7 +119,7 @@ test "the request form says how much notice to give" with test_tabs {
   play(() => {
     tab = town().join("Rae").open_tab("/request")
     expect tab.is_visible("Anyone but the clerk must give 24 hours' notice.")
-    fill_request(tab, "Who else will attend?", ["Ann", "Bob"])
+    fill_in(tab, :request, "Who else will attend?", ["Ann", "Bob"])
     tab.type("When", "2027-03-02T08:59")
     tab.click("Send the request")
     expect tab.has_text(css("form"), too_soon)

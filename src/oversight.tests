@@ -1,11 +1,11 @@
 import calls { Seen }
 import test_tabs { BrowserTab, css }
 import server/scenarios { becomes_true, wait }
-import ./board { pick }
 import ./changes
 import ./main { play }
 import ./requests
 import ./helpers/book { close_topic, own_meetings, seat }
+import ./helpers/screens { pick }
 import ./helpers/town { Town, plan_in, town }
 
 with scenarios

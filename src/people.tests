@@ -1,7 +1,6 @@
 import tasks
 import test_tabs { css, open_tab }
 import server/scenarios { anonymous, becomes_true, start }
-import ./account { join_by_form }
 import ./board
 import ./main { play }
 import ./people
@@ -10,6 +9,7 @@ import ./topics
 import ./helpers/accounts { id_of, invited, joined, signed_in }
 import ./helpers/book { seat, titled }
 import ./helpers/mailbag { watch_mail }
+import ./helpers/screens { join_by_form }
 
 with scenarios
 

@@ -4,13 +4,13 @@ import calls { Edit }
 import test_tabs { BrowserTab, css, role }
 import unicode
 import server/scenarios { wait }
-import ./board { pick }
+import ./board
 import ./main { play }
-import ./meetings { fill_request }
 import ./oversight
 import ./people
-import ./reports { fill_report }
+import ./reports
 import ./helpers/book { own_meetings, reports_for }
+import ./helpers/screens { fill_in, pick }
 import ./helpers/town { Town, next_week, town }
 
 with scenarios
@@ -38,7 +38,7 @@ test "a request books just the people who were picked, or nobody" with test_tabs
     if is_clerk { upset(here, :appoint_pat) }
     tab = pat.open_tab("/request")
     field = if is_clerk { "Who will attend?" } else { "Who else will attend?" }
-    fill_request(tab, field, ["Ann", "Bob", "Rae"])
+    fill_in(tab, :request, field, ["Ann", "Bob", "Rae"])
     upset(here, what)
     expect tab.count(css(".chip-remove")) == 3
 
@@ -81,7 +81,7 @@ test "a request waits until a typed name is picked or cleared" with test_tabs {
     pick(tab, guests, ["Ann"])
     tab.type(guests, "Bob")
     tab.press("tab")
-    fill_request(tab, guests, [])
+    fill_in(tab, :request, guests, [])
     tab.click("Send the request")
     expect own_meetings(pat).is_empty()
     expect here.clerk.send(Server.oversight.refusals(here.buses)).is_empty()
@@ -101,7 +101,7 @@ test "Enter books nothing while the field names someone who has no account" with
   play(() => {
     pat = town().join("Pat")
     tab = pat.open_tab("/request")
-    fill_request(tab, guests, ["Ann"])
+    fill_in(tab, :request, guests, ["Ann"])
     tab.type(guests, "Robert")
     tab.press("enter")
     expect own_meetings(pat).is_empty() and says_not_picked(tab, "Robert")
@@ -112,7 +112,7 @@ test "a report isn't saved without someone whose name is typed" with test_tabs {
   play(() => {
     here = town()
     tab = here.join("Pat").open_tab("/report")
-    fill_report(tab, "Who else was there?", ["Ann", "Bob"])
+    fill_in(tab, :report, "Who else was there?", ["Ann", "Bob"])
     tab.type("Who else was there?", "Cy")
     tab.press("tab")
     tab.click("Send the report")
@@ -204,8 +204,8 @@ test "a form saves everyone that its field shows, or says why not" (
     here = town()
     (tab, before) = (here.clerk.open_tab(form.address), saved_by(here, form))
     match form {
-      :request => fill_request(tab, form.field, ["Ann", "Bob"])
-      :report => fill_report(tab, form.field, ["Ann", "Bob"])
+      :request => fill_in(tab, :request, form.field, ["Ann", "Bob"])
+      :report => fill_in(tab, :report, form.field, ["Ann", "Bob"])
       :board => tab.click("Change the board")
     }
 

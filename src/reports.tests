@@ -1,7 +1,6 @@
 import calls { Edit, Seen }
-import test_tabs { BrowserTab, css }
+import test_tabs { css }
 import server/scenarios { wait }
-import ./board { pick }
 import ./changes
 import ./main { play }
 import ./meetings
@@ -10,6 +9,7 @@ import ./topics
 import ./helpers/accounts { id_of }
 import ./helpers/book { close_topic, first_booking, reports_for }
 import ./helpers/mailbag { watch_mail }
+import ./helpers/screens { fill_in }
 import ./helpers/town { next_week, plan_in, town }
 
 with scenarios
@@ -108,21 +108,13 @@ test "a former clerk can't see what they reported for others" {
 
 // ## On the page
 
-// Fills in a report of a call about the buses, on the day before the scene.
-pub fn fill_report(tab: BrowserTab, field: Str, names: [Str]) {
-  tab.type("Topic", "Bus routes")
-  pick(tab, field, names)
-  tab.type("When", "2027-02-28T16:30")
-  tab.type("Where", "By phone")
-}
-
 test "a member reports a call, and the clerk's first screen counts it" with test_tabs {
   play(() => {
     here = town()
     tab = here.join("Bob").open_tab("/reports")
     expect tab.is_visible("No reports are waiting.")
     tab.click("Report a conversation")
-    fill_report(tab, "Who else was there?", ["Pat"])
+    fill_in(tab, :report, "Who else was there?", ["Pat"])
     tab.set_network(each(:ok, :lost_reply(1), :repeat(5s)))
     tab.click("Send the report")
     wait(45s)
@@ -147,7 +139,7 @@ test "the form says nothing of a majority, and explains a time that hasn't come"
     here = town()
     tab = here.join("Cy").open_tab("/topics/{here.buses}")
     tab.click("Report a conversation")
-    fill_report(tab, "Who else was there?", ["Ann", "Bob"])
+    fill_in(tab, :report, "Who else was there?", ["Ann", "Bob"])
     tab.type("When", "2027-03-02T16:30")
     tab.click("Send the report")
     expect tab.has_text(css("form"), "That time hasn't come yet")
@@ -216,7 +208,7 @@ test "someone who is made a clerk while they fill in the form is still in their 
   play(() => {
     here = town()
     tab = here.join("Pat").open_tab("/report")
-    fill_report(tab, "Who else was there?", ["Ann"])
+    fill_in(tab, :report, "Who else was there?", ["Ann"])
     here.clerk.send(Server.people.set_clerk(id_of(here.clerk, "pat"), true))
     wait(5s)
     expect tab.is_visible("People")
@@ -230,7 +222,7 @@ test "a form whose topic is closed saves nothing, and keeps the rest for another
   play(() => {
     here = town()
     tab = here.join("Pat").open_tab("/report")
-    fill_report(tab, "Who else was there?", ["Ann"])
+    fill_in(tab, :report, "Who else was there?", ["Ann"])
     close_topic(here.clerk, here.buses)
     wait(5s)
     tab.click("Send the report")

@@ -1,9 +1,10 @@
 import test_tabs { open_tab }
 import server/scenarios { anonymous }
-import ./account { sign_in_by_form }
+import ./account
 import ./main { play }
 import ./helpers/accounts { joined }
 import ./helpers/mailbag { watch_mail }
+import ./helpers/screens { sign_in_by_form }
 
 test "a mailed link replaces a forgotten password, and works once" with scenarios, test_tabs {
   play(() => {

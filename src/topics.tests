@@ -2,10 +2,10 @@ import test_tabs { css }
 import server/scenarios { anonymous, wait }
 import ./changes
 import ./main { play }
-import ./meetings { fill_request }
 import ./requests
 import ./helpers/accounts { invited, joined, signed_in }
 import ./helpers/book { close_topic, first_booking, own_meetings, titled }
+import ./helpers/screens { fill_in }
 import ./helpers/town { plan_in, town }
 
 with scenarios
@@ -136,7 +136,7 @@ test "a request that's overtaken by its topic's closing is told so" with test_ta
     here = town()
     pat = here.join("Pat")
     tab = pat.open_tab("/request")
-    fill_request(tab, "Who else will attend?", ["Ann"])
+    fill_in(tab, :request, "Who else will attend?", ["Ann"])
     tab.set_network(:late_request(2s))
     tab.click("Send the request")
     close_topic(here.clerk, here.buses)
