@@ -7,9 +7,9 @@ import ../../share/limits { majority_of }
 import ../../src/account
 import ../../src/board { Person, Roster }
 import ../../src/oversight { Warning }
-import ./chains_section { names }
 import ./confirmation { Question, look_again }
 import ./layout { OccasionField, Shell }
+import ./name_list { names }
 import ./people_picker { PeoplePicker }
 import ./seats { RuleBanner }
 

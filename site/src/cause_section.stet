@@ -2,7 +2,7 @@
 import locale
 import ../../src/causes { Breach }
 import ./chain_diagram { ChainDiagram, Ticket }
-import ./chains_section { names }
+import ./name_list { names }
 import ./report_card { ReportCards }
 
 pub view CauseSection(topic_id: Text) {

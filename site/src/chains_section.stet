@@ -1,11 +1,10 @@
 // The clerk's view of a topic's chains.
-import locale
 import ../../share/limits { majority_of }
-import ../../src/board { Person }
 import ../../src/oversight { ShownChain }
 import ./chain_diagram { ChainDiagram, Legend, Ticket }
 import ./meeting_actions { MoveDialog }
 import ./meeting_card { MeetingCards }
+import ./name_list { names }
 import ./seats { Seats }
 
 pub view ChainsSection(topic_id: Text, takes_meetings: Bool) {
@@ -43,8 +42,6 @@ pub view ChainsSection(topic_id: Text, takes_meetings: Bool) {
     <div class="skeleton" style.height="14rem"></div>
   }
 }
-
-pub fn names(people: [Person]) -> Text { locale.list(people.map(person => copy person.name)) }
 
 view ChainCard(chain: ShownChain, board_size: Size, takes_meetings: Bool, on.move: Text) {
   live on_board = chain.people.filter(person => person.is_on_board)

@@ -2,7 +2,7 @@
 import ../../src/oversight
 import ../../src/requests { Attendees }
 import ./chain_diagram { ChainDiagram, Ticket }
-import ./chains_section { names }
+import ./name_list { names }
 import ./seats { Seats }
 
 pub view ChainPreview(topic_id: Text, attendees: Attendees, widest: Int) {

@@ -4,8 +4,8 @@ import widgets/dialog { AlertDialog, Dialog }
 import widgets/toasts
 import ../../src/entering { Effect }
 import ../../src/reports { ListedReport }
-import ./chains_section { names }
 import ./confirmation { Question, look_again }
+import ./name_list { names }
 
 pub view ReportActions(report: ListedReport) {
   var is_dismissing = false

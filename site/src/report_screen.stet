@@ -8,9 +8,8 @@ import ../../src/board { Person }
 import ../../src/reports
 import ../../src/topics { ListedTopic }
 import ./layout { Shell }
-import ./meeting_fields { PlanFields, TopicField, as_attendees }
-import ./people_picker { PeoplePicker }
-import ./topic_screen { PublicOnlyNotice }
+import ./meeting_fields { AttendeesField, PlanFields, TopicField, as_attendees, attendee_list }
+import ./topic_notices { PublicOnlyNotice }
 
 view ReportScreen(topic: Text = "") at "/report" in Shell {
   live me = await Server.account.me()
@@ -32,19 +31,13 @@ view ReportScreen(topic: Text = "") at "/report" in Shell {
 
 view ReportForm(me: Me, topics: [ListedTopic], first_topic_id: Str, directory: [Person]) {
   var topic_id: Text = if topics.any(it => it.id == first_topic_id) { first_topic_id } else { "" }
-  var chosen: List<Text> = []
-
-  // As in a request, this is a var so that a change of role doesn't add or drop the sender.
-  var includes_me = me.role is not :clerk
-  live label = if @includes_me { "Who else was there?" } else { "Who was there?" }
-  live others = directory.filter(person => not @includes_me or person.id != me.id)
-  live everyone: List<Text> = if @includes_me { @chosen + [me.id] } else { @chosen }
+  live attendees = attendee_list(me, directory)
 
   // allow(unchecked-edit): this adds a report, and its named fields start blank.
   <form
     class="card narrow-form"
     on.submit={
-      await Server.reports.send(@topic_id, as_attendees(@everyone), form)
+      await Server.reports.send(@topic_id, as_attendees(@attendees.everyone), form)
       toasts.show("The report is waiting for the clerk.", kind: :success)
       router.push("/reports")
     }
@@ -53,11 +46,9 @@ view ReportForm(me: Me, topics: [ListedTopic], first_topic_id: Str, directory: [
     if topics.first_where(it => it.id == @topic_id) is some(topic) {
       <PublicOnlyNotice topic={topic}/>
     }
-    <fieldset name="attendees" class="bare">
-      <legend>{@label}</legend>
-      <PeoplePicker label={@label} people={@others} chosen={@chosen} on.change={@chosen = value}/>
-      <small>"Name everyone who took part, up to {most_people} people."</small>
-    </fieldset>
+    <AttendeesField attendees={@attendees} question="was there?">
+      "Name everyone who took part, up to {most_people} people."
+    </AttendeesField>
     <PlanFields purpose_label="What you discussed (optional)"/>
     <small>
       "It has to be in the past {most_days_ago} days. A report can't be edited or taken back."

@@ -7,11 +7,10 @@ import ../../src/board { Person }
 import ../../src/requests { Attendees }
 import ../../src/topics { ListedTopic }
 import ./layout { Shell }
-import ./meeting_fields { PlanFields, TopicField, as_attendees }
-import ./people_picker { PeoplePicker }
+import ./meeting_fields { AttendeesField, PlanFields, TopicField, as_attendees, attendee_list }
 import ./preview { ChainPreview }
 import ./seats { RuleBanner, Seats }
-import ./topic_screen { PublicOnlyNotice }
+import ./topic_notices { PublicOnlyNotice }
 
 view RequestScreen(topic: Text = "") at "/request" in Shell {
   live me = await Server.account.me()
@@ -46,24 +45,17 @@ view RequestForm(
   seats: [Text],
 ) {
   var topic_id: Text = if topics.any(it => it.id == first_topic_id) { first_topic_id } else { "" }
-  var chosen: List<Text> = []
+  live attendees = attendee_list(me, directory)
 
   // The request that was refused, so that the refusal goes once the form asks for another.
   var refused: (Text, List<Text>)? = none
-
-  // A member is always in their own meeting. The clerk may be booking it for others. This is a var
-  // so that a change of role doesn't add or drop the sender while the form is open.
-  var includes_me = me.role is not :clerk
-  live label = if @includes_me { "Who else will attend?" } else { "Who will attend?" }
-  live others = directory.filter(person => not @includes_me or person.id != me.id)
-  live everyone: List<Text> = if @includes_me { @chosen + [me.id] } else { @chosen }
 
   <div class="request">
     // allow(unchecked-edit): this adds a meeting, and its named fields start blank.
     <form
       class="card"
       on.submit={
-        asked = (copy @topic_id, copy @everyone)
+        asked = (copy @topic_id, copy @attendees.everyone)
         match await Server.requests.send(asked.0, as_attendees(asked.1), form) {
           :would_be_majority => @refused = asked
           :accepted => {
@@ -74,26 +66,26 @@ view RequestForm(
       }
     >
       <TopicField topics={topics} topic_id={edit @topic_id}/>
-      <fieldset name="attendees" class="bare">
-        <legend>{@label}</legend>
-        <PeoplePicker label={@label} people={@others} chosen={@chosen} on.change={@chosen = value}/>
-        <small>"Name everyone who will be there. A meeting has up to {most_people} people."</small>
-      </fieldset>
+      <AttendeesField attendees={@attendees} question="will attend?">
+        "Name everyone who will be there. A meeting has up to {most_people} people."
+      </AttendeesField>
       <small>"Anyone but the clerk must give {hours_of_notice} hours' notice."</small>
       <PlanFields purpose_label="What you'd like to discuss (optional)"/>
-      if @refused == some((@topic_id, @everyone)) { <Refused board_size={seats.size}/> }
+      if @refused == some((@topic_id, @attendees.everyone)) { <Refused board_size={seats.size}/> }
       <footer><button class="primary">"Send the request"</button></footer>
     </form>
     if topics.first_where(it => it.id == @topic_id) is some(topic)
         and topic.public_only_since is not none {
       <aside><PublicOnlyNotice topic={topic}/></aside>
-    } else if me.role is :clerk and @topic_id != "" and Attendees.of(@everyone) is some(attendees) {
+    } else if me.role is :clerk
+        and @topic_id != ""
+        and Attendees.of(@attendees.everyone) is some(people) {
       <aside class="card stack">
         <h2>"If it's booked"</h2>
-        <ChainPreview topic_id={@topic_id} attendees={attendees} widest={640}/>
+        <ChainPreview topic_id={@topic_id} attendees={people} widest={640}/>
       </aside>
     } else {
-      <HeadCount size={seats.size} count={@everyone.count(id => seats.has(id))}/>
+      <HeadCount size={seats.size} count={@attendees.everyone.count(id => seats.has(id))}/>
     }
   </div>
 }

@@ -3,13 +3,14 @@ import icons { Icon }
 import locale
 import ../../src/account
 import ../../src/meetings
-import ../../src/topics { Closed, ListedTopic }
+import ../../src/topics
 import ./cause_section { CauseSection }
 import ./chains_section { ChainsSection }
 import ./layout { Shell }
 import ./meeting_card { MeetingList }
 import ./refusals_section { RefusalsSection }
 import ./topic_forms { CloseTopicDialog, EditTopicDialog }
+import ./topic_notices { ClosedNotice, PublicOnlyNotice }
 
 type Form = editing | closing
 
@@ -61,30 +62,4 @@ view TopicScreen(id: Text) at "/topics/{id}" in Shell {
     some(:closing) => <CloseTopicDialog id={id} on.close={@open_form = none}/>
     none => {}
   }
-}
-
-pub view PublicOnlyNotice(topic: ListedTopic) {
-  since = topic.public_only_since else return
-
-  <p class="alert warning public-only">
-    <Icon name={icons.megaphone}/>
-    <span>
-      <strong>"Public only since {locale.moment_date(since, :long)}. "</strong>
-      if topic.was_breached {
-        "An unbooked conversation brought a majority of the board into one chain on this topic."
-      } else {
-        "The board changed, and a chain of meetings on this topic would have held a majority of the new one."
-      }
-    </span>
-  </p>
-}
-
-view ClosedNotice(closed: Closed) {
-  <p class="alert">
-    <Icon name={icons.gavel}/>
-    <span>
-      <strong>"The clerk closed this topic on {locale.moment_date(closed.at, :long)}. "</strong>
-      {closed.outcome}
-    </span>
-  </p>
 }

@@ -6,9 +6,10 @@ import ../../src/board
 import ../../src/meetings
 import ../../src/oversight { Standing }
 import ../../src/topics { ListedTopic }
-import ./chains_section { Room, names }
+import ./chains_section { Room }
 import ./clerks_desk { ClerksDesk }
 import ./layout { Shell }
+import ./name_list { names }
 import ./seats { RuleBanner, Seats }
 import ./topic_forms { NewTopicDialog }
 
