@@ -186,3 +186,18 @@ test "a confirmation's warning is in sight as it opens, and after each press tha
     check_press_is_explained(tab, confirmation, "The server can't be reached.")
   })
 }
+
+test "a confirmation that's opened afresh doesn't give the last one's reason" with test_tabs {
+  confirmation = each(Confirmation.entry, Confirmation.election)
+  play(() => {
+    here = town_of(:short)
+    tab = open(here, :laptop, confirmation)
+    book_cy_and_pat(here, 1)
+    wait(5s)
+    tab.click(confirmation.button)
+    expect tab.is_visible(look_again)
+    tab.click("Go back")
+    tab.click(if confirmation is :entry { "Enter" } else { "Save the board" })
+    expect tab.is_visible(confirmation.button) and not tab.is_visible(look_again)
+  })
+}

@@ -1,5 +1,6 @@
 // Who sits on the board. The clerk changes that here.
 import avatar { Avatar }
+import calls { CallError }
 import editing { Draft }
 import icons { Icon }
 import widgets/dialog { AlertDialog }
@@ -7,7 +8,7 @@ import ../../share/limits { majority_of }
 import ../../src/account
 import ../../src/board { Person, Roster }
 import ../../src/oversight { Warning }
-import ./confirmation { Question, look_again }
+import ./confirmation { Question, confirming, is_unconfirmed }
 import ./layout { OccasionField, Shell }
 import ./name_list { names }
 import ./people_picker { PeoplePicker }
@@ -52,27 +53,35 @@ view BoardEditor(roster: Roster, directory: [Person], on.close) {
 
   // This isn't live, so that the clerk confirms what they've read, and not what has just arrived.
   var warnings: List<Warning>? = none
-  var problem: Text? = none
+  live confirmation = confirming()
 
   // A board member whose account is disabled isn't in the directory, but still has a seat.
   live people = roster.members + directory.filter(person => not person.is_on_board)
+
+  // The form's own button saved nothing. If that's for want of a confirmation, this opens one.
+  fn ask(error: CallError) {
+    if not is_unconfirmed(error) { fail error }
+    @confirmation.clear()
+    @warnings = await Server.oversight.warnings(@chosen)
+  }
+
+  // The confirmation's button saved nothing, so this opens it again, and says why.
+  fn ask_again(error: CallError, shown: List<Warning>) {
+    // The form shows another clerk's board itself, and asks which to keep.
+    if error.code == "changed_elsewhere" { fail error }
+    @confirmation.explain(error)
+    @warnings = if is_unconfirmed(error) { await Server.oversight.warnings(@chosen) } else { shown }
+  }
 
   <form
     class="card"
     edits={edit @draft}
     key={1}
     on.submit={
+      // This closes the confirmation, if that's where the press came from.
       confirmed = @warnings.take()
       await Server.board.set(confirmed else [], form) catch error {
-        if error.code == "unconfirmed" {
-          @problem = if confirmed is none { none } else { look_again }
-          @warnings = await Server.oversight.warnings(@chosen)
-        } else if confirmed is none or error.code == "changed_elsewhere" {
-          fail error  // The form shows another clerk's board itself, and asks which to keep.
-        } else {
-          (@warnings, @problem) = (confirmed, error.message)
-        }
-
+        if confirmed is some(shown) { await ask_again(error, shown) } else { await ask(error) }
         return
       }
 
@@ -100,16 +109,16 @@ view BoardEditor(roster: Roster, directory: [Person], on.close) {
       <button class="primary">"Save the board"</button>
     </footer>
     if @warnings is some(warnings) {
-      <WarningsDialog warnings={warnings} problem={@problem} on.close={@warnings = none}/>
+      <WarningsDialog warnings={warnings} confirmation={@confirmation} on.close={@warnings = none}/>
     }
   </form>
 }
 
 // Its button sends the form that it's drawn in.
-view WarningsDialog(warnings: [Warning], problem: Text?, on.close) {
+view WarningsDialog(warnings: [Warning], confirmation: confirming, on.close) {
   <AlertDialog aria-label="Confirm the board" on.close={on.close()}>
     <div class="stack">
-      <Question problem={problem}>"Save this board?"</Question>
+      <Question confirmation={confirmation}>"Save this board?"</Question>
       if warnings.is_empty() {
         <p>"No topic would become public only."</p>
       } else {

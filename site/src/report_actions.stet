@@ -4,7 +4,7 @@ import widgets/dialog { AlertDialog, Dialog }
 import widgets/toasts
 import ../../src/entering { Effect }
 import ../../src/reports { ListedReport }
-import ./confirmation { Question, look_again }
+import ./confirmation { Question, confirming, is_unconfirmed }
 import ./name_list { names }
 
 pub view ReportActions(report: ListedReport) {
@@ -12,18 +12,17 @@ pub view ReportActions(report: ListedReport) {
 
   // This isn't live, so that the clerk confirms what they've read, and not what has just arrived.
   var effect: Effect? = none
-  var problem: Text? = none
+  live confirmation = confirming()
 
-  fn show_effect(why: Text?) {
+  fn show_effect() {
     @effect = await Server.entering.effect(report.topic_id, report.id)
-    @problem = why
+    @confirmation.clear()
   }
 
   fn enter(confirmed: Text) {
     await Server.entering.enter(report.topic_id, report.id, confirmed) catch error {
-      if error.code != "unconfirmed" { fail error }
-      await show_effect(look_again)
-      return
+      if is_unconfirmed(error) { await show_effect() }
+      fail error
     }
 
     toasts.show("The report is entered.", kind: :success)
@@ -31,7 +30,7 @@ pub view ReportActions(report: ListedReport) {
   }
 
   <div class="row actions">
-    <button class="small" on.click={await show_effect(none)}>"Enter"</button>
+    <button class="small" on.click={await show_effect()}>"Enter"</button>
     <button class="small" on.click={@is_dismissing = true}>"Dismiss"</button>
   </div>
   if @is_dismissing {
@@ -41,11 +40,13 @@ pub view ReportActions(report: ListedReport) {
     <AlertDialog aria-label="Enter the report" on.close={@effect = none}>
       <form
         on.submit={
-          @problem = none
-          await enter(effect.digest) catch error { @problem = error.message }
+          @confirmation.clear()
+          await enter(effect.digest) catch error { @confirmation.explain(error) }
         }
       >
-        <Question problem={@problem}>"Enter the conversation of {names(report.people)}?"</Question>
+        <Question confirmation={@confirmation}>
+          "Enter the conversation of {names(report.people)}?"
+        </Question>
         <EffectSummary effect={effect}/>
         <footer>
           <button type="button" autofocus on.click={@effect = none}>"Go back"</button>
@@ -88,22 +89,20 @@ view EffectSummary(effect: Effect) {
 }
 
 view DismissDialog(report: ListedReport, on.close) {
-  var problem: Text? = none
+  live confirmation = confirming()
 
   <Dialog aria-label="Dismiss the report" on.close={on.close()}>
     <form
       on.submit={
-        @problem = none
+        @confirmation.clear()
         await Server.reports.dismiss(report.topic_id, report.id, form) catch error {
-          @problem = error.message
-          return
+          return @confirmation.explain(error)
         }
-
         toasts.show("The report is dismissed.")
         on.close()
       }
     >
-      <Question problem={@problem}>"Dismiss this report?"</Question>
+      <Question confirmation={@confirmation}>"Dismiss this report?"</Question>
       <p>"It can't be entered afterward. {names(report.people)} will see your reason."</p>
       <div>
         <label>"Reason" <textarea name="reason" rows="2" required autofocus></textarea></label>

@@ -4,7 +4,7 @@ import editing { Draft }
 import widgets/dialog { Dialog }
 import widgets/toasts
 import ../../src/topics { ClosingEffect, Details, ListedTopic }
-import ./confirmation { Question }
+import ./confirmation { Question, confirming }
 import ./layout { Field, OccasionField }
 
 pub view NewTopicDialog(on.close) {
@@ -77,21 +77,19 @@ pub view CloseTopicDialog(id: Text, on.close) {
 
 view CloseForm(effect: ClosingEffect, on.close) {
   live decision = calls.deciding_on(effect)
-  var problem: Text? = none
+  live confirmation = confirming()
 
   <form
     on.submit={
-      @problem = none
+      @confirmation.clear()
       await Server.topics.close(@decision.seen, form) catch error {
-        @problem = error.message
-        return
+        return @confirmation.explain(error)
       }
-
       toasts.show("The topic is closed.", kind: :success)
       on.close()
     }
   >
-    <Question problem={@problem}>"Close “{effect.title}”?"</Question>
+    <Question confirmation={@confirmation}>"Close “{effect.title}”?"</Question>
     <p>
       "Its meetings will stop counting, and stay in the book as a record. It can't be reopened."
     </p>
