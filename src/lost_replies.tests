@@ -12,6 +12,7 @@ import ./topics
 import ./helpers/accounts { id_of, joined }
 import ./helpers/book { close_topic, first_booking, own_meetings, seat, titled }
 import ./helpers/mailbag { watch_mail }
+import ./helpers/screens { fill_in }
 import ./helpers/town { Town, next_week, town }
 
 with scenarios
@@ -67,6 +68,42 @@ test "a put-back that's pressed again on the same card counts once toward the da
     tab.click("Put it back")
     expect tab.has_text(css(".meeting .alert"), "This meeting stays canceled.")
     expect tallies.size == 1 and stored_rows("tallies") == tallies
+  })
+}
+
+fn send_rae_a_link(tab: BrowserTab) {
+  tab.click("Actions for Rae")
+  tab.click("Send a new link")
+}
+
+test "each press in the People menu is a new change, though it passes no Occasion" with test_tabs {
+  play(() => {
+    tab = town().clerk.open_tab("/people")
+    wait(1m)
+    mail = watch_mail()
+    lose_the_replies(tab, () => send_rae_a_link(tab))
+    expect mail.to("rae").size == 1
+    send_rae_a_link(tab)
+    wait(1m)
+    expect mail.to("rae").size == 2
+  })
+}
+
+fn request_ann(tab: BrowserTab) {
+  tab.click("Request a meeting")
+  fill_in(tab, :request, "Who else will attend?", ["Ann"])
+  tab.click("Send the request")
+}
+
+test "so is the same request on a later visit to its form" with test_tabs {
+  play(() => {
+    here = town()
+    tab = here.join("Pat").open_tab("/meetings")
+    lose_the_replies(tab, () => request_ann(tab))
+    tab.click("Meetings")
+    cancel_in(tab)
+    request_ann(tab)
+    expect here.statuses() == [:canceled, :upcoming]
   })
 }
 

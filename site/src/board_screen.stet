@@ -9,8 +9,9 @@ import ../../src/account
 import ../../src/board { Person, Roster }
 import ../../src/oversight { Warning }
 import ./confirmation { Question, confirming, is_unconfirmed }
-import ./layout { OccasionField, Shell }
+import ./layout { Shell }
 import ./name_list { names }
+import ./occasions { OccasionField }
 import ./people_picker { PeoplePicker }
 import ./seats { RuleBanner }
 

@@ -1,7 +1,6 @@
 // What the screens share.
 import avatar { Avatar }
 import icons { Icon }
-import page
 import router
 import widgets/dialog
 import widgets/toasts
@@ -71,13 +70,6 @@ view NavLink(sections: [Str], icon: icons.Drawing, children: view(), ...a) {
     <Icon name={icon}/>
     children()
   </a>
-}
-
-// Gives a form an Occasion that lasts until it's closed. share/occasion.stet says why.
-pub view OccasionField() {
-  var occasion = page.uuid()
-
-  <input type="hidden" name="occasion" value={@occasion}/>
 }
 
 // An input and its label. If what's typed is refused, Stet puts the reason after the label, inside

@@ -5,15 +5,10 @@ import widgets/dialog
 import widgets/dialog { Dialog }
 import widgets/toasts
 import ../../share/limits { fewest_people, hours_of_notice }
-import ../../share/occasion { Occasion }
 import ../../src/changes
 import ../../src/meetings { Booking, ListedMeeting }
-import ./layout { Field, OccasionField }
-
-// Canceling a meeting or putting it back is a new decision each time that it has been put back.
-fn occasion_of(meeting: ListedMeeting) -> Occasion {
-  if meeting.put_back is some(last) { "{last.at}" } else { "" }
-}
+import ./layout { Field }
+import ./occasions { OccasionField, occasion_of }
 
 pub view MeetingActions(meeting: ListedMeeting, on.move) {
   live decision = calls.deciding_on(meeting.booking)

@@ -3,7 +3,8 @@ import editing { Draft }
 import widgets/dialog { Dialog }
 import widgets/toasts
 import ../../src/people { Account }
-import ./layout { Field, OccasionField }
+import ./layout { Field }
+import ./occasions { OccasionField }
 
 pub view InviteDialog(on.close) {
   <Dialog aria-label="Invite someone" on.close={on.close()}>

@@ -2,12 +2,12 @@
 import avatar { Avatar }
 import fields
 import icons { Icon }
-import page
 import extra/data_table { DataTable }
 import widgets/menus { MenuItem }
 import ../../src/account
 import ../../src/people { Account }
 import ./layout { Shell }
+import ./occasions { new_occasion }
 import ./people_forms { InviteDialog, RenameDialog }
 
 data Row { name: Text, email: Text, standing: Text, status: Text, account: Account }
@@ -92,7 +92,7 @@ view PeopleScreen() at "/people" in Shell {
 }
 
 view Newcomer(account: Account, on.rename) {
-  var occasion = page.uuid()
+  var occasion = new_occasion()
 
   <li class="newcomer">
     <div>{account.name}<small>{account.email}</small></div>
@@ -114,6 +114,7 @@ view Newcomer(account: Account, on.rename) {
   </li>
 }
 
+// Nothing here is awaited. A call that was would need an Occasion, as share/occasion.stet explains.
 view Actions(account: Account, is_me: Bool, on.rename) {
   live is_clerk = account.role is :clerk
   live is_disabled = account.status is :disabled

@@ -5,7 +5,8 @@ import widgets/dialog { Dialog }
 import widgets/toasts
 import ../../src/topics { ClosingEffect, Details, ListedTopic }
 import ./confirmation { Question, confirming }
-import ./layout { Field, OccasionField }
+import ./layout { Field }
+import ./occasions { OccasionField }
 
 pub view NewTopicDialog(on.close) {
   var draft = Draft<Details>.blank()
