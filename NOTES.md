@@ -23,19 +23,11 @@ A *chain* is any meetings on one topic that are linked by sharing a person, dire
 16. **Forms.** No form saves fewer people than it shows.
 17. **Mail.** Each person is sent the mails about meetings and reports in the order of the changes, also across a restart.
 
-## Who may do what
-| Person | May see | May do |
-|-|-|-|
-| A visitor | The sign-in page | Ask to join |
-| Someone who has asked to join | That they're waiting | Change their password and their email address |
-| A parent or a board member | The topics, the board, everyone's name, and their own meetings and reports | Request a meeting, move or cancel one that they requested, put it back if they canceled it, bow out of any other, and report a conversation |
-| The clerk | All of that, and every meeting, report, chain, breach, refused request and email address | Keep the topics and the board, let people in, invite, rename and disable them, appoint another clerk, request, move, cancel, put back or report a meeting for others, and enter or dismiss a report |
-
 ## Other rules
+README.md gives more: who may do what, what a request or a report needs, and the known limits.
 
 ### People
-- The clerk lets each person in, since someone with two accounts could carry a conversation between chains unseen.
-- No two people who have been let in share a name, and no two open topics share a title. Case, spacing and most invisible characters don't tell them apart. U+2800 and U+202E do, and so does a look-alike letter from another alphabet.
+- No two people who have been let in share a name, and no two open topics share a title. Case, spacing and most invisible characters don't tell them apart. U+2800 and U+202E can, and so can a look-alike letter from another alphabet.
 - A clerk whom ADMIN_EMAIL adds is called "Board Clerk", with a number if that has been used.
 - Inviting an address again sends a new link, and is refused if it's under another name.
 - Someone who has been invited can be seated and named before they accept. Their invitation can't be deleted while they have a seat, or once they've been named in a meeting or a report.
@@ -47,7 +39,7 @@ A *chain* is any meetings on one topic that are linked by sharing a person, dire
 
 ### Meetings
 - A meeting needn't have a board member, since two parents can link two chains.
-- A request that's allowed is booked at once, and counts from then on. The order of meetings' dates makes no difference to a chain.
+- A meeting counts from when it's booked. The order of meetings' dates makes no difference to a chain.
 - A majority is looked for last. A request or a put-back that's turned down for anything else is told why, leaves no refusal, sends no mail, and doesn't count toward the day's limit.
 - If a refused request is repeated, the clerk sees just the latest.
 - A canceled meeting stops counting, and so does someone's place in a meeting that they bow out of. If just one person would be left, the meeting is canceled.
@@ -75,6 +67,7 @@ A *chain* is any meetings on one topic that are linked by sharing a person, dire
 
 ### Mail
 - The people in a meeting get an email when someone else books, moves, cancels, puts back or calls it off, and a newcomer gets one when they're let in. A change that calls off several of someone's meetings sends them just one.
+- Nobody is mailed about a save that changes nothing, and a disabled person isn't mailed.
 - The people in a report, and the clerks, get one when someone else reports, enters or dismisses it.
 - Each of those has a link, and not the topic, the time or the place.
 - One that the relay puts off holds up that person's later ones, and nobody else's. Codes and links for accounts don't wait behind it.
