@@ -48,7 +48,7 @@ export mutation send(
   news_mail.tell_with_clerks(edit db.outbox, edit tx, attendees, :reported)
 }
 
-// All that NOTES.md asks of a report.
+// All that README.md asks of a report.
 spec fn is_in_order(db: State, tx: Tx, topic_id: Text, attendees: [Text], plan: Plan) -> Bool {
   tx.role >= Role.member.rank()
     and (attendees.has(tx.user_id) or tx.role >= Role.clerk.rank())

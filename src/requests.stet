@@ -61,7 +61,7 @@ export mutation send(
   answer
 }
 
-// All that NOTES.md asks of a request, apart from not making a majority.
+// All that README.md asks of a request, apart from not making a majority.
 spec fn is_in_order(db: State, tx: Tx, topic_id: Text, attendees: [Text], plan: Plan) -> Bool {
   tx.role >= Role.member.rank()
     and (attendees.has(tx.user_id) or tx.role >= Role.clerk.rank())
